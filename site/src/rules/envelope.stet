@@ -1,0 +1,68 @@
+// An envelope is a pair of curves, each with a voltage for every sample. Curves and spikes are both
+// drawn as straight lines between samples, so a spike that fits at the samples fits all along.
+import ./handle { Handle, Side, full_pull }
+import ./units { Level, max_level }
+
+// How far a handle is moved, in levels. Up is positive.
+pub type Distance = Int where -2 * max_level <= it <= 2 * max_level
+
+// The two curves at one sample. They may touch, but can't cross.
+pub data Bounds { lower: Level, upper: Level } where lower <= upper
+
+pub data Envelope { bounds: List<Bounds> }
+
+pub fn Bounds.level(self, side: Side) -> Level {
+  if side == :upper { @upper } else { @lower }
+}
+
+// A curve stops where it meets the other one.
+fn Bounds.moved(self, side: Side, distance: Distance) -> Bounds {
+  match side {
+    :upper => Bounds { ..self, upper: i32((Int(@upper) + distance).clamp(@lower, max_level)) }
+    :lower => Bounds { ..self, lower: i32((Int(@lower) + distance).clamp(-max_level, @upper)) }
+  }
+}
+
+// A spike fits if it stays between the curves at every sample. Touching a curve counts as inside.
+pub fn Envelope.fits(self, samples: [Level]) -> Bool {
+  claim result
+    == (samples.size == @bounds.size
+      and every i in 0..samples.size { @bounds[i].lower <= samples[i] <= @bounds[i].upper })
+
+  if samples.size != @bounds.size { return false }
+  for i, bounds in @bounds {
+    if samples[i] < bounds.lower or samples[i] > bounds.upper { return false }
+  }
+
+  true
+}
+
+pub spec fn Envelope.is_inside(self, outer: Envelope) -> Bool {
+  @bounds.size == outer.bounds.size and every i, bounds in @bounds {
+    outer.bounds[i].lower <= bounds.lower and bounds.upper <= outer.bounds[i].upper
+  }
+}
+
+pub fn Envelope.curve(self, side: Side) -> List<Level> { @bounds.map(bounds => bounds.level(side)) }
+
+pub fn Envelope.level_at(self, handle: Handle) -> Level {
+  @bounds[handle.sample].level(handle.side)
+}
+
+// Bends one curve around a handle.
+pub fn Envelope.moved(self, handle: Handle, distance: Distance) -> Envelope {
+  claim result.bounds.size == @bounds.size
+  claim every i, bounds in @bounds {
+    every side: Side {
+      side == handle.side or result.bounds[i].level(side) == bounds.level(side)
+    }
+  }
+
+  claim if distance * handle.side.inward >= 0 { result.is_inside(self) }
+
+  bounds = List.filled_by(@bounds.size, i => {
+    @bounds[i].moved(handle.side, distance * handle.pull_at(i, @bounds.size) / full_pull)
+  })
+
+  Envelope { bounds }
+}

@@ -1,0 +1,57 @@
+// Handles are where a person takes hold of a curve. They hold no voltages of their own, so there
+// can be more or fewer of them without any change to the curve.
+
+pub const full_pull = 1000
+
+// The thousandths of a handle's move that a sample follows.
+pub type Pull = Int where 0 <= it <= full_pull
+
+pub table Side | title: Str | inward: Int {
+  upper        | "Upper"    | -1
+  lower        | "Lower"    | 1
+}
+
+// `reach` is the number of samples from this handle to the next.
+pub data Handle { side: Side, sample: Size, reach: Size }
+
+// The pull eases off to nothing at the next handle. A curve's ends follow their outermost handles.
+pub fn Handle.pull_at(self, sample: Size, sample_count: Size) -> Pull {
+  claim if sample == @sample { result == full_pull }
+
+  is_first = @sample < @reach
+  is_last = @sample + @reach >= sample_count
+  gap = (sample - @sample).abs()
+  if gap == 0 or (is_first and sample < @sample) or (is_last and sample > @sample) {
+    return full_pull
+  }
+
+  if gap >= @reach { return 0 }
+  nearness = 1.0 - F64(gap) / F64(@reach)
+  eased = nearness * nearness * (3.0 - 2.0 * nearness)
+  (eased * F64(full_pull)).round().to_int_clamped(0, full_pull)
+}
+
+// Spaces about `wanted` handles evenly along each curve, with one of them on the sample `peak`.
+pub fn spread(sample_count: Size, peak: Size, wanted: Size) -> List<Handle> {
+  require wanted >= 1
+
+  reach = max(1, sample_count.ceil_div(wanted))
+  var handles = List<Handle>()
+  for side in Side.all {
+    for sample in peak % reach..sample_count by reach {
+      handles.push(Handle { side, sample, reach })
+    }
+  }
+
+  handles
+}
+
+expect spread(12, 5, 3).map(handle => handle.sample) == [1, 5, 9, 1, 5, 9]
+expect spread(2, 1, 10).map(handle => handle.sample) == [0, 1, 0, 1]
+
+test "moving all of a curve's handles together moves all of the curve as far" {
+  handles = spread(48, each(0, 14, 47), each(6, 10, 16)).filter(handle => handle.side == :upper)
+  for sample in 0..48 {
+    expect handles.sum(handle => Int(handle.pull_at(sample, 48))) == full_pull
+  }
+}

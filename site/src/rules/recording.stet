@@ -1,0 +1,42 @@
+// What one electrode heard.
+import ./units { Level, Time }
+
+pub type SampleRate = Int where 1000 <= it <= 1_000_000, "Give a rate from 1,000 to 1,000,000 Hz."
+
+// `number` is the spike's place in the data that it came from, counted from 1.
+pub data Spike { number: Int, time: Time, samples: List<Level> }
+
+pub type Recording {
+  pub readonly spikes: List<Spike>,
+  pub readonly sample_count: Size,
+  pub readonly sample_rate: SampleRate,
+}
+  claim @spikes.size >= 1 and @sample_count >= 2
+  claim every spike in @spikes { spike.samples.size == @sample_count }
+  claim @spikes.is_sorted_by(spike => spike.time)
+
+pub fn Recording.new(take spikes: List<Spike>, sample_rate: SampleRate) -> Recording {
+  require spikes.size >= 1 and spikes[0].samples.size >= 2
+  require spikes.all(spike => spike.samples.size == spikes[0].samples.size)
+  claim is_permutation(result.spikes, spikes)
+
+  sample_count = spikes[0].samples.size
+  Recording { spikes: spikes.sorted_by(spike => spike.time), sample_count, sample_rate }
+}
+
+pub fn Recording.start(self) -> Time { @spikes[0].time }
+
+// The microseconds from the first spike to the last.
+pub fn Recording.duration(self) -> Int { @spikes[@spikes.size - 1].time - @start() }
+
+// How many milliseconds into a waveform this sample was taken.
+pub fn Recording.offset_of(self, sample: Int) -> F64 { F64(sample) * 1000.0 / F64(@sample_rate) }
+
+test "spikes are put in order of time, and those that tie keep their order" {
+  times: List<Time> = [900, -100, 900, 400]
+  spikes = List.filled_by(4, i => Spike { number: i + 1, time: times[i], samples: [0, 0] })
+  recording = Recording(spikes, 20_000)
+  expect recording.spikes.map(spike => spike.number) == [2, 4, 1, 3]
+  expect recording.duration() == 1000
+  expect recording.offset_of(10) == 0.5
+}

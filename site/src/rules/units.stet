@@ -1,0 +1,27 @@
+// Times and voltages are whole numbers, so that no count depends on how a float was rounded.
+
+pub const levels_per_microvolt = 10
+pub const max_level = 10_000_000
+pub const max_time = 4_000_000_000_000_000
+
+// A voltage in tenths of a microvolt, up to a volt either way.
+pub type Level = i32 where -max_level <= it <= max_level
+
+// A moment in microseconds. The range has room for times that are counted from 1970.
+pub type Time = Int where -max_time <= it <= max_time
+
+type Tenths = Decimal(1)
+type Millionths = Decimal(6)
+
+pub fn nearest_level(level: Int) -> Level { i32(level.clamp(-max_level, max_level)) }
+
+pub fn microvolts(level: Int) -> Text { "{Tenths.units(level)} µV".replace("-", "−") }
+
+pub fn milliseconds(microseconds: Int) -> Text { "{F64(microseconds) / 1000.0} ms" }
+
+// This has no unit after it, since it's also written to files.
+pub fn seconds(time: Time) -> Text { "{Millionths.units(time)}" }
+
+expect microvolts(-1234) == "−123.4 µV" and microvolts(5) == "0.5 µV"
+expect milliseconds(1500) == "1.5 ms" and milliseconds(2000) == "2 ms"
+expect seconds(12_000_345) == "12.000345" and seconds(-500) == "-0.000500"
