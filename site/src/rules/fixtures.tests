@@ -1,7 +1,18 @@
 // Small recordings and envelopes for the rules' tests.
 import ./envelope { Bounds, Envelope }
-import ./units { Level }
+import ./recording { Recording, Spike }
+import ./units { Level, Time }
 
 pub fn flat(lower: Level, upper: Level, sample_count: Size = 2) -> Envelope {
   Envelope { bounds: List.filled(sample_count, Bounds { lower, upper }) }
+}
+
+// Each row has a spike's time, and its two samples.
+pub fn recording_of(rows: [(Time, Level, Level)]) -> Recording {
+  spikes = List.filled_by(rows.size, i => {
+    (time, first, second) = rows[i]
+    Spike { number: i + 1, time, samples: [first, second] }
+  })
+
+  Recording(spikes, 30_000)
 }
