@@ -1,12 +1,10 @@
 // Gives each spike exactly one label, and counts the labels.
 import ./envelope { Envelope }
 import ./recording { Recording, Spike }
-import ./units { Level }
+import ./units { Level, Time }
 
 // A neuron is known here by its envelope's place in the list.
 pub type Label = neuron(Size) | ambiguous | unsorted
-
-pub data Tally { neurons: List<Int>, ambiguous: Int, unsorted: Int }
 
 pub fn label_of(envelopes: [Envelope], samples: [Level]) -> Label {
   // A spike that fits two envelopes is always ambiguous, and no other spike is.
@@ -34,31 +32,45 @@ pub fn label_of(envelopes: [Envelope], samples: [Level]) -> Label {
   label
 }
 
-// A recording's labels, in the order of its spikes, and how many there are of each.
-pub type Sorting { pub readonly labels: List<Label>, pub readonly tally: Tally }
-  claim every i, count in @tally.neurons { count == @labels.count(label => label == :neuron(i)) }
-  claim @tally.ambiguous == @labels.count(label => label == :ambiguous)
-  claim @tally.unsorted == @labels.count(label => label == :unsorted)
+// When a neuron fired. Ambiguous spikes are in nobody's train.
+pub spec fn train_of(spikes: [Spike], envelopes: [Envelope], neuron: Size) -> [Time] {
+  spikes
+    .filter(spike => label_of(envelopes, spike.samples) == :neuron(neuron))
+    .map(spike => spike.time)
+}
+
+// `labels` has a label for each of a recording's spikes, and `trains` has each neuron's times.
+pub type Sorting {
+  pub readonly labels: List<Label>,
+  pub readonly trains: List<List<Time>>,
+  pub readonly ambiguous: Int,
+  pub readonly unsorted: Int,
+}
+  claim every train in @trains { train.is_sorted() }
+  claim every i, train in @trains { train.size == @labels.count(label => label == :neuron(i)) }
+  claim @ambiguous == @labels.count(label => label == :ambiguous)
+  claim @unsorted == @labels.count(label => label == :unsorted)
   // Every spike is counted exactly once.
-  claim @tally.neurons.sum() + @tally.ambiguous + @tally.unsorted == @labels.size
+  claim @trains.sum(train => Int(train.size)) + @ambiguous + @unsorted == @labels.size
 
 pub fn Sorting.new(recording: Recording, envelopes: [Envelope]) -> Sorting {
   claim result.labels == recording.spikes.map(spike => label_of(envelopes, spike.samples))
-  claim result.tally.neurons.size == envelopes.size
+  claim result.trains.size == envelopes.size
+  claim every i, train in result.trains { train == train_of(recording.spikes, envelopes, i) }
 
-  var labels = List<Label>()
-  var tally = Tally { neurons: List.filled(envelopes.size, 0), ambiguous: 0, unsorted: 0 }
+  var labels = List<Label>(), ambiguous = 0, unsorted = 0
+  var trains = List.filled(envelopes.size, List<Time>())
   for spike in recording.spikes {
     label = label_of(envelopes, spike.samples)
     labels.push(label)
     match label {
-      :neuron(owner) => tally.neurons[owner] += 1
-      :ambiguous => tally.ambiguous += 1
-      :unsorted => tally.unsorted += 1
+      :neuron(owner) => trains[owner].push(spike.time)
+      :ambiguous => ambiguous += 1
+      :unsorted => unsorted += 1
     }
   }
 
-  Sorting { labels, tally }
+  Sorting { labels, trains, ambiguous, unsorted }
 }
 
 // Where the spikes that have this label are in the recording.

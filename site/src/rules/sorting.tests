@@ -7,15 +7,17 @@ fn five_spikes() -> Recording {
 test "a spike goes to the one envelope that it fits" {
   sorting = Sorting(five_spikes(), [flat(0, 20), flat(10, 30)])
   expect sorting.labels == [:neuron(0), :ambiguous, :neuron(1), :unsorted, :neuron(0)]
-  expect sorting.tally == Tally { neurons: [2, 1], ambiguous: 1, unsorted: 1 }
+  expect sorting.trains == [[0, 40], [20]]
+  expect (sorting.ambiguous, sorting.unsorted) == (1, 1)
   expect sorting.positions_of(:neuron(0)) == [0, 4]
 }
 
 test "a spike that fits three envelopes is still counted once" {
   sorting = Sorting(five_spikes(), [flat(0, 30), flat(0, 30), flat(0, 30)])
-  expect sorting.tally == Tally { neurons: [0, 0, 0], ambiguous: 5, unsorted: 0 }
+  expect sorting.trains.all(train => train.is_empty())
+  expect (sorting.ambiguous, sorting.unsorted) == (5, 0)
 }
 
 test "with no envelopes, every spike is unsorted" {
-  expect Sorting(five_spikes(), []).tally == Tally { neurons: [], ambiguous: 0, unsorted: 5 }
+  expect Sorting(five_spikes(), []).unsorted == 5
 }

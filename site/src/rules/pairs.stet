@@ -1,0 +1,36 @@
+// A neuron needs a rest after each spike, which is its refractory period. So two of its spikes that
+// are closer than that make a suspicious pair.
+import ./units { Time }
+
+// The refractory period, in microseconds.
+pub type Refractory = Int where 500 <= it <= 5000 and it % 500 == 0
+
+// This compares every time with every earlier one, so three spikes in a burst are three pairs.
+pub spec fn pairs_within(times: [Time], limit: Int) -> Int {
+  last = times.last() else return 0
+  rest = times[..times.size - 1]
+  pairs_within(rest, limit) + rest.count(time => (last - time).abs() < limit)
+}
+
+// How many pairs of these times are less than `limit` apart.
+pub fn count_pairs(times: [Time], limit: Size) -> Int {
+  proved require times.is_sorted()
+  claim result == pairs_within(times, limit)
+
+  var pairs = 0, first_close = 0
+  for at, time in times {
+    invariant pairs == pairs_within(times[..at], limit)
+    invariant every i in 0..first_close { times[at - 1] - times[i] >= limit }
+
+    while first_close < at and time - times[first_close] >= limit { first_close += 1 }
+    pairs += at - first_close
+
+    // Of the earlier times, just those from `first_close` on are close to this one.
+    spec (far, near) = (times[..first_close], times[first_close..at])
+    prove far.count(other => (time - other).abs() < limit) == 0
+    prove near.count(other => (time - other).abs() < limit) == near.size
+    prove times[..at] == far + near
+  }
+
+  pairs
+}
