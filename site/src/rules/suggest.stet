@@ -1,0 +1,136 @@
+// Looks for the handles that are most worth tightening. This only chooses the moves, and
+// tightening.stet works out the figures that go with them.
+import ./envelope { Envelope }
+import ./handle { Handle, Pull, full_pull }
+import ./marks { Marks }
+import ./pairs { Refractory, count_pairs }
+import ./recording { Recording }
+import ./sorting { Sorting }
+import ./tightening { Depth, Move, Tightening }
+import ./units { Level }
+
+const max_suggestions = 3
+
+// One of a neuron's spikes. The members from `close_from` up to `close_to`, which include this one,
+// are within the refractory period of it.
+data Member { position: Size, close_from: Int, close_to: Int }
+
+data Candidate { handle: Handle, depth: Depth, merit: F64 }
+
+// The best few tightenings of one neuron, each for a different handle, with the best one first.
+pub fn suggest(
+  recording: Recording,
+  envelopes: [Envelope],
+  neuron: Size,
+  handles: [Handle],
+  limit: Refractory,
+) -> List<Tightening> {
+  require neuron < envelopes.size
+  claim every suggestion in result {
+    suggestion.move.neuron == neuron and suggestion.is_exact(recording.spikes, envelopes, limit)
+  }
+
+  sorting = Sorting(recording, envelopes)
+  pairs = count_pairs(sorting.trains[neuron], limit)
+  if pairs == 0 { return [] }
+
+  members = members_of(sorting, neuron, limit)
+  candidates = handles
+    .filter_map(handle => best_depth(recording, envelopes[neuron], handle, members, pairs))
+    .sorted_by(candidate => -candidate.merit)
+
+  var suggestions = List<Tightening>()
+  for candidate in candidates.first_items(max_suggestions) {
+    move = Move { neuron, handle: candidate.handle, depth: candidate.depth }
+    suggestions.push(Tightening(recording, envelopes, move, limit))
+  }
+
+  suggestions
+}
+
+// Dropping spikes at random would remove pairs too. A move's merit is the share of the pairs that
+// it removes beyond that, which is highest when it cuts off just the intruding family.
+fn merit_of(spikes_removed: Int, spikes: Int, pairs_removed: Int, pairs: Int) -> F64 {
+  kept = F64(spikes - spikes_removed) / F64(spikes)
+  F64(pairs_removed) / F64(pairs) - (1.0 - kept * kept)
+}
+
+fn members_of(sorting: Sorting, neuron: Size, limit: Refractory) -> List<Member> {
+  times = sorting.trains[neuron]
+  positions = sorting.positions_of(:neuron(neuron))
+  List.filled_by(times.size, i => Member {
+    position: positions[i],
+    close_from: times.partition_point(time => times[i] - time >= limit),
+    close_to: times.partition_point(time => time - times[i] < limit),
+  })
+}
+
+// Pushes one handle inward, past one spike after another, and stops where the merit is highest.
+fn best_depth(
+  recording: Recording,
+  envelope: Envelope,
+  handle: Handle,
+  members: [Member],
+  pairs: Int,
+) -> Candidate? {
+  exits = exits_in_order(recording, envelope, handle, members)
+  var best: Candidate? = none
+  var gone = Marks(members.size), pairs_removed = 0
+  for done, (depth, index) in exits {
+    Member { close_from, close_to, .. } = members[index]
+    gone.mark(index)
+    pairs_removed += close_to - close_from - gone.count_between(close_from, close_to)
+
+    // Spikes that leave at the same depth leave together.
+    if exits.get(done + 1) is some((next_depth, _)) and next_depth == depth { continue }
+    merit = merit_of(done + 1, members.size, pairs_removed, pairs)
+    if merit > (best?.merit else 0.0) { best = Candidate { handle, depth, merit } }
+  }
+
+  best
+}
+
+// The members that a handle can push out, each with the depth at which it leaves.
+fn exits_in_order(
+  recording: Recording,
+  envelope: Envelope,
+  handle: Handle,
+  members: [Member],
+) -> List<(Depth, Size)> {
+  sample_count = envelope.bounds.size
+  var pulls = List<(Size, Pull)>()
+  for sample in 0..sample_count {
+    pull = handle.pull_at(sample, sample_count)
+    if pull > 0 { pulls.push((sample, pull)) }
+  }
+
+  var exits = List<(Depth, Size)>()
+  for index, member in members {
+    samples = recording.spikes[member.position].samples
+    if exit_depth(envelope, handle, pulls, samples) is some(depth) { exits.push((depth, index)) }
+  }
+
+  exits.sorted_by(exit => exit.0)
+}
+
+// The least depth at which the curve crosses this spike. It's none if the handle would meet the
+// other curve first.
+fn exit_depth(
+  envelope: Envelope,
+  handle: Handle,
+  pulls: [(Size, Pull)],
+  samples: [Level],
+) -> Depth? {
+  widest = Int(envelope.bounds[handle.sample].upper) - envelope.bounds[handle.sample].lower
+  var least = widest + 1
+  for (sample, pull) in pulls {
+    bounds = envelope.bounds[sample]
+    clearance = (Int(bounds.level(handle.side)) - samples[sample]).abs()
+
+    // A curve stops at the other one, so it can't cross a sample that lies on that.
+    if clearance == bounds.upper - bounds.lower { continue }
+    least = min(least, ((clearance + 1) * full_pull).ceil_div(pull))
+  }
+
+  if least <= widest { least } else { none }
+}
