@@ -2,7 +2,7 @@
 // each spike. Spikes that overlap in time aren't added together, as they would be on a real wire.
 import random { Rng }
 import ./recording { Recording, Spike }
-import ./units { Level, Time, levels_per_microvolt, max_level }
+import ./units { Level, Time, levels_per_microvolt, nearest_level }
 
 const sample_rate = 30_000
 const sample_count = 48
@@ -119,7 +119,7 @@ fn Cell.waveform(self, edit rng: Rng, time: Time) -> List<Level> {
   List.filled_by(sample_count, sample => {
     offset = (F64(sample - trough_sample) + jitter) * 1000.0 / F64(sample_rate)
     microvolts = size * @voltage_at(offset) + noise_in_microvolts * noise[sample]
-    i32((microvolts * F64(levels_per_microvolt)).round().to_int_clamped(-max_level, max_level))
+    nearest_level(microvolts * F64(levels_per_microvolt))
   })
 }
 

@@ -13,7 +13,9 @@ pub type Time = Int where -max_time <= it <= max_time
 type Tenths = Decimal(1)
 type Millionths = Decimal(6)
 
-pub fn nearest_level(level: Int) -> Level { i32(level.clamp(-max_level, max_level)) }
+pub fn nearest_level(level: F64) -> Level {
+  i32(level.round().to_int_clamped(-max_level, max_level))
+}
 
 pub fn microvolts(level: Int) -> Text { "{Tenths.units(level)} µV".replace("-", "−") }
 
