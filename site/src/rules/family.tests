@@ -3,19 +3,19 @@ import ./made_up { Scene }
 import ./sorting { Sorting }
 
 test "wrapping one likely family after another finds each cell of a clear recording" {
-  made = Scene.clear.make()
+  (recording, truth) = Scene.clear.make()
   var envelopes = List<Envelope>()
   for _ in 0..3 {
-    pool = Sorting(made.recording, envelopes).positions_of(:unsorted)
-    seed = likely_seed(made.recording, pool) else panic("some spikes are unsorted")
-    envelopes.push(wrap(made.recording, relatives(made.recording, pool, seed)))
+    pool = Sorting(recording, envelopes).positions_of(:unsorted)
+    seed = likely_seed(recording, pool) else panic("some spikes are unsorted")
+    envelopes.push(wrap(recording, relatives(recording, pool, seed)))
   }
 
-  sorting = Sorting(made.recording, envelopes)
+  sorting = Sorting(recording, envelopes)
   for neuron in 0..3 {
-    sources = sorting.positions_of(:neuron(neuron)).map(position => made.sources[position])
+    sources = sorting.positions_of(:neuron(neuron)).map(position => truth.sources[position])
     expect sources[0] is not none and sources.all(source => source == sources[0])
-    expect sources.size * 100 > made.sources.count(source => source == sources[0]) * 97
+    expect sources.size * 100 > truth.sources.count(source => source == sources[0]) * 97
   }
 }
 

@@ -34,7 +34,16 @@ data Cell {
 }
 
 // `sources` has the cell behind each of the recording's spikes, or none for background noise.
-pub data MadeUp { recording: Recording, cell_count: Size, sources: List<Size?> }
+pub data Truth { cell_count: Size, sources: List<Size?> }
+
+pub fn Truth.positions_of(self, cells: [Size]) -> List<Size> {
+  var positions = List<Size>()
+  for position, source in @sources {
+    if source is some(cell) and cells.has(cell) { positions.push(position) }
+  }
+
+  positions
+}
 
 fn Scene.cells(self) -> List<Cell> {
   match self {
@@ -65,7 +74,7 @@ fn Scene.cells(self) -> List<Cell> {
   }
 }
 
-pub fn Scene.make(self) -> MadeUp {
+pub fn Scene.make(self) -> (Recording, Truth) {
   var rng = random.new(Int(self))
   cells = @cells()
 
@@ -84,7 +93,7 @@ pub fn Scene.make(self) -> MadeUp {
   }
 
   sources = events.map(event => event.1)
-  MadeUp { recording: Recording(spikes, sample_rate), cell_count: cells.size, sources }
+  (Recording(spikes, sample_rate), Truth { cell_count: cells.size, sources })
 }
 
 // After its rest, a cell takes about as long again to recover, and then fires at random.

@@ -1,0 +1,76 @@
+// All that a person has decided about one recording. The labels and counts follow from it.
+import ./envelope { Envelope }
+import ./handle { Handle, spread }
+import ./pairs { Refractory }
+import ./sorting { Label }
+
+pub type Letter = a | b | c | d | e | f | g | h
+
+// A label as a person sees it. A neuron keeps its letter when others are deleted.
+pub type Group = neuron(Letter) | ambiguous | unsorted
+
+pub table Detail | title: Str | handles_per_curve: Size {
+  coarse         | "Few"      | 6
+  medium         | "Some"     | 12
+  fine           | "Many"     | 24
+}
+
+// `peak` is the sample at which the family swings furthest. It always has handles.
+pub data Neuron { key letter: Letter, peak: Size, envelope: Envelope }
+
+pub type Plan { pub readonly neurons: List<Neuron>, pub refractory: Refractory }
+  // No two neurons share a letter, so an exported label names just one.
+  claim every later in 0..@neurons.size {
+    every earlier in 0..later { @neurons[earlier].letter != @neurons[later].letter }
+  }
+
+pub fn Letter.title(self) -> Text { "Neuron {@name.upper_ascii()}" }
+
+pub fn Group.title(self) -> Text {
+  match self {
+    :neuron(letter) => letter.title()
+    :ambiguous => "Ambiguous"
+    :unsorted => "Unsorted"
+  }
+}
+
+pub fn Neuron.handles(self, detail: Detail) -> List<Handle> {
+  spread(@envelope.bounds.size, @peak, detail.handles_per_curve)
+}
+
+pub fn Plan.new() -> Plan { Plan { neurons: [], refractory: 2000 } }
+
+pub fn Plan.envelopes(self) -> List<Envelope> { @neurons.map(neuron => neuron.envelope) }
+
+pub fn Plan.find(self, letter: Letter) -> Size? {
+  try @neurons.find_where(neuron => neuron.letter == letter)
+}
+
+pub fn Plan.free_letter(self) -> Letter? { Letter.all.first_where(letter => @find(letter) is none) }
+
+pub fn Plan.group_of(self, label: Label) -> Group {
+  match label {
+    :neuron(index) => :neuron(@neurons[index].letter)
+    :ambiguous => :ambiguous
+    :unsorted => :unsorted
+  }
+}
+
+// Returns none, and adds nothing, if every letter is taken.
+pub fn Plan.add(edit self, take envelope: Envelope) -> Letter? {
+  letter = try @free_letter()
+  peak = envelope.bounds.find_max_by(bounds => (bounds.lower + bounds.upper).abs()) else 0
+  @neurons.push(Neuron { letter, peak, envelope })
+  letter
+}
+
+pub fn Plan.remove(edit self, letter: Letter) {
+  if @find(letter) is some(index) { @neurons.remove(index) }
+}
+
+pub fn Plan.set_envelope(edit self, index: Size, envelope: Envelope) {
+  require index < @neurons.size
+  claim @envelopes() == (old @envelopes()).with_item_at(index, envelope)
+
+  @neurons[index].envelope = envelope
+}

@@ -1,0 +1,17 @@
+import ./fixtures { flat }
+
+test "a neuron keeps its letter when an earlier one is deleted, and the free letter is used next" {
+  var plan = Plan()
+  expect plan.add(flat(0, 1)) == :a and plan.add(flat(2, 3)) == :b
+  plan.remove(:a)
+  expect plan.group_of(:neuron(0)).title() == "Neuron B"
+  expect plan.add(flat(4, 5)) == :a
+  expect plan.envelopes() == [flat(2, 3), flat(4, 5)]
+}
+
+test "a ninth neuron is refused" {
+  var plan = Plan()
+  for _ in 0..8 { expect plan.add(flat(0, 1)) is not none }
+  expect plan.add(flat(0, 1)) is none
+  expect plan.neurons.size == 8
+}

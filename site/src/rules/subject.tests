@@ -1,0 +1,23 @@
+import ./pairs { count_pairs }
+import ./sorting { Sorting }
+import ./suggest { suggest }
+
+test "the opening scene's first suggestion parts the two cells that neuron A mixes" {
+  Subject { recording, truth, first_plan, .. } = from_scene(:look_alikes)
+  sources = truth?.sources else panic("the scene is made up")
+  var envelopes = first_plan.envelopes()
+  pairs = Sorting(recording, envelopes).trains.map(train => count_pairs(train, 2000))
+  expect pairs[0] > 30 and pairs[1] == 0
+
+  best = suggest(recording, envelopes, 0, first_plan.neurons[0].handles(:medium), 2000)[0]
+  envelopes[0] = best.envelope
+  kept = Sorting(recording, envelopes).positions_of(:neuron(0))
+
+  // A suggestion stops at the last pair that it removes, so a few intruders that have none stay.
+  percent_kept = [0, 1].map(cell => {
+    100 * kept.count(position => sources[position] == cell)
+      / sources.count(source => source == cell)
+  })
+
+  expect percent_kept[0] >= 95 and percent_kept[1] < 10
+}
