@@ -1,0 +1,66 @@
+// Places values along one side of a plot.
+import ../rules/envelope { Envelope }
+import ../rules/recording { Recording }
+import ../rules/units { levels_per_microvolt }
+
+pub data Axis { low: F64, high: F64 } where low < high
+
+// Covers `low` to `high`, with a share of that span to spare at each end.
+pub fn Axis.around(low: F64, high: F64, spare: F64) -> Axis {
+  margin = max((high - low) * spare, F64(levels_per_microvolt))
+  Axis { low: low - margin, high: high + margin }
+}
+
+pub fn Axis.of_recording(recording: Recording) -> Axis {
+  var low = recording.spikes[0].samples[0], high = low
+  for spike in recording.spikes {
+    for level in spike.samples { (low, high) = (min(low, level), max(high, level)) }
+  }
+
+  Axis.around(F64(low), F64(high), 0.06)
+}
+
+pub fn Axis.of_envelope(envelope: Envelope, spare: F64) -> Axis {
+  low = envelope.curve(:lower).min() else 0
+  high = envelope.curve(:upper).max() else 0
+  Axis.around(F64(low), F64(high), spare)
+}
+
+pub fn Axis.joined(self, other: Axis) -> Axis {
+  Axis { low: min(@low, other.low), high: max(@high, other.high) }
+}
+
+pub fn Axis.span(self) -> F64 { @high - @low }
+
+// These two give a share of the plot's width or height.
+pub fn Axis.from_left(self, value: F64) -> F64 { (value - @low) / @span() }
+pub fn Axis.from_top(self, value: F64) -> F64 { (@high - value) / @span() }
+
+pub fn Axis.in_units_of(self, unit: F64) -> Axis { Axis { low: @low / unit, high: @high / unit } }
+
+pub data Tick { key label: Text, value: F64 }
+
+// Round values to label, no more than `most` steps apart from first to last.
+pub fn Axis.ticks(self, most: Int) -> List<Tick> {
+  least_step = @span() / F64(most)
+  power = 10.0.pow(least_step.log10().floor())
+  step = power * ([1.0, 2.0, 5.0].first_where(factor => factor * power >= least_step) else 10.0)
+  places = (-step.log10() - 0.001).ceil().to_int_clamped(0, 9)
+
+  var ticks = List<Tick>(), multiple = (@low / step).ceil()
+  while multiple * step <= @high {
+    value = multiple * step
+    sign = if value < 0.0 { "−" } else { "" }
+    ticks.push(Tick { label: "{sign}{value.abs().to_fixed(places)}", value })
+    multiple += 1.0
+  }
+
+  ticks
+}
+
+test "ticks fall on round numbers" {
+  expect Axis { low: -130.0, high: 60.0 }.ticks(5).map(it => it.label) == ["−100", "−50", "0", "50"]
+  expect Axis { low: -0.1, high: 0.5 }.ticks(4).map(it => it.label) == ["0.0", "0.2", "0.4"]
+}
+
+expect Axis.around(5.0, 5.0, 0.1).from_top(5.0) == 0.5
