@@ -20,7 +20,7 @@ pub table color_of(group: Group) -> Color {
   :neuron(:g) => rgb(40, 200, 175)
   :neuron(:h) => rgb(215, 185, 160)
   :ambiguous  => rgb(255, 220, 70)
-  :unsorted   => rgb(140, 152, 172)
+  :unsorted   => rgb(160, 172, 192)
 }
 
 pub fn Color.css(self, opacity: F64 = 1.0) -> Text { "rgb({@red} {@green} {@blue} / {opacity})" }

@@ -85,9 +85,9 @@ pub fn Phosphor.pixels(self, coats: [(Color, F64)]) -> List<u8> {
 
 // The opacity for each amount of cover. It rises steeply at first, so that a lone spike shows.
 fn glow_table(spike_count: Size, strength: F64) -> List<u8> {
-  saturated = full_cover * (1 + spike_count / 80)
+  saturated = full_cover * (1 + spike_count / 30)
   List.filled_by(saturated + 1, cover => {
-    u8((255.0 * strength * (F64(cover) / F64(saturated)).pow(0.48)).to_int_clamped(0, 255))
+    u8((255.0 * strength * (F64(cover) / F64(saturated)).pow(0.4)).to_int_clamped(0, 255))
   })
 }
 

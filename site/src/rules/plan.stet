@@ -48,6 +48,10 @@ pub fn Plan.find(self, letter: Letter) -> Size? {
 
 pub fn Plan.free_letter(self) -> Letter? { Letter.all.first_where(letter => @find(letter) is none) }
 
+pub fn Plan.groups(self) -> List<Group> {
+  @neurons.map(neuron => Group.neuron(neuron.letter)) + [Group.ambiguous, Group.unsorted]
+}
+
 pub fn Plan.group_of(self, label: Label) -> Group {
   match label {
     :neuron(index) => :neuron(@neurons[index].letter)

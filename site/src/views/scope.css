@@ -1,0 +1,1 @@
+.scope { --plot-height: 20rem; flex: 1; }
