@@ -1,0 +1,108 @@
+// Reads a recording from text that has a line for each spike: its time, and then its voltages. One
+// bad line refuses the whole text, since skipping it would leave a spike uncounted.
+import ./recording { Recording, SampleRate, Spike }
+import ./units { Level, Time, levels_per_microvolt }
+
+pub table TimeUnit | title: Str {
+  seconds          | "Seconds"
+  milliseconds     | "Milliseconds"
+  microseconds     | "Microseconds"
+  samples          | "Samples"
+}
+
+pub table VoltageUnit | title: Str   | in_microvolts: F64 {
+  microvolts          | "Microvolts" | 1.0
+  millivolts          | "Millivolts" | 1000.0
+  volts               | "Volts"      | 1_000_000.0
+}
+
+pub data Format {
+  time_unit: TimeUnit = :seconds,
+  voltage_unit: VoltageUnit = :microvolts,
+  sample_rate: SampleRate = 30_000,
+}
+
+pub data Unreadable { reason: Text }
+
+// No amplifier hears spikes this small, so their unit is wrong, and rounding would flatten them.
+const faintest_peak = 2 * levels_per_microvolt
+
+pub fn read_recording(text: Str, format: Format) -> Recording fails Unreadable {
+  var spikes = List<Spike>(), is_first_row = true
+  for index, line in text.replace("\r\n", "\n").replace("\r", "\n").lines() {
+    if line.is_blank() or line.trim().starts_with("#") { continue }
+    cells = cells_of(line)
+    if replace(edit is_first_row, false) and is_heading(cells) { continue }
+
+    spike = read_spike(cells, spikes.size + 1, format) catch e {
+      fail Unreadable { reason: "Line {index + 1}: {e.reason}" }
+    }
+
+    if spikes.first() is some(first) and first.samples.size != spike.samples.size {
+      fail Unreadable {
+        reason: "Line {index + 1}: it has {spike.samples.size} voltages, but the first spike has {first.samples.size}.",
+      }
+    }
+
+    spikes.push(spike)
+  }
+
+  if spikes.is_empty() { fail Unreadable { reason: "There are no spikes here yet." } }
+  if spikes.all(spike => spike.samples.all(level => level.abs() < faintest_peak)) {
+    fail Unreadable { reason: "Every voltage is under 2 µV. Is their unit right?" }
+  }
+
+  Recording(spikes, format.sample_rate)
+}
+
+// Commas come last, so that a decimal comma in a row of tabs isn't taken for two cells.
+fn cells_of(line: Str) -> List<Str> {
+  separators: [Ascii] = ['\t', ';', ',']
+  separator = separators.first_where(it => line.has(it)) else return line.words().list()
+  var cells = line.split(separator).list().map(cell => unquoted(cell.trim()))
+  if cells[cells.size - 1].is_empty() { cells.pop() }
+  cells
+}
+
+fn unquoted(cell: Str) -> Str { cell.strip_prefix("\"")?.strip_suffix("\"") else cell }
+
+// Only the first cell decides, since the voltages' columns are often headed by numbers.
+fn is_heading(cells: [Str]) -> Bool {
+  name = cells[0].lower_ascii()
+  name.bytes.first() is some('a'..='z') and name is not "nan" | "na" | "inf" | "null"
+}
+
+fn read_spike(cells: [Str], number: Int, format: Format) -> Spike fails Unreadable {
+  if cells.size < 3 {
+    fail Unreadable { reason: "a spike needs a time and at least two voltages." }
+  }
+
+  time = Time.of(scaled(cells[0], microseconds_per_unit(format)))
+    else fail bad_cell(cells[0], "is too large to be a time")
+  levels_per_unit = format.voltage_unit.in_microvolts * F64(levels_per_microvolt)
+  samples = cells[1..].map(cell => {
+    Level.of(scaled(cell, levels_per_unit)) else fail bad_cell(cell, "is more than a volt")
+  })
+
+  Spike { number, time, samples }
+}
+
+fn microseconds_per_unit(format: Format) -> F64 {
+  match format.time_unit {
+    :seconds => 1_000_000.0
+    :milliseconds => 1000.0
+    :microseconds => 1.0
+    :samples => 1_000_000.0 / F64(format.sample_rate)
+  }
+}
+
+// A cell's number times `factor`, rounded. An Int's limits are beyond any time or level.
+fn scaled(cell: Str, factor: F64) -> Int fails Unreadable {
+  if cell.is_empty() { fail Unreadable { reason: "a cell is empty." } }
+  number = cell.to_float() else fail bad_cell(cell, "isn't a number")
+  (number * factor).round().to_int() else Int.max_value()
+}
+
+fn bad_cell(cell: Str, fault: Str) -> Unreadable {
+  Unreadable { reason: "“{cell.first_bytes(24)}” {fault}." }
+}
