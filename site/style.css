@@ -19,9 +19,9 @@
 main { flex: 1; gap: 0.4rem; }
 .workspace { display: grid; flex: 1; grid-template-columns: minmax(0, 1fr) clamp(22rem, 28vw, 28rem); gap: 0.65rem; }
 
-h1 { font-size: 1.15rem; }
 small { color: var(--muted-foreground); }
 canvas { position: absolute; inset: 0; width: 100%; height: 100%; border-radius: 4px; }
+dialog.roomy { width: min(42rem, 100vw - 1.5rem); max-width: none; }
 .alarm { color: #ff8593; }
 
 .panel {

@@ -1,12 +1,14 @@
 // Lays out the page. The rules are in rules/, and what the page remembers is in state/.
+import widgets/toasts
 import ./state/bench
 import ./views/ledger { Ledger }
 import ./views/plot { Inked }
 import ./views/scope { Scope }
+import ./views/top_bar { TopBar }
 
 view Page() {
   <div class="dark page">
-    <header class="top"><h1>"Nerve Spike Envelopes"</h1></header>
+    <TopBar/>
     <main>
       <Ledger/>
       <Inked group={bench.selected}>
@@ -15,5 +17,6 @@ view Page() {
         </div>
       </Inked>
     </main>
+    <toasts.ToastList/>
   </div>
 }

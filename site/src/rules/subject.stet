@@ -1,7 +1,9 @@
 // A recording that can be opened on the page.
+import fnv
 import ./family
 import ./made_up { Scene, Truth }
 import ./plan { Plan }
+import ./reading { Format, Unreadable, read_recording }
 import ./recording { Recording }
 
 // `id` differs between recordings. Only a made-up one has a `truth`.
@@ -18,4 +20,19 @@ pub fn from_scene(scene: Scene) -> Subject {
   }
 
   Subject { id: scene.name, title: scene.title, recording, truth, first_plan }
+}
+
+// A person's own spikes, as they were given.
+pub data Pasted { title: Text, text: Text, format: Format }
+
+pub fn from_pasted(pasted: Pasted) -> Subject fails Unreadable {
+  Format { time_unit, voltage_unit, sample_rate } = pasted.format
+  recording = read_recording(pasted.text, pasted.format)
+  Subject {
+    id: "{recording.spikes.size}x{recording.sample_count} {fnv.hash_32(pasted.text)} {time_unit.name} {voltage_unit.name} {sample_rate}",
+    title: pasted.title,
+    recording,
+    truth: none,
+    first_plan: Plan(),
+  }
 }

@@ -2,7 +2,7 @@
 import ../rules/pairs { count_pairs }
 import ../rules/plan { Group, Neuron }
 import ../rules/sorting { Sorting }
-import ../rules/subject { from_scene }
+import ../rules/subject { Subject, from_scene }
 
 pub var opened = from_scene(:look_alikes)
 pub var current = @opened.first_plan
@@ -16,3 +16,10 @@ pub live index: Size? = if @selected is :neuron(letter) { @current.find(letter) 
 pub live neuron: Neuron? = @index.map(it => @current.neurons[it])
 
 pub fn select(group: Group) { @selected = group }
+
+pub fn open(take next: Subject) {
+  if next.id == @opened.id { return }
+  @opened = next
+  @current = @opened.first_plan
+  @selected = @current.neurons.first().map(it => Group.neuron(it.letter)) else :unsorted
+}

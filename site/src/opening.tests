@@ -1,0 +1,41 @@
+import test_tabs { css, open_tab, role }
+import ./sorter { choose_recording, counts, open_twelve_spikes, paste_spikes, twelve_spikes }
+
+with test_tabs
+
+test "pasted spikes start out unsorted" {
+  tab = open_twelve_spikes()
+  expect counts(tab) == [0, 12]
+  expect tab.is_visible("Opened 12 spikes of 3 samples.")
+}
+
+test "a bad line is named, and neither the text nor the open recording is lost" {
+  tab = open_tab("/")
+  before = counts(tab)
+  paste_spikes(tab, "1,20,30\n2,oops,30")
+  expect tab.texts(css("dialog .alert")) == ["Line 2: “oops” isn't a number."]
+  tab.press("escape")
+  expect counts(tab) == before
+  tab.click("Paste spikes")
+  expect tab.value("Spikes") == "1,20,30\n2,oops,30"
+}
+
+test "a dropped file isn't opened until it has a sample rate" {
+  tab = open_tab("/")
+  tab.add_file("rat4.csv", "text/csv", twelve_spikes.bytes)
+  tab.click("Paste spikes")
+  tab.drop_files(css(".drop-zone"), ["rat4.csv"])
+  tab.type("Samples a second", "")
+  tab.click("Open")
+  expect tab.is_visible(role(:dialog))
+  tab.type("Samples a second", "1000")
+  tab.click("Open")
+  expect counts(tab) == [0, 12] and tab.is_visible("Recording: rat4.csv")
+  expect tab.texts(css(".scope .across")) == ["0 ms", "0.5", "1.0", "1.5", "2.0"]
+}
+
+test "another made-up recording can be chosen" {
+  tab = open_tab("/")
+  choose_recording(tab, "Crowded")
+  expect counts(tab).size == 2 and counts(tab)[1] > 8000
+}

@@ -1,0 +1,46 @@
+// Steps that the page tests share, and a recording that's small enough to work out by hand.
+import test_tabs { BrowserTab, css, open_tab }
+
+// Six shallow spikes, and three deeper ones that each come within 2 ms of a shallow one. The last
+// three are deeper still, and the first of those comes 0.4 ms after one of the middle three.
+pub const twelve_spikes = """
+  time,first,trough,last
+  0.1000,0,-100,20
+  0.1005,0,-130,20
+  0.2000,0,-102,20
+  0.2012,0,-134,20
+  0.3000,0,-98,20
+  0.3019,0,-128,20
+  0.4000,0,-101,20
+  0.4020,0,-99,20
+  0.4100,0,-103,20
+  0.3023,0,-200,60
+  0.6000,0,-204,60
+  1.1000,0,-196,60
+  """
+
+pub fn paste_spikes(tab: BrowserTab, text: Str) {
+  tab.click("Paste spikes")
+  tab.type("Spikes", "")
+  tab.paste("Spikes", text)
+  tab.click("Open")
+}
+
+pub fn open_twelve_spikes() -> BrowserTab {
+  tab = open_tab("/")
+  paste_spikes(tab, twelve_spikes)
+  tab
+}
+
+pub fn choose_recording(tab: BrowserTab, title: Str) {
+  tab.click(css("#recordings"))
+  tab.click(css("[role=menuitemradio]", showing: title))
+}
+
+pub fn tiles(tab: BrowserTab) -> List<Text> { tab.texts(css(".tile")) }
+
+// The number on each neuron's tile, and then those of the ambiguous and the unsorted.
+pub fn counts(tab: BrowserTab) -> List<Int> {
+  tab.texts(css(".tile strong"))
+    .map(text => text.replace(",", "").to_int() else panic("it's a count"))
+}

@@ -1,0 +1,108 @@
+// Takes a person's own spikes, from the clipboard or a file.
+import uploads
+import widgets/dialog
+import widgets/toasts
+import ../rules/reading { Format, TimeUnit, VoltageUnit }
+import ../rules/recording { SampleRate }
+import ../rules/subject { Pasted, from_pasted }
+import ../state/bench
+
+const example = "time, v1, v2, v3, …\n0.0132, -2.1, -48.0, -110.5, …\n0.0871, 1.4, -52.7, -121.9, …"
+
+// These outlast the dialog, so that closing it by accident loses nothing.
+var typed = ""
+var file: (Text, Text)? = none
+var time_unit = TimeUnit.seconds
+var voltage_unit = VoltageUnit.microvolts
+var sample_rate: SampleRate? = 30_000
+
+pub view PasteDialog(on.close) {
+  var problem = ""
+
+  action choose(files: List<File>) {
+    restart if running
+
+    chosen = files.first() else return
+    text = await Files.read_text(chosen)
+    @file = text.map(it => (Files.name(chosen), it))
+    @problem = if text is none { "That file couldn't be read as text." } else { "" }
+  }
+
+  fn submit() {
+    format = Format {
+      time_unit: @time_unit,
+      voltage_unit: @voltage_unit,
+      sample_rate: @sample_rate else return,
+    }
+
+    (title, text) = @file else ("Pasted spikes", @typed)
+    next = from_pasted(Pasted { title, text, format }) catch e {
+      @problem = e.reason
+      return
+    }
+
+    toasts.show(
+      "Opened {next.recording.spikes.size.with_noun("spike", "spikes")} of {next.recording.sample_count} samples."
+    )
+    bench.open(next)
+    on.close()
+  }
+
+  <dialog.Dialog aria-label="Your own spikes" class="roomy" on.close={on.close()}>
+    <form on.submit={submit()} on.input={@problem = ""}>
+      <h2>"Your own spikes"</h2>
+      <p class="muted">
+        "Give each spike a line, with its time and then its voltages. Commas, tabs, semicolons or "
+        "spaces may part them. Nothing leaves this browser."
+      </p>
+      <uploads.DropZone class="stack" on.files={choose(value)}>
+        if @file is some((name, _)) {
+          <p class="row">
+            <strong>{name}</strong>
+            <button type="button" class="small" on.click={(@file, @problem) = (none, "")}>
+              "Paste instead"
+            </button>
+          </p>
+        } else {
+          <textarea
+            aria-label="Spikes"
+            placeholder={example}
+            wrap="off"
+            spellcheck="false"
+            autofocus
+            value={edit @typed}
+          ></textarea>
+        }
+        <uploads.FileButton class="small" multiple={false} on.files={choose(value)}>
+          "Choose or drop a file"
+        </uploads.FileButton>
+      </uploads.DropZone>
+      <FormatFields/>
+      if not @problem.is_empty() { <p class="alert danger" role="alert">{@problem}</p> }
+      <footer>
+        <button type="button" on.click={on.close()}>"Cancel"</button>
+        <button class="primary" disabled={choose.running}>"Open"</button>
+      </footer>
+    </form>
+  </dialog.Dialog>
+}
+
+view FormatFields() {
+  <div class="format">
+    <label>
+      "Times are in"
+      <select value={edit @time_unit}>
+        for unit in TimeUnit.all { <option value={unit.name}>{unit.title}</option> }
+      </select>
+    </label>
+    <label>
+      "Voltages are in"
+      <select value={edit @voltage_unit}>
+        for unit in VoltageUnit.all { <option value={unit.name}>{unit.title}</option> }
+      </select>
+    </label>
+    <label>
+      "Samples a second" <input inputmode="numeric" required value={edit @sample_rate}/>
+    </label>
+  </div>
+}

@@ -1,0 +1,44 @@
+// The page's title, and the commands that concern the whole recording.
+import icons { Icon }
+import widgets/menus
+import ../rules/made_up { Scene }
+import ../rules/subject { from_scene }
+import ../state/bench
+import ./paste_dialog { PasteDialog }
+
+type Sheet = paste | help
+
+var sheet: Sheet? = none
+
+pub view TopBar() {
+  <header>
+    <h1>
+      <svg viewBox="0 0 32 24" aria-hidden="true">
+        <path d="M1 10h6c3 0 2 12 5 12s3-20 7-20 4 8 8 8h4"/>
+      </svg>
+      "Nerve Spike Envelopes"
+    </h1>
+    <RecordingMenu/>
+    <button class="ghost" on.click={@sheet = :paste}>
+      <Icon name={icons.clipboard_paste}/>"Paste spikes"
+    </button>
+  </header>
+  if @sheet == :paste { <PasteDialog on.close={@sheet = none}/> }
+}
+
+view RecordingMenu() {
+  <menus.Menu id="recordings" aria-label="Recording: {bench.opened.title}">
+    view label() {
+      <span class="title">{bench.opened.title}</span>
+      <Icon name={icons.chevron_down}/>
+    }
+    for scene in Scene.all {
+      <menus.RadioItem
+        checked={bench.opened.id == scene.name}
+        on.click={bench.open(from_scene(scene))}
+      >
+        <span class="choice"><span>{scene.title}</span><small>{scene.summary}</small></span>
+      </menus.RadioItem>
+    }
+  </menus.Menu>
+}
