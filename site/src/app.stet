@@ -1,5 +1,6 @@
 // Lays out the page. The rules are in rules/, and what the page remembers is in state/.
 import widgets/toasts
+import widgets/tooltips
 import ./state/bench
 import ./views/ledger { Ledger }
 import ./views/plot { Inked }
@@ -18,5 +19,6 @@ view Page() {
       </Inked>
     </main>
     <toasts.ToastList/>
+    <tooltips.Tooltips/>
   </div>
 }

@@ -44,3 +44,17 @@ pub fn counts(tab: BrowserTab) -> List<Int> {
   tab.texts(css(".tile strong"))
     .map(text => text.replace(",", "").to_int() else panic("it's a count"))
 }
+
+// Clicks the waveforms at a point that's given as shares of the plot's width and height.
+pub fn click_scope(tab: BrowserTab, from_left: F64, from_top: F64) {
+  box = tab.bounding_box(css("#traces"))
+  tab.point_at(css("#traces"), box.width * from_left, box.height * from_top)
+  tab.pointer_down()
+  tab.pointer_up()
+}
+
+// The selected neuron's upper and lower curves, as they're drawn. Each point is a sample and a
+// negated level.
+pub fn curves(tab: BrowserTab) -> List<Text?> {
+  ["upper", "lower"].map(side => tab.attribute(css(".scope .band:not(.faint) .{side}"), "points"))
+}

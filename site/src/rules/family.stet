@@ -66,7 +66,9 @@ pub fn wrap(recording: Recording, family: [Size]) -> Envelope {
 }
 
 fn core(recording: Recording, pool: [Size], around: [Size]) -> List<Neighbor> {
-  by_distance(recording, pool, around).first_items((pool.size / 8).clamp(1, core_size)).list()
+  // A core of one has no spread to grow by, so even a small pool gives a few spikes if it can.
+  size = (pool.size / 8).clamp(min(3, pool.size.ceil_div(2)), core_size)
+  by_distance(recording, pool, around).first_items(size).list()
 }
 
 // All of `pool`, starting with the spike that's most like the mean of `around`.

@@ -1,6 +1,7 @@
 .ledger { display: grid; gap: 0.35rem; }
 .tiles { display: flex; flex-wrap: wrap; gap: 0.5rem; }
 .gap { flex: 1; }
+.add { height: auto; border: 1px dashed var(--input); border-radius: 10px; }
 
 .tile {
   position: relative;

@@ -1,5 +1,6 @@
 // Accounts for every spike, with a tile for each neuron, and one each for the ambiguous and the
 // unsorted. Pressing a tile selects its group.
+import icons { Icon }
 import ../drawing/axis { Axis }
 import ../rules/plan { Group }
 import ../state/bench
@@ -31,6 +32,14 @@ pub view Ledger() {
           <small class.alarm={pairs > 0}>{pairs.with_noun("pair", "pairs")}</small>
         </Tile>
       }
+      <button
+        class="ghost add"
+        data-tip="Wrap a family of unsorted spikes. There can be eight neurons."
+        disabled={not bench.has_room or bench.sorted.unsorted == 0}
+        on.click={bench.wrap_likely_family()}
+      >
+        <Icon name={icons.plus}/>"Add a neuron"
+      </button>
       <span class="gap"></span>
       <Tile group={:ambiguous}><small>"fit two or more"</small></Tile>
       <Tile group={:unsorted}><small>"fit none"</small></Tile>

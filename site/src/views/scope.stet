@@ -1,35 +1,77 @@
 // The main plot, which has the envelopes over the waveforms.
+import icons { Icon }
 import ../drawing/axis { Axis }
+import ../rules/plan { Group }
 import ../rules/units { levels_per_microvolt }
 import ../state/bench
-import ./plot { Band, Plot, Waveforms }
+import ../state/display
+import ./inspector { Inspector }
+import ./plot { Band, Plot, Waveforms, points }
 import ./traces { Traces }
 
-live levels = Axis.of_recording(bench.opened.recording)
 live sample_count = bench.opened.recording.sample_count
 
 pub view Scope() {
   live offsets = Axis { low: 0.0, high: bench.opened.recording.offset_of(@sample_count - 1) }
+  live voltages = display.levels.in_units_of(F64(levels_per_microvolt))
 
   <section class="panel scope" aria-label="Waveforms">
-    <header><h2>"Waveforms"</h2></header>
-    <Plot
-      across={@offsets}
-      across_unit="ms"
-      up={@levels.in_units_of(F64(levels_per_microvolt))}
-      up_unit="µV"
-      rows={8}
-    >
-      <Traces levels={@levels} key="{bench.opened.id} {@levels.low} {@levels.high}"/>
-      <Waveforms sample_count={@sample_count} levels={@levels}>
-        for neuron in bench.current.neurons {
-          <Band
-            envelope={neuron.envelope}
-            group={:neuron(neuron.letter)}
-            is_faint={bench.selected != :neuron(neuron.letter)}
-          />
-        }
-      </Waveforms>
+    <header><h2>"Waveforms"</h2><Tools/></header>
+    <Plot across={@offsets} across_unit="ms" up={@voltages} up_unit="µV" rows={8}>
+      <Traces key="{bench.opened.id} {display.levels.low} {display.levels.high}"/>
+      <Curves/>
     </Plot>
+    <Inspector/>
   </section>
+}
+
+view Curves() {
+  <Waveforms sample_count={@sample_count} levels={display.levels}>
+    for neuron in bench.current.neurons {
+      group = Group.neuron(neuron.letter)
+      if display.shows(group) {
+        <Band envelope={neuron.envelope} group={group} is_faint={group != bench.selected}/>
+      }
+    }
+    if bench.inspected is :spike(position) { <Highlight position={position}/> }
+  </Waveforms>
+}
+
+view Highlight(position: Size) {
+  <polyline
+    class="highlight"
+    points={points(bench.opened.recording.spikes[position].samples).join(" ")}
+  />
+}
+
+view Tools() {
+  <label>
+    <input
+      type="checkbox"
+      role="switch"
+      checked={display.is_isolated}
+      on.change={display.toggle_isolation()}
+    />
+    "Hide the rest"
+  </label>
+  if bench.neuron is some(neuron) {
+    <div class="row buttons">
+      <button
+        class="ghost small"
+        data-tip="Draw the curves afresh around this neuron's spikes"
+        disabled={bench.members.is_empty()}
+        on.click={bench.refit()}
+      >
+        <Icon name={icons.shrink}/>"Refit"
+      </button>
+      // The second click of a double click would delete the next neuron too.
+      <button
+        class="ghost small"
+        aria-label="Delete {neuron.letter.title()}"
+        on.click={if event.click_count < 2 { bench.delete_neuron() }}
+      >
+        <Icon name={icons.trash_2}/>"Delete"
+      </button>
+    </div>
+  }
 }

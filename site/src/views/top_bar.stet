@@ -22,6 +22,24 @@ pub view TopBar() {
     <button class="ghost" on.click={@sheet = :paste}>
       <Icon name={icons.clipboard_paste}/>"Paste spikes"
     </button>
+    <button
+      class="ghost icon end"
+      aria-label="Undo"
+      data-tip="Undo"
+      disabled={not bench.history.can_undo()}
+      on.click={bench.step_back()}
+    >
+      <Icon name={icons.undo_2}/>
+    </button>
+    <button
+      class="ghost icon"
+      aria-label="Redo"
+      data-tip="Redo"
+      disabled={not bench.history.can_redo()}
+      on.click={bench.step_forward()}
+    >
+      <Icon name={icons.redo_2}/>
+    </button>
   </header>
   if @sheet == :paste { <PasteDialog on.close={@sheet = none}/> }
 }

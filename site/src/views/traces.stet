@@ -1,14 +1,16 @@
 // The canvas that has every spike's waveform, in the color of its label.
 import browser
-import ../drawing/axis { Axis }
 import ../drawing/ink { Color, color_of }
 import ../drawing/phosphor { Phosphor }
 import ../state/bench
+import ../state/display
 
 const background_strength = 0.8
 
-live colors: List<Color?> =
-  bench.sorted.labels.map(label => some(color_of(bench.current.group_of(label))))
+live colors: List<Color?> = bench.sorted.labels.map(label => {
+  group = bench.current.group_of(label)
+  if display.shows(group) { some(color_of(group)) } else { none }
+})
 
 // The selected group is painted over the others, and more strongly.
 fn coats() -> List<(Color, F64)> {
@@ -16,8 +18,14 @@ fn coats() -> List<(Color, F64)> {
   others.map(group => (color_of(group), background_strength)) + [(color_of(bench.selected), 1.0)]
 }
 
-pub view Traces(levels: Axis) {
-  var screen = Phosphor(bench.opened.recording, levels)
+fn pick(event: PointerEvent) {
+  found = display.spike_near(event.x / event.width, event.y / event.height)
+  bench.inspect(if found is some(position) { :spike(position) } else { :nothing })
+}
+
+// This keeps what it has drawn, so give it a new key when the recording or the axis changes.
+pub view Traces() {
+  var screen = Phosphor(bench.opened.recording, display.levels)
 
   task paint {
     restart on @colors, bench.selected
@@ -34,5 +42,6 @@ pub view Traces(levels: Axis) {
     height={phosphor.height}
     role="img"
     aria-label="The overlaid waveforms"
+    on.click={pick(event)}
   ></canvas>
 }

@@ -1,0 +1,55 @@
+import test_tabs { css, open_tab }
+import ./sorter { click_scope, counts, curves, open_twelve_spikes, tiles }
+
+with test_tabs
+
+test "adding a neuron wraps the family that was left, and can be undone and redone" {
+  tab = open_tab("/")
+  before = counts(tab)
+  expect tab.is_disabled("Undo")
+  tab.click("Add a neuron")
+  after = counts(tab)
+  expect after[..2] == before[..2] and after[2] > 900 and after.sum() == before.sum()
+  expect tab.texts(css(".tile[aria-pressed=true] .name")) == ["Neuron C"]
+  tab.click("Undo")
+  expect counts(tab) == before
+  tab.click("Redo")
+  expect counts(tab) == after
+}
+
+test "a click finds the trace under it, and a click on nothing lets it go" {
+  tab = open_twelve_spikes()
+
+  // The plot runs from 75.84 µV down to −219.84 µV, so this is −204 µV.
+  click_scope(tab, 0.5, 0.9464)
+  expect tab.texts(css(".inspector p")) == ["Spike 11 at 0.600000 s: Unsorted"]
+  expect tab.attribute(css(".highlight"), "points") == "0,0 1,2040 2,-600"
+  click_scope(tab, 0.5, 0.1)
+  expect tab.count(css(".highlight")) == 0
+}
+
+test "wrapping a clicked spike takes in its whole family, and no other" {
+  tab = open_twelve_spikes()
+  click_scope(tab, 0.5, 0.9464)
+  tab.click("Wrap spikes like this")
+  expect tiles(tab) == ["Neuron A 3 0 pairs", "Ambiguous 0 fit two or more", "Unsorted 9 fit none"]
+}
+
+test "a double click on Delete removes one neuron, whose spikes become unsorted" {
+  tab = open_tab("/")
+  [a, b, _, unsorted] = counts(tab) else panic("there are two neurons")
+  tab.double_click("Delete Neuron A")
+  expect counts(tab) == [b, 0, unsorted + a]
+  expect tab.texts(css(".tile[aria-pressed=true] .name")) == ["Neuron B"]
+}
+
+test "there's no adding a ninth neuron" {
+  tab = open_tab("/")
+  for _ in 0..6 {
+    click_scope(tab, 0.25, 0.8)
+    tab.click("Wrap spikes like this")
+  }
+
+  click_scope(tab, 0.25, 0.8)
+  expect tab.is_disabled("Add a neuron") and tab.is_disabled("Wrap spikes like this")
+}

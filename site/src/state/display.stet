@@ -1,0 +1,36 @@
+// How the waveforms are shown. Nothing here changes a label.
+import ../drawing/axis { Axis }
+import ../drawing/phosphor { along }
+import ../rules/plan { Group }
+import ./bench
+
+// A click finds a trace that's within this share of the plot's height.
+const pick_tolerance = 0.03
+
+// While this is on, only the selected group's spikes show, and its envelope fills the plot.
+pub var is_isolated = false
+
+live recording_levels = Axis.of_recording(bench.opened.recording)
+
+// This always has room for the selected envelope, so no handle is ever out of reach.
+pub live levels = match bench.neuron {
+  some(neuron) if @is_isolated => Axis.of_envelope(neuron.envelope, 0.12)
+  some(neuron) => @recording_levels.joined(Axis.of_envelope(neuron.envelope, 0.03))
+  none => @recording_levels
+}
+
+pub fn toggle_isolation() { @is_isolated = not @is_isolated }
+
+pub fn shows(group: Group) -> Bool { not @is_isolated or group == bench.selected }
+
+// The visible spike that passes nearest to a point, which is given as shares of the plot's size.
+pub fn spike_near(from_left: F64, from_top: F64) -> Size? {
+  var nearest: Size? = none, least_gap = pick_tolerance
+  for position, spike in bench.opened.recording.spikes {
+    if not shows(bench.current.group_of(bench.sorted.labels[position])) { continue }
+    gap = (@levels.from_top(along(spike.samples.map(it => F64(it)), from_left)) - from_top).abs()
+    if gap < least_gap { (nearest, least_gap) = (position, gap) }
+  }
+
+  nearest
+}
