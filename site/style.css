@@ -33,6 +33,8 @@ dialog.roomy { width: min(42rem, 100vw - 1.5rem); max-width: none; }
 }
 .panel > header { display: flex; flex-wrap: wrap; align-items: center; gap: 0.3rem 0.8rem; min-height: 1.9rem; }
 .panel h2 { font-size: 0.95rem; }
+.panel :is(select, input:not([type])) { min-height: 1.9rem; padding-block: 0; font-size: 0.85rem; }
+.panel label { display: flex; align-items: center; gap: 0.4rem; font-size: 0.85rem; font-weight: 400; white-space: nowrap; }
 .panel > header > h2 { margin-inline-end: auto; }
 
 @media (max-width: 62rem) {

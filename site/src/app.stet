@@ -2,13 +2,14 @@
 import widgets/toasts
 import widgets/tooltips
 import ./state/bench
+import ./state/commands
 import ./views/ledger { Ledger }
 import ./views/plot { Inked }
 import ./views/scope { Scope }
 import ./views/top_bar { TopBar }
 
 view Page() {
-  <div class="dark page">
+  <div class="dark page" on.keydown={commands.hear(event)}>
     <TopBar/>
     <main>
       <Ledger/>

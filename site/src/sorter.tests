@@ -58,3 +58,39 @@ pub fn click_scope(tab: BrowserTab, from_left: F64, from_top: F64) {
 pub fn curves(tab: BrowserTab) -> List<Text?> {
   ["upper", "lower"].map(side => tab.attribute(css(".scope .band:not(.faint) .{side}"), "points"))
 }
+
+pub const upper_trough = "Upper handle at 0.03 ms"
+pub const lower_trough = "Lower handle at 0.03 ms"
+
+pub fn slider(name: Str) -> Text { css("[role=slider][aria-label='{name}']") }
+
+pub fn set_handle(tab: BrowserTab, name: Str, microvolts: Str) {
+  tab.focus(slider(name))
+  tab.type("Handle voltage", microvolts)
+  tab.press("enter")
+}
+
+// Adds a neuron that takes whichever of the twelve spikes have a trough between these voltages.
+pub fn add_neuron(tab: BrowserTab, lower: Int, upper: Int) {
+  tab.click("Add a neuron")
+  for offset in ["0.00", "0.03", "0.07"] {
+    set_handle(tab, "Upper handle at {offset} ms", "65")
+    set_handle(tab, "Lower handle at {offset} ms", "{lower}")
+  }
+
+  set_handle(tab, upper_trough, "{upper}")
+}
+
+// Neuron A has the nine shallower spikes, which make three suspicious pairs.
+pub fn open_mixture() -> BrowserTab {
+  tab = open_twelve_spikes()
+  add_neuron(tab, -140, -90)
+  tab
+}
+
+// Moves the pointer to a voltage at the trough. The twelve spikes' plot runs from 75.84 µV down to
+// −219.84 µV.
+pub fn point_at_trough(tab: BrowserTab, microvolts: F64) {
+  box = tab.bounding_box(css("#traces"))
+  tab.point_at(css("#traces"), box.width / 2.0, box.height * (75.84 - microvolts) / 295.68)
+}

@@ -3,6 +3,7 @@ import ./envelope { Envelope }
 import ./handle { Handle, spread }
 import ./pairs { Refractory }
 import ./sorting { Label }
+import ./units { Level }
 
 pub type Letter = a | b | c | d | e | f | g | h
 
@@ -77,4 +78,11 @@ pub fn Plan.set_envelope(edit self, index: Size, envelope: Envelope) {
   claim @envelopes() == (old @envelopes()).with_item_at(index, envelope)
 
   @neurons[index].envelope = envelope
+}
+
+// Moves a handle to `level`, or as near as the other curve allows.
+pub fn Plan.place(edit self, index: Size, handle: Handle, level: Level) {
+  envelope = @neurons[index].envelope
+  moved = envelope.moved(handle, Int(level) - envelope.level_at(handle))
+  @set_envelope(index, moved)
 }

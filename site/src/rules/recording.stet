@@ -32,6 +32,11 @@ pub fn Recording.duration(self) -> Int { @spikes[@spikes.size - 1].time - @start
 // How many milliseconds into a waveform this sample was taken.
 pub fn Recording.offset_of(self, sample: Int) -> F64 { F64(sample) * 1000.0 / F64(@sample_rate) }
 
+// This has enough places to tell one sample from the next.
+pub fn Recording.offset_text(self, sample: Int) -> Text {
+  "{@offset_of(sample).to_fixed(if @sample_rate > 100_000 { 3 } else { 2 })} ms"
+}
+
 test "spikes are put in order of time, and those that tie keep their order" {
   times: List<Time> = [900, -100, 900, 400]
   spikes = List.filled_by(4, i => Spike { number: i + 1, time: times[i], samples: [0, 0] })

@@ -10,14 +10,16 @@ pub type Level = i32 where -max_level <= it <= max_level
 // A moment in microseconds. The range has room for times that are counted from 1970.
 pub type Time = Int where -max_time <= it <= max_time
 
-type Tenths = Decimal(1)
+// A voltage as it's typed and shown. Its `units` are levels.
+pub type Microvolts = Decimal(1)
+
 type Millionths = Decimal(6)
 
 pub fn nearest_level(level: F64) -> Level {
   i32(level.round().to_int_clamped(-max_level, max_level))
 }
 
-pub fn microvolts(level: Int) -> Text { "{Tenths.units(level)} µV".replace("-", "−") }
+pub fn microvolts(level: Int) -> Text { "{Microvolts.units(level)} µV".replace("-", "−") }
 
 pub fn milliseconds(microseconds: Int) -> Text { "{F64(microseconds) / 1000.0} ms" }
 

@@ -1,28 +1,41 @@
 // The recording that's open, and the person's plan for it. All the figures are derived from those.
 import extra/undo
 import ../rules/family
+import ../rules/handle { Handle }
+import ../rules/units { Level }
 import ../rules/pairs { count_pairs }
 import ../rules/plan { Group, Neuron, Plan }
 import ../rules/sorting { Sorting }
 import ../rules/subject { Subject, from_scene }
 
 // What's being looked at closely. A spike is known by its position in the recording.
-pub type Inspected = nothing | spike(Size)
+pub type Inspected = nothing | spike(Size) | handle(Handle)
+
+// One of the selected neuron's handles, and where it's being held.
+pub data Drag { handle: Handle, level: Level }
 
 pub var opened = from_scene(:look_alikes)
-pub var current = @opened.first_plan
+pub var settled = @opened.first_plan
+pub var drag: Drag? = none
 pub var history = undo.History<Plan>.new()
 pub var inspected = Inspected.nothing
 var chosen = Group.neuron(:a)
+
+// The plan as it would be if the handle that's held were let go.
+pub live current = if @drag is some(drag) {
+  with_handle_at(drag.handle, drag.level)
+} else {
+  @settled
+}
 
 pub live sorted = Sorting(@opened.recording, @current.envelopes())
 pub live pair_counts = @sorted.trains.map(train => count_pairs(train, @current.refractory))
 
 // If the chosen neuron has gone, the first group is selected in its place.
-pub live selected = if @current.groups().has(@chosen) { @chosen } else { @current.groups()[0] }
+pub live selected = if @settled.groups().has(@chosen) { @chosen } else { @settled.groups()[0] }
 
 // The selected neuron's place in the plan.
-pub live index: Size? = if @selected is :neuron(letter) { @current.find(letter) } else { none }
+pub live index: Size? = if @selected is :neuron(letter) { @settled.find(letter) } else { none }
 pub live neuron: Neuron? = @index.map(it => @current.neurons[it])
 
 // The positions of the selected group's spikes.
@@ -31,11 +44,26 @@ pub live members = @sorted.positions_of(match @index {
   none => if @selected == :ambiguous { :ambiguous } else { :unsorted }
 })
 
-pub live has_room = @current.free_letter() is not none
+live settled_trains = Sorting(@opened.recording, @settled.envelopes()).trains
+
+// The spikes and the suspicious pairs that the selected neuron has gained in this drag.
+pub live drag_effect: (Int, Int)? = if @drag is not none and @index is some(index) {
+  before = @settled_trains[index]
+  some(
+    (@members.size - before.size, @pair_counts[index] - count_pairs(before, @settled.refractory))
+  )
+} else {
+  none
+}
+
+pub live has_room = @settled.free_letter() is not none
+
+// Call this whenever the handle that's held or inspected may no longer be there.
+pub fn let_go() { (@drag, @inspected) = (none, :nothing) }
 
 pub fn select(group: Group) {
+  let_go()
   @chosen = group
-  @inspected = :nothing
 }
 
 pub fn inspect(target: Inspected) { @inspected = target }
@@ -43,24 +71,33 @@ pub fn inspect(target: Inspected) { @inspected = target }
 pub fn open(take next: Subject) {
   if next.id == @opened.id { return }
   @opened = next
-  @current = @opened.first_plan
+  @settled = @opened.first_plan
   @history.clear()
   select(:neuron(:a))
 }
 
 // Every edit goes through here, and is one step to undo.
 fn change_to(take next: Plan) {
-  if next == @current { return }
-  @history.record(replace(edit @current, next))
+  cancel_drag()
+  if next == @settled { return }
+  @history.record(replace(edit @settled, next))
 }
 
-pub fn step_back() { @history.undo(edit @current) }
-pub fn step_forward() { @history.redo(edit @current) }
+// During a drag, the latest thing to undo is the drag itself.
+pub fn step_back() {
+  if @drag is none { @history.undo(edit @settled) }
+  let_go()
+}
+
+pub fn step_forward() {
+  @history.redo(edit @settled)
+  let_go()
+}
 
 // Adds a neuron for the spikes that have this one's label and shape.
 pub fn wrap_family_of(seed: Size) {
   pool = @sorted.positions_of(@sorted.labels[seed])
-  var next = @current
+  var next = @settled
   envelope = family.wrap(@opened.recording, family.relatives(@opened.recording, pool, seed))
   letter = next.add(envelope) else return
   change_to(next)
@@ -75,14 +112,36 @@ pub fn wrap_likely_family() {
 // Draws the selected neuron's envelope afresh, around the spikes that it has now.
 pub fn refit() {
   if @members.is_empty() { return }
-  var next = @current
+  var next = @settled
   next.set_envelope(@index else return, family.wrap(@opened.recording, @members))
   change_to(next)
 }
 
 pub fn delete_neuron() {
   :neuron(letter) = @selected else return
-  var next = @current
+  var next = @settled
   next.remove(letter)
   change_to(next)
+  let_go()
 }
+
+fn with_handle_at(handle: Handle, level: Level) -> Plan {
+  var next = @settled
+  if @index is some(index) { next.place(index, handle, level) }
+  next
+}
+
+pub fn place(handle: Handle, level: Level) { change_to(with_handle_at(handle, level)) }
+
+pub fn begin_drag(handle: Handle) {
+  level = @neuron?.envelope.level_at(handle) else return
+  @inspected = :handle(handle)
+  @drag = Drag { handle, level }
+}
+
+pub fn drag_to(level: Level) {
+  if edit @drag is some(drag) { drag.level = level }
+}
+
+pub fn end_drag() { change_to(@current) }
+pub fn cancel_drag() { @drag = none }

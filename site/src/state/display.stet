@@ -1,7 +1,7 @@
 // How the waveforms are shown. Nothing here changes a label.
 import ../drawing/axis { Axis }
 import ../drawing/phosphor { along }
-import ../rules/plan { Group }
+import ../rules/plan { Detail, Group }
 import ./bench
 
 // A click finds a trace that's within this share of the plot's height.
@@ -9,17 +9,27 @@ const pick_tolerance = 0.03
 
 // While this is on, only the selected group's spikes show, and its envelope fills the plot.
 pub var is_isolated = false
+pub var detail = Detail.medium
 
 live recording_levels = Axis.of_recording(bench.opened.recording)
 
-// This always has room for the selected envelope, so no handle is ever out of reach.
-pub live levels = match bench.neuron {
+// This always has room for the selected envelope, so no handle is ever out of reach. It holds
+// still during a drag.
+pub live levels = match bench.index.map(it => bench.settled.neurons[it]) {
   some(neuron) if @is_isolated => Axis.of_envelope(neuron.envelope, 0.12)
   some(neuron) => @recording_levels.joined(Axis.of_envelope(neuron.envelope, 0.03))
   none => @recording_levels
 }
 
-pub fn toggle_isolation() { @is_isolated = not @is_isolated }
+pub fn toggle_isolation() {
+  bench.cancel_drag()
+  @is_isolated = not @is_isolated
+}
+
+pub fn set_detail(wanted: Detail) {
+  bench.let_go()
+  @detail = wanted
+}
 
 pub fn shows(group: Group) -> Bool { not @is_isolated or group == bench.selected }
 

@@ -1,11 +1,19 @@
 // The line under the waveforms, which describes whatever was last pressed there.
-import ../rules/units { seconds }
+import ../rules/handle { Handle }
+import ../rules/plan { Neuron }
+import ../rules/units { Microvolts, nearest_level, seconds }
+import ./handles { name_of }
 import ../state/bench
 
 pub view Inspector() {
   <div class="inspector">
     match bench.inspected {
       :spike(position) => <AboutSpike position={position}/>
+      :handle(handle) if bench.neuron is some(neuron) => <AboutHandle
+        handle={handle}
+        neuron={neuron}
+        key={name_of(handle)}
+      />
       else => <Hint/>
     }
   </div>
@@ -36,4 +44,28 @@ view AboutSpike(position: Size) {
   <button class="small" disabled={not bench.has_room} on.click={bench.wrap_family_of(position)}>
     "Wrap spikes like this"
   </button>
+}
+
+view AboutHandle(handle: Handle, neuron: Neuron) {
+  live voltage = Microvolts.units(neuron.envelope.level_at(handle))
+
+  <label>
+    {name_of(handle)}
+    <input
+      aria-label="Handle voltage"
+      value={@voltage}
+      on.change={bench.place(handle, nearest_level(F64(value.units)))}
+    />
+    "µV"
+  </label>
+  if bench.drag_effect is some((spikes, pairs)) {
+    <p><strong>"{signed(spikes, "spike", "spikes")}, {signed(pairs, "pair", "pairs")}"</strong></p>
+    <small class="wide-only">"Escape puts it back."</small>
+  } else {
+    <small class="wide-only">"The arrow keys move a handle by 1 µV, or by 10 with Shift."</small>
+  }
+}
+
+fn signed(change: Int, one: Str, many: Str) -> Text {
+  "{if change < 0 { "−" } else { "+" }}{change.abs().with_noun(one, many)}"
 }

@@ -1,10 +1,11 @@
 // The main plot, which has the envelopes over the waveforms.
 import icons { Icon }
 import ../drawing/axis { Axis }
-import ../rules/plan { Group }
+import ../rules/plan { Detail, Group }
 import ../rules/units { levels_per_microvolt }
 import ../state/bench
 import ../state/display
+import ./handles { Handles }
 import ./inspector { Inspector }
 import ./plot { Band, Plot, Waveforms, points }
 import ./traces { Traces }
@@ -20,6 +21,7 @@ pub view Scope() {
     <Plot across={@offsets} across_unit="ms" up={@voltages} up_unit="µV" rows={8}>
       <Traces key="{bench.opened.id} {display.levels.low} {display.levels.high}"/>
       <Curves/>
+      if bench.neuron is some(neuron) { <Handles neuron={neuron} key={neuron.letter}/> }
     </Plot>
     <Inspector/>
   </section>
@@ -55,6 +57,12 @@ view Tools() {
     "Hide the rest"
   </label>
   if bench.neuron is some(neuron) {
+    <label>
+      "Handles"
+      <select value={display.detail} on.change={display.set_detail(value)}>
+        for detail in Detail.all { <option value={detail.name}>{detail.title}</option> }
+      </select>
+    </label>
     <div class="row buttons">
       <button
         class="ghost small"
