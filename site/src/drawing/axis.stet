@@ -26,8 +26,11 @@ pub fn Axis.of_envelope(envelope: Envelope, spare: F64) -> Axis {
   Axis.around(F64(low), F64(high), spare)
 }
 
-pub fn Axis.joined(self, other: Axis) -> Axis {
-  Axis { low: min(@low, other.low), high: max(@high, other.high) }
+pub fn Axis.stretched_over(self, other: Axis) -> Axis {
+  Axis {
+    low: if other.low < @low { other.rounded_out().low } else { @low },
+    high: if other.high > @high { other.rounded_out().high } else { @high },
+  }
 }
 
 pub fn Axis.span(self) -> F64 { @high - @low }
@@ -38,13 +41,24 @@ pub fn Axis.from_top(self, value: F64) -> F64 { (@high - value) / @span() }
 
 pub fn Axis.in_units_of(self, unit: F64) -> Axis { Axis { low: @low / unit, high: @high / unit } }
 
+// The smallest round number that crosses the axis in `most` steps.
+fn Axis.round_step(self, most: Int) -> F64 {
+  least = @span() / F64(most)
+  power = 10.0.pow(least.log10().floor())
+  power * ([1.0, 2.0, 5.0].first_where(factor => factor * power >= least) else 10.0)
+}
+
+// Moves both ends out to round numbers, so that a small change to what's plotted leaves them still.
+pub fn Axis.rounded_out(self) -> Axis {
+  step = @round_step(20)
+  Axis { low: (@low / step).floor() * step, high: (@high / step).ceil() * step }
+}
+
 pub data Tick { key label: Text, value: F64 }
 
 // Round values to label, no more than `most` steps apart from first to last.
 pub fn Axis.ticks(self, most: Int) -> List<Tick> {
-  least_step = @span() / F64(most)
-  power = 10.0.pow(least_step.log10().floor())
-  step = power * ([1.0, 2.0, 5.0].first_where(factor => factor * power >= least_step) else 10.0)
+  step = @round_step(most)
   places = (-step.log10() - 0.001).ceil().to_int_clamped(0, 9)
 
   var ticks = List<Tick>(), multiple = (@low / step).ceil()
@@ -62,5 +76,8 @@ test "ticks fall on round numbers" {
   expect Axis { low: -130.0, high: 60.0 }.ticks(5).map(it => it.label) == ["−100", "−50", "0", "50"]
   expect Axis { low: -0.1, high: 0.5 }.ticks(4).map(it => it.label) == ["0.0", "0.2", "0.4"]
 }
+
+expect Axis { low: 0.0, high: 95.0 }.stretched_over(Axis { low: -13.0, high: 94.0 })
+  == Axis { low: -20.0, high: 95.0 }
 
 expect Axis.around(5.0, 5.0, 0.1).from_top(5.0) == 0.5

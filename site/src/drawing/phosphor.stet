@@ -9,7 +9,7 @@ import ./ink { Color, backdrop }
 pub const width = 1000
 pub const height = 480
 
-// What one trace adds to a pixel that it covers fully.
+// A pixel's height is divided into this many steps, and a trace adds one for each that it covers.
 const full_cover = 8
 
 type Layer { color: Color, cover: List<i32>, traces: Int = 0 }
@@ -21,15 +21,22 @@ pub fn Phosphor.new(recording: Recording, axis: Axis) -> Phosphor {
   Phosphor { axis, layers: [], drawn: List.filled(recording.spikes.size, none) }
 }
 
-// Gives each spike its color, or hides it if that's none.
-pub fn Phosphor.recolor(edit self, recording: Recording, colors: [Color?]) {
+// Gives each spike its color, or hides it if that's none. It changes no more than `most` spikes, so
+// that a large recording can't freeze the page, and returns whether it has finished.
+pub fn Phosphor.recolor(edit self, recording: Recording, colors: [Color?], most: Int) -> Bool {
+  var changed = 0
   for position, spike in recording.spikes {
     wanted: Size? = if colors[position] is some(color) { @layer_for(color) } else { none }
     if wanted == @drawn[position] { continue }
-    if @drawn[position] is some(layer) { @layers[layer].trace(spike.samples, @axis, -1) }
-    if wanted is some(layer) { @layers[layer].trace(spike.samples, @axis, 1) }
+    if changed == most { return false }
+    edges = column_edges(spike.samples, @axis)
+    if @drawn[position] is some(layer) { @layers[layer].trace(edges, -1) }
+    if wanted is some(layer) { @layers[layer].trace(edges, 1) }
     @drawn[position] = wanted
+    changed += 1
   }
+
+  true
 }
 
 fn Phosphor.layer_for(edit self, color: Color) -> Size {
@@ -38,36 +45,40 @@ fn Phosphor.layer_for(edit self, color: Color) -> Size {
   @layers.size - 1
 }
 
-// Adds a waveform, or takes it away if `sign` is -1.
-fn Layer.trace(edit self, samples: [Level], axis: Axis, sign: i32) {
-  @traces += sign
-  rows = samples.map(level => axis.from_top(F64(level)) * F64(height))
-  var left = rows[0]
-  for column in 0..width {
-    right = along(rows, F64(column + 1) / F64(width))
-    top = min(left, right) - 0.5
-    bottom = max(left, right) + 0.5
-    for row in top.to_int_clamped(0, height)..bottom.ceil().to_int_clamped(0, height) {
-      share = min(bottom, F64(row + 1)) - max(top, F64(row))
-      @cover[row * width + column] += sign
-        * i32((share * F64(full_cover) + 0.5).to_int_clamped(0, full_cover))
-    }
-
-    left = right
-  }
+// How many steps from the top a waveform is, at each edge of each column of pixels.
+fn column_edges(samples: [Level], axis: Axis) -> List<i32> {
+  steps = samples.map(level => axis.from_top(F64(level)) * F64(height * full_cover))
+  List.filled_by(width + 1, edge => {
+    i32(along(steps, F64(edge) / F64(width)).to_int_clamped(-full_cover, (height + 1) * full_cover))
+  })
 }
 
 // The value a share of the way along a line that joins these evenly spaced values.
-pub fn along(values: [F64], share: F64) -> F64 {
+pub inline fn along(values: [F64], share: F64) -> F64 {
   at = share * F64(values.size - 1)
   before = at.to_int_clamped(0, values.size - 2)
   values[before] + (values[before + 1] - values[before]) * (at - F64(before))
 }
 
+// Adds a line that's a pixel thick, or takes it away if `sign` is -1.
+fn Layer.trace(edit self, edges: [i32], sign: i32) {
+  @traces += sign
+  for column in 0..width {
+    var top = max(min(edges[column], edges[column + 1]) - full_cover / 2, 0)
+    bottom = min(max(edges[column], edges[column + 1]) + full_cover / 2, height * full_cover)
+    while top < bottom {
+      row = top / full_cover
+      next = min(bottom, (row + 1) * full_cover)
+      @cover[row * width + column] += sign * (next - top)
+      top = next
+    }
+  }
+}
+
 // The picture's red, green, blue and opacity bytes. `coats` has each color to show and its
 // strength, from back to front.
 pub fn Phosphor.pixels(self, coats: [(Color, F64)]) -> List<u8> {
-  var pixels = [backdrop.red, backdrop.green, backdrop.blue, 255].repeat(width * height)
+  var pixels = blank_pixels()
   for (color, strength) in coats {
     layer = @layers.first_where(it => it.color == color and it.traces > 0) else continue
     glow = glow_table(@drawn.size, strength)
@@ -78,6 +89,15 @@ pub fn Phosphor.pixels(self, coats: [(Color, F64)]) -> List<u8> {
       pixels[4 * pixel + 1] = blend(pixels[4 * pixel + 1], color.green, opacity)
       pixels[4 * pixel + 2] = blend(pixels[4 * pixel + 2], color.blue, opacity)
     }
+  }
+
+  pixels
+}
+
+fn blank_pixels() -> List<u8> {
+  var pixels = List.filled(4 * width * height, u8(255))
+  for at in 0..4 * width * height by 4 {
+    (pixels[at], pixels[at + 1], pixels[at + 2]) = (backdrop.red, backdrop.green, backdrop.blue)
   }
 
   pixels

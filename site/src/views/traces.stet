@@ -6,6 +6,7 @@ import ../state/bench
 import ../state/display
 
 const background_strength = 0.8
+const spikes_per_frame = 500
 
 live colors: List<Color?> = bench.sorted.labels.map(label => {
   group = bench.current.group_of(label)
@@ -32,8 +33,12 @@ pub view Traces() {
 
     await next_draw()
     pen = document.element("canvas#traces").get_context("2d") else return
-    @screen.recolor(bench.opened.recording, @colors)
-    pen.put_image_data(ImageData(@screen.pixels(coats()), phosphor.width, phosphor.height), 0, 0)
+    loop {
+      is_finished = @screen.recolor(bench.opened.recording, @colors, spikes_per_frame)
+      pen.put_image_data(ImageData(@screen.pixels(coats()), phosphor.width, phosphor.height), 0, 0)
+      if is_finished { return }
+      _ = await Window.next_frame()
+    }
   }
 
   <canvas
