@@ -9,6 +9,9 @@
   --background: #0b111c;
   --card: #121a28;
   --popover: #182233;
+  --muted: #182233;
+  --secondary: #222e44;
+  --accent: #2b3952;
   --border: #243047;
   --font-size: 14px;
   font-variant-numeric: tabular-nums;
@@ -19,6 +22,7 @@
 main { flex: 1; gap: 0.4rem; }
 .workspace { display: grid; flex: 1; grid-template-columns: minmax(0, 1fr) clamp(22rem, 28vw, 28rem); gap: 0.65rem; }
 
+h1, .panel :is(h2, p) { margin: 0; }
 small { color: var(--muted-foreground); }
 canvas { position: absolute; inset: 0; width: 100%; height: 100%; border-radius: 4px; }
 dialog.roomy { width: min(42rem, 100vw - 1.5rem); max-width: none; }

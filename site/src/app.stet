@@ -6,6 +6,8 @@ import ./state/commands
 import ./views/ledger { Ledger }
 import ./views/plot { Inked }
 import ./views/scope { Scope }
+import ./views/suggestions { Suggestions }
+import ./views/timing { Leftovers, Timing }
 import ./views/top_bar { TopBar }
 
 view Page() {
@@ -16,6 +18,14 @@ view Page() {
       <Inked group={bench.selected}>
         <div class="workspace">
           <div class="column"><Scope/></div>
+          <div class="column">
+            if bench.index is some(index) {
+              <Timing index={index}/>
+              <Suggestions index={index}/>
+            } else {
+              <Leftovers/>
+            }
+          </div>
         </div>
       </Inked>
     </main>

@@ -1,5 +1,5 @@
 // Steps that the page tests share, and a recording that's small enough to work out by hand.
-import test_tabs { BrowserTab, css, open_tab }
+import test_tabs { BrowserTab, TestColor, css, open_tab }
 
 // Six shallow spikes, and three deeper ones that each come within 2 ms of a shallow one. The last
 // three are deeper still, and the first of those comes 0.4 ms after one of the middle three.
@@ -46,9 +46,9 @@ pub fn counts(tab: BrowserTab) -> List<Int> {
 }
 
 // Clicks the waveforms at a point that's given as shares of the plot's width and height.
-pub fn click_scope(tab: BrowserTab, from_left: F64, from_top: F64) {
+pub fn click_scope(tab: BrowserTab, across: F64, down: F64) {
   box = tab.bounding_box(css("#traces"))
-  tab.point_at(css("#traces"), box.width * from_left, box.height * from_top)
+  tab.point_at(css(".picker"), box.width * across, box.height * down)
   tab.pointer_down()
   tab.pointer_up()
 }
@@ -88,9 +88,16 @@ pub fn open_mixture() -> BrowserTab {
   tab
 }
 
-// Moves the pointer to a voltage at the trough. The twelve spikes' plot runs from 75.84 µV down to
-// −219.84 µV.
+// The twelve spikes' plot runs from 75.84 µV down to −219.84 µV.
+pub fn from_top(microvolts: F64) -> F64 { (75.84 - microvolts) / 295.68 }
+
 pub fn point_at_trough(tab: BrowserTab, microvolts: F64) {
   box = tab.bounding_box(css("#traces"))
-  tab.point_at(css("#traces"), box.width / 2.0, box.height * (75.84 - microvolts) / 295.68)
+  tab.point_at(css(".picker"), box.width / 2.0, box.height * from_top(microvolts))
+}
+
+// The color of the waveforms at a voltage of the twelve spikes' trough.
+pub fn color_at_trough(tab: BrowserTab, microvolts: F64) -> TestColor {
+  box = tab.bounding_box(css("#traces"))
+  tab.color_at(css("#traces"), box.width / 2.0, box.height * from_top(microvolts))
 }

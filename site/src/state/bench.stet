@@ -2,8 +2,9 @@
 import extra/undo
 import ../rules/family
 import ../rules/handle { Handle }
+import ../rules/tightening { Tightening }
 import ../rules/units { Level }
-import ../rules/pairs { count_pairs }
+import ../rules/pairs { Refractory, count_pairs }
 import ../rules/plan { Group, Neuron, Plan }
 import ../rules/sorting { Sorting }
 import ../rules/subject { Subject, from_scene }
@@ -44,11 +45,11 @@ pub live members = @sorted.positions_of(match @index {
   none => if @selected == :ambiguous { :ambiguous } else { :unsorted }
 })
 
-live settled_trains = Sorting(@opened.recording, @settled.envelopes()).trains
+live sorted_before_drag = Sorting(@opened.recording, @settled.envelopes())
 
 // The spikes and the suspicious pairs that the selected neuron has gained in this drag.
 pub live drag_effect: (Int, Int)? = if @drag is not none and @index is some(index) {
-  before = @settled_trains[index]
+  before = @sorted_before_drag.trains[index]
   some(
     (@members.size - before.size, @pair_counts[index] - count_pairs(before, @settled.refractory))
   )
@@ -125,6 +126,12 @@ pub fn delete_neuron() {
   let_go()
 }
 
+pub fn set_refractory(limit: Refractory) {
+  var next = @settled
+  next.refractory = limit
+  change_to(next)
+}
+
 fn with_handle_at(handle: Handle, level: Level) -> Plan {
   var next = @settled
   if @index is some(index) { next.place(index, handle, level) }
@@ -132,6 +139,13 @@ fn with_handle_at(handle: Handle, level: Level) -> Plan {
 }
 
 pub fn place(handle: Handle, level: Level) { change_to(with_handle_at(handle, level)) }
+
+pub fn tighten(tightening: Tightening) {
+  var next = @settled
+  next.set_envelope(tightening.move.neuron, tightening.envelope)
+  change_to(next)
+  inspect(:handle(tightening.move.handle))
+}
 
 pub fn begin_drag(handle: Handle) {
   level = @neuron?.envelope.level_at(handle) else return

@@ -25,3 +25,14 @@
   transition: scale 0.1s;
 }
 .handle:hover::before, .current::before { scale: 1.3; background: white; }
+
+.suggested::before { background: var(--alarm); }
+
+@media (prefers-reduced-motion: no-preference) {
+  .suggested::before { animation: beckon 1.6s ease-out 6; }
+}
+
+@keyframes beckon {
+  from { box-shadow: 0 0 0 0 var(--alarm); }
+  to { box-shadow: 0 0 0 12px transparent; }
+}

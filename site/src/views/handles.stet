@@ -3,6 +3,7 @@ import page
 import ../rules/handle { Handle }
 import ../rules/plan { Neuron }
 import ../rules/units { levels_per_microvolt, microvolts, nearest_level }
+import ../state/advice
 import ../state/bench
 import ../state/display
 
@@ -54,6 +55,7 @@ pub view Handles(neuron: Neuron) {
     level = neuron.envelope.level_at(handle)
     <div
       class="handle"
+      class.suggested={advice.marked?.move.handle == handle}
       class.current={bench.inspected == :handle(handle)}
       style.left="{100.0 * F64(handle.sample) / F64(neuron.envelope.bounds.size - 1)}%"
       style.top="{100.0 * display.levels.from_top(F64(level))}%"

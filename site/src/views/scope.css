@@ -1,9 +1,5 @@
-.scope { --plot-height: 20rem; flex: 1; }
+.scope { --plot-height: 19rem; flex: 1; }
 .buttons { --gap: 0; }
-.highlight {
-  fill: none;
-  stroke: white;
-  stroke-width: 2;
-  stroke-linejoin: round;
-  vector-effect: non-scaling-stroke;
-}
+
+polyline { fill: none; stroke: white; stroke-width: 2; stroke-linejoin: round; vector-effect: non-scaling-stroke; }
+.proposed { stroke: var(--alarm); stroke-dasharray: 5 4; }

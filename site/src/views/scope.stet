@@ -3,6 +3,7 @@ import icons { Icon }
 import ../drawing/axis { Axis }
 import ../rules/plan { Detail, Group }
 import ../rules/units { levels_per_microvolt }
+import ../state/advice
 import ../state/bench
 import ../state/display
 import ./handles { Handles }
@@ -29,6 +30,13 @@ pub view Scope() {
 
 view Curves() {
   <Waveforms sample_count={@sample_count} levels={display.levels}>
+    // This lies under the real curve, so it shows only where the two differ.
+    if advice.marked is some(marked) {
+      <polyline
+        class="proposed"
+        points={points(marked.envelope.curve(marked.move.handle.side)).join(" ")}
+      />
+    }
     for neuron in bench.current.neurons {
       group = Group.neuron(neuron.letter)
       if display.shows(group) {

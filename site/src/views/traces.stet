@@ -1,22 +1,19 @@
 // The canvas that has every spike's waveform, in the color of its label.
 import browser
-import ../drawing/ink { Color, color_of }
+import ../drawing/ink { Color, alarm, color_of }
 import ../drawing/phosphor { Phosphor }
+import ../state/advice
 import ../state/bench
 import ../state/display
 
 const background_strength = 0.8
 const spikes_per_frame = 500
 
-live colors: List<Color?> = bench.sorted.labels.map(label => {
-  group = bench.current.group_of(label)
-  if display.shows(group) { some(color_of(group)) } else { none }
-})
-
 // The selected group is painted over the others, and more strongly.
 fn coats() -> List<(Color, F64)> {
   others = bench.current.groups().reversed().filter(group => group != bench.selected)
-  others.map(group => (color_of(group), background_strength)) + [(color_of(bench.selected), 1.0)]
+  others.map(group => (color_of(group), background_strength))
+    + [(color_of(bench.selected), 1.0), (alarm, 1.0)]
 }
 
 fn pick(event: PointerEvent) {
@@ -29,12 +26,12 @@ pub view Traces() {
   var screen = Phosphor(bench.opened.recording, display.levels)
 
   task paint {
-    restart on @colors, bench.selected
+    restart on advice.colors, bench.selected
 
     await next_draw()
     pen = document.element("canvas#traces").get_context("2d") else return
     loop {
-      is_finished = @screen.recolor(bench.opened.recording, @colors, spikes_per_frame)
+      is_finished = @screen.recolor(bench.opened.recording, advice.colors, spikes_per_frame)
       pen.put_image_data(ImageData(@screen.pixels(coats()), phosphor.width, phosphor.height), 0, 0)
       if is_finished { return }
       _ = await Window.next_frame()
@@ -47,6 +44,8 @@ pub view Traces() {
     height={phosphor.height}
     role="img"
     aria-label="The overlaid waveforms"
-    on.click={pick(event)}
   ></canvas>
+
+  // With a keyboard, "Add a neuron" finds a family in place of this.
+  <div class="picker" role="presentation" on.click={pick(event)}></div>
 }

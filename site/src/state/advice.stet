@@ -1,0 +1,44 @@
+// The suggestions for the selected neuron. They're derived from the plan, so they're never stale.
+import ../drawing/ink { Color, alarm, color_of }
+import ../rules/suggest { suggest }
+import ../rules/tightening { Move, Tightening }
+import ./bench
+import ./display
+
+var pointed_at: Move? = none
+
+pub live suggestions: List<Tightening> = match bench.index {
+  some(index) => {
+    plan = bench.settled
+    handles = plan.neurons[index].handles(display.detail)
+    suggest(bench.opened.recording, plan.envelopes(), index, handles, plan.refractory)
+  }
+  none => []
+}
+
+// The suggestion that has the pointer or the focus, whose spikes are painted red.
+pub live previewed: Tightening? =
+  @suggestions.first_where(it => it.move == @pointed_at and bench.drag is none)
+
+// The suggestion whose handle and curve are marked on the waveforms.
+pub live marked: Tightening? = if @previewed is none { @suggestions.first() } else { @previewed }
+
+pub fn preview(move: Move?) { @pointed_at = move }
+
+pub fn apply(suggestion: Tightening) {
+  @pointed_at = none
+  bench.tighten(suggestion)
+}
+
+// The color of each spike in the recording, or none if it's hidden.
+pub live colors: List<Color?> = List.filled_by(bench.sorted.labels.size, position => {
+  label = bench.sorted.labels[position]
+  if @previewed is some(tightening)
+      and label == :neuron(tightening.move.neuron)
+      and not tightening.envelope.fits(bench.opened.recording.spikes[position].samples) {
+    return some(alarm)
+  }
+
+  group = bench.current.group_of(label)
+  if display.shows(group) { some(color_of(group)) } else { none }
+})

@@ -1,0 +1,62 @@
+import test_tabs { BrowserTab, css, open_tab }
+import ./sorter {
+  add_neuron, color_at_trough, counts, curves, lower_trough, open_mixture, tiles, upper_trough,
+}
+
+with test_tabs
+
+fn offers(tab: BrowserTab) -> List<Text> { tab.texts(css(".suggestions li :is(p, small)")) }
+
+fn numbers_in(text: Str) -> List<Int> {
+  text.replace(",", "").words().list().filter_map(word => word.to_int())
+}
+
+test "a suggestion marks its handle and its curve, and does just what it says" {
+  tab = open_mixture()
+  expect offers(tab) == [
+    "{lower_trough}, up to −127.9 µV",
+    "Removes 3 spikes and 3 pairs",
+    "{upper_trough}, down to −102.1 µV",
+    "Removes 5 spikes and 3 pairs",
+  ]
+  expect tab.name_of(css(".handle.suggested")) == lower_trough
+  proposed = tab.attribute(css(".proposed"), "points")
+
+  tab.click("Apply suggestion 1")
+  expect tiles(tab)[0] == "Neuron A 6 0 pairs"
+  expect curves(tab)[1] == proposed and proposed == "0,1400 1,1279 2,1400"
+  expect tab.is_visible("Nothing. Neuron A has no suspicious pairs.")
+  tab.click("Undo")
+  expect offers(tab)[1] == "Removes 3 spikes and 3 pairs"
+}
+
+test "a suggestion says what it would hand to other neurons" {
+  tab = open_mixture()
+  add_neuron(tab, -210, -129)
+  tab.click(css(".tile", showing: "Neuron A"))
+  expect offers(tab)[3..]
+    == ["Removes 1 spike and 1 pair", "Other neurons gain 2 ambiguous spikes and 0 pairs"]
+  tab.click("Apply suggestion 2")
+  expect counts(tab) == [6, 5, 0, 1]
+}
+
+test "pointing at a suggestion paints just its spikes red, and changes no count" {
+  tab = open_mixture()
+  before = [-134.0, -98.0, -204.0].map(voltage => color_at_trough(tab, voltage))
+  expect before[0].b > 2 * before[0].r and before[2].b < 2 * before[2].r
+  tab.hover(css(".suggestions li:first-child"))
+  during = [-134.0, -98.0, -204.0].map(voltage => color_at_trough(tab, voltage))
+  expect during[0].r > during[0].b and during[1..] == before[1..]
+  expect counts(tab) == [9, 0, 3]
+  tab.hover(css("h1"))
+  expect color_at_trough(tab, -134.0) == before[0]
+}
+
+test "among thousands of spikes, even a double click removes exactly what was stated" {
+  rank = each(0, 2)
+  tab = open_tab("/")
+  before = numbers_in(tiles(tab)[0])
+  stated = numbers_in(tab.texts(css(".effect"))[rank])
+  tab.double_click("Apply suggestion {rank + 1}")
+  expect numbers_in(tiles(tab)[0]) == [before[0] - stated[0], before[1] - stated[1]]
+}

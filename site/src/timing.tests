@@ -1,0 +1,39 @@
+import test_tabs { BrowserTab, css, open_tab }
+import ./sorter { lower_trough, open_mixture, set_handle }
+
+with test_tabs
+
+fn finding(tab: BrowserTab) -> List<Text> { tab.texts(css(".timing :is(.badge, strong)")) }
+
+// Reads the first bars from their heights, on an axis that ends at 4.4 pairs.
+fn bars(tab: BrowserTab, count: Int) -> List<F64> {
+  full = tab.bounding_box(css(".bars")).height
+  List.filled_by(count, bin => {
+    bar = css(".bars div:nth-child({bin + 1}) span")
+    if tab.is_visible(bar) { (4.4 * tab.bounding_box(bar).height / full).round() } else { 0.0 }
+  })
+}
+
+test "the red bars are the suspicious pairs, at any refractory period" {
+  tab = open_mixture()
+  expect finding(tab) == ["Likely a mixture", "3 suspicious pairs"]
+  expect bars(tab, 6) == [0.0, 1.0, 1.0, 1.0, 1.0, 0.0] and tab.count(css(".suspicious")) == 4
+
+  // Nine spikes make 36 pairs, and in one second each has a chance of 0.004.
+  expect tab.has_text(css(".timing small"), "about 0.1.")
+
+  tab.type("Refractory period", "2.5 ms")
+  expect finding(tab)[1] == "4 suspicious pairs" and tab.count(css(".suspicious")) == 5
+  tab.click("Undo")
+  set_handle(tab, lower_trough, "-110")
+  expect finding(tab) == ["Too few spikes to tell", "0 suspicious pairs"]
+}
+
+test "the timing is that of the selected neuron" {
+  tab = open_tab("/")
+  expect finding(tab)[0] == "Likely a mixture"
+  tab.click(css(".tile", showing: "Neuron B"))
+  expect finding(tab) == ["No sign of mixing", "0 suspicious pairs"]
+  tab.click(css(".tile", showing: "Unsorted"))
+  expect finding(tab).is_empty() and tab.is_visible("Unsorted spikes")
+}

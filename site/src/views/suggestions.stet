@@ -1,0 +1,70 @@
+// The handles that are most worth tightening, and exactly what each move would do.
+import ../rules/tightening { Tightening }
+import ../rules/units { microvolts }
+import ../state/advice
+import ../state/bench
+import ./handles { name_of }
+
+pub view Suggestions(index: Size) {
+  <section class="panel suggestions" aria-label="Suggestions" tabindex="-1">
+    <header>
+      <h2>"What to tighten"</h2>
+      if not advice.suggestions.is_empty() {
+        <small>"Point at one to see its spikes in red"</small>
+      }
+    </header>
+    if not advice.suggestions.is_empty() {
+      <ol class.waiting={bench.drag is not none}>
+        for rank, suggestion in advice.suggestions key rank {
+          <Suggestion suggestion={suggestion} rank={rank}/>
+        }
+      </ol>
+    } else if bench.drag is not none {
+      <p class="muted">"Suggestions are worked out when you let go."</p>
+    } else if bench.pair_counts[index] == 0 {
+      <p class="muted">"Nothing. {bench.selected.title()} has no suspicious pairs."</p>
+    } else {
+      <p class="muted">
+        "No one handle removes these pairs better than dropping spikes at random would."
+      </p>
+    }
+  </section>
+}
+
+view Suggestion(suggestion: Tightening, rank: Int) {
+  live handle = suggestion.move.handle
+  live direction = if @handle.side == :upper { "down" } else { "up" }
+
+  <li
+    on.pointerenter={advice.preview(suggestion.move)}
+    on.pointerleave={advice.preview(none)}
+    on.focusin={advice.preview(suggestion.move)}
+    on.focusout={advice.preview(none)}
+  >
+    <p class="muted">
+      "{name_of(@handle)}, {@direction} to {microvolts(suggestion.envelope.level_at(@handle))}"
+    </p>
+    <p class="effect">
+      "Removes "
+      <strong>{suggestion.spikes_removed.with_noun("spike", "spikes")}</strong>
+      " and "
+      <strong class="alarm">{suggestion.pairs_removed.with_noun("pair", "pairs")}</strong>
+    </p>
+    if suggestion.handed_over > 0 {
+      <small>
+        "Other neurons gain {suggestion.handed_over.with_noun("ambiguous spike", "ambiguous spikes")} "
+        "and {suggestion.pairs_added_elsewhere.with_noun("pair", "pairs")}"
+      </small>
+    }
+    // The second click of a double click would apply a suggestion that nobody has read.
+    <button
+      class="small"
+      class.primary={rank == 0}
+      aria-label="Apply suggestion {rank + 1}"
+      disabled={bench.drag is not none}
+      on.click={if event.click_count < 2 { advice.apply(suggestion) }}
+    >
+      "Apply"
+    </button>
+  </li>
+}

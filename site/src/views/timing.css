@@ -1,0 +1,12 @@
+.timing { --plot-height: 8.5rem; flex: 1; max-height: 26rem; }
+.finding { display: flex; flex-wrap: wrap; align-items: center; justify-content: space-between; gap: 0.3rem; }
+.finding strong { font-size: 1.35rem; }
+
+.refractory { position: absolute; inset: 0 auto 0 0; background: color-mix(in srgb, var(--alarm) 16%, transparent); }
+.bars { position: absolute; inset: 0; display: flex; }
+.bars div { display: flex; flex: 1; align-items: end; }
+.bars span { flex: 1; margin-right: 1px; background: var(--ink); opacity: 0.7; }
+.bars .suspicious span { background: var(--alarm); opacity: 1; }
+
+.chance { position: absolute; inset-inline: 0; border-top: 1px dashed white; pointer-events: none; }
+.chance span { position: absolute; bottom: 0; left: 2px; font-size: 0.7rem; }

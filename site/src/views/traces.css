@@ -1,0 +1,1 @@
+.picker { position: absolute; inset: 0; cursor: crosshair; }
