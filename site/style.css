@@ -6,13 +6,13 @@
 :root {
   --backdrop: rgb(7 12 22);
   --alarm: rgb(255 84 104);
-  --background: #0b111c;
-  --card: #121a28;
-  --popover: #182233;
-  --muted: #182233;
-  --secondary: #222e44;
-  --accent: #2b3952;
-  --border: #243047;
+  --background: light-dark(#eee, #0b111c);
+  --card: light-dark(#eee, #121a28);
+  --popover: light-dark(#eee, #182233);
+  --muted: light-dark(#eee, #182233);
+  --secondary: light-dark(#eee, #222e44);
+  --accent: light-dark(#eee, #2b3952);
+  --border: light-dark(#eee, #243047);
   --font-size: 14px;
   font-variant-numeric: tabular-nums;
 }

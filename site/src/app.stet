@@ -7,6 +7,7 @@ import ./views/ledger { Ledger }
 import ./views/plot { Inked }
 import ./views/scope { Scope }
 import ./views/suggestions { Suggestions }
+import ./views/timeline { Timeline }
 import ./views/timing { Leftovers, Timing }
 import ./views/top_bar { TopBar }
 
@@ -17,7 +18,7 @@ view Page() {
       <Ledger/>
       <Inked group={bench.selected}>
         <div class="workspace">
-          <div class="column"><Scope/></div>
+          <div class="column"><Scope/><Timeline/></div>
           <div class="column">
             if bench.index is some(index) {
               <Timing index={index}/>

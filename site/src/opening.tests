@@ -31,7 +31,7 @@ test "a dropped file isn't opened until it has a sample rate" {
   tab.type("Samples a second", "1000")
   tab.click("Open")
   expect counts(tab) == [0, 12] and tab.is_visible("Recording: rat4.csv")
-  expect tab.texts(css(".scope .across")) == ["0 ms", "0.5", "1.0", "1.5", "2.0"]
+  expect tab.texts(css(".scope .across")) == ["0.0 ms", "0.5", "1.0", "1.5", "2.0"]
 }
 
 test "another made-up recording can be chosen" {

@@ -37,3 +37,29 @@ test "the timing is that of the selected neuron" {
   tab.click(css(".tile", showing: "Unsorted"))
   expect finding(tab).is_empty() and tab.is_visible("Unsorted spikes")
 }
+
+test "each suspicious pair can be looked at in turn" {
+  tab = open_mixture()
+  tab.click("Show a pair")
+  expect tab.has_text(css(".inspector"), "Spikes 1 and 2 came 0.5 ms apart, at 0.100000 s.")
+  expect tab.count(css(".highlight")) == 2
+  expect tab.attribute(css(".highlight:last-child"), "points") == "0,0 1,1300 2,-200"
+  for gap in ["1.2", "1.9", "0.5"] {
+    tab.click("Next pair")
+    expect tab.is_visible("{gap} ms apart")
+  }
+}
+
+test "the timeline has each spike's dot, and a rung for each pair" {
+  tab = open_mixture()
+  expect tab.is_visible("Each spike's voltage at 0.03 ms")
+
+  // It runs from 0.09 s to 1.11 s, and from −89.52 µV down to −212.48 µV.
+  expect tab.attribute(css(".rungs"), "d")
+    == "M0.0098 0.0852L0.0103 0.3292M0.1078 0.1015L0.1090 0.3617M0.2059 0.0690L0.2077 0.3129"
+  box = tab.bounding_box(css("#dots"))
+  expect tab.color_at(css("#dots"), 0.5 * box.width, 0.931 * box.height).a > 0
+  expect tab.color_at(css("#dots"), 0.5 * box.width, 0.5 * box.height).a == 0
+  own = tab.color_at(css("#dots"), 0.3137 * box.width, 0.1096 * box.height)
+  expect own.b > 2 * own.r
+}

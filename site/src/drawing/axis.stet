@@ -1,13 +1,15 @@
 // Places values along one side of a plot.
 import ../rules/envelope { Envelope }
 import ../rules/recording { Recording }
-import ../rules/units { levels_per_microvolt }
+
+// This keeps an axis from being empty when all of its values are the same.
+const least_margin = 10.0
 
 pub data Axis { low: F64, high: F64 } where low < high
 
 // Covers `low` to `high`, with a share of that span to spare at each end.
 pub fn Axis.around(low: F64, high: F64, spare: F64) -> Axis {
-  margin = max((high - low) * spare, F64(levels_per_microvolt))
+  margin = max((high - low) * spare, least_margin)
   Axis { low: low - margin, high: high + margin }
 }
 
@@ -18,6 +20,10 @@ pub fn Axis.of_recording(recording: Recording) -> Axis {
   }
 
   Axis.around(F64(low), F64(high), 0.06)
+}
+
+pub fn Axis.of_times(recording: Recording) -> Axis {
+  Axis.around(F64(recording.start()), F64(recording.start() + recording.duration()), 0.01)
 }
 
 pub fn Axis.of_envelope(envelope: Envelope, spare: F64) -> Axis {

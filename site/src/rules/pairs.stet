@@ -34,3 +34,24 @@ pub fn count_pairs(times: [Time], limit: Size) -> Int {
 
   pairs
 }
+
+// The suspicious pair that comes after `previous`, as two places in `times`. After the last pair it
+// starts again.
+pub fn next_pair(times: [Time], limit: Size, previous: (Size, Size)?) -> (Size, Size)? {
+  var from = 0
+  if previous is some((first, second)) {
+    if is_pair(times, first, second + 1, limit) { return (first, second + 1) }
+    from = first + 1
+  }
+
+  for step in 0..times.size {
+    first = (from + step) % times.size
+    if is_pair(times, first, first + 1, limit) { return (first, first + 1) }
+  }
+
+  none
+}
+
+pub fn is_pair(times: [Time], first: Int, second: Int, limit: Size) -> Bool {
+  second < times.size and times[second] - times[first] < limit
+}

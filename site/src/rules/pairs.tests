@@ -9,3 +9,10 @@ test "every pair in a burst counts, and so do spikes at the same moment" {
   expect count_pairs([7, 7, 7, 7], 2000) == 6
   expect count_pairs([], 2000) == 0
 }
+
+test "stepping visits every pair that's counted" (moments: [u8; 12]) {
+  times = moments.sorted().map(moment => Time(moment))
+  var seen = List<(Size, Size)>()
+  while next_pair(times, 20, seen.last()) is some(pair) and not seen.has(pair) { seen.push(pair) }
+  expect seen.size == count_pairs(times, 20)
+}

@@ -29,6 +29,12 @@ pub fn Recording.start(self) -> Time { @spikes[0].time }
 // The microseconds from the first spike to the last.
 pub fn Recording.duration(self) -> Int { @spikes[@spikes.size - 1].time - @start() }
 
+// The sample at which the spikes swing furthest from zero, taken together.
+pub fn Recording.peak_sample(self) -> Size {
+  swings = List.filled_by(@sample_count, i => @spikes.sum(spike => F64(spike.samples[i]).abs()))
+  swings.find_max_by(swing => swing) else panic("a recording has samples")
+}
+
 // How many milliseconds into a waveform this sample was taken.
 pub fn Recording.offset_of(self, sample: Int) -> F64 { F64(sample) * 1000.0 / F64(@sample_rate) }
 

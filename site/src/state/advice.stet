@@ -1,5 +1,4 @@
 // The suggestions for the selected neuron. They're derived from the plan, so they're never stale.
-import ../drawing/ink { Color, alarm, color_of }
 import ../rules/suggest { suggest }
 import ../rules/tightening { Move, Tightening }
 import ./bench
@@ -29,16 +28,3 @@ pub fn apply(suggestion: Tightening) {
   @pointed_at = none
   bench.tighten(suggestion)
 }
-
-// The color of each spike in the recording, or none if it's hidden.
-pub live colors: List<Color?> = List.filled_by(bench.sorted.labels.size, position => {
-  label = bench.sorted.labels[position]
-  if @previewed is some(tightening)
-      and label == :neuron(tightening.move.neuron)
-      and not tightening.envelope.fits(bench.opened.recording.spikes[position].samples) {
-    return some(alarm)
-  }
-
-  group = bench.current.group_of(label)
-  if display.shows(group) { some(color_of(group)) } else { none }
-})

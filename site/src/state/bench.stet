@@ -10,7 +10,7 @@ import ../rules/sorting { Sorting }
 import ../rules/subject { Subject, from_scene }
 
 // What's being looked at closely. A spike is known by its position in the recording.
-pub type Inspected = nothing | spike(Size) | handle(Handle)
+pub type Inspected = nothing | spike(Size) | pair(Size, Size) | handle(Handle)
 
 // One of the selected neuron's handles, and where it's being held.
 pub data Drag { handle: Handle, level: Level }
@@ -130,6 +130,7 @@ pub fn set_refractory(limit: Refractory) {
   var next = @settled
   next.refractory = limit
   change_to(next)
+  let_go()
 }
 
 fn with_handle_at(handle: Handle, level: Level) -> Plan {

@@ -1,7 +1,7 @@
 // The line under the waveforms, which describes whatever was last pressed there.
 import ../rules/handle { Handle }
 import ../rules/plan { Neuron }
-import ../rules/units { Microvolts, nearest_level, seconds }
+import ../rules/units { Microvolts, milliseconds, nearest_level, seconds }
 import ./handles { name_of }
 import ../state/bench
 
@@ -9,6 +9,7 @@ pub view Inspector() {
   <div class="inspector">
     match bench.inspected {
       :spike(position) => <AboutSpike position={position}/>
+      :pair(first, second) => <AboutPair first={first} second={second}/>
       :handle(handle) if bench.neuron is some(neuron) => <AboutHandle
         handle={handle}
         neuron={neuron}
@@ -68,4 +69,15 @@ view AboutHandle(handle: Handle, neuron: Neuron) {
 
 fn signed(change: Int, one: Str, many: Str) -> Text {
   "{if change < 0 { "−" } else { "+" }}{change.abs().with_noun(one, many)}"
+}
+
+view AboutPair(first: Size, second: Size) {
+  live earlier = bench.opened.recording.spikes[first]
+  live later = bench.opened.recording.spikes[second]
+
+  <p role="status">
+    "Spikes {@earlier.number} and {@later.number} came "
+    <strong class="alarm">"{milliseconds(@later.time - @earlier.time)} apart"</strong>
+    ", at {seconds(@earlier.time)} s. Are they the same shape?"
+  </p>
 }

@@ -16,9 +16,9 @@ pub view Plot(across: Axis, across_unit: Str, up: Axis, up_unit: Str, rows: Int,
             <span>{tick.label}</span>
           </span>
         }
-        for tick in across.ticks(8) {
+        for place, tick in across.ticks(8) {
           <span class="across" style.left="{100.0 * across.from_left(tick.value)}%">
-            if tick.value == 0.0 { "0 {across_unit}" } else { {tick.label} }
+            if place == 0 { "{tick.label} {across_unit}" } else { {tick.label} }
           </span>
         }
         <span class="unit">{up_unit}</span>

@@ -44,6 +44,10 @@ view Curves() {
       }
     }
     if bench.inspected is :spike(position) { <Highlight position={position}/> }
+    if bench.inspected is :pair(first, second) {
+      <Highlight position={first}/>
+      <Highlight position={second}/>
+    }
   </Waveforms>
 }
 

@@ -1,20 +1,12 @@
 // The canvas that has every spike's waveform, in the color of its label.
 import browser
-import ../drawing/ink { Color, alarm, color_of }
 import ../drawing/phosphor { Phosphor }
 import ../state/advice
 import ../state/bench
+import ../state/coloring
 import ../state/display
 
-const background_strength = 0.8
 const spikes_per_frame = 500
-
-// The selected group is painted over the others, and more strongly.
-fn coats() -> List<(Color, F64)> {
-  others = bench.current.groups().reversed().filter(group => group != bench.selected)
-  others.map(group => (color_of(group), background_strength))
-    + [(color_of(bench.selected), 1.0), (alarm, 1.0)]
-}
 
 fn pick(event: PointerEvent) {
   found = display.spike_near(event.x / event.width, event.y / event.height)
@@ -26,13 +18,17 @@ pub view Traces() {
   var screen = Phosphor(bench.opened.recording, display.levels)
 
   task paint {
-    restart on advice.colors, bench.selected
+    restart on coloring.colors, coloring.coats
 
     await next_draw()
     pen = document.element("canvas#traces").get_context("2d") else return
     loop {
-      is_finished = @screen.recolor(bench.opened.recording, advice.colors, spikes_per_frame)
-      pen.put_image_data(ImageData(@screen.pixels(coats()), phosphor.width, phosphor.height), 0, 0)
+      is_finished = @screen.recolor(bench.opened.recording, coloring.colors, spikes_per_frame)
+      pen.put_image_data(
+        ImageData(@screen.pixels(coloring.coats), phosphor.width, phosphor.height),
+        0,
+        0,
+      )
       if is_finished { return }
       _ = await Window.next_frame()
     }
