@@ -2,6 +2,7 @@
 import widgets/toasts
 import widgets/tooltips
 import ./state/bench
+import ./state/shelf
 import ./state/commands
 import ./views/ledger { Ledger }
 import ./views/plot { Inked }
@@ -14,23 +15,27 @@ import ./views/top_bar { TopBar }
 view Page() {
   <div class="dark page" on.keydown={commands.hear(event)}>
     <TopBar/>
-    <main>
-      <Ledger/>
-      <Inked group={bench.selected}>
-        <div class="workspace">
-          <div class="column"><Scope/><Timeline/></div>
-          <div class="column">
-            if bench.index is some(index) {
-              <Timing index={index}/>
-              <Suggestions index={index}/>
-            } else {
-              <Leftovers/>
-            }
-          </div>
-        </div>
-      </Inked>
-    </main>
+    if shelf.is_restoring { <p class="empty">"Opening your spikes…"</p> } else { <Workspace/> }
     <toasts.ToastList/>
     <tooltips.Tooltips/>
   </div>
+}
+
+view Workspace() {
+  <main>
+    <Ledger/>
+    <Inked group={bench.selected}>
+      <div class="workspace">
+        <div class="column"><Scope/><Timeline/></div>
+        <div class="column">
+          if bench.index is some(index) {
+            <Timing index={index}/>
+            <Suggestions index={index}/>
+          } else {
+            <Leftovers/>
+          }
+        </div>
+      </div>
+    </Inked>
+  </main>
 }

@@ -1,6 +1,6 @@
 import ./sorter {
-  add_neuron, click_scope, counts, curves, lower_trough, open_mixture, point_at_trough, set_handle,
-  slider, tiles, upper_trough,
+  click_scope, counts, curves, lower_trough, open_mixture, open_overlap, point_at_trough,
+  set_handle, slider, tiles, upper_trough,
 }
 import test_tabs { BrowserTab, css, open_tab }
 
@@ -72,14 +72,14 @@ test "a typed voltage can't cross the other curve" {
 }
 
 test "spikes that fit two envelopes are ambiguous, and count for neither neuron" {
-  tab = open_mixture()
-  add_neuron(tab, -210, -129)
+  tab = open_overlap()
   expect tiles(tab) == [
     "Neuron A 7 1 pair",
     "Neuron B 3 0 pairs",
     "Ambiguous 2 fit two or more",
     "Unsorted 0 fit none",
   ]
+  tab.click(css(".tile", showing: "Neuron B"))
   set_handle(tab, upper_trough, "-95")
   expect counts(tab) == [0, 3, 9, 0]
   click_scope(tab, 0.5, 0.71)

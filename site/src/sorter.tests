@@ -1,5 +1,11 @@
 // Steps that the page tests share, and a recording that's small enough to work out by hand.
-import test_tabs { BrowserTab, TestColor, css, open_tab }
+import json
+import test_tabs { BrowserTab, TestColor, css, open_blank_tab, open_tab }
+import ./rules/envelope { Bounds, Envelope }
+import ./rules/plan { Plan }
+import ./rules/reading { Format }
+import ./rules/subject { Pasted, from_pasted }
+import ./rules/units { Level }
 
 // Six shallow spikes, and three deeper ones that each come within 2 ms of a shallow one. The last
 // three are deeper still, and the first of those comes 0.4 ms after one of the middle three.
@@ -21,7 +27,6 @@ pub const twelve_spikes = """
 
 pub fn paste_spikes(tab: BrowserTab, text: Str) {
   tab.click("Paste spikes")
-  tab.type("Spikes", "")
   tab.paste("Spikes", text)
   tab.click("Open")
 }
@@ -81,12 +86,30 @@ pub fn add_neuron(tab: BrowserTab, lower: Int, upper: Int) {
   set_handle(tab, upper_trough, "{upper}")
 }
 
-// Neuron A has the nine shallower spikes, which make three suspicious pairs.
-pub fn open_mixture() -> BrowserTab {
-  tab = open_twelve_spikes()
-  add_neuron(tab, -140, -90)
+// Opens the twelve spikes with the neurons that `add_neuron` would make, in far fewer steps.
+fn open_sorted(troughs: [(Level, Level)]) -> BrowserTab {
+  var saved = Plan()
+  for (lower, upper) in troughs {
+    wide = Bounds { lower: lower * 10, upper: 650 }
+    _ = saved.add(Envelope { bounds: [wide, Bounds { ..wide, upper: upper * 10 }, wide] })
+  }
+
+  id = from_pasted(Pasted { title: "", text: twelve_spikes, format: Format {} }).id
+  tab = open_blank_tab()
+  tab.store(:local, "sorting", json.fill(`{"plans": ?}`, Map.of([id], it => (it, saved))))
+  tab.visit("/")
+  paste_spikes(tab, twelve_spikes)
+
+  // The dialog has left the pointer over a suggestion, which would preview it.
+  tab.hover(css("h1"))
   tab
 }
+
+// Neuron A has the nine shallower spikes, which make three suspicious pairs.
+pub fn open_mixture() -> BrowserTab { open_sorted([(-140, -90)]) }
+
+// Neuron B has the three deepest spikes, and spikes 2 and 4 fit both it and neuron A.
+pub fn open_overlap() -> BrowserTab { open_sorted([(-140, -90), (-210, -129)]) }
 
 // The twelve spikes' plot runs from 75.84 µV down to −219.84 µV.
 pub fn from_top(microvolts: F64) -> F64 { (75.84 - microvolts) / 295.68 }

@@ -1,6 +1,6 @@
 import test_tabs { BrowserTab, css, open_tab }
 import ./sorter {
-  add_neuron, color_at_trough, counts, curves, lower_trough, open_mixture, tiles, upper_trough,
+  color_at_trough, counts, curves, lower_trough, open_mixture, open_overlap, tiles, upper_trough,
 }
 
 with test_tabs
@@ -31,8 +31,7 @@ test "a suggestion marks its handle and its curve, and does just what it says" {
 }
 
 test "a suggestion says what it would hand to other neurons" {
-  tab = open_mixture()
-  add_neuron(tab, -210, -129)
+  tab = open_overlap()
   tab.click(css(".tile", showing: "Neuron A"))
   expect offers(tab)[3..]
     == ["Removes 1 spike and 1 pair", "Other neurons gain 2 ambiguous spikes and 0 pairs"]

@@ -1,5 +1,6 @@
 // An envelope is a pair of curves, each with a voltage for every sample. Curves and spikes are both
 // drawn as straight lines between samples, so a spike that fits at the samples fits all along.
+import json { Json }
 import ./handle { Handle, Side, full_pull }
 import ./units { Level, max_level }
 
@@ -7,9 +8,9 @@ import ./units { Level, max_level }
 pub type Distance = Int where -2 * max_level <= it <= 2 * max_level
 
 // The two curves at one sample. They may touch, but can't cross.
-pub data Bounds { lower: Level, upper: Level } where lower <= upper
+pub data Bounds is Json { lower: Level, upper: Level } where lower <= upper
 
-pub data Envelope { bounds: List<Bounds> }
+pub data Envelope is Json { bounds: List<Bounds> }
 
 pub fn Bounds.level(self, side: Side) -> Level {
   if side == :upper { @upper } else { @lower }

@@ -1,7 +1,9 @@
 // All that a person has decided about one recording. The labels and counts follow from it.
+import json { Json }
 import ./envelope { Envelope }
 import ./handle { Handle, spread }
 import ./pairs { Refractory }
+import ./recording { Recording }
 import ./sorting { Label }
 import ./units { Level }
 
@@ -17,13 +19,15 @@ pub table Detail | title: Str | handles_per_curve: Size {
 }
 
 // `peak` is the sample at which the family swings furthest. It always has handles.
-pub data Neuron { key letter: Letter, peak: Size, envelope: Envelope }
+pub data Neuron is Json { key letter: Letter, peak: Size, envelope: Envelope }
 
 pub type Plan { pub readonly neurons: List<Neuron>, pub refractory: Refractory }
   // No two neurons share a letter, so an exported label names just one.
   claim every later in 0..@neurons.size {
     every earlier in 0..later { @neurons[earlier].letter != @neurons[later].letter }
   }
+
+pub Plan is Json
 
 pub fn Letter.title(self) -> Text { "Neuron {@name.upper_ascii()}" }
 
@@ -42,6 +46,13 @@ pub fn Neuron.handles(self, detail: Detail) -> List<Handle> {
 pub fn Plan.new() -> Plan { Plan { neurons: [], refractory: 2000 } }
 
 pub fn Plan.envelopes(self) -> List<Envelope> { @neurons.map(neuron => neuron.envelope) }
+
+pub fn Plan.suits(self, recording: Recording) -> Bool {
+  @neurons.all(
+    neuron => neuron.peak < neuron.envelope.bounds.size
+      and neuron.envelope.bounds.size == recording.sample_count
+  )
+}
 
 pub fn Plan.find(self, letter: Letter) -> Size? {
   try @neurons.find_where(neuron => neuron.letter == letter)

@@ -1,5 +1,6 @@
 // Reads a recording from text that has a line for each spike: its time, and then its voltages. One
 // bad line refuses the whole text, since skipping it would leave a spike uncounted.
+import json { Json }
 import ./recording { Recording, SampleRate, Spike }
 import ./units { Level, Time, levels_per_microvolt }
 
@@ -16,7 +17,7 @@ pub table VoltageUnit | title: Str   | in_microvolts: F64 {
   volts               | "Volts"      | 1_000_000.0
 }
 
-pub data Format {
+pub data Format is Json {
   time_unit: TimeUnit = :seconds,
   voltage_unit: VoltageUnit = :microvolts,
   sample_rate: SampleRate = 30_000,

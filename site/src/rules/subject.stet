@@ -1,5 +1,6 @@
 // A recording that can be opened on the page.
 import fnv
+import json { Json }
 import ./family
 import ./made_up { Scene, Truth }
 import ./plan { Plan }
@@ -23,7 +24,7 @@ pub fn from_scene(scene: Scene) -> Subject {
 }
 
 // A person's own spikes, as they were given.
-pub data Pasted { title: Text, text: Text, format: Format }
+pub data Pasted is Json { title: Text, text: Text, format: Format }
 
 pub fn from_pasted(pasted: Pasted) -> Subject fails Unreadable {
   Format { time_unit, voltage_unit, sample_rate } = pasted.format

@@ -1,5 +1,6 @@
 // The recording that's open, and the person's plan for it. All the figures are derived from those.
 import extra/undo
+import ./shelf
 import ../rules/family
 import ../rules/handle { Handle }
 import ../rules/tightening { Tightening }
@@ -15,8 +16,8 @@ pub type Inspected = nothing | spike(Size) | pair(Size, Size) | handle(Handle)
 // One of the selected neuron's handles, and where it's being held.
 pub data Drag { handle: Handle, level: Level }
 
-pub var opened = from_scene(:look_alikes)
-pub var settled = @opened.first_plan
+pub var opened = from_scene(shelf.last_scene() else :look_alikes)
+pub var settled = shelf.plan_for(@opened)
 pub var drag: Drag? = none
 pub var history = undo.History<Plan>.new()
 pub var inspected = Inspected.nothing
@@ -70,11 +71,23 @@ pub fn select(group: Group) {
 pub fn inspect(target: Inspected) { @inspected = target }
 
 pub fn open(take next: Subject) {
-  if next.id == @opened.id { return }
+  is_new = next.id != @opened.id
   @opened = next
-  @settled = @opened.first_plan
+  if is_new {
+    @settled = shelf.plan_for(@opened)
+    @history.clear()
+    select(:neuron(:a))
+  }
+
+  shelf.note_opened(@opened.id)
+}
+
+// Takes up what another tab has saved. Undoing past that would erase the other tab's work.
+pub fn adopt(take saved: Plan) {
+  if saved == @settled { return }
+  let_go()
+  @settled = saved
   @history.clear()
-  select(:neuron(:a))
 }
 
 // Every edit goes through here, and is one step to undo.
@@ -82,16 +95,19 @@ fn change_to(take next: Plan) {
   cancel_drag()
   if next == @settled { return }
   @history.record(replace(edit @settled, next))
+  save()
 }
+
+fn save() { shelf.keep_plan(@opened.id, @settled) }
 
 // During a drag, the latest thing to undo is the drag itself.
 pub fn step_back() {
-  if @drag is none { @history.undo(edit @settled) }
+  if @drag is none and @history.undo(edit @settled) { save() }
   let_go()
 }
 
 pub fn step_forward() {
-  @history.redo(edit @settled)
+  if @history.redo(edit @settled) { save() }
   let_go()
 }
 

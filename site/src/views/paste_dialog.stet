@@ -6,6 +6,7 @@ import ../rules/reading { Format, TimeUnit, VoltageUnit }
 import ../rules/recording { SampleRate }
 import ../rules/subject { Pasted, from_pasted }
 import ../state/bench
+import ../state/shelf
 
 const example = "time, v1, v2, v3, …\n0.0132, -2.1, -48.0, -110.5, …\n0.0871, 1.4, -52.7, -121.9, …"
 
@@ -36,7 +37,8 @@ pub view PasteDialog(on.close) {
     }
 
     (title, text) = @file else ("Pasted spikes", @typed)
-    next = from_pasted(Pasted { title, text, format }) catch e {
+    pasted = Pasted { title, text, format }
+    next = from_pasted(pasted) catch e {
       @problem = e.reason
       return
     }
@@ -44,6 +46,7 @@ pub view PasteDialog(on.close) {
     toasts.show(
       "Opened {next.recording.spikes.size.with_noun("spike", "spikes")} of {next.recording.sample_count} samples."
     )
+    shelf.keep_pasted(pasted)
     bench.open(next)
     on.close()
   }

@@ -4,6 +4,7 @@ import widgets/menus
 import ../rules/made_up { Scene }
 import ../rules/subject { from_scene }
 import ../state/bench
+import ../state/shelf
 import ./paste_dialog { PasteDialog }
 
 type Sheet = paste | help
@@ -56,6 +57,13 @@ view RecordingMenu() {
         on.click={bench.open(from_scene(scene))}
       >
         <span class="choice"><span>{scene.title}</span><small>{scene.summary}</small></span>
+      </menus.RadioItem>
+    }
+    if shelf.pasted_title is some(title) {
+      <menus.RadioItem checked={bench.opened.truth is none} on.click={shelf.reopen_pasted()}>
+        <span class="choice">
+          <span class="title">{title}</span><small>"The last of your own that you opened"</small>
+        </span>
       </menus.RadioItem>
     }
   </menus.Menu>

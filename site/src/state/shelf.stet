@@ -1,0 +1,56 @@
+// What the browser keeps between visits: each recording's plan, and the spikes that were last
+// pasted.
+import json { Json }
+import storage
+import widgets/toasts
+import ../rules/made_up { Scene }
+import ../rules/plan { Plan }
+import ../rules/subject { Pasted, Subject, from_pasted }
+import ./bench
+
+// Recordings are known by their ids.
+data Saved is Json { last_opened: Text = "", plans: Map<Text, Plan> = Map() }
+
+const latest = "latest"
+
+live saved =
+  storage.slot("sorting", Saved {}, on.outside_change: bench.adopt(plan_for(bench.opened)))
+
+// Pasted spikes can be far too large for a slot.
+live own_spikes = storage.records<Pasted>("pasted")
+pub live pasted_title: Text? = @own_spikes.all.get(latest)?.title
+
+// This is true while the page waits for the pasted spikes that were open last time.
+pub var is_restoring = not @saved.value.last_opened.is_empty() and last_scene() is none
+
+task restore {
+  if not @is_restoring { return }
+  await until not @own_spikes.is_loading
+  reopen_pasted()
+  @is_restoring = false
+}
+
+pub fn last_scene() -> Scene? { Scene.from_name(@saved.value.last_opened) }
+
+pub fn plan_for(wanted: Subject) -> Plan {
+  if @saved.value.plans.get(wanted.id) is some(kept) and kept.suits(wanted.recording) {
+    return kept
+  }
+
+  wanted.first_plan
+}
+
+pub fn keep_plan(id: Str, changed: Plan) { @saved.change(it => it.plans[id] = copy changed) }
+
+pub fn note_opened(id: Str) { @saved.change(it => it.last_opened = copy id) }
+
+pub fn keep_pasted(take pasted: Pasted) { @own_spikes.set(latest, pasted) }
+
+pub fn reopen_pasted() {
+  kept = from_pasted(@own_spikes.all.get(latest) else return) catch e {
+    toasts.show("Your saved spikes couldn't be read. {e.reason}", kind: :error)
+    return
+  }
+
+  bench.open(kept)
+}
