@@ -13,7 +13,8 @@ pub type Time = Int where -max_time <= it <= max_time
 // A voltage as it's typed and shown. Its `units` are levels.
 pub type Microvolts = Decimal(1)
 
-type Millionths = Decimal(6)
+// A time as it's shown. Its `units` are microseconds.
+pub type Seconds = Decimal(6)
 
 pub fn nearest_level(level: F64) -> Level {
   i32(level.round().to_int_clamped(-max_level, max_level))
@@ -24,7 +25,7 @@ pub fn microvolts(level: Int) -> Text { "{Microvolts.units(level)} µV".replace(
 pub fn milliseconds(microseconds: Int) -> Text { "{F64(microseconds) / 1000.0} ms" }
 
 // This has no unit after it, since it's also written to files.
-pub fn seconds(time: Time) -> Text { "{Millionths.units(time)}" }
+pub fn seconds(time: Time) -> Text { "{Seconds.units(time)}" }
 
 expect microvolts(-1234) == "−123.4 µV" and microvolts(5) == "0.5 µV"
 expect milliseconds(1500) == "1.5 ms" and milliseconds(2000) == "2 ms"

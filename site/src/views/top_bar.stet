@@ -5,9 +5,10 @@ import ../rules/made_up { Scene }
 import ../rules/subject { from_scene }
 import ../state/bench
 import ../state/shelf
+import ./export_dialog { ExportDialog }
 import ./paste_dialog { PasteDialog }
 
-type Sheet = paste | help
+type Sheet = paste | labels
 
 var sheet: Sheet? = none
 
@@ -41,8 +42,14 @@ pub view TopBar() {
     >
       <Icon name={icons.redo_2}/>
     </button>
+    <button on.click={@sheet = :labels}><Icon name={icons.download}/>"Export"</button>
   </header>
-  if @sheet == :paste { <PasteDialog on.close={@sheet = none}/> }
+  if @sheet is some(sheet) {
+    match sheet {
+      :paste => <PasteDialog on.close={@sheet = none}/>
+      :labels => <ExportDialog on.close={@sheet = none}/>
+    }
+  }
 }
 
 view RecordingMenu() {

@@ -1,0 +1,39 @@
+import test_tabs { css }
+import ./sorter { open_overlap }
+
+with test_tabs
+
+test "the file, the clipboard and the table have every spike once, in order of time" {
+  tab = open_overlap()
+  tab.press_in(sorter.slider(sorter.upper_trough), "shift+down")
+  tab.click("Export")
+  tab.click("Download all")
+  tab.click("Copy all")
+  expected = """
+    spike,time_s,label
+    1,0.100000,A
+    2,0.100500,ambiguous
+    3,0.200000,A
+    4,0.201200,ambiguous
+    5,0.300000,unsorted
+    6,0.301900,A
+    10,0.302300,B
+    7,0.400000,A
+    8,0.402000,unsorted
+    9,0.410000,A
+    11,0.600000,B
+    12,1.100000,B
+
+    """
+  expect tab.downloads().map(file => file.text()) == [expected]
+  expect tab.copied() == expected
+  expect tab.texts(css("dialog tbody tr"))[5..7] == ["A 6 0.301900", "B 10 0.302300"]
+}
+
+test "a neuron is exported under its own letter after an earlier one is deleted" {
+  tab = open_overlap()
+  tab.click("Delete Neuron A")
+  tab.click("Export")
+  tab.click("Download all")
+  expect tab.downloads()[0].text().lines()[1..3] == ["1,0.100000,unsorted", "2,0.100500,B"]
+}
