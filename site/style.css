@@ -11,7 +11,7 @@
   --popover: light-dark(#eee, #182233);
   --muted: light-dark(#eee, #182233);
   --secondary: light-dark(#eee, #222e44);
-  --accent: light-dark(#eee, #2b3952);
+  --accent: light-dark(#eee, #243047);
   --border: light-dark(#eee, #243047);
   --font-size: 14px;
   font-variant-numeric: tabular-nums;

@@ -23,6 +23,7 @@ pub data Neuron is Json { key letter: Letter, peak: Size, envelope: Envelope }
 
 pub type Plan { pub readonly neurons: List<Neuron>, pub refractory: Refractory }
   // No two neurons share a letter, so an exported label names just one.
+  // allow(slow-guard): There are only eight letters, so a ninth neuron ends the check.
   claim every later in 0..@neurons.size {
     every earlier in 0..later { @neurons[earlier].letter != @neurons[later].letter }
   }

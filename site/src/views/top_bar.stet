@@ -1,4 +1,5 @@
 // The page's title, and the commands that concern the whole recording.
+import ./truth_dialog { TruthDialog }
 import icons { Icon }
 import widgets/menus
 import ../rules/made_up { Scene }
@@ -8,7 +9,7 @@ import ../state/shelf
 import ./export_dialog { ExportDialog }
 import ./paste_dialog { PasteDialog }
 
-type Sheet = paste | labels
+type Sheet = paste | labels | answer
 
 var sheet: Sheet? = none
 
@@ -42,11 +43,15 @@ pub view TopBar() {
     >
       <Icon name={icons.redo_2}/>
     </button>
+    if bench.opened.truth is not none {
+      <button class="ghost" on.click={@sheet = :answer}><Icon name={icons.list_checks}/>"Check the answer"</button>
+    }
     <button on.click={@sheet = :labels}><Icon name={icons.download}/>"Export"</button>
   </header>
   if @sheet is some(sheet) {
     match sheet {
       :paste => <PasteDialog on.close={@sheet = none}/>
+      :answer => if bench.opened.truth is some(truth) { <TruthDialog truth={truth} on.close={@sheet = none}/> }
       :labels => <ExportDialog on.close={@sheet = none}/>
     }
   }
