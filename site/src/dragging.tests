@@ -73,12 +73,8 @@ test "a typed voltage can't cross the other curve" {
 
 test "spikes that fit two envelopes are ambiguous, and count for neither neuron" {
   tab = open_overlap()
-  expect tiles(tab) == [
-    "Neuron A 7 1 pair",
-    "Neuron B 3 0 pairs",
-    "Ambiguous 2 fit two or more",
-    "Unsorted 0 fit none",
-  ]
+  expect tiles(tab)
+    == ["Neuron A 7 1 pair", "Neuron B 3 0 pairs", "Ambiguous 2 fit several", "Unsorted 0 fit none"]
   tab.click(css(".tile", showing: "Neuron B"))
   set_handle(tab, upper_trough, "-95")
   expect counts(tab) == [0, 3, 9, 0]

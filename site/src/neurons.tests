@@ -32,7 +32,7 @@ test "wrapping a clicked spike takes in its whole family, and no other" {
   tab = open_twelve_spikes()
   click_scope(tab, 0.5, 0.9464)
   tab.click("Wrap spikes like this")
-  expect tiles(tab) == ["Neuron A 3 0 pairs", "Ambiguous 0 fit two or more", "Unsorted 9 fit none"]
+  expect tiles(tab) == ["Neuron A 3 0 pairs", "Ambiguous 0 fit several", "Unsorted 9 fit none"]
 }
 
 test "a double click on Delete removes one neuron, whose spikes become unsorted" {

@@ -32,6 +32,8 @@ test "a suggestion marks its handle and its curve, and does just what it says" {
 
 test "a suggestion says what it would hand to other neurons" {
   tab = open_overlap()
+  tab.click(css(".tile", showing: "Neuron B"))
+  expect tab.has_text(css(".suggestions"), "It shares 2 ambiguous spikes.")
   tab.click(css(".tile", showing: "Neuron A"))
   expect offers(tab)[3..]
     == ["Removes 1 spike and 1 pair", "Other neurons gain 2 ambiguous spikes and 0 pairs"]

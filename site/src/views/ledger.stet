@@ -41,7 +41,7 @@ pub view Ledger() {
         <Icon name={icons.plus}/>"Add a neuron"
       </button>
       <span class="gap"></span>
-      <Tile group={:ambiguous}><small>"fit two or more"</small></Tile>
+      <Tile group={:ambiguous}><small>"fit several"</small></Tile>
       <Tile group={:unsorted}><small>"fit none"</small></Tile>
     </div>
     <div class="total">

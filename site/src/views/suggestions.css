@@ -1,8 +1,9 @@
 .suggestions { flex: 1; outline: none; }
 ol { display: grid; gap: 0.4rem; margin: 0; padding: 0; list-style: none; }
+ul { display: grid; gap: 0.4rem; margin: 0.3rem 0 0; padding-inline-start: 1.1rem; color: var(--muted-foreground); }
 .waiting { opacity: 0.45; }
 
-li {
+ol li {
   display: grid;
   grid-template-columns: 1fr auto;
   align-items: center;
@@ -13,6 +14,6 @@ li {
   border-radius: 8px;
   background: var(--background);
 }
-li:hover, li:has(:focus-visible) { border-color: var(--alarm); }
+ol li:hover, ol li:has(:focus-visible) { border-color: var(--alarm); }
 li :is(.muted, small) { grid-column: 1 / -1; font-size: 0.82rem; }
 li button { grid-area: 2 / 2; }

@@ -22,7 +22,8 @@ pub view Suggestions(index: Size) {
     } else if bench.drag is not none {
       <p class="muted">"Suggestions are worked out when you let go."</p>
     } else if bench.pair_counts[index] == 0 {
-      <p class="muted">"Nothing. {bench.selected.title()} has no suspicious pairs."</p>
+      <p>"Nothing. {bench.selected.title()} has no suspicious pairs."</p>
+      <NextSteps index={index}/>
     } else {
       <p class="muted">
         "No one handle removes these pairs better than dropping spikes at random would."
@@ -67,4 +68,24 @@ view Suggestion(suggestion: Tightening, rank: Int) {
       "Apply"
     </button>
   </li>
+}
+
+// Says what's left to do once a neuron has no suspicious pairs.
+view NextSteps(index: Size) {
+  live envelope = bench.current.neurons[index].envelope
+  live shared = bench.sorted.positions_of(:ambiguous)
+    .count(position => @envelope.fits(bench.opened.recording.spikes[position].samples))
+
+  <ul>
+    if @shared > 0 {
+      <li>
+        "It shares {@shared.with_noun("ambiguous spike", "ambiguous spikes")}. Refit the looser of "
+        "the neurons that overlap, or pull their curves apart."
+      </li>
+    }
+    if bench.sorted.unsorted > 0 and bench.has_room {
+      <li>"If a gray bundle stands out among the unsorted spikes, add a neuron for it."</li>
+    }
+    <li>"When every family has its curves, export the labeled times."</li>
+  </ul>
 }

@@ -1,15 +1,16 @@
 // The page's title, and the commands that concern the whole recording.
-import ./truth_dialog { TruthDialog }
 import icons { Icon }
 import widgets/menus
+import ./truth_dialog { TruthDialog }
 import ../rules/made_up { Scene }
 import ../rules/subject { from_scene }
 import ../state/bench
 import ../state/shelf
 import ./export_dialog { ExportDialog }
+import ./help_dialog { HelpDialog }
 import ./paste_dialog { PasteDialog }
 
-type Sheet = paste | labels | answer
+type Sheet = paste | labels | answer | help
 
 var sheet: Sheet? = none
 
@@ -23,7 +24,7 @@ pub view TopBar() {
     </h1>
     <RecordingMenu/>
     <button class="ghost" on.click={@sheet = :paste}>
-      <Icon name={icons.clipboard_paste}/>"Paste spikes"
+      <Icon name={icons.clipboard_paste}/><span class="words">"Paste spikes"</span>
     </button>
     <button
       class="ghost icon end"
@@ -44,14 +45,24 @@ pub view TopBar() {
       <Icon name={icons.redo_2}/>
     </button>
     if bench.opened.truth is not none {
-      <button class="ghost" on.click={@sheet = :answer}><Icon name={icons.list_checks}/>"Check the answer"</button>
+      <button class="ghost" on.click={@sheet = :answer}>
+        <Icon name={icons.list_checks}/><span class="words">"Check the answer"</span>
+      </button>
     }
-    <button on.click={@sheet = :labels}><Icon name={icons.download}/>"Export"</button>
+    <button class="ghost" on.click={@sheet = :help}>
+      <Icon name={icons.info}/><span class="words">"Help"</span>
+    </button>
+    <button on.click={@sheet = :labels}>
+      <Icon name={icons.download}/><span class="words">"Export"</span>
+    </button>
   </header>
   if @sheet is some(sheet) {
     match sheet {
       :paste => <PasteDialog on.close={@sheet = none}/>
-      :answer => if bench.opened.truth is some(truth) { <TruthDialog truth={truth} on.close={@sheet = none}/> }
+      :answer => if bench.opened.truth is some(truth) {
+        <TruthDialog truth={truth} on.close={@sheet = none}/>
+      }
+      :help => <HelpDialog on.close={@sheet = none}/>
       :labels => <ExportDialog on.close={@sheet = none}/>
     }
   }

@@ -1,10 +1,10 @@
 // Reveals which cells are really in a made-up recording, and how well each has been sorted.
+import fields
+import extra/data_table
+import widgets/dialog
 import ../rules/grading { Outcome, grade }
 import ../rules/made_up { Truth }
 import ../state/bench
-import extra/data_table
-import fields
-import widgets/dialog
 
 pub data Row { cell: Text, fired: Int, neuron: Text, caught: Int, intruders: Int, outcome: Outcome }
 pub Row is fields.Fields
@@ -35,7 +35,9 @@ pub view TruthDialog(truth: Truth, on.close) {
 
   <dialog.Dialog aria-label="The answer" class="roomy" on.close={on.close()}>
     <div class="stack">
-      <h2>"You've found {@rows.count(row => row.outcome == :found)} of {truth.cell_count} cells"</h2>
+      <h2>
+        "You've found {@rows.count(row => row.outcome == :found)} of {truth.cell_count} cells"
+      </h2>
       <p class="muted">
         "This recording is made up, so the page knows which cell fired each spike. A cell is found "
         "when one neuron has caught 90% of its spikes, and is at most 10% intruders."
@@ -48,7 +50,9 @@ pub view TruthDialog(truth: Truth, on.close) {
           }
         }
       </data_table.Table>
-      <footer class="row"><button class="end" autofocus on.click={on.close()}>"Close"</button></footer>
+      <footer class="row">
+        <button class="end" autofocus on.click={on.close()}>"Close"</button>
+      </footer>
     </div>
   </dialog.Dialog>
 }
