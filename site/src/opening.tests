@@ -6,6 +6,7 @@ with test_tabs
 test "pasted spikes start out unsorted" {
   tab = open_twelve_spikes()
   expect counts(tab) == [0, 12]
+  expect tab.texts(css(".tile[aria-pressed=true] .name")) == ["Unsorted"]
   expect tab.is_visible("Opened 12 spikes of 3 samples.")
 }
 

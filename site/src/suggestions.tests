@@ -61,3 +61,13 @@ test "among thousands of spikes, even a double click removes exactly what was st
   tab.double_click("Apply suggestion {rank + 1}")
   expect numbers_in(tiles(tab)[0]) == [before[0] - stated[0], before[1] - stated[1]]
 }
+
+test "a half-typed voltage that changes the suggestions stops the one that was read from applying" {
+  tab = open_mixture()
+  tab.focus(sorter.slider(lower_trough))
+  tab.type("Handle voltage", "-132")
+  tab.hover("Apply suggestion 1")
+  tab.pointer_down()
+  tab.pointer_up()
+  expect counts(tab) == [8, 0, 4] and offers(tab)[1] == "Removes 2 spikes and 2 pairs"
+}

@@ -33,8 +33,9 @@ pub live current = if @drag is some(drag) {
 pub live sorted = Sorting(@opened.recording, @current.envelopes())
 pub live pair_counts = @sorted.trains.map(train => count_pairs(train, @current.refractory))
 
-// If the chosen neuron has gone, the first group is selected in its place.
-pub live selected = if @settled.groups().has(@chosen) { @chosen } else { @settled.groups()[0] }
+// If the chosen neuron has gone, the first one is selected in its place, or else the unsorted spikes.
+live fallback = @settled.neurons.first().map(it => Group.neuron(it.letter)) else Group.unsorted
+pub live selected = if @settled.groups().has(@chosen) { @chosen } else { @fallback }
 
 // The selected neuron's place in the plan.
 pub live index: Size? = if @selected is :neuron(letter) { @settled.find(letter) } else { none }
@@ -132,6 +133,7 @@ pub fn refit() {
   var next = @settled
   next.set_envelope(@index else return, family.wrap(@opened.recording, @members))
   change_to(next)
+  let_go()
 }
 
 pub fn delete_neuron() {

@@ -1,9 +1,15 @@
 // The handles that are most worth tightening, and exactly what each move would do.
-import ../rules/tightening { Tightening }
+import ../rules/tightening { Move, Tightening }
 import ../rules/units { microvolts }
 import ../state/advice
 import ../state/bench
 import ./handles { name_of }
+
+// A suggestion that changes gets a new button, so a press that began on the old one does nothing.
+fn key_of(suggestion: Tightening) -> Text {
+  Move { neuron, handle, depth } = suggestion.move
+  "{neuron} {name_of(handle)} {depth} {suggestion.spikes_removed} {suggestion.pairs_removed}"
+}
 
 pub view Suggestions(index: Size) {
   <section class="panel suggestions" aria-label="Suggestions" tabindex="-1">
@@ -15,7 +21,7 @@ pub view Suggestions(index: Size) {
     </header>
     if not advice.suggestions.is_empty() {
       <ol class.waiting={bench.drag is not none}>
-        for rank, suggestion in advice.suggestions key rank {
+        for rank, suggestion in advice.suggestions key key_of(suggestion) {
           <Suggestion suggestion={suggestion} rank={rank}/>
         }
       </ol>

@@ -1,4 +1,5 @@
 .timing { --plot-height: 8.5rem; flex: 1; max-height: 26rem; }
+.leftovers { flex: 1; }
 .finding { display: flex; flex-wrap: wrap; align-items: center; justify-content: space-between; gap: 0.3rem; }
 .finding strong { font-size: 1.35rem; }
 

@@ -76,7 +76,7 @@ view Histogram(counts: List<Int>) {
 
 // This takes the timing's place while the ambiguous or the unsorted spikes are selected.
 pub view Leftovers() {
-  <section class="panel">
+  <section class="panel leftovers">
     <header><h2>"{bench.selected.title()} spikes"</h2></header>
     if bench.selected == :ambiguous {
       <p>"These stay between the curves of two or more neurons, so none of them gets the spike."</p>
