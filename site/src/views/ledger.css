@@ -26,6 +26,7 @@
   background: color-mix(in srgb, var(--ink) 12%, var(--card));
 }
 .name { grid-column: 1 / -1; color: var(--ink); font-size: 0.8rem; font-weight: 600; }
+.tile small { overflow: hidden; text-overflow: ellipsis; }
 .tile strong { font-size: 1.15rem; }
 .shape { --band-opacity: 0.5; --band-width: 1; position: absolute; inset: 0.3rem 0.5rem auto auto; width: 24%; height: 1.6rem; }
 
