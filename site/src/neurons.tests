@@ -1,5 +1,5 @@
 import test_tabs { css, open_tab }
-import ./sorter { click_scope, counts, curves, open_twelve_spikes, tiles }
+import ./sorter { click_scope, counts, from_top, open_overlap, open_twelve_spikes, tiles }
 
 with test_tabs
 
@@ -26,6 +26,13 @@ test "a click finds the trace under it, and a click on nothing lets it go" {
   expect tab.attribute(css(".highlight"), "points") == "0,0 1,2040 2,-600"
   click_scope(tab, 0.5, 0.1)
   expect tab.count(css(".highlight")) == 0
+}
+
+test "while the ambiguous spikes are selected, a click prefers them to a nearer trace" {
+  tab = open_overlap()
+  tab.click(css(".tile", showing: "Ambiguous"))
+  click_scope(tab, 0.5, from_top(-128.0))
+  expect tab.has_text(css(".inspector"), "Spike 2 at")
 }
 
 test "wrapping a clicked spike takes in its whole family, and no other" {

@@ -17,7 +17,7 @@ pub table Scene | title: Str           | summary: Str {
   look_alikes   | "Look-alikes"        | "Four cells, two of which pass for one"
   clear         | "Three clear voices" | "An easy one, with three distinct shapes"
   drifting      | "Drifting electrode" | "One cell fades until it resembles another"
-  crowded       | "Crowded"            | "Six cells whose envelopes will overlap"
+  crowded       | "Crowded"            | "A hard one, with two pairs of near twins"
 }
 
 // Voltages are in microvolts, and times in milliseconds. `lead` is a small rise before the trough,
@@ -66,9 +66,9 @@ fn Scene.cells(self) -> List<Cell> {
     :crowded => [
       Cell { hertz: 8.0, trough: 215.0, width: 0.13, rebound: 84.0, delay: 0.6 },
       Cell { hertz: 12.0, trough: 165.0, width: 0.08, rebound: 98.0, delay: 0.27 },
-      Cell { hertz: 11.0, trough: 150.0, width: 0.12, rebound: 44.0, delay: 0.52, lead: 46.0 },
+      Cell { hertz: 11.0, trough: 160.0, width: 0.08, rebound: 92.0, delay: 0.28, lead: 24.0 },
       Cell { hertz: 15.0, trough: 112.0, width: 0.10, rebound: 44.0, delay: 0.38 },
-      Cell { hertz: 10.0, trough: 92.0, width: 0.12, rebound: 20.0, delay: 0.52 },
+      Cell { hertz: 10.0, trough: 102.0, width: 0.10, rebound: 25.0, delay: 0.42 },
       Cell { hertz: 17.0, trough: 72.0, width: 0.06, rebound: 52.0, delay: 0.19, lead: 20.0 },
     ]
   }

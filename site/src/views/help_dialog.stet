@@ -12,7 +12,7 @@ pub view HelpDialog(on.close) {
       </p>
       <ol>
         <li>
-          <strong>"Wrap a family. "</strong>"Click a bundle of traces, or press “Add a neuron”."
+          <strong>"Wrap a family. "</strong>"Press “Add a neuron”, or click a trace and then “Wrap spikes like this”."
         </li>
         <li>
           <strong>"Drag the handles. "</strong>

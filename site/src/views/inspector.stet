@@ -23,7 +23,7 @@ pub view Inspector() {
 view Hint() {
   <p class="muted">
     if bench.neuron is some(neuron) {
-      "Each faint trace is a spike. Drag the handles to choose which are {neuron.letter.title()}'s, or click one to wrap its family."
+      "Each faint trace is a spike. Drag the handles to reshape {neuron.letter.title()}, or click a trace to wrap its family."
     } else {
       "Click a bundle of traces to wrap a pair of curves around it."
     }

@@ -7,6 +7,7 @@ import ../rules/units { levels_per_microvolt }
 import ../state/advice
 import ../state/bench
 import ../state/coloring
+import ../state/display
 import ./plot { Plot }
 
 const microseconds_per_second = 1_000_000.0
@@ -18,7 +19,13 @@ live sample: Size = match bench.inspected {
 
 live usual_peak = bench.opened.recording.peak_sample()
 live slice = bench.opened.recording.spikes.map(spike => F64(spike.samples[@sample]))
-live levels = Axis.around(@slice.min() else 0.0, @slice.max() else 0.0, 0.08)
+live levels = if display.is_isolated and bench.index is some(index) {
+  bounds = bench.settled.neurons[index].envelope.bounds[@sample]
+  Axis.around(F64(bounds.lower), F64(bounds.upper), 0.08)
+} else {
+  Axis.around(@slice.min() else 0.0, @slice.max() else 0.0, 0.08)
+}
+
 live times = Axis.of_times(bench.opened.recording)
 
 // Where a spike's dot is, as shares of the plot's width and height.
