@@ -2,8 +2,8 @@
 import widgets/toasts
 import widgets/tooltips
 import ./state/bench
-import ./state/shelf
 import ./state/commands
+import ./state/shelf
 import ./views/ledger { Ledger }
 import ./views/plot { Inked }
 import ./views/scope { Scope }

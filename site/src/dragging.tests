@@ -1,8 +1,8 @@
+import test_tabs { BrowserTab, css, open_tab }
 import ./sorter {
   click_scope, counts, curves, lower_trough, open_mixture, open_overlap, point_at_trough,
   set_handle, slider, tiles, upper_trough,
 }
-import test_tabs { BrowserTab, css, open_tab }
 
 with test_tabs
 

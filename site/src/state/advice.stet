@@ -26,5 +26,6 @@ pub fn preview(move: Move?) { @pointed_at = move }
 
 pub fn apply(suggestion: Tightening) {
   @pointed_at = none
-  bench.tighten(suggestion)
+  bench.change(plan => plan.set_envelope(suggestion.move.neuron, suggestion.envelope))
+  bench.inspect(:handle(suggestion.move.handle))
 }

@@ -1,14 +1,12 @@
 // The recording that's open, and the person's plan for it. All the figures are derived from those.
 import extra/undo
-import ./shelf
-import ../rules/family
 import ../rules/handle { Handle }
-import ../rules/tightening { Tightening }
-import ../rules/units { Level }
-import ../rules/pairs { Refractory, count_pairs }
+import ../rules/pairs { count_pairs }
 import ../rules/plan { Group, Neuron, Plan }
 import ../rules/sorting { Sorting }
 import ../rules/subject { Subject, from_scene }
+import ../rules/units { Level }
+import ./shelf
 
 // What's being looked at closely. A spike is known by its position in the recording.
 pub type Inspected = nothing | spike(Size) | pair(Size, Size) | handle(Handle)
@@ -17,6 +15,8 @@ pub type Inspected = nothing | spike(Size) | pair(Size, Size) | handle(Handle)
 pub data Drag { handle: Handle, level: Level }
 
 pub var opened = from_scene(shelf.last_scene() else :look_alikes)
+
+// The plan as it was before any drag that's under way.
 pub var settled = shelf.plan_for(@opened)
 pub var drag: Drag? = none
 pub var history = undo.History<Plan>.new()
@@ -33,7 +33,8 @@ pub live current = if @drag is some(drag) {
 pub live sorted = Sorting(@opened.recording, @current.envelopes())
 pub live pair_counts = @sorted.trains.map(train => count_pairs(train, @current.refractory))
 
-// If the chosen neuron has gone, the first one is selected in its place, or else the unsorted spikes.
+// If the chosen neuron has gone, the first one is selected in its place, or else the unsorted
+// spikes.
 live fallback = @settled.neurons.first().map(it => Group.neuron(it.letter)) else Group.unsorted
 pub live selected = if @settled.groups().has(@chosen) { @chosen } else { @fallback }
 
@@ -52,9 +53,8 @@ live sorted_before_drag = Sorting(@opened.recording, @settled.envelopes())
 // The spikes and the suspicious pairs that the selected neuron has gained in this drag.
 pub live drag_effect: (Int, Int)? = if @drag is not none and @index is some(index) {
   before = @sorted_before_drag.trains[index]
-  some(
-    (@members.size - before.size, @pair_counts[index] - count_pairs(before, @settled.refractory))
-  )
+  pairs_before = count_pairs(before, @settled.refractory)
+  some((@members.size - before.size, @pair_counts[index] - pairs_before))
 } else {
   none
 }
@@ -99,6 +99,14 @@ fn change_to(take next: Plan) {
   save()
 }
 
+// Makes an edit, after which what was being inspected may no longer apply.
+pub fn change(make_change: fn(edit Plan)) {
+  var next = @settled
+  make_change(edit next)
+  change_to(next)
+  let_go()
+}
+
 fn save() { shelf.keep_plan(@opened.id, @settled) }
 
 // During a drag, the latest thing to undo is the drag itself.
@@ -112,45 +120,6 @@ pub fn step_forward() {
   let_go()
 }
 
-// Adds a neuron for the spikes that have this one's label and shape.
-pub fn wrap_family_of(seed: Size) {
-  pool = @sorted.positions_of(@sorted.labels[seed])
-  var next = @settled
-  envelope = family.wrap(@opened.recording, family.relatives(@opened.recording, pool, seed))
-  letter = next.add(envelope) else return
-  change_to(next)
-  select(:neuron(letter))
-}
-
-pub fn wrap_likely_family() {
-  seed = family.likely_seed(@opened.recording, @sorted.positions_of(:unsorted)) else return
-  wrap_family_of(seed)
-}
-
-// Draws the selected neuron's envelope afresh, around the spikes that it has now.
-pub fn refit() {
-  if @members.is_empty() { return }
-  var next = @settled
-  next.set_envelope(@index else return, family.wrap(@opened.recording, @members))
-  change_to(next)
-  let_go()
-}
-
-pub fn delete_neuron() {
-  :neuron(letter) = @selected else return
-  var next = @settled
-  next.remove(letter)
-  change_to(next)
-  let_go()
-}
-
-pub fn set_refractory(limit: Refractory) {
-  var next = @settled
-  next.refractory = limit
-  change_to(next)
-  let_go()
-}
-
 fn with_handle_at(handle: Handle, level: Level) -> Plan {
   var next = @settled
   if @index is some(index) { next.place(index, handle, level) }
@@ -158,13 +127,6 @@ fn with_handle_at(handle: Handle, level: Level) -> Plan {
 }
 
 pub fn place(handle: Handle, level: Level) { change_to(with_handle_at(handle, level)) }
-
-pub fn tighten(tightening: Tightening) {
-  var next = @settled
-  next.set_envelope(tightening.move.neuron, tightening.envelope)
-  change_to(next)
-  inspect(:handle(tightening.move.handle))
-}
 
 pub fn begin_drag(handle: Handle) {
   level = @neuron?.envelope.level_at(handle) else return

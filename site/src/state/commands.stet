@@ -2,6 +2,7 @@
 import widgets/shortcuts { Command }
 import ./bench
 import ./display
+import ./edits
 
 pub type Shortcut = undo | redo | cancel | add_neuron | isolate
 
@@ -20,7 +21,7 @@ pub fn hear(event: KeyEvent) {
     :undo => bench.step_back()
     :redo => bench.step_forward()
     :cancel => bench.cancel_drag()
-    :add_neuron => if not event.repeat { bench.wrap_likely_family() }
+    :add_neuron => if not event.repeat { edits.wrap_likely_family() }
     :isolate => display.toggle_isolation()
   }
 }

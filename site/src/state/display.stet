@@ -36,7 +36,10 @@ pub fn shows(group: Group) -> Bool { not @is_isolated or group == bench.selected
 // The visible spike that passes nearest to a point, which is given as shares of the plot's size.
 pub fn spike_near(from_left: F64, from_top: F64) -> Size? {
   // Leftover spikes lie among far more sorted ones, so they come first while they're selected.
-  if bench.index is none and nearest_in([bench.selected], from_left, from_top) is some(found) { return found }
+  if bench.index is none and nearest_in([bench.selected], from_left, from_top) is some(found) {
+    return found
+  }
+
   nearest_in(bench.settled.groups().filter(group => shows(group)), from_left, from_top)
 }
 

@@ -12,7 +12,8 @@ pub view HelpDialog(on.close) {
       </p>
       <ol>
         <li>
-          <strong>"Wrap a family. "</strong>"Press “Add a neuron”, or click a trace and then “Wrap spikes like this”."
+          <strong>"Wrap a family. "</strong>
+          "Press “Add a neuron”, or click a trace and then “Wrap spikes like this”."
         </li>
         <li>
           <strong>"Drag the handles. "</strong>

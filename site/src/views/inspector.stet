@@ -2,8 +2,9 @@
 import ../rules/handle { Handle }
 import ../rules/plan { Neuron }
 import ../rules/units { Microvolts, milliseconds, nearest_level, seconds }
-import ./handles { name_of }
 import ../state/bench
+import ../state/edits
+import ./handles { name_of }
 
 pub view Inspector() {
   <div class="inspector">
@@ -42,7 +43,7 @@ view AboutSpike(position: Size) {
     <strong>{@group.title()}</strong>
     if @group == :ambiguous { ", as it fits {@fitted.join(" and ")}" }
   </p>
-  <button class="small" disabled={not bench.has_room} on.click={bench.wrap_family_of(position)}>
+  <button class="small" disabled={not bench.has_room} on.click={edits.wrap_family_of(position)}>
     "Wrap spikes like this"
   </button>
 }

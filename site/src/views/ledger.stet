@@ -4,6 +4,7 @@ import icons { Icon }
 import ../drawing/axis { Axis }
 import ../rules/plan { Group }
 import ../state/bench
+import ../state/edits
 import ./plot { Band, Inked, Waveforms }
 
 fn count_of(group: Group) -> Int {
@@ -36,7 +37,7 @@ pub view Ledger() {
         class="ghost add"
         data-tip="Wrap a family of unsorted spikes. There can be eight neurons."
         disabled={not bench.has_room or bench.sorted.unsorted == 0}
-        on.click={bench.wrap_likely_family()}
+        on.click={edits.wrap_likely_family()}
       >
         <Icon name={icons.plus}/>"Add a neuron"
       </button>

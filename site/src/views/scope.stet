@@ -6,6 +6,7 @@ import ../rules/units { levels_per_microvolt }
 import ../state/advice
 import ../state/bench
 import ../state/display
+import ../state/edits
 import ./handles { Handles }
 import ./inspector { Inspector }
 import ./plot { Band, Plot, Waveforms, points }
@@ -80,7 +81,7 @@ view Tools() {
         class="ghost small"
         data-tip="Draw the curves afresh around this neuron's spikes"
         disabled={bench.members.is_empty()}
-        on.click={bench.refit()}
+        on.click={edits.refit()}
       >
         <Icon name={icons.shrink}/>"Refit"
       </button>
@@ -88,7 +89,7 @@ view Tools() {
       <button
         class="ghost small"
         aria-label="Delete {neuron.letter.title()}"
-        on.click={if event.click_count < 2 { bench.delete_neuron() }}
+        on.click={if event.click_count < 2 { edits.delete_neuron() }}
       >
         <Icon name={icons.trash_2}/>"Delete"
       </button>

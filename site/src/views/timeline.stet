@@ -19,6 +19,7 @@ live sample: Size = match bench.inspected {
 
 live usual_peak = bench.opened.recording.peak_sample()
 live slice = bench.opened.recording.spikes.map(spike => F64(spike.samples[@sample]))
+
 live levels = if display.is_isolated and bench.index is some(index) {
   bounds = bench.settled.neurons[index].envelope.bounds[@sample]
   Axis.around(F64(bounds.lower), F64(bounds.upper), 0.08)

@@ -3,6 +3,7 @@ import ../drawing/axis { Axis }
 import ../rules/evidence { bin_count, bin_width, gap_histogram, pairs_by_chance }
 import ../rules/units { milliseconds }
 import ../state/bench
+import ../state/edits
 import ./plot { Plot }
 
 live limit = bench.settled.refractory
@@ -30,7 +31,7 @@ pub view Timing(index: Size) {
         <select
           aria-label="Refractory period"
           value={@limit}
-          on.change={bench.set_refractory(value)}
+          on.change={edits.set_refractory(value)}
         >
           for choice in 500..=5000 by 500 { <option value={choice}>{milliseconds(choice)}</option> }
         </select>

@@ -1,7 +1,6 @@
 // The page's title, and the commands that concern the whole recording.
 import icons { Icon }
 import widgets/menus
-import ./truth_dialog { TruthDialog }
 import ../rules/made_up { Scene }
 import ../rules/subject { from_scene }
 import ../state/bench
@@ -9,6 +8,7 @@ import ../state/shelf
 import ./export_dialog { ExportDialog }
 import ./help_dialog { HelpDialog }
 import ./paste_dialog { PasteDialog }
+import ./truth_dialog { TruthDialog }
 
 type Sheet = paste | labels | answer | help
 
