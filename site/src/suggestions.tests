@@ -71,3 +71,15 @@ test "a half-typed voltage that changes the suggestions stops the one that was r
   tab.pointer_up()
   expect counts(tab) == [8, 0, 4] and offers(tab)[1] == "Removes 2 spikes and 2 pairs"
 }
+
+test "a suggestion owns up to the pair that it would make in another neuron" {
+  tab = open_overlap()
+  tab.click(css(".tile", showing: "Neuron B"))
+  sorter.set_handle(tab, upper_trough, "-127")
+  tab.click(css(".tile", showing: "Neuron A"))
+  tab.type("Refractory period", "2.5 ms")
+  expect offers(tab)[3..]
+    == ["Removes 3 spikes and 1 pair", "Other neurons gain 3 ambiguous spikes and 1 pair"]
+  tab.click("Apply suggestion 2")
+  expect tiles(tab)[..2] == ["Neuron A 3 0 pairs", "Neuron B 6 1 pair"]
+}

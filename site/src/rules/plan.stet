@@ -66,6 +66,10 @@ pub fn Plan.groups(self) -> List<Group> {
 }
 
 pub fn Plan.group_of(self, label: Label) -> Group {
+  claim (result == :ambiguous) == (label == :ambiguous)
+  claim (result == :unsorted) == (label == :unsorted)
+  claim if label is :neuron(index) { result == :neuron(@neurons[index].letter) }
+
   match label {
     :neuron(index) => :neuron(@neurons[index].letter)
     :ambiguous => :ambiguous

@@ -35,6 +35,8 @@ fn place_of(position: Size) -> (F64, F64) {
   (@times.from_left(F64(time)), @levels.from_top(@slice[position]))
 }
 
+fn line_at(level: Int) -> Text { "M0 {@levels.from_top(F64(level)).to_fixed(4)}H1" }
+
 fn rung(first: Size, second: Size) -> Text {
   ends = [place_of(first), place_of(second)].map(((x, y)) => "{x.to_fixed(4)} {y.to_fixed(4)}")
   "M{ends[0]}L{ends[1]}"
@@ -125,7 +127,7 @@ view Overlay(neuron: Size) {
   <svg viewBox="0 0 1 1" preserveAspectRatio="none" aria-hidden="true">
     <path
       class="limits"
-      d="M0 {@levels.from_top(F64(@bounds.upper))}H1M0 {@levels.from_top(F64(@bounds.lower))}H1"
+      d={line_at(@bounds.upper) + line_at(@bounds.lower)}
     />
     <path class="rungs" d={rungs(neuron)}/>
     if bench.inspected is :pair(first, second) { <path class="inspected" d={rung(first, second)}/> }
