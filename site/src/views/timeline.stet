@@ -125,10 +125,7 @@ view Overlay(neuron: Size) {
   live bounds = bench.current.neurons[neuron].envelope.bounds[@sample]
 
   <svg viewBox="0 0 1 1" preserveAspectRatio="none" aria-hidden="true">
-    <path
-      class="limits"
-      d={line_at(@bounds.upper) + line_at(@bounds.lower)}
-    />
+    <path class="limits" d={line_at(@bounds.upper) + line_at(@bounds.lower)}/>
     <path class="rungs" d={rungs(neuron)}/>
     if bench.inspected is :pair(first, second) { <path class="inspected" d={rung(first, second)}/> }
   </svg>
