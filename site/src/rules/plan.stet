@@ -46,7 +46,13 @@ pub fn Neuron.handles(self, detail: Detail) -> List<Handle> {
 
 pub fn Plan.new() -> Plan { Plan { neurons: [], refractory: 2000 } }
 
-pub fn Plan.envelopes(self) -> List<Envelope> { @neurons.map(neuron => neuron.envelope) }
+pub fn Plan.envelopes(self) -> List<Envelope> {
+  // A label names a neuron by its place, so each envelope has to be in its own neuron's place.
+  claim result.size == @neurons.size
+  claim every i, neuron in @neurons { result[i] == neuron.envelope }
+
+  @neurons.map(neuron => neuron.envelope)
+}
 
 pub fn Plan.suits(self, recording: Recording) -> Bool {
   @neurons.all(
@@ -56,6 +62,9 @@ pub fn Plan.suits(self, recording: Recording) -> Bool {
 }
 
 pub fn Plan.find(self, letter: Letter) -> Size? {
+  claim (result is none) == every neuron in @neurons { neuron.letter != letter }
+  claim if result is some(index) { index < @neurons.size and @neurons[index].letter == letter }
+
   try @neurons.find_where(neuron => neuron.letter == letter)
 }
 
@@ -79,6 +88,21 @@ pub fn Plan.group_of(self, label: Label) -> Group {
 
 // Returns none, and adds nothing, if every letter is taken.
 pub fn Plan.add(edit self, take envelope: Envelope) -> Letter? {
+  spec before = old @neurons
+  claim result == old @free_letter()
+  claim (result is none) == every letter: Letter { before.any(neuron => neuron.letter == letter) }
+  claim if result is none { @neurons == before }
+
+  // The new neuron comes last, and the others are as they were.
+  claim if result is some(letter) {
+    @neurons.size == before.size + 1
+      and @neurons[..before.size] == before
+      and @neurons[before.size].letter == letter
+      and @neurons[before.size].envelope == old envelope
+  }
+
+  claim @refractory == old @refractory
+
   letter = try @free_letter()
   peak = envelope.bounds.find_max_by(bounds => (bounds.lower + bounds.upper).abs()) else 0
   @neurons.push(Neuron { letter, peak, envelope })
@@ -86,18 +110,33 @@ pub fn Plan.add(edit self, take envelope: Envelope) -> Letter? {
 }
 
 pub fn Plan.remove(edit self, letter: Letter) {
+  // Just that neuron goes, and the others keep their letters, their envelopes and their order.
+  claim @neurons == (old @neurons).filter(neuron => neuron.letter != letter)
+  claim @refractory == old @refractory
+
   if @find(letter) is some(index) { @neurons.remove(index) }
+}
+
+// One neuron has this envelope, and all else is as it was in `before`.
+pub spec fn Plan.is_reshaped(self, before: Plan, index: Size, envelope: Envelope) -> Bool {
+  index < before.neurons.size
+    and @neurons == before.neurons.with_item_at(index, Neuron { ..before.neurons[index], envelope })
+    and @refractory == before.refractory
 }
 
 pub fn Plan.set_envelope(edit self, index: Size, envelope: Envelope) {
   require index < @neurons.size
   claim @envelopes() == (old @envelopes()).with_item_at(index, envelope)
+  claim @is_reshaped(old self, index, envelope)
 
   @neurons[index].envelope = envelope
 }
 
 // Moves a handle to `level`, or as near as the other curve allows.
 pub fn Plan.place(edit self, index: Size, handle: Handle, level: Level) {
+  require index < @neurons.size
+  claim @is_reshaped(old self, index, @neurons[index].envelope)
+
   envelope = @neurons[index].envelope
   moved = envelope.moved(handle, Int(level) - envelope.level_at(handle))
   @set_envelope(index, moved)

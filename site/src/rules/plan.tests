@@ -15,3 +15,15 @@ test "a ninth neuron is refused" {
   expect plan.add(flat(0, 1)) is none
   expect plan.neurons.size == 8
 }
+
+test "moving or deleting the middle neuron leaves those on both sides alone" {
+  var plan = Plan()
+  for envelope in [flat(0, 1), flat(2, 3), flat(4, 5)] { _ = plan.add(envelope) }
+  others = [plan.neurons[0], plan.neurons[2]]
+  plan.place(1, Handle { side: :upper, sample: 0, reach: 1 }, 9)
+  expect plan.envelopes().map(envelope => envelope.curve(:upper)) == [[1, 1], [9, 3], [5, 5]]
+  plan.remove(:b)
+  expect plan.neurons == others
+  plan.remove(:b)
+  expect plan.neurons == others
+}
