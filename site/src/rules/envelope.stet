@@ -13,10 +13,20 @@ pub data Bounds is Json { lower: Level, upper: Level } where lower <= upper
 pub data Envelope is Json { bounds: List<Bounds> }
 
 pub fn Bounds.level(self, side: Side) -> Level {
+  claim if side == :upper { result == @upper }
+  claim if side == :lower { result == @lower }
+
   if side == :upper { @upper } else { @lower }
 }
 
-// A curve stops where it meets the other one.
+// Where a curve ends up if it's sent to `wanted`. It stops at the other curve, and at a volt.
+pub spec fn Bounds.nearest_allowed(self, side: Side, wanted: Int) -> Int {
+  match side {
+    :upper => max(min(wanted, max_level), Int(@lower))
+    :lower => min(max(wanted, -max_level), Int(@upper))
+  }
+}
+
 fn Bounds.moved(self, side: Side, distance: Distance) -> Bounds {
   match side {
     :upper => Bounds { ..self, upper: i32((Int(@upper) + distance).clamp(@lower, max_level)) }
@@ -47,6 +57,8 @@ pub spec fn Envelope.is_inside(self, outer: Envelope) -> Bool {
 pub fn Envelope.curve(self, side: Side) -> List<Level> { @bounds.map(bounds => bounds.level(side)) }
 
 pub fn Envelope.level_at(self, handle: Handle) -> Level {
+  require handle.sample < @bounds.size
+
   @bounds[handle.sample].level(handle.side)
 }
 
@@ -61,9 +73,30 @@ pub fn Envelope.moved(self, handle: Handle, distance: Distance) -> Envelope {
 
   claim if distance * handle.side.inward >= 0 { result.is_inside(self) }
 
+  // Each sample follows by its share of the distance, and the handle's own follows all the way.
+  claim every i, bounds in @bounds {
+    share = distance * handle.pull_at(i, @bounds.size) / full_pull
+    wanted = bounds.level(handle.side) + (if i == handle.sample { distance } else { share })
+    result.bounds[i].level(handle.side) == bounds.nearest_allowed(handle.side, wanted)
+  }
+
+  // What was drawn from the next handles on is kept.
+  claim every i, bounds in @bounds {
+    if handle.is_far_from(i, @bounds.size) { result.bounds[i] == bounds }
+  }
+
   bounds = List.filled_by(@bounds.size, i => {
     @bounds[i].moved(handle.side, distance * handle.pull_at(i, @bounds.size) / full_pull)
   })
 
   Envelope { bounds }
+}
+
+// Moves a handle to `level`, or as near as the other curve allows.
+pub fn Envelope.placed(self, handle: Handle, level: Level) -> Envelope {
+  require handle.sample < @bounds.size
+  claim result == @moved(handle, level - @level_at(handle))
+  claim result.level_at(handle) == @bounds[handle.sample].nearest_allowed(handle.side, level)
+
+  @moved(handle, Int(level) - @level_at(handle))
 }

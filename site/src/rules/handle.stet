@@ -12,11 +12,17 @@ pub table Side | title: Str | inward: Int {
 }
 
 // `reach` is the number of samples from this handle to the next.
-pub data Handle { side: Side, sample: Size, reach: Size }
+pub data Handle { side: Side, sample: Size, reach: Size } where reach >= 1
+
+// Whether a sample is at or past the next handle on either side, if the curve has room for one.
+pub spec fn Handle.is_far_from(self, sample: Int, sample_count: Int) -> Bool {
+  0 <= sample <= @sample - @reach or @sample + @reach <= sample < sample_count
+}
 
 // The pull eases off to nothing at the next handle. A curve's ends follow their outermost handles.
 pub fn Handle.pull_at(self, sample: Size, sample_count: Size) -> Pull {
   claim if sample == @sample { result == full_pull }
+  claim if @is_far_from(sample, sample_count) { result == 0 }
 
   is_first = @sample < @reach
   is_last = @sample + @reach >= sample_count
@@ -34,16 +40,27 @@ pub fn Handle.pull_at(self, sample: Size, sample_count: Size) -> Pull {
 // Spaces about `wanted` handles evenly along each curve, with one of them on the sample `peak`.
 pub fn spread(sample_count: Size, peak: Size, wanted: Size) -> List<Handle> {
   require wanted >= 1
-
-  reach = max(1, sample_count.ceil_div(wanted))
-  var handles = List<Handle>()
-  for side in Side.all {
-    for sample in peak % reach..sample_count by reach {
-      handles.push(Handle { side, sample, reach })
+  claim every handle in result { handle.sample < sample_count }
+  claim every handle in result {
+    every other in result {
+      other.reach == handle.reach
+        and (other.sample == handle.sample or handle.is_far_from(other.sample, sample_count))
     }
   }
 
-  handles
+  reach = max(1, sample_count.ceil_div(wanted))
+  var samples = List<Size>()
+  for sample in peak % reach..sample_count by reach {
+    invariant every earlier in samples { earlier + reach <= sample and earlier < sample_count }
+    invariant every one in samples {
+      every other in samples { one == other or (one - other).abs() >= reach }
+    }
+
+    samples.push(sample)
+  }
+
+  samples.map(sample => Handle { side: :upper, sample, reach })
+    + samples.map(sample => Handle { side: :lower, sample, reach })
 }
 
 expect spread(12, 5, 3).map(handle => handle.sample) == [1, 5, 9, 1, 5, 9]
@@ -53,5 +70,18 @@ test "moving all of a curve's handles together moves all of the curve as far" {
   handles = spread(48, each(0, 14, 47), each(6, 10, 16)).filter(handle => handle.side == :upper)
   for sample in 0..48 {
     expect handles.sum(handle => Int(handle.pull_at(sample, 48))) == full_pull
+  }
+}
+
+test "each curve has a handle on the peak, and every sample follows one" (size: u8, place: u8) {
+  sample_count = Size(size) + 2
+  peak = place % sample_count
+  handles = spread(sample_count, peak, each(6, 12, 24))
+  for side in Side.all {
+    curve = handles.filter(handle => handle.side == side)
+    expect curve.count(handle => handle.sample == peak) == 1
+    for sample in 0..sample_count {
+      expect curve.any(handle => handle.pull_at(sample, sample_count) >= full_pull / 2)
+    }
   }
 }

@@ -132,12 +132,20 @@ pub fn Plan.set_envelope(edit self, index: Size, envelope: Envelope) {
   @neurons[index].envelope = envelope
 }
 
-// Moves a handle to `level`, or as near as the other curve allows.
+// This is how a handle is moved by hand, whether it's dragged, nudged or given a voltage.
 pub fn Plan.place(edit self, index: Size, handle: Handle, level: Level) {
-  require index < @neurons.size
-  claim @is_reshaped(old self, index, @neurons[index].envelope)
+  require index < @neurons.size and handle.sample < @neurons[index].envelope.bounds.size
+  claim @is_reshaped(old self, index, (old @neurons)[index].envelope.placed(handle, level))
 
-  envelope = @neurons[index].envelope
-  moved = envelope.moved(handle, Int(level) - envelope.level_at(handle))
-  @set_envelope(index, moved)
+  @set_envelope(index, @neurons[index].envelope.placed(handle, level))
+}
+
+// Moving one of the handles on the screen never shifts another that a person has already set.
+pub proof fn moves_no_other_handle(neuron: Neuron, detail: Detail, handle: Handle, level: Level) {
+  require neuron.handles(detail).has(handle)
+
+  claim every other in neuron.handles(detail) {
+    other == handle
+      or neuron.envelope.placed(handle, level).level_at(other) == neuron.envelope.level_at(other)
+  }
 }
