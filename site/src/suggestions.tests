@@ -83,3 +83,27 @@ test "a suggestion owns up to the pair that it would make in another neuron" {
   tab.click("Apply suggestion 2")
   expect tiles(tab)[..2] == ["Neuron A 3 0 pairs", "Neuron B 6 1 pair"]
 }
+
+test "typing a suggestion's voltage into the handle that it names does just what Apply does" {
+  (detail, rank) = each(("Few", 0), ("Some", 1), ("Many", 2))
+  tab = open_tab("/")
+  tab.type("Handles", detail)
+  before = numbers_in(tiles(tab)[0])
+  stated = numbers_in(tab.texts(css(".effect"))[rank])
+  offer = tab.texts(css(".suggestions li .muted"))[rank]
+  (handle, _) = offer.cut(',')
+  (_, some(voltage)) = offer.cut_text(" to ") else panic("a suggestion names a voltage")
+
+  sorter.set_handle(tab, handle, voltage.trim_suffix(" µV"))
+  expect numbers_in(tiles(tab)[0]) == [before[0] - stated[0], before[1] - stated[1]]
+  by_hand = curves(tab)
+  tab.click("Undo")
+  tab.click("Apply suggestion {rank + 1}")
+  expect curves(tab) == by_hand
+}
+
+test "a voltage can be copied from a suggestion, minus sign and all" {
+  tab = open_mixture()
+  sorter.set_handle(tab, lower_trough, "−127.9")
+  expect curves(tab)[1] == "0,1400 1,1279 2,1400"
+}

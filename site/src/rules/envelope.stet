@@ -27,7 +27,7 @@ pub spec fn Bounds.nearest_allowed(self, side: Side, wanted: Int) -> Int {
   }
 }
 
-fn Bounds.moved(self, side: Side, distance: Distance) -> Bounds {
+pub fn Bounds.moved(self, side: Side, distance: Distance) -> Bounds {
   match side {
     :upper => Bounds { ..self, upper: i32((Int(@upper) + distance).clamp(@lower, max_level)) }
     :lower => Bounds { ..self, lower: i32((Int(@lower) + distance).clamp(-max_level, @upper)) }

@@ -14,6 +14,9 @@ pub data Move { neuron: Size, handle: Handle, depth: Depth }
 
 pub type Tightening {
   pub readonly move: Move,
+
+  // The voltage that the handle goes to, and the envelope that this makes.
+  pub readonly level: Level,
   pub readonly envelope: Envelope,
   pub readonly spikes_removed: Int,
   pub readonly pairs_removed: Int,
@@ -24,13 +27,16 @@ pub type Tightening {
   pub readonly pairs_added_elsewhere: Int,
 }
 
-// The figures are what would happen if this tightening's envelope took its place among `before`.
+// Moving the handle to the stated voltage makes this tightening's envelope, and the figures are
+// what would happen if that took its place among `before`.
 pub spec fn Tightening.is_exact(self, spikes: [Spike], before: [Envelope], limit: Int) -> Bool {
   neuron = @move.neuron
-  if neuron >= before.size { return false }
+  if neuron >= before.size or @move.handle.sample >= before[neuron].bounds.size { return false }
   after = before.with_item_at(neuron, @envelope)
 
-  @envelope.is_inside(before[neuron])
+  @envelope == before[neuron].placed(@move.handle, @level)
+    and @envelope.level_at(@move.handle) == @level
+    and @envelope.is_inside(before[neuron])
     and @spikes_removed == spikes_losing(:neuron(neuron), spikes, before, after)
     and @handed_over == spikes_losing(:ambiguous, spikes, before, after)
     and @pairs_removed == -pairs_gained(neuron, spikes, before, after, limit)
@@ -62,11 +68,14 @@ pub fn Tightening.new(
   move: Move,
   limit: Refractory,
 ) -> Tightening {
-  require move.neuron < envelopes.size
+  require move.neuron < envelopes.size and move.handle.sample < envelopes[move.neuron].bounds.size
   claim result.move == move
   claim result.is_exact(recording.spikes, envelopes, limit)
 
-  envelope = envelopes[move.neuron].moved(move.handle, move.depth * move.handle.side.inward)
+  side = move.handle.side
+  bounds = envelopes[move.neuron].bounds[move.handle.sample]
+  level = bounds.moved(side, move.depth * side.inward).level(side)
+  envelope = envelopes[move.neuron].placed(move.handle, level)
   var tightened = envelopes.list()
   tightened[move.neuron] = envelope
   before = Sorting(recording, envelopes)
@@ -99,7 +108,15 @@ pub fn Tightening.new(
   }
 
   pairs_removed = -change_in_pairs(move.neuron, before, after, limit)
-  Tightening { move, envelope, spikes_removed, pairs_removed, handed_over, pairs_added_elsewhere }
+  Tightening {
+    move,
+    level,
+    envelope,
+    spikes_removed,
+    pairs_removed,
+    handed_over,
+    pairs_added_elsewhere,
+  }
 }
 
 fn change_in_pairs(neuron: Size, before: Sorting, after: Sorting, limit: Refractory) -> Int {

@@ -1,4 +1,5 @@
 import ./fixtures { flat, recording_of }
+import ./plan { Plan }
 
 const first_upper = Handle { side: :upper, sample: 0, reach: 1 }
 
@@ -17,4 +18,17 @@ test "an ambiguous spike that's let go can make a pair in another neuron" {
   tightening = Tightening(recording, [flat(0, 20), flat(10, 30)], move, 2000)
   expect (tightening.spikes_removed, tightening.pairs_removed) == (1, 0)
   expect (tightening.handed_over, tightening.pairs_added_elsewhere) == (2, 1)
+}
+
+test "a move that overshoots the other curve is still what its voltage gives by hand" {
+  spikes: List<Spike> = [Spike { number: 1, time: 0, samples: [0, 5, 5] }]
+  handle = Handle { side: :upper, sample: 0, reach: 2 }
+  var plan = Plan()
+  _ = plan.add(flat(0, 20, sample_count: 3))
+  move = Move { neuron: 0, handle, depth: 36 }
+  tightening = Tightening(Recording(spikes, 30_000), plan.envelopes(), move, 2000)
+
+  plan.place(0, handle, tightening.level)
+  expect plan.envelopes() == [tightening.envelope]
+  expect tightening.envelope.curve(:upper) == [0, 10, 20] and tightening.spikes_removed == 0
 }

@@ -26,6 +26,7 @@ pub fn preview(move: Move?) { @pointed_at = move }
 
 pub fn apply(suggestion: Tightening) {
   @pointed_at = none
-  bench.change(plan => plan.set_envelope(suggestion.move.neuron, suggestion.envelope))
-  bench.inspect(:handle(suggestion.move.handle))
+  Move { neuron, handle, .. } = suggestion.move
+  bench.change(plan => plan.place(neuron, handle, suggestion.level))
+  bench.inspect(:handle(handle))
 }

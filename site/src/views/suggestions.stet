@@ -49,7 +49,7 @@ view Suggestion(suggestion: Tightening, rank: Int) {
     on.focusout={advice.preview(none)}
   >
     <p class="muted">
-      "{name_of(@handle)}, {@direction} to {microvolts(suggestion.envelope.level_at(@handle))}"
+      "{name_of(@handle)}, {@direction} to {microvolts(suggestion.level)}"
     </p>
     <p class="effect">
       "Removes "
