@@ -4,9 +4,10 @@ import ./envelope { Envelope }
 import ./handle { Handle, Pull, full_pull }
 import ./marks { Marks }
 import ./pairs { Refractory, count_pairs }
+import ./plan { Detail, Plan }
 import ./recording { Recording }
-import ./sorting { Sorting }
-import ./tightening { Depth, Move, Tightening }
+import ./sorting { Sorting, train_of }
+import ./tightening { Depth, Move, Tightening, count_drops_by_those_lost }
 import ./units { Level }
 
 const max_suggestions = 3
@@ -16,6 +17,32 @@ const max_suggestions = 3
 data Member { position: Size, close_from: Int, close_to: Int }
 
 data Candidate { handle: Handle, depth: Depth, merit: F64 }
+
+// What the page offers for the neuron at `index`, when its handles are shown at this detail.
+pub fn suggest_for(
+  recording: Recording,
+  chosen: Plan,
+  index: Size,
+  detail: Detail,
+) -> List<Tightening> {
+  require index < chosen.neurons.size
+  claim every suggestion in result {
+    suggestion.move.neuron == index
+      and chosen.neurons[index].handles(detail).has(suggestion.move.handle)
+      and suggestion.is_exact(recording.spikes, chosen.envelopes(), chosen.refractory)
+      and is_useful(suggestion, recording, chosen.envelopes())
+  }
+
+  handles = chosen.neurons[index].handles(detail)
+  suggest(recording, chosen.envelopes(), index, handles, chosen.refractory)
+}
+
+// It removes a pair, and leaves its neuron a spike.
+pub spec fn is_useful(suggestion: Tightening, recording: Recording, envelopes: [Envelope]) -> Bool {
+  suggestion.pairs_removed >= 1
+    and suggestion.spikes_removed
+      < train_of(recording.spikes, envelopes, suggestion.move.neuron).size
+}
 
 // The best few tightenings of one neuron, each for a different handle, with the best one first.
 pub fn suggest(
@@ -30,6 +57,11 @@ pub fn suggest(
     suggestion.move.neuron == neuron and suggestion.is_exact(recording.spikes, envelopes, limit)
   }
 
+  claim result.size <= 3
+  claim every suggestion in result {
+    handles.has(suggestion.move.handle) and is_useful(suggestion, recording, envelopes)
+  }
+
   sorting = Sorting(recording, envelopes)
   pairs = count_pairs(sorting.trains[neuron], limit)
   if pairs == 0 { return [] }
@@ -42,7 +74,12 @@ pub fn suggest(
   var suggestions = List<Tightening>()
   for candidate in candidates.first_items(max_suggestions) {
     move = Move { neuron, handle: candidate.handle, depth: candidate.depth }
-    suggestions.push(Tightening(recording, envelopes, move, limit))
+    tightening = Tightening(recording, envelopes, move, limit)
+
+    // The search isn't proved, so the exact figures have the last word.
+    if tightening.pairs_removed > 0 and tightening.spikes_removed < sorting.trains[neuron].size {
+      suggestions.push(tightening)
+    }
   }
 
   suggestions
@@ -73,6 +110,8 @@ fn best_depth(
   members: [Member],
   pairs: Int,
 ) -> Candidate? {
+  claim if result is some(found) { found.handle == handle }
+
   exits = exits_in_order(recording, envelope, handle, members)
   var best: Candidate? = none
   var gone = Marks(members.size), pairs_removed = 0
@@ -133,4 +172,34 @@ fn exit_depth(
   }
 
   if least <= widest { least } else { none }
+}
+
+// This is only here to be proved. Whichever suggestion a person follows by hand, the neuron's two
+// counts drop by just what it stated, there are fewer pairs, and some spikes are left.
+pub fn keeps_its_word(
+  recording: Recording,
+  chosen: Plan,
+  index: Size,
+  detail: Detail,
+  rank: Size,
+) -> Bool {
+  require index < chosen.neurons.size
+  claim result
+
+  offered = suggest_for(recording, chosen, index, detail)
+  suggestion = offered.get(rank) else return true
+  var followed = copy chosen
+  followed.place(index, suggestion.move.handle, suggestion.level)
+
+  before = Sorting(recording, chosen.envelopes()).trains[index]
+  after = Sorting(recording, followed.envelopes()).trains[index]
+  pairs_before = count_pairs(before, chosen.refractory)
+  pairs_after = count_pairs(after, followed.refractory)
+
+  prove followed.envelopes() == chosen.envelopes().with_item_at(index, suggestion.envelope)
+  proof count_drops_by_those_lost(recording.spikes, chosen.envelopes(), index, suggestion.envelope)
+  before.size - after.size == suggestion.spikes_removed
+    and pairs_before - pairs_after == suggestion.pairs_removed
+    and pairs_after < pairs_before
+    and not after.is_empty()
 }

@@ -139,3 +139,17 @@ pub proof fn has_no_other_effect(
     or (was == :neuron(neuron) and now == :unsorted)
     or (was == :ambiguous and now is :neuron(other) and other != neuron)
 }
+
+// So the spikes that a neuron loses are just what its count drops by.
+pub proof fn count_drops_by_those_lost(spikes: [Spike], before: [Envelope], neuron: Size, tighter: Envelope) {
+  require neuron < before.size and tighter.is_inside(before[neuron])
+
+  spec after = before.with_item_at(neuron, tighter)
+  claim train_of(spikes, after, neuron).size
+    == train_of(spikes, before, neuron).size - spikes_losing(:neuron(neuron), spikes, before, after)
+
+  if spikes.last() is some(last) {
+    count_drops_by_those_lost(spikes[..spikes.size - 1], before, neuron, tighter)
+    has_no_other_effect(before, neuron, tighter, last.samples)
+  }
+}

@@ -1,5 +1,5 @@
 // The suggestions for the selected neuron. They're derived from the plan, so they're never stale.
-import ../rules/suggest { suggest }
+import ../rules/suggest { suggest_for }
 import ../rules/tightening { Move, Tightening }
 import ./bench
 import ./display
@@ -7,11 +7,7 @@ import ./display
 var pointed_at: Move? = none
 
 pub live suggestions: List<Tightening> = match bench.index {
-  some(index) => {
-    plan = bench.settled
-    handles = plan.neurons[index].handles(display.detail)
-    suggest(bench.opened.recording, plan.envelopes(), index, handles, plan.refractory)
-  }
+  some(index) => suggest_for(bench.opened.recording, bench.settled, index, display.detail)
   none => []
 }
 
