@@ -88,8 +88,9 @@ pub fn suggest(
 // Dropping spikes at random would remove pairs too. A move's merit is the share of the pairs that
 // it removes beyond that, which is highest when it cuts off just the intruding family.
 fn merit_of(spikes_removed: Int, spikes: Int, pairs_removed: Int, pairs: Int) -> F64 {
-  kept = F64(spikes - spikes_removed) / F64(spikes)
-  F64(pairs_removed) / F64(pairs) - (1.0 - kept * kept)
+  // Dividing last keeps a move that just ties with chance from being rounded up to beat it.
+  (all, kept) = (F64(spikes), F64(spikes - spikes_removed))
+  (F64(pairs) * (kept * kept) - F64(pairs - pairs_removed) * (all * all)) / (F64(pairs) * all * all)
 }
 
 fn members_of(sorting: Sorting, neuron: Size, limit: Refractory) -> List<Member> {

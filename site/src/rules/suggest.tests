@@ -1,4 +1,5 @@
 import random
+import ./envelope { Bounds }
 import ./fixtures { flat, recording_of }
 import ./handle { spread }
 import ./recording { Spike }
@@ -54,4 +55,66 @@ test "no depth of any handle has more merit than the first suggestion" (seed: u1
     .map(found => merit_of(found.spikes_removed, train.size, found.pairs_removed, pairs))
   expect (merits.first() else 0.0) == best
   expect merits.all(merit => merit > 0.0)
+}
+
+test "a move that only ties with dropping spikes at random isn't offered" {
+  // Dropping two of ten spikes at random would take 36% of the pairs, and these two take 9 of 25.
+  recording = recording_of([
+    (0, 5, 5), (0, 5, 5), (0, 5, 5), (0, 5, 5), (0, 5, 5), (0, 5, 5), (2000, 5, 5), (3000, 5, 5),
+    (1000, 15, 5), (3000, 15, 5),
+  ])
+  move = Move { neuron: 0, handle: spread(2, 0, 2)[0], depth: 6 }
+  tied = Tightening(recording, [flat(0, 20)], move, 2000)
+  expect count_pairs(Sorting(recording, [flat(0, 20)]).trains[0], 2000) == 25
+  expect (tied.spikes_removed, tied.pairs_removed) == (2, 9)
+  offered = suggest(recording, [flat(0, 20)], 0, spread(2, 0, 2), 2000)
+  expect offered.map(it => (it.spikes_removed, it.pairs_removed)) == [(8, 25)]
+}
+
+// The first neuron's spikes and pairs, counted without the code that sorts and counts them.
+fn plain_counts(spikes: [Spike], own: Envelope, other: Envelope) -> (Int, Int) {
+  kept = spikes.filter(spike => own.fits(spike.samples) and not other.fits(spike.samples))
+  pairs = kept.sum(a => kept.count(b => a.number < b.number and (a.time - b.time).abs() < 2000))
+  (kept.size, pairs)
+}
+
+test "with uneven curves too, the suggestions are the three best handles at their best" (
+  seed: u16,
+) {
+  var rng = random.new(seed)
+  spikes = List.filled_by(14, i => Spike {
+    number: i + 1,
+    time: rng.below(24) * 500,
+    samples: List.filled_by(7, _ => i32(rng.below(9))),
+  })
+
+  own = Envelope {
+    bounds: List.filled_by(7, _ => Bounds {
+      lower: i32(-rng.below(3)),
+      upper: i32(7 + rng.below(4)),
+    }),
+  }
+
+  other = flat(2, 9, sample_count: 7)
+  handles = spread(7, rng.below(7), 3)
+  (count, pairs) = plain_counts(spikes, own, other)
+
+  // Each handle that's worth moving, with its least depth of most merit. The merit is scaled to a
+  // whole number, so nothing is rounded.
+  var best = Map<Handle, (Int, Int)>()
+  for handle in handles {
+    Bounds { lower, upper } = own.bounds[handle.sample]
+    for depth in 0..=Int(upper - lower) {
+      (left, pairs_left) =
+        plain_counts(spikes, own.moved(handle, depth * handle.side.inward), other)
+      merit = pairs * left * left - pairs_left * count * count
+      if merit > (best.get(handle)?.1 else 0) { best[handle] = (depth, merit) }
+    }
+  }
+
+  moves = suggest(Recording(spikes, 30_000), [own, other], 0, handles, 2000).map(it => it.move)
+  expect Set.of(moves.map(move => move.handle)).size == moves.size
+  expect moves.all(move => best.get(move.handle)?.0 == move.depth)
+  expect moves.filter_map(move => best.get(move.handle)?.1)
+    == best.values().map(it => it.1).sorted().reversed().first_items(3)
 }
