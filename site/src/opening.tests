@@ -8,6 +8,7 @@ test "pasted spikes start out unsorted" {
   expect counts(tab) == [0, 12]
   expect tab.texts(css(".tile[aria-pressed=true] .name")) == ["Unsorted"]
   expect tab.is_visible("Opened 12 spikes of 3 samples.")
+  expect tab.is_visible("Skipped the heading on line 1.")
 }
 
 test "a bad line is named, and neither the text nor the open recording is lost" {

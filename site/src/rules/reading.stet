@@ -1,6 +1,7 @@
 // Reads a recording from text that has a line for each spike: its time, and then its voltages. One
 // bad line refuses the whole text, since skipping it would leave a spike uncounted.
 import json { Json }
+import ./lines { Layout, cells_of, counts_columns, layout_of }
 import ./recording { Recording, SampleRate, Spike }
 import ./units { Level, Time, levels_per_microvolt }
 
@@ -28,49 +29,43 @@ pub data Unreadable { reason: Text }
 // No amplifier hears spikes this small, so their unit is wrong, and rounding would flatten them.
 const faintest_peak = 2 * levels_per_microvolt
 
-pub fn read_recording(text: Str, format: Format) -> Recording fails Unreadable {
-  var spikes = List<Spike>(), is_first_row = true
-  for index, line in text.replace("\r\n", "\n").replace("\r", "\n").lines() {
-    if line.is_blank() or line.trim().starts_with("#") { continue }
-    cells = cells_of(line)
-    if replace(edit is_first_row, false) and is_heading(cells) { continue }
+pub data Reading { recording: Recording, layout: Layout }
 
-    spike = read_spike(cells, spikes.size + 1, format) catch e {
-      fail Unreadable { reason: "Line {index + 1}: {e.reason}" }
+pub fn read_recording(text: Str, format: Format) -> Reading fails Unreadable {
+  read_lines(text.replace("\r\n", "\n").replace("\r", "\n").lines(), format)
+}
+
+fn read_lines(rows: [Str], format: Format) -> Reading fails Unreadable {
+  layout = layout_of(rows)
+  var spikes = List<Spike>()
+  for at in layout.spikes {
+    spike = read_spike(cells_of(rows[at]), spikes.size + 1, format) catch e {
+      fail bad_line(at, e.reason)
     }
 
     if spikes.first() is some(first) and first.samples.size != spike.samples.size {
-      fail Unreadable {
-        reason: "Line {index + 1}: it has {spike.samples.size} voltages, but the first spike has {first.samples.size}.",
-      }
+      fail bad_line(
+        at,
+        "it has {spike.samples.size} voltages, but the first spike has {first.samples.size}.",
+      )
     }
 
     spikes.push(spike)
   }
 
-  if spikes.is_empty() { fail Unreadable { reason: "There are no spikes here yet." } }
+  top = layout.spikes.first() else fail Unreadable { reason: "There are no spikes here yet." }
+  if counts_columns(rows[top]) {
+    fail bad_line(
+      top,
+      "is this a heading? If so, delete it or change its first cell to “time”. If it's a spike, add “.0” to its time.",
+    )
+  }
+
   if spikes.all(spike => spike.samples.all(level => level.abs() < faintest_peak)) {
     fail Unreadable { reason: "Every voltage is under 2 µV. Is their unit right?" }
   }
 
-  Recording(spikes, format.sample_rate)
-}
-
-// Commas come last, so that a decimal comma in a row of tabs isn't taken for two cells.
-fn cells_of(line: Str) -> List<Str> {
-  separators: [Ascii] = ['\t', ';', ',']
-  separator = separators.first_where(it => line.has(it)) else return line.words().list()
-  var cells = line.split(separator).list().map(cell => unquoted(cell.trim()))
-  if cells[cells.size - 1].is_empty() { cells.pop() }
-  cells
-}
-
-fn unquoted(cell: Str) -> Str { cell.strip_prefix("\"")?.strip_suffix("\"") else cell }
-
-// Only the first cell decides, since the voltages' columns are often headed by numbers.
-fn is_heading(cells: [Str]) -> Bool {
-  name = cells[0].lower_ascii()
-  name.bytes.first() is some('a'..='z') and name is not "nan" | "na" | "inf" | "null"
+  Reading { recording: Recording(spikes, format.sample_rate), layout }
 }
 
 fn read_spike(cells: [Str], number: Int, format: Format) -> Spike fails Unreadable {
@@ -107,3 +102,5 @@ fn scaled(cell: Str, factor: F64) -> Int fails Unreadable {
 fn bad_cell(cell: Str, fault: Str) -> Unreadable {
   Unreadable { reason: "“{cell.first_bytes(24)}” {fault}." }
 }
+
+fn bad_line(at: Size, fault: Str) -> Unreadable { Unreadable { reason: "Line {at + 1}: {fault}" } }

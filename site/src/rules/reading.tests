@@ -1,5 +1,6 @@
 fn rows(text: Str, format: Format = Format {}) -> List<(Int, Time, List<Level>)> {
-  read_recording(text, format).spikes.map(spike => (spike.number, spike.time, spike.samples))
+  read_recording(text, format).recording.spikes
+    .map(spike => (spike.number, spike.time, spike.samples))
 }
 
 fn refusal(text: Str) -> Text {
@@ -50,6 +51,46 @@ test "a bad line refuses the whole text, and is named" {
   expect refusal("1e30,2,3") == "Line 1: “1e30” is too large to be a time."
   expect refusal("1,2,1000001") == "Line 1: “1000001” is more than a volt."
 }
+
+test "a spike whose time is damaged isn't taken for a heading or a comment" {
+  time = each("O.1", "None", "l2.5", "x", "#N/A", "#DIV/0!", "#WERT!", "#####", "#0.1")
+  line = [time, "5", "-50"].join(each(",", "\t", ";", " "))
+  expect refusal("{line}\n0.2,5,-50") == "Line 1: “{time}” isn't a number."
+  expect refusal("0.2,5,-50\n{line}\n0.3,5,-50") == "Line 2: “{time}” isn't a number."
+}
+
+test "nor is one that has lost some voltages as well" {
+  line =
+    each("None,None,None", "#N/A,#N/A,#N/A", "#N/A,5,#N/A", "O.1,5,-5O", "#NV,5,#NV", "None,0,1")
+  expect refusal("{line}\n0.2,5,-50") == "Line 1: “{line.cut(',').0}” isn't a number."
+}
+
+test "a first line that only numbers the columns is refused, until it's clear what it is" {
+  expect refusal("# Rat 4\n{each("0,1,2", "1\t2\t3", `"0","1","2"`)}\n0.2,5,-50")
+    == "Line 2: is this a heading? If so, delete it or change its first cell to “time”. If it's a spike, add “.0” to its time."
+  expect rows("time,1,2\n0.2,5,-50") == [(1, 200_000, [50, -500])]
+  expect rows("0.0,1,2\n0.2,5,-50") == [(1, 0, [10, 20]), (2, 200_000, [50, -500])]
+  expect rows("0.2,5,-50\n1,2,3").size == 2
+}
+
+fn notice(text: Str) -> Text? { read_recording(text, Format {}).layout.notice() }
+
+test "the usual headings are skipped, and a notice says so" {
+  heading = each("time,a,b", "V1 V2 V3", "Time (s),-0.5,0.5", "spike_time;0;1", "t_ms,1,2", "t 0 1")
+  expect rows("{heading}\n0.2,5,-50") == [(1, 200_000, [50, -500])]
+  expect notice("\n{heading}\n0.2,5,-50") == "Skipped the heading on line 2."
+}
+
+test "so are the usual comments" {
+  comment = each("#", "#Rat 4", "#Rat 4 day 2", " # 0.1,5,-50", "#time,0,1", "#t,0,1", "######")
+  expect rows("0.2,5,-50\n{comment}") == [(1, 200_000, [50, -500])]
+  expect notice("0.2,5,-50\n{comment}") == "Skipped 1 comment on line 2."
+}
+
+expect notice("\n0.2,5,-50\n\n") is none
+
+expect notice("# a\ntime,a,b\n0.2,5,-50\n# b")
+  == "Skipped the heading on line 2 and 2 comments from line 1."
 
 expect rows("1 5 5\r2 5 5\r\n3 5 5\n").size == 3
 expect refusal(each("", "time,a,b")) == "There are no spikes here yet."

@@ -4,11 +4,12 @@ import json { Json }
 import ./family
 import ./made_up { Scene, Truth }
 import ./plan { Plan }
-import ./reading { Format, Unreadable, read_recording }
+import ./reading { Format, Reading, Unreadable, read_recording }
 import ./recording { Recording }
 
-// `id` differs between recordings. Only a made-up one has a `truth`.
-pub data Subject { id: Text, title: Text, recording: Recording, truth: Truth?, first_plan: Plan }
+// `id` differs between recordings. Only a made-up one has a `truth`, and only a pasted one has a
+// `notice`, about the lines that were skipped.
+pub data Subject { id: Text, title: Text, recording: Recording, truth: Truth?, first_plan: Plan, notice: Text? = none }
 
 pub fn from_scene(scene: Scene) -> Subject {
   (recording, truth) = scene.make()
@@ -28,12 +29,13 @@ pub data Pasted is Json { title: Text, text: Text, format: Format }
 
 pub fn from_pasted(pasted: Pasted) -> Subject fails Unreadable {
   Format { time_unit, voltage_unit, sample_rate } = pasted.format
-  recording = read_recording(pasted.text, pasted.format)
+  Reading { recording, layout } = read_recording(pasted.text, pasted.format)
   Subject {
     id: "{recording.spikes.size}x{recording.sample_count} {fnv.hash_32(pasted.text)} {time_unit.name} {voltage_unit.name} {sample_rate}",
     title: pasted.title,
     recording,
     truth: none,
     first_plan: Plan(),
+    notice: layout.notice(),
   }
 }

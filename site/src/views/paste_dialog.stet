@@ -46,6 +46,7 @@ pub view PasteDialog(on.close) {
     toasts.show(
       "Opened {next.recording.spikes.size.with_noun("spike", "spikes")} of {next.recording.sample_count} samples."
     )
+    if next.notice is some(notice) { toasts.show(notice, duration: 10s) }
     shelf.keep_pasted(pasted)
     bench.open(next)
     on.close()

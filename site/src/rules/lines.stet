@@ -1,0 +1,98 @@
+// Decides which lines of a text stand for spikes. A line that's in doubt does, so that it's either
+// read or refused, and isn't lost.
+
+// What spreadsheets and scripts write where they have no number.
+const missing_values: List<Text> = [
+  "nan", "nat", "na", "n/a", "inf", "infinity", "null", "none", "missing",
+  "#n/a", "#value!", "#div/0!", "#ref!", "#name?", "#num!", "#null!",
+]
+
+const short_names_for_time: List<Text> =
+  ["t", "ts", "s", "sec", "secs", "seconds", "ms", "us", "sample", "samples"]
+
+const word_breaks = ascii_set(" _([")
+
+// Commas come last, so that a decimal comma in a row of tabs isn't taken for two cells.
+fn separator_of(line: Str) -> Ascii? {
+  separators: [Ascii] = ['\t', ';', ',']
+  separators.first_where(it => line.has(it))
+}
+
+pub fn cells_of(line: Str) -> List<Str> {
+  separator = separator_of(line) else return line.words().list()
+  var cells = line.split(separator).list().map(cell => unquoted(cell.trim()))
+  if cells[cells.size - 1].is_empty() { cells.pop() }
+  cells
+}
+
+fn unquoted(cell: Str) -> Str { cell.strip_prefix("\"")?.strip_suffix("\"") else cell }
+
+fn is_number(cell: Str) -> Bool { cell.to_float() is not none }
+
+fn names_time(cell: Str) -> Bool {
+  name = cell.trim_prefix("#").lower_ascii()
+  name.contains("time") or short_names_for_time.has(name.cut_in(word_breaks).0)
+}
+
+// Whether this could be the line of a spike whose time is missing or mistyped. Voltages' columns
+// are often headed by numbers, but then the first cell has to say that it's the time.
+fn may_be_damaged_spike(line: Str) -> Bool {
+  cells = cells_of(line)
+  first = cells.first() else return false
+  if missing_values.has(first.lower_ascii()) { return true }
+  if cells.size < 3 or names_time(first) { return false }
+
+  // Spaces also part the words of a remark, which may well mention a number.
+  if separator_of(line) is none { cells[1..].all(is_number) } else { cells[1..].any(is_number) }
+}
+
+fn is_comment(line: Str) -> Bool {
+  line.trim().starts_with("# ")
+    or (line.trim().starts_with("#") and not may_be_damaged_spike(line))
+}
+
+fn is_heading(line: Str) -> Bool {
+  cells_of(line).first()?.get(0) is some('a'..='z' | 'A'..='Z') and not may_be_damaged_spike(line)
+}
+
+// Whether a line reads 0, 1, 2 or 1, 2, 3, and so on, as a heading of column numbers does.
+pub fn counts_columns(line: Str) -> Bool {
+  cells = cells_of(line)
+  start = if cells.first() == "0" { 0 } else { 1 }
+  for i, cell in cells {
+    if cell != "{start + i}" { return false }
+  }
+
+  true
+}
+
+// Where each kind of line is among a text's lines. The rest are blank.
+pub data Layout { spikes: List<Size> = [], comments: List<Size> = [], heading: Size? = none }
+
+pub fn layout_of(lines: [Str]) -> Layout {
+  var layout = Layout {}
+  for at, line in lines {
+    if line.is_blank() { continue }
+    if is_comment(line) {
+      layout.comments.push(at)
+    } else if layout.spikes.is_empty() and layout.heading is none and is_heading(line) {
+      layout.heading = at
+    } else {
+      layout.spikes.push(at)
+    }
+  }
+
+  layout
+}
+
+// Tells a person which lines weren't taken for spikes, if there were any but blank ones.
+pub fn Layout.notice(self) -> Text? {
+  var parts = List<Text>()
+  if @heading is some(at) { parts.push("the heading on line {at + 1}") }
+  if @comments.first() is some(at) {
+    place = if @comments.size == 1 { "on" } else { "from" }
+    parts.push("{@comments.size.with_noun("comment", "comments")} {place} line {at + 1}")
+  }
+
+  if parts.is_empty() { none } else { "Skipped {parts.join(" and ")}." }
+}
