@@ -69,9 +69,44 @@ pub fn counts_columns(line: Str) -> Bool {
 // Where each kind of line is among a text's lines. The rest are blank.
 pub data Layout { spikes: List<Size> = [], comments: List<Size> = [], heading: Size? = none }
 
+spec fn is_remark(line: Str) -> Bool { line.is_blank() or is_comment(line) }
+
+// Only the first line that isn't blank or a comment can be a heading.
+spec fn has_heading_at(lines: [Str], at: Int) -> Bool {
+  0 <= at < lines.size
+    and not is_remark(lines[at])
+    and is_heading(lines[at])
+    and every earlier in 0..at { is_remark(lines[earlier]) }
+}
+
+// These are places among `count` lines, in order and with no repeats.
+spec fn are_places(places: [Size], count: Int) -> Bool {
+  every later, place in places {
+    place < count and every earlier in 0..later { places[earlier] < place }
+  }
+}
+
+// Each line that isn't blank is listed just once, as a comment, as the heading or as a spike's.
+pub spec fn Layout.describes(self, lines: [Str]) -> Bool {
+  are_places(@spikes, lines.size) and are_places(@comments, lines.size) and every at, line in lines {
+    @comments.has(at) == (not line.is_blank() and is_comment(line))
+      and (@heading == at) == has_heading_at(lines, at)
+      and @spikes.has(at) == not (is_remark(line) or @heading == at)
+  }
+}
+
 pub fn layout_of(lines: [Str]) -> Layout {
+  claim result.describes(lines)
+
   var layout = Layout {}
   for at, line in lines {
+    invariant are_places(layout.spikes, at) and are_places(layout.comments, at)
+    invariant if layout.heading is some(place) { place < at }
+    invariant (layout.spikes.is_empty() and layout.heading is none) == every i in 0..at { is_remark(lines[i]) }
+    invariant every i in 0..at { layout.comments.has(i) == (not lines[i].is_blank() and is_comment(lines[i])) }
+    invariant every i in 0..at { (layout.heading == i) == has_heading_at(lines, i) }
+    invariant every i in 0..at { layout.spikes.has(i) == not (is_remark(lines[i]) or layout.heading == i) }
+
     if line.is_blank() { continue }
     if is_comment(line) {
       layout.comments.push(at)
@@ -83,6 +118,19 @@ pub fn layout_of(lines: [Str]) -> Layout {
   }
 
   layout
+}
+
+// Whatever stands in place of its time, a line of voltages is never skipped, unless it's plainly
+// commented out or it calls its first column the time.
+pub proof fn keeps_lines_of_voltages(layout: Layout, lines: [Str], at: Size) {
+  require layout.describes(lines) and at < lines.size and not lines[at].is_blank()
+
+  spec cells = cells_of(lines[at])
+  claim if cells.size >= 3 and cells[1..].all(is_number) {
+    layout.spikes.has(at) or lines[at].trim().starts_with("# ") or names_time(cells[0])
+  }
+
+  prove if cells.size >= 3 and cells[1..].all(is_number) { is_number(cells[1..][0]) }
 }
 
 // Tells a person which lines weren't taken for spikes, if there were any but blank ones.

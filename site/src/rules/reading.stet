@@ -31,17 +31,45 @@ const faintest_peak = 2 * levels_per_microvolt
 
 pub data Reading { recording: Recording, layout: Layout }
 
-pub fn read_recording(text: Str, format: Format) -> Reading fails Unreadable {
-  read_lines(text.replace("\r\n", "\n").replace("\r", "\n").lines(), format)
+// There are as many spikes as spikes' lines, and spike n has the time and voltages of the nth.
+pub spec fn Reading.is_of(self, rows: [Str], format: Format) -> Bool {
+  @layout.describes(rows)
+    and @recording.spikes.size == @layout.spikes.size
+    and every spike in @recording.spikes {
+      has_values(spike, cells_of(rows[@layout.spikes[spike.number - 1]]), format)
+    }
 }
 
+spec fn has_values(spike: Spike, cells: [Str], format: Format) -> Bool {
+  cells.size == 1 + spike.samples.size
+    and is_scaled(cells[0], microseconds_per_unit(format), spike.time)
+    and every i, level in spike.samples { is_scaled(cells[i + 1], levels_per_unit(format), level) }
+}
+
+spec fn is_scaled(cell: Str, factor: F64, value: Int) -> Bool {
+  cell.to_float() is some(number) and (number * factor).round().to_int() == value
+}
+
+pub fn read_recording(text: Str, format: Format) -> Reading fails Unreadable {
+  claim if succeeds { result.is_of(with_plain_breaks(text).lines(), format) }
+
+  read_lines(with_plain_breaks(text).lines(), format)
+}
+
+fn with_plain_breaks(text: Str) -> Text { text.replace("\r\n", "\n").replace("\r", "\n") }
+
 fn read_lines(rows: [Str], format: Format) -> Reading fails Unreadable {
+  claim if succeeds { result.is_of(rows, format) }
+
   layout = layout_of(rows)
   var spikes = List<Spike>()
-  for at in layout.spikes {
-    spike = read_spike(cells_of(rows[at]), spikes.size + 1, format) catch e {
-      fail bad_line(at, e.reason)
+  for done, at in layout.spikes {
+    invariant spikes.size == done
+    invariant every i, spike in spikes {
+      spike.number == i + 1 and has_values(spike, cells_of(rows[layout.spikes[i]]), format)
     }
+
+    spike = read_spike(cells_of(rows[at]), done + 1, format) catch e { fail bad_line(at, e.reason) }
 
     if spikes.first() is some(first) and first.samples.size != spike.samples.size {
       fail bad_line(
@@ -69,18 +97,26 @@ fn read_lines(rows: [Str], format: Format) -> Reading fails Unreadable {
 }
 
 fn read_spike(cells: [Str], number: Int, format: Format) -> Spike fails Unreadable {
+  claim if succeeds {
+    result.number == number and has_values(result, cells, format)
+  }
+
   if cells.size < 3 {
     fail Unreadable { reason: "a spike needs a time and at least two voltages." }
   }
 
   time = Time.of(scaled(cells[0], microseconds_per_unit(format)))
     else fail bad_cell(cells[0], "is too large to be a time")
-  levels_per_unit = format.voltage_unit.in_microvolts * F64(levels_per_microvolt)
+  factor = levels_per_unit(format)
   samples = cells[1..].map(cell => {
-    Level.of(scaled(cell, levels_per_unit)) else fail bad_cell(cell, "is more than a volt")
+    Level.of(scaled(cell, factor)) else fail bad_cell(cell, "is more than a volt")
   })
 
   Spike { number, time, samples }
+}
+
+fn levels_per_unit(format: Format) -> F64 {
+  format.voltage_unit.in_microvolts * F64(levels_per_microvolt)
 }
 
 fn microseconds_per_unit(format: Format) -> F64 {

@@ -1,3 +1,5 @@
+import ./units { Microvolts, Seconds }
+
 fn rows(text: Str, format: Format = Format {}) -> List<(Int, Time, List<Level>)> {
   read_recording(text, format).recording.spikes
     .map(spike => (spike.number, spike.time, spike.samples))
@@ -99,4 +101,37 @@ expect refusal("1,0.0001,-0.0002") == "Every voltage is under 2 µV. Is their un
 test "no text causes a panic" (pieces: List<u8>) {
   alphabet = ["1", "25", ",", ",", "\n", "\t", " ", "-", "e", "\"", "#", "µ", "."]
   _ = refusal(pieces.map(piece => "{alphabet[piece % 13]}").join(""))
+}
+
+table Separator | text: Str {
+  comma         | ","
+  padded        | " , "
+  tab           | "\t"
+  semicolon     | ";"
+  spaces        | "  "
+}
+
+table Ending | text: Str {
+  unix       | "\n"
+  windows    | "\r\n"
+  old_mac    | "\r"
+  blank_line | "\n \n"
+  comment    | "\n# 0.1,5,-50\n"
+}
+
+data Line { time: Time, samples: [Level; 2], separator: Separator, ending: Ending }
+
+test "any spikes that are written out are accepted, and read back as they were" (
+  given: List<Line>,
+  has_heading: Bool,
+) {
+  var text = "{if has_heading { "time,0,1\n" } else { "" }}0.5,5,-50\n"
+  var expected: List<(Int, Time, List<Level>)> = [(1, 500_000, [50, -500])]
+  for line in given {
+    cells = ["{Seconds.units(line.time)}"] + line.samples.map(level => "{Microvolts.units(level)}")
+    text.add("{cells.join(line.separator.text)}{line.ending.text}")
+    expected.push((expected.size + 1, line.time, line.samples.list()))
+  }
+
+  expect rows(text) == expected.sorted_by(row => row.1)
 }

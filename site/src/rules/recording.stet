@@ -14,10 +14,14 @@ pub type Recording {
   claim @spikes.size >= 1 and @sample_count >= 2
   claim every spike in @spikes { spike.samples.size == @sample_count }
   claim @spikes.is_sorted_by(spike => spike.time)
+  // Each number from 1 to the count is just one spike's.
+  claim @spikes.all_distinct(spike => spike.number)
+  claim every spike in @spikes { 1 <= spike.number <= @spikes.size }
 
 pub fn Recording.new(take spikes: List<Spike>, sample_rate: SampleRate) -> Recording {
   require spikes.size >= 1 and spikes[0].samples.size >= 2
   require spikes.all(spike => spike.samples.size == spikes[0].samples.size)
+  proved require every i, spike in spikes { spike.number == i + 1 }
   claim is_permutation(result.spikes, spikes)
 
   sample_count = spikes[0].samples.size

@@ -30,8 +30,8 @@ test "emptying a neuron is never suggested" {
 
 test "no depth of any handle has more merit than the first suggestion" (seed: u16) {
   var rng = random.new(seed)
-  spikes = List.filled_by(12, number => Spike {
-    number,
+  spikes = List.filled_by(12, i => Spike {
+    number: i + 1,
     time: rng.below(12) * 1000,
     samples: List.filled_by(4, _ => i32(rng.below(9))),
   })
