@@ -7,8 +7,9 @@ const missing_values: List<Text> = [
   "#n/a", "#value!", "#div/0!", "#ref!", "#name?", "#num!", "#null!",
 ]
 
-const short_names_for_time: List<Text> =
-  ["t", "ts", "s", "sec", "secs", "seconds", "ms", "us", "sample", "samples"]
+const short_names_for_time: List<Text> = [
+  "t", "ts", "s", "sec", "secs", "seconds", "ms", "us", "sample", "samples",
+]
 
 const word_breaks = ascii_set(" _([")
 
@@ -47,8 +48,7 @@ fn may_be_damaged_spike(line: Str) -> Bool {
 }
 
 fn is_comment(line: Str) -> Bool {
-  line.trim().starts_with("# ")
-    or (line.trim().starts_with("#") and not may_be_damaged_spike(line))
+  line.trim().starts_with("# ") or (line.trim().starts_with("#") and not may_be_damaged_spike(line))
 }
 
 fn is_heading(line: Str) -> Bool {
@@ -88,11 +88,13 @@ spec fn are_places(places: [Size], count: Int) -> Bool {
 
 // Each line that isn't blank is listed just once, as a comment, as the heading or as a spike's.
 pub spec fn Layout.describes(self, lines: [Str]) -> Bool {
-  are_places(@spikes, lines.size) and are_places(@comments, lines.size) and every at, line in lines {
-    @comments.has(at) == (not line.is_blank() and is_comment(line))
-      and (@heading == at) == has_heading_at(lines, at)
-      and @spikes.has(at) == not (is_remark(line) or @heading == at)
-  }
+  are_places(@spikes, lines.size)
+    and are_places(@comments, lines.size)
+    and every at, line in lines {
+      @comments.has(at) == (not line.is_blank() and is_comment(line))
+        and (@heading == at) == has_heading_at(lines, at)
+        and @spikes.has(at) == not (is_remark(line) or @heading == at)
+    }
 }
 
 pub fn layout_of(lines: [Str]) -> Layout {
@@ -102,10 +104,16 @@ pub fn layout_of(lines: [Str]) -> Layout {
   for at, line in lines {
     invariant are_places(layout.spikes, at) and are_places(layout.comments, at)
     invariant if layout.heading is some(place) { place < at }
-    invariant (layout.spikes.is_empty() and layout.heading is none) == every i in 0..at { is_remark(lines[i]) }
-    invariant every i in 0..at { layout.comments.has(i) == (not lines[i].is_blank() and is_comment(lines[i])) }
+    invariant (layout.spikes.is_empty() and layout.heading is none)
+      == every i in 0..at { is_remark(lines[i]) }
+    invariant every i in 0..at {
+      layout.comments.has(i) == (not lines[i].is_blank() and is_comment(lines[i]))
+    }
+
     invariant every i in 0..at { (layout.heading == i) == has_heading_at(lines, i) }
-    invariant every i in 0..at { layout.spikes.has(i) == not (is_remark(lines[i]) or layout.heading == i) }
+    invariant every i in 0..at {
+      layout.spikes.has(i) == not (is_remark(lines[i]) or layout.heading == i)
+    }
 
     if line.is_blank() { continue }
     if is_comment(line) {

@@ -9,7 +9,14 @@ import ./recording { Recording }
 
 // `id` differs between recordings. Only a made-up one has a `truth`, and only a pasted one has a
 // `notice`, about the lines that were skipped.
-pub data Subject { id: Text, title: Text, recording: Recording, truth: Truth?, first_plan: Plan, notice: Text? = none }
+pub data Subject {
+  id: Text,
+  title: Text,
+  recording: Recording,
+  truth: Truth?,
+  first_plan: Plan,
+  notice: Text? = none,
+}
 
 pub fn from_scene(scene: Scene) -> Subject {
   (recording, truth) = scene.make()

@@ -141,7 +141,12 @@ pub proof fn has_no_other_effect(
 }
 
 // So the spikes that a neuron loses are just what its count drops by.
-pub proof fn count_drops_by_those_lost(spikes: [Spike], before: [Envelope], neuron: Size, tighter: Envelope) {
+pub proof fn count_drops_by_those_lost(
+  spikes: [Spike],
+  before: [Envelope],
+  neuron: Size,
+  tighter: Envelope,
+) {
   require neuron < before.size and tighter.is_inside(before[neuron])
 
   spec after = before.with_item_at(neuron, tighter)

@@ -25,7 +25,11 @@ pub fn microvolts(level: Int) -> Text { "{Microvolts.units(level)} µV".replace(
 pub fn milliseconds(microseconds: Int) -> Text { "{F64(microseconds) / 1000.0} ms" }
 
 // This has no unit after it, since it's also written to files.
-pub fn seconds(time: Time) -> Text { "{Seconds.units(time)}" }
+pub fn seconds(time: Time) -> Text {
+  claim Seconds.read(result)?.units == time
+
+  "{Seconds.units(time)}"
+}
 
 expect microvolts(-1234) == "−123.4 µV" and microvolts(5) == "0.5 µV"
 expect milliseconds(1500) == "1.5 ms" and milliseconds(2000) == "2 ms"

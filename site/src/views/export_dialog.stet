@@ -11,6 +11,8 @@ import ../state/bench
 pub data Row { number: Int, time: Seconds, label: Text }
 pub Row is fields.Fields
 
+fn file_text() -> Text { to_csv(bench.opened.recording, bench.settled) }
+
 pub view ExportDialog(on.close) {
   var query = Query { page_size: 10 }
   live spikes = label_all(bench.opened.recording, bench.settled)
@@ -29,13 +31,13 @@ pub view ExportDialog(on.close) {
     data_table.table(@rows, row => "{row.number}", @columns, @query, on.query: @query = value)
 
   fn download() {
-    Files.download(Files.from_bytes("labeled-spikes.csv", "text/csv", to_csv(@spikes).bytes))
+    Files.download(Files.from_bytes("labeled-spikes.csv", "text/csv", file_text().bytes))
   }
 
   action copy_all() {
     skip if running
 
-    if await Clipboard.write(to_csv(@spikes)) {
+    if await Clipboard.write(file_text()) {
       toasts.show("Copied.", kind: :success)
     } else {
       toasts.show("This browser wouldn't copy them. Download them instead.", kind: :error)

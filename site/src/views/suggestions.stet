@@ -48,9 +48,7 @@ view Suggestion(suggestion: Tightening, rank: Int) {
     on.focusin={advice.preview(suggestion.move)}
     on.focusout={advice.preview(none)}
   >
-    <p class="muted">
-      "{name_of(@handle)}, {@direction} to {microvolts(suggestion.level)}"
-    </p>
+    <p class="muted">"{name_of(@handle)}, {@direction} to {microvolts(suggestion.level)}"</p>
     <p class="effect">
       "Removes "
       <strong>{suggestion.spikes_removed.with_noun("spike", "spikes")}</strong>
