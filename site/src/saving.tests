@@ -1,9 +1,14 @@
+import fnv
+import json
 import test_tabs { becomes_true, css, open_blank_tab, open_tab }
-import ./sorter { add_neuron, choose_recording, counts, curves, open_twelve_spikes }
+import ./rules/reading { Format }
+import ./rules/subject { Pasted }
+import ./sorter { add_neuron, choose_recording, counts, curves, open_twelve_spikes, paste_spikes }
 
 with test_tabs
 
 test "pasted spikes and their envelopes outlast a reload, and a look at another recording" {
+  set_time_limit(120s)
   tab = open_twelve_spikes()
   add_neuron(tab, -140, -90)
   before = curves(tab)
@@ -33,6 +38,7 @@ test "Undo can't bring one recording's envelopes into another" {
 }
 
 test "two tabs build on each other's work, and neither can undo the other's" {
+  set_time_limit(120s)
   first = open_tab("/")
   second = open_tab("/")
   first.click("Apply suggestion 1")
@@ -58,4 +64,27 @@ test "a saved plan that doesn't suit its recording is passed over" {
   )
   tab.visit("/")
   expect tab.count(css(".tile .shape")) == 2
+}
+
+test "if a saved text is now refused, its envelopes go to the corrected one" {
+  set_time_limit(120s)
+  pasted = Pasted { title: "Rat 4", text: "0,1,2\n0.1,5,-50\n0.2,5,-90", format: Format {} }
+  id = "3x2 {fnv.hash_32(pasted.text)} seconds microvolts 30000"
+  bounds = `[{"lower":0,"upper":99},{"lower":-600,"upper":0}]`
+  neuron = `{"letter":"a","peak":1,"envelope":{"bounds":` + bounds + `}}`
+  plans = `{"` + id + `":{"refractory":2000,"neurons":[` + neuron + `]}}`
+  tab = open_tab("/")
+  tab.store(:local, "sorting", `{"last_opened":"` + id + `","plans":` + plans + `}`)
+  tab.store_file("pasted/latest", json.encode(pasted).bytes)
+  tab.reload()
+  expect becomes_true(
+    5s,
+    () => tab.screen().contains("couldn't be read. Line 1: is this a heading?"),
+  )
+  expect tab.screen().contains("Open the corrected text next to keep your envelopes.")
+
+  paste_spikes(tab, "time,1,2\n0.1,5,-50\n0.2,5,-90")
+  expect counts(tab) == [1, 0, 1]
+  tab.reload()
+  expect becomes_true(5s, () => counts(tab) == [1, 0, 1])
 }

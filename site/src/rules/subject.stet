@@ -34,11 +34,16 @@ pub fn from_scene(scene: Scene) -> Subject {
 // A person's own spikes, as they were given.
 pub data Pasted is Json { title: Text, text: Text, format: Format }
 
+// This much of an id is known even if the text can't be read.
+pub fn Pasted.id_ending(self) -> Text {
+  Format { time_unit, voltage_unit, sample_rate } = @format
+  " {fnv.hash_32(@text)} {time_unit.name} {voltage_unit.name} {sample_rate}"
+}
+
 pub fn from_pasted(pasted: Pasted) -> Subject fails Unreadable {
-  Format { time_unit, voltage_unit, sample_rate } = pasted.format
   Reading { recording, layout } = read_recording(pasted.text, pasted.format)
   Subject {
-    id: "{recording.spikes.size}x{recording.sample_count} {fnv.hash_32(pasted.text)} {time_unit.name} {voltage_unit.name} {sample_rate}",
+    id: "{recording.spikes.size}x{recording.sample_count}{pasted.id_ending()}",
     title: pasted.title,
     recording,
     truth: none,

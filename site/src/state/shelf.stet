@@ -44,11 +44,33 @@ pub fn keep_plan(id: Str, changed: Plan) { @saved.change(it => it.plans[id] = co
 
 pub fn note_opened(id: Str) { @saved.change(it => it.last_opened = copy id) }
 
-pub fn keep_pasted(take pasted: Pasted) { @own_spikes.set(latest, pasted) }
+// The plan of a saved text that an earlier version of the page accepted, and that's now refused.
+// Correcting the text changes its id, so the plan waits here for the next text to be opened.
+var stranded: Plan? = none
+
+pub fn keep_pasted(take pasted: Pasted, opened: Subject) {
+  @own_spikes.set(latest, pasted)
+  waiting = @stranded.take() else return
+  if waiting.suits(opened.recording) and not @saved.value.plans.has(opened.id) {
+    keep_plan(opened.id, waiting)
+  }
+}
 
 pub fn reopen_pasted() {
-  kept = from_pasted(@own_spikes.all.get(latest) else return) catch e {
-    toasts.show("Your saved spikes couldn't be read. {e.reason}", kind: :error)
+  pasted = @own_spikes.all.get(latest) else return
+  kept = from_pasted(pasted) catch e {
+    ending = pasted.id_ending()
+    for id, made in @saved.value.plans {
+      if id.ends_with(ending) { @stranded = made }
+    }
+
+    advice = if @stranded is none {
+      ""
+    } else {
+      " Open the corrected text next to keep your envelopes."
+    }
+
+    toasts.show("Your saved spikes couldn't be read. {e.reason}{advice}", kind: :error)
     return
   }
 

@@ -47,7 +47,7 @@ pub view PasteDialog(on.close) {
       "Opened {next.recording.spikes.size.with_noun("spike", "spikes")} of {next.recording.sample_count} samples."
     )
     if next.notice is some(notice) { toasts.show(notice, duration: 10s) }
-    shelf.keep_pasted(pasted)
+    shelf.keep_pasted(pasted, next)
     bench.open(next)
     on.close()
   }
