@@ -1,3 +1,4 @@
+import json
 import ./fixtures { flat }
 
 test "a neuron keeps its letter when an earlier one is deleted, and the free letter is used next" {
@@ -26,4 +27,13 @@ test "moving or deleting the middle neuron leaves those on both sides alone" {
   expect plan.neurons == others
   plan.remove(:b)
   expect plan.neurons == others
+}
+
+test "a saved plan isn't read if two neurons share a letter, or its curves cross" {
+  var plan = Plan()
+  for envelope in [flat(0, 1), flat(2, 3)] { _ = plan.add(envelope) }
+  saved = json.encode(plan)
+  expect json.try_decode<Plan>(saved) == plan
+  expect json.try_decode<Plan>(saved.replace(`"b"`, `"a"`)) is none
+  expect json.try_decode<Plan>(saved.replace(`"lower":2`, `"lower":4`)) is none
 }

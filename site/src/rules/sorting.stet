@@ -75,6 +75,8 @@ pub fn Sorting.new(recording: Recording, envelopes: [Envelope]) -> Sorting {
 
 // Where the spikes that have this label are in the recording.
 pub fn Sorting.positions_of(self, wanted: Label) -> List<Size> {
+  claim result == range_list(0, @labels.size).filter(position => @labels[position] == wanted)
+
   var positions = List<Size>()
   for position, label in @labels {
     if label == wanted { positions.push(position) }
