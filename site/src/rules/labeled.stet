@@ -72,8 +72,8 @@ fn written(rows: [List<Text>]) -> Text {
 
   var writer = csv.Writer.for_programs(',', line_ending: :lf)
   for done, row in rows {
+    // What's been written so far reads back as the rows that are done.
     invariant csv.is_written_table(writer.pending_text(), rows[..done], ',', false)
-    invariant not writer.escapes_formulas() and writer.separator_byte() == ','
 
     spec before = writer.pending_text()
     writer.write_row(row)
