@@ -29,30 +29,56 @@ The page opens on a mixture, so you can begin at step 4.
 
 These are proved, for every recording and every set of envelopes. The files are in site/src/rules.
 
+- **If a text is accepted, each spike's line becomes just one spike.** It has that line's place among
+  the spikes as its number, and that line's cells, scaled and rounded, as its time and voltages. Every
+  other line is blank, a comment or the one heading (reading.stet, lines.stet, recording.stet).
+- A line of voltages is never skipped, whatever stands in place of its time, unless it begins with
+  `#` and a space, or its first cell names the time (lines.stet).
 - A spike fits an envelope just when it's between the curves at every sample (envelope.stet).
 - **Every spike is counted exactly once,** as one neuron's, as ambiguous or as unsorted
   (sorting.stet).
 - **A spike that fits two envelopes is always ambiguous.** A neuron only gets a spike that fits its
   envelope and no other (sorting.stet).
+- **The CSV has just one row for each spike** after its heading, with the spike's number, its exact
+  time and its label. A neuron's label comes from its own envelope, and no two groups share a label
+  (labeled.stet, units.stet, plan.stet).
 - The count of suspicious pairs, and of each bar in the histogram, is what comparing every two of the
   neuron's spikes would give (pairs.stet, evidence.stet).
-- **Each suggestion has exactly the number of spikes and suspicious pairs that it would remove.**
-  Tightening can also hand ambiguous spikes to other neurons, and make pairs there, so it has those
-  two numbers too, and they're exact (suggest.stet, tightening.stet).
+- A handle goes to the voltage that it's given, or stops at the other curve. The other curve doesn't
+  move, nor does its own from the next handles on, so no other handle moves (envelope.stet,
+  handle.stet, plan.stet).
+- Adding, deleting or reshaping a neuron leaves the others' letters, envelopes and order alone, and
+  the refractory period too (plan.stet).
+- **Each suggestion has exactly the number of spikes and suspicious pairs that it would remove,** if
+  its handle is moved to its voltage in one move. Tightening can also hand ambiguous spikes to other
+  neurons, and make pairs there, so it has those two numbers too, and they're exact (suggest.stet,
+  tightening.stet).
+- A suggestion names one of the handles that its neuron has at the chosen detail (suggest.stet).
 - A tightening never gives its neuron a spike, or takes one from another neuron (tightening.stet).
-- The list that's exported has each spike once, with its time and its label, and no two neurons
-  share a letter (labeled.stet, plan.stet).
 
-These are only tested.
+These are checked on every call.
 
-- That the page passes the right values to those rules, shows their answers, and applies the
-  suggestion that it showed. Page tests read back the figures and the drawings for twelve spikes
-  that were worked out by hand.
-- Which handles are suggested, and that any are. The first choice is compared with trying every
+- A suggestion removes at least one pair, and leaves its neuron at least one spike. That's proved,
+  but only because a move whose exact figures fail it is dropped (suggest.stet).
+- A saved plan is only used if its letters differ, its curves don't cross, and it has as many samples
+  as the recording.
+
+The proofs stop at these, which are only tested.
+
+- That the page passes the right values to those rules, shows their answers, draws those handles,
+  downloads that CSV, and applies the suggestion that it showed. Page tests read back the figures and
+  the drawings for twelve spikes that were worked out by hand, and type a suggestion's voltage in.
+- That a good text is accepted, how it's split into lines and cells, the units' factors, and what
+  looks like a heading, a comment or a name for the time. The claims share those helpers with the
+  code. Generated spikes are written out in each style and read back.
+- The words of the CSV's heading and labels, and of the notice about skipped lines.
+- The shape of the bend between one handle and the next, and that there are handles all along a curve.
+- Which handles are suggested, and that any are. All three choices are compared with trying every
   depth of every handle, on small recordings.
-- Reading pasted text, writing the CSV, finding a family and grading against the made-up cells.
+- Finding a family, and grading against the made-up cells.
 - How many pairs chance would give, and where the verdicts' limits lie.
 - Dragging, undo and saving, including with two tabs open.
+- That nothing panics. The proofs are about calls that return.
 
 ## What the brief left open
 
@@ -68,11 +94,23 @@ These are only tested.
   too few spikes to tell. Cells that never fire at the same time can't be told apart this way.
 - There can be eight neurons, A to H.
 - Times are rounded to a microsecond, and voltages to 0.1 µV. Waveforms have to be lined up already.
-  A heading, blank lines and lines that begin with `#` are skipped, and any other bad line refuses
-  the whole text. So does having no voltage of 2 µV or more, which suggests the wrong unit.
+  One bad line refuses the whole text. So does having no voltage of 2 µV or more, which suggests the
+  wrong unit.
+- Blank lines are skipped. So are comments, which begin with `#`, and one heading, which begins with a
+  letter, and a notice says that they were.
+- A line that may be a spike with a damaged time is refused, and isn't taken for either of those. That's
+  one whose first cell marks a missing value, such as `None` or `#N/A`, or one that has numbers after a
+  first cell that doesn't name the time, such as `O.1,5,-50`. So `time,0,1` and `t_ms,0,1` are
+  headings. After `#` and a space, anything is a comment.
+- If the first spike's line reads `0,1,2…` or `1,2,3…`, it may only number the columns. The page doesn't
+  guess, but refuses it and says how to make it clear.
+- Each move of a handle rounds the curve beside it to 0.1 µV. So reaching a suggestion's voltage in
+  several moves can give slightly different counts from one move, which is what **Apply** makes.
 - In the export, `spike` is a spike's place among those that you gave, counted from 1.
 - The browser keeps each recording's envelopes, but only the last of your own recordings. Opening
-  the same text again, with the same units, brings its envelopes back.
+  the same text again, with the same units, brings its envelopes back. If a kept text is refused
+  because the reader has become stricter, its envelopes go to the next text that you open, if that has
+  as many samples and no envelopes of its own.
 - There's no limit on size, but it has only been tried with up to 20,000 spikes, where adding a
   neuron takes about a second.
 
