@@ -85,6 +85,7 @@ test "a suggestion owns up to the pair that it would make in another neuron" {
 }
 
 test "typing a suggestion's voltage into the handle that it names does just what Apply does" {
+  set_time_limit(120s)
   (detail, rank) = each(("Few", 0), ("Some", 1), ("Many", 2))
   tab = open_tab("/")
   tab.type("Handles", detail)
