@@ -41,3 +41,10 @@ test "another made-up recording can be chosen" {
   choose_recording(tab, "Crowded")
   expect counts(tab).size == 2 and counts(tab)[1] > 8000
 }
+
+test "a second recording isn't joined to the one that was pasted before it" {
+  tab = open_tab("/")
+  paste_spikes(tab, "0.1,5,-50\n0.2,5,-50\n")
+  paste_spikes(tab, "0.1005,5,-50\n0.3,5,-50\n0.4,5,-50\n")
+  expect counts(tab) == [0, 3]
+}
