@@ -48,3 +48,20 @@ test "a second recording isn't joined to the one that was pasted before it" {
   paste_spikes(tab, "0.1005,5,-50\n0.3,5,-50\n0.4,5,-50\n")
   expect counts(tab) == [0, 3]
 }
+
+test "whatever the dialog was left with, pasting opens just what was pasted" {
+  (earlier, way_out) =
+    each(("0.1,5,-50\n", "Open"), ("0.1,5,-50\n", "Cancel"), ("0.1,oops,-50\n", "Open"))
+  tab = open_twelve_spikes()
+  tab.click("Paste spikes")
+  tab.type("Spikes", earlier)
+  tab.click(way_out)
+  if tab.is_visible(role(:dialog)) { tab.press("escape") }
+
+  // The earlier text is still there, for someone who only wants to correct it or its units.
+  tab.click("Paste spikes")
+  expect tab.value("Spikes") == earlier
+  tab.paste("Spikes", "0.3,5,-50\n0.4,5,-50\n")
+  tab.click("Open")
+  expect counts(tab) == [0, 2]
+}
