@@ -1,4 +1,5 @@
 // Takes a person's own spikes, from the clipboard or a file.
+import browser
 import uploads
 import widgets/dialog
 import widgets/toasts
@@ -68,6 +69,7 @@ pub view PasteDialog(on.close) {
             </button>
           </p>
         } else {
+          // What's left from last time starts out selected, so that a paste takes its place.
           <textarea
             aria-label="Spikes"
             placeholder={example}
@@ -75,6 +77,7 @@ pub view PasteDialog(on.close) {
             spellcheck="false"
             autofocus
             value={edit @typed}
+            on.mount={element.select()}
           ></textarea>
         }
         <uploads.FileButton class="small" multiple={false} on.files={choose(value)}>
