@@ -83,7 +83,16 @@ test "the usual headings are skipped, and a notice says so" {
   expect notice("\n{heading}\n0.2,5,-50") == "Skipped the heading on line 2."
 }
 
-test "so are the usual comments" {
+test "a heading that says the times are elsewhere, or in another unit, refuses the text" {
+  expect refusal("spike,time_s,a,b\n1,0.1000,5,-50\n2,0.1005,5,-50")
+    == "Line 1: “time_s” looks like the time, but the first column is read as that. Put it first, or delete this heading."
+  expect refusal("time\ta\tb\n1\t0.1000\t5\t-50")
+    == "Line 1: it names 3 columns, but the spikes have 4. If they begin with a row number, delete that. If not, delete this heading."
+  expect refusal("time_ms,a,b\n100.0,5,-50\n100.5,5,-50")
+    == "Line 1: “time_ms” says that the times are in milliseconds. Choose that unit, or delete this heading."
+}
+
+test "the usual comments are skipped too" {
   comment = each("#", "#Rat 4", "#Rat 4 day 2", " # 0.1,5,-50", "#time,0,1", "#t,0,1", "######")
   expect rows("0.2,5,-50\n{comment}") == [(1, 200_000, [50, -500])]
   expect notice("0.2,5,-50\n{comment}") == "Skipped 1 comment on line 2."
