@@ -144,3 +144,26 @@ test "any spikes that are written out are accepted, and read back as they were" 
 
   expect rows(text) == expected.sorted_by(row => row.1)
 }
+
+test "a text with a heading is accepted just when its times would be read rightly" {
+  (name, written_in, time) = each(
+    ("time_s", TimeUnit.seconds, "0.2"),
+    ("Time(sec)", TimeUnit.seconds, "0.2"),
+    ("t_ms", TimeUnit.milliseconds, "200"),
+    ("Timestamp[µs]", TimeUnit.microseconds, "200000"),
+    ("spike_time_us", TimeUnit.microseconds, "200000"),
+    ("sample", TimeUnit.samples, "6000"),
+  )
+  chosen = TimeUnit.all[each(0..4)]
+  (names_before, cells_before) =
+    each(("", ""), ("spike,", "7,"), ("Channel,Unit,", "1,0,"), ("", "7,"))
+  voltages = each("a,b", "sample_1,sample_2", "time0,time1")
+  text =
+    "{names_before}{name},{voltages}\n{cells_before}{time},5,-50".replace(",", each(",", "\t", " "))
+
+  if chosen == written_in and cells_before.is_empty() {
+    expect rows(text, format: Format { time_unit: chosen }) == [(1, 200_000, [50, -500])]
+  } else {
+    expect read_recording(text, Format { time_unit: chosen }) fails Unreadable { .. }
+  }
+}
