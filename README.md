@@ -103,6 +103,9 @@ The proofs stop at these, which are only tested.
   first cell that doesn't name the time, such as `O.1,5,-50`. So `time,0,1` and `t_ms,0,1` are
   headings. After `#` and a space, anything is a comment. Where only spaces part the cells, all the later
   ones have to be numbers for this, so `#Rat 4 day 2` is a comment too.
+- A heading refuses the text if it names the time in a later column (`spike,time,…`), ends the time's
+  name with a unit other than the chosen one (`t_ms`), or is one name short, as it is above R's row
+  numbers. A heading in a comment isn't checked.
 - If the first spike's line reads `0,1,2…` or `1,2,3…`, it may only number the columns. The page doesn't
   guess, but refuses it and says how to make it clear.
 - Each move of a handle rounds the curve beside it to 0.1 µV. So reaching a suggestion's voltage in

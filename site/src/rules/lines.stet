@@ -14,7 +14,7 @@ const short_names_for_time: List<Text> = [
 const word_breaks = ascii_set(" _([")
 
 // Commas come last, so that a decimal comma in a row of tabs isn't taken for two cells.
-fn separator_of(line: Str) -> Ascii? {
+pub fn separator_of(line: Str) -> Ascii? {
   separators: [Ascii] = ['\t', ';', ',']
   separators.first_where(it => line.has(it))
 }
@@ -30,7 +30,7 @@ fn unquoted(cell: Str) -> Str { cell.strip_prefix("\"")?.strip_suffix("\"") else
 
 fn is_number(cell: Str) -> Bool { cell.to_float() is not none }
 
-fn names_time(cell: Str) -> Bool {
+pub fn names_time(cell: Str) -> Bool {
   name = cell.trim_prefix("#").lower_ascii()
   name.contains("time") or short_names_for_time.has(name.cut_in(word_breaks).0)
 }

@@ -1,6 +1,7 @@
 // Reads a recording from text that has a line for each spike: its time, and then its voltages. One
 // bad line refuses the whole text, since skipping it would leave a spike uncounted.
 import json { Json }
+import ./heading { objection_to }
 import ./lines { Layout, cells_of, counts_columns, layout_of }
 import ./recording { Recording, SampleRate, Spike }
 import ./units { Level, Time, levels_per_microvolt }
@@ -87,6 +88,11 @@ fn read_lines(rows: [Str], format: Format) -> Reading fails Unreadable {
       top,
       "is this a heading? If so, delete it or change its first cell to “time”. If it's a spike, add “.0” to its time.",
     )
+  }
+
+  if layout.heading is some(at)
+      and objection_to(rows[at], cells_of(rows[top]).size, format.time_unit) is some(objection) {
+    fail bad_line(at, objection)
   }
 
   if spikes.all(spike => spike.samples.all(level => level.abs() < faintest_peak)) {

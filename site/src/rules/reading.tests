@@ -78,7 +78,16 @@ test "a first line that only numbers the columns is refused, until it's clear wh
 fn notice(text: Str) -> Text? { read_recording(text, Format {}).layout.notice() }
 
 test "the usual headings are skipped, and a notice says so" {
-  heading = each("time,a,b", "V1 V2 V3", "Time (s),-0.5,0.5", "spike_time;0;1", "t_ms,1,2", "t 0 1")
+  heading = each(
+    "time,a,b",
+    "V1 V2 V3",
+    "Time (s),-0.5,0.5",
+    "spike_time;0;1",
+    "t_s,1,2",
+    "t 0 1",
+    "Spike times from rat 4",
+    "time,waveform",
+  )
   expect rows("{heading}\n0.2,5,-50") == [(1, 200_000, [50, -500])]
   expect notice("\n{heading}\n0.2,5,-50") == "Skipped the heading on line 2."
 }
