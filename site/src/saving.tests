@@ -1,6 +1,6 @@
 import fnv
 import json
-import test_tabs { becomes_true, css, open_blank_tab, open_tab }
+import test_tabs { BrowserTab, becomes_true, css, open_blank_tab, open_tab }
 import ./rules/reading { Format }
 import ./rules/subject { Pasted }
 import ./sorter { add_neuron, choose_recording, counts, curves, open_twelve_spikes, paste_spikes }
@@ -66,8 +66,8 @@ test "a saved plan that doesn't suit its recording is passed over" {
   expect tab.count(css(".tile .shape")) == 2
 }
 
-test "if a saved text is now refused, its envelopes go to the corrected one" {
-  set_time_limit(120s)
+// Opens the page with a saved text that it now refuses, and that has one neuron.
+fn open_with_refused_text() -> BrowserTab {
   pasted = Pasted { title: "Rat 4", text: "0,1,2\n0.1,5,-50\n0.2,5,-90", format: Format {} }
   id = "3x2 {fnv.hash_32(pasted.text)} seconds microvolts 30000"
   bounds = `[{"lower":0,"upper":99},{"lower":-600,"upper":0}]`
@@ -81,10 +81,27 @@ test "if a saved text is now refused, its envelopes go to the corrected one" {
     5s,
     () => tab.screen().contains("couldn't be read. Line 1: is this a heading?"),
   )
+  tab
+}
+
+const corrected_text = "time,1,2\n0.1,5,-50\n0.2,5,-90"
+
+test "if a saved text is now refused, its envelopes go to the corrected one" {
+  set_time_limit(120s)
+  tab = open_with_refused_text()
   expect tab.screen().contains("Open the corrected text next to keep your envelopes.")
 
-  paste_spikes(tab, "time,1,2\n0.1,5,-50\n0.2,5,-90")
+  paste_spikes(tab, corrected_text)
   expect counts(tab) == [1, 0, 1]
   tab.reload()
   expect becomes_true(5s, () => counts(tab) == [1, 0, 1])
+}
+
+test "they still do on a later visit, after a look at a made-up recording" {
+  set_time_limit(120s)
+  tab = open_with_refused_text()
+  choose_recording(tab, "Three clear voices")
+  tab.reload()
+  paste_spikes(tab, corrected_text)
+  expect counts(tab) == [1, 0, 1]
 }
