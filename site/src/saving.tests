@@ -1,6 +1,6 @@
 import fnv
 import json
-import test_tabs { BrowserTab, becomes_true, css, open_blank_tab, open_tab }
+import test_tabs { BrowserTab, becomes_true, css, open_blank_tab, open_tab, wait }
 import ./rules/reading { Format }
 import ./rules/subject { Pasted }
 import ./sorter { add_neuron, choose_recording, counts, curves, open_twelve_spikes, paste_spikes }
@@ -104,4 +104,18 @@ test "they still do on a later visit, after a look at a made-up recording" {
   tab.reload()
   paste_spikes(tab, corrected_text)
   expect counts(tab) == [1, 0, 1]
+}
+
+test "what's kept decides where envelopes go, and not the tab or the visit" {
+  set_time_limit(120s)
+  first = open_with_refused_text()
+  choose_recording(first, "Three clear voices")
+
+  // The second tab never tried to read the refused text, and the first never saw it corrected.
+  second = open_tab("/")
+  paste_spikes(second, corrected_text)
+  expect becomes_true(5s, () => counts(second) == [1, 0, 1])
+  wait(1s)
+  paste_spikes(first, "0.7,5,-50\n0.8,5,-90")
+  expect counts(first) == [0, 2]
 }
