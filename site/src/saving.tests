@@ -119,3 +119,14 @@ test "what's kept decides where envelopes go, and not the tab or the visit" {
   paste_spikes(first, "0.7,5,-50\n0.8,5,-90")
   expect counts(first) == [0, 2]
 }
+
+test "a text that can still be read keeps its envelopes to itself" {
+  set_time_limit(120s)
+  tab = open_twelve_spikes()
+  tab.click("Add a neuron")
+  before = curves(tab)
+  paste_spikes(tab, "0.1,0,-100,20\n0.2,0,-102,20")
+  expect counts(tab) == [0, 2]
+  paste_spikes(tab, sorter.twelve_spikes)
+  expect curves(tab) == before
+}

@@ -44,27 +44,38 @@ pub fn keep_plan(id: Str, changed: Plan) { @saved.change(it => it.plans[id] = co
 
 pub fn note_opened(id: Str) { @saved.change(it => it.last_opened = copy id) }
 
-// The plan of a saved text that an earlier version of the page accepted, and that's now refused.
-// Correcting the text changes its id, so the plan waits here for the next text to be opened.
-var stranded: Plan? = none
+fn plan_made_for(pasted: Pasted) -> Plan? {
+  ending = pasted.id_ending()
+  for id, made in @saved.value.plans {
+    if id.ends_with(ending) { return made }
+  }
+
+  none
+}
+
+// The kept text's plan, if an earlier version of the page accepted that text and it's now refused.
+// Correcting the text changes its id, so the plan goes to the next text to be opened.
+fn stranded_plan() -> Plan? {
+  pasted = try @own_spikes.all.get(latest)
+  made = try plan_made_for(pasted)
+  _ = from_pasted(pasted) catch _ { return made }
+  none
+}
 
 pub fn keep_pasted(take pasted: Pasted, opened: Subject) {
-  @own_spikes.set(latest, pasted)
-  waiting = @stranded.take() else return
-  if waiting.suits(opened.recording) and not @saved.value.plans.has(opened.id) {
+  if not @saved.value.plans.has(opened.id)
+      and stranded_plan() is some(waiting)
+      and waiting.suits(opened.recording) {
     keep_plan(opened.id, waiting)
   }
+
+  @own_spikes.set(latest, pasted)
 }
 
 pub fn reopen_pasted() {
   pasted = @own_spikes.all.get(latest) else return
   kept = from_pasted(pasted) catch e {
-    ending = pasted.id_ending()
-    for id, made in @saved.value.plans {
-      if id.ends_with(ending) { @stranded = made }
-    }
-
-    advice = if @stranded is none {
+    advice = if plan_made_for(pasted) is none {
       ""
     } else {
       " Open the corrected text next to keep your envelopes."
