@@ -176,3 +176,10 @@ test "a text with a heading is accepted just when its times would be read rightl
     expect read_recording(text, Format { time_unit: chosen }) fails Unreadable { .. }
   }
 }
+
+test "spikes that are just 2 ms apart aren't read as closer" {
+  expect rows("16.7674375,5,-50\n16.7694375,5,-50").map(row => row.1) == [16_767_438, 16_769_438]
+  in_samples = Format { time_unit: :samples, sample_rate: 48_000 }
+  expect rows("24501,5,-50\n24597,5,-50", format: in_samples).map(row => row.1)
+    == [510_438, 512_438]
+}
