@@ -183,3 +183,19 @@ test "spikes that are just 2 ms apart aren't read as closer" {
   expect rows("24501,5,-50\n24597,5,-50", format: in_samples).map(row => row.1)
     == [510_438, 512_438]
 }
+
+test "a gap of whole milliseconds is read exactly, on any clock and in any unit" (start: i32) {
+  sample_rate: SampleRate = each(24_000, 30_000, 32_000, 48_000, 96_000)
+  (time_unit, per_second) = each(
+    (TimeUnit.seconds, 1.0),
+    (TimeUnit.milliseconds, 1000.0),
+    (TimeUnit.microseconds, 1_000_000.0),
+    (TimeUnit.samples, F64(sample_rate)),
+  )
+
+  // These are written as a script would write them, with a float's error in their last digits.
+  tick = per_second / F64(sample_rate)
+  lines = List.filled_by(40, i => "{F64(Int(start) + i * sample_rate / 1000) * tick},5,-50")
+  times = rows(lines.join("\n"), format: Format { time_unit, sample_rate }).map(row => row.1)
+  for i in 1..times.size { expect times[i] - times[i - 1] == 1000 }
+}
