@@ -93,9 +93,9 @@ The proofs stop at these, which are only tested.
   steady rate. Up to 5% of that is "a few strays". With no pairs, and under three expected, there are
   too few spikes to tell. Cells that never fire at the same time can't be told apart this way.
 - There can be eight neurons, A to H.
-- Times are rounded to a microsecond, and voltages to 0.1 µV. Waveforms have to be lined up already.
-  One bad line refuses the whole text. So does having no voltage of 2 µV or more, which suggests the
-  wrong unit.
+- Times are rounded to a microsecond, with a half going to the later one, and voltages to 0.1 µV.
+  Waveforms have to be lined up already. One bad line refuses the whole text. So does having no
+  voltage of 2 µV or more, which suggests the wrong unit.
 - Blank lines are skipped. So are comments, which begin with `#`, and one heading, which begins with a
   letter, and a notice says that they were.
 - A line that may be a spike with a damaged time is refused, and isn't taken for either of those. That's

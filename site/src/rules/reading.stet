@@ -30,6 +30,10 @@ pub data Unreadable { reason: Text }
 // No amplifier hears spikes this small, so their unit is wrong, and rounding would flatten them.
 const faintest_peak = 2 * levels_per_microvolt
 
+// Many clocks tick on half a microsecond. Times lean later by far more than a float's error, so
+// that all of those round the same way, and the gaps between them are kept.
+const time_lean = 0.0005
+
 pub data Reading { recording: Recording, layout: Layout }
 
 // There are as many spikes as spikes' lines, and spike n has the time and voltages of the nth.
@@ -43,12 +47,14 @@ pub spec fn Reading.is_of(self, rows: [Str], format: Format) -> Bool {
 
 spec fn has_values(spike: Spike, cells: [Str], format: Format) -> Bool {
   cells.size == 1 + spike.samples.size
-    and is_scaled(cells[0], microseconds_per_unit(format), spike.time)
-    and every i, level in spike.samples { is_scaled(cells[i + 1], levels_per_unit(format), level) }
+    and is_scaled(cells[0], microseconds_per_unit(format), time_lean, spike.time)
+    and every i, level in spike.samples {
+      is_scaled(cells[i + 1], levels_per_unit(format), 0.0, level)
+    }
 }
 
-spec fn is_scaled(cell: Str, factor: F64, value: Int) -> Bool {
-  cell.to_float() is some(number) and (number * factor).round().to_int() == value
+spec fn is_scaled(cell: Str, factor: F64, lean: F64, value: Int) -> Bool {
+  cell.to_float() is some(number) and (number * factor + lean).round().to_int() == value
 }
 
 pub fn read_recording(text: Str, format: Format) -> Reading fails Unreadable {
@@ -111,7 +117,7 @@ fn read_spike(cells: [Str], number: Int, format: Format) -> Spike fails Unreadab
     fail Unreadable { reason: "a spike needs a time and at least two voltages." }
   }
 
-  time = Time.of(scaled(cells[0], microseconds_per_unit(format)))
+  time = Time.of(scaled(cells[0], microseconds_per_unit(format), lean: time_lean))
     else fail bad_cell(cells[0], "is too large to be a time")
   factor = levels_per_unit(format)
   samples = cells[1..].map(cell => {
@@ -135,10 +141,10 @@ fn microseconds_per_unit(format: Format) -> F64 {
 }
 
 // A cell's number times `factor`, rounded. An Int's limits are beyond any time or level.
-fn scaled(cell: Str, factor: F64) -> Int fails Unreadable {
+fn scaled(cell: Str, factor: F64, lean: F64 = 0.0) -> Int fails Unreadable {
   if cell.is_empty() { fail Unreadable { reason: "a cell is empty." } }
   number = cell.to_float() else fail bad_cell(cell, "isn't a number")
-  (number * factor).round().to_int() else Int.max_value()
+  (number * factor + lean).round().to_int() else Int.max_value()
 }
 
 fn bad_cell(cell: Str, fault: Str) -> Unreadable {
