@@ -118,3 +118,9 @@ test "with uneven curves too, the suggestions are the three best handles at thei
   expect moves.filter_map(move => best.get(move.handle)?.1)
     == best.values().map(it => it.1).sorted().reversed().first_items(3)
 }
+
+test "a move that any spikes would match isn't offered" {
+  // Whichever spike of a burst of three is dropped, two of the pairs go, and one is left.
+  burst = recording_of([(0, 5, 5), (500, 9, 5), (1000, 12, 5)])
+  expect suggest(burst, [flat(0, 20)], 0, spread(2, 0, 2), 2000).is_empty()
+}
