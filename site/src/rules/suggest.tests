@@ -3,6 +3,7 @@ import ./envelope { Bounds }
 import ./fixtures { flat, recording_of }
 import ./handle { spread }
 import ./recording { Spike }
+import ./units { Time }
 
 // Three small spikes, each followed at once by one that's taller at its first sample.
 fn mixture() -> Recording {
@@ -123,4 +124,25 @@ test "a move that any spikes would match isn't offered" {
   // Whichever spike of a burst of three is dropped, two of the pairs go, and one is left.
   burst = recording_of([(0, 5, 5), (500, 9, 5), (1000, 12, 5)])
   expect suggest(burst, [flat(0, 20)], 0, spread(2, 0, 2), 2000).is_empty()
+}
+
+test "a suggestion removes more pairs than the average way of dropping as many spikes" (seed: u16) {
+  var rng = random.new(seed)
+  rows: List<(Time, Level, Level)> =
+    List.filled_by(2 + rng.below(6), _ => (rng.below(8) * 1000, i32(rng.below(9)), i32(0)))
+  recording = recording_of(rows)
+
+  // The times that each way of choosing among the spikes would keep.
+  var choices: List<List<Int>> = [[]]
+  for spike in recording.spikes { choices += choices.map(kept => kept + [spike.time]) }
+
+  pairs = pairs_among(recording.spikes.map(spike => spike.time))
+  for offered in suggest(recording, [flat(0, 8)], 0, spread(2, 0, 2), 2000) {
+    alike = choices.filter(kept => kept.size == rows.size - offered.spikes_removed)
+    expect offered.pairs_removed * alike.size > alike.sum(kept => pairs - pairs_among(kept))
+  }
+}
+
+fn pairs_among(times: [Int]) -> Int {
+  (times.sum(a => times.count(b => (a - b).abs() < 2000)) - times.size) / 2
 }
