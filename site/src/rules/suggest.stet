@@ -88,10 +88,13 @@ pub fn suggest(
 // Dropping spikes at random would remove pairs too. A move's merit is the share of the pairs that
 // it removes beyond that, which is highest when it cuts off just the intruding family.
 fn merit_of(spikes_removed: Int, spikes: Int, pairs_removed: Int, pairs: Int) -> F64 {
+  (all, kept) = (ways_to_pair(spikes), ways_to_pair(spikes - spikes_removed))
+
   // Dividing last keeps a move that just ties with chance from being rounded up to beat it.
-  (all, kept) = (F64(spikes), F64(spikes - spikes_removed))
-  (F64(pairs) * (kept * kept) - F64(pairs - pairs_removed) * (all * all)) / (F64(pairs) * all * all)
+  (F64(pairs) * kept - F64(pairs - pairs_removed) * all) / (F64(pairs) * all)
 }
+
+fn ways_to_pair(spikes: Int) -> F64 { F64(spikes) * F64(spikes - 1) / 2.0 }
 
 fn members_of(sorting: Sorting, neuron: Size, limit: Refractory) -> List<Member> {
   times = sorting.trains[neuron]

@@ -58,16 +58,16 @@ test "no depth of any handle has more merit than the first suggestion" (seed: u1
   expect merits.all(merit => merit > 0.0)
 }
 
-test "a move that only ties with dropping spikes at random isn't offered" {
-  // Dropping two of ten spikes at random would take 36% of the pairs, and these two take 9 of 25.
+test "a move that does a little worse than dropping spikes at random isn't offered" {
+  // Dropping two of ten spikes at random would take 38% of the pairs, and these two take 9 of 25.
   recording = recording_of([
     (0, 5, 5), (0, 5, 5), (0, 5, 5), (0, 5, 5), (0, 5, 5), (0, 5, 5), (2000, 5, 5), (3000, 5, 5),
     (1000, 15, 5), (3000, 15, 5),
   ])
   move = Move { neuron: 0, handle: spread(2, 0, 2)[0], depth: 6 }
-  tied = Tightening(recording, [flat(0, 20)], move, 2000)
+  worse = Tightening(recording, [flat(0, 20)], move, 2000)
   expect count_pairs(Sorting(recording, [flat(0, 20)]).trains[0], 2000) == 25
-  expect (tied.spikes_removed, tied.pairs_removed) == (2, 9)
+  expect (worse.spikes_removed, worse.pairs_removed) == (2, 9)
   offered = suggest(recording, [flat(0, 20)], 0, spread(2, 0, 2), 2000)
   expect offered.map(it => (it.spikes_removed, it.pairs_removed)) == [(8, 25)]
 }
@@ -108,7 +108,7 @@ test "with uneven curves too, the suggestions are the three best handles at thei
     for depth in 0..=Int(upper - lower) {
       (left, pairs_left) =
         plain_counts(spikes, own.moved(handle, depth * handle.side.inward), other)
-      merit = pairs * left * left - pairs_left * count * count
+      merit = pairs * left * (left - 1) - pairs_left * count * (count - 1)
       if merit > (best.get(handle)?.1 else 0) { best[handle] = (depth, merit) }
     }
   }
