@@ -21,3 +21,21 @@ test "the opening scene's first suggestion parts the two cells that neuron A mix
 
   expect percent_kept[0] >= 95 and percent_kept[1] < 10
 }
+
+test "reaching a suggestion's voltage a microvolt at a time removes what it stated" {
+  Subject { recording, first_plan, .. } = from_scene(:look_alikes)
+  envelopes = first_plan.envelopes()
+  before = Sorting(recording, envelopes).trains[0]
+  for offered in suggest(recording, envelopes, 0, first_plan.neurons[0].handles(:medium), 2000) {
+    handle = offered.move.handle
+    var nudged = envelopes[0]
+    while nudged.level_at(handle) != offered.level {
+      level = nudged.level_at(handle)
+      nudged = nudged.placed(handle, level + (offered.level - level).clamp(-10, 10))
+    }
+
+    after = Sorting(recording, [nudged, envelopes[1]]).trains[0]
+    expect before.size - after.size == offered.spikes_removed
+    expect count_pairs(before, 2000) - count_pairs(after, 2000) == offered.pairs_removed
+  }
+}
