@@ -21,7 +21,8 @@ pub fn objection_to(heading: Str, column_count: Int, chosen: TimeUnit) -> Text? 
     if separator_of(heading) is none and names.size != column_count { return none }
 
     // A name with a number in it, such as "sample_1" or "time0", is a voltage's.
-    rival = try names.first_where(name => names_time(name) and not name.bytes.any(it => it.is_digit()))
+    rival =
+      try names.first_where(name => names_time(name) and not name.bytes.any(it => it.is_digit()))
     return "“{rival}” looks like the time, but the first column is read as that. Put it first, or delete this heading."
   }
 
