@@ -100,3 +100,13 @@ pub fn Envelope.placed(self, handle: Handle, level: Level) -> Envelope {
 
   @moved(handle, Int(level) - @level_at(handle))
 }
+
+// A handle that stops on its way to a voltage leaves the same curves as one that goes straight
+// there.
+pub proof fn steps_add_up(envelope: Envelope, handle: Handle, stop: Level, goal: Level) {
+  require handle.sample < envelope.bounds.size
+  require envelope.bounds[handle.sample].nearest_allowed(handle.side, goal) == goal
+  require min(envelope.level_at(handle), goal) <= stop <= max(envelope.level_at(handle), goal)
+
+  claim envelope.placed(handle, stop).placed(handle, goal) == envelope.placed(handle, goal)
+}
