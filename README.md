@@ -47,11 +47,13 @@ These are proved, for every recording and every set of envelopes. The files are 
 - A handle goes to the voltage that it's given, or stops at the other curve. The other curve doesn't
   move, nor does its own from the next handles on, so no other handle moves (envelope.stet,
   handle.stet, plan.stet).
+- Moving a handle toward a voltage in steps leaves the same curves as moving it there at once
+  (envelope.stet).
 - Adding, deleting or reshaping a neuron leaves the others' letters, envelopes and order alone, and
   the refractory period too (plan.stet).
 - **Each suggestion has exactly the number of spikes and suspicious pairs that it would remove,** if
-  its handle is moved to its voltage in one move. Tightening can also hand ambiguous spikes to other
-  neurons, and make pairs there, so it has those two numbers too, and they're exact (suggest.stet,
+  its handle is moved to its voltage. Tightening can also hand ambiguous spikes to other neurons, and
+  make pairs there, so it has those two numbers too, and they're exact (suggest.stet,
   tightening.stet).
 - A suggestion names one of the handles that its neuron has at the chosen detail (suggest.stet).
 - A tightening never gives its neuron a spike, or takes one from another neuron (tightening.stet).
@@ -108,8 +110,8 @@ The proofs stop at these, which are only tested.
   numbers. A heading in a comment isn't checked.
 - If the first spike's line reads `0,1,2…` or `1,2,3…`, it may only number the columns. The page doesn't
   guess, but refuses it and says how to make it clear.
-- Each move of a handle rounds the curve beside it to 0.1 µV. So reaching a suggestion's voltage in
-  several moves can give slightly different counts from one move, which is what **Apply** makes.
+- A curve that's pushed against the other one takes its shape there, and keeps that when the handle
+  is moved back. Escape during the drag, or Undo afterward, restores it.
 - In the export, `spike` is a spike's place among those that you gave, counted from 1.
 - The browser keeps each recording's envelopes, but only the last of your own recordings. Opening
   the same text again, with the same units, brings its envelopes back. If a kept text is refused

@@ -1,7 +1,7 @@
 // An envelope is a pair of curves, each with a voltage for every sample. Curves and spikes are both
 // drawn as straight lines between samples, so a spike that fits at the samples fits all along.
 import json { Json }
-import ./handle { Handle, Side, full_pull }
+import ./handle { Handle, Side, share_of_move }
 import ./units { Level, max_level }
 
 // How far a handle is moved, in levels. Up is positive.
@@ -64,6 +64,7 @@ pub fn Envelope.level_at(self, handle: Handle) -> Level {
 
 // Bends one curve around a handle.
 pub fn Envelope.moved(self, handle: Handle, distance: Distance) -> Envelope {
+  require handle.sample < @bounds.size
   claim result.bounds.size == @bounds.size
   claim every i, bounds in @bounds {
     every side: Side {
@@ -75,7 +76,11 @@ pub fn Envelope.moved(self, handle: Handle, distance: Distance) -> Envelope {
 
   // Each sample follows by its share of the distance, and the handle's own follows all the way.
   claim every i, bounds in @bounds {
-    share = distance * handle.pull_at(i, @bounds.size) / full_pull
+    share = share_of_move(
+      handle.pull_at(i, @bounds.size),
+      @level_at(handle),
+      @level_at(handle) + distance,
+    )
     wanted = bounds.level(handle.side) + (if i == handle.sample { distance } else { share })
     result.bounds[i].level(handle.side) == bounds.nearest_allowed(handle.side, wanted)
   }
@@ -85,8 +90,10 @@ pub fn Envelope.moved(self, handle: Handle, distance: Distance) -> Envelope {
     if handle.is_far_from(i, @bounds.size) { result.bounds[i] == bounds }
   }
 
+  from = Int(@level_at(handle))
   bounds = List.filled_by(@bounds.size, i => {
-    @bounds[i].moved(handle.side, distance * handle.pull_at(i, @bounds.size) / full_pull)
+    share = share_of_move(handle.pull_at(i, @bounds.size), from, from + distance)
+    @bounds[i].moved(handle.side, share)
   })
 
   Envelope { bounds }

@@ -1,5 +1,6 @@
 // Handles are where a person takes hold of a curve. They hold no voltages of their own, so there
 // can be more or fewer of them without any change to the curve.
+import ./units { Level }
 
 pub const full_pull = 1000
 
@@ -35,6 +36,26 @@ pub fn Handle.pull_at(self, sample: Size, sample_count: Size) -> Pull {
   nearness = 1.0 - F64(gap) / F64(@reach)
   eased = nearness * nearness * (3.0 - 2.0 * nearness)
   (eased * F64(full_pull)).round().to_int_clamped(0, full_pull)
+}
+
+// How far a sample moves when its handle goes from one voltage to another. Each end is rounded, and
+// not the distance between them, so that many small moves add up to one large one.
+pub fn share_of_move(pull: Pull, from: Int, to: Int) -> Int {
+  claim (result * full_pull - (to - from) * pull).abs() < full_pull
+
+  (to * pull).floor_div(full_pull) - (from * pull).floor_div(full_pull)
+}
+
+// The least distance that a handle at `from` has to go inward, to move a sample more than
+// `clearance`.
+pub fn depth_to_pass(pull: Pull, side: Side, from: Level, clearance: u32) -> Int {
+  require pull > 0
+  claim share_of_move(pull, from, from + result * side.inward) * side.inward > clearance
+  claim share_of_move(pull, from, from + (result - 1) * side.inward) * side.inward <= clearance
+
+  rounded_off = (Int(from) * pull).floor_mod(full_pull)
+  head_start = if side == :lower { rounded_off } else { full_pull - 1 - rounded_off }
+  ((Int(clearance) + 1) * full_pull - head_start).ceil_div(pull)
 }
 
 // Spaces about `wanted` handles evenly along each curve, with one of them on the sample `peak`.

@@ -1,7 +1,7 @@
 // Looks for the handles that are most worth tightening. This only chooses the moves, and
 // tightening.stet works out the figures that go with them.
 import ./envelope { Envelope }
-import ./handle { Handle, Pull, full_pull }
+import ./handle { Handle, Pull, depth_to_pass }
 import ./marks { Marks }
 import ./pairs { Refractory, count_pairs }
 import ./plan { Detail, Plan }
@@ -165,6 +165,7 @@ fn exit_depth(
   samples: [Level],
 ) -> Depth? {
   widest = Int(envelope.bounds[handle.sample].upper) - envelope.bounds[handle.sample].lower
+  from = envelope.level_at(handle)
   var least = widest + 1
   for (sample, pull) in pulls {
     bounds = envelope.bounds[sample]
@@ -172,7 +173,7 @@ fn exit_depth(
 
     // A curve stops at the other one, so it can't cross a sample that lies on that.
     if clearance == bounds.upper - bounds.lower { continue }
-    least = min(least, ((clearance + 1) * full_pull).ceil_div(pull))
+    least = min(least, depth_to_pass(pull, handle.side, from, u32(clearance)))
   }
 
   if least <= widest { least } else { none }
