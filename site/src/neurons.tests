@@ -60,3 +60,15 @@ test "there's no adding a ninth neuron" {
   click_scope(tab, 0.25, 0.8)
   expect tab.is_disabled("Add a neuron") and tab.is_disabled("Wrap spikes like this")
 }
+
+test "wrapping a spike of a rare family doesn't take a common one in its place" {
+  lines =
+    List.filled_by(206, i => "{i}.5,{i % 3},{(if i < 6 { -300 } else { -80 }) - i % 7},{i % 5}")
+  tab = open_tab("/")
+  sorter.paste_spikes(tab, lines.join("\n"))
+
+  // The plot runs from 22.54 µV down to −323.54 µV, so this is −303 µV.
+  click_scope(tab, 0.5, 0.9406)
+  tab.click("Wrap spikes like this")
+  expect counts(tab) == [6, 0, 200]
+}
