@@ -18,8 +18,16 @@ const seeds_to_try = 24
 // Spikes are known by their positions in the recording.
 data Neighbor { position: Size, distance: F64 }
 
+// An envelope for the spike at `seed`, and for those in `pool` that are like it.
+pub fn wrap_like(recording: Recording, pool: [Size], seed: Size) -> Envelope {
+  require not pool.is_empty() and seed < recording.spikes.size
+  claim result.fits(recording.spikes[seed].samples)
+
+  wrap(recording, relatives(recording, pool, seed))
+}
+
 // The spikes in `pool` that have the same shape as the one at `seed`.
-pub fn relatives(recording: Recording, pool: [Size], seed: Size) -> List<Size> {
+fn relatives(recording: Recording, pool: [Size], seed: Size) -> List<Size> {
   require not pool.is_empty()
 
   // First move from the seed to the thick of its family, and then grow out to the family's edge.

@@ -7,8 +7,7 @@ import ./bench
 pub fn wrap_family_of(seed: Size) {
   letter = bench.settled.free_letter() else return
   pool = bench.sorted.positions_of(bench.sorted.labels[seed])
-  relatives = family.relatives(bench.opened.recording, pool, seed)
-  envelope = family.wrap(bench.opened.recording, relatives)
+  envelope = family.wrap_like(bench.opened.recording, pool, seed)
   bench.change(plan => _ = plan.add(envelope))
   bench.select(:neuron(letter))
 }
