@@ -54,6 +54,18 @@ pub spec fn Envelope.is_inside(self, outer: Envelope) -> Bool {
   }
 }
 
+// Moves the curves out just far enough for this spike to fit.
+pub fn Envelope.widened_for(self, samples: [Level]) -> Envelope {
+  require samples.size == @bounds.size
+
+  bounds = List.filled_by(@bounds.size, i => Bounds {
+    lower: min(@bounds[i].lower, samples[i]),
+    upper: max(@bounds[i].upper, samples[i]),
+  })
+
+  Envelope { bounds }
+}
+
 pub fn Envelope.curve(self, side: Side) -> List<Level> { @bounds.map(bounds => bounds.level(side)) }
 
 pub fn Envelope.level_at(self, handle: Handle) -> Level {

@@ -4,11 +4,14 @@ import ./recording { Recording }
 import ./units { Level, levels_per_microvolt, nearest_level }
 
 // A family is found from a core of this many spikes, if the pool has plenty.
-const core_size = 24
+const largest_core = 24
 
 // A relative may be this many times as far from the mean as the typical member, in squared
 // distance.
 const reach = 2.0
+
+// A spike that's this many times as far isn't a noisy member, but a stranger.
+const strangeness = 4.0
 
 // A new envelope's curves are this many standard deviations from the mean.
 const deviations = 3.6
@@ -23,17 +26,28 @@ pub fn wrap_like(recording: Recording, pool: [Size], seed: Size) -> Envelope {
   require not pool.is_empty() and seed < recording.spikes.size
   claim result.fits(recording.spikes[seed].samples)
 
-  wrap(recording, relatives(recording, pool, seed))
+  wrap(recording, relatives(recording, pool, seed)).widened_for(recording.spikes[seed].samples)
 }
 
 // The spikes in `pool` that have the same shape as the one at `seed`.
 fn relatives(recording: Recording, pool: [Size], seed: Size) -> List<Size> {
-  require not pool.is_empty()
+  // A core that's larger than the seed's family drifts off to another, so then a smaller is tried.
+  var size = core_size_for(pool)
+  while size > 0 {
+    family = grown(recording, pool, seed, size)
+    typical = by_distance(recording, family, family)[family.size / 2].distance
+    if by_distance(recording, [seed], family)[0].distance <= strangeness * typical { return family }
+    size /= 2
+  }
 
-  // First move from the seed to the thick of its family, and then grow out to the family's edge.
+  [seed]
+}
+
+// First moves from the seed to the thick of a family, and then grows out to that family's edge.
+fn grown(recording: Recording, pool: [Size], seed: Size, core_size: Size) -> List<Size> {
   var family: List<Size> = [seed]
   for _ in 0..3 {
-    family = core(recording, pool, family).map(neighbor => neighbor.position)
+    family = by_distance(recording, pool, family).first_items(core_size).map(it => it.position)
   }
 
   for _ in 0..8 {
@@ -49,7 +63,10 @@ fn relatives(recording: Recording, pool: [Size], seed: Size) -> List<Size> {
 pub fn likely_seed(recording: Recording, pool: [Size]) -> Size? {
   count = min(pool.size, seeds_to_try)
   seeds = List.filled_by(count, i => pool[i * pool.size / count])
-  spreads = seeds.map(seed => core(recording, pool, [seed]).sum(neighbor => neighbor.distance))
+  spreads = seeds.map(seed => {
+    by_distance(recording, pool, [seed]).first_items(core_size_for(pool)).sum(it => it.distance)
+  })
+
   seeds[try spreads.find_min_by(spread => spread)]
 }
 
@@ -73,10 +90,9 @@ pub fn wrap(recording: Recording, family: [Size]) -> Envelope {
   Envelope { bounds }
 }
 
-fn core(recording: Recording, pool: [Size], around: [Size]) -> List<Neighbor> {
-  // A core of one has no spread to grow by, so even a small pool gives a few spikes if it can.
-  size = (pool.size / 8).clamp(min(3, pool.size.ceil_div(2)), core_size)
-  by_distance(recording, pool, around).first_items(size).list()
+// A core of one has no spread to grow by, so even a small pool gives a few spikes if it can.
+fn core_size_for(pool: [Size]) -> Size {
+  (pool.size / 8).clamp(min(3, pool.size.ceil_div(2)), largest_core)
 }
 
 // All of `pool`, starting with the spike that's most like the mean of `around`.
