@@ -63,3 +63,13 @@ test "the timeline has each spike's dot, and a rung for each pair" {
   own = tab.color_at(css("#dots"), 0.3137 * box.width, 0.1096 * box.height)
   expect own.b > 2 * own.r
 }
+
+test "with the rest hidden, the dots follow the timeline's axis when a handle moves it" {
+  tab = open_mixture()
+  tab.press("h")
+  set_handle(tab, lower_trough, "-190")
+
+  // It now runs from −82 µV down to −198 µV, and spike 4 is at 0.2012 s and −134 µV.
+  box = tab.bounding_box(css("#dots"))
+  expect tab.color_at(css("#dots"), 0.109 * box.width, 0.4483 * box.height).a > 0
+}
