@@ -73,3 +73,30 @@ test "with the rest hidden, the dots follow the timeline's axis when a handle mo
   box = tab.bounding_box(css("#dots"))
   expect tab.color_at(css("#dots"), 0.109 * box.width, 0.4483 * box.height).a > 0
 }
+
+// Whether there's a dot at both ends of every rung. The rungs are markup, so they're never stale.
+fn are_rungs_on_dots(tab: BrowserTab) -> Bool {
+  path = tab.attribute(css(".rungs"), "d") else panic("rungs have a path")
+  shares = path.replace("M", " ").replace("L", " ").words().list().filter_map(it => it.to_float())
+  box = tab.bounding_box(css("#dots"))
+  not shares.is_empty() and shares.chunks(2).all(end => {
+    tab.color_at(css("#dots"), end[0] * box.width, end[1] * box.height).a > 0
+  })
+}
+
+test "the timeline's dots keep up with every change that leaves the labels alone" {
+  set_time_limit(120s)
+  tab = open_mixture()
+  tab.press("h")
+  expect are_rungs_on_dots(tab)
+  tab.press_in(sorter.slider(lower_trough), "shift+down")
+  expect are_rungs_on_dots(tab)
+  tab.click("Undo")
+  expect are_rungs_on_dots(tab)
+  tab.focus(sorter.slider("Upper handle at 0.07 ms"))
+  expect are_rungs_on_dots(tab)
+  tab.click("Refit")
+  expect are_rungs_on_dots(tab)
+  tab.resize(700, 900)
+  expect are_rungs_on_dots(tab)
+}
