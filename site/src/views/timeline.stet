@@ -29,16 +29,16 @@ live levels = if display.is_isolated and bench.index is some(index) {
 
 live times = Axis.of_times(bench.opened.recording)
 
-// Where a spike's dot is, as shares of the plot's width and height.
-fn place_of(position: Size) -> (F64, F64) {
+// Where each spike's dot is, as shares of the plot's width and height.
+live places = List.filled_by(@slice.size, position => {
   time = bench.opened.recording.spikes[position].time
   (@times.from_left(F64(time)), @levels.from_top(@slice[position]))
-}
+})
 
 fn line_at(level: Int) -> Text { "M0 {@levels.from_top(F64(level)).to_fixed(4)}H1" }
 
 fn rung(first: Size, second: Size) -> Text {
-  ends = [place_of(first), place_of(second)].map(((x, y)) => "{x.to_fixed(4)} {y.to_fixed(4)}")
+  ends = [@places[first], @places[second]].map(((x, y)) => "{x.to_fixed(4)} {y.to_fixed(4)}")
   "M{ends[0]}L{ends[1]}"
 }
 
@@ -71,13 +71,13 @@ fn paint_dots(canvas: HTMLCanvasElement) {
   canvas.width = width
   canvas.height = height
   pen = canvas.get_context("2d") else return
-  size = sharpness * (if @slice.size < 500 { 4.0 } else { 2.0 })
+  size = sharpness * (if @places.size < 500 { 4.0 } else { 2.0 })
   colors = coloring.colors
   for (color, strength) in coloring.coats {
     pen.fill_style = color.css(opacity: if strength < 1.0 { 0.3 } else { 0.8 })
     for position, own_color in colors {
       if own_color != color { continue }
-      (x, y) = place_of(position)
+      (x, y) = @places[position]
       pen.fill_rect(x * width - size / 2.0, y * height - size / 2.0, size, size)
     }
   }
@@ -85,7 +85,7 @@ fn paint_dots(canvas: HTMLCanvasElement) {
 
 pub view Timeline() {
   task paint {
-    restart on coloring.colors, coloring.coats, @slice, @times
+    restart on coloring.colors, coloring.coats, @places
 
     await next_draw()
     loop {
