@@ -16,6 +16,8 @@ pub fn name_of(handle: Handle) -> Text {
   "{handle.side.title} handle at {bench.opened.recording.offset_text(handle.sample)}"
 }
 
+pub fn id_of(handle: Handle) -> HtmlName { "handle-{handle.side.name}-{handle.sample}" }
+
 fn take_hold(event: PointerEvent, handle: Handle, level: Int) {
   if event.button != 0 or bench.drag is not none { return }
   area = page.rect("#traces") else return
@@ -50,10 +52,17 @@ fn nudge(event: KeyEvent, handle: Handle, level: Int) {
   bench.place(handle, nearest_level(F64(level + direction * step)))
 }
 
+// Tab can't get there, since each handle that it passes takes the field over.
+fn go_to_voltage(handle: Handle) {
+  bench.inspect(:handle(handle))
+  Window.focus("handle-voltage")
+}
+
 pub view Handles(neuron: Neuron) {
   for handle in neuron.handles(display.detail) key "{handle.side.name} {handle.sample}" {
     level = neuron.envelope.level_at(handle)
     <div
+      id={id_of(handle)}
       class="handle"
       class.suggested={advice.marked?.move.handle == handle}
       class.current={bench.inspected == :handle(handle)}
@@ -69,6 +78,7 @@ pub view Handles(neuron: Neuron) {
       aria-valuetext={microvolts(level)}
       on.focus={bench.inspect(:handle(handle))}
       on.keydown={nudge(event, handle, level)}
+      on.keydown.enter={go_to_voltage(handle)}
       on.pointerdown={take_hold(event, handle, level)}
       on.pointermove={follow(event)}
       on.pointerup={if is_holding(event) { bench.end_drag() }}

@@ -4,7 +4,7 @@ import ../rules/plan { Neuron }
 import ../rules/units { Microvolts, milliseconds, nearest_level, seconds }
 import ../state/bench
 import ../state/edits
-import ./handles { name_of }
+import ./handles { id_of, name_of }
 
 pub view Inspector() {
   <div class="inspector">
@@ -54,9 +54,11 @@ view AboutHandle(handle: Handle, neuron: Neuron) {
   <label>
     {name_of(handle)}
     <input
+      id="handle-voltage"
       aria-label="Handle voltage"
       value={@voltage}
       on.change={bench.place(handle, nearest_level(F64(value.units)))}
+      on.keydown.enter={Window.focus(id_of(handle))}
     />
     "µV"
   </label>
@@ -64,7 +66,7 @@ view AboutHandle(handle: Handle, neuron: Neuron) {
     <p><strong>"{signed(spikes, "spike", "spikes")}, {signed(pairs, "pair", "pairs")}"</strong></p>
     <small class="wide-only">"Escape puts it back."</small>
   } else {
-    <small class="wide-only">"The arrow keys move a handle by 1 µV, or by 10 with Shift."</small>
+    <small class="wide-only">"Arrow keys move it by 1 µV, or 10 with Shift. Enter comes here."</small>
   }
 }
 
