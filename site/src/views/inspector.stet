@@ -6,18 +6,30 @@ import ../state/bench
 import ../state/edits
 import ./handles { id_of, name_of }
 
+// Steps through the selected group in order of time, and after its last spike starts again.
+fn show_next_spike() {
+  shown = if bench.inspected is :spike(position) { Int(position) } else { -1 }
+  next = bench.members.first_where(it => it > shown) else bench.members.first() else return
+  bench.inspect(:spike(next))
+}
+
 pub view Inspector() {
-  <div class="inspector">
-    match bench.inspected {
-      :spike(position) => <AboutSpike position={position}/>
-      :pair(first, second) => <AboutPair first={first} second={second}/>
-      :handle(handle) if bench.neuron is some(neuron) => <AboutHandle
-        handle={handle}
-        neuron={neuron}
-        key={name_of(handle)}
-      />
-      else => <Hint/>
-    }
+  <div class="line">
+    <div class="inspector">
+      match bench.inspected {
+        :spike(position) => <AboutSpike position={position}/>
+        :pair(first, second) => <AboutPair first={first} second={second}/>
+        :handle(handle) if bench.neuron is some(neuron) => <AboutHandle
+          handle={handle}
+          neuron={neuron}
+          key={name_of(handle)}
+        />
+        else => <Hint/>
+      }
+    </div>
+    <button class="ghost small" disabled={bench.members.is_empty()} on.click={show_next_spike()}>
+      if bench.inspected is :spike(_) { "Next spike" } else { "Show a spike" }
+    </button>
   </div>
 }
 

@@ -42,6 +42,6 @@ pub view Traces() {
     aria-label="The overlaid waveforms"
   ></canvas>
 
-  // With a keyboard, "Add a neuron" finds a family in place of this.
+  // With a keyboard, "Show a spike" takes the place of this.
   <div class="picker" role="presentation" on.click={pick(event)}></div>
 }
