@@ -49,7 +49,8 @@ test "every bar of the histogram tells its count" {
   tab = open_mixture()
   tab.press_in("Refractory period", "tab")
   for (key, tip) in [
-    ("left", "0 pairs from 0 ms to under 0.5 ms"),
+    ("left", "0 pairs from 19.5 ms to under 20 ms"),
+    ("right", "0 pairs from 0 ms to under 0.5 ms"),
     ("right", "1 pair from 0.5 ms to under 1 ms"),
     ("right", "1 pair from 1 ms to under 1.5 ms"),
     ("left", "1 pair from 0.5 ms to under 1 ms"),

@@ -46,6 +46,8 @@ pub view Timing(index: Size) {
 }
 
 view Histogram(counts: List<Int>) {
+  // Tab stops at just this bar, and the arrow keys go to the others.
+  var visited = 0
   live gaps = Axis { low: 0.0, high: F64(bin_count * bin_width) }
   live chance = by_chance(bin_width)
   live heights = Axis { low: 0.0, high: 1.1 * max(F64(max(counts.max() else 0, 4)), @chance) }
@@ -58,12 +60,20 @@ view Histogram(counts: List<Int>) {
     rows={4}
   >
     <div class="refractory" style.width="{100.0 * @gaps.from_left(F64(@limit))}%"></div>
-    <div class="bars" role="img" aria-label="How many pairs of spikes are each distance apart">
+    <div class="bars" role="group" aria-label="How many pairs of spikes are each distance apart">
       for bin, count in counts key bin {
         from = bin * bin_width
+        summary = "{count.with_noun("pair", "pairs")} from {milliseconds(from)} to under {milliseconds(from + bin_width)}"
         <div
+          id="bar-{bin}"
           class.suspicious={from < @limit}
-          data-tip="{count.with_noun("pair", "pairs")} from {milliseconds(from)} to under {milliseconds(from + bin_width)}"
+          role="img"
+          aria-label={summary}
+          data-tip={summary}
+          tabindex={if bin == @visited { 0 } else { -1 }}
+          on.focus={@visited = bin}
+          on.keydown.left.prevent={Window.focus("bar-{(bin - 1).floor_mod(bin_count)}")}
+          on.keydown.right.prevent={Window.focus("bar-{(bin + 1) % bin_count}")}
         >
           <span style.height="{100.0 * F64(count) / @heights.high}%"></span>
         </div>
