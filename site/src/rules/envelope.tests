@@ -21,3 +21,9 @@ test "a curve stops at the other one" {
   moved = flat(0, 100).moved(Handle { side: :upper, sample: 0, reach: 1 }, -500)
   expect moved.curve(:upper) == [0, 100]
 }
+
+test "a mistyped voltage is put right by typing the old one again" {
+  (envelope, handle) =
+    (flat(0, 100, sample_count: 11), Handle { side: :upper, sample: 5, reach: 4 })
+  expect envelope.placed(handle, -5000).placed(handle, 100).curve(:upper) == envelope.curve(:upper)
+}
