@@ -78,7 +78,9 @@ view AboutHandle(handle: Handle, neuron: Neuron) {
     <p><strong>"{signed(spikes, "spike", "spikes")}, {signed(pairs, "pair", "pairs")}"</strong></p>
     <small class="wide-only">"Escape puts it back."</small>
   } else {
-    <small class="wide-only">"Arrow keys move it by 1 µV, or 10 with Shift. Press Enter to type."</small>
+    <small class="wide-only">
+      "Arrow keys move it by 1 µV, or 10 with Shift. Press Enter to type."
+    </small>
   }
 }
 
