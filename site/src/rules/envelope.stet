@@ -129,3 +129,11 @@ pub proof fn steps_add_up(envelope: Envelope, handle: Handle, stop: Level, goal:
 
   claim envelope.placed(handle, stop).placed(handle, goal) == envelope.placed(handle, goal)
 }
+
+// The curves depend on where a handle ends up, and not on how much further it was sent.
+pub proof fn stops_with_its_handle(envelope: Envelope, handle: Handle, level: Level) {
+  require handle.sample < envelope.bounds.size
+
+  spec placed = envelope.placed(handle, level)
+  claim placed == envelope.placed(handle, placed.level_at(handle))
+}
