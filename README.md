@@ -47,8 +47,8 @@ These are proved, for every recording and every set of envelopes. The files are 
 - A handle goes to the voltage that it's given, or stops at the other curve. The other curve doesn't
   move, nor does its own from the next handles on, so no other handle moves (envelope.stet,
   handle.stet, plan.stet).
-- Moving a handle toward a voltage in steps leaves the same curves as moving it there at once
-  (envelope.stet).
+- Moving a handle toward a voltage in steps leaves the same curves as moving it there at once. Once
+  it has stopped, sending it further changes nothing (envelope.stet).
 - Adding, deleting or reshaping a neuron leaves the others' letters, envelopes and order alone, and
   the refractory period too (plan.stet).
 - **Each suggestion has exactly the number of spikes and suspicious pairs that it would remove,** if
@@ -110,8 +110,8 @@ The proofs stop at these, which are only tested.
   numbers. A heading in a comment isn't checked.
 - If the first spike's line reads `0,1,2…` or `1,2,3…`, it may only number the columns. The page doesn't
   guess, but refuses it and says how to make it clear.
-- A curve that's pushed against the other one takes its shape there, and keeps that when the handle
-  is moved back. Escape during the drag, or Undo afterward, restores it.
+- Where the curves meet beside a handle before they meet at it, moving it back leaves them a little
+  wider there than they were. Undo restores them exactly.
 - In the export, `spike` is a spike's place among those that you gave, counted from 1.
 - The browser keeps each recording's envelopes, but only the last of your own recordings. Opening
   the same text again, with the same units, brings its envelopes back. If a kept text is refused

@@ -1,7 +1,7 @@
 // An envelope is a pair of curves, each with a voltage for every sample. Curves and spikes are both
 // drawn as straight lines between samples, so a spike that fits at the samples fits all along.
 import json { Json }
-import ./handle { Handle, Side, share_of_move }
+import ./handle { Handle, Pull, Side, share_of_move }
 import ./units { Level, max_level }
 
 // How far a handle is moved, in levels. Up is positive.
@@ -114,20 +114,30 @@ pub fn Envelope.moved(self, handle: Handle, distance: Distance) -> Envelope {
 // Moves a handle to `level`, or as near as the other curve allows.
 pub fn Envelope.placed(self, handle: Handle, level: Level) -> Envelope {
   require handle.sample < @bounds.size
-  claim result == @moved(handle, level - @level_at(handle))
+  claim result == @moved(handle, result.level_at(handle) - @level_at(handle))
   claim result.level_at(handle) == @bounds[handle.sample].nearest_allowed(handle.side, level)
 
-  @moved(handle, Int(level) - @level_at(handle))
+  from = Int(@level_at(handle))
+  to = @bounds[handle.sample].moved(handle.side, level - from).level(handle.side)
+  @moved(handle, to - from)
 }
 
 // A handle that stops on its way to a voltage leaves the same curves as one that goes straight
 // there.
 pub proof fn steps_add_up(envelope: Envelope, handle: Handle, stop: Level, goal: Level) {
   require handle.sample < envelope.bounds.size
-  require envelope.bounds[handle.sample].nearest_allowed(handle.side, goal) == goal
   require min(envelope.level_at(handle), goal) <= stop <= max(envelope.level_at(handle), goal)
 
   claim envelope.placed(handle, stop).placed(handle, goal) == envelope.placed(handle, goal)
+
+  // Each sample's two shares go the same way, so the other curve stops it in the same place.
+  spec (from, halfway) = (envelope.level_at(handle), envelope.placed(handle, stop).level_at(handle))
+  spec to = envelope.placed(handle, goal).level_at(handle)
+  prove envelope.placed(handle, stop).placed(handle, goal).level_at(handle) == to
+  prove every pull: Pull {
+    (first, second) = (share_of_move(pull, from, halfway), share_of_move(pull, halfway, to))
+    (first >= 0 and second >= 0) or (first <= 0 and second <= 0)
+  }
 }
 
 // The curves depend on where a handle ends up, and not on how much further it was sent.
