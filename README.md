@@ -12,12 +12,35 @@ tried in Chromium.
     stet prove
     stet release        # writes the site to site/dist
 
+## Questions for the owner
+
+Each of these has been tried, and could mislead someone or cost them work.
+
+1. **Should the verdict allow for a detector's dead time?** If the detector ignores 2 ms after each
+   spike, no pair can be found, and even purely random spikes get "No sign of mixing". The page could
+   withhold that verdict when the whole recording has no close pair.
+2. **Should more than one of your own recordings be kept?** Opening one drops the last one's text
+   without asking, though not its envelopes. With one in each of two tabs, reloading either shows the
+   later one, and both may be titled "Pasted spikes". The page could keep a list.
+3. **Should the page ask before it hands on a refused text's envelopes?** They go to the next text
+   that suits them, even an unrelated one, and the corrected text then gets none. Nor is there a way
+   to get the refused text itself back.
+4. **Should a line that's too damaged to look like a spike refuse the text?** `#####,#####,#####` and
+   `#NV 5 #NV` pass for comments, and a first line of `O.1 5 -5O` for a heading. A notice says so, but
+   the later spikes' numbers are one lower. Refusing them would refuse some real comments too.
+5. **Should a heading in a comment be checked?** NumPy writes them that way. Under
+   `# spike,time_ms,…` the row numbers are read as the times, with no warning.
+6. **Should a sample rate have decimals?** 24414.0625 Hz is refused. Giving 24414 makes times that are
+   counted in samples 9 ms late after an hour.
+
 ## Using it
 
 1. Choose one of four made-up recordings, or paste or drop your own. Give each spike a line, with
    its time and then its voltages.
-2. Press **Add a neuron**, or click a trace and press **Wrap spikes like this**.
-3. Drag the handles, move them with the arrow keys, or type a voltage. The counts follow as you go.
+2. Press **Add a neuron**. Or click a trace, or step to one with **Show a spike**, and press **Wrap
+   spikes like this**.
+3. Drag the handles, move them with the arrow keys, or press Enter on one to type its voltage. The
+   counts follow as you go.
 4. Read the timing. If there are suspicious pairs, point at a suggestion to see the spikes that it
    would remove, and apply it. **Refit** then draws the curves afresh around what's left.
 5. **Export** a CSV of `spike,time_s,label`. On a made-up recording, **Check the answer** compares
@@ -39,9 +62,9 @@ These are proved, for every recording and every set of envelopes. The files are 
   (sorting.stet).
 - **A spike that fits two envelopes is always ambiguous.** A neuron only gets a spike that fits its
   envelope and no other (sorting.stet).
-- **The CSV has just one row for each spike** after its heading, with the spike's number, its exact
-  time and its label. A neuron's label comes from its own envelope, and no two groups share a label
-  (labeled.stet, units.stet, plan.stet).
+- **The CSV has just one row for each spike** after its heading, with the spike's number, its time to
+  the microsecond and its label. A neuron's label comes from its own envelope, and no two groups share
+  a label (labeled.stet, units.stet, plan.stet).
 - The count of suspicious pairs, and of each bar in the histogram, is what comparing every two of the
   neuron's spikes would give (pairs.stet, evidence.stet).
 - A handle goes to the voltage that it's given, or stops at the other curve. The other curve doesn't
@@ -49,6 +72,7 @@ These are proved, for every recording and every set of envelopes. The files are 
   handle.stet, plan.stet).
 - Moving a handle toward a voltage in steps leaves the same curves as moving it there at once. Once
   it has stopped, sending it further changes nothing (envelope.stet).
+- The curves that are drawn around a chosen spike's family always hold that spike (family.stet).
 - Adding, deleting or reshaping a neuron leaves the others' letters, envelopes and order alone, and
   the refractory period too (plan.stet).
 - **Each suggestion has exactly the number of spikes and suspicious pairs that it would remove,** if
@@ -70,16 +94,17 @@ The proofs stop at these, which are only tested.
 - That the page passes the right values to those rules, shows their answers, draws those handles,
   downloads that CSV, and applies the suggestion that it showed. Page tests read back the figures and
   the drawings for twelve spikes that were worked out by hand, and type a suggestion's voltage in.
-- That a good text is accepted, how it's split into lines and cells, the units' factors, and what
-  looks like a heading, a comment or a name for the time. The claims share those helpers with the
+- That a good text is accepted, how it's split into lines and cells, the units' factors and rounding,
+  and what looks like a heading, a comment or a name for the time. The claims share those with the
   code. Generated spikes are written out in each style and read back.
+- That a text is refused if its heading contradicts how the times are read.
 - The words of the CSV's heading and labels, and of the notice about skipped lines.
 - The shape of the bend between one handle and the next, and that there are handles all along a curve.
 - Which handles are suggested, and that any are. All three choices are compared with trying every
-  depth of every handle, on small recordings.
-- Finding a family, and grading against the made-up cells.
+  depth of every handle, and with every way of dropping as many spikes, on small recordings.
+- Which other spikes are wrapped with the chosen one, and grading against the made-up cells.
 - How many pairs chance would give, and where the verdicts' limits lie.
-- Dragging, undo and saving, including with two tabs open.
+- Dragging, the keyboard, undo and saving, including with two tabs open.
 - That nothing panics. The proofs are about calls that return.
 
 ## What the brief left open
@@ -117,8 +142,8 @@ The proofs stop at these, which are only tested.
   the same text again, with the same units, brings its envelopes back. If a kept text is refused
   because the reader has become stricter, its envelopes go to the next text that you open, if that has
   as many samples and no envelopes of its own.
-- There's no limit on size, but it has only been tried with up to 20,000 spikes, where adding a
-  neuron takes about a second.
+- There's no limit on size, but it has only been tried with up to 100,000 spikes. With 20,000,
+  adding a neuron takes about a second.
 
 ## The code
 
