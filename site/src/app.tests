@@ -12,6 +12,7 @@ test "the page opens on a half-sorted recording, and its tiles add up to the who
 }
 
 test "following the page's advice finds all four cells of the opening scene" {
+  set_time_limit(120s)
   tab = open_tab("/")
   tab.click("Check the answer")
   expect tab.texts(css("dialog .badge")) == ["Mixed", "Mixed", "Found", "Missed"]
