@@ -1,5 +1,6 @@
 // Weighs what a neuron's spike times say about whether it's really one cell.
 import ./pairs { count_pairs, pairs_within }
+import ./recording { Recording }
 import ./units { Time }
 
 // Every refractory period is a whole number of bins, so no bar is partly suspicious.
@@ -19,7 +20,24 @@ pub table Verdict | title: Str               | tone: Literal {
   mixed           | "Likely a mixture"       | "danger"
 }
 
-pub fn verdict(pairs: Int, by_chance: F64) -> Verdict {
+pub data Evidence { verdict: Verdict, by_chance: F64 }
+
+// Judges a neuron of this recording that has so many spikes, and so many pairs within `limit`.
+pub fn weigh(recording: Recording, spikes: Size, pairs: Int, limit: Size) -> Evidence {
+  // No neuron is passed as clean by a recording in which no suspicious pair could be found.
+  claim if result.verdict == :clean { has_close_spikes(recording, limit) }
+
+  by_chance = pairs_by_chance(spikes, recording.duration(), limit)
+  Evidence { verdict: verdict(pairs, by_chance), by_chance }
+}
+
+spec fn has_close_spikes(recording: Recording, limit: Size) -> Bool {
+  any later, spike in recording.spikes {
+    any earlier in 0..later { (spike.time - recording.spikes[earlier].time).abs() < limit }
+  }
+}
+
+fn verdict(pairs: Int, by_chance: F64) -> Verdict {
   // A neuron that has a suspicious pair is never passed as clean, and one with none isn't accused.
   claim (result is :strays | :mixed) == (pairs != 0)
 

@@ -1,6 +1,6 @@
 // The selected neuron's suspicious pairs, among the gaps between all of its spikes.
 import ../drawing/axis { Axis }
-import ../rules/evidence { bin_count, bin_width, gap_histogram, pairs_by_chance }
+import ../rules/evidence { bin_count, bin_width, gap_histogram, pairs_by_chance, weigh }
 import ../rules/units { milliseconds }
 import ../state/bench
 import ../state/edits
@@ -14,8 +14,9 @@ fn by_chance(within: Size) -> F64 {
 
 pub view Timing(index: Size) {
   live pairs = bench.pair_counts[index]
-  live expected = by_chance(@limit)
-  live verdict = evidence.verdict(@pairs, @expected)
+  live weighed = weigh(bench.opened.recording, bench.members.size, @pairs, @limit)
+  live expected = @weighed.by_chance
+  live verdict = @weighed.verdict
 
   <section class="panel timing" aria-label="Timing">
     <header>
