@@ -16,21 +16,18 @@ tried in Chromium.
 
 Each of these has been tried, and could mislead someone or cost them work.
 
-1. **Should the verdict allow for a detector's dead time?** If the detector ignores 2 ms after each
-   spike, no pair can be found, and even purely random spikes get "No sign of mixing". The page could
-   withhold that verdict when the whole recording has no close pair.
-2. **Should more than one of your own recordings be kept?** Opening one drops the last one's text
+1. **Should more than one of your own recordings be kept?** Opening one drops the last one's text
    without asking, though not its envelopes. With one in each of two tabs, reloading either shows the
    later one, and both may be titled "Pasted spikes". The page could keep a list.
-3. **Should the page ask before it hands on a refused text's envelopes?** They go to the next text
+2. **Should the page ask before it hands on a refused text's envelopes?** They go to the next text
    that suits them, even an unrelated one, and the corrected text then gets none. Nor is there a way
    to get the refused text itself back.
-4. **Should a line that's too damaged to look like a spike refuse the text?** `#####,#####,#####` and
+3. **Should a line that's too damaged to look like a spike refuse the text?** `#####,#####,#####` and
    `#NV 5 #NV` pass for comments, and a first line of `O.1 5 -5O` for a heading. A notice says so, but
    the later spikes' numbers are one lower. Refusing them would refuse some real comments too.
-5. **Should a heading in a comment be checked?** NumPy writes them that way. Under
+4. **Should a heading in a comment be checked?** NumPy writes them that way. Under
    `# spike,time_ms,…` the row numbers are read as the times, with no warning.
-6. **Should a sample rate have decimals?** 24414.0625 Hz is refused. Giving 24414 makes times that are
+5. **Should a sample rate have decimals?** 24414.0625 Hz is refused. Giving 24414 makes times that are
    counted in samples 9 ms late after an hour.
 
 ## Using it
@@ -67,6 +64,11 @@ These are proved, for every recording and every set of envelopes. The files are 
   a label (labeled.stet, units.stet, plan.stet).
 - The count of suspicious pairs, and of each bar in the histogram, is what comparing every two of the
   neuron's spikes would give (pairs.stet, evidence.stet).
+- **No neuron gets "No sign of mixing" from a recording in which no suspicious pair could be found.**
+  The verdict is "Timing can't tell" just when no two of the recording's spikes are less than the
+  period apart (evidence.stet).
+- The dead time is the shortest gap between any two of the recording's spikes, and only a recording of
+  one spike has none (recording.stet).
 - A handle goes to the voltage that it's given, or stops at the other curve. The other curve doesn't
   move, nor does its own from the next handles on, so no other handle moves (envelope.stet,
   handle.stet, plan.stet).
@@ -103,7 +105,8 @@ The proofs stop at these, which are only tested.
 - Which handles are suggested, and that any are. All three choices are compared with trying every
   depth of every handle, and with every way of dropping as many spikes, on small recordings.
 - Which other spikes are wrapped with the chosen one, and grading against the made-up cells.
-- How many pairs chance would give, and where the verdicts' limits lie.
+- How many pairs chance would give, and where the other verdicts' limits lie. Chance is compared with
+  random spikes that have been through a detector with a dead time.
 - Dragging, the keyboard, undo and saving, including with two tabs open.
 - That nothing panics. The proofs are about calls that return.
 
@@ -119,6 +122,12 @@ The proofs stop at these, which are only tested.
 - The verdict compares the pairs with those that as many spikes would make at random times, at a
   steady rate. Up to 5% of that is "a few strays". With no pairs, and under three expected, there are
   too few spikes to tell. Cells that never fire at the same time can't be told apart this way.
+- Many detectors see nothing for a while after each spike. That dead time is taken to be the shortest
+  gap in the whole recording, whatever the spikes' labels. Chance counts only the pairs from there up
+  to the period, and the histogram's "random" line starts there. If no two spikes are less than the
+  period apart, every neuron gets "Timing can't tell".
+- The dead time is only a guess, which has two limits. One stray close pair hides it, so a mixture can
+  still get "No sign of mixing". And a lone clean cell looks like one, so it gets "Timing can't tell".
 - There can be eight neurons, A to H.
 - Times are rounded to a microsecond, with a half going to the later one, and voltages to 0.1 µV.
   Waveforms have to be lined up already. One bad line refuses the whole text. So does having no

@@ -17,22 +17,22 @@ fn open_steady(more_lines: [Text]) -> BrowserTab {
 fn finding(tab: BrowserTab) -> List<Text> { tab.texts(css(".timing :is(.badge, strong, small)")) }
 
 fn about(figure: Str, dead_time: Str) -> Text {
-  "One cell can't fire twice that fast. As many spikes at random times would make about {figure}, given a dead time of {dead_time}, the recording's shortest gap."
+  "One cell can't fire twice that fast. As many spikes at random times would make about {figure}. {dead_time_of(dead_time)}"
 }
 
-fn no_close_spikes(period: Str) -> Text {
-  "No two spikes of the whole recording are less than {period} apart, so no pair could be found."
+fn dead_time_of(gap: Str) -> Text {
+  "The dead time is taken to be {gap}, the recording's shortest gap."
 }
+
+const no_close_spikes =
+  "No two spikes of the whole recording are less than 2 ms apart, so no pair could be found."
 
 test "timing can't tell if no two spikes of the recording are close" {
   set_time_limit(120s)
   tab = open_steady([])
   expect counts(tab) == [1001, 0, 0]
-  expect finding(tab) == [
-    "Timing can't tell",
-    "0 suspicious pairs",
-    "{no_close_spikes("2 ms")} Its shortest gap, which is taken as the dead time, is 10 ms.",
-  ]
+  expect finding(tab)
+    == ["Timing can't tell", "0 suspicious pairs", "{no_close_spikes} {dead_time_of("10 ms")}"]
 }
 
 test "chance counts only the pairs that the dead time lets through" {
@@ -51,4 +51,29 @@ test "a spike that's in no neuron counts toward the dead time" {
   tab = open_steady(["0.0015,200,300"])
   expect counts(tab) == [1001, 0, 1]
   expect finding(tab) == ["No sign of mixing", "0 suspicious pairs", about("50", "1.5 ms")]
+}
+
+test "a recording of one spike has no dead time to show" {
+  tab = open_tab("/")
+  paste_spikes(tab, "0.1,5,-50")
+  tab.click("Add a neuron")
+  expect finding(tab) == ["Timing can't tell", "0 suspicious pairs", no_close_spikes]
+}
+
+test "the histogram's random line starts at the dead time, if that's on the plot" {
+  set_time_limit(120s)
+  tab = open_tab("/")
+  for (second_time, start) in [("0.0015", 0.075), ("0.0199", 0.995)] {
+    paste_spikes(tab, "0,5,-50\n{second_time},5,-50\n1,5,-50")
+    tab.click("Add a neuron")
+    [plot, line, word] = [".bars", ".chance", ".chance span"].map(it => tab.bounding_box(css(it)))
+      else panic("there are three")
+    expect line.x.is_near(plot.x + start * plot.width, 0.5)
+    expect (line.x + line.width).is_near(plot.x + plot.width, 0.5)
+    expect word.x + word.width <= plot.x + plot.width
+  }
+
+  paste_spikes(tab, "0,5,-50\n0.02,5,-50\n1,5,-50")
+  tab.click("Add a neuron")
+  expect tab.is_visible(css(".bars")) and tab.count(css(".chance")) == 0
 }

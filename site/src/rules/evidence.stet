@@ -14,20 +14,30 @@ const least_telling = 3.0
 const stray_share = 0.05
 
 pub table Verdict | title: Str               | tone: Literal {
+  cannot_tell     | "Timing can't tell"      | "muted"
   too_few         | "Too few spikes to tell" | "muted"
   clean           | "No sign of mixing"      | "success"
   strays          | "A few strays"           | "warning"
   mixed           | "Likely a mixture"       | "danger"
 }
 
-pub data Evidence { verdict: Verdict, by_chance: F64 }
+// `by_chance` counts only the pairs that the detector could have seen. It's none if it saw none.
+pub data Evidence { verdict: Verdict, by_chance: F64? }
 
 // Judges a neuron of this recording that has so many spikes, and so many pairs within `limit`.
 pub fn weigh(recording: Recording, spikes: Size, pairs: Int, limit: Size) -> Evidence {
   // No neuron is passed as clean by a recording in which no suspicious pair could be found.
   claim if result.verdict == :clean { has_close_spikes(recording, limit) }
+  claim (result.verdict == :cannot_tell) == not has_close_spikes(recording, limit)
+  claim (result.by_chance is none) == (result.verdict == :cannot_tell)
+  claim if has_close_spikes(recording, limit) {
+    (result.verdict is :strays | :mixed) == (pairs != 0)
+  }
 
+  dead_time = recording.dead_time() else limit
+  if dead_time >= limit { return Evidence { verdict: :cannot_tell, by_chance: none } }
   by_chance = pairs_by_chance(spikes, recording.duration(), limit)
+    - pairs_by_chance(spikes, recording.duration(), dead_time)
   Evidence { verdict: verdict(pairs, by_chance), by_chance }
 }
 
@@ -50,6 +60,7 @@ fn verdict(pairs: Int, by_chance: F64) -> Verdict {
 
 // How many pairs would be within `limit`, on average, if the spikes fell at random in `duration`.
 pub fn pairs_by_chance(spikes: Size, duration: Int, limit: Size) -> F64 {
+  if limit == 0 { return 0.0 }
   clear = if duration <= limit { 0.0 } else { 1.0 - F64(limit) / F64(duration) }
   F64(spikes) * F64(max(spikes - 1, 0)) / 2.0 * (1.0 - clear * clear)
 }

@@ -33,6 +33,23 @@ pub fn Recording.start(self) -> Time { @spikes[0].time }
 // The microseconds from the first spike to the last.
 pub fn Recording.duration(self) -> Int { @spikes[@spikes.size - 1].time - @start() }
 
+// Many detectors see nothing for a while after each spike. That's taken to be the shortest gap
+// between any two spikes, whatever their labels.
+pub fn Recording.dead_time(self) -> Size? {
+  claim (result is none) == (@spikes.size == 1)
+  claim if result is some(gap) {
+    every later, spike in @spikes {
+      every earlier in 0..later { gap <= spike.time - @spikes[earlier].time }
+    }
+  }
+
+  claim if result is some(gap) {
+    any i in 1..@spikes.size { gap == @spikes[i].time - @spikes[i - 1].time }
+  }
+
+  try List.filled_by(@spikes.size - 1, i => @spikes[i + 1].time - @spikes[i].time).min()
+}
+
 // The sample at which the spikes swing furthest from zero, taken together.
 pub fn Recording.peak_sample(self) -> Size {
   swings = List.filled_by(@sample_count, i => @spikes.sum(spike => F64(spike.samples[i]).abs()))
@@ -52,6 +69,6 @@ test "spikes are put in order of time, and those that tie keep their order" {
   spikes = List.filled_by(4, i => Spike { number: i + 1, time: times[i], samples: [0, 0] })
   recording = Recording(spikes, 20_000)
   expect recording.spikes.map(spike => spike.number) == [2, 4, 1, 3]
-  expect recording.duration() == 1000
+  expect recording.duration() == 1000 and recording.dead_time() == 0
   expect recording.offset_of(10) == 0.5
 }

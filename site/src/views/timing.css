@@ -9,5 +9,6 @@
 .bars span { flex: 1; margin-right: 1px; background: var(--ink); opacity: 0.7; }
 .bars .suspicious span { background: var(--alarm); opacity: 1; }
 
-.chance { position: absolute; inset-inline: 0; border-top: 1px dashed white; pointer-events: none; }
-.chance span { position: absolute; bottom: 0; left: 2px; font-size: 0.7rem; }
+.chance { position: absolute; right: 0; border-top: 1px dashed white; pointer-events: none; }
+/* The word stays inside the plot, however short the line is. */
+.chance span { position: absolute; bottom: 0; left: min(2px, 100% - 4em); font-size: 0.7rem; }

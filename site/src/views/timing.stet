@@ -7,21 +7,16 @@ import ../state/edits
 import ./plot { Plot }
 
 live limit = bench.settled.refractory
-
-fn by_chance(within: Size) -> F64 {
-  pairs_by_chance(bench.members.size, bench.opened.recording.duration(), within)
-}
+live dead_time = bench.opened.recording.dead_time()
 
 pub view Timing(index: Size) {
   live pairs = bench.pair_counts[index]
   live weighed = weigh(bench.opened.recording, bench.members.size, @pairs, @limit)
-  live expected = @weighed.by_chance
-  live verdict = @weighed.verdict
 
   <section class="panel timing" aria-label="Timing">
     <header>
       <h2>"Is {bench.selected.title()} one cell?"</h2>
-      <span class="badge {@verdict.tone}">{@verdict.title}</span>
+      <span class="badge {@weighed.verdict.tone}">{@weighed.verdict.title}</span>
     </header>
     <div class="finding">
       <strong class.alarm={@pairs > 0}>
@@ -39,8 +34,16 @@ pub view Timing(index: Size) {
       </label>
     </div>
     <small>
-      "One cell can't fire twice that fast. As many spikes at random times would make about "
-      "{@expected.to_fixed(if @expected < 10.0 { 1 } else { 0 })}."
+      if @weighed.by_chance is some(expected) {
+        "One cell can't fire twice that fast. As many spikes at random times would make about "
+        "{expected.to_fixed(if expected < 10.0 { 1 } else { 0 })}."
+      } else {
+        "No two spikes of the whole recording are less than {milliseconds(@limit)} apart, so no "
+        "pair could be found."
+      }
+      if @dead_time is some(gap) {
+        " The dead time is taken to be {milliseconds(gap)}, the recording's shortest gap."
+      }
     </small>
     <Histogram counts={gap_histogram(bench.sorted.trains[index])}/>
   </section>
@@ -50,7 +53,8 @@ view Histogram(counts: List<Int>) {
   // Tab stops at just this bar, and the arrow keys go to the others.
   var visited = 0
   live gaps = Axis { low: 0.0, high: F64(bin_count * bin_width) }
-  live chance = by_chance(bin_width)
+  live chance = pairs_by_chance(bench.members.size, bench.opened.recording.duration(), bin_width)
+  live chance_start = @gaps.from_left(F64(@dead_time else 0))
   live heights = Axis { low: 0.0, high: 1.1 * max(F64(max(counts.max() else 0, 4)), @chance) }
 
   <Plot
@@ -80,9 +84,15 @@ view Histogram(counts: List<Int>) {
         </div>
       }
     </div>
-    <div class="chance" style.top="{100.0 * @heights.from_top(@chance)}%">
-      <span>"random"</span>
-    </div>
+    if @chance_start < 1.0 {
+      <div
+        class="chance"
+        style.left="{100.0 * @chance_start}%"
+        style.top="{100.0 * @heights.from_top(@chance)}%"
+      >
+        <span>"random"</span>
+      </div>
+    }
   </Plot>
 }
 
