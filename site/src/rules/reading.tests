@@ -101,6 +101,17 @@ test "a heading that says the times are elsewhere, or in another unit, refuses t
     == "Line 1: “time_ms” says that the times are in milliseconds. Choose that unit, or delete this heading."
 }
 
+test "so does such a heading in a comment, as NumPy writes it" {
+  numbered = "spike,time_ms,v1,v2\n1,100.0,5,-50\n2,101.0,5,-50"
+  expect refusal(numbered).starts_with("Line 1: “time_ms” looks like the time")
+  expect refusal("# {numbered}") == refusal(numbered)
+
+  in_milliseconds = "# time_ms v1 v2\n100 5 -50\n101 5 -50"
+  expect refusal(in_milliseconds).starts_with("Line 1: “time_ms” says that the times are in")
+  expect rows(in_milliseconds, format: Format { time_unit: :milliseconds }).map(row => row.1)
+    == [100_000, 101_000]
+}
+
 test "the usual comments are skipped too" {
   comment = each("#", "#Rat 4", "#Rat 4 day 2", " # 0.1,5,-50", "#time,0,1", "#t,0,1", "######")
   expect rows("0.2,5,-50\n{comment}") == [(1, 200_000, [50, -500])]
