@@ -112,6 +112,18 @@ test "so does such a heading in a comment, as NumPy writes it" {
     == [100_000, 101_000]
 }
 
+test "no other comment is checked" {
+  expect rows(
+    each(
+      "# time_ms,a,b\ntime_s,a,b\n0.2,5,-50",
+      "time_s,a,b\n# time_ms,a,b\n0.2,5,-50",
+      "0.2,5,-50\n# time_ms,a,b",
+      "# time_ms,a\n0.2,5,-50",
+      "# spike,time_ms,a,b\n0.2,5,-50",
+    )
+  ) == [(1, 200_000, [50, -500])]
+}
+
 test "the usual comments are skipped too" {
   comment = each("#", "#Rat 4", "#Rat 4 day 2", " # 0.1,5,-50", "#time,0,1", "#t,0,1", "######")
   expect rows("0.2,5,-50\n{comment}") == [(1, 200_000, [50, -500])]
@@ -175,8 +187,17 @@ test "a text with a heading is accepted just when its times would be read rightl
     ("sample", TimeUnit.samples, "6000"),
   )
   chosen = TimeUnit.all[each(0..4)]
-  (names_before, cells_before) =
-    each(("", ""), ("spike,", "7,"), ("Channel,Unit,", "1,0,"), ("", "7,"))
+  (names_before, cells_before) = each(
+    ("", ""),
+    ("spike,", "7,"),
+    ("Channel,Unit,", "1,0,"),
+    ("", "7,"),
+    ("# ", ""),
+    ("#", ""),
+    ("# spike,", "7,"),
+    ("# Rat 4\n# a,b,c\n\n  # ", ""),
+    ("# a,b,c,d,e\n# Channel,Unit,", "1,0,"),
+  )
   voltages = each("a,b", "sample_1,sample_2", "time0,time1")
   text =
     "{names_before}{name},{voltages}\n{cells_before}{time},5,-50".replace(",", each(",", "\t", " "))
