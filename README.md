@@ -25,9 +25,7 @@ Each of these has been tried, and could mislead someone or cost them work.
 3. **Should a line that's too damaged to look like a spike refuse the text?** `#####,#####,#####` and
    `#NV 5 #NV` pass for comments, and a first line of `O.1 5 -5O` for a heading. A notice says so, but
    the later spikes' numbers are one lower. Refusing them would refuse some real comments too.
-4. **Should a heading in a comment be checked?** NumPy writes them that way. Under
-   `# spike,time_ms,…` the row numbers are read as the times, with no warning.
-5. **Should a sample rate have decimals?** 24414.0625 Hz is refused. Giving 24414 makes times that are
+4. **Should a sample rate have decimals?** 24414.0625 Hz is refused. Giving 24414 makes times that are
    counted in samples 9 ms late after an hour.
 
 ## Using it
@@ -99,7 +97,7 @@ The proofs stop at these, which are only tested.
 - That a good text is accepted, how it's split into lines and cells, the units' factors and rounding,
   and what looks like a heading, a comment or a name for the time. The claims share those with the
   code. Generated spikes are written out in each style and read back.
-- That a text is refused if its heading contradicts how the times are read.
+- That a text is refused if its heading, bare or in a comment, contradicts how the times are read.
 - The words of the CSV's heading and labels, and of the notice about skipped lines.
 - The shape of the bend between one handle and the next, and that there are handles all along a curve.
 - Which handles are suggested, and that any are. All three choices are compared with trying every
@@ -141,7 +139,10 @@ The proofs stop at these, which are only tested.
   ones have to be numbers for this, so `#Rat 4 day 2` is a comment too.
 - A heading refuses the text if it names the time in a later column (`spike,time,…`), ends the time's
   name with a unit other than the chosen one (`t_ms`), or is one name short, as it is above R's row
-  numbers. A heading in a comment isn't checked.
+  numbers.
+- NumPy writes its heading as a comment. So where a text has no heading, each comment above the first
+  spike is checked as one, if it has as many cells as a spike's line, leaving out its `#`. No other
+  comment is checked, such as one that's a name short, or one in a text whose heading is only a title.
 - If the first spike's line reads `0,1,2…` or `1,2,3…`, it may only number the columns. The page doesn't
   guess, but refuses it and says how to make it clear.
 - Where the curves meet beside a handle before they meet at it, moving it back leaves them a little

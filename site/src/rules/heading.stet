@@ -1,6 +1,6 @@
 // Checks a heading against the way that the lines below it are read. A wrong column or unit gives
 // times that look plausible, and that hide every suspicious pair.
-import ./lines { cells_of, names_time, separator_of }
+import ./lines { Layout, cells_of, names_time, separator_of }
 import ./reading { TimeUnit }
 
 table unit_called(word: Str) -> TimeUnit? {
@@ -9,6 +9,17 @@ table unit_called(word: Str) -> TimeUnit? {
   "us" or "µs" or "usec" or "microseconds" => :microseconds
   "sample" or "samples"                    => :samples
   else                                     => none
+}
+
+// The place and the words of each line that may head the columns. NumPy writes its heading as a
+// comment, so where there's no other, that's any comment above the spikes that's as wide as they
+// are.
+pub fn headings_in(rows: [Str], layout: Layout, column_count: Int) -> List<(Size, Str)> {
+  if layout.heading is some(at) { return [(at, rows[at])] }
+  layout.comments
+    .filter(at => at < layout.spikes[0])
+    .map(at => (at, rows[at].trim().trim_prefix("#")))
+    .filter(((_, words)) => cells_of(words).size == column_count)
 }
 
 // Why the spikes can't be read as this heading describes them, if they can't.

@@ -1,7 +1,7 @@
 // Reads a recording from text that has a line for each spike: its time, and then its voltages. One
 // bad line refuses the whole text, since skipping it would leave a spike uncounted.
 import json { Json }
-import ./heading { objection_to }
+import ./heading { headings_in, objection_to }
 import ./lines { Layout, cells_of, counts_columns, layout_of }
 import ./recording { Recording, SampleRate, Spike }
 import ./units { Level, Time, levels_per_microvolt }
@@ -96,9 +96,11 @@ fn read_lines(rows: [Str], format: Format) -> Reading fails Unreadable {
     )
   }
 
-  if layout.heading is some(at)
-      and objection_to(rows[at], cells_of(rows[top]).size, format.time_unit) is some(objection) {
-    fail bad_line(at, objection)
+  column_count = cells_of(rows[top]).size
+  for (at, heading) in headings_in(rows, layout, column_count) {
+    if objection_to(heading, column_count, format.time_unit) is some(objection) {
+      fail bad_line(at, objection)
+    }
   }
 
   if spikes.all(spike => spike.samples.all(level => level.abs() < faintest_peak)) {
