@@ -67,6 +67,19 @@ test "nor is one that has lost some voltages as well" {
   expect refusal("{line}\n0.2,5,-50") == "Line 1: “{line.cut(',').0}” isn't a number."
 }
 
+const comment_advice = "If the line isn't a spike, a space after the # makes it a comment."
+
+test "nor is one that has lost every number" {
+  expect refusal("0.1,5,-50\n#####,#####,#####\n0.3,5,-50")
+    == "Line 2: “#####” isn't a number. {comment_advice}"
+  expect refusal("0.1 5 -50\n#NV 5 #NV\n0.3 5 -50")
+    == "Line 2: “#NV” isn't a number. {comment_advice}"
+
+  remarks = "##########\n#fs=30000\n# Rat 4, time of day 10:00\n# time_s,v1,v2"
+  expect rows("{remarks}\n0.1,5,-50\n# 0.2,5,-50\n0.3,5,-50")
+    == [(1, 100_000, [50, -500]), (2, 300_000, [50, -500])]
+}
+
 test "a first line that only numbers the columns is refused, until it's clear what it is" {
   expect refusal("# Rat 4\n{each("0,1,2", "1\t2\t3", `"0","1","2"`)}\n0.2,5,-50")
     == "Line 2: is this a heading? If so, delete it or change its first cell to “time”. If it's a spike, add “.0” to its time."
