@@ -2,7 +2,7 @@
 // bad line refuses the whole text, since skipping it would leave a spike uncounted.
 import json { Json }
 import ./heading { headings_in, objection_to }
-import ./lines { Layout, cells_of, counts_columns, layout_of }
+import ./lines { Layout, cells_of, counts_columns, layout_of, names_time }
 import ./recording { Recording, SampleRate, Spike }
 import ./units { Level, Time, levels_per_microvolt }
 
@@ -45,6 +45,19 @@ pub spec fn Reading.is_of(self, rows: [Str], format: Format) -> Bool {
     }
 }
 
+// However damaged it is, a line that's as wide as a spike's isn't skipped, unless it's the heading,
+// it's plainly commented out, or it calls its first column the time.
+spec fn Reading.skips_no_spike(self, rows: [Str]) -> Bool {
+  every at, row in rows {
+    if not row.is_blank() and cells_of(row).size == 1 + @recording.sample_count {
+      @layout.spikes.has(at)
+        or @layout.heading == at
+        or row.trim_start().starts_with("# ")
+        or names_time(cells_of(row)[0])
+    }
+  }
+}
+
 spec fn has_values(spike: Spike, cells: [Str], format: Format) -> Bool {
   cells.size == 1 + spike.samples.size
     and is_scaled(cells[0], microseconds_per_unit(format), time_lean, spike.time)
@@ -59,6 +72,7 @@ spec fn is_scaled(cell: Str, factor: F64, lean: F64, value: Int) -> Bool {
 
 pub fn read_recording(text: Str, format: Format) -> Reading fails Unreadable {
   claim if succeeds { result.is_of(with_plain_breaks(text).lines(), format) }
+  claim if succeeds { result.skips_no_spike(with_plain_breaks(text).lines()) }
 
   read_lines(with_plain_breaks(text).lines(), format)
 }
@@ -67,6 +81,7 @@ fn with_plain_breaks(text: Str) -> Text { text.replace("\r\n", "\n").replace("\r
 
 fn read_lines(rows: [Str], format: Format) -> Reading fails Unreadable {
   claim if succeeds { result.is_of(rows, format) }
+  claim if succeeds { result.skips_no_spike(rows) }
 
   layout = layout_of(rows)
   var spikes = List<Spike>()
