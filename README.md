@@ -22,10 +22,7 @@ Each of these has been tried, and could mislead someone or cost them work.
 2. **Should the page ask before it hands on a refused text's envelopes?** They go to the next text
    that suits them, even an unrelated one, and the corrected text then gets none. Nor is there a way
    to get the refused text itself back.
-3. **Should a line that's too damaged to look like a spike refuse the text?** `#####,#####,#####` and
-   `#NV 5 #NV` pass for comments, and a first line of `O.1 5 -5O` for a heading. A notice says so, but
-   the later spikes' numbers are one lower. Refusing them would refuse some real comments too.
-4. **Should a sample rate have decimals?** 24414.0625 Hz is refused. Giving 24414 makes times that are
+3. **Should a sample rate have decimals?** 24414.0625 Hz is refused. Giving 24414 makes times that are
    counted in samples 9 ms late after an hour.
 
 ## Using it
@@ -52,6 +49,8 @@ These are proved, for every recording and every set of envelopes. The files are 
   other line is blank, a comment or the one heading (reading.stet, lines.stet, recording.stet).
 - A line of voltages is never skipped, whatever stands in place of its time, unless it begins with
   `#` and a space, or its first cell names the time (lines.stet).
+- Nor is any line that has as many cells as a spike's, however damaged they are, with those two
+  exceptions and the one heading (reading.stet).
 - A spike fits an envelope just when it's between the curves at every sample (envelope.stet).
 - **Every spike is counted exactly once,** as one neuron's, as ambiguous or as unsorted
   (sorting.stet).
@@ -136,7 +135,11 @@ The proofs stop at these, which are only tested.
   one whose first cell marks a missing value, such as `None` or `#N/A`, or one that has numbers after a
   first cell that doesn't name the time, such as `O.1,5,-50`. So `time,0,1` and `t_ms,0,1` are
   headings. After `#` and a space, anything is a comment. Where only spaces part the cells, all the later
-  ones have to be numbers for this, so `#Rat 4 day 2` is a comment too.
+  ones have to be numbers for this, so `#Rat 4 day 2` isn't taken for one.
+- A line that begins with `#` and no space, such as `#####,#####,#####`, is also refused if it has as
+  many cells as a spike's line and its first cell doesn't name the time.
+- A badly damaged first line, such as `O.1 5 -5O`, may still pass for a heading. The notice says that
+  it was skipped, but the later spikes' numbers are one lower.
 - A heading refuses the text if it names the time in a later column (`spike,time,…`), ends the time's
   name with a unit other than the chosen one (`t_ms`), or is one name short, as it is above R's row
   numbers.

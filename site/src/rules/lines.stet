@@ -51,6 +51,16 @@ fn is_comment(line: Str) -> Bool {
   line.trim().starts_with("# ") or (line.trim().starts_with("#") and not may_be_damaged_spike(line))
 }
 
+// Whether a line that passes for a comment could be a spike's that has lost every number, as when
+// a spreadsheet writes "#####" in each cell. Only the width of the spikes' lines can tell.
+pub fn may_hide_spike(comment: Str, column_count: Int) -> Bool {
+  cells = cells_of(comment)
+  first = cells.first() else return false
+  cells.size == column_count
+    and not comment.trim_start().starts_with("# ")
+    and not names_time(first)
+}
+
 fn is_heading(line: Str) -> Bool {
   cells_of(line).first()?.get(0) is some('a'..='z' | 'A'..='Z') and not may_be_damaged_spike(line)
 }

@@ -2,7 +2,7 @@
 // bad line refuses the whole text, since skipping it would leave a spike uncounted.
 import json { Json }
 import ./heading { headings_in, objection_to }
-import ./lines { Layout, cells_of, counts_columns, layout_of, names_time }
+import ./lines { Layout, cells_of, counts_columns, layout_of, may_hide_spike, names_time }
 import ./recording { Recording, SampleRate, Spike }
 import ./units { Level, Time, levels_per_microvolt }
 
@@ -91,7 +91,7 @@ fn read_lines(rows: [Str], format: Format) -> Reading fails Unreadable {
       spike.number == i + 1 and has_values(spike, cells_of(rows[layout.spikes[i]]), format)
     }
 
-    spike = read_spike(cells_of(rows[at]), done + 1, format) catch e { fail bad_line(at, e.reason) }
+    spike = read_spike(cells_of(rows[at]), done + 1, format) catch e { fail bad_spike(rows, at, e) }
 
     if spikes.first() is some(first) and first.samples.size != spike.samples.size {
       fail bad_line(
@@ -104,6 +104,11 @@ fn read_lines(rows: [Str], format: Format) -> Reading fails Unreadable {
   }
 
   top = layout.spikes.first() else fail Unreadable { reason: "There are no spikes here yet." }
+  column_count = cells_of(rows[top]).size
+  if layout.comments.first_where(at => may_hide_spike(rows[at], column_count)) is some(at) {
+    fail bad_spike(rows, at, bad_cell(cells_of(rows[at])[0], "isn't a number"))
+  }
+
   if counts_columns(rows[top]) {
     fail bad_line(
       top,
@@ -111,7 +116,6 @@ fn read_lines(rows: [Str], format: Format) -> Reading fails Unreadable {
     )
   }
 
-  column_count = cells_of(rows[top]).size
   for (at, heading) in headings_in(rows, layout, column_count) {
     if objection_to(heading, column_count, format.time_unit) is some(objection) {
       fail bad_line(at, objection)
@@ -166,6 +170,11 @@ fn scaled(cell: Str, factor: F64, lean: F64 = 0.0) -> Int fails Unreadable {
 
 fn bad_cell(cell: Str, fault: Str) -> Unreadable {
   Unreadable { reason: "“{cell.first_bytes(24)}” {fault}." }
+}
+
+fn bad_spike(rows: [Str], at: Size, fault: Unreadable) -> Unreadable {
+  if not rows[at].trim().starts_with("#") { return bad_line(at, fault.reason) }
+  bad_line(at, "{fault.reason} If the line isn't a spike, a space after the # makes it a comment.")
 }
 
 fn bad_line(at: Size, fault: Str) -> Unreadable { Unreadable { reason: "Line {at + 1}: {fault}" } }

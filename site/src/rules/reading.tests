@@ -54,20 +54,28 @@ test "a bad line refuses the whole text, and is named" {
   expect refusal("1,2,1000001") == "Line 1: “1000001” is more than a volt."
 }
 
+const comment_advice = "If the line isn't a spike, a space after the # makes it a comment."
+
+fn not_a_number(cell: Str) -> Text {
+  if cell.starts_with("#") {
+    "“{cell}” isn't a number. {comment_advice}"
+  } else {
+    "“{cell}” isn't a number."
+  }
+}
+
 test "a spike whose time is damaged isn't taken for a heading or a comment" {
   time = each("O.1", "None", "l2.5", "x", "#N/A", "#DIV/0!", "#WERT!", "#####", "#0.1")
   line = [time, "5", "-50"].join(each(",", "\t", ";", " "))
-  expect refusal("{line}\n0.2,5,-50") == "Line 1: “{time}” isn't a number."
-  expect refusal("0.2,5,-50\n{line}\n0.3,5,-50") == "Line 2: “{time}” isn't a number."
+  expect refusal("{line}\n0.2,5,-50") == "Line 1: {not_a_number(time)}"
+  expect refusal("0.2,5,-50\n{line}\n0.3,5,-50") == "Line 2: {not_a_number(time)}"
 }
 
 test "nor is one that has lost some voltages as well" {
   line =
     each("None,None,None", "#N/A,#N/A,#N/A", "#N/A,5,#N/A", "O.1,5,-5O", "#NV,5,#NV", "None,0,1")
-  expect refusal("{line}\n0.2,5,-50") == "Line 1: “{line.cut(',').0}” isn't a number."
+  expect refusal("{line}\n0.2,5,-50") == "Line 1: {not_a_number(line.cut(',').0)}"
 }
-
-const comment_advice = "If the line isn't a spike, a space after the # makes it a comment."
 
 test "nor is one that has lost every number" {
   expect refusal("0.1,5,-50\n#####,#####,#####\n0.3,5,-50")
@@ -79,6 +87,22 @@ test "nor is one that has lost every number" {
   expect rows("{remarks}\n0.1,5,-50\n# 0.2,5,-50\n0.3,5,-50")
     == [(1, 100_000, [50, -500]), (2, 300_000, [50, -500])]
 }
+
+test "wherever such a line is, it's refused, and a space after its # makes it a comment" {
+  (margin, rest) =
+    (each("", "  "), each("####,#####,#####", "NV;#NV;#NV;", "Rat four today", "\t\t\t"))
+  (line, commented) = ("{margin}#{rest}", "{margin}# {rest}")
+  at = each(0..4)
+  var lines: List<Text> = ["time,a,b", "0.1,5,-50", "0.3,5,-50"]
+  lines.insert(at, line)
+  expect refusal(lines.join("\n")).starts_with("Line {at + 1}: ")
+  expect refusal(lines.join("\n")).ends_with(comment_advice)
+  lines[at] = commented
+  expect rows(lines.join("\n")).map(row => row.0) == [1, 2]
+}
+
+// This is a limit that README.md gives.
+expect notice("O.1 5 -5O\n0.2 5 -50") == "Skipped the heading on line 1."
 
 test "a first line that only numbers the columns is refused, until it's clear what it is" {
   expect refusal("# Rat 4\n{each("0,1,2", "1\t2\t3", `"0","1","2"`)}\n0.2,5,-50")
