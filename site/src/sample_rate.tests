@@ -1,0 +1,70 @@
+// A rig's sample rate needn't be a whole number.
+import fnv
+import test_tabs { BrowserTab, becomes_true, open_tab, role }
+import ./sorter { counts }
+
+with test_tabs
+
+const two_spikes = "25,5,-50\n87890625,5,-50"
+
+fn paste_samples(tab: BrowserTab, rate: Str) {
+  tab.click("Paste spikes")
+  tab.paste("Spikes", two_spikes)
+  tab.type("Times are in", "Samples")
+  tab.type("Samples a second", rate)
+  tab.click("Open")
+}
+
+fn exported(tab: BrowserTab) -> Text? {
+  tab.click("Export")
+  tab.click("Copy all")
+  tab.click("Close")
+  tab.copied()
+}
+
+test "a rate with decimals is used as it's given, also after a reload" {
+  set_time_limit(120s)
+  tab = open_tab("/")
+  paste_samples(tab, "24414.0625")
+  expect counts(tab) == [0, 2]
+  expected = "spike,time_s,label\n1,0.001024,unsorted\n2,3600.000000,unsorted\n"
+  expect exported(tab) == expected
+  tab.reload()
+  expect becomes_true(5s, () => counts(tab) == [0, 2])
+  expect exported(tab) == expected
+}
+
+test "a rate has to be from 1,000 to 1,000,000" {
+  set_time_limit(120s)
+  tab = open_tab("/")
+  for rate in ["999.9", "1000000.1", "-30000", "NaN"] {
+    paste_samples(tab, rate)
+    expect tab.is_visible(role(:dialog))
+    tab.click("Cancel")
+  }
+
+  paste_samples(tab, "1000000.0")
+  expect counts(tab) == [0, 2]
+}
+
+test "a text that was sorted when rates were whole has its envelopes, however its rate is written" {
+  set_time_limit(120s)
+  id = "2x2 {fnv.hash_32(two_spikes)} samples microvolts 30000"
+  bounds = `[{"lower":0,"upper":99},{"lower":-600,"upper":0}]`
+  neuron = `{"letter":"a","peak":1,"envelope":{"bounds":` + bounds + `}}`
+  plans = `{"` + id + `":{"refractory":2000,"neurons":[` + neuron + `]}}`
+  format = `{"time_unit":"samples","voltage_unit":"microvolts","sample_rate":30000}`
+  pasted = `{"title":"Rat 4","text":"25,5,-50\n87890625,5,-50","format":` + format + `}`
+  tab = open_tab("/")
+  tab.store(:local, "sorting", `{"last_opened":"` + id + `","plans":` + plans + `}`)
+  tab.store_file("pasted/latest", pasted.bytes)
+  tab.reload()
+  expect becomes_true(5s, () => counts(tab) == [2, 0, 0])
+
+  for rate in ["30000.0", "030000.000", "30,000", "30,000.00"] {
+    paste_samples(tab, "30001")
+    expect counts(tab) == [0, 2]
+    paste_samples(tab, rate)
+    expect counts(tab) == [2, 0, 0]
+  }
+}
