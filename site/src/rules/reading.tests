@@ -268,3 +268,20 @@ test "a gap of whole milliseconds is read exactly, on any clock and in any unit"
   times = rows(lines.join("\n"), format: Format { time_unit, sample_rate }).map(row => row.1)
   for i in 1..times.size { expect times[i] - times[i - 1] == 1000 }
 }
+
+// The rate is in ten-thousandths of a hertz, so that whole numbers can say what's right.
+type FineRate = Int where 10_000_000 <= it <= 10_000_000_000
+type FourPlaces = Decimal(4)
+
+test "at any saved rate, a time in samples is read to the nearest microsecond" (
+  rate: FineRate,
+  sample: u32,
+) {
+  format =
+    json.decode<Format>(`{"time_unit":"samples","sample_rate":` + "{FourPlaces.units(rate)}}")
+  time = rows("{sample},5,-50", format: format)[0].1
+
+  // That's within half a microsecond, and a thousandth more for the lean.
+  error = i128(time) * i128(rate) - i128(sample) * 10_000_000_000
+  expect 1000 * max(error, -error) <= 502 * i128(rate)
+}
