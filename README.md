@@ -22,8 +22,6 @@ Each of these has been tried, and could mislead someone or cost them work.
 2. **Should the page ask before it hands on a refused text's envelopes?** They go to the next text
    that suits them, even an unrelated one, and the corrected text then gets none. Nor is there a way
    to get the refused text itself back.
-3. **Should a sample rate have decimals?** 24414.0625 Hz is refused. Giving 24414 makes times that are
-   counted in samples 9 ms late after an hour.
 
 ## Using it
 
@@ -129,6 +127,8 @@ The proofs stop at these, which are only tested.
 - Times are rounded to a microsecond, with a half going to the later one, and voltages to 0.1 µV.
   Waveforms have to be lined up already. One bad line refuses the whole text. So does having no
   voltage of 2 µV or more, which suggests the wrong unit.
+- The sample rate is any number from 1,000 to 1,000,000, such as 24414.0625, and is used as it's
+  given. 30000, 30000.0 and 30,000 are the same rate.
 - Blank lines are skipped. So are comments, which begin with `#`, and one heading, which begins with a
   letter, and a notice says that they were.
 - A line that may be a spike with a damaged time is refused, and isn't taken for either of those. That's

@@ -19,11 +19,34 @@ pub table VoltageUnit | title: Str   | in_microvolts: F64 {
   volts               | "Volts"      | 1_000_000.0
 }
 
-pub data Format is Json {
+pub data Format {
   time_unit: TimeUnit = :seconds,
   voltage_unit: VoltageUnit = :microvolts,
   sample_rate: SampleRate = 30_000,
 }
+
+pub Format is Json {
+  version = 2
+
+  fn upgrade(take old: FormatV1) -> Format {
+    Format {
+      time_unit: old.time_unit,
+      voltage_unit: old.voltage_unit,
+      sample_rate: F64(old.sample_rate),
+    }
+  }
+}
+
+// A format as it was saved while rates were whole numbers.
+data FormatV1 {
+  time_unit: TimeUnit = :seconds,
+  voltage_unit: VoltageUnit = :microvolts,
+  sample_rate: WholeRate = 30_000,
+}
+
+pub FormatV1 is Json
+
+type WholeRate = Int where 1000 <= it <= 1_000_000
 
 pub data Unreadable { reason: Text }
 
@@ -157,7 +180,7 @@ fn microseconds_per_unit(format: Format) -> F64 {
     :seconds => 1_000_000.0
     :milliseconds => 1000.0
     :microseconds => 1.0
-    :samples => 1_000_000.0 / F64(format.sample_rate)
+    :samples => 1_000_000.0 / format.sample_rate
   }
 }
 

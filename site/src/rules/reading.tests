@@ -254,7 +254,7 @@ test "spikes that are just 2 ms apart aren't read as closer" {
 }
 
 test "a gap of whole milliseconds is read exactly, on any clock and in any unit" (start: i32) {
-  sample_rate: SampleRate = each(24_000, 30_000, 32_000, 48_000, 96_000)
+  sample_rate = each(24_000, 30_000, 32_000, 48_000, 96_000)
   (time_unit, per_second) = each(
     (TimeUnit.seconds, 1.0),
     (TimeUnit.milliseconds, 1000.0),
@@ -265,7 +265,8 @@ test "a gap of whole milliseconds is read exactly, on any clock and in any unit"
   // These are written as a script would write them, with a float's error in their last digits.
   tick = per_second / F64(sample_rate)
   lines = List.filled_by(40, i => "{F64(Int(start) + i * sample_rate / 1000) * tick},5,-50")
-  times = rows(lines.join("\n"), format: Format { time_unit, sample_rate }).map(row => row.1)
+  times = rows(lines.join("\n"), format: Format { time_unit, sample_rate: F64(sample_rate) })
+    .map(row => row.1)
   for i in 1..times.size { expect times[i] - times[i - 1] == 1000 }
 }
 
@@ -273,12 +274,11 @@ test "a gap of whole milliseconds is read exactly, on any clock and in any unit"
 type FineRate = Int where 10_000_000 <= it <= 10_000_000_000
 type FourPlaces = Decimal(4)
 
-test "at any saved rate, a time in samples is read to the nearest microsecond" (
+test "at any rate, a time in samples is read to the nearest microsecond" (
   rate: FineRate,
   sample: u32,
 ) {
-  format =
-    json.decode<Format>(`{"time_unit":"samples","sample_rate":` + "{FourPlaces.units(rate)}}")
+  format = Format { time_unit: :samples, sample_rate: F64(FourPlaces.units(rate)) }
   time = rows("{sample},5,-50", format: format)[0].1
 
   // That's within half a microsecond, and a thousandth more for the lean.

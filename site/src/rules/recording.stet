@@ -1,7 +1,8 @@
 // What one electrode heard.
 import ./units { Level, Time }
 
-pub type SampleRate = Int where 1000 <= it <= 1_000_000, "Give a rate from 1,000 to 1,000,000 Hz."
+pub type SampleRate = F64
+  where 1000.0 <= it <= 1_000_000.0, "Give a rate from 1,000 to 1,000,000 Hz."
 
 // `number` is the spike's place in the data that it came from, counted from 1.
 pub data Spike { number: Int, time: Time, samples: List<Level> }
@@ -57,7 +58,7 @@ pub fn Recording.peak_sample(self) -> Size {
 }
 
 // How many milliseconds into a waveform this sample was taken.
-pub fn Recording.offset_of(self, sample: Int) -> F64 { F64(sample) * 1000.0 / F64(@sample_rate) }
+pub fn Recording.offset_of(self, sample: Int) -> F64 { F64(sample) * 1000.0 / @sample_rate }
 
 // This has enough places to tell one sample from the next.
 pub fn Recording.offset_text(self, sample: Int) -> Text {

@@ -32,7 +32,8 @@ pub fn from_scene(scene: Scene) -> Subject {
 }
 
 // A person's own spikes, as they were given.
-pub data Pasted is Json { title: Text, text: Text, format: Format }
+pub data Pasted { title: Text, text: Text, format: Format }
+pub Pasted is Json { is_saved = true }
 
 // This much of an id is known even if the text can't be read.
 pub fn Pasted.id_ending(self) -> Text {

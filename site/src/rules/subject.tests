@@ -39,3 +39,12 @@ test "reaching a suggestion's voltage a microvolt at a time removes what it stat
     expect count_pairs(before, 2000) - count_pairs(after, 2000) == offered.pairs_removed
   }
 }
+
+type WholeRate = Int where 1000 <= it <= 1_000_000
+
+test "a whole rate is in an id as it always was, so saved envelopes are still found" (
+  rate: WholeRate,
+) {
+  pasted = Pasted { title: "", text: "", format: Format { sample_rate: F64(rate) } }
+  expect pasted.id_ending().ends_with(" microvolts {rate}")
+}

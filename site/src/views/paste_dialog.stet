@@ -94,6 +94,13 @@ pub view PasteDialog(on.close) {
   </dialog.Dialog>
 }
 
+// A field won't guess whether "30,000" is thirty or thirty thousand, but only one of those is a
+// rate.
+fn read_thousands(entry: Str) {
+  whole = entry.replace(",", "").to_int() else return
+  if whole.with_commas() == entry { @sample_rate = SampleRate.of(F64(whole)) }
+}
+
 view FormatFields() {
   <div class="format">
     <label>
@@ -109,7 +116,14 @@ view FormatFields() {
       </select>
     </label>
     <label>
-      "Samples a second" <input inputmode="numeric" required value={edit @sample_rate}/>
+      "Samples a second"
+      <input
+        inputmode="decimal"
+        id="rate"
+        required
+        value={edit @sample_rate}
+        on.change={read_thousands(document.element("input#rate").value.trim())}
+      />
     </label>
   </div>
 }
