@@ -1,7 +1,6 @@
 // A rig's sample rate needn't be a whole number.
-import fnv
 import test_tabs { BrowserTab, becomes_true, open_tab, role }
-import ./sorter { counts }
+import ./sorter { counts, open_saved_earlier }
 
 with test_tabs
 
@@ -49,16 +48,7 @@ test "a rate has to be from 1,000 to 1,000,000" {
 
 test "a text that was sorted when rates were whole has its envelopes, however its rate is written" {
   set_time_limit(120s)
-  id = "2x2 {fnv.hash_32(two_spikes)} samples microvolts 30000"
-  bounds = `[{"lower":0,"upper":99},{"lower":-600,"upper":0}]`
-  neuron = `{"letter":"a","peak":1,"envelope":{"bounds":` + bounds + `}}`
-  plans = `{"` + id + `":{"refractory":2000,"neurons":[` + neuron + `]}}`
-  format = `{"time_unit":"samples","voltage_unit":"microvolts","sample_rate":30000}`
-  pasted = `{"title":"Rat 4","text":"25,5,-50\n87890625,5,-50","format":` + format + `}`
-  tab = open_tab("/")
-  tab.store(:local, "sorting", `{"last_opened":"` + id + `","plans":` + plans + `}`)
-  tab.store_file("pasted/latest", pasted.bytes)
-  tab.reload()
+  tab = open_saved_earlier(two_spikes, 2, unit: :samples)
   expect becomes_true(5s, () => counts(tab) == [2, 0, 0])
 
   for rate in ["30000.0", "030000.000", "30,000", "30,000.00"] {

@@ -1,9 +1,8 @@
-import fnv
-import json
 import test_tabs { BrowserTab, becomes_true, css, open_blank_tab, open_tab, wait }
-import ./rules/reading { Format }
-import ./rules/subject { Pasted }
-import ./sorter { add_neuron, choose_recording, counts, curves, open_twelve_spikes, paste_spikes }
+import ./sorter {
+  add_neuron, choose_recording, counts, curves, open_saved_earlier, open_twelve_spikes,
+  paste_spikes,
+}
 
 with test_tabs
 
@@ -68,15 +67,7 @@ test "a saved plan that doesn't suit its recording is passed over" {
 
 // Opens the page with a saved text that it now refuses, and that has one neuron.
 fn open_with_refused_text() -> BrowserTab {
-  pasted = Pasted { title: "Rat 4", text: "0,1,2\n0.1,5,-50\n0.2,5,-90", format: Format {} }
-  id = "3x2 {fnv.hash_32(pasted.text)} seconds microvolts 30000"
-  bounds = `[{"lower":0,"upper":99},{"lower":-600,"upper":0}]`
-  neuron = `{"letter":"a","peak":1,"envelope":{"bounds":` + bounds + `}}`
-  plans = `{"` + id + `":{"refractory":2000,"neurons":[` + neuron + `]}}`
-  tab = open_tab("/")
-  tab.store(:local, "sorting", `{"last_opened":"` + id + `","plans":` + plans + `}`)
-  tab.store_file("pasted/latest", json.encode(pasted).bytes)
-  tab.reload()
+  tab = open_saved_earlier("0,1,2\n0.1,5,-50\n0.2,5,-90", 3)
   expect becomes_true(
     5s,
     () => tab.screen().contains("couldn't be read. Line 1: is this a heading?"),

@@ -1,9 +1,10 @@
 // Steps that the page tests share, and a recording that's small enough to work out by hand.
+import fnv
 import json
 import test_tabs { BrowserTab, TestColor, css, open_blank_tab, open_tab }
 import ./rules/envelope { Bounds, Envelope }
 import ./rules/plan { Plan }
-import ./rules/reading { Format }
+import ./rules/reading { Format, TimeUnit }
 import ./rules/subject { Pasted, from_pasted }
 import ./rules/units { Level }
 
@@ -102,6 +103,32 @@ fn open_sorted(troughs: [(Level, Level)]) -> BrowserTab {
 
   // The dialog has left the pointer over a suggestion, which would preview it.
   tab.hover(css("h1"))
+  tab
+}
+
+// Opens the page as an earlier version left it, with this text of two samples open as "Rat 4". Its
+// one neuron, if it has one, runs from 0 to 9.9 µV and then from −60 to 0 µV.
+pub fn open_saved_earlier(
+  text: Str,
+  spike_count: Int,
+  unit: TimeUnit = :seconds,
+  has_neuron: Bool = true,
+) -> BrowserTab {
+  id = "{spike_count}x2 {fnv.hash_32(text)} {unit.name} microvolts 30000"
+  bounds = `[{"lower":0,"upper":99},{"lower":-600,"upper":0}]`
+  neuron = `{"letter":"a","peak":1,"envelope":{"bounds":` + bounds + `}}`
+  plans = if has_neuron {
+    `{"` + id + `":{"refractory":2000,"neurons":[` + neuron + `]}}`
+  } else {
+    `{}`
+  }
+
+  format = `{"time_unit":"` + unit.name + `","voltage_unit":"microvolts","sample_rate":30000}`
+  pasted = `{"title":"Rat 4","text":` + json.encode(Text(text)) + `,"format":` + format + `}`
+  tab = open_tab("/")
+  tab.store(:local, "sorting", `{"last_opened":"` + id + `","plans":` + plans + `}`)
+  tab.store_file("pasted/latest", pasted.bytes)
+  tab.reload()
   tab
 }
 
