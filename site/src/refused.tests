@@ -1,0 +1,55 @@
+// A text that an earlier version saved may be refused now. Only its owner can give it up.
+import test_tabs { BrowserTab, becomes_true, css }
+import ./sorter { counts, curves, open_saved_earlier, paste_spikes }
+
+with test_tabs
+
+const rat_4 = "# time_ms,v1,v2\n100,5,-50\n101,5,-50"
+const unrelated = "7,5,-40\n8,5,-90"
+const old_curves: List<Text?> = ["0,-99 1,0", "0,0 1,600"]
+
+fn open_refused(text: Str = rat_4, has_neuron: Bool = true) -> BrowserTab {
+  tab = open_saved_earlier(text, 2, has_neuron: has_neuron)
+  expect becomes_true(5s, () => tab.screen().contains("couldn't be read. Line 1: “time_ms” says"))
+  tab
+}
+
+fn question(tab: BrowserTab) -> List<Text> { tab.texts(css(".question h2")) }
+
+fn answer(tab: BrowserTab, choice: Str) { tab.click(css(".question button", text: choice)) }
+
+fn download_from_menu(tab: BrowserTab) -> Text {
+  tab.click(css("#recordings"))
+  tab.click("Download “Rat 4”")
+  tab.downloads().last()?.text() else panic("a file was downloaded")
+}
+
+test "a refused text can be downloaded, and its envelopes wait for the corrected one" {
+  set_time_limit(120s)
+  tab = open_refused()
+  paste_spikes(tab, unrelated)
+  expect question(tab) == ["Use the envelopes of “Rat 4”?"]
+  answer(tab, "Cancel")
+  tab.reload()
+
+  downloaded = download_from_menu(tab)
+  expect downloaded == rat_4
+  tab.click("Paste spikes")
+  tab.paste("Spikes", downloaded)
+  tab.type("Times are in", "Milliseconds")
+  tab.click("Open")
+  expect question(tab) == ["Use the envelopes of “Rat 4”?"]
+  answer(tab, "Use them")
+  expect counts(tab) == [2, 0, 0] and curves(tab) == old_curves
+}
+
+test "an unrelated text opens with no neurons once the envelopes are given up" {
+  set_time_limit(120s)
+  tab = open_refused()
+  paste_spikes(tab, unrelated)
+  expect question(tab) == ["Use the envelopes of “Rat 4”?"]
+  answer(tab, "Give them up")
+  expect counts(tab) == [0, 2]
+  tab.reload()
+  expect becomes_true(5s, () => counts(tab) == [0, 2])
+}
