@@ -1,5 +1,5 @@
 // A text that an earlier version saved may be refused now. Only its owner can give it up.
-import test_tabs { BrowserTab, becomes_true, css }
+import test_tabs { BrowserTab, becomes_true, css, wait }
 import ./sorter { counts, curves, open_saved_earlier, paste_spikes }
 
 with test_tabs
@@ -52,4 +52,28 @@ test "an unrelated text opens with no neurons once the envelopes are given up" {
   expect counts(tab) == [0, 2]
   tab.reload()
   expect becomes_true(5s, () => counts(tab) == [0, 2])
+}
+
+test "whatever is opened next, nothing that's kept changes without an answer" {
+  set_time_limit(120s)
+  (has_neuron, next, choices) = each(
+    (true, unrelated, "Cancel | Give them up | Use them"),
+    (true, "7,5,-40,9\n8,5,-90,9", "Cancel | Give them up"),
+    (false, unrelated, "Cancel | Give it up"),
+  )
+  tab = open_refused(has_neuron: has_neuron)
+  before = (tab.stored(:local, "sorting"), tab.stored_file("pasted/latest"), counts(tab))
+  paste_spikes(tab, next)
+  wait(1s)
+  expect (tab.stored(:local, "sorting"), tab.stored_file("pasted/latest"), counts(tab)) == before
+  expect tab.texts(css(".question footer button")).join(" | ") == choices
+
+  tab.press("escape")
+  wait(1s)
+  expect question(tab).is_empty() and tab.value("Spikes") == next
+  expect (tab.stored(:local, "sorting"), tab.stored_file("pasted/latest"), counts(tab)) == before
+
+  tab.click("Open")
+  answer(tab, if has_neuron { "Give them up" } else { "Give it up" })
+  expect counts(tab) == [0, 2]
 }
