@@ -12,17 +12,6 @@ tried in Chromium.
     stet prove
     stet release        # writes the site to site/dist
 
-## Questions for the owner
-
-Each of these has been tried, and could mislead someone or cost them work.
-
-1. **Should more than one of your own recordings be kept?** Opening one drops the last one's text
-   without asking, though not its envelopes. With one in each of two tabs, reloading either shows the
-   later one, and both may be titled "Pasted spikes". The page could keep a list.
-2. **Should the page ask before it hands on a refused text's envelopes?** They go to the next text
-   that suits them, even an unrelated one, and the corrected text then gets none. Nor is there a way
-   to get the refused text itself back.
-
 ## Using it
 
 1. Choose one of four made-up recordings, or paste or drop your own. Give each spike a line, with
@@ -103,6 +92,7 @@ The proofs stop at these, which are only tested.
 - How many pairs chance would give, and where the other verdicts' limits lie. Chance is compared with
   random spikes that have been through a detector with a dead time.
 - Dragging, the keyboard, undo and saving, including with two tabs open.
+- That what earlier versions saved still opens, and that a refused text is only dropped when you say.
 - That nothing panics. The proofs are about calls that return.
 
 ## What the brief left open
@@ -151,10 +141,15 @@ The proofs stop at these, which are only tested.
 - Where the curves meet beside a handle before they meet at it, moving it back leaves them a little
   wider there than they were. Undo restores them exactly.
 - In the export, `spike` is a spike's place among those that you gave, counted from 1.
-- The browser keeps each recording's envelopes, but only the last of your own recordings. Opening
-  the same text again, with the same units, brings its envelopes back. If a kept text is refused
-  because the reader has become stricter, its envelopes go to the next text that you open, if that has
-  as many samples and no envelopes of its own.
+- The browser keeps each recording's envelopes, but only the last of your own recordings, even with
+  two tabs open. Opening one drops the last one's text without asking, unless that's refused. Opening
+  the same text again, with the same units and rate, brings its envelopes back.
+- A kept text may be refused because the reader has become stricter. The page then asks before
+  another text takes its place, even if it has no envelopes. You can use its envelopes, give them up,
+  or cancel, which opens nothing and loses nothing. They can only be used for a text that has as many
+  samples, so not after a column is deleted. If they replace that text's own, Undo brings those back.
+- The menu of recordings downloads the kept text exactly as it was given, whether or not it's refused.
+  Only a file's byte-order mark is missing, as that's never kept.
 - There's no limit on size, but it has only been tried with up to 100,000 spikes. With 20,000,
   adding a neuron takes about a second.
 

@@ -1,6 +1,9 @@
 // A text that an earlier version saved may be refused now. Only its owner can give it up.
-import test_tabs { BrowserTab, becomes_true, css, wait }
-import ./sorter { counts, curves, open_saved_earlier, paste_spikes }
+import json
+import test_tabs { BrowserTab, becomes_true, css, open_tab, wait }
+import ./rules/reading { Format }
+import ./rules/subject { Pasted }
+import ./sorter { choose_recording, counts, curves, open_saved_earlier, paste_spikes }
 
 with test_tabs
 
@@ -20,7 +23,7 @@ fn answer(tab: BrowserTab, choice: Str) { tab.click(css(".question button", text
 
 fn download_from_menu(tab: BrowserTab) -> Text {
   tab.click(css("#recordings"))
-  tab.click("Download “Rat 4”")
+  tab.click("Download its text")
   tab.downloads().last()?.text() else panic("a file was downloaded")
 }
 
@@ -76,4 +79,51 @@ test "whatever is opened next, nothing that's kept changes without an answer" {
   tab.click("Open")
   answer(tab, if has_neuron { "Give them up" } else { "Give it up" })
   expect counts(tab) == [0, 2]
+}
+
+test "a refused text downloads exactly as it was given, from the question or on a later visit" {
+  set_time_limit(120s)
+  given = "# time_ms\tv1 (µV)\t\"v2\"\r\n\r\n 100\t5.00\t-50\t\r101\t5\t-5e1\n\n"
+  tab = open_refused(text: given)
+  paste_spikes(tab, unrelated)
+  answer(tab, "Download the saved text")
+  expect tab.downloads().map(file => file.text()) == [given]
+  answer(tab, "Cancel")
+  tab.click("Cancel")
+  choose_recording(tab, "Three clear voices")
+  tab.reload()
+  expect download_from_menu(tab) == given
+}
+
+test "a text's own envelopes are only replaced after a warning, and Undo brings them back" {
+  set_time_limit(120s)
+  tab = open_refused()
+  paste_spikes(tab, unrelated)
+  answer(tab, "Give them up")
+  tab.click("Add a neuron")
+  own_curves = curves(tab)
+  expect own_curves != old_curves
+
+  // A tab that still has the earlier version keeps Rat 4 again.
+  pasted = Pasted { title: "Rat 4", text: rat_4, format: Format {} }
+  tab.store_file("pasted/latest", json.encode(pasted).bytes)
+  wait(1s)
+  paste_spikes(tab, unrelated)
+  expect tab.has_text(css(".question"), "They would replace those that the new text already has.")
+  answer(tab, "Use them")
+  expect curves(tab) == old_curves
+  tab.click("Undo")
+  expect curves(tab) == own_curves
+}
+
+test "two tabs can be asked at once, and one's answer doesn't take the envelopes from the other" {
+  set_time_limit(120s)
+  first = open_refused()
+  second = open_tab("/")
+  paste_spikes(first, unrelated)
+  paste_spikes(second, "0.100,5,-50\n0.101,5,-50")
+  answer(first, "Give them up")
+  answer(second, "Use them")
+  wait(1s)
+  expect counts(first) == [0, 2] and curves(second) == old_curves
 }

@@ -77,23 +77,25 @@ fn open_with_refused_text() -> BrowserTab {
 
 const corrected_text = "time,1,2\n0.1,5,-50\n0.2,5,-90"
 
-test "if a saved text is now refused, its envelopes go to the corrected one" {
+test "if a saved text is now refused, its envelopes can go to the corrected one" {
   set_time_limit(120s)
   tab = open_with_refused_text()
   expect tab.screen().contains("Open the corrected text next to keep your envelopes.")
 
   paste_spikes(tab, corrected_text)
+  tab.click("Use them")
   expect counts(tab) == [1, 0, 1]
   tab.reload()
   expect becomes_true(5s, () => counts(tab) == [1, 0, 1])
 }
 
-test "they still do on a later visit, after a look at a made-up recording" {
+test "they still can on a later visit, after a look at a made-up recording" {
   set_time_limit(120s)
   tab = open_with_refused_text()
   choose_recording(tab, "Three clear voices")
   tab.reload()
   paste_spikes(tab, corrected_text)
+  tab.click("Use them")
   expect counts(tab) == [1, 0, 1]
 }
 
@@ -105,6 +107,7 @@ test "what's kept decides where envelopes go, and not the tab or the visit" {
   // The second tab never tried to read the refused text, and the first never saw it corrected.
   second = open_tab("/")
   paste_spikes(second, corrected_text)
+  second.click("Use them")
   expect becomes_true(5s, () => counts(second) == [1, 0, 1])
   wait(1s)
   paste_spikes(first, "0.7,5,-50\n0.8,5,-90")

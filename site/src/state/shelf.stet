@@ -18,14 +18,15 @@ live saved =
 
 // Pasted spikes can be far too large for a slot.
 live own_spikes = storage.records<Pasted>("pasted")
-pub live pasted_title: Text? = @own_spikes.all.get(latest)?.title
+pub live kept_text: Pasted? = @own_spikes.all.get(latest)
+pub live is_loading = @own_spikes.is_loading
 
 // This is true while the page waits for the pasted spikes that were open last time.
 pub var is_restoring = not @saved.value.last_opened.is_empty() and last_scene() is none
 
 task restore {
   if not @is_restoring { return }
-  await until not @own_spikes.is_loading
+  await until not @is_loading
   reopen_pasted()
   @is_restoring = false
 }
@@ -44,36 +45,36 @@ pub fn keep_plan(id: Str, changed: Plan) { @saved.change(it => it.plans[id] = co
 
 pub fn note_opened(id: Str) { @saved.change(it => it.last_opened = copy id) }
 
+// The envelopes that were drawn for this text, even if it can't be read now.
 fn plan_made_for(pasted: Pasted) -> Plan? {
   ending = pasted.id_ending()
   for id, made in @saved.value.plans {
-    if id.ends_with(ending) { return made }
+    if id.ends_with(ending) and not made.neurons.is_empty() { return made }
   }
 
   none
 }
 
-// The kept text's plan, if an earlier version of the page accepted that text and it's now refused.
-// Correcting the text changes its id, so the plan goes to the next text to be opened.
-fn stranded_plan() -> Plan? {
-  pasted = try @own_spikes.all.get(latest)
-  made = try plan_made_for(pasted)
-  _ = from_pasted(pasted) catch _ { return made }
+// A kept text that an earlier version of the page accepted, and that this one doesn't.
+pub data Refused { pasted: Pasted, reason: Text, plan: Plan? }
+
+pub fn find_refused() -> Refused? {
+  pasted = try @kept_text
+
+  // A large text takes seconds to read, and the one that's open is known to be good.
+  if bench.opened.id.ends_with(pasted.id_ending()) { return none }
+  _ = from_pasted(pasted) catch e {
+    return Refused { pasted, reason: e.reason, plan: plan_made_for(pasted) }
+  }
+
   none
 }
 
-pub fn keep_pasted(take pasted: Pasted, opened: Subject) {
-  if not @saved.value.plans.has(opened.id)
-      and stranded_plan() is some(waiting)
-      and waiting.suits(opened.recording) {
-    keep_plan(opened.id, waiting)
-  }
-
-  @own_spikes.set(latest, pasted)
-}
+// This drops the text that was kept. If that's a refused one, its owner has to be asked first.
+pub fn keep_pasted(take pasted: Pasted) { @own_spikes.set(latest, pasted) }
 
 pub fn reopen_pasted() {
-  pasted = @own_spikes.all.get(latest) else return
+  pasted = @kept_text else return
   kept = from_pasted(pasted) catch e {
     advice = if plan_made_for(pasted) is none {
       ""
@@ -81,7 +82,11 @@ pub fn reopen_pasted() {
       " Open the corrected text next to keep your envelopes."
     }
 
-    toasts.show("Your saved spikes couldn't be read. {e.reason}{advice}", kind: :error)
+    toasts.show(
+      "Your saved spikes couldn't be read. {e.reason} You can download them from the menu of recordings.{advice}",
+      kind: :error,
+      duration: 10s,
+    )
     return
   }
 

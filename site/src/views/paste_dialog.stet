@@ -3,11 +3,13 @@ import browser
 import uploads
 import widgets/dialog
 import widgets/toasts
+import ../rules/plan { Plan }
 import ../rules/reading { Format, TimeUnit, VoltageUnit }
 import ../rules/recording { SampleRate }
-import ../rules/subject { Pasted, from_pasted }
+import ../rules/subject { Pasted, Subject, from_pasted }
 import ../state/bench
-import ../state/shelf
+import ../state/shelf { Refused }
+import ./refused_dialog { RefusedDialog }
 
 const example = "time, v1, v2, v3, …\n0.0132, -2.1, -48.0, -110.5, …\n0.0871, 1.4, -52.7, -121.9, …"
 
@@ -21,6 +23,9 @@ var sample_rate: SampleRate? = 30_000
 pub view PasteDialog(on.close) {
   var problem = ""
 
+  // A text that's ready to open, and the refused one that it would replace.
+  var waiting: (Pasted, Subject, Refused)? = none
+
   action choose(files: List<File>) {
     restart if running
 
@@ -30,7 +35,11 @@ pub view PasteDialog(on.close) {
     @problem = if text is none { "That file couldn't be read as text." } else { "" }
   }
 
-  fn submit() {
+  action submit() {
+    skip if running
+
+    // Until then, there's no telling what the new text would replace.
+    await until not shelf.is_loading
     format = Format {
       time_unit: @time_unit,
       voltage_unit: @voltage_unit,
@@ -44,12 +53,21 @@ pub view PasteDialog(on.close) {
       return
     }
 
+    if shelf.find_refused() is some(refused) {
+      @waiting = (pasted, next, refused)
+    } else {
+      open(pasted, next, none)
+    }
+  }
+
+  fn open(pasted: Pasted, next: Subject, inherited: Plan?) {
     toasts.show(
       "Opened {next.recording.spikes.size.with_noun("spike", "spikes")} of {next.recording.sample_count} samples."
     )
     if next.notice is some(notice) { toasts.show(notice, duration: 10s) }
-    shelf.keep_pasted(pasted, next)
+    shelf.keep_pasted(pasted)
     bench.open(next)
+    if inherited is some(made) { bench.change(plan => plan = made) }
     on.close()
   }
 
@@ -92,6 +110,14 @@ pub view PasteDialog(on.close) {
       </footer>
     </form>
   </dialog.Dialog>
+  if @waiting is some((pasted, next, refused)) {
+    <RefusedDialog
+      refused={refused}
+      next={next}
+      on.answer={open(pasted, next, value)}
+      on.close={@waiting = none}
+    />
+  }
 }
 
 // A field won't guess whether "30,000" is thirty or thirty thousand, but only one of those is a

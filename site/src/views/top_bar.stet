@@ -8,6 +8,7 @@ import ../state/shelf
 import ./export_dialog { ExportDialog }
 import ./help_dialog { HelpDialog }
 import ./paste_dialog { PasteDialog }
+import ./refused_dialog { download }
 import ./truth_dialog { TruthDialog }
 
 type Sheet = paste | labels | answer | help
@@ -82,12 +83,16 @@ view RecordingMenu() {
         <span class="choice"><span>{scene.title}</span><small>{scene.summary}</small></span>
       </menus.RadioItem>
     }
-    if shelf.pasted_title is some(title) {
+    if shelf.kept_text is some(kept) {
       <menus.RadioItem checked={bench.opened.truth is none} on.click={shelf.reopen_pasted()}>
         <span class="choice">
-          <span class="title">{title}</span><small>"The last of your own that you opened"</small>
+          <span class="title">{kept.title}</span>
+          <small>"The last of your own that you opened"</small>
         </span>
       </menus.RadioItem>
+      <menus.MenuItem on.click={download(kept)}>
+        <Icon name={icons.download}/>"Download its text"
+      </menus.MenuItem>
     }
   </menus.Menu>
 }
