@@ -1,5 +1,6 @@
-import test_tabs { BrowserTab, css }
-import ./sorter { from_top, lower_trough, open_overlap, slider }
+import test_tabs { BrowserTab, css, open_tab }
+import ./rules/units { Seconds }
+import ./sorter { from_top, lower_trough, open_overlap, paste_spikes, slider }
 
 with test_tabs
 
@@ -23,4 +24,35 @@ test "the bar under the tiles is shared out by the counts" {
   whole = tab.bounding_box(css(".shares")).width
   expect tab.bounding_boxes(css(".shares span"))[..3].map(box => (12.0 * box.width / whole).round())
     == [7.0, 3.0, 2.0]
+}
+
+// The labels of this panel's plot that overlap another, or that leave the panel.
+fn misplaced_labels(tab: BrowserTab, panel: Str) -> List<Text> {
+  labels = css("{panel} :is(.across, .up span, .unit)")
+  (frame, boxes, words) =
+    (tab.bounding_box(css(panel)), tab.bounding_boxes(labels), tab.texts(labels))
+  var misplaced = List<Text>()
+  for i, box in boxes {
+    is_inside = frame.x <= box.x
+      and box.x + box.width <= frame.x + frame.width
+      and frame.y <= box.y
+      and box.y + box.height <= frame.y + frame.height
+    if not is_inside or boxes.count(other => other.overlaps(box)) > 1 { misplaced.push(words[i]) }
+  }
+
+  misplaced
+}
+
+test "on a phone, the timeline's labels can be read when times are counted from 1970" {
+  set_time_limit(120s)
+  lines = List.filled_by(601, i => "{Seconds.units(1_700_000_000_000_000 + i * 100_000)},5,-50")
+  tab = open_tab("/")
+  paste_spikes(tab, lines.join("\n"))
+  tab.resize(390, 800)
+  expect misplaced_labels(tab, ".timeline") == []
+  expect tab.count(css(".timeline .across")) >= 2
+
+  tab.click("Export")
+  tab.click("Download all")
+  expect tab.downloads()[0].text().lines()[1] == "1,1700000000.000000,unsorted"
 }
