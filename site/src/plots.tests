@@ -56,3 +56,25 @@ test "on a phone, the timeline's labels can be read when times are counted from 
   tab.click("Download all")
   expect tab.downloads()[0].text().lines()[1] == "1,1700000000.000000,unsorted"
 }
+
+test "every plot's labels can be read, at any width and for numbers of any length" {
+  set_time_limit(180s)
+  tab = open_tab("/")
+  for text in [
+    "3600.001,5,-100\n3600.009,5,-100",
+    "1799398606,5,-50",
+    "0,5,-50\n1700000000,5,-50",
+    "-4000000000,5,-999999\n-3999999999.2,5,-999998",
+    "0,900000,-900000\n86400,5,-50",
+  ] {
+    paste_spikes(tab, text)
+    tab.click("Add a neuron")
+    for width in [360, 700, 1280] {
+      tab.resize(width, 900)
+      for panel in [".timeline", ".scope", ".timing"] {
+        expect misplaced_labels(tab, panel) == []
+        expect tab.is_visible(css("{panel} .across"))
+      }
+    }
+  }
+}
