@@ -92,6 +92,7 @@ The proofs stop at these, which are only tested.
 - How many pairs chance would give, and where the other verdicts' limits lie. Chance is compared with
   random spikes that have been through a detector with a dead time.
 - Dragging, the keyboard, undo and saving, including with two tabs open.
+- That the plots' labels don't overlap or leave their panels, which is measured at several widths.
 - That what earlier versions saved still opens, and that a refused text is only dropped when you say.
 - That nothing panics. The proofs are about calls that return.
 
@@ -150,6 +151,8 @@ The proofs stop at these, which are only tested.
   samples, so not after a column is deleted. If they replace that text's own, Undo brings those back.
 - The menu of recordings downloads the kept text exactly as it was given, whether or not it's refused.
   Only a file's byte-order mark is missing, as that's never kept.
+- A plot shows only as many labels as fit side by side inside its panel. Times are written in full,
+  as in the export, so a phone has just a few when times are counted from 1970.
 - There's no limit on size, but it has only been tried with up to 100,000 spikes. With 20,000,
   adding a neuron takes about a second.
 

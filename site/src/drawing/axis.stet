@@ -5,6 +5,10 @@ import ../rules/recording { Recording }
 // This keeps an axis from being empty when all of its values are the same.
 const least_margin = 10.0
 
+// A label may reach this many digits' widths past each end of a plot, and still be in its panel.
+const spare_on_left = 7.0
+const spare_on_right = 2.5
+
 pub data Axis { low: F64, high: F64 } where low < high
 
 // Covers `low` to `high`, with a share of that span to spare at each end.
@@ -76,6 +80,33 @@ pub fn Axis.ticks(self, most: Int) -> List<Tick> {
   }
 
   ticks
+}
+
+pub fn longest_label(ticks: [Tick]) -> Int {
+  ticks.map(tick => tick.label.char_count()).max() else 0
+}
+
+// As many evenly spaced ticks as can be read side by side, along a plot that's `room` digits wide.
+// The first one will have a space and `unit` after it.
+pub fn Axis.ticks_across(self, most: Int, room: F64, unit: Str) -> List<Tick> {
+  ticks = @ticks(most)
+  width = F64(longest_label(ticks))
+  first_width = width + 1.0 + F64(unit.char_count())
+  inside = ticks.filter(tick => {
+    middle = room * @from_left(tick.value)
+    -spare_on_left <= middle - first_width / 2.0 and middle + width / 2.0 <= room + spare_on_right
+  })
+
+  spacing = room * @round_step(most) / @span()
+  needed = (first_width + width) / 2.0 + 1.0
+  inside.chunks((needed / spacing).ceil().to_int_clamped(1)).map(run => run[0])
+}
+
+test "labels that are too long are thinned out, and kept from sticking out" {
+  minute = Axis { low: 1_700_000_000.0, high: 1_700_000_060.0 }
+  expect minute.ticks_across(8, 200.0, "s") == minute.ticks(8)[..6]
+  expect minute.ticks_across(8, 40.0, "s").map(it => it.label)
+    == ["1700000000", "1700000020", "1700000040"]
 }
 
 test "ticks fall on round numbers" {

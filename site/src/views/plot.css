@@ -1,4 +1,11 @@
-.plot { display: grid; flex: 1; min-height: var(--plot-height); padding: 0.5rem 0.5rem 1.4rem 3.2rem; }
+/* drawing/axis.stet counts on this much padding at each side, for the labels at the ends. */
+.plot {
+  --gutter: max(3.2rem, 0.95rem + var(--up-digits) * 0.45rem);
+  display: grid;
+  flex: 1;
+  min-height: var(--plot-height);
+  padding: 0.5rem 0.5rem 1.4rem var(--gutter);
+}
 .area { position: relative; background: var(--backdrop); border-radius: 4px; }
 .inked { display: contents; }
 
@@ -16,7 +23,8 @@
 .up { inset-inline: 0; border-top: 1px solid rgb(160 190 255 / 0.08); }
 .up span { right: calc(100% + 0.5rem); translate: 0 -50%; }
 .across { top: calc(100% + 0.5rem); translate: -50% 0; }
-.unit { top: 50%; left: -3.1rem; translate: -50% -50%; rotate: -90deg; }
+.unit { top: 50%; left: calc(0.1rem - var(--gutter)); translate: -50% -50%; rotate: -90deg; }
+.digit { width: 1ch; }
 
 svg { position: absolute; inset: 0; width: 100%; height: 100%; pointer-events: none; }
 .band polygon { fill: currentColor; opacity: var(--band-opacity, 0.06); }
