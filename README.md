@@ -96,6 +96,27 @@ The proofs stop at these, which are only tested.
 - That what earlier versions saved still opens, and that a refused text is only dropped when you say.
 - That nothing panics. The proofs are about calls that return.
 
+## Stretches
+
+A recording can be cut into as many as 24 stretches. All neurons share the cuts, and each has its own
+curves in every stretch.
+
+- A spike exactly at a cut is in the later stretch. A stretch may be empty.
+- A cut is refused at or before the first spike, after the last, on another cut, or beyond 24
+  stretches. Equal stretches run from the first spike to the last, with each cut rounded down to a
+  microsecond.
+- Both sides of a new cut get the curves that were there. Removing a cut keeps the earlier side's.
+- One stretch is always chosen. The waveforms, the handles, **Refit** and **Show a spike** are for that
+  one alone. A new neuron is learned from its spikes, and gets those curves in every stretch.
+- The counts, pairs, verdict, histogram, answer and export cover the whole recording. Two spikes on
+  either side of a cut can be a suspicious pair.
+- A suggestion tightens a handle in the chosen stretch. Its figures and rank are the whole recording's.
+- Following moves a neuron's curves along with its spikes, through the stretches on one side of the
+  chosen one, and keeps the gap that they have in the chosen one. Where it finds too few spikes, it
+  carries the curves on unmoved, and says so.
+- Cutting, removing a cut and following are each one step to undo. Undo and Redo show the stretch that
+  they change, if it's just one.
+
 ## What the brief left open
 
 - A spike that touches a curve is inside it. The curves can meet, but can't cross.
