@@ -30,9 +30,10 @@ pub fn Recording.new(take spikes: List<Spike>, sample_rate: SampleRate) -> Recor
 }
 
 pub fn Recording.start(self) -> Time { @spikes[0].time }
+pub fn Recording.end(self) -> Time { @spikes[@spikes.size - 1].time }
 
 // The microseconds from the first spike to the last.
-pub fn Recording.duration(self) -> Int { @spikes[@spikes.size - 1].time - @start() }
+pub fn Recording.duration(self) -> Int { @end() - @start() }
 
 // Many detectors see nothing for a while after each spike. That's taken to be the shortest gap
 // between any two spikes, whatever their labels.
