@@ -7,6 +7,7 @@ import ./rules/plan { Plan }
 import ./rules/reading { Format, TimeUnit }
 import ./rules/subject { Pasted, from_pasted }
 import ./rules/units { Level }
+import ./state/shelf { Saved }
 
 // Six shallow spikes, and three deeper ones that each come within 2 ms of a shallow one. The last
 // three are deeper still, and the first of those comes 0.4 ms after one of the middle three.
@@ -97,7 +98,7 @@ fn open_sorted(troughs: [(Level, Level)]) -> BrowserTab {
 
   id = from_pasted(Pasted { title: "", text: twelve_spikes, format: Format {} }).id
   tab = open_blank_tab()
-  tab.store(:local, "sorting", json.fill(`{"plans": ?}`, Map.of([id], it => (it, saved))))
+  tab.store(:local, "sorting", json.encode(Saved { plans: Map.of([id], it => (it, saved)) }))
   tab.visit("/")
   paste_spikes(tab, twelve_spikes)
 

@@ -1,5 +1,5 @@
 import random
-import ./fixtures { recording_of }
+import ./fixtures { plan_of, recording_of }
 import ./made_up { Scene }
 import ./recording { Spike }
 import ./sorting { Sorting }
@@ -8,12 +8,12 @@ test "wrapping one likely family after another finds each cell of a clear record
   (recording, truth) = Scene.clear.make()
   var envelopes = List<Envelope>()
   for _ in 0..3 {
-    pool = Sorting(recording, envelopes).positions_of(:unsorted)
+    pool = Sorting(recording, plan_of(envelopes)).positions_of(:unsorted)
     seed = likely_seed(recording, pool) else panic("some spikes are unsorted")
     envelopes.push(wrap_like(recording, pool, seed))
   }
 
-  sorting = Sorting(recording, envelopes)
+  sorting = Sorting(recording, plan_of(envelopes))
   for neuron in 0..3 {
     sources = sorting.positions_of(:neuron(neuron)).map(position => truth.sources[position])
     expect sources[0] is not none and sources.all(source => source == sources[0])

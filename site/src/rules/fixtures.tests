@@ -1,5 +1,6 @@
 // Small recordings and envelopes for the rules' tests.
 import ./envelope { Bounds, Envelope }
+import ./plan { Plan }
 import ./recording { Recording, Spike }
 import ./units { Level, Time }
 
@@ -15,4 +16,15 @@ pub fn recording_of(rows: [(Time, Level, Level)]) -> Recording {
   })
 
   Recording(spikes, 30_000)
+}
+
+// An uncut plan with a neuron for each envelope.
+pub fn plan_of(envelopes: [Envelope]) -> Plan {
+  var made = Plan()
+  for envelope in envelopes { _ = made.add(envelope) }
+  made
+}
+
+pub fn envelopes_in(chosen: Plan, stretch: Size) -> List<Envelope> {
+  chosen.neurons.map(neuron => neuron.envelopes[stretch])
 }

@@ -13,14 +13,13 @@ pub fn label_all(recording: Recording, chosen: Plan) -> List<Labeled> {
   claim every i, spike in recording.spikes {
     result[i].number == spike.number
       and result[i].time == spike.time
-      and result[i].group == chosen.group_of(label_of(chosen.envelopes(), spike.samples))
+      and result[i].group == chosen.group_of(label_of(chosen, spike))
   }
 
-  envelopes = chosen.envelopes()
   recording.spikes.map(spike => Labeled {
     number: spike.number,
     time: spike.time,
-    group: chosen.group_of(label_of(envelopes, spike.samples)),
+    group: chosen.group_of(label_of(chosen, spike)),
   })
 }
 
@@ -50,7 +49,7 @@ pub fn to_csv(recording: Recording, chosen: Plan) -> Text {
   spec rows = csv.table_of(result, ',')
   claim rows.size == 1 + recording.spikes.size
   claim every i, spike in recording.spikes {
-    group = chosen.group_of(label_of(chosen.envelopes(), spike.samples))
+    group = chosen.group_of(label_of(chosen, spike))
     is_row_of(rows[i + 1], spike.number, spike.time, group)
   }
 

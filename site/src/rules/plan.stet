@@ -1,9 +1,10 @@
 // All that a person has decided about one recording. The labels and counts follow from it.
 import json { Json }
+import ./cuts { Cuts }
 import ./envelope { Envelope }
 import ./handle { Handle, spread }
 import ./pairs { Refractory }
-import ./recording { Recording }
+import ./recording { Recording, Spike }
 import ./sorting { Label }
 import ./units { Level }
 
@@ -18,17 +19,43 @@ pub table Detail | title: Str | handles_per_curve: Size {
   fine           | "Many"     | 24
 }
 
-// `peak` is the sample at which the family swings furthest. It always has handles.
-pub data Neuron is Json { key letter: Letter, peak: Size, envelope: Envelope }
+// `peak` is the sample at which the family swings furthest. It always has handles. There's an
+// envelope for each stretch.
+pub data Neuron is Json { key letter: Letter, peak: Size, envelopes: List<Envelope> }
 
-pub type Plan { pub readonly neurons: List<Neuron>, pub refractory: Refractory }
+pub type Plan {
+  pub readonly neurons: List<Neuron>,
+  pub readonly cuts: Cuts,
+  pub refractory: Refractory,
+}
   // No two neurons share a letter, so an exported label names just one.
   // allow(slow-guard): There are only eight letters, so a ninth neuron ends the check.
   claim every later in 0..@neurons.size {
     every earlier in 0..later { @neurons[earlier].letter != @neurons[later].letter }
   }
+  claim every neuron in @neurons { neuron.envelopes.size == @cuts.stretch_count() }
 
-pub Plan is Json
+pub Plan is Json {
+  version = 2
+
+  fn upgrade(take old: PlanV1) -> Plan {
+    neurons =
+      old.neurons.map(it => Neuron { letter: it.letter, peak: it.peak, envelopes: [it.envelope] })
+    Plan { neurons, cuts: Cuts(), refractory: old.refractory }
+  }
+}
+
+// A plan as it was saved before recordings could be cut.
+type PlanV1 { neurons: List<NeuronV1>, refractory: Refractory }
+  // allow(slow-guard): There are only eight letters, so a ninth neuron ends the check.
+  claim every later in 0..@neurons.size {
+    every earlier in 0..later { @neurons[earlier].letter != @neurons[later].letter }
+  }
+
+pub PlanV1 is Json
+
+data NeuronV1 { key letter: Letter, peak: Size, envelope: Envelope }
+pub NeuronV1 is Json
 
 pub fn Letter.title(self) -> Text { "Neuron {@name.upper_ascii()}" }
 
@@ -40,25 +67,26 @@ pub fn Group.title(self) -> Text {
   }
 }
 
-pub fn Neuron.handles(self, detail: Detail) -> List<Handle> {
-  spread(@envelope.bounds.size, @peak, detail.handles_per_curve)
+pub fn Neuron.handles(self, stretch: Size, detail: Detail) -> List<Handle> {
+  require stretch < @envelopes.size
+
+  spread(@envelopes[stretch].bounds.size, @peak, detail.handles_per_curve)
 }
 
-pub fn Plan.new() -> Plan { Plan { neurons: [], refractory: 2000 } }
+pub fn Plan.new() -> Plan { Plan { neurons: [], cuts: Cuts(), refractory: 2000 } }
 
-pub fn Plan.envelopes(self) -> List<Envelope> {
-  // A label names a neuron by its place, so each envelope has to be in its own neuron's place.
-  claim result.size == @neurons.size
-  claim every i, neuron in @neurons { result[i] == neuron.envelope }
+// Whether a spike fits the envelope that this neuron has in the spike's own stretch.
+pub fn Plan.holds(self, index: Size, spike: Spike) -> Bool {
+  require index < @neurons.size
 
-  @neurons.map(neuron => neuron.envelope)
+  @neurons[index].envelopes[@cuts.stretch_at(spike.time)].fits(spike.samples)
 }
 
 pub fn Plan.suits(self, recording: Recording) -> Bool {
-  @neurons.all(
-    neuron => neuron.peak < neuron.envelope.bounds.size
-      and neuron.envelope.bounds.size == recording.sample_count
-  )
+  @neurons.all(neuron => {
+    neuron.peak < recording.sample_count
+      and neuron.envelopes.all(envelope => envelope.bounds.size == recording.sample_count)
+  })
 }
 
 pub fn Plan.find(self, letter: Letter) -> Size? {
@@ -93,59 +121,75 @@ pub fn Plan.add(edit self, take envelope: Envelope) -> Letter? {
   claim (result is none) == every letter: Letter { before.any(neuron => neuron.letter == letter) }
   claim if result is none { @neurons == before }
 
-  // The new neuron comes last, and the others are as they were.
+  // The new neuron comes last, with these curves in every stretch. The others are as they were.
   claim if result is some(letter) {
     @neurons.size == before.size + 1
       and @neurons[..before.size] == before
       and @neurons[before.size].letter == letter
-      and @neurons[before.size].envelope == old envelope
+      and every own in @neurons[before.size].envelopes { own == old envelope }
   }
 
-  claim @refractory == old @refractory
+  claim @cuts == old @cuts and @refractory == old @refractory
 
   letter = try @free_letter()
   peak = envelope.bounds.find_max_by(bounds => (bounds.lower + bounds.upper).abs()) else 0
-  @neurons.push(Neuron { letter, peak, envelope })
+  @neurons.push(Neuron { letter, peak, envelopes: List.filled(@cuts.stretch_count(), envelope) })
   letter
 }
 
 pub fn Plan.remove(edit self, letter: Letter) {
   // Just that neuron goes, and the others keep their letters, their envelopes and their order.
   claim @neurons == (old @neurons).filter(neuron => neuron.letter != letter)
-  claim @refractory == old @refractory
+  claim @cuts == old @cuts and @refractory == old @refractory
 
   if @find(letter) is some(index) { @neurons.remove(index) }
 }
 
-// One neuron has this envelope, and all else is as it was in `before`.
-pub spec fn Plan.is_reshaped(self, before: Plan, index: Size, envelope: Envelope) -> Bool {
-  index < before.neurons.size
-    and @neurons == before.neurons.with_item_at(index, Neuron { ..before.neurons[index], envelope })
+// One neuron has this envelope in one stretch, and all else is as it was in `before`.
+pub spec fn Plan.is_reshaped(
+  self,
+  before: Plan,
+  index: Size,
+  stretch: Size,
+  envelope: Envelope,
+) -> Bool {
+  if index >= before.neurons.size or stretch >= before.cuts.stretch_count() { return false }
+  envelopes = before.neurons[index].envelopes.with_item_at(stretch, envelope)
+
+  @neurons == before.neurons.with_item_at(index, Neuron { ..before.neurons[index], envelopes })
+    and @cuts == before.cuts
     and @refractory == before.refractory
 }
 
-pub fn Plan.set_envelope(edit self, index: Size, envelope: Envelope) {
-  require index < @neurons.size
-  claim @envelopes() == (old @envelopes()).with_item_at(index, envelope)
-  claim @is_reshaped(old self, index, envelope)
+pub fn Plan.set_envelope(edit self, index: Size, stretch: Size, envelope: Envelope) {
+  require index < @neurons.size and stretch < @cuts.stretch_count()
+  claim @is_reshaped(old self, index, stretch, envelope)
 
-  @neurons[index].envelope = envelope
+  @neurons[index].envelopes[stretch] = envelope
 }
 
 // This is how a handle is moved by hand, whether it's dragged, nudged or given a voltage.
-pub fn Plan.place(edit self, index: Size, handle: Handle, level: Level) {
-  require index < @neurons.size and handle.sample < @neurons[index].envelope.bounds.size
-  claim @is_reshaped(old self, index, (old @neurons)[index].envelope.placed(handle, level))
+pub fn Plan.place(edit self, index: Size, stretch: Size, handle: Handle, level: Level) {
+  require index < @neurons.size and stretch < @cuts.stretch_count()
+  require handle.sample < @neurons[index].envelopes[stretch].bounds.size
+  spec before = (old @neurons)[index].envelopes[stretch]
+  claim @is_reshaped(old self, index, stretch, before.placed(handle, level))
 
-  @set_envelope(index, @neurons[index].envelope.placed(handle, level))
+  @set_envelope(index, stretch, @neurons[index].envelopes[stretch].placed(handle, level))
 }
 
 // Moving one of the handles on the screen never shifts another that a person has already set.
-pub proof fn moves_no_other_handle(neuron: Neuron, detail: Detail, handle: Handle, level: Level) {
-  require neuron.handles(detail).has(handle)
+pub proof fn moves_no_other_handle(
+  neuron: Neuron,
+  stretch: Size,
+  detail: Detail,
+  handle: Handle,
+  level: Level,
+) {
+  require stretch < neuron.envelopes.size and neuron.handles(stretch, detail).has(handle)
 
-  claim every other in neuron.handles(detail) {
-    other == handle
-      or neuron.envelope.placed(handle, level).level_at(other) == neuron.envelope.level_at(other)
+  spec envelope = neuron.envelopes[stretch]
+  claim every other in neuron.handles(stretch, detail) {
+    other == handle or envelope.placed(handle, level).level_at(other) == envelope.level_at(other)
   }
 }

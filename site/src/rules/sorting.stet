@@ -1,30 +1,31 @@
 // Gives each spike exactly one label, and counts the labels.
 import ./envelope { Envelope }
+import ./plan { Plan }
 import ./recording { Recording, Spike }
-import ./units { Level, Time }
+import ./units { Time }
 
-// A neuron is known here by its envelope's place in the list.
+// A neuron is known here by its place in the plan.
 pub type Label = neuron(Size) | ambiguous | unsorted
 
-pub fn label_of(envelopes: [Envelope], samples: [Level]) -> Label {
+// Only the envelopes of the spike's own stretch count.
+pub fn label_of(chosen: Plan, spike: Spike) -> Label {
   // A spike that fits two envelopes is always ambiguous, and no other spike is.
-  claim (result == :ambiguous) == any second in 0..envelopes.size {
-    any first in 0..second {
-      envelopes[first].fits(samples) and envelopes[second].fits(samples)
-    }
+  claim (result == :ambiguous) == any second in 0..chosen.neurons.size {
+    any first in 0..second { chosen.holds(first, spike) and chosen.holds(second, spike) }
   }
 
-  claim (result == :unsorted) == every envelope in envelopes { not envelope.fits(samples) }
+  claim (result == :unsorted) == every i in 0..chosen.neurons.size { not chosen.holds(i, spike) }
 
   // No neuron is given a spike that leaves its curves, or that could be another neuron's.
   claim if result is :neuron(owner) {
-    owner < envelopes.size
-      and every i, envelope in envelopes { envelope.fits(samples) == (i == owner) }
+    owner < chosen.neurons.size
+      and every i in 0..chosen.neurons.size { chosen.holds(i, spike) == (i == owner) }
   }
 
+  stretch = chosen.cuts.stretch_at(spike.time)
   var label = Label.unsorted
-  for i, envelope in envelopes {
-    if not envelope.fits(samples) { continue }
+  for i, neuron in chosen.neurons {
+    if not neuron.envelopes[stretch].fits(spike.samples) { continue }
     if label != :unsorted { return :ambiguous }
     label = :neuron(i)
   }
@@ -32,11 +33,24 @@ pub fn label_of(envelopes: [Envelope], samples: [Level]) -> Label {
   label
 }
 
+// Reshaping curves in one stretch changes no label in another.
+pub proof fn reshaping_stays_in_its_stretch(
+  before: Plan,
+  after: Plan,
+  index: Size,
+  stretch: Size,
+  envelope: Envelope,
+  spike: Spike,
+) {
+  require after.is_reshaped(before, index, stretch, envelope)
+  require before.cuts.stretch_at(spike.time) != stretch
+
+  claim label_of(after, spike) == label_of(before, spike)
+}
+
 // When a neuron fired. Ambiguous spikes are in nobody's train.
-pub spec fn train_of(spikes: [Spike], envelopes: [Envelope], neuron: Size) -> [Time] {
-  spikes
-    .filter(spike => label_of(envelopes, spike.samples) == :neuron(neuron))
-    .map(spike => spike.time)
+pub spec fn train_of(spikes: [Spike], chosen: Plan, neuron: Size) -> [Time] {
+  spikes.filter(spike => label_of(chosen, spike) == :neuron(neuron)).map(spike => spike.time)
 }
 
 // `labels` has a label for each of a recording's spikes, and `trains` has each neuron's times.
@@ -53,15 +67,15 @@ pub type Sorting {
   // Every spike is counted exactly once.
   claim @trains.sum(train => Int(train.size)) + @ambiguous + @unsorted == @labels.size
 
-pub fn Sorting.new(recording: Recording, envelopes: [Envelope]) -> Sorting {
-  claim result.labels == recording.spikes.map(spike => label_of(envelopes, spike.samples))
-  claim result.trains.size == envelopes.size
-  claim every i, train in result.trains { train == train_of(recording.spikes, envelopes, i) }
+pub fn Sorting.new(recording: Recording, chosen: Plan) -> Sorting {
+  claim result.labels == recording.spikes.map(spike => label_of(chosen, spike))
+  claim result.trains.size == chosen.neurons.size
+  claim every i, train in result.trains { train == train_of(recording.spikes, chosen, i) }
 
   var labels = List<Label>(), ambiguous = 0, unsorted = 0
-  var trains = List.filled(envelopes.size, List<Time>())
+  var trains = List.filled(chosen.neurons.size, List<Time>())
   for spike in recording.spikes {
-    label = label_of(envelopes, spike.samples)
+    label = label_of(chosen, spike)
     labels.push(label)
     match label {
       :neuron(owner) => trains[owner].push(spike.time)

@@ -1,3 +1,4 @@
+import ./fixtures { envelopes_in, plan_of }
 import ./pairs { count_pairs }
 import ./sorting { Sorting }
 import ./suggest { suggest }
@@ -5,13 +6,11 @@ import ./suggest { suggest }
 test "the opening scene's first suggestion parts the two cells that neuron A mixes" {
   Subject { recording, truth, first_plan, .. } = from_scene(:look_alikes)
   sources = truth?.sources else panic("the scene is made up")
-  var envelopes = first_plan.envelopes()
-  pairs = Sorting(recording, envelopes).trains.map(train => count_pairs(train, 2000))
+  pairs = Sorting(recording, first_plan).trains.map(train => count_pairs(train, 2000))
   expect pairs[0] > 30 and pairs[1] == 0
 
-  best = suggest(recording, envelopes, 0, first_plan.neurons[0].handles(:medium), 2000)[0]
-  envelopes[0] = best.envelope
-  kept = Sorting(recording, envelopes).positions_of(:neuron(0))
+  best = suggest(recording, first_plan, 0, 0, first_plan.neurons[0].handles(0, :medium))[0]
+  kept = Sorting(recording, best.after).positions_of(:neuron(0))
 
   // A suggestion stops at the last pair that it removes, so a few intruders that have none stay.
   percent_kept = [0, 1].map(cell => {
@@ -24,9 +23,9 @@ test "the opening scene's first suggestion parts the two cells that neuron A mix
 
 test "reaching a suggestion's voltage a microvolt at a time removes what it stated" {
   Subject { recording, first_plan, .. } = from_scene(:look_alikes)
-  envelopes = first_plan.envelopes()
-  before = Sorting(recording, envelopes).trains[0]
-  for offered in suggest(recording, envelopes, 0, first_plan.neurons[0].handles(:medium), 2000) {
+  envelopes = envelopes_in(first_plan, 0)
+  before = Sorting(recording, first_plan).trains[0]
+  for offered in suggest(recording, first_plan, 0, 0, first_plan.neurons[0].handles(0, :medium)) {
     handle = offered.move.handle
     var nudged = envelopes[0]
     while nudged.level_at(handle) != offered.level {
@@ -34,7 +33,7 @@ test "reaching a suggestion's voltage a microvolt at a time removes what it stat
       nudged = nudged.placed(handle, level + (offered.level - level).clamp(-10, 10))
     }
 
-    after = Sorting(recording, [nudged, envelopes[1]]).trains[0]
+    after = Sorting(recording, plan_of([nudged, envelopes[1]])).trains[0]
     expect before.size - after.size == offered.spikes_removed
     expect count_pairs(before, 2000) - count_pairs(after, 2000) == offered.pairs_removed
   }

@@ -13,71 +13,78 @@ import ./units { Level }
 const max_suggestions = 3
 
 // One of a neuron's spikes. The members from `close_from` up to `close_to`, which include this one,
-// are within the refractory period of it.
-data Member { position: Size, close_from: Int, close_to: Int }
+// are within the refractory period of it, whatever their stretch. `index` is its own place.
+data Member { index: Size, position: Size, close_from: Int, close_to: Int }
 
 data Candidate { handle: Handle, depth: Depth, merit: F64 }
 
-// What the page offers for the neuron at `index`, when its handles are shown at this detail.
+// What the page offers for the neuron at `index` in one stretch, when its handles are shown at this
+// detail.
 pub fn suggest_for(
   recording: Recording,
   chosen: Plan,
   index: Size,
+  stretch: Size,
   detail: Detail,
 ) -> List<Tightening> {
-  require index < chosen.neurons.size
+  require index < chosen.neurons.size and stretch < chosen.cuts.stretch_count()
   claim every suggestion in result {
     suggestion.move.neuron == index
-      and chosen.neurons[index].handles(detail).has(suggestion.move.handle)
-      and suggestion.is_exact(recording.spikes, chosen.envelopes(), chosen.refractory)
-      and is_useful(suggestion, recording, chosen.envelopes())
+      and suggestion.move.stretch == stretch
+      and chosen.neurons[index].handles(stretch, detail).has(suggestion.move.handle)
+      and suggestion.is_exact(recording.spikes, chosen)
+      and is_useful(suggestion, recording, chosen)
   }
 
-  handles = chosen.neurons[index].handles(detail)
-  suggest(recording, chosen.envelopes(), index, handles, chosen.refractory)
+  suggest(recording, chosen, index, stretch, chosen.neurons[index].handles(stretch, detail))
 }
 
 // It removes a pair, and leaves its neuron a spike.
-pub spec fn is_useful(suggestion: Tightening, recording: Recording, envelopes: [Envelope]) -> Bool {
+pub spec fn is_useful(suggestion: Tightening, recording: Recording, chosen: Plan) -> Bool {
   suggestion.pairs_removed >= 1
-    and suggestion.spikes_removed
-      < train_of(recording.spikes, envelopes, suggestion.move.neuron).size
+    and suggestion.spikes_removed < train_of(recording.spikes, chosen, suggestion.move.neuron).size
 }
 
-// The best few tightenings of one neuron, each for a different handle, with the best one first.
+// The best few tightenings of one neuron in one stretch, each for a different handle, with the best
+// one first. They're judged by what they do to the whole recording.
 pub fn suggest(
   recording: Recording,
-  envelopes: [Envelope],
+  chosen: Plan,
   neuron: Size,
+  stretch: Size,
   handles: [Handle],
-  limit: Refractory,
 ) -> List<Tightening> {
-  require neuron < envelopes.size
+  require neuron < chosen.neurons.size and stretch < chosen.cuts.stretch_count()
   claim every suggestion in result {
-    suggestion.move.neuron == neuron and suggestion.is_exact(recording.spikes, envelopes, limit)
+    suggestion.move.neuron == neuron
+      and suggestion.move.stretch == stretch
+      and suggestion.is_exact(recording.spikes, chosen)
   }
 
   claim result.size <= 3
   claim every suggestion in result {
-    handles.has(suggestion.move.handle) and is_useful(suggestion, recording, envelopes)
+    handles.has(suggestion.move.handle) and is_useful(suggestion, recording, chosen)
   }
 
-  sorting = Sorting(recording, envelopes)
-  pairs = count_pairs(sorting.trains[neuron], limit)
+  sorting = Sorting(recording, chosen)
+  spikes = sorting.trains[neuron].size
+  pairs = count_pairs(sorting.trains[neuron], chosen.refractory)
   if pairs == 0 { return [] }
 
-  members = members_of(sorting, neuron, limit)
+  envelope = chosen.neurons[neuron].envelopes[stretch]
+  (from, to) = chosen.cuts.positions_of(recording, stretch)
+  members = members_of(sorting, neuron, chosen.refractory).filter(it => from <= it.position < to)
   candidates = handles
-    .filter_map(handle => best_depth(recording, envelopes[neuron], handle, members, pairs))
+    .filter_map(handle => best_depth(recording, envelope, handle, members, spikes, pairs))
     .sorted_by(candidate => -candidate.merit)
 
   var suggestions = List<Tightening>()
   for candidate in candidates.first_items(max_suggestions) {
-    move = Move { neuron, handle: candidate.handle, depth: candidate.depth }
-    tightening = Tightening(recording, envelopes, move, limit)
+    move = Move { neuron, stretch, handle: candidate.handle, depth: candidate.depth }
+    tightening = Tightening(recording, chosen, move)
 
     // The search isn't proved, so the exact figures have the last word.
-    if tightening.pairs_removed > 0 and tightening.spikes_removed < sorting.trains[neuron].size {
+    if tightening.pairs_removed > 0 and tightening.spikes_removed < spikes {
       suggestions.push(tightening)
     }
   }
@@ -100,6 +107,7 @@ fn members_of(sorting: Sorting, neuron: Size, limit: Refractory) -> List<Member>
   times = sorting.trains[neuron]
   positions = sorting.positions_of(:neuron(neuron))
   List.filled_by(times.size, i => Member {
+    index: i,
     position: positions[i],
     close_from: times.partition_point(time => times[i] - time >= limit),
     close_to: times.partition_point(time => time - times[i] < limit),
@@ -107,26 +115,28 @@ fn members_of(sorting: Sorting, neuron: Size, limit: Refractory) -> List<Member>
 }
 
 // Pushes one handle inward, past one spike after another, and stops where the merit is highest.
+// `members` are those in the handle's stretch, and the two counts are the whole neuron's.
 fn best_depth(
   recording: Recording,
   envelope: Envelope,
   handle: Handle,
   members: [Member],
+  spikes: Size,
   pairs: Int,
 ) -> Candidate? {
   claim if result is some(found) { found.handle == handle }
 
   exits = exits_in_order(recording, envelope, handle, members)
   var best: Candidate? = none
-  var gone = Marks(members.size), pairs_removed = 0
-  for done, (depth, index) in exits {
-    Member { close_from, close_to, .. } = members[index]
+  var gone = Marks(spikes), pairs_removed = 0
+  for done, (depth, member) in exits {
+    Member { index, close_from, close_to, .. } = members[member]
     gone.mark(index)
     pairs_removed += close_to - close_from - gone.count_between(close_from, close_to)
 
     // Spikes that leave at the same depth leave together.
     if exits.get(done + 1) is some((next_depth, _)) and next_depth == depth { continue }
-    merit = merit_of(done + 1, members.size, pairs_removed, pairs)
+    merit = merit_of(done + 1, spikes, pairs_removed, pairs)
     if merit > (best?.merit else 0.0) { best = Candidate { handle, depth, merit } }
   }
 
@@ -185,24 +195,25 @@ pub fn keeps_its_word(
   recording: Recording,
   chosen: Plan,
   index: Size,
+  stretch: Size,
   detail: Detail,
   rank: Size,
 ) -> Bool {
-  require index < chosen.neurons.size
+  require index < chosen.neurons.size and stretch < chosen.cuts.stretch_count()
   claim result
 
-  offered = suggest_for(recording, chosen, index, detail)
+  offered = suggest_for(recording, chosen, index, stretch, detail)
   suggestion = offered.get(rank) else return true
   var followed = copy chosen
-  followed.place(index, suggestion.move.handle, suggestion.level)
+  followed.place(index, stretch, suggestion.move.handle, suggestion.level)
 
-  before = Sorting(recording, chosen.envelopes()).trains[index]
-  after = Sorting(recording, followed.envelopes()).trains[index]
+  before = Sorting(recording, chosen).trains[index]
+  after = Sorting(recording, followed).trains[index]
   pairs_before = count_pairs(before, chosen.refractory)
   pairs_after = count_pairs(after, followed.refractory)
 
-  prove followed.envelopes() == chosen.envelopes().with_item_at(index, suggestion.envelope)
-  proof count_drops_by_those_lost(recording.spikes, chosen.envelopes(), index, suggestion.envelope)
+  prove followed == suggestion.after
+  proof count_drops_by_those_lost(recording.spikes, chosen, followed, index, stretch)
   before.size - after.size == suggestion.spikes_removed
     and pairs_before - pairs_after == suggestion.pairs_removed
     and pairs_after < pairs_before

@@ -1,6 +1,6 @@
 import random
 import ./envelope { Bounds }
-import ./fixtures { flat, recording_of }
+import ./fixtures { flat, plan_of, recording_of }
 import ./handle { spread }
 import ./recording { Spike }
 import ./units { Time }
@@ -14,19 +14,20 @@ fn mixture() -> Recording {
 }
 
 test "the best suggestion cuts off the intruders, and goes no further" {
-  best = suggest(mixture(), [flat(0, 20)], 0, spread(2, 0, 2), 2000)[0]
+  best = suggest(mixture(), plan_of([flat(0, 20)]), 0, 0, spread(2, 0, 2))[0]
   expect best.move.handle == Handle { side: :upper, sample: 0, reach: 1 }
   expect best.envelope.curve(:upper) == [14, 20]
   expect (best.spikes_removed, best.pairs_removed) == (4, 3)
 }
 
 test "a neuron with no pairs, or no spikes, gets no suggestions" {
-  expect suggest(mixture(), [each(flat(0, 10), flat(50, 60))], 0, spread(2, 0, 2), 2000).is_empty()
+  expect suggest(mixture(), plan_of([each(flat(0, 10), flat(50, 60))]), 0, 0, spread(2, 0, 2))
+    .is_empty()
 }
 
 test "emptying a neuron is never suggested" {
   twins = recording_of([(0, 5, 5), (100, 5, 5)])
-  expect suggest(twins, [flat(0, 20)], 0, spread(2, 0, 2), 2000).is_empty()
+  expect suggest(twins, plan_of([flat(0, 20)]), 0, 0, spread(2, 0, 2)).is_empty()
 }
 
 test "no depth of any handle has more merit than the first suggestion" (seed: u16) {
@@ -38,21 +39,21 @@ test "no depth of any handle has more merit than the first suggestion" (seed: u1
   })
 
   recording = Recording(spikes, 30_000)
-  envelopes = [flat(0, 8, sample_count: 4), flat(3, 9, sample_count: 4)]
+  chosen = plan_of([flat(0, 8, sample_count: 4), flat(3, 9, sample_count: 4)])
   handles = spread(4, 1, 2)
-  train = Sorting(recording, envelopes).trains[0]
+  train = Sorting(recording, chosen).trains[0]
   pairs = count_pairs(train, 2000)
 
   var best = 0.0
   for handle in handles {
     for depth in 0..=8 {
-      tried = Tightening(recording, envelopes, Move { neuron: 0, handle, depth }, 2000)
+      tried = Tightening(recording, chosen, Move { neuron: 0, stretch: 0, handle, depth })
       if tried.pairs_removed == 0 { continue }
       best = max(best, merit_of(tried.spikes_removed, train.size, tried.pairs_removed, pairs))
     }
   }
 
-  merits = suggest(recording, envelopes, 0, handles, 2000)
+  merits = suggest(recording, chosen, 0, 0, handles)
     .map(found => merit_of(found.spikes_removed, train.size, found.pairs_removed, pairs))
   expect (merits.first() else 0.0) == best
   expect merits.all(merit => merit > 0.0)
@@ -64,11 +65,11 @@ test "a move that does a little worse than dropping spikes at random isn't offer
     (0, 5, 5), (0, 5, 5), (0, 5, 5), (0, 5, 5), (0, 5, 5), (0, 5, 5), (2000, 5, 5), (3000, 5, 5),
     (1000, 15, 5), (3000, 15, 5),
   ])
-  move = Move { neuron: 0, handle: spread(2, 0, 2)[0], depth: 6 }
-  worse = Tightening(recording, [flat(0, 20)], move, 2000)
-  expect count_pairs(Sorting(recording, [flat(0, 20)]).trains[0], 2000) == 25
+  move = Move { neuron: 0, stretch: 0, handle: spread(2, 0, 2)[0], depth: 6 }
+  worse = Tightening(recording, plan_of([flat(0, 20)]), move)
+  expect count_pairs(Sorting(recording, plan_of([flat(0, 20)])).trains[0], 2000) == 25
   expect (worse.spikes_removed, worse.pairs_removed) == (2, 9)
-  offered = suggest(recording, [flat(0, 20)], 0, spread(2, 0, 2), 2000)
+  offered = suggest(recording, plan_of([flat(0, 20)]), 0, 0, spread(2, 0, 2))
   expect offered.map(it => (it.spikes_removed, it.pairs_removed)) == [(8, 25)]
 }
 
@@ -113,7 +114,8 @@ test "with uneven curves too, the suggestions are the three best handles at thei
     }
   }
 
-  moves = suggest(Recording(spikes, 30_000), [own, other], 0, handles, 2000).map(it => it.move)
+  moves =
+    suggest(Recording(spikes, 30_000), plan_of([own, other]), 0, 0, handles).map(it => it.move)
   expect Set.of(moves.map(move => move.handle)).size == moves.size
   expect moves.all(move => best.get(move.handle)?.0 == move.depth)
   expect moves.filter_map(move => best.get(move.handle)?.1)
@@ -123,7 +125,7 @@ test "with uneven curves too, the suggestions are the three best handles at thei
 test "a move that any spikes would match isn't offered" {
   // Whichever spike of a burst of three is dropped, two of the pairs go, and one is left.
   burst = recording_of([(0, 5, 5), (500, 9, 5), (1000, 12, 5)])
-  expect suggest(burst, [flat(0, 20)], 0, spread(2, 0, 2), 2000).is_empty()
+  expect suggest(burst, plan_of([flat(0, 20)]), 0, 0, spread(2, 0, 2)).is_empty()
 }
 
 test "a suggestion removes more pairs than the average way of dropping as many spikes" (seed: u16) {
@@ -137,7 +139,7 @@ test "a suggestion removes more pairs than the average way of dropping as many s
   for spike in recording.spikes { choices += choices.map(kept => kept + [spike.time]) }
 
   pairs = pairs_among(recording.spikes.map(spike => spike.time))
-  for offered in suggest(recording, [flat(0, 8)], 0, spread(2, 0, 2), 2000) {
+  for offered in suggest(recording, plan_of([flat(0, 8)]), 0, 0, spread(2, 0, 2)) {
     alike = choices.filter(kept => kept.size == rows.size - offered.spikes_removed)
     expect offered.pairs_removed * alike.size > alike.sum(kept => pairs - pairs_among(kept))
   }

@@ -3,6 +3,7 @@
 import ./envelope { Envelope }
 import ./handle { Handle }
 import ./pairs { Refractory, count_pairs, pairs_within }
+import ./plan { Plan }
 import ./recording { Recording, Spike }
 import ./sorting { Label, Sorting, label_of, train_of }
 import ./units { Level, max_level }
@@ -10,14 +11,15 @@ import ./units { Level, max_level }
 // How far a handle goes toward the other curve, in levels.
 pub type Depth = Int where 0 <= it <= 2 * max_level
 
-pub data Move { neuron: Size, handle: Handle, depth: Depth }
+pub data Move { neuron: Size, stretch: Size, handle: Handle, depth: Depth }
 
 pub type Tightening {
   pub readonly move: Move,
 
-  // The voltage that the handle goes to, and the envelope that this makes.
+  // The voltage that the handle goes to, and the envelope and the plan that this makes.
   pub readonly level: Level,
   pub readonly envelope: Envelope,
+  pub readonly after: Plan,
   pub readonly spikes_removed: Int,
   pub readonly pairs_removed: Int,
 
@@ -28,64 +30,53 @@ pub type Tightening {
 }
 
 // Moving the handle to the stated voltage makes this tightening's envelope, and the figures are
-// what would happen if that took its place among `before`.
-pub spec fn Tightening.is_exact(self, spikes: [Spike], before: [Envelope], limit: Int) -> Bool {
-  neuron = @move.neuron
-  if neuron >= before.size or @move.handle.sample >= before[neuron].bounds.size { return false }
-  after = before.with_item_at(neuron, @envelope)
+// what would happen if that took its place in `before`.
+pub spec fn Tightening.is_exact(self, spikes: [Spike], before: Plan) -> Bool {
+  Move { neuron, stretch, handle, .. } = @move
+  if not @after.is_reshaped(before, neuron, stretch, @envelope) { return false }
+  looser = before.neurons[neuron].envelopes[stretch]
 
-  @envelope == before[neuron].placed(@move.handle, @level)
-    and @envelope.level_at(@move.handle) == @level
-    and @envelope.is_inside(before[neuron])
-    and @spikes_removed == spikes_losing(:neuron(neuron), spikes, before, after)
-    and @handed_over == spikes_losing(:ambiguous, spikes, before, after)
-    and @pairs_removed == -pairs_gained(neuron, spikes, before, after, limit)
-    and @pairs_added_elsewhere == range_list(0, before.size).sum(other => {
-      if other == neuron { 0 } else { pairs_gained(other, spikes, before, after, limit) }
+  handle.sample < looser.bounds.size
+    and @envelope == looser.placed(handle, @level)
+    and @envelope.level_at(handle) == @level
+    and @envelope.is_inside(looser)
+    and @spikes_removed == spikes_losing(:neuron(neuron), spikes, before, @after)
+    and @handed_over == spikes_losing(:ambiguous, spikes, before, @after)
+    and @pairs_removed == -pairs_gained(neuron, spikes, before, @after)
+    and @pairs_added_elsewhere == range_list(0, before.neurons.size).sum(other => {
+      if other == neuron { 0 } else { pairs_gained(other, spikes, before, @after) }
     })
 }
 
-spec fn spikes_losing(label: Label, spikes: [Spike], before: [Envelope], after: [Envelope]) -> Int {
-  spikes.count(spike => {
-    label_of(before, spike.samples) == label and label_of(after, spike.samples) != label
-  })
+spec fn spikes_losing(label: Label, spikes: [Spike], before: Plan, after: Plan) -> Int {
+  spikes.count(spike => label_of(before, spike) == label and label_of(after, spike) != label)
 }
 
-spec fn pairs_gained(
-  neuron: Size,
-  spikes: [Spike],
-  before: [Envelope],
-  after: [Envelope],
-  limit: Int,
-) -> Int {
-  pairs_within(train_of(spikes, after, neuron), limit)
-    - pairs_within(train_of(spikes, before, neuron), limit)
+spec fn pairs_gained(neuron: Size, spikes: [Spike], before: Plan, after: Plan) -> Int {
+  pairs_within(train_of(spikes, after, neuron), before.refractory)
+    - pairs_within(train_of(spikes, before, neuron), before.refractory)
 }
 
-pub fn Tightening.new(
-  recording: Recording,
-  envelopes: [Envelope],
-  move: Move,
-  limit: Refractory,
-) -> Tightening {
-  require move.neuron < envelopes.size and move.handle.sample < envelopes[move.neuron].bounds.size
+pub fn Tightening.new(recording: Recording, chosen: Plan, move: Move) -> Tightening {
+  require move.neuron < chosen.neurons.size and move.stretch < chosen.cuts.stretch_count()
+  require move.handle.sample < chosen.neurons[move.neuron].envelopes[move.stretch].bounds.size
   claim result.move == move
-  claim result.is_exact(recording.spikes, envelopes, limit)
+  claim result.is_exact(recording.spikes, chosen)
 
   side = move.handle.side
-  bounds = envelopes[move.neuron].bounds[move.handle.sample]
-  level = bounds.moved(side, move.depth * side.inward).level(side)
-  envelope = envelopes[move.neuron].placed(move.handle, level)
-  var tightened = envelopes.list()
-  tightened[move.neuron] = envelope
-  before = Sorting(recording, envelopes)
+  looser = chosen.neurons[move.neuron].envelopes[move.stretch]
+  level = looser.bounds[move.handle.sample].moved(side, move.depth * side.inward).level(side)
+  envelope = looser.placed(move.handle, level)
+  var tightened = chosen
+  tightened.set_envelope(move.neuron, move.stretch, envelope)
+  before = Sorting(recording, chosen)
   after = Sorting(recording, tightened)
 
   own = Label.neuron(move.neuron)
   var spikes_removed = 0, handed_over = 0
   for i in 0..recording.spikes.size {
-    invariant spikes_removed == spikes_losing(own, recording.spikes[..i], envelopes, tightened)
-    invariant handed_over == spikes_losing(:ambiguous, recording.spikes[..i], envelopes, tightened)
+    invariant spikes_removed == spikes_losing(own, recording.spikes[..i], chosen, tightened)
+    invariant handed_over == spikes_losing(:ambiguous, recording.spikes[..i], chosen, tightened)
 
     if before.labels[i] == after.labels[i] { continue }
     if before.labels[i] == own { spikes_removed += 1 }
@@ -93,25 +84,26 @@ pub fn Tightening.new(
   }
 
   var pairs_added_elsewhere = 0
-  for neuron in 0..envelopes.size {
+  for neuron in 0..chosen.neurons.size {
     invariant pairs_added_elsewhere == range_list(0, neuron).sum(other => {
       if other == move.neuron {
         0
       } else {
-        pairs_gained(other, recording.spikes, envelopes, tightened, limit)
+        pairs_gained(other, recording.spikes, chosen, tightened)
       }
     })
 
     if neuron != move.neuron {
-      pairs_added_elsewhere += change_in_pairs(neuron, before, after, limit)
+      pairs_added_elsewhere += change_in_pairs(neuron, before, after, chosen.refractory)
     }
   }
 
-  pairs_removed = -change_in_pairs(move.neuron, before, after, limit)
+  pairs_removed = -change_in_pairs(move.neuron, before, after, chosen.refractory)
   Tightening {
     move,
     level,
     envelope,
+    after: tightened,
     spikes_removed,
     pairs_removed,
     handed_over,
@@ -123,18 +115,28 @@ fn change_in_pairs(neuron: Size, before: Sorting, after: Sorting, limit: Refract
   count_pairs(after.trains[neuron], limit) - count_pairs(before.trains[neuron], limit)
 }
 
+// `after` is `before`, but for one envelope that has been made tighter.
+pub spec fn is_tightened(before: Plan, after: Plan, neuron: Size, stretch: Size) -> Bool {
+  if neuron >= after.neurons.size or stretch >= after.cuts.stretch_count() { return false }
+  tighter = after.neurons[neuron].envelopes[stretch]
+
+  after.is_reshaped(before, neuron, stretch, tighter)
+    and tighter.is_inside(before.neurons[neuron].envelopes[stretch])
+}
+
 // Tightening does no harm that its figures leave out. Its neuron gains no spike, no other neuron
 // loses one, and an unsorted spike stays unsorted.
 pub proof fn has_no_other_effect(
-  before: [Envelope],
+  before: Plan,
+  after: Plan,
   neuron: Size,
-  tighter: Envelope,
-  samples: [Level],
+  stretch: Size,
+  spike: Spike,
 ) {
-  require neuron < before.size and tighter.is_inside(before[neuron])
+  require is_tightened(before, after, neuron, stretch)
 
-  spec was = label_of(before, samples)
-  spec now = label_of(before.with_item_at(neuron, tighter), samples)
+  spec was = label_of(before, spike)
+  spec now = label_of(after, spike)
   claim now == was
     or (was == :neuron(neuron) and now == :unsorted)
     or (was == :ambiguous and now is :neuron(other) and other != neuron)
@@ -143,18 +145,18 @@ pub proof fn has_no_other_effect(
 // So the spikes that a neuron loses are just what its count drops by.
 pub proof fn count_drops_by_those_lost(
   spikes: [Spike],
-  before: [Envelope],
+  before: Plan,
+  after: Plan,
   neuron: Size,
-  tighter: Envelope,
+  stretch: Size,
 ) {
-  require neuron < before.size and tighter.is_inside(before[neuron])
+  require is_tightened(before, after, neuron, stretch)
 
-  spec after = before.with_item_at(neuron, tighter)
   claim train_of(spikes, after, neuron).size
     == train_of(spikes, before, neuron).size - spikes_losing(:neuron(neuron), spikes, before, after)
 
   if spikes.last() is some(last) {
-    count_drops_by_those_lost(spikes[..spikes.size - 1], before, neuron, tighter)
-    has_no_other_effect(before, neuron, tighter, last.samples)
+    count_drops_by_those_lost(spikes[..spikes.size - 1], before, after, neuron, stretch)
+    has_no_other_effect(before, after, neuron, stretch, last)
   }
 }

@@ -7,7 +7,8 @@ import ./display
 var pointed_at: Move? = none
 
 pub live suggestions: List<Tightening> = match bench.index {
-  some(index) => suggest_for(bench.opened.recording, bench.settled, index, display.detail)
+  some(index) =>
+    suggest_for(bench.opened.recording, bench.settled, index, bench.stretch, display.detail)
   none => []
 }
 
@@ -22,7 +23,7 @@ pub fn preview(move: Move?) { @pointed_at = move }
 
 pub fn apply(suggestion: Tightening) {
   @pointed_at = none
-  Move { neuron, handle, .. } = suggestion.move
-  bench.change(plan => plan.place(neuron, handle, suggestion.level))
+  Move { neuron, stretch, handle, .. } = suggestion.move
+  bench.change(plan => plan.place(neuron, stretch, handle, suggestion.level))
   bench.inspect(:handle(handle))
 }

@@ -1,11 +1,12 @@
 // The recording that's open, and the person's plan for it. All the figures are derived from those.
 import extra/undo
+import ../rules/envelope { Envelope }
 import ../rules/handle { Handle }
 import ../rules/pairs { count_pairs }
 import ../rules/plan { Group, Neuron, Plan }
 import ../rules/sorting { Sorting }
 import ../rules/subject { Subject, from_scene }
-import ../rules/units { Level }
+import ../rules/units { Level, Time, max_time }
 import ./shelf
 
 // What's being looked at closely. A spike is known by its position in the recording.
@@ -23,6 +24,10 @@ pub var history = undo.History<Plan>.new()
 pub var inspected = Inspected.nothing
 var chosen = Group.neuron(:a)
 
+// The chosen stretch is the one that has this moment, so it outlasts any change to the cuts.
+var chosen_moment: Time = -max_time
+pub live stretch = @settled.cuts.stretch_at(@chosen_moment)
+
 // The plan as it would be if the handle that's held were let go.
 pub live current = if @drag is some(drag) {
   with_handle_at(drag.handle, drag.level)
@@ -30,7 +35,7 @@ pub live current = if @drag is some(drag) {
   @settled
 }
 
-pub live sorted = Sorting(@opened.recording, @current.envelopes())
+pub live sorted = Sorting(@opened.recording, @current)
 pub live pair_counts = @sorted.trains.map(train => count_pairs(train, @current.refractory))
 
 // If the chosen neuron has gone, the first one is selected in its place, or else the unsorted
@@ -42,13 +47,16 @@ pub live selected = if @settled.groups().has(@chosen) { @chosen } else { @fallba
 pub live index: Size? = if @selected is :neuron(letter) { @settled.find(letter) } else { none }
 pub live neuron: Neuron? = @index.map(it => @current.neurons[it])
 
+// Its curves in the chosen stretch.
+pub live curves: Envelope? = @neuron?.envelopes[@stretch]
+
 // The positions of the selected group's spikes.
 pub live members = @sorted.positions_of(match @index {
   some(it) => :neuron(it)
   none => if @selected == :ambiguous { :ambiguous } else { :unsorted }
 })
 
-live sorted_before_drag = Sorting(@opened.recording, @settled.envelopes())
+live sorted_before_drag = Sorting(@opened.recording, @settled)
 
 // The spikes and the suspicious pairs that the selected neuron has gained in this drag.
 pub live drag_effect: (Int, Int)? = if @drag is not none and @index is some(index) {
@@ -122,14 +130,14 @@ pub fn step_forward() {
 
 fn with_handle_at(handle: Handle, level: Level) -> Plan {
   var next = @settled
-  if @index is some(index) { next.place(index, handle, level) }
+  if @index is some(index) { next.place(index, @stretch, handle, level) }
   next
 }
 
 pub fn place(handle: Handle, level: Level) { change_to(with_handle_at(handle, level)) }
 
 pub fn begin_drag(handle: Handle) {
-  level = @neuron?.envelope.level_at(handle) else return
+  level = @curves?.level_at(handle) else return
   @inspected = :handle(handle)
   @drag = Drag { handle, level }
 }

@@ -11,7 +11,10 @@ pub live colors: List<Color?> = List.filled_by(bench.sorted.labels.size, positio
   label = bench.sorted.labels[position]
   if advice.previewed is some(tightening)
       and label == :neuron(tightening.move.neuron)
-      and not tightening.envelope.fits(bench.opened.recording.spikes[position].samples) {
+      and not tightening.after.holds(
+        tightening.move.neuron,
+        bench.opened.recording.spikes[position],
+      ) {
     return some(alarm)
   }
 

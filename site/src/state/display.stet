@@ -15,9 +15,9 @@ live recording_levels = Axis.of_recording(bench.opened.recording)
 
 // This always has room for the selected envelope, so no handle is ever out of reach. It holds
 // still during a drag.
-pub live levels = match bench.index.map(it => bench.settled.neurons[it]) {
-  some(neuron) if @is_isolated => Axis.of_envelope(neuron.envelope, 0.08).rounded_out()
-  some(neuron) => @recording_levels.stretched_over(Axis.of_envelope(neuron.envelope, 0.03))
+pub live levels = match bench.index.map(it => bench.settled.neurons[it].envelopes[bench.stretch]) {
+  some(envelope) if @is_isolated => Axis.of_envelope(envelope, 0.08).rounded_out()
+  some(envelope) => @recording_levels.stretched_over(Axis.of_envelope(envelope, 0.03))
   none => @recording_levels
 }
 

@@ -23,7 +23,7 @@ pub fn refit() {
   index = bench.index else return
   if bench.members.is_empty() { return }
   envelope = family.wrap(bench.opened.recording, bench.members)
-  bench.change(plan => plan.set_envelope(index, envelope))
+  bench.change(plan => plan.set_envelope(index, bench.stretch, envelope))
 }
 
 pub fn delete_neuron() {

@@ -9,7 +9,8 @@ import ../rules/subject { Pasted, Subject, from_pasted }
 import ./bench
 
 // Recordings are known by their ids.
-data Saved is Json { last_opened: Text = "", plans: Map<Text, Plan> = Map() }
+pub data Saved { last_opened: Text = "", plans: Map<Text, Plan> = Map() }
+pub Saved is Json { is_saved = true }
 
 const latest = "latest"
 

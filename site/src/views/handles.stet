@@ -59,14 +59,17 @@ fn go_to_voltage(handle: Handle) {
 }
 
 pub view Handles(neuron: Neuron) {
-  for handle in neuron.handles(display.detail) key "{handle.side.name} {handle.sample}" {
-    level = neuron.envelope.level_at(handle)
+  live envelope = neuron.envelopes[bench.stretch]
+
+  for handle in neuron.handles(bench.stretch, display.detail)
+      key "{handle.side.name} {handle.sample}" {
+    level = @envelope.level_at(handle)
     <div
       id={id_of(handle)}
       class="handle"
       class.suggested={advice.marked?.move.handle == handle}
       class.current={bench.inspected == :handle(handle)}
-      style.left="{100.0 * F64(handle.sample) / F64(neuron.envelope.bounds.size - 1)}%"
+      style.left="{100.0 * F64(handle.sample) / F64(@envelope.bounds.size - 1)}%"
       style.top="{100.0 * display.levels.from_top(F64(level))}%"
       role="slider"
       tabindex="0"

@@ -47,7 +47,7 @@ view AboutSpike(position: Size) {
   live spike = bench.opened.recording.spikes[position]
   live group = bench.current.group_of(bench.sorted.labels[position])
   live fitted = bench.current.neurons
-    .filter(it => it.envelope.fits(@spike.samples))
+    .filter(it => it.envelopes[bench.stretch].fits(@spike.samples))
     .map(it => it.letter.title())
 
   <p role="status">
@@ -61,7 +61,7 @@ view AboutSpike(position: Size) {
 }
 
 view AboutHandle(handle: Handle, neuron: Neuron) {
-  live voltage = Microvolts.units(neuron.envelope.level_at(handle))
+  live voltage = Microvolts.units(neuron.envelopes[bench.stretch].level_at(handle))
 
   <label>
     {name_of(handle)}

@@ -20,14 +20,15 @@ pub view Ledger() {
   <section class="ledger" aria-label="Neurons">
     <div class="tiles">
       for index, neuron in bench.current.neurons {
+        envelope = neuron.envelopes[bench.stretch]
         pairs = bench.pair_counts[index]
         <Tile group={:neuron(neuron.letter)}>
           <span class="shape">
             <Waveforms
-              sample_count={neuron.envelope.bounds.size}
-              levels={Axis.of_envelope(neuron.envelope, 0.04)}
+              sample_count={envelope.bounds.size}
+              levels={Axis.of_envelope(envelope, 0.04)}
             >
-              <Band envelope={neuron.envelope} group={:neuron(neuron.letter)}/>
+              <Band envelope={envelope} group={:neuron(neuron.letter)}/>
             </Waveforms>
           </span>
           <small class.alarm={pairs > 0}>{pairs.with_noun("pair", "pairs")}</small>

@@ -41,7 +41,11 @@ view Curves() {
     for neuron in bench.current.neurons {
       group = Group.neuron(neuron.letter)
       if display.shows(group) {
-        <Band envelope={neuron.envelope} group={group} is_faint={group != bench.selected}/>
+        <Band
+          envelope={neuron.envelopes[bench.stretch]}
+          group={group}
+          is_faint={group != bench.selected}
+        />
       }
     }
     if bench.inspected is :spike(position) { <Highlight position={position}/> }

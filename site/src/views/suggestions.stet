@@ -7,8 +7,8 @@ import ./handles { name_of }
 
 // A suggestion that changes gets a new button, so a press that began on the old one does nothing.
 fn key_of(suggestion: Tightening) -> Text {
-  Move { neuron, handle, depth } = suggestion.move
-  "{neuron} {name_of(handle)} {depth} {suggestion.spikes_removed} {suggestion.pairs_removed}"
+  Move { neuron, stretch, handle, depth } = suggestion.move
+  "{neuron} {stretch} {name_of(handle)} {depth} {suggestion.spikes_removed} {suggestion.pairs_removed}"
 }
 
 pub view Suggestions(index: Size) {
@@ -76,9 +76,8 @@ view Suggestion(suggestion: Tightening, rank: Int) {
 
 // Says what's left to do once a neuron has no suspicious pairs.
 view NextSteps(index: Size) {
-  live envelope = bench.current.neurons[index].envelope
   live shared = bench.sorted.positions_of(:ambiguous)
-    .count(position => @envelope.fits(bench.opened.recording.spikes[position].samples))
+    .count(position => bench.current.holds(index, bench.opened.recording.spikes[position]))
 
   <ul>
     if @shared > 0 {

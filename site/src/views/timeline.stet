@@ -21,7 +21,7 @@ live usual_peak = bench.opened.recording.peak_sample()
 live slice = bench.opened.recording.spikes.map(spike => F64(spike.samples[@sample]))
 
 live levels = if display.is_isolated and bench.index is some(index) {
-  bounds = bench.settled.neurons[index].envelope.bounds[@sample]
+  bounds = bench.settled.neurons[index].envelopes[bench.stretch].bounds[@sample]
   Axis.around(F64(bounds.lower), F64(bounds.upper), 0.08)
 } else {
   Axis.around(@slice.min() else 0.0, @slice.max() else 0.0, 0.08)
@@ -122,7 +122,7 @@ pub view Timeline() {
 }
 
 view Overlay(neuron: Size) {
-  live bounds = bench.current.neurons[neuron].envelope.bounds[@sample]
+  live bounds = bench.current.neurons[neuron].envelopes[bench.stretch].bounds[@sample]
 
   <svg viewBox="0 0 1 1" preserveAspectRatio="none" aria-hidden="true">
     <path class="limits" d={line_at(@bounds.upper) + line_at(@bounds.lower)}/>
