@@ -59,14 +59,17 @@ pub spec fn Cuts.allow(self, recording: Recording, time: Int) -> Bool {
     and @times.size + 2 <= 24
 }
 
+// These are the cuts of `before`, and one more at this time.
+pub spec fn Cuts.is_cut_at(self, before: Cuts, time: Int) -> Bool {
+  at = before.stretch_at(time)
+  @times.size == before.times.size + 1
+    and @times[at] == time
+    and every i, cut in before.times { @times[if i < at { i } else { i + 1 }] == cut }
+}
+
 pub fn Cuts.with_cut(self, recording: Recording, time: Int) -> Cuts fails Refusal {
   claim succeeds == @allow(recording, time)
-  claim if succeeds {
-    spec at = @stretch_at(time)
-    result.times.size == @times.size + 1 and result.times[at] == time and every i, cut in @times {
-      result.times[if i < at { i } else { i + 1 }] == cut
-    }
-  }
+  claim if succeeds { result.is_cut_at(self, time) }
 
   if time <= recording.start() { fail Refusal.too_early }
   if time > recording.end() { fail Refusal.too_late }

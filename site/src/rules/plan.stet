@@ -1,6 +1,6 @@
 // All that a person has decided about one recording. The labels and counts follow from it.
 import json { Json }
-import ./cuts { Cuts }
+import ./cuts { Cuts, EqualCount, Refusal }
 import ./envelope { Envelope }
 import ./handle { Handle, spread }
 import ./pairs { Refractory }
@@ -176,6 +176,59 @@ pub fn Plan.place(edit self, index: Size, stretch: Size, handle: Handle, level: 
   claim @is_reshaped(old self, index, stretch, before.placed(handle, level))
 
   @set_envelope(index, stretch, @neurons[index].envelopes[stretch].placed(handle, level))
+}
+
+// The same neurons are in the same places, and each has at this time the curves that it had in
+// `before` at that one.
+pub spec fn Plan.carries_over(self, time: Int, before: Plan, source: Int) -> Bool {
+  @refractory == before.refractory
+    and @neurons.size == before.neurons.size
+    and every i, was in before.neurons {
+      @neurons[i].letter == was.letter
+        and @neurons[i].peak == was.peak
+        and @neurons[i].envelopes[@cuts.stretch_at(time)]
+          == was.envelopes[before.cuts.stretch_at(source)]
+    }
+}
+
+// Takes new cuts. Each stretch gets the curves of the one that `sources` names for it.
+fn Plan.recut(self, take cuts: Cuts, sources: [Size]) -> Plan {
+  require sources.size == cuts.stretch_count()
+
+  neurons = @neurons.map(it => Neuron { ..it, envelopes: sources.map(from => it.envelopes[from]) })
+  Plan { neurons, cuts, refractory: @refractory }
+}
+
+// Both sides of the cut get the curves that were there.
+pub fn Plan.with_cut(self, recording: Recording, time: Int) -> Plan fails Refusal {
+  claim succeeds == @cuts.allow(recording, time)
+  claim if succeeds { result.cuts.is_cut_at(@cuts, time) }
+  claim if succeeds { every moment: Int { result.carries_over(moment, self, moment) } }
+
+  cuts = @cuts.with_cut(recording, time)
+  divided = @cuts.stretch_at(time)
+  @recut(cuts, List.filled_by(cuts.stretch_count(), i => if i <= divided { i } else { i - 1 }))
+}
+
+// It's none if the recording is too short.
+pub fn Plan.with_equal_cuts(self, recording: Recording, count: EqualCount) -> Plan? {
+  require @cuts.times.is_empty()
+  claim result?.cuts == Cuts.equal(recording, count)
+  claim if result is some(after) { every moment: Int { after.carries_over(moment, self, moment) } }
+
+  @recut(try Cuts.equal(recording, count), List.filled(count, Size(0)))
+}
+
+// The earlier side's curves take the place of the later side's.
+pub fn Plan.without_cut(self, cut: Size) -> Plan {
+  require cut < @cuts.times.size
+  claim result.cuts == @cuts.without(cut)
+  claim every moment: Int {
+    source = if @cuts.stretch_at(moment) == cut + 1 { @cuts.times[cut] - 1 } else { moment }
+    result.carries_over(moment, self, source)
+  }
+
+  @recut(@cuts.without(cut), List.filled_by(@cuts.times.size, i => if i <= cut { i } else { i + 1 }))
 }
 
 // Moving one of the handles on the screen never shifts another that a person has already set.

@@ -33,6 +33,13 @@ pub fn label_of(chosen: Plan, spike: Spike) -> Label {
   label
 }
 
+// Making a cut changes no spike's label, since it carries over the curves at every moment.
+pub proof fn cutting_changes_no_label(before: Plan, after: Plan, spike: Spike) {
+  require after.carries_over(spike.time, before, spike.time)
+
+  claim after.group_of(label_of(after, spike)) == before.group_of(label_of(before, spike))
+}
+
 // Reshaping curves in one stretch changes no label in another.
 pub proof fn reshaping_stays_in_its_stretch(
   before: Plan,

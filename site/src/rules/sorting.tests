@@ -1,3 +1,5 @@
+import random
+import ./envelope { Bounds }
 import ./fixtures { flat, plan_of, recording_of }
 
 fn five_spikes() -> Recording {
@@ -20,4 +22,64 @@ test "a spike that fits three envelopes is still counted once" {
 
 test "with no envelopes, every spike is unsorted" {
   expect Sorting(five_spikes(), plan_of([])).unsorted == 5
+}
+
+type Small = Int where 0 <= it <= 11
+type Step = cut(Small) | uncut(Small) | reshape(Small, Small, Small) | add(Small) | delete(Small)
+
+// The model has each neuron's lowest level at each of twelve moments, and its curves are 4 apart.
+test "a plan sorts as a table of every moment's curves would" (seed: u16, steps: List<Step>) {
+  var rng = random.new(seed)
+  recording = recording_of(List.filled_by(20, _ => (rng.below(12), i32(rng.below(16)), i32(4))))
+  (first, last) = (recording.spikes[0].time, recording.spikes[19].time)
+  var chosen = Plan(), cuts = Set<Int>(), model = List<List<Int>>()
+  for step in [Step.add(2), Step.add(8)] + steps {
+    match step {
+      :cut(time) => {
+        before = chosen
+        chosen = before.with_cut(recording, time) catch _ { copy before }
+        if first < time <= last { cuts.add(time) }
+      }
+      :uncut(time) => if chosen.cuts.times.find(time) is some(cut) {
+        chosen = chosen.without_cut(cut)
+        _ = cuts.swap_remove(time)
+        for edit lows in model {
+          for at in time..12 {
+            if cuts.has(at) { break }
+            lows[at] = lows[time - 1]
+          }
+        }
+      }
+      :reshape(neuron, time, low) => if not model.is_empty() {
+        chosen.set_envelope(neuron % model.size, chosen.cuts.stretch_at(time), band(low))
+        for at in 0..12 {
+          is_apart = cuts.any(cut => min(at, time) < cut <= max(at, time))
+          if not is_apart { model[neuron % model.size][at] = low }
+        }
+      }
+      :add(low) => if chosen.add(band(low)) is not none { model.push(List.filled(12, low)) }
+      :delete(neuron) => if neuron < model.size {
+        chosen.remove(chosen.neurons[neuron].letter)
+        model.remove(neuron)
+      }
+    }
+
+    expect chosen.cuts.times.map(time => Int(time)) == cuts.keys().sorted()
+    expect Sorting(recording, chosen).labels == recording.spikes.map(spike => {
+      fitted = List
+        .filled_by(model.size, i => Size(i))
+        .filter(i => 0 <= spike.samples[0] - model[i][spike.time] <= 4)
+      match fitted {
+        [] => Label.unsorted
+        [owner] => Label.neuron(owner)
+        else => Label.ambiguous
+      }
+    })
+  }
+}
+
+fn band(low: Small) -> Envelope {
+  Envelope {
+    bounds: [Bounds { lower: i32(low), upper: i32(low + 4) }, Bounds { lower: 0, upper: 9 }],
+  }
 }
