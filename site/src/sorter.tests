@@ -3,6 +3,7 @@ import fnv
 import json
 import test_tabs { BrowserTab, TestColor, css, open_blank_tab, open_tab }
 import ./rules/envelope { Bounds, Envelope }
+import ./rules/fixtures { plan_of }
 import ./rules/plan { Plan }
 import ./rules/reading { Format, TimeUnit }
 import ./rules/subject { Pasted, from_pasted }
@@ -90,17 +91,20 @@ pub fn add_neuron(tab: BrowserTab, lower: Int, upper: Int) {
 
 // Opens the twelve spikes with the neurons that `add_neuron` would make, in far fewer steps.
 fn open_sorted(troughs: [(Level, Level)]) -> BrowserTab {
-  var saved = Plan()
-  for (lower, upper) in troughs {
+  envelopes = troughs.map(((lower, upper)) => {
     wide = Bounds { lower: lower * 10, upper: 650 }
-    _ = saved.add(Envelope { bounds: [wide, Bounds { ..wide, upper: upper * 10 }, wide] })
-  }
+    Envelope { bounds: [wide, Bounds { ..wide, upper: upper * 10 }, wide] }
+  })
 
-  id = from_pasted(Pasted { title: "", text: twelve_spikes, format: Format {} }).id
+  open_with_plan(twelve_spikes, plan_of(envelopes))
+}
+
+pub fn open_with_plan(text: Str, saved: Plan) -> BrowserTab {
+  id = from_pasted(Pasted { title: "", text, format: Format {} }).id
   tab = open_blank_tab()
   tab.store(:local, "sorting", json.encode(Saved { plans: Map.of([id], it => (it, saved)) }))
   tab.visit("/")
-  paste_spikes(tab, twelve_spikes)
+  paste_spikes(tab, text)
 
   // The dialog has left the pointer over a suggestion, which would preview it.
   tab.hover(css("h1"))

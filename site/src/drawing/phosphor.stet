@@ -1,7 +1,7 @@
 // Overlays thousands of waveforms as an oscilloscope would, brighter where more of them pass. Each
 // color has a layer that counts the traces through every pixel. A drag changes the color of only a
 // few spikes at a time, so only those are drawn again.
-import ../rules/recording { Recording }
+import ../rules/recording { Spike }
 import ../rules/units { Level }
 import ./axis { Axis }
 import ./ink { Color, backdrop }
@@ -17,15 +17,15 @@ type Layer { color: Color, cover: List<i32>, traces: Int = 0 }
 // `drawn` has the layer that each spike is in.
 pub type Phosphor { axis: Axis, layers: List<Layer>, drawn: List<Size?> }
 
-pub fn Phosphor.new(recording: Recording, axis: Axis) -> Phosphor {
-  Phosphor { axis, layers: [], drawn: List.filled(recording.spikes.size, none) }
+pub fn Phosphor.new(spikes: [Spike], axis: Axis) -> Phosphor {
+  Phosphor { axis, layers: [], drawn: List.filled(spikes.size, none) }
 }
 
 // Gives each spike its color, or hides it if that's none. It changes no more than `most` spikes, so
 // that a large recording can't freeze the page, and returns whether it has finished.
-pub fn Phosphor.recolor(edit self, recording: Recording, colors: [Color?], most: Int) -> Bool {
+pub fn Phosphor.recolor(edit self, spikes: [Spike], colors: [Color?], most: Int) -> Bool {
   var changed = 0
-  for position, spike in recording.spikes {
+  for position, spike in spikes {
     wanted: Size? = if colors[position] is some(color) { @layer_for(color) } else { none }
     if wanted == @drawn[position] { continue }
     if changed == most { return false }

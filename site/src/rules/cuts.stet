@@ -62,9 +62,9 @@ pub spec fn Cuts.allow(self, recording: Recording, time: Int) -> Bool {
 // These are the cuts of `before`, and one more at this time.
 pub spec fn Cuts.is_cut_at(self, before: Cuts, time: Int) -> Bool {
   at = before.stretch_at(time)
-  @times.size == before.times.size + 1
-    and @times[at] == time
-    and every i, cut in before.times { @times[if i < at { i } else { i + 1 }] == cut }
+  @times.size == before.times.size + 1 and @times[at] == time and every i, cut in before.times {
+    @times[if i < at { i } else { i + 1 }] == cut
+  }
 }
 
 pub fn Cuts.with_cut(self, recording: Recording, time: Int) -> Cuts fails Refusal {

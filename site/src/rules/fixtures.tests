@@ -8,6 +8,14 @@ pub fn flat(lower: Level, upper: Level, sample_count: Size = 2) -> Envelope {
   Envelope { bounds: List.filled(sample_count, Bounds { lower, upper }) }
 }
 
+// Curves that run from −10 to 10 µV at the first sample, and between these microvolts at the
+// second.
+pub fn from_to(lower: Level, upper: Level) -> Envelope {
+  Envelope {
+    bounds: [Bounds { lower: -100, upper: 100 }, Bounds { lower: lower * 10, upper: upper * 10 }],
+  }
+}
+
 // Each row has a spike's time, and its two samples.
 pub fn recording_of(rows: [(Time, Level, Level)]) -> Recording {
   spikes = List.filled_by(rows.size, i => {

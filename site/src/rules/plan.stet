@@ -203,7 +203,9 @@ fn Plan.recut(self, take cuts: Cuts, sources: [Size]) -> Plan {
 pub fn Plan.with_cut(self, recording: Recording, time: Int) -> Plan fails Refusal {
   claim succeeds == @cuts.allow(recording, time)
   claim if succeeds { result.cuts.is_cut_at(@cuts, time) }
-  claim if succeeds { every moment: Int { result.carries_over(moment, self, moment) } }
+  claim if succeeds {
+    every moment: Int { result.carries_over(moment, self, moment) }
+  }
 
   cuts = @cuts.with_cut(recording, time)
   divided = @cuts.stretch_at(time)
@@ -214,7 +216,9 @@ pub fn Plan.with_cut(self, recording: Recording, time: Int) -> Plan fails Refusa
 pub fn Plan.with_equal_cuts(self, recording: Recording, count: EqualCount) -> Plan? {
   require @cuts.times.is_empty()
   claim result?.cuts == Cuts.equal(recording, count)
-  claim if result is some(after) { every moment: Int { after.carries_over(moment, self, moment) } }
+  claim if result is some(after) {
+    every moment: Int { after.carries_over(moment, self, moment) }
+  }
 
   @recut(try Cuts.equal(recording, count), List.filled(count, Size(0)))
 }
@@ -228,7 +232,10 @@ pub fn Plan.without_cut(self, cut: Size) -> Plan {
     result.carries_over(moment, self, source)
   }
 
-  @recut(@cuts.without(cut), List.filled_by(@cuts.times.size, i => if i <= cut { i } else { i + 1 }))
+  @recut(
+    @cuts.without(cut),
+    List.filled_by(@cuts.times.size, i => if i <= cut { i } else { i + 1 }),
+  )
 }
 
 // Moving one of the handles on the screen never shifts another that a person has already set.

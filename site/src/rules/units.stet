@@ -31,6 +31,14 @@ pub fn seconds(time: Time) -> Text {
   "{Seconds.units(time)}"
 }
 
+// A time for a sentence, with no zeros at the end of its decimals.
+pub fn short_seconds(microseconds: Int) -> Text {
+  var text = "{Seconds.units(microseconds)}"
+  while text.ends_with("0") { text.truncate(text.size - 1) }
+  text.trim_suffix(".").replace("-", "−")
+}
+
+expect [0, 10_000_000, -500].map(time => short_seconds(time)) == ["0", "10", "−0.0005"]
 expect microvolts(-1234) == "−123.4 µV" and microvolts(5) == "0.5 µV"
 expect milliseconds(1500) == "1.5 ms" and milliseconds(2000) == "2 ms"
 expect seconds(12_000_345) == "12.000345" and seconds(-500) == "-0.000500"

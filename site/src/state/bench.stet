@@ -15,6 +15,9 @@ pub type Inspected = nothing | spike(Size) | pair(Size, Size) | handle(Handle)
 // One of the selected neuron's handles, and where it's being held.
 pub data Drag { handle: Handle, level: Level }
 
+// What the page says about the last thing that was tried, until the plan next changes.
+pub type Notice = refusal(Text)
+
 pub var opened = from_scene(shelf.last_scene() else :look_alikes)
 
 // The plan as it was before any drag that's under way.
@@ -22,11 +25,17 @@ pub var settled = shelf.plan_for(@opened)
 pub var drag: Drag? = none
 pub var history = undo.History<Plan>.new()
 pub var inspected = Inspected.nothing
+pub var notice: Notice? = none
 var chosen = Group.neuron(:a)
 
 // The chosen stretch is the one that has this moment, so it outlasts any change to the cuts.
 var chosen_moment: Time = -max_time
 pub live stretch = @settled.cuts.stretch_at(@chosen_moment)
+
+// The position of its first spike, and the one after its last.
+live shown = @settled.cuts.positions_of(@opened.recording, @stretch)
+pub live shown_from = @shown.0
+pub live shown_to = @shown.1
 
 // The plan as it would be if the handle that's held were let go.
 pub live current = if @drag is some(drag) {
@@ -77,6 +86,13 @@ pub fn select(group: Group) {
   @chosen = group
 }
 
+pub fn choose(wanted: Size) {
+  let_go()
+  @chosen_moment = @settled.cuts.times_of(@opened.recording, wanted).0
+}
+
+pub fn report(take said: Notice) { @notice = said }
+
 pub fn inspect(target: Inspected) { @inspected = target }
 
 pub fn open(take next: Subject) {
@@ -85,7 +101,9 @@ pub fn open(take next: Subject) {
   if is_new {
     @settled = shelf.plan_for(@opened)
     @history.clear()
+    @notice = none
     select(:neuron(:a))
+    choose(0)
   }
 
   shelf.note_opened(@opened.id)
@@ -95,7 +113,7 @@ pub fn open(take next: Subject) {
 pub fn adopt(take saved: Plan) {
   if saved == @settled { return }
   let_go()
-  @settled = saved
+  (@settled, @notice) = (saved, none)
   @history.clear()
 }
 
@@ -115,7 +133,10 @@ pub fn change(make_change: fn(edit Plan)) {
   let_go()
 }
 
-fn save() { shelf.keep_plan(@opened.id, @settled) }
+fn save() {
+  @notice = none
+  shelf.keep_plan(@opened.id, @settled)
+}
 
 // During a drag, the latest thing to undo is the drag itself.
 pub fn step_back() {

@@ -45,7 +45,8 @@ pub fn spike_near(from_left: F64, from_top: F64) -> Size? {
 
 fn nearest_in(groups: [Group], from_left: F64, from_top: F64) -> Size? {
   var nearest: Size? = none, least_gap = pick_tolerance
-  for position, spike in bench.opened.recording.spikes {
+  for position in bench.shown_from..bench.shown_to {
+    spike = bench.opened.recording.spikes[position]
     if not groups.has(bench.current.group_of(bench.sorted.labels[position])) { continue }
     gap = (@levels.from_top(along(spike.samples.map(it => F64(it)), from_left)) - from_top).abs()
     if gap < least_gap { (nearest, least_gap) = (position, gap) }

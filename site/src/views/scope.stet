@@ -1,5 +1,6 @@
 // The main plot, which has the envelopes over the waveforms.
 import icons { Icon }
+import widgets/tabs
 import ../drawing/axis { Axis }
 import ../rules/plan { Detail, Group }
 import ../rules/units { levels_per_microvolt }
@@ -10,6 +11,7 @@ import ../state/edits
 import ./handles { Handles }
 import ./inspector { Inspector }
 import ./plot { Band, Plot, Waveforms, points }
+import ./stretches { StretchTabs }
 import ./traces { Traces }
 
 live sample_count = bench.opened.recording.sample_count
@@ -20,11 +22,14 @@ pub view Scope() {
 
   <section class="panel scope" aria-label="Waveforms">
     <header><h2>"Waveforms"</h2><Tools/></header>
-    <Plot across={@offsets} across_unit="ms" up={@voltages} up_unit="µV" rows={8}>
-      <Traces key="{bench.opened.id} {display.levels.low} {display.levels.high}"/>
-      <Curves/>
-      if bench.neuron is some(neuron) { <Handles neuron={neuron} key={neuron.letter}/> }
-    </Plot>
+    <StretchTabs/>
+    <tabs.Panel id="stretches" class="shown">
+      <Plot across={@offsets} across_unit="ms" up={@voltages} up_unit="µV" rows={8}>
+        <Traces key="{bench.opened.id} {bench.shown_from} {bench.shown_to} {display.levels.low} {display.levels.high}"/>
+        <Curves/>
+        if bench.neuron is some(neuron) { <Handles neuron={neuron} key={neuron.letter}/> }
+      </Plot>
+    </tabs.Panel>
     <Inspector/>
   </section>
 }

@@ -9,6 +9,7 @@ import ../state/bench
 import ../state/coloring
 import ../state/display
 import ./plot { Plot }
+import ./stretches { CutTools }
 
 const microseconds_per_second = 1_000_000.0
 
@@ -118,6 +119,7 @@ pub view Timeline() {
       ></canvas>
       if bench.index is some(index) { <Overlay neuron={index}/> }
     </Plot>
+    <CutTools/>
   </section>
 }
 

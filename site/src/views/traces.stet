@@ -1,4 +1,4 @@
-// The canvas that has every spike's waveform, in the color of its label.
+// The canvas that has the chosen stretch's waveforms, each in the color of its label.
 import browser
 import ../drawing/phosphor { Phosphor }
 import ../state/advice
@@ -13,9 +13,10 @@ fn pick(event: PointerEvent) {
   bench.inspect(if found is some(position) { :spike(position) } else { :nothing })
 }
 
-// This keeps what it has drawn, so give it a new key when the recording or the axis changes.
+// This keeps what it has drawn, so give it a new key when its spikes or the axis change.
 pub view Traces() {
-  var screen = Phosphor(bench.opened.recording, display.levels)
+  var screen =
+    Phosphor(bench.opened.recording.spikes[bench.shown_from..bench.shown_to], display.levels)
 
   task paint {
     restart on coloring.colors, coloring.coats
@@ -23,7 +24,9 @@ pub view Traces() {
     await next_draw()
     pen = document.element("canvas#traces").get_context("2d") else return
     loop {
-      is_finished = @screen.recolor(bench.opened.recording, coloring.colors, spikes_per_frame)
+      (from, to) = (bench.shown_from, bench.shown_to)
+      spikes = bench.opened.recording.spikes[from..to]
+      is_finished = @screen.recolor(spikes, coloring.colors[from..to], spikes_per_frame)
       pen.put_image_data(
         ImageData(@screen.pixels(coloring.coats), phosphor.width, phosphor.height),
         0,

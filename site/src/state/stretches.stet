@@ -1,0 +1,41 @@
+// Making and removing cuts, and what the page has to say about that.
+import ../rules/cuts { EqualCount, Refusal, max_stretches }
+import ../rules/units { short_seconds }
+import ./bench
+
+// Returns false if the cut is refused.
+pub fn cut(time: Int) -> Bool {
+  next = bench.settled.with_cut(bench.opened.recording, time) catch refusal {
+    bench.report(:refusal("Can't cut at {short_seconds(time)} s. {reason_for(refusal)}"))
+    return false
+  }
+
+  bench.change(plan => plan = next)
+  true
+}
+
+fn reason_for(refusal: Refusal) -> Text {
+  recording = bench.opened.recording
+  match refusal {
+    :too_early => "A cut has to be after the first spike, at {short_seconds(recording.start())} s."
+    :too_late => "That's after the last spike, at {short_seconds(recording.end())} s."
+    :taken => "There's a cut there already."
+    :too_many => "There can be at most {max_stretches} stretches."
+  }
+}
+
+pub fn cut_equally(count: EqualCount) {
+  next = bench.settled.with_equal_cuts(bench.opened.recording, count) else return bench.report(
+    :refusal(
+      "The recording is too short for {count} stretches. A cut would fall on its first spike."
+    )
+  )
+
+  bench.change(plan => plan = next)
+  bench.choose(0)
+}
+
+pub fn remove_cut(place: Size) {
+  next = bench.settled.without_cut(place)
+  bench.change(plan => plan = next)
+}
