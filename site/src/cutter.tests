@@ -10,6 +10,12 @@ pub fn open_six_spikes() -> BrowserTab {
   open_with_plan(six_spikes, plan_of([from_to(-210, -180), from_to(-150, -130)]))
 }
 
+// Neuron A has all eight. The fourth and the fifth are a suspicious pair, on either side of 5 s.
+pub fn open_eight_spikes() -> BrowserTab {
+  text = "0,0,-100\n1,0,-100\n2,0,-130\n4.9995,0,-100\n5.0005,0,-130\n6,0,-100\n7,0,-100\n10,0,-100"
+  open_with_plan(text, plan_of([from_to(-140, -90)]))
+}
+
 pub fn cut_at(tab: BrowserTab, seconds: Str) {
   tab.type(cut_field, seconds)
   tab.click("Cut")

@@ -4,7 +4,7 @@ import ../rules/envelope { Envelope }
 import ../rules/handle { Handle }
 import ../rules/pairs { count_pairs }
 import ../rules/plan { Group, Neuron, Plan }
-import ../rules/sorting { Sorting }
+import ../rules/sorting { Label, Sorting }
 import ../rules/subject { Subject, from_scene }
 import ../rules/units { Level, Time, max_time }
 import ./shelf
@@ -59,11 +59,18 @@ pub live neuron: Neuron? = @index.map(it => @current.neurons[it])
 // Its curves in the chosen stretch.
 pub live curves: Envelope? = @neuron?.envelopes[@stretch]
 
-// The positions of the selected group's spikes.
-pub live members = @sorted.positions_of(match @index {
+live selected_label: Label = match @index {
   some(it) => :neuron(it)
   none => if @selected == :ambiguous { :ambiguous } else { :unsorted }
-})
+}
+
+// The positions of the selected group's spikes, in the whole recording and in the chosen stretch.
+pub live members = @sorted.positions_of(@selected_label)
+pub live shown_members = shown_with(@selected_label)
+
+pub fn shown_with(label: Label) -> List<Size> {
+  @sorted.positions_of(label).filter(position => @shown_from <= position < @shown_to)
+}
 
 live sorted_before_drag = Sorting(@opened.recording, @settled)
 
@@ -89,6 +96,16 @@ pub fn select(group: Group) {
 pub fn choose(wanted: Size) {
   let_go()
   @chosen_moment = @settled.cuts.times_of(@opened.recording, wanted).0
+}
+
+// Two spikes on either side of a cut are both drawn in the earlier one's stretch.
+pub fn show_pair(first: Size, second: Size) {
+  choose(stretch_of(first))
+  @inspected = :pair(first, second)
+}
+
+pub fn stretch_of(position: Size) -> Size {
+  @settled.cuts.stretch_at(@opened.recording.spikes[position].time)
 }
 
 pub fn report(take said: Notice) { @notice = said }

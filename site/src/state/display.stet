@@ -16,9 +16,17 @@ live recording_levels = Axis.of_recording(bench.opened.recording)
 // This always has room for the selected envelope, so no handle is ever out of reach. It holds
 // still during a drag.
 pub live levels = match bench.index.map(it => bench.settled.neurons[it].envelopes[bench.stretch]) {
-  some(envelope) if @is_isolated => Axis.of_envelope(envelope, 0.08).rounded_out()
+  some(envelope) if @is_isolated =>
+    with_room_for_pair(Axis.of_envelope(envelope, 0.08).rounded_out())
   some(envelope) => @recording_levels.stretched_over(Axis.of_envelope(envelope, 0.03))
   none => @recording_levels
+}
+
+// The later spike of a pair may be in another stretch, whose curves are somewhere else.
+fn with_room_for_pair(axis: Axis) -> Axis {
+  :pair(_, later) = bench.inspected else return axis
+  envelope = bench.neuron?.envelopes[bench.stretch_of(later)] else return axis
+  axis.stretched_over(Axis.of_envelope(envelope, 0.08))
 }
 
 pub fn toggle_isolation() {

@@ -6,10 +6,11 @@ import ../state/bench
 import ../state/edits
 import ./handles { id_of, name_of }
 
-// Steps through the selected group in order of time, and after its last spike starts again.
+// Steps through the selected group's spikes in the chosen stretch, and after the last starts again.
 fn show_next_spike() {
   shown = if bench.inspected is :spike(position) { Int(position) } else { -1 }
-  next = bench.members.first_where(it => it > shown) else bench.members.first() else return
+  next =
+    bench.shown_members.first_where(it => it > shown) else bench.shown_members.first() else return
   bench.inspect(:spike(next))
 }
 
@@ -27,7 +28,11 @@ pub view Inspector() {
         else => <Hint/>
       }
     </div>
-    <button class="ghost small" disabled={bench.members.is_empty()} on.click={show_next_spike()}>
+    <button
+      class="ghost small"
+      disabled={bench.shown_members.is_empty()}
+      on.click={show_next_spike()}
+    >
       if bench.inspected is :spike(_) { "Next spike" } else { "Show a spike" }
     </button>
   </div>

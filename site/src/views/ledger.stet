@@ -36,8 +36,8 @@ pub view Ledger() {
       }
       <button
         class="ghost add"
-        data-tip="Wrap a family of unsorted spikes. There can be eight neurons."
-        disabled={not bench.has_room or bench.sorted.unsorted == 0}
+        data-tip="Wrap a family of this stretch's unsorted spikes. There can be eight neurons."
+        disabled={not bench.has_room or bench.shown_with(:unsorted).is_empty()}
         on.click={edits.wrap_likely_family()}
       >
         <Icon name={icons.plus}/>"Add a neuron"

@@ -89,7 +89,7 @@ view Tools() {
       <button
         class="ghost small"
         data-tip="Draw the curves afresh around this neuron's spikes"
-        disabled={bench.members.is_empty()}
+        disabled={bench.shown_members.is_empty()}
         on.click={edits.refit()}
       >
         <Icon name={icons.shrink}/>"Refit"

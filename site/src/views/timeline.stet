@@ -63,7 +63,7 @@ fn inspected_pair() -> (Size, Size)? {
 fn show_next_pair(neuron: Size) {
   (first, second) =
     next_pair(bench.sorted.trains[neuron], bench.settled.refractory, inspected_pair()) else return
-  bench.inspect(:pair(bench.members[first], bench.members[second]))
+  bench.show_pair(bench.members[first], bench.members[second])
 }
 
 fn paint_dots(canvas: HTMLCanvasElement) {
