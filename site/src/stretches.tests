@@ -78,3 +78,41 @@ test "choosing another stretch abandons a drag" {
   tab.finger_up()
   expect counts(tab) == [8, 0, 0]
 }
+
+test "the timeline has the cuts, the chosen stretch, and the two limits in every stretch" {
+  set_time_limit(120s)
+  tab = open_six_spikes()
+  cut_at(tab, "5")
+  choose(tab, 2)
+  set_handle(tab, upper_trough, "40")
+
+  // It runs from −0.1 to 10.1 s, and has grown to take in the limits at 40 and −210 µV.
+  expect tab.attribute(css(".cuts"), "d") == "M0.5000 0V1"
+  expect tab.attribute(css(".timeline .chosen"), "d") == "M0.5000 0V1H1V0Z"
+  expect tab.attribute(css(".limits"), "d")
+    == "M0 0.8276H0.5000M0 0.9310H0.5000M0.5000 0.0690H1M0.5000 0.9310H1"
+  expect tab.bounding_box(css("#dots")).height >= 160.0
+}
+
+test "a click or a tap on the timeline chooses a stretch, and picks a time to cut" {
+  set_time_limit(120s)
+  tab = open_six_spikes()
+  cut_at(tab, "5")
+  (x, y) = (tab.bounding_box(css("#dots")).width * 7.6 / 10.2, 50.0)
+  if each(true, false) {
+    tab.point_at(css(".moments"), x, y)
+    tab.pointer_down()
+    tab.pointer_up()
+  } else {
+    tab.finger_down(css(".moments"), x, y)
+    tab.finger_up()
+  }
+
+  // A pixel is about 0.013 s.
+  picked = tab.value(cutter.cut_field).to_float() else panic("a time was picked")
+  expect (picked - 7.5).abs() < 0.015 and tab.count(css(".planned")) == 1
+  expect caption(tab) == "Stretch 2 of 2: 5 to 10 s, 3 spikes"
+  tab.click("Cut")
+  expect caption(tab) == "Stretch 2 of 3: 5 to {picked} s, 2 spikes"
+  expect tab.count(css(".planned")) == 0
+}

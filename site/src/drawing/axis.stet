@@ -49,6 +49,13 @@ pub fn Axis.span(self) -> F64 { @high - @low }
 pub fn Axis.from_left(self, value: F64) -> F64 { (value - @low) / @span() }
 pub fn Axis.from_top(self, value: F64) -> F64 { (@high - value) / @span() }
 
+// The whole value that's `x` pixels along an axis of this width, with no more digits than a pixel
+// can tell apart.
+pub fn Axis.round_value_at(self, x: F64, width: F64) -> Int {
+  step = 10.0.pow((@span() / width).log10().floor()).round().to_int_clamped(1)
+  step * ((@low + @span() * x / width) / F64(step)).round().to_int_clamped()
+}
+
 pub fn Axis.in_units_of(self, unit: F64) -> Axis { Axis { low: @low / unit, high: @high / unit } }
 
 // The smallest round number that crosses the axis in `most` steps.
@@ -118,3 +125,5 @@ expect Axis { low: 0.0, high: 95.0 }.stretched_over(Axis { low: -13.0, high: 94.
   == Axis { low: -20.0, high: 95.0 }
 
 expect Axis.around(5.0, 5.0, 0.1).from_top(5.0) == 0.5
+expect Axis { low: -50.0, high: 9950.0 }.round_value_at(100.0, 300.0) == 3280
+expect Axis { low: 0.0, high: 20.0 }.round_value_at(100.0, 300.0) == 7

@@ -12,6 +12,8 @@ live stretch_count = bench.settled.cuts.stretch_count()
 // Where the next cut would go.
 pub var planned_cut: Seconds? = none
 
+pub fn plan_cut(time: Seconds) { @planned_cut = time }
+
 fn make_cut() {
   time = @planned_cut
     else return bench.report(:refusal("Type a time for the cut, or pick one on the timeline."))
@@ -47,7 +49,11 @@ pub view CutTools() {
     <form on.submit={make_cut()}>
       <label>
         "Cut at"
-        <input aria-label="Time of the cut, in seconds" value={edit @planned_cut}/>
+        <input
+          aria-label="Time of the cut, in seconds"
+          placeholder="type, or pick above"
+          value={edit @planned_cut}
+        />
         "s"
       </label>
       <button class="small"><Icon name={icons.scissors}/>"Cut"</button>

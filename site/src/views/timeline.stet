@@ -1,9 +1,10 @@
 // Cuts through the waveforms at one handle, and lays that slice out over the whole recording. A
-// mixture shows as two bands, with the suspicious pairs as rungs between them.
+// mixture shows as two bands, with the suspicious pairs as rungs between them. Drift shows as a
+// slope, so this is also where a stretch is chosen and a time is picked for a cut.
 import browser
 import ../drawing/axis { Axis }
 import ../rules/pairs { is_pair, next_pair }
-import ../rules/units { levels_per_microvolt }
+import ../rules/units { Seconds, levels_per_microvolt }
 import ../state/advice
 import ../state/bench
 import ../state/coloring
@@ -21,11 +22,24 @@ live sample: Size = match bench.inspected {
 live usual_peak = bench.opened.recording.peak_sample()
 live slice = bench.opened.recording.spikes.map(spike => F64(spike.samples[@sample]))
 
-live levels = if display.is_isolated and bench.index is some(index) {
-  bounds = bench.settled.neurons[index].envelopes[bench.stretch].bounds[@sample]
-  Axis.around(F64(bounds.lower), F64(bounds.upper), 0.08)
+// The selected neuron's two limits in every stretch, as they were before any drag.
+live limits: List<F64> = match bench.index {
+  some(index) => bench.settled.neurons[index].envelopes.flat_map(it => [
+    F64(it.bounds[@sample].lower),
+    F64(it.bounds[@sample].upper),
+  ])
+  none => []
+}
+
+live levels = if display.is_isolated and bench.index is not none {
+  axis_for(@limits)
 } else {
-  Axis.around(@slice.min() else 0.0, @slice.max() else 0.0, 0.08)
+  usual = axis_for(@slice)
+  axis_for(@slice + @limits.filter(limit => not (usual.low < limit < usual.high)))
+}
+
+fn axis_for(values: [F64]) -> Axis {
+  Axis.around(values.min() else 0.0, values.max() else 0.0, 0.08)
 }
 
 live times = Axis.of_times(bench.opened.recording)
@@ -36,7 +50,30 @@ live places = List.filled_by(@slice.size, position => {
   (@times.from_left(F64(time)), @levels.from_top(@slice[position]))
 })
 
-fn line_at(level: Int) -> Text { "M0 {@levels.from_top(F64(level)).to_fixed(4)}H1" }
+fn across(time: Int) -> Text { @times.from_left(F64(time)).to_fixed(4) }
+
+// Where each stretch begins, and where the last one ends.
+live edges: List<Text> = ["0"] + bench.settled.cuts.times.map(time => across(time)) + ["1"]
+
+fn limit_lines(neuron: Size) -> Text {
+  var path = ""
+  for stretch, envelope in bench.current.neurons[neuron].envelopes {
+    for level in [envelope.bounds[@sample].upper, envelope.bounds[@sample].lower] {
+      path.add(
+        "M{@edges[stretch]} {@levels.from_top(F64(level)).to_fixed(4)}H{@edges[stretch + 1]}"
+      )
+    }
+  }
+
+  path
+}
+
+fn pick(event: PointerEvent) {
+  time = @times.round_value_at(event.x, event.width)
+  stretch = bench.settled.cuts.stretch_at(time)
+  if stretch != bench.stretch { bench.choose(stretch) }
+  stretches.plan_cut(Seconds.units(time))
+}
 
 fn rung(first: Size, second: Size) -> Text {
   ends = [@places[first], @places[second]].map(((x, y)) => "{x.to_fixed(4)} {y.to_fixed(4)}")
@@ -112,22 +149,34 @@ pub view Timeline() {
       up_unit="µV"
       rows={5}
     >
+      <Stretches/>
       <canvas
         id="dots"
         role="img"
         aria-label="The spikes' voltages over the whole recording"
       ></canvas>
       if bench.index is some(index) { <Overlay neuron={index}/> }
+
+      // With a keyboard, the tabs and the field for a cut take the place of this.
+      <div class="moments" role="presentation" on.click={pick(event)}></div>
     </Plot>
     <CutTools/>
   </section>
 }
 
-view Overlay(neuron: Size) {
-  live bounds = bench.current.neurons[neuron].envelopes[bench.stretch].bounds[@sample]
-
+view Stretches() {
   <svg viewBox="0 0 1 1" preserveAspectRatio="none" aria-hidden="true">
-    <path class="limits" d={line_at(@bounds.upper) + line_at(@bounds.lower)}/>
+    if @edges.size > 2 {
+      <path class="chosen" d="M{@edges[bench.stretch]} 0V1H{@edges[bench.stretch + 1]}V0Z"/>
+    }
+    <path class="cuts" d={bench.settled.cuts.times.map(time => "M{across(time)} 0V1").join("")}/>
+    if stretches.planned_cut is some(time) { <path class="planned" d="M{across(time.units)} 0V1"/> }
+  </svg>
+}
+
+view Overlay(neuron: Size) {
+  <svg viewBox="0 0 1 1" preserveAspectRatio="none" aria-hidden="true">
+    <path class="limits" d={limit_lines(neuron)}/>
     <path class="rungs" d={rungs(neuron)}/>
     if bench.inspected is :pair(first, second) { <path class="inspected" d={rung(first, second)}/> }
   </svg>
