@@ -1,4 +1,5 @@
 import test_tabs { BrowserTab, css, open_tab }
+import ./cutter { choose, cut_at, labels, open_eight_spikes }
 import ./sorter {
   color_at_trough, counts, curves, lower_trough, open_mixture, open_overlap, tiles, upper_trough,
 }
@@ -107,4 +108,25 @@ test "a voltage can be copied from a suggestion, minus sign and all" {
   tab = open_mixture()
   sorter.set_handle(tab, lower_trough, "−127.9")
   expect curves(tab)[1] == "0,1400 1,1279 2,1400"
+}
+
+test "a suggestion tightens the chosen stretch, and its figures are for the whole recording" {
+  set_time_limit(120s)
+  tab = open_eight_spikes()
+  expect offers(tab)[..2] == ["{lower_trough}, up to −129.9 µV", "Removes 2 spikes and 1 pair"]
+  cut_at(tab, "5")
+  expect tiles(tab)[0] == "Neuron A 8 1 pair"
+  expect offers(tab)[..2]
+    == ["{upper_trough} in stretch 1, down to −100.1 µV", "Removes 3 spikes and 1 pair"]
+  choose(tab, 2)
+  expect offers(tab)[..2]
+    == ["{lower_trough} in stretch 2, up to −129.9 µV", "Removes 1 spike and 1 pair"]
+  tab.click("Apply suggestion 1")
+  expect labels(tab) == "A A A A unsorted A A A"
+
+  tab.click("Undo")
+  cut_at(tab, "7")
+  choose(tab, 3)
+  expect tab.texts(css(".suggestions p"))
+    == ["Nothing in stretch 3. Neuron A's suspicious pair is in stretches 1 and 2."]
 }

@@ -108,3 +108,23 @@ pub fn Cuts.equal(recording: Recording, count: EqualCount) -> Cuts? {
     ),
   }
 }
+
+// Names some stretches, which are in order, as in "stretches 1, 2 and 5 to 9".
+pub fn name_stretches(stretches: [Size]) -> Text {
+  var runs = List<List<Int>>()
+  for stretch in stretches {
+    if runs.last()?.last() != Int(stretch) { runs.push([]) }
+    runs[runs.size - 1].push(stretch + 1)
+  }
+
+  names = runs.flat_map(run => {
+    if run.size < 3 { run.map(it => "{it}") } else { ["{run[0]} to {run[run.size - 1]}"] }
+  })
+
+  listed = match names {
+    [_, _, ..] => "{names[..names.size - 1].join(", ")} and {names[names.size - 1]}"
+    else => names.join("")
+  }
+
+  "{if stretches.size == 1 { "stretch" } else { "stretches" }} {listed}"
+}

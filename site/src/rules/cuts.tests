@@ -39,3 +39,7 @@ test "saved cuts aren't read if they're out of order" {
   expect json.try_decode<Cuts>(`{"times":[1,2]}`)?.times == [1, 2]
   expect json.try_decode<Cuts>(each(`{"times":[2,1]}`, `{"times":[1,1]}`)) is none
 }
+
+expect name_stretches([0]) == "stretch 1" and name_stretches([8, 9]) == "stretches 9 and 10"
+expect name_stretches([1, 2, 3]) == "stretches 2 to 4"
+expect name_stretches([0, 1, 4, 5, 6, 23]) == "stretches 1, 2, 5 to 7 and 24"

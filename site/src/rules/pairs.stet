@@ -1,5 +1,6 @@
 // A neuron needs a rest after each spike, which is its refractory period. So two of its spikes that
 // are closer than that make a suspicious pair.
+import ./cuts { Cuts }
 import ./units { Time }
 
 // The refractory period, in microseconds.
@@ -54,4 +55,16 @@ pub fn next_pair(times: [Time], limit: Size, previous: (Size, Size)?) -> (Size, 
 
 pub fn is_pair(times: [Time], first: Int, second: Int, limit: Size) -> Bool {
   second < times.size and times[second] - times[first] < limit
+}
+
+// The stretches that have either spike of a suspicious pair, in order.
+pub fn stretches_with_pairs(times: [Time], limit: Size, cuts: Cuts) -> List<Size> {
+  var found = List<Size>()
+  for at, time in times {
+    if is_pair(times, at, at + 1, limit) or (at > 0 and is_pair(times, at - 1, at, limit)) {
+      found.push_unique(cuts.stretch_at(time))
+    }
+  }
+
+  found
 }

@@ -148,3 +148,43 @@ test "a suggestion removes more pairs than the average way of dropping as many s
 fn pairs_among(times: [Int]) -> Int {
   (times.sum(a => times.count(b => (a - b).abs() < 2000)) - times.size) / 2
 }
+
+test "in a cut recording, they're the stretch's best handles for the whole recording" (seed: u16) {
+  var rng = random.new(seed)
+  rows: List<(Time, Level, Level)> =
+    List.filled_by(14, _ => (rng.below(16) * 500, i32(rng.below(9)), i32(rng.below(9))))
+  recording = recording_of(rows + [(0, i32(4), i32(4)), (8000, i32(4), i32(4))])
+  var chosen = plan_of([flat(0, 8)]).with_cut(recording, 2500).with_cut(recording, 5000)
+  curves = List.filled_by(3, _ => flat(i32(rng.below(2)), i32(7 + rng.below(2))))
+  for stretch, envelope in curves { chosen.set_envelope(0, stretch, envelope) }
+  (stretch, handles) = (rng.below(3), spread(2, 0, 2))
+  (count, pairs) = counts_in_thirds(recording, curves)
+
+  // This is scaled to a whole number, and has the figures that go with it.
+  var best = Map<Handle, (Int, Int, Int)>()
+  for handle in handles {
+    for depth in 0..=8 {
+      var tried = copy curves
+      tried[stretch] = curves[stretch].moved(handle, depth * handle.side.inward)
+      (left, pairs_left) = counts_in_thirds(recording, tried)
+      merit = pairs * left * (left - 1) - pairs_left * count * (count - 1)
+      if merit > (best.get(handle)?.0 else 0) {
+        best[handle] = (merit, count - left, pairs - pairs_left)
+      }
+    }
+  }
+
+  offered = suggest(recording, chosen, 0, stretch, handles)
+  expect offered.map(it => best[it.move.handle].0)
+    == best.values().map(it => it.0).sorted().reversed().first_items(3)
+  for it in offered {
+    (_, spikes_removed, pairs_removed) = best[it.move.handle]
+    expect (it.spikes_removed, it.pairs_removed) == (spikes_removed, pairs_removed)
+  }
+}
+
+// A lone neuron's spikes and pairs, if it has these curves with cuts at 2.5 and 5 ms.
+fn counts_in_thirds(recording: Recording, curves: [Envelope]) -> (Int, Int) {
+  kept = recording.spikes.filter(spike => curves[min(spike.time / 2500, 2)].fits(spike.samples))
+  (kept.size, pairs_among(kept.map(spike => spike.time)))
+}

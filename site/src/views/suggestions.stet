@@ -1,9 +1,16 @@
 // The handles that are most worth tightening, and exactly what each move would do.
+import ../rules/cuts { name_stretches }
+import ../rules/pairs { stretches_with_pairs }
 import ../rules/tightening { Move, Tightening }
 import ../rules/units { microvolts }
 import ../state/advice
 import ../state/bench
 import ./handles { name_of }
+
+// An uncut recording's one stretch needs no naming.
+fn in_stretch(stretch: Size) -> Text {
+  if bench.settled.cuts.times.is_empty() { "" } else { " in {name_stretches([stretch])}" }
+}
 
 // A suggestion that changes gets a new button, so a press that began on the old one does nothing.
 fn key_of(suggestion: Tightening) -> Text {
@@ -31,11 +38,27 @@ pub view Suggestions(index: Size) {
       <p>"Nothing. {bench.selected.title()} has no suspicious pairs."</p>
       <NextSteps index={index}/>
     } else {
-      <p class="muted">
-        "No one handle removes these pairs better than dropping spikes at random would."
-      </p>
+      <NoSuggestion index={index}/>
     }
   </section>
+}
+
+// Says why there's nothing to offer for a neuron that has suspicious pairs.
+view NoSuggestion(index: Size) {
+  live places =
+    stretches_with_pairs(bench.sorted.trains[index], bench.settled.refractory, bench.settled.cuts)
+  live pairs_are = if bench.pair_counts[index] == 1 { "pair is" } else { "pairs are" }
+
+  <p class="muted">
+    if @places.has(bench.stretch) {
+      "No one handle{in_stretch(bench.stretch)} removes these pairs better than dropping spikes at random would."
+    } else {
+      "Nothing{in_stretch(bench.stretch)}."
+    }
+    if @places != [bench.stretch] {
+      " {bench.selected.title()}'s suspicious {@pairs_are} in {name_stretches(@places)}."
+    }
+  </p>
 }
 
 view Suggestion(suggestion: Tightening, rank: Int) {
@@ -48,7 +71,9 @@ view Suggestion(suggestion: Tightening, rank: Int) {
     on.focusin={advice.preview(suggestion.move)}
     on.focusout={advice.preview(none)}
   >
-    <p class="muted">"{name_of(@handle)}, {@direction} to {microvolts(suggestion.level)}"</p>
+    <p class="muted">
+      "{name_of(@handle)}{in_stretch(suggestion.move.stretch)}, {@direction} to {microvolts(suggestion.level)}"
+    </p>
     <p class="effect">
       "Removes "
       <strong>{suggestion.spikes_removed.with_noun("spike", "spikes")}</strong>
