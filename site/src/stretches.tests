@@ -116,3 +116,27 @@ test "a click or a tap on the timeline chooses a stretch, and picks a time to cu
   expect caption(tab) == "Stretch 2 of 3: 5 to {picked} s, 2 spikes"
   expect tab.count(css(".planned")) == 0
 }
+
+fn chosen(tab: BrowserTab) -> Text { caption(tab).cut(':').0 }
+
+test "Undo and Redo show the stretch that they change, if it's just one" {
+  set_time_limit(120s)
+  tab = open_six_spikes()
+  cut_at(tab, "2")
+  cut_at(tab, "5")
+  choose(tab, 2)
+  set_handle(tab, upper_trough, "-190")
+  tab.click("Delete Neuron A")
+  for (start, button, shown) in [
+    (3, "Undo", "3 of 3"),
+    (3, "Undo", "2 of 3"),
+    (1, "Undo", "2 of 2"),
+    (1, "Redo", "3 of 3"),
+    (1, "Redo", "2 of 3"),
+    (1, "Redo", "1 of 3"),
+  ] {
+    choose(tab, start)
+    tab.click(button)
+    expect chosen(tab) == "Stretch {shown}"
+  }
+}

@@ -6,7 +6,7 @@ import ./handle { Handle, spread }
 import ./pairs { Refractory }
 import ./recording { Recording, Spike }
 import ./sorting { Label }
-import ./units { Level }
+import ./units { Level, Time }
 
 pub type Letter = a | b | c | d | e | f | g | h
 
@@ -236,6 +236,30 @@ pub fn Plan.without_cut(self, cut: Size) -> Plan {
     @cuts.without(cut),
     List.filled_by(@cuts.times.size, i => if i <= cut { i } else { i + 1 }),
   )
+}
+
+// The stretch that differs from `before`, if it's just one. Where one has been cut in two, that's
+// the later side.
+pub fn Plan.changed_stretch(self, before: Plan) -> Size? {
+  was = before.by_stretch()
+  var changed = List<Size>()
+  for stretch, now in @by_stretch() {
+    if not was.has(now) { changed.push(stretch) }
+  }
+
+  has_new_cut = @cuts.stretch_count() == was.size + 1
+  if changed.size == 1 or has_new_cut and changed.size == 2 { changed.last() } else { none }
+}
+
+// Each stretch's cuts on either side, and its curves.
+fn Plan.by_stretch(self) -> List<(Time?, Time?, List<Envelope>)> {
+  List.filled_by(@cuts.stretch_count(), stretch => {
+    (
+      @cuts.times.get(stretch - 1),
+      @cuts.times.get(stretch),
+      @neurons.map(it => it.envelopes[stretch]),
+    )
+  })
 }
 
 // Moving one of the handles on the screen never shifts another that a person has already set.

@@ -157,13 +157,20 @@ fn save() {
 
 // During a drag, the latest thing to undo is the drag itself.
 pub fn step_back() {
-  if @drag is none and @history.undo(edit @settled) { save() }
+  before = copy @settled
+  if @drag is none and @history.undo(edit @settled) { save_and_show_change(before) }
   let_go()
 }
 
 pub fn step_forward() {
-  if @history.redo(edit @settled) { save() }
+  before = copy @settled
+  if @history.redo(edit @settled) { save_and_show_change(before) }
   let_go()
+}
+
+fn save_and_show_change(before: Plan) {
+  save()
+  if @settled.changed_stretch(before) is some(changed) { choose(changed) }
 }
 
 fn with_handle_at(handle: Handle, level: Level) -> Plan {
