@@ -1,4 +1,5 @@
-import test_tabs { BrowserTab, css, open_tab }
+import test_tabs { BrowserTab, css, open_tab, wait }
+import ./cutter { caption, cut_at, cut_equally }
 import ./rules/units { Seconds }
 import ./sorter { from_top, lower_trough, open_overlap, paste_spikes, slider }
 
@@ -28,19 +29,23 @@ test "the bar under the tiles is shared out by the counts" {
 
 // The labels of this panel's plot that overlap another, or that leave the panel.
 fn misplaced_labels(tab: BrowserTab, panel: Str) -> List<Text> {
-  labels = css("{panel} :is(.across, .up span, .unit)")
+  misplaced(tab, panel, ".across, .up span, .unit")
+}
+
+fn misplaced(tab: BrowserTab, panel: Str, parts: Str) -> List<Text> {
+  labels = css("{panel} :is({parts})")
   (frame, boxes, words) =
     (tab.bounding_box(css(panel)), tab.bounding_boxes(labels), tab.texts(labels))
-  var misplaced = List<Text>()
+  var found = List<Text>()
   for i, box in boxes {
     is_inside = frame.x <= box.x
       and box.x + box.width <= frame.x + frame.width
       and frame.y <= box.y
       and box.y + box.height <= frame.y + frame.height
-    if not is_inside or boxes.count(other => other.overlaps(box)) > 1 { misplaced.push(words[i]) }
+    if not is_inside or boxes.count(other => other.overlaps(box)) > 1 { found.push(words[i]) }
   }
 
-  misplaced
+  found
 }
 
 test "on a phone, the timeline's labels can be read when times are counted from 1970" {
@@ -77,4 +82,32 @@ test "every plot's labels can be read, at any width and for numbers of any lengt
       }
     }
   }
+}
+
+test "on a phone, each of 24 stretches can be tapped, and nothing overlaps or leaves its panel" {
+  set_time_limit(180s)
+  start = each(0, 1_700_000_000_000_001)
+  tab = open_tab("/")
+  paste_spikes(
+    tab,
+    List
+      .filled_by(50, i => "{Seconds.units(start + i / 2 * 1_000_003)},5,{-50 - i % 2}")
+      .join("\n"),
+  )
+  tab.click("Add a neuron")
+  cut_equally(tab, 24)
+  tab.resize(390, 800)
+  wait(10s)
+  for number in 1..=24 {
+    tab.tap("Stretch {number}")
+    expect caption(tab).starts_with("Stretch {number} of 24")
+  }
+
+  cut_at(tab, "0")
+  for panel in [".timeline", ".scope", ".suggestions"] {
+    parts = "h2, p, small, button, label, .across, .up span, .unit"
+    expect misplaced(tab, panel, parts) == []
+  }
+
+  expect not tab.overflows_horizontally(css("html"))
 }

@@ -1,4 +1,6 @@
 import test_tabs { BrowserTab, becomes_true, css, open_blank_tab, open_tab, wait }
+import ./cutter { caption, choose, cut_at, cut_equally, exported, labels, refusal }
+import ./rules/fixtures { from_to, plan_of, recording_of }
 import ./sorter {
   add_neuron, choose_recording, counts, curves, open_saved_earlier, open_twelve_spikes,
   paste_spikes,
@@ -123,4 +125,45 @@ test "a text that can still be read keeps its envelopes to itself" {
   expect counts(tab) == [0, 2]
   paste_spikes(tab, sorter.twelve_spikes)
   expect curves(tab) == before
+}
+
+test "what was saved before there were cuts is one stretch, and exports the same when it's 24" {
+  set_time_limit(120s)
+  tab = open_saved_earlier("0,5,-50\n1,5,-90\n12,5,-60\n24,-5,-10", 4)
+  expect becomes_true(5s, () => counts(tab) == [2, 0, 2])
+  expect caption(tab) == "Stretch 1 of 1: 0 to 24 s, 4 spikes"
+  text =
+    "spike,time_s,label\n1,0.000000,A\n2,1.000000,unsorted\n3,12.000000,A\n4,24.000000,unsorted\n"
+  expect exported(tab) == text
+  cut_equally(tab, 24)
+  expect exported(tab) == text
+  cut_at(tab, "0.5")
+  expect refusal(tab) == ["Can't cut at 0.5 s. There can be at most 24 stretches."]
+  expect tab.count(css("[role=tab]")) == 24
+}
+
+test "saved cuts that lie outside the spikes are dropped, and every spike keeps its curves" {
+  longer = recording_of([(-9_000_000, 0, 0), (99_000_000, 0, 0)])
+  var saved = plan_of([from_to(0, 1)])
+  for time in [-1, 0, 5_000_000, 10_000_001] { saved = saved.with_cut(longer, time) }
+  saved.set_envelope(0, 2, from_to(-210, -180))
+  saved.set_envelope(0, 3, from_to(-150, -130))
+  tab = sorter.open_with_plan(cutter.six_spikes, saved)
+  expect caption(tab) == "Stretch 1 of 2: 0 to 5 s, 3 spikes"
+  expect labels(tab) == "A unsorted A A unsorted A"
+}
+
+test "one tab can remove the stretch that another is dragging in" {
+  set_time_limit(120s)
+  first = cutter.open_six_spikes()
+  cut_at(first, "5")
+  choose(first, 2)
+  second = open_tab("/")
+  expect becomes_true(5s, () => second.is_visible("Stretch 2"))
+  first.finger_down(sorter.slider(sorter.upper_trough), 13.0, 13.0)
+  first.finger_move(sorter.slider(sorter.upper_trough), 13.0, -100.0)
+  cutter.remove_cut(second, "5")
+  expect becomes_true(5s, () => caption(first) == "Stretch 1 of 1: 0 to 10 s, 6 spikes")
+  first.finger_up()
+  expect counts(first) == [2, 3, 0, 1] and counts(second) == [2, 3, 0, 1]
 }

@@ -89,6 +89,13 @@ pub fn Cuts.without(self, cut: Size) -> Cuts {
   Cuts { times }
 }
 
+// Leaves out the cuts that this recording would have refused as too early or too late.
+pub fn Cuts.within(self, recording: Recording) -> Cuts {
+  claim every cut in result.times { recording.start() < cut <= recording.end() }
+
+  Cuts { times: @times[@stretch_at(recording.start())..@stretch_at(recording.end())].list() }
+}
+
 // Cuts from the first spike to the last, each rounded down to a microsecond. It's none if they're
 // too close for that, since the first cut would fall on the first spike.
 pub fn Cuts.equal(recording: Recording, count: EqualCount) -> Cuts? {

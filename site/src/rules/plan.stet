@@ -238,6 +238,18 @@ pub fn Plan.without_cut(self, cut: Size) -> Plan {
   )
 }
 
+// A plan that was made for another reading of a text may have cuts outside this one's spikes. They
+// go, with the stretches beyond them.
+pub fn Plan.within(self, recording: Recording) -> Plan {
+  claim result.cuts == @cuts.within(recording)
+  claim every moment in recording.start()..=recording.end() {
+    result.carries_over(moment, self, moment)
+  }
+
+  (cuts, first) = (@cuts.within(recording), @cuts.stretch_at(recording.start()))
+  @recut(cuts, List.filled_by(cuts.stretch_count(), i => first + i))
+}
+
 // The stretch that differs from `before`, if it's just one. Where one has been cut in two, that's
 // the later side.
 pub fn Plan.changed_stretch(self, before: Plan) -> Size? {

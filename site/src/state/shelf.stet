@@ -36,7 +36,7 @@ pub fn last_scene() -> Scene? { Scene.from_name(@saved.value.last_opened) }
 
 pub fn plan_for(wanted: Subject) -> Plan {
   if @saved.value.plans.get(wanted.id) is some(kept) and kept.suits(wanted.recording) {
-    return kept
+    return kept.within(wanted.recording)
   }
 
   wanted.first_plan

@@ -67,7 +67,7 @@ pub view PasteDialog(on.close) {
     if next.notice is some(notice) { toasts.show(notice, duration: 10s) }
     shelf.keep_pasted(pasted)
     bench.open(next)
-    if inherited is some(made) { bench.change(plan => plan = made) }
+    if inherited is some(made) { bench.change(plan => plan = made.within(next.recording)) }
     on.close()
   }
 
