@@ -7,6 +7,9 @@ import ./units { Level, max_level }
 // How far a handle is moved, in levels. Up is positive.
 pub type Distance = Int where -2 * max_level <= it <= 2 * max_level
 
+// How far both curves are moved at each sample, in levels.
+pub type Shift = List<Int>
+
 // The two curves at one sample. They may touch, but can't cross.
 pub data Bounds is Json { lower: Level, upper: Level } where lower <= upper
 
@@ -61,6 +64,26 @@ pub fn Envelope.widened_for(self, samples: [Level]) -> Envelope {
   bounds = List.filled_by(@bounds.size, i => Bounds {
     lower: min(@bounds[i].lower, samples[i]),
     upper: max(@bounds[i].upper, samples[i]),
+  })
+
+  Envelope { bounds }
+}
+
+pub spec fn Envelope.has_gaps_of(self, other: Envelope) -> Bool {
+  @bounds.size == other.bounds.size and every i, bounds in @bounds {
+    bounds.upper - bounds.lower == other.bounds[i].upper - other.bounds[i].lower
+  }
+}
+
+// Moves both curves together. If one reaches a volt, both stop.
+pub fn Envelope.shifted(self, shift: Shift) -> Envelope {
+  require shift.size == @bounds.size
+  claim result.has_gaps_of(self)
+
+  bounds = List.filled_by(@bounds.size, i => {
+    Bounds { lower, upper } = @bounds[i]
+    distance = shift[i].clamp(-max_level - Int(lower), max_level - Int(upper))
+    Bounds { lower: i32(lower + distance), upper: i32(upper + distance) }
   })
 
   Envelope { bounds }

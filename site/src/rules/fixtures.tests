@@ -2,7 +2,7 @@
 import ./envelope { Bounds, Envelope }
 import ./plan { Plan }
 import ./recording { Recording, Spike }
-import ./units { Level, Time }
+import ./units { Level, Microvolts, Seconds, Time }
 
 pub fn flat(lower: Level, upper: Level, sample_count: Size = 2) -> Envelope {
   Envelope { bounds: List.filled(sample_count, Bounds { lower, upper }) }
@@ -35,4 +35,18 @@ pub fn plan_of(envelopes: [Envelope]) -> Plan {
 
 pub fn envelopes_in(chosen: Plan, stretch: Size) -> List<Envelope> {
   chosen.neurons.map(neuron => neuron.envelopes[stretch])
+}
+
+// For each k up to 1,000 there's a large spike, and until `small_until` a small one just after it.
+// Both fade by a microvolt a second.
+pub fn fading_text(small_until: Int = 1001) -> Text {
+  var text = ""
+  for k in 0..=1000 {
+    text.add("{Seconds.units(k * 100_000)},0,{Microvolts.units(k - 2000)}\n")
+    if k < small_until {
+      text.add("{Seconds.units(k * 100_000 + 1000)},0,{Microvolts.units(k - 1400)}\n")
+    }
+  }
+
+  text
 }

@@ -168,6 +168,16 @@ pub fn Plan.set_envelope(edit self, index: Size, stretch: Size, envelope: Envelo
   @neurons[index].envelopes[stretch] = envelope
 }
 
+// Gives a neuron new curves in every stretch.
+pub fn Plan.set_envelopes(edit self, index: Size, envelopes: List<Envelope>) {
+  require index < @neurons.size and envelopes.size == @cuts.stretch_count()
+  claim @neurons
+    == (old @neurons).with_item_at(index, Neuron { ..(old @neurons)[index], envelopes })
+  claim @cuts == old @cuts and @refractory == old @refractory
+
+  @neurons[index].envelopes = envelopes
+}
+
 // This is how a handle is moved by hand, whether it's dragged, nudged or given a voltage.
 pub fn Plan.place(edit self, index: Size, stretch: Size, handle: Handle, level: Level) {
   require index < @neurons.size and stretch < @cuts.stretch_count()
