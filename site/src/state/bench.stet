@@ -16,7 +16,7 @@ pub type Inspected = nothing | spike(Size) | pair(Size, Size) | handle(Handle)
 pub data Drag { handle: Handle, level: Level }
 
 // What the page says about the last thing that was tried, until the plan next changes.
-pub type Notice = refusal(Text)
+pub type Notice = refusal(Text) | followed(done: Text, warnings: List<Text>)
 
 pub var opened = from_scene(shelf.last_scene() else :look_alikes)
 

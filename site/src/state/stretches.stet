@@ -1,5 +1,8 @@
-// Making and removing cuts, and what the page has to say about that.
-import ../rules/cuts { EqualCount, Refusal, max_stretches }
+// Making and removing cuts, following the drift across them, and what the page has to say about
+// that.
+import ../rules/cuts { EqualCount, Refusal, max_stretches, name_stretches }
+import ../rules/following { Direction, Followed, Route }
+import ../rules/plan { Letter }
 import ../rules/units { short_seconds }
 import ./bench
 
@@ -38,4 +41,31 @@ pub fn cut_equally(count: EqualCount) {
 pub fn remove_cut(place: Size) {
   next = bench.settled.without_cut(place)
   bench.change(plan => plan = next)
+}
+
+// The stretches that following would go through.
+pub fn lying(direction: Direction) -> List<Size> {
+  route = Route { start: bench.stretch, direction }
+  List.filled_by(bench.settled.cuts.stretch_count(), it => Size(it)).filter(it => route.has(it))
+}
+
+// Follows just this neuron, or else all of them.
+pub fn follow(only: Letter?, direction: Direction) {
+  route = Route { start: bench.stretch, direction }
+  asked = Letter.all.filter(letter => only is none or only == letter)
+  Followed { plan: next, lost } =
+    following.follow(bench.opened.recording, bench.settled, route, asked)
+  bench.change(plan => plan = next)
+
+  var warnings = List<Text>()
+  for i, neuron in next.neurons {
+    if lost[i].is_empty() { continue }
+    warnings.push(
+      "Found too few of {neuron.letter.title()}'s spikes in {name_stretches(lost[i])}, so its curves were carried on unmoved."
+    )
+  }
+
+  whom = only?.title() else "all neurons"
+  done = "Followed {whom} through {name_stretches(lying(direction))}. That's a guess, so check it on the timeline."
+  bench.report(:followed(done: done, warnings: warnings))
 }

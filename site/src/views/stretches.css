@@ -23,3 +23,4 @@ form button { align-self: center; }
 input { width: 9.5rem; }
 select { width: auto; }
 .alert { padding: 0.35rem 0.65rem; font-size: 0.85rem; }
+.report { display: grid; gap: 0.3rem; }

@@ -1,8 +1,10 @@
-// The controls that choose a stretch, and that make and remove cuts.
+// The controls that choose a stretch, make and remove cuts, and follow the drift.
 import icons { Icon }
 import widgets/menus
 import widgets/tabs
 import ../rules/cuts { EqualCount, max_stretches }
+import ../rules/following { Direction }
+import ../rules/plan { Letter }
 import ../rules/units { Seconds, short_seconds }
 import ../state/bench
 import ../state/stretches
@@ -43,7 +45,7 @@ pub view StretchTabs() {
   </div>
 }
 
-pub view CutTools() {
+pub view StretchTools() {
   // This takes the focus when the control that had it goes.
   <div class="tools" tabindex="-1">
     <form on.submit={make_cut()}>
@@ -51,16 +53,22 @@ pub view CutTools() {
         "Cut at"
         <input
           aria-label="Time of the cut, in seconds"
-          placeholder="type, or pick above"
+          placeholder="type, or pick below"
           value={edit @planned_cut}
         />
         "s"
       </label>
       <button class="small"><Icon name={icons.scissors}/>"Cut"</button>
     </form>
-    if @stretch_count == 1 { <EqualCuts/> } else { <RemoveCut/> }
+    if @stretch_count == 1 { <EqualCuts/> } else { <RemoveCut/><Follow/> }
   </div>
   if bench.notice is some(:refusal(reason)) { <p class="alert danger" role="alert">{reason}</p> }
+  <div class="report" role="status">
+    if bench.notice is some(:followed(done, warnings)) {
+      <small>{done}</small>
+      for warning in warnings { <p class="alert warning">{warning}</p> }
+    }
+  </div>
 }
 
 view EqualCuts() {
@@ -87,4 +95,26 @@ view RemoveCut() {
       </menus.MenuItem>
     }
   </menus.Menu>
+}
+
+view Follow() {
+  <menus.Menu class="small" disabled={bench.settled.neurons.is_empty()}>
+    view label() {
+      <Icon name={icons.route}/>"Follow the drift"<Icon name={icons.chevron_down}/>
+    }
+    <FollowItems only={none}/>
+    if bench.neuron is some(neuron) { <FollowItems only={neuron.letter}/> }
+  </menus.Menu>
+}
+
+view FollowItems(only: Letter?) {
+  for direction in Direction.all {
+    <menus.MenuItem
+      disabled={stretches.lying(direction).is_empty()}
+      on.click={stretches.follow(only, direction)}
+    >
+      "{only?.title() else "All neurons"}, {direction.name} "
+      <small>"from stretch {bench.stretch + 1}"</small>
+    </menus.MenuItem>
+  }
 }

@@ -10,7 +10,7 @@ import ../state/bench
 import ../state/coloring
 import ../state/display
 import ./plot { Plot }
-import ./stretches { CutTools }
+import ./stretches { StretchTools }
 
 const microseconds_per_second = 1_000_000.0
 
@@ -142,6 +142,7 @@ pub view Timeline() {
         </button>
       }
     </header>
+    <StretchTools/>
     <Plot
       across={@times.in_units_of(microseconds_per_second)}
       across_unit="s"
@@ -160,7 +161,6 @@ pub view Timeline() {
       // With a keyboard, the tabs and the field for a cut take the place of this.
       <div class="moments" role="presentation" on.click={pick(event)}></div>
     </Plot>
-    <CutTools/>
   </section>
 }
 
