@@ -27,6 +27,20 @@ tried in Chromium.
 
 The page opens on a mixture, so you can begin at step 4.
 
+### If the electrode drifts
+
+Spikes change size as the electrode moves, so a neuron's band on the timeline slopes out of its curves.
+To practice, open "Drifting electrode".
+
+1. Press **Cut equally**, which makes eight stretches unless you choose another number. Or pick a time
+   on the timeline, or type one, and press **Cut**.
+2. Choose a stretch by its number or on the timeline, and get it right as above. For the practice,
+   that's stretch 1, and three presses of **Add a neuron**.
+3. Open **Follow the drift**, and choose **All neurons, later**. From a stretch in the middle, follow
+   earlier too.
+4. Select each neuron, and see that its band stays between its limits on the timeline. Where it
+   doesn't, mend that stretch and follow on from there, or cut shorter stretches.
+
 ## Its rules
 
 These are proved, for every recording and every set of envelopes. The files are in site/src/rules.
@@ -115,7 +129,38 @@ curves in every stretch.
   chosen one, and keeps the gap that they have in the chosen one. Where it finds too few spikes, it
   carries the curves on unmoved, and says so.
 - Cutting, removing a cut and following are each one step to undo. Undo and Redo show the stretch that
-  they change, if it's just one.
+  they change, if it's just one. If they bring back a cut, they show its later side.
+- A click on the timeline chooses a stretch, and fills in that time for a cut, to about a pixel. Nothing
+  is cut until you press **Cut**. A typed time can have six decimals.
+- A recording with fewer microseconds than stretches can't be cut equally, and is refused.
+- A pair across a cut is said to be in both stretches. An uncut recording's suggestions name no stretch.
+- The timeline's axis grows to take in the selected neuron's limits.
+- Cuts and curves are saved, but each visit begins in stretch 1. What was saved before there were cuts
+  opens as one stretch. Saved cuts that lie outside the spikes are dropped, as they may be when a refused
+  text's envelopes are used for another.
+- The browser has about 5 MB for the curves of all the recordings that you've sorted. Eight neurons of 48
+  samples in 24 stretches take about a twentieth of that. If it's full, the page says that it can't save.
+
+### The limits of following
+
+Following is a guess. In each stretch it begins with the curves of the one before, and takes the median
+of the spikes that fit them and no other neuron's. It moves the curves by as much as that differs from
+the chosen stretch's median, and tries again until they settle. Neurons that you didn't ask for are
+tracked too, from the chosen stretch, so that their spikes aren't taken, but their curves stay put.
+
+- It needs five such spikes in a stretch, and they have to be a quarter of all that fit the curves.
+  Fewer are "too few". If the chosen stretch has too few, the middle of its curves stands in for the median.
+- It can't follow a jump that takes a neuron clear of its curves. Cut there, and set them by hand.
+- If a stretch is so long that one cell drifts to where another was, the two can be swapped or mixed,
+  with no warning. Cells of 200 and 140 µV that both faded by 45% were kept apart in eight stretches,
+  but not always in three or four.
+- A neuron that falls silent can take up with noise, or with a cell that has no neuron of its own. So
+  wrap every family first.
+- A silent neuron's curves are carried on, so the spikes of a cell that drifts through them are
+  ambiguous there. Pull those curves clear by hand.
+- The gaps never change, so it doesn't allow for a family that spreads, or for a stretch that's much
+  longer than the chosen one. Cells that come to look alike become ambiguous.
+- It replaces any curves that you'd set by hand in the stretches that it goes through.
 
 ## What the brief left open
 

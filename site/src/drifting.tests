@@ -93,6 +93,13 @@ test "following finds all three cells of the drifting electrode" {
   expect tab.texts(css("dialog .badge")) == ["Found", "Found", "Found"]
 }
 
+test "Help says how to sort a drifting recording" {
+  tab = open_tab("/")
+  tab.click("Help")
+  expect tab.is_visible("If the electrode drifts")
+    and tab.has_text(css("dialog"), "Follow the drift")
+}
+
 test "random use of a cut recording causes no panic" {
   set_time_limit(180s)
   tab = cutter.open_eight_spikes()

@@ -31,6 +31,30 @@ pub view HelpDialog(on.close) {
         </li>
         <li><strong>"Export "</strong>"every spike's time and label."</li>
       </ol>
+      <h3>"If the electrode drifts"</h3>
+      <p>
+        "Spikes change size as it moves, so their band on the timeline slopes out of the curves."
+      </p>
+      <ol>
+        <li>
+          <strong>"Cut the recording into stretches. "</strong>
+          "Press “Cut equally”. Or pick a time on the timeline, or type one, and press “Cut”."
+        </li>
+        <li>
+          <strong>"Get one stretch right. "</strong>
+          "Choose it by its number or on the timeline, and wrap and tighten there. Each stretch has "
+          "its own curves, but the counts and the pairs are for the whole recording."
+        </li>
+        <li>
+          <strong>"Follow the drift, "</strong>
+          "later or earlier. The curves move along with the spikes, and stay as far apart."
+        </li>
+        <li>
+          <strong>"Check it on the timeline. "</strong>
+          "Following is a guess. If it went astray, mend that stretch and follow on from there, or "
+          "cut shorter stretches."
+        </li>
+      </ol>
       <shortcuts.Sheet commands={commands.all} class="wide-only"/>
       <footer class="row">
         <button class="end" autofocus on.click={on.close()}>"Close"</button>
