@@ -89,10 +89,23 @@ fn spikes_in(recording: Recording, chosen: Plan, stretch: Size) -> [Spike] {
 fn carry(before: [Envelope], route: Route, shifts: [Shift?]) -> (List<Envelope>, List<Size>) {
   require route.start < before.size and shifts.size == before.size
   claim is_carried(result.0, before, route, result.1)
+  claim every at, shift in shifts { result.1.has(at) == (route.has(at) and shift is none) }
 
   var after = before.list(), lost = List<Size>()
   var stretch = route.start + route.direction.step
   while 0 <= stretch < before.size {
+    // The stretches between the start and this one are done, and the rest are as they were.
+    invariant after.size == before.size and route.has(stretch)
+    invariant every at, curves in after {
+      if min(route.start, stretch) < at < max(route.start, stretch) {
+        curves.has_gaps_of(before[route.start])
+          and lost.has(at) == (shifts[at] is none)
+          and (not lost.has(at) or curves == after[at - route.direction.step])
+      } else {
+        curves == before[at] and not lost.has(at)
+      }
+    }
+
     if shifts[stretch] is some(shift) {
       after[stretch] = before[route.start].shifted(shift)
     } else {

@@ -57,10 +57,28 @@ pub fn is_pair(times: [Time], first: Int, second: Int, limit: Size) -> Bool {
   second < times.size and times[second] - times[first] < limit
 }
 
+// Whether the spike at this place is one of a suspicious pair.
+spec fn is_in_pair(times: [Time], at: Int, limit: Int) -> Bool {
+  any other in 0..times.size { other != at and (times[other] - times[at]).abs() < limit }
+}
+
 // The stretches that have either spike of a suspicious pair, in order.
 pub fn stretches_with_pairs(times: [Time], limit: Size, cuts: Cuts) -> List<Size> {
+  require times.is_sorted()
+  claim every stretch: Size {
+    result.has(stretch) == any at, time in times {
+      cuts.stretch_at(time) == stretch and is_in_pair(times, at, limit)
+    }
+  }
+
   var found = List<Size>()
   for at, time in times {
+    invariant every stretch: Size {
+      found.has(stretch) == any done in 0..at {
+        cuts.stretch_at(times[done]) == stretch and is_in_pair(times, done, limit)
+      }
+    }
+
     if is_pair(times, at, at + 1, limit) or (at > 0 and is_pair(times, at - 1, at, limit)) {
       found.push_unique(cuts.stretch_at(time))
     }
