@@ -70,6 +70,21 @@ test "a refused cut says why, and changes nothing" {
   expect tab.is_disabled("Undo") and refusal(tab).is_empty()
 }
 
+test "a typed time is taken to the microsecond, and one that's finer or isn't a time cuts nothing" {
+  set_time_limit(120s)
+  tab = open_six_spikes()
+  for entry in ["5.0000001", "soon"] {
+    cut_at(tab, entry)
+    expect tab.is_disabled("Undo") and tab.value(cut_field) == entry
+  }
+
+  cut_at(tab, "5.001")
+  expect caption(tab) == "Stretch 1 of 2: 0 to 5.001 s, 4 spikes"
+  tab.type(cut_field, "0.000001")
+  tab.press("enter")
+  expect caption(tab) == "Stretch 1 of 3: 0 to 0.000001 s, 1 spike"
+}
+
 test "equal stretches are rounded down to a microsecond, and are one step to undo" {
   set_time_limit(120s)
   tab = open_six_spikes()

@@ -78,6 +78,18 @@ test "where a neuron has fallen silent, its curves are carried on, and the page 
   ]
 }
 
+test "uncut, the drifting electrode sorts as it did before there were stretches" {
+  set_time_limit(120s)
+  tab = open_tab("/")
+  choose_recording(tab, "Drifting electrode")
+  for _ in 0..3 { tab.click("Add a neuron") }
+  tab.click("Check the answer")
+  row = tab.texts(css("dialog tbody tr"))[0]
+  expect row.starts_with("Cell 1 1548 ")
+    and row.contains(" 1327 ")
+    and row.ends_with("Partly found")
+}
+
 test "following finds all three cells of the drifting electrode" {
   set_time_limit(180s)
   tab = open_tab("/")

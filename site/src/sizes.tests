@@ -1,5 +1,6 @@
 import random
 import test_tabs { css, open_tab }
+import ./cutter
 import ./sorter { counts, paste_spikes, tiles }
 
 with test_tabs
@@ -32,6 +33,18 @@ test "twenty thousand spikes can be pasted, sorted and exported" {
   tab.click("Export")
   tab.click("Download all")
   expect tab.downloads()[0].text().lines().count(line => line.ends_with(",A")) == 18_000
+}
+
+test "twenty thousand spikes can be cut into 24 stretches and followed" {
+  set_time_limit(180s)
+  tab = open_tab("/")
+  paste_spikes(tab, many_spikes(20_000))
+  cutter.cut_equally(tab, 24)
+  tab.click("Add a neuron")
+  tab.click("Follow the drift")
+  tab.click(css("[role=menuitem]", showing: "All neurons, later"))
+  expect tab.has_text(css(".report"), "through stretches 2 to 24")
+  expect tiles(tab)[0] == "Neuron A 20,000 2,000 pairs"
 }
 
 test "one spike, or thousands at the same moment, can be wrapped" {

@@ -4,7 +4,7 @@ import ./envelope { Envelope, Shift }
 import ./recording { Spike }
 
 // It takes this many spikes to tell where a neuron is.
-pub const fewest_spikes = 5
+const fewest_spikes = 5
 
 // A neuron that has less than this share of the spikes between its curves to itself is probably
 // seeing only the edge of another.
