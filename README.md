@@ -43,7 +43,7 @@ To practice, open "Drifting electrode".
 
 ## Its rules
 
-These are proved, for every recording and every set of envelopes. The files are in site/src/rules.
+These are proved, for every recording and every set of cuts and envelopes. The files are in site/src/rules.
 
 - **If a text is accepted, each spike's line becomes just one spike.** It has that line's place among
   the spikes as its number, and that line's cells, scaled and rounded, as its time and voltages. Every
@@ -53,10 +53,19 @@ These are proved, for every recording and every set of envelopes. The files are 
 - Nor is any line that has as many cells as a spike's, however damaged they are, with those two
   exceptions and the one heading (reading.stet).
 - A spike fits an envelope just when it's between the curves at every sample (envelope.stet).
-- **Every spike is counted exactly once,** as one neuron's, as ambiguous or as unsorted
-  (sorting.stet).
-- **A spike that fits two envelopes is always ambiguous.** A neuron only gets a spike that fits its
-  envelope and no other (sorting.stet).
+- **Every spike is counted exactly once,** by the envelopes of its own stretch, as one neuron's, as
+  ambiguous or as unsorted. A spike exactly at a cut is in the later stretch (sorting.stet, cuts.stet).
+- **A spike that fits two of those envelopes is always ambiguous.** A neuron only gets a spike that fits
+  its envelope there and no other (sorting.stet).
+- **Making a cut changes no spike's label,** and nor does cutting into equal stretches. Removing a cut
+  gives the later side the earlier side's curves, and changes no others (plan.stet, sorting.stet).
+- **Reshaping curves in one stretch changes no label in another** (plan.stet, sorting.stet).
+- A cut is refused just when it's at or before the first spike, after the last, on another cut, or beyond
+  24 stretches. Equal cuts are where they should be, rounded down to a microsecond (cuts.stet).
+- Following leaves alone the cuts, the chosen stretch, those on its other side, and the neurons that
+  weren't asked for. In every stretch that it goes through, the gap at each sample is the chosen
+  stretch's. Where it reports too few spikes, the curves are those of the stretch that it came from
+  (following.stet).
 - **The CSV has just one row for each spike** after its heading, with the spike's number, its time to
   the microsecond and its label. A neuron's label comes from its own envelope, and no two groups share
   a label (labeled.stet, units.stet, plan.stet).
@@ -74,20 +83,23 @@ These are proved, for every recording and every set of envelopes. The files are 
   it has stopped, sending it further changes nothing (envelope.stet).
 - The curves that are drawn around a chosen spike's family always hold that spike (family.stet).
 - Adding, deleting or reshaping a neuron leaves the others' letters, envelopes and order alone, and
-  the refractory period too (plan.stet).
-- **Each suggestion has exactly the number of spikes and suspicious pairs that it would remove,** if
-  its handle is moved to its voltage. Tightening can also hand ambiguous spikes to other neurons, and
-  make pairs there, so it has those two numbers too, and they're exact (suggest.stet,
-  tightening.stet).
-- A suggestion names one of the handles that its neuron has at the chosen detail (suggest.stet).
+  the cuts and the refractory period too. A new neuron has the same curves in every stretch (plan.stet).
+- **Each suggestion has exactly the number of spikes and suspicious pairs that it would remove** from
+  the whole recording, if its handle is moved to its voltage in its stretch. Tightening can also hand
+  ambiguous spikes to other neurons, and make pairs there, so it has those two numbers too, and they're
+  exact (suggest.stet, tightening.stet).
+- A suggestion is for the chosen stretch, and names one of the handles that its neuron has there at the
+  chosen detail (suggest.stet).
+- The stretches that a neuron's pairs are said to be in are just those that have a spike of one
+  (pairs.stet).
 - A tightening never gives its neuron a spike, or takes one from another neuron (tightening.stet).
 
 These are checked on every call.
 
 - A suggestion removes at least one pair, and leaves its neuron at least one spike. That's proved,
   but only because a move whose exact figures fail it is dropped (suggest.stet).
-- A saved plan is only used if its letters differ, its curves don't cross, and it has as many samples
-  as the recording.
+- A saved plan is only used if its letters differ, its cuts are in order, every stretch has curves, they
+  don't cross, and they have as many samples as the recording.
 
 The proofs stop at these, which are only tested.
 
@@ -103,6 +115,10 @@ The proofs stop at these, which are only tested.
 - Which handles are suggested, and that any are. All three choices are compared with trying every
   depth of every handle, and with every way of dropping as many spikes, on small recordings.
 - Which other spikes are wrapped with the chosen one, and grading against the made-up cells.
+- Where following moves the curves to, and where it finds too few spikes. It's tried on cells that fade,
+  fall silent or have a look-alike.
+- That the waveforms and the buttons keep to the chosen stretch, which stretch Undo shows, and the words
+  of a refusal. Cutting and reshaping are also compared with a table of every moment's curves.
 - How many pairs chance would give, and where the other verdicts' limits lie. Chance is compared with
   random spikes that have been through a detector with a dead time.
 - Dragging, the keyboard, undo and saving, including with two tabs open.
@@ -152,8 +168,8 @@ tracked too, from the chosen stretch, so that their spikes aren't taken, but the
   Fewer are "too few". If the chosen stretch has too few, the middle of its curves stands in for the median.
 - It can't follow a jump that takes a neuron clear of its curves. Cut there, and set them by hand.
 - If a stretch is so long that one cell drifts to where another was, the two can be swapped or mixed,
-  with no warning. Cells of 200 and 140 µV that both faded by 45% were kept apart in eight stretches,
-  but not always in three or four.
+  with no warning. Made-up cells of 200 and 140 µV that both faded by 45% each kept 98% of their spikes
+  in eight stretches, but could be mixed up in two.
 - A neuron that falls silent can take up with noise, or with a cell that has no neuron of its own. So
   wrap every family first.
 - A silent neuron's curves are carried on, so the spikes of a cell that drifts through them are
@@ -220,15 +236,15 @@ tracked too, from the chosen stretch, so that their spikes aren't taken, but the
 - A plot shows only as many labels as fit side by side inside its panel. Times are written in full,
   as in the export, so a phone has just a few when times are counted from 1970.
 - There's no limit on size, but it has only been tried with up to 100,000 spikes. With 20,000,
-  adding a neuron takes about a second.
+  adding a neuron takes about a second. Following 100,000 through 24 stretches takes under a second.
 
 ## The code
 
 In site/src, rules/ and drawing/ are plain functions, state/ has what the page remembers, and views/
 has the markup. The page tests are beside app.stet.
 
-It uses Stet's look, data_table, undo, uploads, icons, dialog, menus, shortcuts, toasts and tooltips.
-It leaves out two parts that might have fitted.
+It uses Stet's look, data_table, undo, uploads, icons, dialog, menus, shortcuts, tabs, toasts and
+tooltips. It leaves out two parts that might have fitted.
 
 - extra/zoomable scales a whole picture and pans on a drag. That would blur the traces and compete
   with the handles, so **Hide the rest** redraws one neuron on its own voltage axis instead.
