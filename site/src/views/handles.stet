@@ -21,14 +21,15 @@ pub fn id_of(handle: Handle) -> HtmlName { "handle-{handle.side.name}-{handle.sa
 fn take_hold(event: PointerEvent, handle: Handle, level: Int) {
   if event.button != 0 or bench.drag is not none { return }
   area = page.rect("#traces") else return
+
+  // This puts away any pair that's shown, which may change the scale.
+  bench.begin_drag(handle)
   @grip = Grip {
     pointer: event.id,
     client_y: event.client_y,
     level: F64(level),
     levels_per_pixel: display.levels.span() / area.height,
   }
-
-  bench.begin_drag(handle)
 }
 
 fn is_holding(event: PointerEvent) -> Bool { @grip?.pointer == event.id }
