@@ -141,6 +141,7 @@ curves in every stretch.
 - The counts, pairs, verdict, histogram, answer and export cover the whole recording. Two spikes on
   either side of a cut can be a suspicious pair.
 - A suggestion tightens a handle in the chosen stretch. Its figures and rank are the whole recording's.
+- A handle moves in the chosen stretch alone, unless **Move in all stretches** is on.
 - Following moves a neuron's curves along with its spikes, through the stretches on one side of the
   chosen one, and keeps the gap that they have in the chosen one. Where it finds too few spikes, it
   carries the curves on unmoved, and says so.
@@ -156,6 +157,23 @@ curves in every stretch.
   text's envelopes are used for another.
 - The browser has about 5 MB for the curves of all the recordings that you've sorted. Eight neurons of 48
   samples in 24 stretches take about a twentieth of that. If it's full, the page says that it can't save.
+
+### Moving in all stretches
+
+A cut recording has a switch above its waveforms, **Move in all stretches**.
+
+- While it's on, whenever a handle moves, that neuron's same handle moves by the same amount in every
+  other stretch, even an empty one. That goes for a drag, the arrow keys, a typed voltage and a suggestion.
+- The amount is how far the handle really went in the chosen stretch. In each stretch it stops at that
+  stretch's other curve, and bends its own curve as it would alone. So moving it back can leave a stretch
+  where it had stopped wider than it was. Undo restores them all exactly.
+- A drag is one move, from where it began. The counts and the timeline follow it in all stretches, and
+  Escape puts them all back. A move is one step to undo.
+- While it's on, suggestions are chosen, ranked and counted as moves in all stretches, and say so. None
+  goes further than its handle can in the chosen stretch.
+- Refit, cutting, following, adding and deleting take no notice of it.
+- It's off at the start of each visit, and then stays as you set it, even while an uncut recording hides
+  it. Turning it on or off changes no curve, and isn't a step to undo. It abandons any drag that's under way.
 
 ### The limits of following
 
