@@ -145,6 +145,16 @@ pub fn Envelope.placed(self, handle: Handle, level: Level) -> Envelope {
   @moved(handle, to - from)
 }
 
+// Moves a handle by `distance`, or as much of it as the other curve allows.
+pub fn Envelope.placed_by(self, handle: Handle, distance: Distance) -> Envelope {
+  require handle.sample < @bounds.size
+  claim result == @placed(handle, result.level_at(handle))
+  claim result.level_at(handle)
+    == @bounds[handle.sample].nearest_allowed(handle.side, @level_at(handle) + distance)
+
+  @placed(handle, @bounds[handle.sample].moved(handle.side, distance).level(handle.side))
+}
+
 // A handle that stops on its way to a voltage leaves the same curves as one that goes straight
 // there.
 pub proof fn steps_add_up(envelope: Envelope, handle: Handle, stop: Level, goal: Level) {

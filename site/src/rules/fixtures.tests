@@ -33,6 +33,15 @@ pub fn plan_of(envelopes: [Envelope]) -> Plan {
   made
 }
 
+// A plan that's cut every `length` microseconds. Each row has a neuron's curves in each stretch.
+pub fn plan_in_stretches(rows: [List<Envelope>], length: Time = 2500) -> Plan {
+  var made = plan_of(rows.map(row => row[0]))
+  whole = recording_of([(0, 0, 0), (rows[0].size * length, 0, 0)])
+  for cut in 1..rows[0].size { made = made.with_cut(whole, cut * length) }
+  for index, row in rows { made.set_envelopes(index, row) }
+  made
+}
+
 pub fn envelopes_in(chosen: Plan, stretch: Size) -> List<Envelope> {
   chosen.neurons.map(neuron => neuron.envelopes[stretch])
 }

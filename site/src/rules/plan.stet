@@ -6,7 +6,7 @@ import ./handle { Handle, spread }
 import ./pairs { Refractory }
 import ./recording { Recording, Spike }
 import ./sorting { Label }
-import ./units { Level, Time }
+import ./units { Level, Time, max_level }
 
 pub type Letter = a | b | c | d | e | f | g | h
 
@@ -18,6 +18,9 @@ pub table Detail | title: Str | handles_per_curve: Size {
   medium         | "Some"     | 12
   fine           | "Many"     | 24
 }
+
+// Whether a handle moves in just the stretch where it's held, or by as much in the others too.
+pub type Extent = one_stretch | all_stretches
 
 // `peak` is the sample at which the family swings furthest. It always has handles. There's an
 // envelope for each stretch.
@@ -178,14 +181,65 @@ pub fn Plan.set_envelopes(edit self, index: Size, envelopes: List<Envelope>) {
   @neurons[index].envelopes = envelopes
 }
 
-// This is how a handle is moved by hand, whether it's dragged, nudged or given a voltage.
-pub fn Plan.place(edit self, index: Size, stretch: Size, handle: Handle, level: Level) {
+// This is how a handle is moved, whether it's dragged, nudged, given a voltage or suggested.
+pub fn Plan.place(
+  edit self,
+  index: Size,
+  stretch: Size,
+  handle: Handle,
+  level: Level,
+  extent: Extent = :one_stretch,
+) {
   require index < @neurons.size and stretch < @cuts.stretch_count()
   require handle.sample < @neurons[index].envelopes[stretch].bounds.size
-  spec before = (old @neurons)[index].envelopes[stretch]
-  claim @is_reshaped(old self, index, stretch, before.placed(handle, level))
+  claim @is_placed(old self, index, stretch, handle, level, extent)
 
-  @set_envelope(index, stretch, @neurons[index].envelopes[stretch].placed(handle, level))
+  envelopes = @neurons[index].envelopes
+  placed = envelopes[stretch].placed(handle, level)
+  match extent {
+    :one_stretch => @set_envelope(index, stretch, placed)
+    :all_stretches => {
+      distance = Int(placed.level_at(handle)) - envelopes[stretch].level_at(handle)
+      @set_envelopes(index, envelopes.map(it => it.placed_by(handle, distance)))
+    }
+  }
+}
+
+// Only this neuron's curves may differ from those in `before`.
+pub spec fn Plan.keeps_all_but(self, before: Plan, index: Size) -> Bool {
+  if index >= before.neurons.size or index >= @neurons.size { return false }
+  reshaped = Neuron { ..before.neurons[index], envelopes: @neurons[index].envelopes }
+
+  @neurons == before.neurons.with_item_at(index, reshaped)
+    and @cuts == before.cuts
+    and @refractory == before.refractory
+}
+
+// This is `before`, once a handle in one stretch has been sent to `level`.
+pub spec fn Plan.is_placed(
+  self,
+  before: Plan,
+  index: Size,
+  stretch: Size,
+  handle: Handle,
+  level: Level,
+  extent: Extent,
+) -> Bool {
+  if not @keeps_all_but(before, index) or stretch >= before.cuts.stretch_count() { return false }
+  held = before.neurons[index].envelopes[stretch]
+  if handle.sample >= held.bounds.size { return false }
+  if extent == :one_stretch {
+    return @is_reshaped(before, index, stretch, held.placed(handle, level))
+  }
+
+  // Each stretch is as if its handle alone had been sent as far as the one that's held really went.
+  amount = held.placed(handle, level).level_at(handle) - held.level_at(handle)
+  @neurons[index].envelopes[stretch] == held.placed(handle, level)
+    and every other, was in before.neurons[index].envelopes {
+      handle.sample < was.bounds.size
+        and @neurons[index].envelopes[other]
+          == was.placed(handle, i32((was.level_at(handle) + amount).clamp(-max_level, max_level)))
+    }
 }
 
 // The same neurons are in the same places, and each has at this time the curves that it had in
