@@ -107,7 +107,7 @@ test "two noisy cells that both fade by 45% are kept apart" (seed: u8) {
 test "where nothing drifts, following doesn't let back in the look-alike that was tightened out" {
   Subject { recording, truth, first_plan, .. } = from_scene(:look_alikes)
   known = truth else panic("the scene is made up")
-  tight = suggest_for(recording, first_plan, 0, 0, :medium)[0].after
+  tight = suggest_for(recording, first_plan, 0, 0, :medium, :one_stretch)[0].after
   followed = follow(recording, in_equal_parts(recording, tight, 8), from_first, Letter.all).plan
   [before, after] = [tight, followed].filter_map(
     it => grade(known, Sorting(recording, it), 0).best

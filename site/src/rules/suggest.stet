@@ -3,8 +3,8 @@
 import ./envelope { Envelope }
 import ./handle { Handle, Pull, depth_to_pass }
 import ./marks { Marks }
-import ./pairs { Refractory, count_pairs }
-import ./plan { Detail, Plan }
+import ./pairs { count_pairs }
+import ./plan { Detail, Extent, Plan }
 import ./recording { Recording }
 import ./sorting { Sorting, train_of }
 import ./tightening { Depth, Move, Tightening, count_drops_by_those_lost }
@@ -14,29 +14,32 @@ const max_suggestions = 3
 
 // One of a neuron's spikes. The members from `close_from` up to `close_to`, which include this one,
 // are within the refractory period of it, whatever their stretch. `index` is its own place.
-data Member { index: Size, position: Size, close_from: Int, close_to: Int }
+data Member { index: Size, position: Size, stretch: Size, close_from: Int, close_to: Int }
 
 data Candidate { handle: Handle, depth: Depth, merit: F64 }
 
 // What the page offers for the neuron at `index` in one stretch, when its handles are shown at this
-// detail.
+// detail and move to this extent.
 pub fn suggest_for(
   recording: Recording,
   chosen: Plan,
   index: Size,
   stretch: Size,
   detail: Detail,
+  extent: Extent,
 ) -> List<Tightening> {
   require index < chosen.neurons.size and stretch < chosen.cuts.stretch_count()
   claim every suggestion in result {
     suggestion.move.neuron == index
       and suggestion.move.stretch == stretch
+      and suggestion.move.extent == extent
       and chosen.neurons[index].handles(stretch, detail).has(suggestion.move.handle)
       and suggestion.is_exact(recording.spikes, chosen)
       and is_useful(suggestion, recording, chosen)
   }
 
-  suggest(recording, chosen, index, stretch, chosen.neurons[index].handles(stretch, detail))
+  handles = chosen.neurons[index].handles(stretch, detail)
+  suggest(recording, chosen, index, stretch, handles, extent: extent)
 }
 
 // It removes a pair, and leaves its neuron a spike.
@@ -45,7 +48,7 @@ pub spec fn is_useful(suggestion: Tightening, recording: Recording, chosen: Plan
     and suggestion.spikes_removed < train_of(recording.spikes, chosen, suggestion.move.neuron).size
 }
 
-// The best few tightenings of one neuron in one stretch, each for a different handle, with the best
+// The best few tightenings of one neuron, each for a different handle of one stretch, with the best
 // one first. They're judged by what they do to the whole recording.
 pub fn suggest(
   recording: Recording,
@@ -53,11 +56,13 @@ pub fn suggest(
   neuron: Size,
   stretch: Size,
   handles: [Handle],
+  extent: Extent = :one_stretch,
 ) -> List<Tightening> {
   require neuron < chosen.neurons.size and stretch < chosen.cuts.stretch_count()
   claim every suggestion in result {
     suggestion.move.neuron == neuron
       and suggestion.move.stretch == stretch
+      and suggestion.move.extent == extent
       and suggestion.is_exact(recording.spikes, chosen)
   }
 
@@ -71,16 +76,16 @@ pub fn suggest(
   pairs = count_pairs(sorting.trains[neuron], chosen.refractory)
   if pairs == 0 { return [] }
 
-  envelope = chosen.neurons[neuron].envelopes[stretch]
-  (from, to) = chosen.cuts.positions_of(recording, stretch)
-  members = members_of(sorting, neuron, chosen.refractory).filter(it => from <= it.position < to)
+  envelopes = chosen.neurons[neuron].envelopes
+  members = members_of(sorting, neuron, chosen)
+    .filter(it => extent == :all_stretches or it.stretch == stretch)
   candidates = handles
-    .filter_map(handle => best_depth(recording, envelope, handle, members, spikes, pairs))
+    .filter_map(handle => best_depth(recording, envelopes, stretch, handle, members, spikes, pairs))
     .sorted_by(candidate => -candidate.merit)
 
   var suggestions = List<Tightening>()
   for candidate in candidates.first_items(max_suggestions) {
-    move = Move { neuron, stretch, handle: candidate.handle, depth: candidate.depth }
+    move = Move { neuron, stretch, handle: candidate.handle, depth: candidate.depth, extent }
     tightening = Tightening(recording, chosen, move)
 
     // The search isn't proved, so the exact figures have the last word.
@@ -103,22 +108,25 @@ fn merit_of(spikes_removed: Int, spikes: Int, pairs_removed: Int, pairs: Int) ->
 
 fn ways_to_pair(spikes: Int) -> F64 { F64(spikes) * F64(spikes - 1) / 2.0 }
 
-fn members_of(sorting: Sorting, neuron: Size, limit: Refractory) -> List<Member> {
+fn members_of(sorting: Sorting, neuron: Size, chosen: Plan) -> List<Member> {
+  limit = chosen.refractory
   times = sorting.trains[neuron]
   positions = sorting.positions_of(:neuron(neuron))
   List.filled_by(times.size, i => Member {
     index: i,
     position: positions[i],
+    stretch: chosen.cuts.stretch_at(times[i]),
     close_from: times.partition_point(time => times[i] - time >= limit),
     close_to: times.partition_point(time => time - times[i] < limit),
   })
 }
 
 // Pushes one handle inward, past one spike after another, and stops where the merit is highest.
-// `members` are those in the handle's stretch, and the two counts are the whole neuron's.
+// `members` are those in the stretches that it moves in, and the two counts are the whole neuron's.
 fn best_depth(
   recording: Recording,
-  envelope: Envelope,
+  envelopes: [Envelope],
+  stretch: Size,
   handle: Handle,
   members: [Member],
   spikes: Size,
@@ -126,7 +134,7 @@ fn best_depth(
 ) -> Candidate? {
   claim if result is some(found) { found.handle == handle }
 
-  exits = exits_in_order(recording, envelope, handle, members)
+  exits = exits_in_order(recording, envelopes, stretch, handle, members)
   var best: Candidate? = none
   var gone = Marks(spikes), pairs_removed = 0
   for done, (depth, member) in exits {
@@ -143,14 +151,17 @@ fn best_depth(
   best
 }
 
-// The members that a handle can push out, each with the depth at which it leaves.
+// The members that a handle can push out, each with the depth at which it leaves. The handle goes
+// no deeper anywhere than it can in `stretch`, where it's held.
 fn exits_in_order(
   recording: Recording,
-  envelope: Envelope,
+  envelopes: [Envelope],
+  stretch: Size,
   handle: Handle,
   members: [Member],
 ) -> List<(Depth, Size)> {
-  sample_count = envelope.bounds.size
+  sample_count = envelopes[stretch].bounds.size
+  held = envelopes[stretch].bounds[handle.sample]
   var pulls = List<(Size, Pull)>()
   for sample in 0..sample_count {
     pull = handle.pull_at(sample, sample_count)
@@ -160,7 +171,8 @@ fn exits_in_order(
   var exits = List<(Depth, Size)>()
   for index, member in members {
     samples = recording.spikes[member.position].samples
-    if exit_depth(envelope, handle, pulls, samples) is some(depth) { exits.push((depth, index)) }
+    depth = exit_depth(envelopes[member.stretch], handle, pulls, samples) else continue
+    if depth <= held.upper - held.lower { exits.push((depth, index)) }
   }
 
   exits.sorted_by(exit => exit.0)
@@ -197,15 +209,16 @@ pub fn keeps_its_word(
   index: Size,
   stretch: Size,
   detail: Detail,
+  extent: Extent,
   rank: Size,
 ) -> Bool {
   require index < chosen.neurons.size and stretch < chosen.cuts.stretch_count()
   claim result
 
-  offered = suggest_for(recording, chosen, index, stretch, detail)
+  offered = suggest_for(recording, chosen, index, stretch, detail, extent)
   suggestion = offered.get(rank) else return true
   var followed = copy chosen
-  followed.place(index, stretch, suggestion.move.handle, suggestion.level)
+  followed.place(index, stretch, suggestion.move.handle, suggestion.level, extent: extent)
 
   before = Sorting(recording, chosen).trains[index]
   after = Sorting(recording, followed).trains[index]
@@ -213,7 +226,7 @@ pub fn keeps_its_word(
   pairs_after = count_pairs(after, followed.refractory)
 
   prove followed == suggestion.after
-  proof count_drops_by_those_lost(recording.spikes, chosen, followed, index, stretch)
+  proof count_drops_by_those_lost(recording.spikes, chosen, followed, index)
   before.size - after.size == suggestion.spikes_removed
     and pairs_before - pairs_after == suggestion.pairs_removed
     and pairs_after < pairs_before

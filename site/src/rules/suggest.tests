@@ -1,6 +1,6 @@
 import random
 import ./envelope { Bounds }
-import ./fixtures { flat, plan_of, recording_of }
+import ./fixtures { flat, plan_in_stretches, plan_of, recording_of }
 import ./handle { spread }
 import ./recording { Spike }
 import ./units { Time }
@@ -187,4 +187,52 @@ test "in a cut recording, they're the stretch's best handles for the whole recor
 fn counts_in_thirds(recording: Recording, curves: [Envelope]) -> (Int, Int) {
   kept = recording.spikes.filter(spike => curves[min(spike.time / 2500, 2)].fits(spike.samples))
   (kept.size, pairs_among(kept.map(spike => spike.time)))
+}
+
+test "in all stretches, they're the best of the moves that could be made by hand" (seed: u16) {
+  var rng = random.new(seed)
+
+  // The stretches are at different voltages, and their curves are different distances apart.
+  curves = List.filled_by(3, third => Envelope {
+    bounds: List.filled_by(5, _ => Bounds {
+      lower: i32(20 * third - rng.below(4)),
+      upper: i32(20 * third + 3 + rng.below(9)),
+    }),
+  })
+
+  recording = Recording(
+    List.filled_by(16, i => {
+      time = rng.below(16) * 500
+      samples: List<Level> =
+        curves[min(time / 2500, 2)].bounds.map(it => i32(rng.between(it.lower, it.upper)))
+      Spike { number: i + 1, time, samples }
+    }),
+    30_000,
+  )
+
+  (chosen, stretch, handles) =
+    (plan_in_stretches([curves]), rng.below(3), spread(5, rng.below(5), 2))
+  (count, pairs) = counts_in_thirds(recording, curves)
+
+  // Each handle's highest merit, scaled to a whole number, with the least depth and its figures.
+  var best = Map<Handle, (Int, (Int, Int, Int))>()
+  for handle in handles {
+    Bounds { lower, upper } = curves[stretch].bounds[handle.sample]
+    for depth in 0..=Int(upper - lower) {
+      tried =
+        curves.map(it => it.placed(handle, i32(it.level_at(handle) + depth * handle.side.inward)))
+      (left, pairs_left) = counts_in_thirds(recording, tried)
+      merit = pairs * left * (left - 1) - pairs_left * count * (count - 1)
+      if merit > (best.get(handle)?.0 else 0) {
+        best[handle] = (merit, (depth, count - left, pairs - pairs_left))
+      }
+    }
+  }
+
+  offered = suggest(recording, chosen, 0, stretch, handles, extent: :all_stretches)
+  expect offered.map(it => best[it.move.handle].0)
+    == best.values().map(it => it.0).sorted().reversed().first_items(3)
+  for it in offered {
+    expect (Int(it.move.depth), it.spikes_removed, it.pairs_removed) == best[it.move.handle].1
+  }
 }

@@ -3,7 +3,7 @@
 import ./envelope { Envelope }
 import ./handle { Handle }
 import ./pairs { Refractory, count_pairs, pairs_within }
-import ./plan { Plan }
+import ./plan { Extent, Plan }
 import ./recording { Recording, Spike }
 import ./sorting { Label, Sorting, label_of, train_of }
 import ./units { Level, max_level }
@@ -11,12 +11,18 @@ import ./units { Level, max_level }
 // How far a handle goes toward the other curve, in levels.
 pub type Depth = Int where 0 <= it <= 2 * max_level
 
-pub data Move { neuron: Size, stretch: Size, handle: Handle, depth: Depth }
+pub data Move {
+  neuron: Size,
+  stretch: Size,
+  handle: Handle,
+  depth: Depth,
+  extent: Extent = :one_stretch,
+}
 
 pub type Tightening {
   pub readonly move: Move,
 
-  // The voltage that the handle goes to, and the envelope and the plan that this makes.
+  // The handle's voltage and the envelope in the move's own stretch, and the plan that it makes.
   pub readonly level: Level,
   pub readonly envelope: Envelope,
   pub readonly after: Plan,
@@ -29,17 +35,18 @@ pub type Tightening {
   pub readonly pairs_added_elsewhere: Int,
 }
 
-// Moving the handle to the stated voltage makes this tightening's envelope, and the figures are
-// what would happen if that took its place in `before`.
+// Moving the handle to the stated voltage makes this tightening's envelope and its plan, and the
+// figures are what would happen if that took the place of `before`.
 pub spec fn Tightening.is_exact(self, spikes: [Spike], before: Plan) -> Bool {
-  Move { neuron, stretch, handle, .. } = @move
-  if not @after.is_reshaped(before, neuron, stretch, @envelope) { return false }
+  Move { neuron, stretch, handle, extent, .. } = @move
+  if not @after.is_placed(before, neuron, stretch, handle, @level, extent) { return false }
   looser = before.neurons[neuron].envelopes[stretch]
 
   handle.sample < looser.bounds.size
     and @envelope == looser.placed(handle, @level)
     and @envelope.level_at(handle) == @level
     and @envelope.is_inside(looser)
+    and is_tightened(before, @after, neuron)
     and @spikes_removed == spikes_losing(:neuron(neuron), spikes, before, @after)
     and @handed_over == spikes_losing(:ambiguous, spikes, before, @after)
     and @pairs_removed == -pairs_gained(neuron, spikes, before, @after)
@@ -66,9 +73,9 @@ pub fn Tightening.new(recording: Recording, chosen: Plan, move: Move) -> Tighten
   side = move.handle.side
   looser = chosen.neurons[move.neuron].envelopes[move.stretch]
   level = looser.bounds[move.handle.sample].moved(side, move.depth * side.inward).level(side)
-  envelope = looser.placed(move.handle, level)
   var tightened = chosen
-  tightened.set_envelope(move.neuron, move.stretch, envelope)
+  tightened.place(move.neuron, move.stretch, move.handle, level, extent: move.extent)
+  envelope = tightened.neurons[move.neuron].envelopes[move.stretch]
   before = Sorting(recording, chosen)
   after = Sorting(recording, tightened)
 
@@ -115,25 +122,18 @@ fn change_in_pairs(neuron: Size, before: Sorting, after: Sorting, limit: Refract
   count_pairs(after.trains[neuron], limit) - count_pairs(before.trains[neuron], limit)
 }
 
-// `after` is `before`, but for one envelope that has been made tighter.
-pub spec fn is_tightened(before: Plan, after: Plan, neuron: Size, stretch: Size) -> Bool {
-  if neuron >= after.neurons.size or stretch >= after.cuts.stretch_count() { return false }
-  tighter = after.neurons[neuron].envelopes[stretch]
-
-  after.is_reshaped(before, neuron, stretch, tighter)
-    and tighter.is_inside(before.neurons[neuron].envelopes[stretch])
+// `after` is `before`, but for one neuron, whose curves are no looser in any stretch.
+pub spec fn is_tightened(before: Plan, after: Plan, neuron: Size) -> Bool {
+  after.keeps_all_but(before, neuron)
+    and every stretch, looser in before.neurons[neuron].envelopes {
+      after.neurons[neuron].envelopes[stretch].is_inside(looser)
+    }
 }
 
 // Tightening does no harm that its figures leave out. Its neuron gains no spike, no other neuron
 // loses one, and an unsorted spike stays unsorted.
-pub proof fn has_no_other_effect(
-  before: Plan,
-  after: Plan,
-  neuron: Size,
-  stretch: Size,
-  spike: Spike,
-) {
-  require is_tightened(before, after, neuron, stretch)
+pub proof fn has_no_other_effect(before: Plan, after: Plan, neuron: Size, spike: Spike) {
+  require is_tightened(before, after, neuron)
 
   spec was = label_of(before, spike)
   spec now = label_of(after, spike)
@@ -143,20 +143,14 @@ pub proof fn has_no_other_effect(
 }
 
 // So the spikes that a neuron loses are just what its count drops by.
-pub proof fn count_drops_by_those_lost(
-  spikes: [Spike],
-  before: Plan,
-  after: Plan,
-  neuron: Size,
-  stretch: Size,
-) {
-  require is_tightened(before, after, neuron, stretch)
+pub proof fn count_drops_by_those_lost(spikes: [Spike], before: Plan, after: Plan, neuron: Size) {
+  require is_tightened(before, after, neuron)
 
   claim train_of(spikes, after, neuron).size
     == train_of(spikes, before, neuron).size - spikes_losing(:neuron(neuron), spikes, before, after)
 
   if spikes.last() is some(last) {
-    count_drops_by_those_lost(spikes[..spikes.size - 1], before, after, neuron, stretch)
-    has_no_other_effect(before, after, neuron, stretch, last)
+    count_drops_by_those_lost(spikes[..spikes.size - 1], before, after, neuron)
+    has_no_other_effect(before, after, neuron, last)
   }
 }

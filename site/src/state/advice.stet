@@ -7,8 +7,9 @@ import ./display
 var pointed_at: Move? = none
 
 pub live suggestions: List<Tightening> = match bench.index {
-  some(index) =>
-    suggest_for(bench.opened.recording, bench.settled, index, bench.stretch, display.detail)
+  some(index) => suggest_for(
+    bench.opened.recording, bench.settled, index, bench.stretch, display.detail, :one_stretch,
+  )
   none => []
 }
 

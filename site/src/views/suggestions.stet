@@ -14,7 +14,7 @@ fn in_stretch(stretch: Size) -> Text {
 
 // A suggestion that changes gets a new button, so a press that began on the old one does nothing.
 fn key_of(suggestion: Tightening) -> Text {
-  Move { neuron, stretch, handle, depth } = suggestion.move
+  Move { neuron, stretch, handle, depth, .. } = suggestion.move
   "{neuron} {stretch} {name_of(handle)} {depth} {suggestion.spikes_removed} {suggestion.pairs_removed}"
 }
 
