@@ -5,6 +5,7 @@ import ./sorter { open_with_plan }
 
 pub const six_spikes = "0,0,-200\n0.001,0,-140\n4,0,-195\n5,0,-145\n5.001,0,-90\n10,0,-140"
 pub const cut_field = "Time of the cut, in seconds"
+pub const move_all = "Move in all stretches"
 
 pub fn open_six_spikes() -> BrowserTab {
   open_with_plan(six_spikes, plan_of([from_to(-210, -180), from_to(-150, -130)]))

@@ -1,5 +1,5 @@
 import test_tabs { BrowserTab, css, open_tab, wait }
-import ./cutter { caption, cut_at, cut_equally }
+import ./cutter { caption, cut_at, cut_equally, move_all }
 import ./rules/units { Seconds }
 import ./sorter { from_top, lower_trough, open_overlap, paste_spikes, slider }
 
@@ -107,6 +107,29 @@ test "on a phone, each of 24 stretches can be tapped, and nothing overlaps or le
   for panel in [".timeline", ".scope", ".suggestions"] {
     parts = "h2, p, small, button, label, .across, .up span, .unit"
     expect misplaced(tab, panel, parts) == []
+  }
+
+  expect not tab.overflows_horizontally(css("html"))
+}
+
+test "on a phone, the switch for all stretches takes a tap or a key, and nothing is in its way" {
+  set_time_limit(180s)
+  tab = open_tab("/")
+  sorter.choose_recording(tab, "Drifting electrode")
+  cut_equally(tab, 24)
+  tab.click("Add a neuron")
+  tab.resize(390, 800)
+  tab.press_in("Hide the rest", "shift+tab")
+  expect tab.is_focused(move_all)
+  for is_on in [true, false] {
+    tab.press("space")
+    expect tab.is_checked(move_all) == is_on
+  }
+
+  tab.tap(move_all)
+  expect tab.is_checked(move_all)
+  for panel in [".timeline", ".scope", ".suggestions"] {
+    expect misplaced(tab, panel, "h2, p, small, button, label, .across, .up span, .unit") == []
   }
 
   expect not tab.overflows_horizontally(css("html"))

@@ -3,7 +3,7 @@ import extra/undo
 import ../rules/envelope { Envelope }
 import ../rules/handle { Handle }
 import ../rules/pairs { count_pairs }
-import ../rules/plan { Group, Neuron, Plan }
+import ../rules/plan { Extent, Group, Neuron, Plan }
 import ../rules/sorting { Label, Sorting }
 import ../rules/subject { Subject, from_scene }
 import ../rules/units { Level, Time, max_time }
@@ -36,6 +36,11 @@ pub live stretch = @settled.cuts.stretch_at(@chosen_moment)
 live shown = @settled.cuts.positions_of(@opened.recording, @stretch)
 pub live shown_from = @shown.0
 pub live shown_to = @shown.1
+
+// The switch "Move in all stretches", which isn't saved, and which only a cut recording has.
+var is_moving_all = false
+pub live is_cut = not @settled.cuts.times.is_empty()
+pub live extent: Extent = if @is_moving_all and @is_cut { :all_stretches } else { :one_stretch }
 
 // The plan as it would be if the handle that's held were let go.
 pub live current = if @drag is some(drag) {
@@ -96,6 +101,12 @@ pub fn select(group: Group) {
 pub fn choose(wanted: Size) {
   let_go()
   @chosen_moment = @settled.cuts.times_of(@opened.recording, wanted).0
+}
+
+// A drag that's under way is abandoned, or else this would move the other stretches' curves.
+pub fn toggle_extent() {
+  cancel_drag()
+  @is_moving_all = not @is_moving_all
 }
 
 // Two spikes on either side of a cut are both drawn in the earlier one's stretch.
@@ -175,7 +186,7 @@ fn save_and_show_change(before: Plan) {
 
 fn with_handle_at(handle: Handle, level: Level) -> Plan {
   var next = @settled
-  if @index is some(index) { next.place(index, @stretch, handle, level) }
+  if @index is some(index) { next.place(index, @stretch, handle, level, extent: @extent) }
   next
 }
 

@@ -69,6 +69,17 @@ view Highlight(position: Size) {
 }
 
 view Tools() {
+  if bench.is_cut {
+    <label>
+      <input
+        type="checkbox"
+        role="switch"
+        checked={bench.extent == :all_stretches}
+        on.change={bench.toggle_extent()}
+      />
+      "Move in all stretches"
+    </label>
+  }
   <label>
     <input
       type="checkbox"

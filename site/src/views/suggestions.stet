@@ -9,7 +9,7 @@ import ./handles { name_of }
 
 // An uncut recording's one stretch needs no naming.
 fn in_stretch(stretch: Size) -> Text {
-  if bench.settled.cuts.times.is_empty() { "" } else { " in {name_stretches([stretch])}" }
+  if bench.is_cut { " in {name_stretches([stretch])}" } else { "" }
 }
 
 // A suggestion that changes gets a new button, so a press that began on the old one does nothing.
