@@ -1,5 +1,5 @@
 import test_tabs { BrowserTab, css, open_tab }
-import ./cutter { choose, cut_at, labels, open_eight_spikes }
+import ./cutter { choose, cut_at, labels, move_all, open_eight_spikes }
 import ./sorter {
   color_at_trough, counts, curves, lower_trough, open_mixture, open_overlap, tiles, upper_trough,
 }
@@ -129,4 +129,60 @@ test "a suggestion tightens the chosen stretch, and its figures are for the whol
   choose(tab, 3)
   expect tab.texts(css(".suggestions p"))
     == ["Nothing in stretch 3. Neuron A's suspicious pair is in stretches 1 and 2."]
+}
+
+const and_elsewhere = "and by as much in every other stretch"
+
+test "with the switch on, a suggestion counts, paints and tightens all stretches" {
+  set_time_limit(120s)
+  tab = open_eight_spikes()
+  cut_at(tab, "5")
+  choose(tab, 2)
+  expect offers(tab)[1] == "Removes 1 spike and 1 pair"
+  tab.click(move_all)
+  expect offers(tab)[..2] == [
+    "{lower_trough} in stretch 2, up to −129.9 µV, {and_elsewhere}",
+    "Removes 2 spikes and 1 pair",
+  ]
+
+  // The timeline runs from −86 µV down to −144 µV, and spike 3 is at 2 s and −130 µV.
+  box = tab.bounding_box(css("#dots"))
+  (x, y) = (box.width * 2.1 / 10.2, box.height * 44.0 / 58.0)
+  before = tab.color_at(css("#dots"), x, y)
+  tab.hover(css(".suggestions li:first-child"))
+  during = tab.color_at(css("#dots"), x, y)
+  expect before.b > before.r and during.r > during.b
+
+  tab.click("Apply suggestion 1")
+  expect tiles(tab)[0] == "Neuron A 6 0 pairs" and labels(tab) == "A A unsorted A unsorted A A A"
+  tab.click("Undo")
+  expect counts(tab) == [8, 0, 0]
+}
+
+test "with the switch on, a suggestion can remove another stretch's pair, if its handle has room" {
+  set_time_limit(120s)
+  tab = open_eight_spikes()
+  for time in ["5", "7"] { cut_at(tab, time) }
+  choose(tab, 3)
+  tab.click(move_all)
+  expect offers(tab)[..2] == [
+    "{lower_trough} in stretch 3, up to −129.9 µV, {and_elsewhere}",
+    "Removes 2 spikes and 1 pair",
+  ]
+
+  // Refit leaves this stretch's curves 2 µV apart, and the pair is 10 µV inside the others'.
+  tab.click("Refit")
+  expect tab.texts(css(".suggestions p")) == [
+    "No one handle in stretch 3, moved in all stretches, removes these pairs better than dropping spikes at random would. Neuron A's suspicious pair is in stretches 1 and 2.",
+  ]
+}
+
+test "a suggestion names no other stretch once the last cut has gone" {
+  set_time_limit(120s)
+  tab = open_eight_spikes()
+  uncut = offers(tab)
+  cut_at(tab, "5")
+  tab.click(move_all)
+  cutter.remove_cut(tab, "5")
+  expect offers(tab) == uncut
 }

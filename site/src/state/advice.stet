@@ -8,7 +8,7 @@ var pointed_at: Move? = none
 
 pub live suggestions: List<Tightening> = match bench.index {
   some(index) => suggest_for(
-    bench.opened.recording, bench.settled, index, bench.stretch, display.detail, :one_stretch,
+    bench.opened.recording, bench.settled, index, bench.stretch, display.detail, bench.extent,
   )
   none => []
 }
@@ -24,7 +24,7 @@ pub fn preview(move: Move?) { @pointed_at = move }
 
 pub fn apply(suggestion: Tightening) {
   @pointed_at = none
-  Move { neuron, stretch, handle, .. } = suggestion.move
-  bench.change(plan => plan.place(neuron, stretch, handle, suggestion.level))
+  Move { neuron, stretch, handle, extent, .. } = suggestion.move
+  bench.change(plan => plan.place(neuron, stretch, handle, suggestion.level, extent: extent))
   bench.inspect(:handle(handle))
 }

@@ -16,4 +16,5 @@ ol li {
 }
 ol li:hover, ol li:has(:focus-visible) { border-color: var(--alarm); }
 li :is(.muted, small) { grid-column: 1 / -1; font-size: 0.82rem; }
+.voltage { white-space: nowrap; }
 li button { grid-area: 2 / 2; }

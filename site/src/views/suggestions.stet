@@ -14,8 +14,8 @@ fn in_stretch(stretch: Size) -> Text {
 
 // A suggestion that changes gets a new button, so a press that began on the old one does nothing.
 fn key_of(suggestion: Tightening) -> Text {
-  Move { neuron, stretch, handle, depth, .. } = suggestion.move
-  "{neuron} {stretch} {name_of(handle)} {depth} {suggestion.spikes_removed} {suggestion.pairs_removed}"
+  Move { neuron, stretch, handle, depth, extent } = suggestion.move
+  "{neuron} {stretch} {extent.name} {name_of(handle)} {depth} {suggestion.spikes_removed} {suggestion.pairs_removed}"
 }
 
 pub view Suggestions(index: Size) {
@@ -48,10 +48,11 @@ view NoSuggestion(index: Size) {
   live places =
     stretches_with_pairs(bench.sorted.trains[index], bench.settled.refractory, bench.settled.cuts)
   live pairs_are = if bench.pair_counts[index] == 1 { "pair is" } else { "pairs are" }
+  live moved = if bench.extent == :all_stretches { ", moved in all stretches," } else { "" }
 
   <p class="muted">
-    if @places.has(bench.stretch) {
-      "No one handle{in_stretch(bench.stretch)} removes these pairs better than dropping spikes at random would."
+    if @places.has(bench.stretch) or bench.extent == :all_stretches {
+      "No one handle{in_stretch(bench.stretch)}{@moved} removes these pairs better than dropping spikes at random would."
     } else {
       "Nothing{in_stretch(bench.stretch)}."
     }
@@ -72,7 +73,9 @@ view Suggestion(suggestion: Tightening, rank: Int) {
     on.focusout={advice.preview(none)}
   >
     <p class="muted">
-      "{name_of(@handle)}{in_stretch(suggestion.move.stretch)}, {@direction} to {microvolts(suggestion.level)}"
+      "{name_of(@handle)}{in_stretch(suggestion.move.stretch)}, {@direction} to "
+      <span class="voltage">{microvolts(suggestion.level)}</span>
+      if suggestion.move.extent == :all_stretches { ", and by as much in every other stretch" }
     </p>
     <p class="effect">
       "Removes "
