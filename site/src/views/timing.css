@@ -10,5 +10,15 @@
 .bars .suspicious span { background: var(--alarm); opacity: 1; }
 
 .chance { position: absolute; right: 0; border-top: 1px dashed white; pointer-events: none; }
-/* The word stays inside the plot, however short the line is. */
-.chance span { position: absolute; bottom: 0; left: min(2px, 100% - 4em); font-size: 0.7rem; }
+/* The word stays inside the plot, however short the line is. Its plate dims the bars behind it,
+   but doesn't hide where they end. */
+.chance span {
+  position: absolute;
+  bottom: 2px;
+  left: min(2px, 100% - 4.6em);
+  padding: 0 0.3em;
+  border-radius: 3px;
+  background: color-mix(in srgb, var(--backdrop) 80%, transparent);
+  font-size: 0.7rem;
+  line-height: 1.25;
+}
