@@ -41,6 +41,23 @@ To practice, open "Drifting electrode".
 4. Select each neuron, and see that its band stays between its limits on the timeline. Where it
    doesn't, mend that stretch and follow on from there, or cut shorter stretches.
 
+### If the page can't save
+
+The browser has about 5 MB for the curves of all the recordings that you've sorted, including texts that
+you pasted long ago. Eight neurons of 48 samples in 24 stretches take about a twentieth of that. Saved
+curves are never dropped unasked, so when it's full, the page says that your changes couldn't be saved.
+They last until you reload or close the tab. To make room:
+
+1. Keep the tab open, and **Export** your labels. If you're sorting your own spikes, choose **Download
+   its text** in the menu of recordings too, since opening another text drops that one.
+2. Open a recording that you've finished with. For one of your own, paste the same text again, with the
+   same units and rate.
+3. **Delete** its neurons. Removing its cuts frees room too. Once there's enough, the notice goes, and
+   the changes that were waiting are saved.
+
+If you no longer have those texts, clear this site's data in the browser's settings. That drops every
+recording's curves and the kept text, and can't be undone, so do step 1 first.
+
 ## Its rules
 
 These are proved, for every recording and every set of cuts and envelopes. The files are in site/src/rules.
@@ -155,8 +172,6 @@ curves in every stretch.
 - Cuts and curves are saved, but each visit begins in stretch 1. What was saved before there were cuts
   opens as one stretch. Saved cuts that lie outside the spikes are dropped, as they may be when a refused
   text's envelopes are used for another.
-- The browser has about 5 MB for the curves of all the recordings that you've sorted. Eight neurons of 48
-  samples in 24 stretches take about a twentieth of that. If it's full, the page says that it can't save.
 
 ### Moving in all stretches
 

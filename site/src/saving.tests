@@ -55,6 +55,28 @@ test "sorting goes on when the browser's storage is full" {
   expect counts(tab).size == 3
 }
 
+test "a full browser drops no curves and says so, and deleting a neuron elsewhere makes room" {
+  set_time_limit(120s)
+  notice = "Your changes couldn't be saved on this device."
+  tab = open_tab("/")
+  cut_equally(tab, 24)
+  choose_recording(tab, "Three clear voices")
+  tab.click("Add a neuron")
+
+  // This leaves Chromium room for about 2,000 more characters.
+  saved = tab.stored(:local, "sorting") else panic("the curves were saved")
+  tab.store(:local, "filler", "x".repeat(5 * 1024 * 1024 - saved.size - 2000))
+  cut_equally(tab, 8)
+  expect tab.screen().contains(notice) and tab.stored(:local, "sorting") == saved
+
+  choose_recording(tab, "Look-alikes")
+  tab.click("Delete Neuron A")
+  expect not tab.screen().contains(notice)
+  choose_recording(tab, "Three clear voices")
+  tab.reload()
+  expect caption(tab).starts_with("Stretch 1 of 8")
+}
+
 test "a saved plan that doesn't suit its recording is passed over" {
   tab = open_blank_tab()
   neuron = `{"letter":"a","peak":0,"envelope":{"bounds":[{"lower":0,"upper":1}]}}`
