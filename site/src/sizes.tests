@@ -47,6 +47,18 @@ test "twenty thousand spikes can be cut into 24 stretches and followed" {
   expect tiles(tab)[0] == "Neuron A 20,000 2,000 pairs"
 }
 
+test "twenty thousand spikes in 24 stretches can be tightened in all of them at once" {
+  set_time_limit(180s)
+  tab = open_tab("/")
+  paste_spikes(tab, many_spikes(20_000))
+  tab.click("Add a neuron")
+  cutter.cut_equally(tab, 24)
+  tab.click(cutter.move_all)
+  expect tab.texts(css(".effect"))[0] == "Removes 2,000 spikes and 2,000 pairs"
+  tab.click("Apply suggestion 1")
+  expect counts(tab) == [18_000, 0, 2000]
+}
+
 test "one spike, or thousands at the same moment, can be wrapped" {
   count = each(1, 3000)
   tab = open_tab("/")
