@@ -40,6 +40,8 @@ To practice, open "Drifting electrode".
    earlier too.
 4. Select each neuron, and see that its band stays between its limits on the timeline. Where it
    doesn't, mend that stretch and follow on from there, or cut shorter stretches.
+5. To move a handle by the same amount in every stretch, turn on **Move in all stretches** first. Unlike
+   following again, that builds on the curves that each stretch has.
 
 ### If the page can't save
 

@@ -110,11 +110,13 @@ test "Help says how to sort a drifting recording" {
   tab.click("Help")
   expect tab.is_visible("If the electrode drifts")
     and tab.has_text(css("dialog"), "Follow the drift")
+  expect tab.has_text(css("dialog"), "While “{cutter.move_all}” is on")
 }
 
 test "random use of a cut recording causes no panic" {
   set_time_limit(180s)
   tab = cutter.open_eight_spikes()
   cut_equally(tab, 5)
+  if each(false, true) { tab.click(cutter.move_all) }
   tab.run_random_steps(60)
 }

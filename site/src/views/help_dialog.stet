@@ -54,6 +54,12 @@ pub view HelpDialog(on.close) {
           "Following is a guess. If it went astray, mend that stretch and follow on from there, or "
           "cut shorter stretches."
         </li>
+        <li>
+          <strong>"Adjust every stretch at once. "</strong>
+          "While “Move in all stretches” is on, a handle that you move goes by the same amount in "
+          "every other stretch, until it meets the other curve there. Suggestions do too, and count "
+          "what they'd remove in them all. Refit still keeps to the chosen stretch."
+        </li>
       </ol>
       <shortcuts.Sheet commands={commands.all} class="wide-only"/>
       <footer class="row">
