@@ -78,7 +78,10 @@ These are proved, for every recording and every set of cuts and envelopes. The f
   its envelope there and no other (sorting.stet).
 - **Making a cut changes no spike's label,** and nor does cutting into equal stretches. Removing a cut
   gives the later side the earlier side's curves, and changes no others (plan.stet, sorting.stet).
-- **Reshaping curves in one stretch changes no label in another** (plan.stet, sorting.stet).
+- **Reshaping curves in one stretch alone changes no label in another** (plan.stet, sorting.stet).
+- **A move in all stretches leaves each one just as moving that handle there alone would,** by as much
+  as it really went in the chosen one. No other neuron's curves change. In no stretch does the handle go
+  further than that or the opposite way, and no other handle moves (plan.stet).
 - A cut is refused just when it's at or before the first spike, after the last, on another cut, or beyond
   24 stretches. Equal cuts are where they should be, rounded down to a microsecond (cuts.stet).
 - Following leaves alone the cuts, the chosen stretch, those on its other side, and the neurons that
@@ -104,11 +107,11 @@ These are proved, for every recording and every set of cuts and envelopes. The f
 - Adding, deleting or reshaping a neuron leaves the others' letters, envelopes and order alone, and
   the cuts and the refractory period too. A new neuron has the same curves in every stretch (plan.stet).
 - **Each suggestion has exactly the number of spikes and suspicious pairs that it would remove** from
-  the whole recording, if its handle is moved to its voltage in its stretch. Tightening can also hand
-  ambiguous spikes to other neurons, and make pairs there, so it has those two numbers too, and they're
-  exact (suggest.stet, tightening.stet).
-- A suggestion is for the chosen stretch, and names one of the handles that its neuron has there at the
-  chosen detail (suggest.stet).
+  the whole recording, if its handle is moved to its voltage in its stretch, and by as much in the others
+  if it's for all stretches. Tightening can also hand ambiguous spikes to other neurons, and make pairs
+  there, so it has those two numbers too, and they're exact (suggest.stet, tightening.stet).
+- A suggestion names one of the handles that its neuron has in the chosen stretch, at the chosen detail.
+  It's for that stretch alone or for all of them, whichever was asked for (suggest.stet).
 - The stretches that a neuron's pairs are said to be in are just those that have a spike of one
   (pairs.stet).
 - A tightening never gives its neuron a spike, or takes one from another neuron (tightening.stet).
@@ -140,7 +143,8 @@ The proofs stop at these, which are only tested.
   of a refusal. Cutting and reshaping are also compared with a table of every moment's curves.
 - How many pairs chance would give, and where the other verdicts' limits lie. Chance is compared with
   random spikes that have been through a detector with a dead time.
-- Dragging, the keyboard, undo and saving, including with two tabs open.
+- Dragging, the keyboard, undo and saving, including with two tabs open or a full browser.
+- That every way of moving a handle obeys **Move in all stretches**, and that Refit doesn't.
 - That the plots' labels don't overlap or leave their panels, which is measured at several widths.
 - That what earlier versions saved still opens, and that a refused text is only dropped when you say.
 - That nothing panics. The proofs are about calls that return.

@@ -2,7 +2,7 @@
 import json { Json }
 import ./cuts { Cuts, EqualCount, Refusal }
 import ./envelope { Envelope }
-import ./handle { Handle, spread }
+import ./handle { Handle, Side, spread }
 import ./pairs { Refractory }
 import ./recording { Recording, Spike }
 import ./sorting { Label }
@@ -351,5 +351,31 @@ pub proof fn moves_no_other_handle(
   spec envelope = neuron.envelopes[stretch]
   claim every other in neuron.handles(stretch, detail) {
     other == handle or envelope.placed(handle, level).level_at(other) == envelope.level_at(other)
+  }
+}
+
+// However far a handle is sent, no stretch's goes further than the one that's held was seen to, or
+// the opposite way. Nor does the other curve move, or anything from the next handles on.
+pub proof fn does_no_unseen_harm(
+  before: Plan,
+  after: Plan,
+  index: Size,
+  stretch: Size,
+  handle: Handle,
+  level: Level,
+  other: Size,
+) {
+  require after.is_placed(before, index, stretch, handle, level, :all_stretches)
+  require other < before.cuts.stretch_count()
+
+  spec (was, now) = (before.neurons[index].envelopes, after.neurons[index].envelopes)
+  spec seen = now[stretch].level_at(handle) - was[stretch].level_at(handle)
+  claim min(seen, 0) <= now[other].level_at(handle) - was[other].level_at(handle) <= max(seen, 0)
+  claim every i, bounds in was[other].bounds {
+    every side: Side {
+      if side != handle.side or handle.is_far_from(i, was[other].bounds.size) {
+        now[other].bounds[i].level(side) == bounds.level(side)
+      }
+    }
   }
 }
