@@ -62,15 +62,17 @@ recording's curves and the kept text, and can't be undone, so do step 1 first.
 
 ## Its rules
 
-These are proved, for every recording and every set of cuts and envelopes. The files are in site/src/rules.
+These are proved, for every recording and every set of cuts and envelopes. An envelope is a neuron's two
+curves in one stretch. Where a rule leaves a neuron's curves alone, it can still gain or lose spikes, as
+another's curves move over them. The files are in site/src/rules.
 
-- **If a text is accepted, each spike's line becomes just one spike.** It has that line's place among
-  the spikes as its number, and that line's cells, scaled and rounded, as its time and voltages. Every
-  other line is blank, a comment or the one heading (reading.stet, lines.stet, recording.stet).
+- **If a text is accepted, each spike's line becomes just one spike,** numbered in the text's order. Its
+  first cell is read as the time and the rest as voltages, in the units that you chose. Every other line
+  is blank, a comment or the one heading (reading.stet, lines.stet, recording.stet).
 - A line of voltages is never skipped, whatever stands in place of its time, unless it begins with
   `#` and a space, or its first cell names the time (lines.stet).
-- Nor is any line that has as many cells as a spike's, however damaged they are, with those two
-  exceptions and the one heading (reading.stet).
+- Those two exceptions aside, the only line with as many cells as a spike's that can be skipped is the
+  heading. A badly damaged first spike can pass for that (reading.stet).
 - A spike fits an envelope just when it's between the curves at every sample (envelope.stet).
 - **Every spike is counted exactly once,** by the envelopes of its own stretch, as one neuron's, as
   ambiguous or as unsorted. A spike exactly at a cut is in the later stretch (sorting.stet, cuts.stet).
@@ -83,38 +85,37 @@ These are proved, for every recording and every set of cuts and envelopes. The f
   as it really went in the chosen one. No other neuron's curves change. In no stretch does the handle go
   further than that or the opposite way, and no other handle moves (plan.stet).
 - A cut is refused just when it's at or before the first spike, after the last, on another cut, or beyond
-  24 stretches. Equal cuts are where they should be, rounded down to a microsecond (cuts.stet).
-- Following leaves alone the cuts, the chosen stretch, those on its other side, and the neurons that
-  weren't asked for. In every stretch that it goes through, the gap at each sample is the chosen
-  stretch's. Where it reports too few spikes, the curves are those of the stretch that it came from
-  (following.stet).
+  24 stretches. Equal cuts are evenly spaced from the first spike to the last, rounded down to a
+  microsecond (cuts.stet).
+- Following changes only the curves of the neurons that you asked for, and only in the stretches that it
+  goes through. It keeps the curves as far apart as they are in the chosen stretch. Where it reports too
+  few spikes, it carries them on unmoved (following.stet).
 - **The CSV has just one row for each spike** after its heading, with the spike's number, its time to
-  the microsecond and its label. A neuron's label comes from its own envelope, and no two groups share
-  a label (labeled.stet, units.stet, plan.stet).
+  the microsecond and the label that it's counted under. Each neuron's label is its own letter
+  (labeled.stet, units.stet, plan.stet).
 - The count of suspicious pairs, and of each bar in the histogram, is what comparing every two of the
   neuron's spikes would give (pairs.stet, evidence.stet).
-- **No neuron gets "No sign of mixing" from a recording in which no suspicious pair could be found.**
-  The verdict is "Timing can't tell" just when no two of the recording's spikes are less than the
-  period apart (evidence.stet).
-- The dead time is the shortest gap between any two of the recording's spikes, and only a recording of
-  one spike has none (recording.stet).
-- A handle goes to the voltage that it's given, or stops at the other curve. The other curve doesn't
-  move, nor does its own from the next handles on, so no other handle moves (envelope.stet,
-  handle.stet, plan.stet).
-- Moving a handle toward a voltage in steps leaves the same curves as moving it there at once. Once
-  it has stopped, sending it further changes nothing (envelope.stet).
-- The curves that are drawn around a chosen spike's family always hold that spike (family.stet).
+- **The verdict is "Timing can't tell" just when no two of the recording's spikes are less than the
+  refractory period apart.** One such pair anywhere, even of unsorted spikes, is enough to allow "No sign
+  of mixing". A neuron that has a suspicious pair never gets that (evidence.stet).
+- The dead time that's given is the shortest gap between any two of the recording's spikes, which may not
+  be the detector's real one (recording.stet).
+- A handle goes to the voltage that it's given, or stops at the other curve. Only its own curve bends,
+  and only as far as the next handles, so no other handle moves (envelope.stet, handle.stet, plan.stet).
+- In the chosen stretch, moving a handle one way in steps leaves the same curves as moving it there at
+  once. Once it has stopped, sending it further changes nothing (envelope.stet).
+- **Wrap spikes like this** draws curves that the chosen spike fits. If it fits another neuron's too, it's
+  ambiguous (family.stet).
 - Adding, deleting or reshaping a neuron leaves the others' letters, envelopes and order alone, and
   the cuts and the refractory period too. A new neuron has the same curves in every stretch (plan.stet).
-- **Each suggestion has exactly the number of spikes and suspicious pairs that it would remove** from
-  the whole recording, if its handle is moved to its voltage in its stretch, and by as much in the others
-  if it's for all stretches. Tightening can also hand ambiguous spikes to other neurons, and make pairs
-  there, so it has those two numbers too, and they're exact (suggest.stet, tightening.stet).
-- A suggestion names one of the handles that its neuron has in the chosen stretch, at the chosen detail.
-  It's for that stretch alone or for all of them, whichever was asked for (suggest.stet).
-- The stretches that a neuron's pairs are said to be in are just those that have a spike of one
-  (pairs.stet).
-- A tightening never gives its neuron a spike, or takes one from another neuron (tightening.stet).
+- **Each suggestion says exactly how many spikes and suspicious pairs its neuron would lose,** over the
+  whole recording. It's as exact about the ambiguous spikes that other neurons would gain, and the pairs
+  that those would make (suggest.stet, tightening.stet).
+- A suggestion names one of its neuron's handles in the chosen stretch. It's counted as a move in that
+  stretch alone or in all of them, whichever was asked for (suggest.stet).
+- A suggestion never gives its neuron a spike, or takes one from another neuron (tightening.stet).
+- Where a neuron's suspicious pairs are said to be in certain stretches, those are just the ones that
+  have a spike of such a pair (pairs.stet).
 
 These are checked on every call.
 
@@ -129,9 +130,10 @@ The proofs stop at these, which are only tested.
   downloads that CSV, and applies the suggestion that it showed. Page tests read back the figures and
   the drawings for twelve spikes that were worked out by hand, and type a suggestion's voltage in.
 - That a good text is accepted, how it's split into lines and cells, the units' factors and rounding,
-  and what looks like a heading, a comment or a name for the time. The claims share those with the
-  code. Generated spikes are written out in each style and read back.
+  and what looks like a heading, a comment or a name for the time. The proofs take those on trust.
+  Generated spikes are written out in each style and read back.
 - That a text is refused if its heading, bare or in a comment, contradicts how the times are read.
+  Many spellings of a unit are missed (see REVIEWS.md), so check the unit yourself.
 - The words of the CSV's heading and labels, and of the notice about skipped lines.
 - The shape of the bend between one handle and the next, and that there are handles all along a curve.
 - Which handles are suggested, and that any are. All three choices are compared with trying every
@@ -143,7 +145,9 @@ The proofs stop at these, which are only tested.
   of a refusal. Cutting and reshaping are also compared with a table of every moment's curves.
 - How many pairs chance would give, and where the other verdicts' limits lie. Chance is compared with
   random spikes that have been through a detector with a dead time.
-- Dragging, the keyboard, undo and saving, including with two tabs open or a full browser.
+- Dragging, the keyboard, undo and saving, including with two tabs open or a full browser. In a full
+  browser, using a second tab can stop the first from saving. And once you dismiss the notice of a failed
+  save, it doesn't come back (see REVIEWS.md).
 - That every way of moving a handle obeys **Move in all stretches**, and that Refit doesn't.
 - That the plots' labels don't overlap or leave their panels, which is measured at several widths.
 - That what earlier versions saved still opens, and that a refused text is only dropped when you say.
