@@ -91,3 +91,73 @@ I saw each of these. README.md gives the first four as limits.
   old spikes under the same name, until it's chosen again.
 - **Add a neuron can wrap just part of one cell.** It took 74% of a lone 250 µV cell whose size varied by
   10%, and half of one that varied by 15%. The rest were unsorted.
+
+## 2027-01-08, at 41d40eb
+
+The code hasn't changed since the review above, so its five bugs are still open. I looked elsewhere, in
+the released page in Chromium. These were right:
+
+- What five earlier versions saved, from ac60adf to 8e14379, each built and used for real. Every text
+  either exported the same CSV, or was refused with a notice and gave its envelopes to the corrected one.
+- Blocked storage, no room for the text, and a tab of an older version each brought up the notice. Nothing
+  was lost by reloading just after **Open**, or by going Back to a page that another tab had changed.
+- 5,000 random steps, with keys pressed in the middle of drags. Nothing panicked, and the tiles always
+  added up. At 142 checks they matched the CSV, and a fresh tab had the same tiles and traces.
+- 100,000 spikes through the clipboard (14 s to paste, and 19 s to bring up the dialog again), 500,000
+  from a file (38 s to add a neuron), and spikes of 20,000 samples.
+- Shortcuts behind dialogs, the export's table, a file cut short, the extremes of time and voltage, and
+  screens of 320 × 568 and 844 × 390 pixels.
+
+### Bugs, worst first
+
+**6. Times from 1970 with more than six decimals can be rounded the wrong way, which invents pairs.**
+
+- Input: paste these two spikes, which are just 2 ms apart on a 30 kHz clock, and add a neuron.
+
+      1700000000.000033333,5,-50
+      1700000000.002033333,5,-50
+
+- Right: 0 pairs and "Timing can't tell", as with `0` in place of `1700000000`. README.md rounds times to
+  a microsecond, and a pair has to be "less than the refractory period apart".
+- Seen: 1 suspicious pair, "Likely a mixture" and a dead time of 1.999 ms. The export has the first time
+  as `1700000000.000034`, where it should end in 33.
+- On that clock, one lone cell's 20,000 spikes, none less than 2 ms apart, got 3 pairs and "Likely a
+  mixture". The first suggestion was to remove 3,799 of them.
+
+**7. Help opens past its first steps, on a phone or a small laptop.**
+
+- Input: press **Help** in a window of 390 × 844 or 1366 × 700 pixels.
+- Right: it begins at "How it works", where a newcomer has to start.
+- Seen: it's scrolled to its end, with the title and the beginnings of steps 1 to 4 out of sight. At
+  320 × 568, **Export** and **Check the answer** open at their ends too.
+
+**8. A heading is refused if its first letter isn't A to Z.**
+
+- Input: paste `Время,v1,v2` above `1,5,-50` and `2,5,-60`. `Écoulé,v1,v2` does the same.
+- Right: it's skipped, as `Zeit,v1,v2` is. README.md skips "one heading, which begins with a letter".
+- Seen: "Line 1: “Время” isn't a number."
+
+### For the owner to decide
+
+I saw each of these. README.md gives the first two as limits.
+
+- **Following can hand a silent neuron a new cell, with no warning at all.** A 200 µV cell stopped halfway,
+  and one of 180 µV began. One neuron got 857 spikes of the first and 868 of the second, with "No sign of
+  mixing". Wrapping every family first doesn't help, as the second isn't in the chosen stretch.
+- **Correcting the sample rate hides a text's neurons,** even when its times are in seconds, so that no
+  label could change. Nothing says that the old rate would bring them back.
+- **Refit can undo a suggestion,** though README.md's step 4 has one follow the other. In "Crowded", add
+  two neurons. The first suggestion takes B from 67 pairs to 4, and **Refit** takes it back to 44.
+- **Times that can't show pairs properly get no warning.** One clean cell was "Likely a mixture" with its
+  times at five significant digits, as MATLAB's `csvwrite` gives them (124 pairs), or starting again in
+  each 10 s trial (6,580). With a text given twice over, each spike was a pair with its copy.
+- **One artifact flattens both plots.** A single 5 mV spike among 3,000 of 120 and 200 µV squeezed the rest
+  into a few pixels. **Hide the rest** only zooms in on a neuron, so not on the unsorted spikes.
+- **A heading's unit for the voltages is ignored.** Millivolts under `time_s,v0_mV,…` were read as
+  microvolts, since one 3 mV artifact got them past the 2 µV check. Two distinct cells became one neuron.
+- **Once the curves meet, the upper handle can't be dragged back up,** since the lower one covers it. It
+  takes Undo, the keyboard, or dragging the lower one away first.
+- **A file that isn't UTF-8 "couldn't be read as text",** with no hint of why. That's so for UTF-16, and
+  for a Windows-1252 file with `µV` in its heading. README.md doesn't mention it.
+- **Add a neuron can empty a good one.** In "Three clear voices", the fifth press wraps leftovers so
+  loosely that 1,490 of A's 1,506 spikes become ambiguous.
