@@ -1,7 +1,12 @@
 // Every change is either saved, or the page says that something isn't.
+import json
+import random
 import test_tabs { BrowserTab, open_tab, wait }
 import ./cutter { caption, cut_equally }
-import ./sorter { choose_recording, counts }
+import ./rules/reading { Format }
+import ./rules/subject { Pasted, from_pasted }
+import ./sorter { choose_recording, counts, paste_spikes }
+import ./state/shelf { Saved }
 
 with test_tabs
 
@@ -59,4 +64,68 @@ test "the warning lasts for as long as anything is unsaved, and then it's all sa
   expect neuron_count(tab) == 3
   choose_recording(tab, "Three clear voices")
   expect caption(tab).starts_with("Stretch 1 of 8")
+}
+
+const texts: List<Text> = ["1,5,-50\n2,5,-60", "1,5,-70\n2,5,-80"]
+
+fn id_of(text: Str) -> Text {
+  from_pasted(Pasted { title: "", text, format: Format {} }).id
+}
+
+// The refractory period stands for a recording's curves, since it's saved with them.
+fn saved_period(tab: BrowserTab, id: Str) -> Int? {
+  try json.decode<Saved>(try tab.stored(:local, "sorting")).plans.get(id)?.refractory
+}
+
+fn saved_text(tab: BrowserTab) -> Text? {
+  json.decode<Pasted>((try tab.stored_file("pasted/latest")).body).text
+}
+
+// Each of the texts has a neuron, and the last of them is open.
+fn open_texts() -> BrowserTab {
+  tab = open_tab("/")
+  for text in texts {
+    paste_spikes(tab, text)
+    tab.click("Add a neuron")
+  }
+
+  tab
+}
+
+// Returns the new period, which isn't the one that was there.
+fn change_period(tab: BrowserTab, edit rng: random.Rng) -> Int {
+  was = tab.value("Refractory period").to_int() else panic("it's a period")
+  period = 500 * ((was / 500 + rng.below(9)) % 10 + 1)
+  tab.type("Refractory period", "{F64(period) / 1000.0} ms")
+  period
+}
+
+type Step = change | paste | fill_or_empty | dismiss
+
+test "whatever is done, all of it is saved or the page warns, and a change with room saves it all" {
+  set_time_limit(180s)
+  var rng = random.new(each(1, 2, 3))
+  tab = open_texts()
+  var periods = Map<Text, Int>(), text = texts[1], is_full = false
+  for _ in 0..30 {
+    step = Step.all[rng.below(Step.all.size)]
+    match step {
+      :change => periods[id_of(text)] = change_period(tab, edit rng)
+      :paste => {
+        text = texts[rng.below(2)]
+        paste_spikes(tab, text)
+      }
+      :fill_or_empty => {
+        is_full = not is_full
+        tab.set_storage_full(is_full)
+      }
+      :dismiss => dismiss_all(tab)
+    }
+
+    wait(1s)
+    is_saved =
+      saved_text(tab) == text and periods.all((id, period) => saved_period(tab, id) == period)
+    expect is_saved or is_warning(tab)
+    if step is :change | :paste and not is_full { expect is_saved and not is_warning(tab) }
+  }
 }
