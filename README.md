@@ -48,13 +48,15 @@ To practice, open "Drifting electrode".
 The browser has about 5 MB for the curves of all the recordings that you've sorted, including texts that
 you pasted long ago. Eight neurons of 48 samples in 24 stretches take about a twentieth of that. Saved
 curves are never dropped unasked, so when it's full, the page says that your changes couldn't be saved.
-They last until you reload or close the tab. To make room:
+It says so for as long as any curves or your own text are waiting, in a bar under its title and again in
+the panels below, none of which can be dismissed. Waiting changes last until you reload or close the tab.
+To make room:
 
 1. Keep the tab open, and **Export** your labels. If you're sorting your own spikes, choose **Download
    its text** in the menu of recordings too, since opening another text drops that one.
 2. Open a recording that you've finished with. For one of your own, paste the same text again, with the
    same units and rate.
-3. **Delete** its neurons. Removing its cuts frees room too. Once there's enough, the notice goes, and
+3. **Delete** its neurons. Removing its cuts frees room too. Once there's enough, the warning goes, and
    the changes that were waiting are saved.
 
 If you no longer have those texts, clear this site's data in the browser's settings. That drops every
@@ -146,8 +148,7 @@ The proofs stop at these, which are only tested.
 - How many pairs chance would give, and where the other verdicts' limits lie. Chance is compared with
   random spikes that have been through a detector with a dead time.
 - Dragging, the keyboard, undo and saving, including with two tabs open or a full browser. In a full
-  browser, using a second tab can stop the first from saving. And once you dismiss the notice of a failed
-  save, it doesn't come back (see REVIEWS.md).
+  browser, using a second tab can stop the first from saving.
 - That every way of moving a handle obeys **Move in all stretches**, and that Refit doesn't.
 - That the plots' labels don't overlap or leave their panels, which is measured at several widths.
 - That what earlier versions saved still opens, and that a refused text is only dropped when you say.

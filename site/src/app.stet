@@ -6,6 +6,7 @@ import ./state/commands
 import ./state/shelf
 import ./views/ledger { Ledger }
 import ./views/plot { Inked }
+import ./views/save_warning { SaveWarning }
 import ./views/scope { Scope }
 import ./views/suggestions { Suggestions }
 import ./views/timeline { Timeline }
@@ -15,6 +16,7 @@ import ./views/top_bar { TopBar }
 view Page() {
   <div class="dark page" on.keydown={commands.hear(event)}>
     <TopBar/>
+    <SaveWarning/>
     if shelf.is_restoring { <p class="empty">"Opening your spikes…"</p> } else { <Workspace/> }
     <toasts.ToastList/>
     <tooltips.Tooltips/>

@@ -1,7 +1,7 @@
 // Every change is either saved, or the page says that something isn't.
 import json
 import random
-import test_tabs { BrowserTab, open_tab, wait }
+import test_tabs { BrowserTab, becomes_true, css, open_tab, wait }
 import ./cutter { caption, cut_equally }
 import ./rules/reading { Format }
 import ./rules/subject { Pasted, from_pasted }
@@ -64,6 +64,37 @@ test "the warning lasts for as long as anything is unsaved, and then it's all sa
   expect neuron_count(tab) == 3
   choose_recording(tab, "Three clear voices")
   expect caption(tab).starts_with("Stretch 1 of 8")
+}
+
+test "the warning covers no plot or control, and is repeated down the page" {
+  set_time_limit(120s)
+  tab = open_tab("/")
+  tab.set_storage_full(true)
+  cut_equally(tab, 8)
+  for (width, height) in [(1440, 900), (390, 844)] {
+    tab.resize(width, height)
+    warnings = tab.bounding_boxes(css("[role=alert]", showing: warning))
+      + tab.bounding_boxes(css(".panel .reminder"))
+    expect warnings.size == 4
+    for box in tab.bounding_boxes(css(".plot, button, input, select, [role=slider]")) {
+      expect not warnings.any(it => it.overlaps(box))
+    }
+
+    expect not tab.overflows_horizontally(css("html"))
+  }
+}
+
+test "a text that couldn't be saved is, with the first change once there's room" {
+  tab = open_tab("/")
+  tab.set_storage_full(true)
+  paste_spikes(tab, sorter.twelve_spikes)
+  expect becomes_true(5s, () => is_warning(tab))
+  tab.set_storage_full(false)
+  tab.click("Add a neuron")
+  expect becomes_true(5s, () => not is_warning(tab))
+  before = counts(tab)
+  tab.reload()
+  expect becomes_true(5s, () => counts(tab) == before)
 }
 
 const texts: List<Text> = ["1,5,-50\n2,5,-60", "1,5,-70\n2,5,-80"]

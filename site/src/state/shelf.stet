@@ -14,13 +14,20 @@ pub Saved is Json { is_saved = true }
 
 const latest = "latest"
 
-live saved =
-  storage.slot("sorting", Saved {}, on.outside_change: bench.adopt(plan_for(bench.opened)))
+live saved = storage.slot(
+  "sorting",
+  Saved {},
+  shows_notice: false,
+  on.outside_change: bench.adopt(plan_for(bench.opened)),
+)
 
 // Pasted spikes can be far too large for a slot.
-live own_spikes = storage.records<Pasted>("pasted")
+live own_spikes = storage.records<Pasted>("pasted", shows_notice: false)
 pub live kept_text: Pasted? = @own_spikes.all.get(latest)
 pub live is_loading = @own_spikes.is_loading
+
+// The page has to say so for as long as this is true. Storage's own notice can be dismissed.
+pub live has_unsaved = @saved.has_failed or @own_spikes.has_failed
 
 // This is true while the page waits for the pasted spikes that were open last time.
 pub var is_restoring = not @saved.value.last_opened.is_empty() and last_scene() is none
@@ -42,9 +49,19 @@ pub fn plan_for(wanted: Subject) -> Plan {
   wanted.first_plan
 }
 
-pub fn keep_plan(id: Str, changed: Plan) { @saved.change(it => it.plans[id] = copy changed) }
+pub fn keep_plan(id: Str, changed: Plan) {
+  @saved.change(it => it.plans[id] = copy changed)
+  retry_text()
+}
 
-pub fn note_opened(id: Str) { @saved.change(it => it.last_opened = copy id) }
+pub fn note_opened(id: Str) {
+  @saved.change(it => it.last_opened = copy id)
+  retry_text()
+}
+
+fn retry_text() {
+  if @own_spikes.has_failed and @kept_text is some(waiting) { @own_spikes.set(latest, waiting) }
+}
 
 // The envelopes that were drawn for this text, even if it can't be read now.
 fn plan_made_for(pasted: Pasted) -> Plan? {

@@ -11,6 +11,7 @@ import ../state/edits
 import ./handles { Handles }
 import ./inspector { Inspector }
 import ./plot { Band, Plot, Waveforms, points }
+import ./save_warning { SaveReminder }
 import ./stretches { StretchTabs }
 import ./traces { Traces }
 
@@ -21,7 +22,7 @@ pub view Scope() {
   live voltages = display.levels.in_units_of(F64(levels_per_microvolt))
 
   <section class="panel scope" aria-label="Waveforms">
-    <header><h2>"Waveforms"</h2><Tools/></header>
+    <header><h2>"Waveforms"</h2><SaveReminder/><Tools/></header>
     <StretchTabs/>
     <tabs.Panel id="stretches" class="shown">
       <Plot across={@offsets} across_unit="ms" up={@voltages} up_unit="µV" rows={8}>

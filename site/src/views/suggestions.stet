@@ -6,6 +6,7 @@ import ../rules/units { microvolts }
 import ../state/advice
 import ../state/bench
 import ./handles { name_of }
+import ./save_warning { SaveReminder }
 
 // An uncut recording's one stretch needs no naming.
 fn in_stretch(stretch: Size) -> Text {
@@ -22,6 +23,7 @@ pub view Suggestions(index: Size) {
   <section class="panel suggestions" aria-label="Suggestions" tabindex="-1">
     <header>
       <h2>"What to tighten"</h2>
+      <SaveReminder/>
       if not advice.suggestions.is_empty() {
         <small>"Point at one to see its spikes in red"</small>
       }

@@ -10,6 +10,7 @@ import ../state/bench
 import ../state/coloring
 import ../state/display
 import ./plot { Plot }
+import ./save_warning { SaveReminder }
 import ./stretches { StretchTools }
 
 const microseconds_per_second = 1_000_000.0
@@ -135,6 +136,7 @@ pub view Timeline() {
   <section class="panel timeline" aria-label="Timeline">
     <header>
       <h2>"Each spike's voltage at {bench.opened.recording.offset_text(@sample)}"</h2>
+      <SaveReminder/>
       if bench.index is some(index) and bench.pair_counts[index] > 0 {
         <small>"Red lines join suspicious pairs"</small>
         <button class="small" on.click={show_next_pair(index)}>

@@ -1,0 +1,19 @@
+// Says that something isn't saved. These take up room of their own, so they never cover anything.
+import ../state/shelf
+
+pub view SaveWarning() {
+  if shelf.has_unsaved {
+    <p class="alert danger" role="alert">
+      <span>
+        <strong>"Your changes couldn't be saved on this device. "</strong>
+        "Keep this tab open, and export your labels. To make room, delete the neurons of a "
+        "recording that you've finished with."
+      </span>
+    </p>
+  }
+}
+
+// The warning can be scrolled out of sight, so panels further down have this in their headers.
+pub view SaveReminder() {
+  if shelf.has_unsaved { <span class="badge danger reminder">"Changes not saved"</span> }
+}
