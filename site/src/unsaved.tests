@@ -97,6 +97,41 @@ test "a text that couldn't be saved is, with the first change once there's room"
   expect becomes_true(5s, () => counts(tab) == before)
 }
 
+test "choosing a recording in a second tab doesn't stop the first from saving" {
+  set_time_limit(180s)
+  first = open_full_browser()
+  choose_recording(open_tab("/"), "Crowded")
+  make_room(first)
+  expect not is_warning(first)
+  first.reload()
+  expect first.is_visible("Recording: Look-alikes") and neuron_count(first) == 0
+  choose_recording(first, "Three clear voices")
+  expect caption(first).starts_with("Stretch 1 of 8")
+}
+
+test "room that a second tab makes lets the first save, and both tabs' changes are kept" {
+  set_time_limit(180s)
+  first = open_full_browser()
+  second = open_tab("/")
+  make_room(second)
+  first.click("Add a neuron")
+  expect not is_warning(first) and not is_warning(second)
+
+  fresh = open_tab("/")
+  expect fresh.is_visible("Recording: Look-alikes") and neuron_count(fresh) == 0
+  choose_recording(fresh, "Three clear voices")
+  expect neuron_count(fresh) == 2 and caption(fresh).starts_with("Stretch 1 of 8")
+}
+
+test "a second tab's later change to a recording replaces one that's waiting" {
+  set_time_limit(180s)
+  first = open_full_browser()
+  second = open_tab("/")
+  second.click("Delete Neuron A")
+  expect becomes_true(5s, () => neuron_count(first) == 0 and not is_warning(first))
+  expect neuron_count(second) == 0 and not is_warning(second) and first.is_disabled("Undo")
+}
+
 const texts: List<Text> = ["1,5,-50\n2,5,-60", "1,5,-70\n2,5,-80"]
 
 fn id_of(text: Str) -> Text {
