@@ -195,3 +195,51 @@ test "whatever is done, all of it is saved or the page warns, and a change with 
     if step is :change | :paste and not is_full { expect is_saved and not is_warning(tab) }
   }
 }
+
+// The latest change to something, and the tab that made it.
+data Latest<T> { value: T, author: Size }
+
+test "with two tabs, the latest change to each thing is saved or its own tab warns" {
+  set_time_limit(180s)
+  var rng = random.new(each(1, 2, 3))
+  tabs = [open_texts(), open_tab("/")]
+  expect becomes_true(5s, () => tabs[1].is_visible("Refractory period"))
+  var periods = Map<Text, Latest<Int>>(), kept = Latest { value: texts[1], author: 0 }
+  var opened = [texts[1], texts[1]], is_full = false
+  for _ in 0..30 {
+    author = Size(rng.below(2))
+    step = [Step.change, :change, :paste, :fill_or_empty][rng.below(4)]
+    if step == :change {
+      value = change_period(tabs[author], edit rng)
+      periods[id_of(opened[author])] = Latest { value, author }
+    } else if step == :paste {
+      kept = Latest { value: texts[rng.below(2)], author }
+      opened[author] = kept.value
+      paste_spikes(tabs[author], kept.value)
+    } else {
+      is_full = not is_full
+      tabs[0].set_storage_full(is_full)
+    }
+
+    wait(1s)
+    for i, tab in tabs {
+      is_saved = (kept.author != i or saved_text(tab) == kept.value)
+        and periods.all((id, it) => it.author != i or saved_period(tab, id) == it.value)
+      expect is_saved or is_warning(tab)
+      if i == author and step != :fill_or_empty and not is_full { expect is_saved }
+    }
+  }
+}
+
+test "a save that another tab's writes over at the same moment is made again" {
+  tab = open_tab("/")
+  tab.click("Delete Neuron A")
+  before = tab.stored(:local, "sorting") else panic("the curves were saved")
+  tab.click("Add a neuron")
+  after = tab.stored(:local, "sorting")
+
+  // The other tab hadn't heard of the new neuron yet.
+  tab.store(:local, "sorting", before)
+  expect becomes_true(5s, () => tab.stored(:local, "sorting") == after)
+  expect neuron_count(tab) == 2 and tab.is_enabled("Undo")
+}
