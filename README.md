@@ -62,6 +62,11 @@ To make room:
 If you no longer have those texts, clear this site's data in the browser's settings. That drops every
 recording's curves and the kept text, and can't be undone, so do step 1 first.
 
+Any tab can make the room. Waiting curves are saved as soon as they all fit, and a waiting text with its
+tab's next change. What other tabs have saved is kept. If two tabs changed the same recording, the later
+change wins, by the device's clock, and both tabs then show it. Only one text is kept, so a waiting one
+isn't saved over another tab's later one. Its tab goes on warning until you open a text there again.
+
 ## Its rules
 
 These are proved, for every recording and every set of cuts and envelopes. An envelope is a neuron's two
@@ -118,6 +123,8 @@ another's curves move over them. The files are in site/src/rules.
 - A suggestion never gives its neuron a spike, or takes one from another neuron (tightening.stet).
 - Where a neuron's suspicious pairs are said to be in certain stretches, those are just the ones that
   have a spike of such a pair (pairs.stet).
+- Merging a tab's changes into what's saved gives each recording the later of its two sets of curves, and
+  leaves the other recordings' alone (state/shelf.stet). Timing the changes and saving are only tested.
 
 These are checked on every call.
 
@@ -147,8 +154,8 @@ The proofs stop at these, which are only tested.
   of a refusal. Cutting and reshaping are also compared with a table of every moment's curves.
 - How many pairs chance would give, and where the other verdicts' limits lie. Chance is compared with
   random spikes that have been through a detector with a dead time.
-- Dragging, the keyboard, undo and saving, including with two tabs open or a full browser. In a full
-  browser, using a second tab can stop the first from saving.
+- Dragging, the keyboard, undo and saving, including with two tabs open or a full browser. Random
+  use of one tab and of two checks that every change is saved or warned of.
 - That every way of moving a handle obeys **Move in all stretches**, and that Refit doesn't.
 - That the plots' labels don't overlap or leave their panels, which is measured at several widths.
 - That what earlier versions saved still opens, and that a refused text is only dropped when you say.

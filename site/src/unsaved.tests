@@ -243,3 +243,59 @@ test "a save that another tab's writes over at the same moment is made again" {
   expect becomes_true(5s, () => tab.stored(:local, "sorting") == after)
   expect neuron_count(tab) == 2 and tab.is_enabled("Undo")
 }
+
+test "curves that were saved don't come back once the site's data is cleared" {
+  tab = open_tab("/")
+  tab.click("Delete Neuron A")
+  tab.store(:local, "sorting", none)
+  expect becomes_true(5s, () => neuron_count(tab) == 2)
+  expect tab.stored(:local, "sorting") is none
+}
+
+test "if both tabs' changes are waiting, the later one wins, whichever is saved first" {
+  set_time_limit(120s)
+  (first, second) = (open_tab("/"), open_tab("/"))
+  first.set_storage_full(true)
+  for (tab, period) in each(
+    [(first, "1 ms"), (second, "3 ms")],
+    [(second, "1 ms"), (first, "3 ms")],
+  ) {
+    tab.type("Refractory period", period)
+    wait(1s)
+  }
+
+  first.set_storage_full(false)
+  choose_recording(first, "Crowded")
+  expect becomes_true(5s, () => not is_warning(first) and not is_warning(second))
+  expect saved_period(first, "look_alikes") == 3000 and second.value("Refractory period") == "3000"
+}
+
+test "a waiting text doesn't replace another tab's later one, and its tab says so" {
+  set_time_limit(120s)
+  (first, second) = (open_tab("/"), open_tab("/"))
+  first.set_storage_full(true)
+  paste_spikes(first, texts[0])
+  wait(1s)
+  first.set_storage_full(false)
+  paste_spikes(second, texts[1])
+  first.click("Add a neuron")
+  expect becomes_true(
+    5s,
+    () => first.screen().contains("{warning} Another tab has saved a later text"),
+  )
+  expect saved_text(first) == texts[1] and saved_period(first, id_of(texts[0])) == 2000
+
+  paste_spikes(first, texts[0])
+  expect becomes_true(5s, () => not is_warning(first) and saved_text(first) == texts[0])
+}
+
+test "a waiting change doesn't erase what a newer version has saved" {
+  tab = open_tab("/")
+  tab.set_storage_full(true)
+  tab.click("Delete Neuron A")
+  tab.set_storage_full(false)
+  newer = `{"last_opened":"clear","notes":"Rat 4"}`
+  tab.store(:local, "sorting", newer)
+  tab.click("Add a neuron")
+  expect is_warning(tab) and tab.stored(:local, "sorting") == newer
+}

@@ -31,8 +31,8 @@ pub fn from_scene(scene: Scene) -> Subject {
   Subject { id: scene.name, title: scene.title, recording, truth, first_plan }
 }
 
-// A person's own spikes, as they were given.
-pub data Pasted { title: Text, text: Text, format: Format }
+// A person's own spikes, as they were given. `kept_at` is in milliseconds from 1970.
+pub data Pasted { title: Text, text: Text, format: Format, kept_at: Int = 0 }
 pub Pasted is Json { is_saved = true }
 
 // This much of an id is known even if the text can't be read.

@@ -8,23 +8,81 @@ import ../rules/plan { Plan }
 import ../rules/subject { Pasted, Subject, from_pasted }
 import ./bench
 
-// Recordings are known by their ids.
-pub data Saved { last_opened: Text = "", plans: Map<Text, Plan> = Map() }
+// Recordings are known by their ids. The times, in milliseconds from 1970, tell which of two tabs
+// made the later change.
+pub data Saved {
+  last_opened: Text = "",
+  opened_at: Int = 0,
+  plans: Map<Text, Plan> = Map(),
+  changed_at: Map<Text, Int> = Map(),
+}
+
 pub Saved is Json { is_saved = true }
 
+fn Saved.time_of(self, id: Str) -> Int { @changed_at.get(id) else 0 }
+
+fn Saved.is_behind(self, changes: Saved) -> Bool {
+  @opened_at < changes.opened_at or changes.plans.any((id, _) => @time_of(id) < changes.time_of(id))
+}
+
+// It has the plan and the time that `source` has for this recording.
+spec fn Saved.agrees_with(self, source: Saved, id: Text) -> Bool {
+  @plans.get(id) == source.plans.get(id) and @time_of(id) == source.time_of(id)
+}
+
+fn Saved.merge(edit self, changes: Saved) {
+  spec before = old self
+
+  // Each recording gets the later of its two plans, and one that wasn't changed keeps its own.
+  claim every id: Text {
+    is_later = changes.plans.has(id) and before.time_of(id) < changes.time_of(id)
+    if is_later { @agrees_with(changes, id) } else { @agrees_with(before, id) }
+  }
+
+  // So a tab that has saved has nothing more to save.
+  claim not @is_behind(changes)
+
+  for id, changed in changes.plans {
+    invariant every other: Text {
+      is_done = changes.plans.has(other) and not _rest.has(other)
+      if is_done and before.time_of(other) < changes.time_of(other) {
+        @agrees_with(changes, other)
+      } else {
+        @agrees_with(before, other)
+      }
+    }
+
+    if @time_of(id) < changes.time_of(id) {
+      @plans[id] = changed
+      @changed_at[id] = changes.time_of(id)
+    }
+  }
+
+  if @opened_at < changes.opened_at {
+    (@last_opened, @opened_at) = (changes.last_opened, changes.opened_at)
+  }
+}
+
+const slot_key = "sorting"
+const records_name = "pasted"
 const latest = "latest"
 
-live saved = storage.slot(
-  "sorting",
-  Saved {},
-  shows_notice: false,
-  on.outside_change: bench.adopt(plan_for(bench.opened)),
-)
+live saved = storage.slot(slot_key, Saved {}, shows_notice: false, on.outside_change: catch_up())
+
+// The slot says nothing of other tabs once a save has failed.
+live other_tabs = storage.watch("", on.outside_change: if @saved.has_failed { catch_up() })
+
+// All that this tab has changed, whether or not it's saved yet. A browser has no lock on a slot, so
+// another tab that saves at the same moment can write over a change, which is then saved again.
+var own_changes = Saved {}
 
 // Pasted spikes can be far too large for a slot.
-live own_spikes = storage.records<Pasted>("pasted", shows_notice: false)
+live own_spikes = storage.records<Pasted>(records_name, shows_notice: false)
 pub live kept_text: Pasted? = @own_spikes.all.get(latest)
 pub live is_loading = @own_spikes.is_loading
+
+// Another tab has saved a later text than the one that's waiting here, and only one can be kept.
+pub var is_text_outdated = false
 
 // The page has to say so for as long as this is true. Storage's own notice can be dismissed.
 pub live has_unsaved = @saved.has_failed or @own_spikes.has_failed
@@ -49,18 +107,53 @@ pub fn plan_for(wanted: Subject) -> Plan {
   wanted.first_plan
 }
 
+// The time of a change that follows one at `earlier`, even if the clock has been set back.
+fn time_after(earlier: Int) -> Int { max(Clock.now().ms(), earlier + 1) }
+
 pub fn keep_plan(id: Str, changed: Plan) {
-  @saved.change(it => it.plans[id] = copy changed)
+  @own_changes.plans[id] = changed
+  @own_changes.changed_at[id] = time_after(@saved.value.time_of(id))
+  save()
   retry_text()
 }
 
 pub fn note_opened(id: Str) {
-  @saved.change(it => it.last_opened = copy id)
+  if id != @saved.value.last_opened {
+    @own_changes.last_opened = id
+    @own_changes.opened_at = time_after(@saved.value.opened_at)
+  }
+
+  save()
   retry_text()
 }
 
-fn retry_text() {
-  if @own_spikes.has_failed and @kept_text is some(waiting) { @own_spikes.set(latest, waiting) }
+fn save() {
+  changes = @own_changes
+
+  // Once a slot has failed, it takes up nothing that another tab saves, and its `change` goes on
+  // failing so as not to erase that. So the two are merged here.
+  if @saved.has_failed and read_stored() is some(stored) {
+    var merged = stored
+    merged.merge(changes)
+    @saved.set(merged)
+  } else {
+    @saved.change(it => it.merge(changes))
+  }
+}
+
+// It's none if writing it back would lose something, as when a newer version saved it.
+fn read_stored() -> Saved? {
+  text = Storage.get(:local, slot_key) else return Saved {}
+  json.decode_saved<Saved>(text) catch _ { return none }
+}
+
+// Another tab may have changed the open recording, made room, or written over a save of this one's.
+fn catch_up() {
+  // With no times, it's been cleared or an older version has saved it, which isn't to be undone.
+  has_no_times = @saved.value.opened_at == 0 and @saved.value.changed_at.is_empty()
+  if has_no_times and not @saved.has_failed { @own_changes = Saved {} }
+  if @saved.has_failed or @saved.value.is_behind(@own_changes) { save() }
+  bench.adopt(plan_for(bench.opened))
 }
 
 // The envelopes that were drawn for this text, even if it can't be read now.
@@ -89,7 +182,28 @@ pub fn find_refused() -> Refused? {
 }
 
 // This drops the text that was kept. If that's a refused one, its owner has to be asked first.
-pub fn keep_pasted(take pasted: Pasted) { @own_spikes.set(latest, pasted) }
+pub fn keep_pasted(take pasted: Pasted) {
+  @is_text_outdated = false
+  @own_spikes.set(latest, Pasted { ..pasted, kept_at: time_after(@kept_text?.kept_at else 0) })
+}
+
+action retry_text() {
+  restart if running
+
+  if not @own_spikes.has_failed { return }
+  stored = await read_stored_text()
+  waiting = @kept_text else return
+  @is_text_outdated = stored is some(other)
+    and other.kept_at > waiting.kept_at
+    and other.id_ending() != waiting.id_ending()
+  if not @is_text_outdated { @own_spikes.set(latest, waiting) }
+}
+
+// While a text is waiting, `own_spikes` shows it in place of the one that's stored.
+fn read_stored_text() -> Pasted? {
+  :found(file) = await Storage.get_file("{records_name}/{latest}") else return none
+  json.try_decode<Pasted>(try await Files.read_text(file))
+}
 
 pub fn reopen_pasted() {
   pasted = @kept_text else return

@@ -6,8 +6,13 @@ pub view SaveWarning() {
     <p class="alert danger" role="alert">
       <span>
         <strong>"Your changes couldn't be saved on this device. "</strong>
-        "Keep this tab open, and export your labels. To make room, delete the neurons of a "
-        "recording that you've finished with."
+        if shelf.is_text_outdated {
+          "Another tab has saved a later text, and only one is kept. To keep yours instead, open it "
+          "again with “Paste spikes”."
+        } else {
+          "Keep this tab open, and export your labels. To make room, delete the neurons of a "
+          "recording that you've finished with."
+        }
       </span>
     </p>
   }
@@ -15,5 +20,7 @@ pub view SaveWarning() {
 
 // The warning can be scrolled out of sight, so panels further down have this in their headers.
 pub view SaveReminder() {
-  if shelf.has_unsaved { <span class="badge danger reminder">"Changes not saved"</span> }
+  if shelf.has_unsaved {
+    <span class="badge danger reminder">"Changes not saved"</span>
+  }
 }
