@@ -1,3 +1,4 @@
+import unicode
 import ./reading { Format, read_recording }
 import ./units { seconds }
 
@@ -58,3 +59,115 @@ test "between spaces, a word in brackets belongs to the name before it" {
 
 expect outcome(each("Time (s) v1 v2", "Recorded for 30 min"), :seconds, separator: " ")
   == "100000.000000 100500.000000"
+
+// The ticket's units, each with all its spellings.
+const spellings: List<(Text, Text)> = [
+  ("seconds", "s sec secs second seconds"),
+  ("milliseconds", "ms msec msecs millisecond milliseconds"),
+  (
+    "microseconds",
+    "us usec usecs \u{b5}s \u{b5}sec \u{b5}secs \u{3bc}s \u{3bc}sec \u{3bc}secs microsecond microseconds",
+  ),
+  ("samples", "sample samples"),
+  ("nanoseconds", "ns nsec nsecs nanosecond nanoseconds"),
+  ("minutes", "min mins minute minutes"),
+  ("hours", "hour hours"),
+]
+
+table Stem | text: Str {
+  time     | "time"
+  short    | "t"
+  spike    | "spike"
+  foreign  | "Durée"
+  other    | "ms_since_onset"
+}
+
+// What comes before a unit and after it. A capital needs nothing before it.
+table Joint | before: Str | after: Str {
+  capital   | ""          | ""
+  under     | "_"         | ""
+  dots      | ".."        | "."
+  slash     | "/"         | ""
+  dash      | "–"         | ""
+  colon     | ":"         | ":"
+  tight     | "("         | ")"
+  round     | " ("        | ")"
+  square    | "  ["       | "]:"
+  curly     | " \{"       | "\}"
+  angled    | " <"        | ">"
+  padded    | " ( "       | " )"
+  space     | " in "      | ""
+}
+
+data Name { stem: Stem, joint: Joint, capitals: u16 }
+
+fn Name.ending_in(self, word: Str) -> Text {
+  var text = "{@stem.text}{@joint.before}"
+  for i, letter in word.char_list() {
+    is_capital = (@capitals >> i) & 1 == 1 or i == 0 and @joint == :capital
+    text.push_char(if is_capital { unicode.upper_char(letter) } else { letter })
+  }
+
+  text + @joint.after
+}
+
+test "a name that ends in a unit opens with just that one, however it's written" (
+  name: Name,
+  chosen: TimeUnit,
+  is_comment: Bool,
+) {
+  separator = each(",", "\t", ";", " ")
+
+  // Between spaces, only a word in brackets is part of the name before it.
+  if separator == " " and name.joint == :space { return }
+  for (unit, words) in spellings {
+    for word in words.words() {
+      heading = "{if is_comment { "# " } else { "" }}{name.ending_in(word)}{separator}a{separator}b"
+      found = outcome(heading, chosen, separator: separator)
+      if unit == chosen.name {
+        expect found == outcome("", chosen)
+      } else {
+        advice = if TimeUnit.from_name(unit) is none { convert_them } else { choose_it }
+        expect found.ends_with("says that the times are in {unit}. {advice}")
+      }
+    }
+  }
+}
+
+test "a unit that isn't set off, or isn't at the end, is no unit" (stem: Stem, chosen: TimeUnit) {
+  for (_, words) in spellings {
+    for word in words.words() {
+      for name in [
+        "{stem.text}x{word}",
+        "{stem.text}X{unicode.upper(word)}",
+        "{stem.text}_{word}_x",
+      ] {
+        expect outcome("{name},a,b", chosen) == outcome("", chosen)
+      }
+    }
+  }
+}
+
+test "a title is skipped, whatever unit it mentions" (chosen: TimeUnit) {
+  title = each(
+    "Recorded for 30 min",
+    "Recorded for an hour, rat 4",
+    "Recorded for 30 min,,",
+    "Spike times for 30 min, rat 4",
+    "Minutes of recording from rat 4",
+    "Session (30 min) rat 4",
+    "rat4_30_min",
+  )
+  expect outcome("{each("", "# ")}{title}", chosen, separator: each(",", " "))
+    == outcome("", chosen)
+}
+
+test "a heading that has one name for all the voltages still gives a unit" {
+  heading = each(
+    "time_ms,waveform",
+    "Onset (ms),waveform",
+    "Spike time in ms,waveform",
+    "Time (ms) waveform",
+  )
+  expect outcome(heading, :seconds).ends_with("in milliseconds. {choose_it}")
+}
