@@ -142,7 +142,7 @@ The proofs stop at these, which are only tested.
   and what looks like a heading, a comment or a name for the time. The proofs take those on trust.
   Generated spikes are written out in each style and read back.
 - That a text is refused if its heading, bare or in a comment, contradicts how the times are read.
-  Many spellings of a unit are missed (see REVIEWS.md), so check the unit yourself.
+  Every spelling that's listed below is tried, in drawn letter cases and punctuation.
 - The words of the CSV's heading and labels, and of the notice about skipped lines.
 - The shape of the bend between one handle and the next, and that there are handles all along a curve.
 - Which handles are suggested, and that any are. All three choices are compared with trying every
@@ -264,11 +264,21 @@ tracked too, from the chosen stretch, so that their spikes aren't taken, but the
   many cells as a spike's line and its first cell doesn't name the time.
 - A badly damaged first line, such as `O.1 5 -5O`, may still pass for a heading. The notice says that
   it was skipped, but the later spikes' numbers are one lower.
-- A heading refuses the text if it names the time in a later column (`spike,time,…`), ends the time's
-  name with a unit other than the chosen one (`t_ms`), or is one name short, as it is above R's row
-  numbers.
+- A heading refuses the text if it names the time in a later column (`spike,time,…`), or names it first
+  and is one name short, as it is above R's row numbers.
+- The first column's name gives a unit if it ends in one, in any letter case, set off by punctuation, a
+  space, or a capital after a small letter (`time.ms`, `timeMs`). Closing punctuation doesn't count. Where
+  only spaces part the cells, a word in brackets belongs to the name before it (`Time (ms) v1 v2`).
+  - The units are s, sec, second; ms, msec, millisecond; us, usec, microsecond, with either mu for the u;
+    and sample, each singular or plural. One other than the chosen unit refuses the text.
+  - So does ns, nsec, nanosecond, min, minute or hour. Those can't be chosen, so convert the times.
+  - No other spelling is seen, such as `timems`, `time_h`, `time_millis` or `sample_index`, or
+    `Time (in ms) v1 v2` between spaces. `time_milli_seconds` is taken for seconds. So check the unit yourself.
+- A title is skipped, and gives no unit. That's a line with more or fewer names than there are columns,
+  unless its first cell names the time (`time_ms,waveform`), or is one name before a comma, tab or
+  semicolon (`Onset (ms),waveform`). `Spike times for 30 min, rat 4` ends in an amount, so it's a title.
 - NumPy writes its heading as a comment. So where a text has no heading, each comment above the first
-  spike is checked as one, if it has as many cells as a spike's line, leaving out its `#`. No other
+  spike is checked as one, if it has as many names as a spike has cells, leaving out its `#`. No other
   comment is checked, such as one that's a name short, or one in a text whose heading is only a title.
 - If the first spike's line reads `0,1,2…` or `1,2,3…`, it may only number the columns. The page doesn't
   guess, but refuses it and says how to make it clear.

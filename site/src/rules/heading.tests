@@ -167,6 +167,7 @@ test "a heading that has one name for all the voltages still gives a unit" {
     "time_ms,waveform",
     "Onset (ms),waveform",
     "Spike time in ms,waveform",
+    "Time from 0 (ms),waveform",
     "Time (ms) waveform",
   )
   expect outcome(heading, :seconds).ends_with("in milliseconds. {choose_it}")
