@@ -2,6 +2,7 @@
 import test_tabs { BrowserTab, css, open_tab }
 import ./rules/units { Seconds }
 import ./sorter { counts, paste_spikes }
+import ./cutter
 
 with test_tabs
 
@@ -76,4 +77,13 @@ test "the histogram's random line starts at the dead time, if that's on the plot
   paste_spikes(tab, "0,5,-50\n0.02,5,-50\n1,5,-50")
   tab.click("Add a neuron")
   expect tab.is_visible(css(".bars")) and tab.count(css(".chance")) == 0
+}
+
+test "two spikes from 1970 that are just 2 ms apart aren't a pair" {
+  tab = open_tab("/")
+  paste_spikes(tab, "1700000000.000033333,5,-50\n1700000000.002033333,5,-50")
+  tab.click("Add a neuron")
+  expect sorter.tiles(tab)[0] == "Neuron A 2 0 pairs" and tab.is_visible("Timing can't tell")
+  expect cutter.exported(tab)
+    == "spike,time_s,label\n1,1700000000.000033,A\n2,1700000000.002033,A\n"
 }

@@ -285,3 +285,29 @@ test "at any rate, a time in samples is read to the nearest microsecond" (
   error = i128(time) * i128(rate) - i128(sample) * 10_000_000_000
   expect 1000 * max(error, -error) <= 502 * i128(rate)
 }
+
+fn time_of(written: Str, format: Format = Format {}) -> Time {
+  rows("{written},5,-50", format: format)[0].1
+}
+
+test "times from 1970 round as those near zero do" {
+  (written, exported) = each(
+    ("1700000000.0000004", "1700000000.000000"),
+    ("1700000000.0000005", "1700000000.000001"),
+    ("-1700000000.0000005", "-1700000000.000000"),
+    ("-1700000000.0000006", "-1700000000.000001"),
+    ("0.00001249999999999", "0.000013"),
+    ("1700000000.00001249999999999", "1700000000.000013"),
+  )
+  expect units.seconds(time_of(written)) == exported
+}
+
+test "two spikes from 1970 that are just 2 ms apart are read so" {
+  (time_unit, first, second) = each(
+    (TimeUnit.seconds, "1700000000.000033333", "1700000000.002033333"),
+    (TimeUnit.seconds, "1.700000000000033333e9", "1.700000000002033333e9"),
+    (TimeUnit.milliseconds, "1700000000000.033333", "1700000000002.033333"),
+  )
+  expect time_of(first, format: Format { time_unit }) == 1_700_000_000_000_033
+  expect time_of(second, format: Format { time_unit }) == 1_700_000_000_002_033
+}
