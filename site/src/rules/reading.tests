@@ -1,3 +1,4 @@
+import decimal { Places }
 import ./units { Microvolts, Seconds }
 
 fn rows(text: Str, format: Format = Format {}) -> List<(Int, Time, List<Level>)> {
@@ -310,4 +311,61 @@ test "two spikes from 1970 that are just 2 ms apart are read so" {
   )
   expect time_of(first, format: Format { time_unit }) == 1_700_000_000_000_033
   expect time_of(second, format: Format { time_unit }) == 1_700_000_000_002_033
+}
+
+type WholeSeconds = Int where -3_999_999_999 <= it <= 3_999_999_999
+
+// A time within the first second. `finer` counts hundred-millionths of a microsecond, from the
+// point where rounding turns.
+data Early { microsecond: Int, finer: Int }
+  where 0 <= microsecond < 999_999 and -49_950_000 <= finer < 50_000_000
+
+// Each has how many ten-thousandths of its unit make a second.
+const clocks: List<(Format, Int)> = [
+  (Format { time_unit: :seconds }, 10_000),
+  (Format { time_unit: :milliseconds }, 10_000_000),
+  (Format { time_unit: :microseconds }, 10_000_000_000),
+  (Format { time_unit: :samples, sample_rate: 30_000 }, 300_000_000),
+  (Format { time_unit: :samples, sample_rate: 24_414.0625 }, 244_140_625),
+]
+
+// The time this many seconds later, written out exactly. With fewer than 18 places, it has an
+// exponent.
+fn Early.written(self, later_by: Int, per_second: Int, places: Places = 18) -> Text {
+  steps = (i128(later_by) * 1_000_000 + @microsecond) * 100_000_000 + 49_950_000 + @finer
+  digits = decimal.text(steps * per_second, places)
+  if places == 18 { digits } else { "{digits}e{places - 18}" }
+}
+
+test "adding whole seconds to a written time adds just those, so it changes no gap" (
+  early: Early,
+  later_by: WholeSeconds,
+  places: Places,
+) {
+  for (format, per_second) in clocks {
+    near_zero = time_of(early.written(0, per_second), format: format)
+    later = time_of(early.written(later_by, per_second, places: places), format: format)
+    expect later == near_zero + later_by * 1_000_000
+  }
+}
+
+test "a time in the first second rounds as its float does, with a lean to the later side" (
+  early: Early,
+) {
+  for (format, per_second) in clocks {
+    written = early.written(0, per_second)
+    number = written.to_float() else panic("it's a number")
+    rounded = (number * (1e10 / F64(per_second)) + 0.0005).round()
+    expect F64(time_of(written, format: format)) == rounded
+  }
+}
+
+test "a time may have any number of digits, and any exponent" {
+  expect time_of("1700000000.000033{"3".repeat(6000)}") == 1_700_000_000_000_033
+  expect time_of("0.{"0".repeat(6000)}17e6010") == 1_700_000_000_000_000
+  expect time_of(each("0e999999999999", "-0.0", "1e-999999999999", "-1e-999999999999", "-1e-300"))
+    == 0
+  expect time_of("+.17E+10") == 1_700_000_000_000_000 and time_of("-4e9") == -units.max_time
+  large = each("4000000000.000001", "-4000000000.000001", "1e13", "-1e19", "1e300")
+  expect refusal("{large},5,-50") == "Line 1: “{large}” is too large to be a time."
 }
