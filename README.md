@@ -139,8 +139,9 @@ The proofs stop at these, which are only tested.
   downloads that CSV, and applies the suggestion that it showed. Page tests read back the figures and
   the drawings for twelve spikes that were worked out by hand, and type a suggestion's voltage in.
 - That a good text is accepted, how it's split into lines and cells, the units' factors and rounding,
-  and what looks like a heading, a comment or a name for the time. The proofs take those on trust.
-  Generated spikes are written out in each style and read back.
+  taking out a time's whole seconds, and what looks like a heading, a comment or a name for the time. The
+  proofs take those on trust. Generated spikes are written out in each style and read back, and generated
+  times are moved by whole seconds in each unit.
 - That a text is refused if its heading, bare or in a comment, contradicts how the times are read.
   Every spelling that's listed below is tried, in drawn letter cases and punctuation.
 - The words of the CSV's heading and labels, and of the notice about skipped lines.
@@ -248,7 +249,10 @@ tracked too, from the chosen stretch, so that their spikes aren't taken, but the
 - The dead time is only a guess, which has two limits. One stray close pair hides it, so a mixture can
   still get "No sign of mixing". And a lone clean cell looks like one, so it gets "Timing can't tell".
 - There can be eight neurons, A to H.
-- Times are rounded to a microsecond, with a half going to the later one, and voltages to 0.1 µV.
+- A time's whole seconds are taken out exactly, in any unit, and only the rest is rounded. So adding the
+  same whole number of seconds to every time changes no gap, even for times from 1970.
+- Times are rounded to a microsecond, with a half going to the later one, and voltages to 0.1 µV. A time
+  that's less than 0.0005 µs short of a half counts as one, since scripts write halves that way.
   Waveforms have to be lined up already. One bad line refuses the whole text. So does having no
   voltage of 2 µV or more, which suggests the wrong unit.
 - The sample rate is any number from 1,000 to 1,000,000, such as 24414.0625, and is used as it's

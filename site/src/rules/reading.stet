@@ -5,6 +5,7 @@ import ./heading { headings_in, objection_to }
 import ./lines { Layout, cells_of, counts_columns, layout_of, may_hide_spike, names_time }
 import ./recording { Recording, SampleRate, Spike }
 import ./units { Level, Time, levels_per_microvolt }
+import ./whole_seconds { split_seconds }
 
 pub table TimeUnit | title: Str {
   seconds          | "Seconds"
@@ -83,14 +84,18 @@ spec fn Reading.skips_no_spike(self, rows: [Str]) -> Bool {
 
 spec fn has_values(spike: Spike, cells: [Str], format: Format) -> Bool {
   cells.size == 1 + spike.samples.size
-    and is_scaled(cells[0], microseconds_per_unit(format), time_lean, spike.time)
-    and every i, level in spike.samples {
-      is_scaled(cells[i + 1], levels_per_unit(format), 0.0, level)
-    }
+    and is_time(cells[0], format, spike.time)
+    and every i, level in spike.samples { is_scaled(cells[i + 1], levels_per_unit(format), level) }
 }
 
-spec fn is_scaled(cell: Str, factor: F64, lean: F64, value: Int) -> Bool {
-  cell.to_float() is some(number) and (number * factor + lean).round().to_int() == value
+spec fn is_time(cell: Str, format: Format, time: Int) -> Bool {
+  split_seconds(cell, units_per_second(format)) is some(split)
+    and (split.rest * microseconds_per_unit(format) + time_lean).round().to_int() is some(rest)
+    and time == split.seconds * 1_000_000 + rest
+}
+
+spec fn is_scaled(cell: Str, factor: F64, value: Int) -> Bool {
+  cell.to_float() is some(number) and (number * factor).round().to_int() == value
 }
 
 pub fn read_recording(text: Str, format: Format) -> Reading fails Unreadable {
@@ -161,8 +166,8 @@ fn read_spike(cells: [Str], number: Int, format: Format) -> Spike fails Unreadab
     fail Unreadable { reason: "a spike needs a time and at least two voltages." }
   }
 
-  time = Time.of(scaled(cells[0], microseconds_per_unit(format), lean: time_lean))
-    else fail bad_cell(cells[0], "is too large to be a time")
+  _ = number_in(cells[0])  // This says what's wrong with a cell that isn't a number.
+  time = time_in(cells[0], format) else fail bad_cell(cells[0], "is too large to be a time")
   factor = levels_per_unit(format)
   samples = cells[1..].map(cell => {
     Level.of(scaled(cell, factor)) else fail bad_cell(cell, "is more than a volt")
@@ -175,20 +180,35 @@ fn levels_per_unit(format: Format) -> F64 {
   format.voltage_unit.in_microvolts * F64(levels_per_microvolt)
 }
 
-fn microseconds_per_unit(format: Format) -> F64 {
+fn units_per_second(format: Format) -> F64 {
   match format.time_unit {
-    :seconds => 1_000_000.0
+    :seconds => 1.0
     :milliseconds => 1000.0
-    :microseconds => 1.0
-    :samples => 1_000_000.0 / format.sample_rate
+    :microseconds => 1_000_000.0
+    :samples => format.sample_rate
   }
 }
 
-// A cell's number times `factor`, rounded. An Int's limits are beyond any time or level.
-fn scaled(cell: Str, factor: F64, lean: F64 = 0.0) -> Int fails Unreadable {
+fn microseconds_per_unit(format: Format) -> F64 { 1_000_000.0 / units_per_second(format) }
+
+// Only what's left after the whole seconds is rounded, so a large time rounds as a small one does.
+// It's none if it's too large.
+fn time_in(cell: Str, format: Format) -> Time? {
+  claim if result is some(time) { is_time(cell, format, time) }
+
+  split = try split_seconds(cell, units_per_second(format))
+  rest = try (split.rest * microseconds_per_unit(format) + time_lean).round().to_int()
+  Time.of(try (try split.seconds.checked_mul(1_000_000)).checked_add(rest))
+}
+
+// A cell's number times `factor`, rounded. An Int's limits are beyond any level.
+fn scaled(cell: Str, factor: F64) -> Int fails Unreadable {
+  (number_in(cell) * factor).round().to_int() else Int.max_value()
+}
+
+fn number_in(cell: Str) -> F64 fails Unreadable {
   if cell.is_empty() { fail Unreadable { reason: "a cell is empty." } }
-  number = cell.to_float() else fail bad_cell(cell, "isn't a number")
-  (number * factor + lean).round().to_int() else Int.max_value()
+  cell.to_float() else fail bad_cell(cell, "isn't a number")
 }
 
 fn bad_cell(cell: Str, fault: Str) -> Unreadable {
