@@ -1,0 +1,69 @@
+// A few huge spikes mustn't squeeze all the others into a few pixels.
+import test_tabs { BrowserTab, css }
+import ./cutter { exported, select }
+import ./rules/fixtures { from_to, plan_of }
+import ./sorter { counts, open_with_plan }
+
+with test_tabs
+
+// Spikes of −200 and −120 µV take turns, one a second until 199 s.
+fn usual_lines(from: Int = 1) -> Text {
+  List
+    .filled_by(200 - from, i => "{from + i},0,{if (from + i) % 2 == 1 { -200 } else { -120 }}")
+    .join("\n")
+}
+
+// Neuron A has the spikes of −200 µV.
+fn open_with_a(text: Str) -> BrowserTab { open_with_plan(text, plan_of([from_to(-210, -190)])) }
+
+// All that tells the two voltage axes apart from others.
+fn axes(tab: BrowserTab) -> List<Text> {
+  [
+    tab.attribute(css(".scope .area > svg"), "viewBox") else "",
+    tab.attribute(css(".limits"), "d") else "",
+  ]
+    + tab.texts(css(":is(.scope, .timeline) .up span"))
+    + tab.texts(css(".timeline h2"))
+}
+
+fn off_scale_note(tab: BrowserTab) -> List<Text> { tab.texts(css(".off-scale")) }
+
+fn is_inside_plot(tab: BrowserTab, target: Str) -> Bool {
+  area = tab.bounding_box(css("#traces"))
+  tab.bounding_boxes(target)
+    .all(box => area.y <= box.y and box.y + box.height <= area.y + area.height)
+}
+
+test "an artifact sets neither axis, but is counted, shown whole and wrapped like any other" {
+  set_time_limit(120s)
+  alone = axes(open_with_a(usual_lines()))
+  tab = open_with_a("0,0,-5000\n{usual_lines()}")
+  expect axes(tab) == alone
+  expect off_scale_note(tab) == ["1 spike is off the scale"]
+  expect counts(tab) == [100, 0, 100] and exported(tab).lines()[1] == "1,0.000000,unsorted"
+
+  select(tab, "Unsorted")
+  tab.click("Show a spike")
+  expect tab.texts(css(".inspector p")) == ["Spike 1 at 0.000000 s: Unsorted"]
+  expect is_inside_plot(tab, css(".highlight"))
+  tab.click("Wrap spikes like this")
+  expect counts(tab) == [100, 1, 0, 99]
+  expect tab.count(css(".handle")) == 4 and is_inside_plot(tab, css(".handle"))
+  select(tab, "Neuron A")
+  expect axes(tab) == alone
+}
+
+test "the page counts the spikes that are more than three times the usual size" {
+  set_time_limit(120s)
+  tab = test_tabs.open_tab("/")
+  for (first_lines, note) in [
+    ("0,0,-600", ""),
+    ("0,0,-600.1", "1 spike is off the scale"),
+    ("0,0,600.1", "1 spike is off the scale"),
+    ("0,0,-5000\n1,0,-5000", "2 spikes are off the scale"),
+    ("0,0,-5000\n1,0,-5000\n2,0,-5000", ""),
+  ] {
+    sorter.paste_spikes(tab, "{first_lines}\n{usual_lines(from: first_lines.lines().size)}")
+    expect off_scale_note(tab).join("") == note
+  }
+}
