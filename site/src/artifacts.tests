@@ -1,4 +1,5 @@
 // A few huge spikes mustn't squeeze all the others into a few pixels.
+import random
 import test_tabs { BrowserTab, css }
 import ./cutter { exported, select }
 import ./rules/fixtures { from_to, plan_of }
@@ -18,12 +19,12 @@ fn open_with_a(text: Str) -> BrowserTab { open_with_plan(text, plan_of([from_to(
 
 // All that tells the two voltage axes apart from others.
 fn axes(tab: BrowserTab) -> List<Text> {
-  [
-    tab.attribute(css(".scope .area > svg"), "viewBox") else "",
-    tab.attribute(css(".limits"), "d") else "",
-  ]
-    + tab.texts(css(":is(.scope, .timeline) .up span"))
-    + tab.texts(css(".timeline h2"))
+  var found = tab.texts(css(":is(.scope, .timeline) .up span, .timeline h2"))
+  for (part, attribute) in [(".scope .area > svg", "viewBox"), (".limits", "d")] {
+    if tab.count(css(part)) > 0 { found.push(tab.attribute(css(part), attribute) else "") }
+  }
+
+  found
 }
 
 fn off_scale_note(tab: BrowserTab) -> List<Text> { tab.texts(css(".off-scale")) }
@@ -66,4 +67,38 @@ test "the page counts the spikes that are more than three times the usual size" 
     sorter.paste_spikes(tab, "{first_lines}\n{usual_lines(from: first_lines.lines().size)}")
     expect off_scale_note(tab).join("") == note
   }
+}
+
+// Both plots' axes with A selected, with the unsorted spikes selected, and with the rest hidden.
+fn axes_in_each_view(text: Str) -> List<List<Text>> {
+  tab = open_with_a(text)
+  with_a = axes(tab)
+  select(tab, "Unsorted")
+  unsorted = axes(tab)
+  tab.click("Hide the rest")
+  [with_a, unsorted, axes(tab)]
+}
+
+test "no axis depends on the artifacts, whatever their size, sign, sample and time" {
+  set_time_limit(180s)
+  var rng = random.new(each(1, 2, 3))
+  usual = List.filled_by(300, i => "{i},{rng.between(-12, 12)},{rng.between(-220, -100)}")
+  var lines = copy usual
+  for _ in 0..=rng.below(3) {
+    voltage = [700, 5000, 900_000][rng.below(3)] * [-1, 1][rng.below(2)]
+    samples = ["{voltage},-150", "0,{voltage}", "{voltage},{-voltage / 2}"][rng.below(3)]
+    lines.insert(rng.below(300), "{rng.below(299)}.5,{samples}")
+  }
+
+  expect axes_in_each_view(lines.join("\n")) == axes_in_each_view(usual.join("\n"))
+}
+
+test "a spike has the same label, pairs and suggestion, on the scale or off it" {
+  set_time_limit(120s)
+  (voltage, notes) = each((-600, 0), (-601, 1))
+  tab = open_with_plan("1.001,0,{voltage}\n{usual_lines()}", plan_of([from_to(-700, -190)]))
+  expect off_scale_note(tab).size == notes and is_inside_plot(tab, css(".handle"))
+  expect sorter.tiles(tab)[0] == "Neuron A 101 1 pair" and counts(tab) == [101, 0, 99]
+  expect tab.texts(css(".effect")) == ["Removes 1 spike and 1 pair"]
+  expect exported(tab).contains("\n1,1.001000,A\n")
 }
