@@ -43,6 +43,19 @@ To practice, open "Drifting electrode".
 5. To move a handle by the same amount in every stretch, turn on **Move in all stretches** first. Unlike
    following again, that builds on the curves that each stretch has.
 
+### If there are artifacts
+
+A spike's size is its largest voltage, ignoring the sign. The usual size is the least that at least 99% of
+the recording's spikes don't exceed, and a spike of more than three times that is off the scale.
+
+- It sets neither plot's voltage axis, nor which sample the timeline begins with. Its trace is cut off at
+  the waveforms' edge, and its dot stops at the timeline's. The page says how many the recording has.
+- While it's shown, alone or in a pair, the waveforms make room for it. Both axes still take in the
+  selected neuron's curves.
+- It's counted, sorted and exported like any other.
+- At most 1% of the spikes can be off the scale. So artifacts still flatten the plots if there are more of
+  them than that, or fewer than 100 spikes.
+
 ### If the page can't save
 
 The browser has about 5 MB for the curves of all the recordings that you've sorted, including texts that
@@ -123,6 +136,8 @@ another's curves move over them. The files are in site/src/rules.
 - A suggestion never gives its neuron a spike, or takes one from another neuron (tightening.stet).
 - Where a neuron's suspicious pairs are said to be in certain stretches, those are just the ones that
   have a spike of such a pair (pairs.stet).
+- A spike is off the scale just when it's more than three times the usual size, so no more than 1% ever
+  are (scale.stet).
 - Merging a tab's changes into what's saved gives each recording the later of its two sets of curves, and
   leaves the other recordings' alone (state/shelf.stet). Timing the changes and saving are only tested.
 
@@ -158,6 +173,7 @@ The proofs stop at these, which are only tested.
 - Dragging, the keyboard, undo and saving, including with two tabs open or a full browser. Random
   use of one tab and of two checks that every change is saved or warned of.
 - That every way of moving a handle obeys **Move in all stretches**, and that Refit doesn't.
+- That a spike which is off the scale sets no axis, and that being so changes no label, count or suggestion.
 - That the plots' labels don't overlap or leave their panels, which is measured at several widths.
 - That what earlier versions saved still opens, and that a refused text is only dropped when you say.
 - That nothing panics. The proofs are about calls that return.

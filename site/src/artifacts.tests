@@ -97,8 +97,25 @@ test "a spike has the same label, pairs and suggestion, on the scale or off it" 
   set_time_limit(120s)
   (voltage, notes) = each((-600, 0), (-601, 1))
   tab = open_with_plan("1.001,0,{voltage}\n{usual_lines()}", plan_of([from_to(-700, -190)]))
-  expect off_scale_note(tab).size == notes and is_inside_plot(tab, css(".handle"))
+  expect off_scale_note(tab).size == notes and is_inside_plot(tab, css(".scope .band"))
   expect sorter.tiles(tab)[0] == "Neuron A 101 1 pair" and counts(tab) == [101, 0, 99]
   expect tab.texts(css(".effect")) == ["Removes 1 spike and 1 pair"]
   expect exported(tab).contains("\n1,1.001000,A\n")
+}
+
+test "an artifact is drawn as far as each plot's edge" {
+  tab = open_with_a("100.5,0,-5000\n{usual_lines()}")
+  select(tab, "Unsorted")
+
+  // The waveforms end at −212 µV, which it passes 4.24% of the way along.
+  traces = tab.bounding_box(css("#traces"))
+  trace_at = traces.width * 0.0424
+  expect tab.color_at(css("#traces"), trace_at, traces.height - 2.0)
+    != tab.color_at(css("#traces"), 2.0 * trace_at, traces.height - 2.0)
+
+  // It came just after the middle of the recording.
+  dots = tab.bounding_box(css("#dots"))
+  dot_at = dots.width * (0.5 + 0.5 / (198.0 * 1.02))
+  expect tab.color_at(css("#dots"), dot_at, dots.height - 1.0)
+    != tab.color_at(css("#dots"), dot_at + 10.0, dots.height - 1.0)
 }

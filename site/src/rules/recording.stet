@@ -52,9 +52,9 @@ pub fn Recording.dead_time(self) -> Size? {
   try List.filled_by(@spikes.size - 1, i => @spikes[i + 1].time - @spikes[i].time).min()
 }
 
-// The sample at which the spikes swing furthest from zero, taken together.
-pub fn Recording.peak_sample(self) -> Size {
-  swings = List.filled_by(@sample_count, i => @spikes.sum(spike => F64(spike.samples[i]).abs()))
+// The sample at which these spikes swing furthest from zero, taken together.
+pub fn Recording.peak_sample(self, positions: [Size]) -> Size {
+  swings = List.filled_by(@sample_count, i => positions.sum(at => F64(@spikes[at].samples[i]).abs()))
   swings.find_max_by(swing => swing) else panic("a recording has samples")
 }
 

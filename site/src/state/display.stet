@@ -2,6 +2,7 @@
 import ../drawing/axis { Axis }
 import ../drawing/phosphor { along }
 import ../rules/plan { Detail, Group }
+import ../rules/scale { find_off_scale }
 import ./bench
 
 // A click finds a trace that's within this share of the plot's height.
@@ -11,11 +12,29 @@ const pick_tolerance = 0.03
 pub var is_isolated = false
 pub var detail = Detail.medium
 
-live recording_levels = Axis.of_recording(bench.opened.recording)
+// Whether each spike is off the scale, and the positions of those that aren't, which set the axes.
+pub live is_off_scale = find_off_scale(bench.opened.recording)
+pub live on_scale =
+  List.filled_by(@is_off_scale.size, it => Size(it)).filter(it => not @is_off_scale[it])
+
+live recording_levels = Axis.of_spikes(bench.opened.recording, @on_scale)
+
+// A spike that's off the scale is cut off, except while it's being shown.
+pub live levels = match bench.inspected {
+  :spike(position) => with_room_for([position])
+  :pair(first, second) => with_room_for([first, second])
+  else => @usual_levels
+}
+
+fn with_room_for(shown: [Size]) -> Axis {
+  off_scale = shown.filter(position => @is_off_scale[position])
+  if off_scale.is_empty() { return @usual_levels }
+  @usual_levels.stretched_over(Axis.of_spikes(bench.opened.recording, off_scale))
+}
 
 // This always has room for the selected envelope, so no handle is ever out of reach. It holds
 // still during a drag.
-pub live levels = match bench.index.map(it => bench.settled.neurons[it].envelopes[bench.stretch]) {
+live usual_levels = match bench.index.map(it => bench.settled.neurons[it].envelopes[bench.stretch]) {
   some(envelope) if @is_isolated =>
     with_room_for_pair(Axis.of_envelope(envelope, 0.08).rounded_out())
   some(envelope) => @recording_levels.stretched_over(Axis.of_envelope(envelope, 0.03))

@@ -22,7 +22,7 @@ pub view Scope() {
   live voltages = display.levels.in_units_of(F64(levels_per_microvolt))
 
   <section class="panel scope" aria-label="Waveforms">
-    <header><h2>"Waveforms"</h2><SaveReminder/><Tools/></header>
+    <header><h2>"Waveforms"</h2><OffScale/><SaveReminder/><Tools/></header>
     <StretchTabs/>
     <tabs.Panel id="stretches" class="shown">
       <Plot across={@offsets} across_unit="ms" up={@voltages} up_unit="µV" rows={8}>
@@ -33,6 +33,14 @@ pub view Scope() {
     </tabs.Panel>
     <Inspector/>
   </section>
+}
+
+view OffScale() {
+  live count = display.is_off_scale.size - display.on_scale.size
+
+  if @count > 0 {
+    <small class="off-scale">"{@count.with_noun("spike is", "spikes are")} off the scale"</small>
+  }
 }
 
 view Curves() {

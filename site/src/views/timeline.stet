@@ -20,7 +20,7 @@ live sample: Size = match bench.inspected {
   else => advice.marked?.move.handle.sample else bench.neuron?.peak else @usual_peak
 }
 
-live usual_peak = bench.opened.recording.peak_sample()
+live usual_peak = bench.opened.recording.peak_sample(display.on_scale)
 live slice = bench.opened.recording.spikes.map(spike => F64(spike.samples[@sample]))
 
 // The selected neuron's two limits in every stretch, as they were before any drag.
@@ -35,8 +35,9 @@ live limits: List<F64> = match bench.index {
 live levels = if display.is_isolated and bench.index is not none {
   axis_for(@limits)
 } else {
-  usual = axis_for(@slice)
-  axis_for(@slice + @limits.filter(limit => not (usual.low < limit < usual.high)))
+  voltages = display.on_scale.map(position => @slice[position])
+  usual = axis_for(voltages)
+  axis_for(voltages + @limits.filter(limit => not (usual.low < limit < usual.high)))
 }
 
 fn axis_for(values: [F64]) -> Axis {
@@ -45,10 +46,12 @@ fn axis_for(values: [F64]) -> Axis {
 
 live times = Axis.of_times(bench.opened.recording)
 
-// Where each spike's dot is, as shares of the plot's width and height.
+// Where each spike's dot is, as shares of the plot's width and height. One that's off the scale
+// stops at the edge, so that it still shows when it came.
 live places = List.filled_by(@slice.size, position => {
   time = bench.opened.recording.spikes[position].time
-  (@times.from_left(F64(time)), @levels.from_top(@slice[position]))
+  down = @levels.from_top(@slice[position])
+  (@times.from_left(F64(time)), if display.is_off_scale[position] { down.clamp(0.0, 1.0) } else { down })
 })
 
 fn across(time: Int) -> Text { @times.from_left(F64(time)).to_fixed(4) }
