@@ -239,7 +239,7 @@ tracked too, from the chosen stretch, so that their spikes aren't taken, but the
   with no warning. Made-up cells of 200 and 140 µV that both faded by 45% each kept 98% of their spikes
   in eight stretches, but could be mixed up in two.
 - A neuron that falls silent can take up with noise, or with a cell that has no neuron of its own. So
-  wrap every family first.
+  wrap every family first. That doesn't help if the other cell only begins later, and there's no warning.
 - A silent neuron's curves are carried on, so the spikes of a cell that drifts through them are
   ambiguous there. Pull those curves clear by hand.
 - The gaps never change, so it doesn't allow for a family that spreads, or for a stretch that's much
@@ -274,7 +274,7 @@ tracked too, from the chosen stretch, so that their spikes aren't taken, but the
 - The sample rate is any number from 1,000 to 1,000,000, such as 24414.0625, and is used as it's
   given. 30000, 30000.0 and 30,000 are the same rate.
 - Blank lines are skipped. So are comments, which begin with `#`, and one heading, which begins with a
-  letter, and a notice says that they were.
+  letter from A to Z, and a notice says that they were.
 - A line that may be a spike with a damaged time is refused, and isn't taken for either of those. That's
   one whose first cell marks a missing value, such as `None` or `#N/A`, or one that has numbers after a
   first cell that doesn't name the time, such as `O.1,5,-50`. So `time,0,1` and `t_ms,0,1` are
@@ -318,6 +318,26 @@ tracked too, from the chosen stretch, so that their spikes aren't taken, but the
   as in the export, so a phone has just a few when times are counted from 1970.
 - There's no limit on size, but it has only been tried with up to 100,000 spikes. With 20,000,
   adding a neuron takes about a second. Following 100,000 through 24 stretches takes under a second.
+
+## Other limits
+
+REVIEWS.md has the inputs that show these.
+
+- **Refit** can undo a suggestion, and bring its pairs back.
+- **Add a neuron** can wrap only part of a cell whose size varies. Once every cell has a neuron, it can wrap
+  the leftovers so loosely that a good neuron's spikes become ambiguous.
+- Times that are coarse, start again in each trial or are given twice make a clean cell look mixed, with
+  no warning.
+- A heading's unit for the voltages is ignored. Nor does a heading stop row numbers being read as times
+  under `spike,t0,a,b`, or channels as voltages under `time_s,channel,v1,v2`.
+- A heading such as `Время,v1,v2` refuses the text, and so does a file that isn't UTF-8, with no hint why.
+- A chosen file is read once, so choose it again if it has changed.
+- A Windows file's envelopes come back when it's opened as a file, but not when its text is pasted. A
+  corrected sample rate hides them too, until the old rate is given again.
+- Once a second tab has opened another text, **Download its text** gives that one in the first tab too.
+- By touch, a typed voltage is dropped if another handle is tapped next.
+- Where the curves meet, the lower handle covers the upper. Drag it away first, or use the keyboard or Undo.
+- On a small screen, Help and other long dialogs open scrolled to their ends.
 
 ## The code
 

@@ -1,5 +1,8 @@
 # Reviews
 
+Bugs 1, 2, 3 and 6 have since been mended, and so has "One artifact flattens both plots". `spike_ms` and
+`onset_ms` now give their unit. The other findings stand, and README.md gives them as limits.
+
 ## 2027-01-08, at fafe45e
 
 I drove the built page in Chromium, by mouse, keyboard and emulated touch. These were right:
