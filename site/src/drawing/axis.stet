@@ -20,7 +20,9 @@ pub fn Axis.around(low: F64, high: F64, spare: F64) -> Axis {
 pub fn Axis.of_spikes(recording: Recording, positions: [Size]) -> Axis {
   var low = recording.spikes[positions[0]].samples[0], high = low
   for position in positions {
-    for level in recording.spikes[position].samples { (low, high) = (min(low, level), max(high, level)) }
+    for level in recording.spikes[position].samples {
+      (low, high) = (min(low, level), max(high, level))
+    }
   }
 
   Axis.around(F64(low), F64(high), 0.06)

@@ -54,7 +54,8 @@ pub fn Recording.dead_time(self) -> Size? {
 
 // The sample at which these spikes swing furthest from zero, taken together.
 pub fn Recording.peak_sample(self, positions: [Size]) -> Size {
-  swings = List.filled_by(@sample_count, i => positions.sum(at => F64(@spikes[at].samples[i]).abs()))
+  swings =
+    List.filled_by(@sample_count, i => positions.sum(at => F64(@spikes[at].samples[i]).abs()))
   swings.find_max_by(swing => swing) else panic("a recording has samples")
 }
 

@@ -12,8 +12,9 @@ const pick_tolerance = 0.03
 pub var is_isolated = false
 pub var detail = Detail.medium
 
-// Whether each spike is off the scale, and the positions of those that aren't, which set the axes.
 pub live is_off_scale = find_off_scale(bench.opened.recording)
+
+// The positions of the other spikes, which are the ones that set the axes.
 pub live on_scale =
   List.filled_by(@is_off_scale.size, it => Size(it)).filter(it => not @is_off_scale[it])
 
@@ -32,9 +33,11 @@ fn with_room_for(shown: [Size]) -> Axis {
   @usual_levels.stretched_over(Axis.of_spikes(bench.opened.recording, off_scale))
 }
 
+live selected_envelope = bench.index.map(it => bench.settled.neurons[it].envelopes[bench.stretch])
+
 // This always has room for the selected envelope, so no handle is ever out of reach. It holds
 // still during a drag.
-live usual_levels = match bench.index.map(it => bench.settled.neurons[it].envelopes[bench.stretch]) {
+live usual_levels = match @selected_envelope {
   some(envelope) if @is_isolated =>
     with_room_for_pair(Axis.of_envelope(envelope, 0.08).rounded_out())
   some(envelope) => @recording_levels.stretched_over(Axis.of_envelope(envelope, 0.03))

@@ -51,7 +51,10 @@ live times = Axis.of_times(bench.opened.recording)
 live places = List.filled_by(@slice.size, position => {
   time = bench.opened.recording.spikes[position].time
   down = @levels.from_top(@slice[position])
-  (@times.from_left(F64(time)), if display.is_off_scale[position] { down.clamp(0.0, 1.0) } else { down })
+  (
+    @times.from_left(F64(time)),
+    if display.is_off_scale[position] { down.clamp(0.0, 1.0) } else { down },
+  )
 })
 
 fn across(time: Int) -> Text { @times.from_left(F64(time)).to_fixed(4) }
