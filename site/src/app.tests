@@ -1,6 +1,8 @@
 import test_tabs { css, open_tab }
+import ./helpers/screen { counts }
+import ./helpers/steps { click_scope, select }
+import ./helpers/visits { open_overlap }
 import ./rules/made_up { Scene }
-import ./sorter { click_scope, counts, open_overlap }
 
 with test_tabs
 
@@ -24,7 +26,7 @@ test "following the page's advice finds all four cells of the opening scene" {
 
   // Neuron A is still loose enough to share some spikes with its look-alike, until it's refitted.
   ambiguous = counts(tab)[4]
-  tab.click(css(".tile", showing: "Neuron A"))
+  select(tab, "Neuron A")
   tab.click("Refit")
   [in_a, _, _, _, still_ambiguous, _] = counts(tab) else panic("there are four neurons")
   expect still_ambiguous < ambiguous

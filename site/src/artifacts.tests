@@ -1,9 +1,10 @@
 // A few huge spikes mustn't squeeze all the others into a few pixels.
 import random
-import test_tabs { BrowserTab, css }
-import ./cutter { exported, select }
+import test_tabs { BrowserTab, css, open_tab }
+import ./helpers/screen { counts, tiles }
+import ./helpers/steps { exported, paste_spikes, select }
+import ./helpers/visits { open_with_plan }
 import ./rules/fixtures { from_to, plan_of }
-import ./sorter { counts, open_with_plan }
 
 with test_tabs
 
@@ -56,7 +57,7 @@ test "an artifact sets neither axis, but is counted, shown whole and wrapped lik
 
 test "the page counts the spikes that are more than three times the usual size" {
   set_time_limit(120s)
-  tab = test_tabs.open_tab("/")
+  tab = open_tab("/")
   for (first_lines, note) in [
     ("0,0,-600", ""),
     ("0,0,-600.1", "1 spike is off the scale"),
@@ -64,7 +65,7 @@ test "the page counts the spikes that are more than three times the usual size" 
     ("0,0,-5000\n1,0,-5000", "2 spikes are off the scale"),
     ("0,0,-5000\n1,0,-5000\n2,0,-5000", ""),
   ] {
-    sorter.paste_spikes(tab, "{first_lines}\n{usual_lines(from: first_lines.lines().size)}")
+    paste_spikes(tab, "{first_lines}\n{usual_lines(from: first_lines.lines().size)}")
     expect off_scale_note(tab).join("") == note
   }
 }
@@ -98,7 +99,7 @@ test "a spike has the same label, pairs and suggestion, on the scale or off it" 
   (voltage, notes) = each((-600, 0), (-601, 1))
   tab = open_with_plan("1.001,0,{voltage}\n{usual_lines()}", plan_of([from_to(-700, -190)]))
   expect off_scale_note(tab).size == notes and is_inside_plot(tab, css(".scope .band"))
-  expect sorter.tiles(tab)[0] == "Neuron A 101 1 pair" and counts(tab) == [101, 0, 99]
+  expect tiles(tab)[0] == "Neuron A 101 1 pair" and counts(tab) == [101, 0, 99]
   expect tab.texts(css(".effect")) == ["Removes 1 spike and 1 pair"]
   expect exported(tab).contains("\n1,1.001000,A\n")
 }

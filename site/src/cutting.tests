@@ -1,9 +1,12 @@
-import test_tabs { BrowserTab, becomes_true, css, open_tab }
-import ./cutter {
-  caption, choose, cut_at, cut_equally, cut_field, exported, labels, open_six_spikes, refusal,
-  remove_cut, select,
+import test_tabs { BrowserTab, becomes_true, css }
+import ./helpers/screen {
+  caption, color_at_trough, cut_refusal, from_top, lower_trough, tiles, upper_trough,
 }
-import ./sorter { counts, lower_trough, paste_spikes, set_handle, tiles, upper_trough }
+import ./helpers/steps {
+  choose, click_scope, cut_at, cut_equally, cut_field, labels, paste_spikes, remove_cut, select,
+  set_handle,
+}
+import ./helpers/visits { open_mixture, open_six_spikes }
 
 with test_tabs
 
@@ -63,11 +66,11 @@ test "a refused cut says why, and changes nothing" {
     ("", "Type a time for the cut, or pick one on the timeline."),
   ] {
     cut_at(tab, time)
-    expect refusal(tab) == [reason] and tab.stored(:local, "sorting") == saved
+    expect cut_refusal(tab) == [reason] and tab.stored(:local, "sorting") == saved
   }
 
   tab.click("Undo")
-  expect tab.is_disabled("Undo") and refusal(tab).is_empty()
+  expect tab.is_disabled("Undo") and cut_refusal(tab).is_empty()
 }
 
 test "a typed time is taken to the microsecond, and one that's finer or isn't a time cuts nothing" {
@@ -96,23 +99,23 @@ test "equal stretches are rounded down to a microsecond, and are one step to und
 
   paste_spikes(tab, "1,0,-50\n1.000002,0,-50")
   cut_equally(tab, 3)
-  expect refusal(tab)
+  expect cut_refusal(tab)
     == ["The recording is too short for 3 stretches. A cut would fall on its first spike."]
   expect tab.is_disabled("Undo")
 }
 
 test "the waveforms have just the chosen stretch's spikes, to see and to click" {
   set_time_limit(120s)
-  tab = sorter.open_mixture()
+  tab = open_mixture()
   cut_at(tab, "0.3")
-  expect sorter.color_at_trough(tab, -134.0).b > 100 and sorter.color_at_trough(tab, -204.0).b < 30
-  sorter.click_scope(tab, 0.5, sorter.from_top(-204.0))
+  expect color_at_trough(tab, -134.0).b > 100 and color_at_trough(tab, -204.0).b < 30
+  click_scope(tab, 0.5, from_top(-204.0))
   expect tab.count(css(".highlight")) == 0
 
   tab.press_in("Stretch 1", "right")
   expect caption(tab) == "Stretch 2 of 2: 0.3 to 1.1 s, 8 spikes"
-  expect sorter.color_at_trough(tab, -134.0).b < 30 and sorter.color_at_trough(tab, -204.0).b > 100
-  sorter.click_scope(tab, 0.5, sorter.from_top(-204.0))
+  expect color_at_trough(tab, -134.0).b < 30 and color_at_trough(tab, -204.0).b > 100
+  click_scope(tab, 0.5, from_top(-204.0))
   expect tab.has_text(css(".inspector"), "Spike 11 at")
   choose(tab, 1)
   expect tab.count(css(".highlight")) == 0

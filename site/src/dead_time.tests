@@ -1,21 +1,19 @@
 // A detector that sees nothing for a while after each spike hides the pairs that show a mixture.
 import test_tabs { BrowserTab, css, open_tab }
+import ./helpers/screen { counts, finding, tiles }
+import ./helpers/steps { exported, paste_spikes }
+import ./helpers/visits { open_text }
 import ./rules/units { Seconds }
-import ./sorter { counts, paste_spikes }
-import ./cutter
 
 with test_tabs
 
 // Wraps 1,001 spikes that come every 10 ms from 0 to 10 s, along with these lines.
 fn open_steady(more_lines: [Text]) -> BrowserTab {
   steady = List.filled_by(1001, i => "{Seconds.units(i * 10_000)},5,-50")
-  tab = open_tab("/")
-  paste_spikes(tab, (steady + more_lines).join("\n"))
+  tab = open_text((steady + more_lines).join("\n"))
   tab.click("Add a neuron")
   tab
 }
-
-fn finding(tab: BrowserTab) -> List<Text> { tab.texts(css(".timing :is(.badge, strong, small)")) }
 
 fn about(figure: Str, dead_time: Str) -> Text {
   "One cell can't fire twice that fast. As many spikes at random times would make about {figure}. {dead_time_of(dead_time)}"
@@ -55,8 +53,7 @@ test "a spike that's in no neuron counts toward the dead time" {
 }
 
 test "a recording of one spike has no dead time to show" {
-  tab = open_tab("/")
-  paste_spikes(tab, "0.1,5,-50")
+  tab = open_text("0.1,5,-50")
   tab.click("Add a neuron")
   expect finding(tab) == ["Timing can't tell", "0 suspicious pairs", no_close_spikes]
 }
@@ -80,10 +77,8 @@ test "the histogram's random line starts at the dead time, if that's on the plot
 }
 
 test "two spikes from 1970 that are just 2 ms apart aren't a pair" {
-  tab = open_tab("/")
-  paste_spikes(tab, "1700000000.000033333,5,-50\n1700000000.002033333,5,-50")
+  tab = open_text("1700000000.000033333,5,-50\n1700000000.002033333,5,-50")
   tab.click("Add a neuron")
-  expect sorter.tiles(tab)[0] == "Neuron A 2 0 pairs" and tab.is_visible("Timing can't tell")
-  expect cutter.exported(tab)
-    == "spike,time_s,label\n1,1700000000.000033,A\n2,1700000000.002033,A\n"
+  expect tiles(tab)[0] == "Neuron A 2 0 pairs" and tab.is_visible("Timing can't tell")
+  expect exported(tab) == "spike,time_s,label\n1,1700000000.000033,A\n2,1700000000.002033,A\n"
 }

@@ -1,8 +1,7 @@
 import test_tabs { BrowserTab, css, open_tab }
-import ./sorter {
-  click_scope, counts, curves, lower_trough, open_mixture, open_overlap, point_at_trough,
-  set_handle, slider, tiles, upper_trough,
-}
+import ./helpers/screen { counts, curves, lower_trough, slider, tiles, upper_trough }
+import ./helpers/steps { click_scope, point_at_trough, select, set_handle }
+import ./helpers/visits { open_mixture, open_overlap }
 
 with test_tabs
 
@@ -75,7 +74,7 @@ test "spikes that fit two envelopes are ambiguous, and count for neither neuron"
   tab = open_overlap()
   expect tiles(tab)
     == ["Neuron A 7 1 pair", "Neuron B 3 0 pairs", "Ambiguous 2 fit several", "Unsorted 0 fit none"]
-  tab.click(css(".tile", showing: "Neuron B"))
+  select(tab, "Neuron B")
   set_handle(tab, upper_trough, "-95")
   expect counts(tab) == [0, 3, 9, 0]
   click_scope(tab, 0.5, 0.71)

@@ -1,18 +1,14 @@
 import test_tabs { BrowserTab, css, open_tab }
-import ./cutter { caption, choose, cut_equally, labels, select }
+import ./helpers/screen { caption, counts, curves, tiles }
+import ./helpers/steps { choose, choose_recording, cut_equally, follow, labels, move_all, select }
+import ./helpers/visits { open_eight_spikes, open_with_plan }
 import ./rules/envelope { Envelope }
 import ./rules/fixtures { fading_text, from_to, plan_of }
-import ./sorter { choose_recording, counts, curves, open_with_plan, tiles }
 
 with test_tabs
 
 fn open_fading(envelopes: [Envelope], small_until: Int = 1001) -> BrowserTab {
   open_with_plan(fading_text(small_until: small_until), plan_of(envelopes))
-}
-
-fn follow(tab: BrowserTab, choice: Str) {
-  tab.click("Follow the drift")
-  tab.click(css("[role=menuitem]", showing: choice))
 }
 
 fn warnings(tab: BrowserTab) -> List<Text> { tab.texts(css(".report .warning")) }
@@ -100,7 +96,8 @@ test "following finds all three cells of the drifting electrode" {
   for _ in 0..3 { tab.click("Add a neuron") }
   tab.click("Follow the drift")
   expect tab.is_disabled(css("[role=menuitem]", showing: "All neurons, earlier"))
-  tab.click(css("[role=menuitem]", showing: "All neurons, later"))
+  tab.press("escape")
+  follow(tab, "All neurons, later")
   tab.click("Check the answer")
   expect tab.texts(css("dialog .badge")) == ["Found", "Found", "Found"]
 }
@@ -110,13 +107,13 @@ test "Help says how to sort a drifting recording" {
   tab.click("Help")
   expect tab.is_visible("If the electrode drifts")
     and tab.has_text(css("dialog"), "Follow the drift")
-  expect tab.has_text(css("dialog"), "While “{cutter.move_all}” is on")
+  expect tab.has_text(css("dialog"), "While “{move_all}” is on")
 }
 
 test "random use of a cut recording causes no panic" {
   set_time_limit(180s)
-  tab = cutter.open_eight_spikes()
+  tab = open_eight_spikes()
   cut_equally(tab, 5)
-  if each(false, true) { tab.click(cutter.move_all) }
+  if each(false, true) { tab.click(move_all) }
   tab.run_random_steps(60)
 }

@@ -1,14 +1,13 @@
 import test_tabs { css }
-import ./sorter { open_overlap }
+import ./helpers/screen { slider, upper_trough }
+import ./helpers/steps { copied, exported }
+import ./helpers/visits { open_overlap }
 
 with test_tabs
 
 test "the file, the clipboard and the table have every spike once, in order of time" {
   tab = open_overlap()
-  tab.press_in(sorter.slider(sorter.upper_trough), "shift+down")
-  tab.click("Export")
-  tab.click("Download all")
-  tab.click("Copy all")
+  tab.press_in(slider(upper_trough), "shift+down")
   expected = """
     spike,time_s,label
     1,0.100000,A
@@ -25,15 +24,13 @@ test "the file, the clipboard and the table have every spike once, in order of t
     12,1.100000,B
 
     """
-  expect tab.downloads().map(file => file.text()) == [expected]
-  expect tab.copied() == expected
+  expect exported(tab) == expected and copied(tab) == expected
+  tab.click("Export")
   expect tab.texts(css("dialog tbody tr"))[5..7] == ["A 6 0.301900", "B 10 0.302300"]
 }
 
 test "a neuron is exported under its own letter after an earlier one is deleted" {
   tab = open_overlap()
   tab.click("Delete Neuron A")
-  tab.click("Export")
-  tab.click("Download all")
-  expect tab.downloads()[0].text().lines()[1..3] == ["1,0.100000,unsorted", "2,0.100500,B"]
+  expect exported(tab).lines()[1..3] == ["1,0.100000,unsorted", "2,0.100500,B"]
 }

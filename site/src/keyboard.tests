@@ -1,6 +1,7 @@
 // What can be done or found out with a mouse can be with a keyboard too.
 import test_tabs { css, role, wait }
-import ./sorter { counts, lower_trough, open_mixture, open_overlap, slider }
+import ./helpers/screen { counts, lower_trough, slider }
+import ./helpers/visits { open_mixture, open_overlap }
 
 with test_tabs
 

@@ -1,9 +1,10 @@
 // The switch that moves a handle in all stretches at once.
 import test_tabs { BrowserTab, becomes_true, css }
-import ./cutter { choose, cut_at, labels, move_all, remove_cut, select, six_spikes }
+import ./helpers/screen { counts, curves, lower_trough, slider, upper_trough }
+import ./helpers/steps { choose, cut_at, labels, move_all, remove_cut, select, set_handle }
+import ./helpers/visits { open_six_spikes, open_with_plan, six_spikes }
 import ./rules/envelope { Envelope }
 import ./rules/fixtures { from_to, plan_in_stretches }
-import ./sorter { counts, curves, lower_trough, open_with_plan, set_handle, slider, upper_trough }
 
 with test_tabs
 
@@ -161,7 +162,7 @@ test "turning the switch on or off during a drag abandons it" {
 
 test "the keyboard still works after Undo has taken away the switch that had the focus" {
   set_time_limit(120s)
-  tab = cutter.open_six_spikes()
+  tab = open_six_spikes()
   cut_at(tab, "5")
   tab.press_in(move_all, "ctrl+z")
   expect not tab.is_visible(move_all)

@@ -1,5 +1,7 @@
 import test_tabs { css, open_tab }
-import ./sorter { click_scope, counts, from_top, open_overlap, open_twelve_spikes, tiles }
+import ./helpers/screen { counts, from_top, tiles }
+import ./helpers/steps { click_scope, select }
+import ./helpers/visits { open_overlap, open_text, twelve_spikes }
 
 with test_tabs
 
@@ -18,7 +20,7 @@ test "adding a neuron wraps the family that was left, and can be undone and redo
 }
 
 test "a click finds the trace under it, and a click on nothing lets it go" {
-  tab = open_twelve_spikes()
+  tab = open_text(twelve_spikes)
 
   // The plot runs from 75.84 µV down to −219.84 µV, so this is −204 µV.
   click_scope(tab, 0.5, 0.9464)
@@ -30,13 +32,13 @@ test "a click finds the trace under it, and a click on nothing lets it go" {
 
 test "while the ambiguous spikes are selected, a click prefers them to a nearer trace" {
   tab = open_overlap()
-  tab.click(css(".tile", showing: "Ambiguous"))
+  select(tab, "Ambiguous")
   click_scope(tab, 0.5, from_top(-128.0))
   expect tab.has_text(css(".inspector"), "Spike 2 at")
 }
 
 test "wrapping a clicked spike takes in its whole family, and no other" {
-  tab = open_twelve_spikes()
+  tab = open_text(twelve_spikes)
   click_scope(tab, 0.5, 0.9464)
   tab.click("Wrap spikes like this")
   expect tiles(tab) == ["Neuron A 3 0 pairs", "Ambiguous 0 fit several", "Unsorted 9 fit none"]
@@ -64,8 +66,7 @@ test "there's no adding a ninth neuron" {
 test "wrapping a spike of a rare family doesn't take a common one in its place" {
   lines =
     List.filled_by(206, i => "{i}.5,{i % 3},{(if i < 6 { -300 } else { -80 }) - i % 7},{i % 5}")
-  tab = open_tab("/")
-  sorter.paste_spikes(tab, lines.join("\n"))
+  tab = open_text(lines.join("\n"))
 
   // The plot runs from 22.54 µV down to −323.54 µV, so this is −303 µV.
   click_scope(tab, 0.5, 0.9406)

@@ -1,10 +1,12 @@
 import test_tabs { css, open_tab, role }
-import ./sorter { choose_recording, counts, open_twelve_spikes, paste_spikes, twelve_spikes }
+import ./helpers/screen { counts }
+import ./helpers/steps { choose_recording, paste_spikes }
+import ./helpers/visits { open_text, twelve_spikes }
 
 with test_tabs
 
 test "pasted spikes start out unsorted" {
-  tab = open_twelve_spikes()
+  tab = open_text(twelve_spikes)
   expect counts(tab) == [0, 12]
   expect tab.texts(css(".tile[aria-pressed=true] .name")) == ["Unsorted"]
   expect tab.is_visible("Opened 12 spikes of 3 samples.")
@@ -43,8 +45,7 @@ test "another made-up recording can be chosen" {
 }
 
 test "a second recording isn't joined to the one that was pasted before it" {
-  tab = open_tab("/")
-  paste_spikes(tab, "0.1,5,-50\n0.2,5,-50\n")
+  tab = open_text("0.1,5,-50\n0.2,5,-50\n")
   paste_spikes(tab, "0.1005,5,-50\n0.3,5,-50\n0.4,5,-50\n")
   expect counts(tab) == [0, 3]
 }
@@ -52,7 +53,7 @@ test "a second recording isn't joined to the one that was pasted before it" {
 test "whatever the dialog was left with, pasting opens just what was pasted" {
   (earlier, way_out) =
     each(("0.1,5,-50\n", "Open"), ("0.1,5,-50\n", "Cancel"), ("0.1,oops,-50\n", "Open"))
-  tab = open_twelve_spikes()
+  tab = open_text(twelve_spikes)
   tab.click("Paste spikes")
   tab.type("Spikes", earlier)
   tab.click(way_out)

@@ -1,7 +1,8 @@
 import test_tabs { BrowserTab, css, open_tab, wait }
-import ./cutter { caption, cut_at, cut_equally, move_all }
+import ./helpers/screen { caption, from_top, lower_trough, slider }
+import ./helpers/steps { choose_recording, cut_at, cut_equally, exported, move_all, paste_spikes }
+import ./helpers/visits { open_overlap, open_text }
 import ./rules/units { Seconds }
-import ./sorter { from_top, lower_trough, open_overlap, paste_spikes, slider }
 
 with test_tabs
 
@@ -51,15 +52,12 @@ fn misplaced(tab: BrowserTab, panel: Str, parts: Str) -> List<Text> {
 test "on a phone, the timeline's labels can be read when times are counted from 1970" {
   set_time_limit(120s)
   lines = List.filled_by(601, i => "{Seconds.units(1_700_000_000_000_000 + i * 100_000)},5,-50")
-  tab = open_tab("/")
-  paste_spikes(tab, lines.join("\n"))
+  tab = open_text(lines.join("\n"))
   tab.resize(390, 800)
   expect misplaced_labels(tab, ".timeline") == []
   expect tab.count(css(".timeline .across")) >= 2
 
-  tab.click("Export")
-  tab.click("Download all")
-  expect tab.downloads()[0].text().lines()[1] == "1,1700000000.000000,unsorted"
+  expect exported(tab).lines()[1] == "1,1700000000.000000,unsorted"
 }
 
 test "every plot's labels can be read, at any width and for numbers of any length" {
@@ -87,13 +85,8 @@ test "every plot's labels can be read, at any width and for numbers of any lengt
 test "on a phone, each of 24 stretches can be tapped, and nothing overlaps or leaves its panel" {
   set_time_limit(180s)
   start = each(0, 1_700_000_000_000_001)
-  tab = open_tab("/")
-  paste_spikes(
-    tab,
-    List
-      .filled_by(50, i => "{Seconds.units(start + i / 2 * 1_000_003)},5,{-50 - i % 2}")
-      .join("\n"),
-  )
+  lines = List.filled_by(50, i => "{Seconds.units(start + i / 2 * 1_000_003)},5,{-50 - i % 2}")
+  tab = open_text(lines.join("\n"))
   tab.click("Add a neuron")
   cut_equally(tab, 24)
   tab.resize(390, 800)
@@ -115,7 +108,7 @@ test "on a phone, each of 24 stretches can be tapped, and nothing overlaps or le
 test "on a phone, the switch for all stretches takes a tap or a key, and nothing is in its way" {
   set_time_limit(180s)
   tab = open_tab("/")
-  sorter.choose_recording(tab, "Drifting electrode")
+  choose_recording(tab, "Drifting electrode")
   cut_equally(tab, 24)
   tab.click("Add a neuron")
   tab.resize(390, 800)

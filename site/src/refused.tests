@@ -1,9 +1,11 @@
 // A text that an earlier version saved may be refused now. Only its owner can give it up.
 import json
 import test_tabs { BrowserTab, becomes_true, css, open_tab, wait }
+import ./helpers/screen { counts, curves }
+import ./helpers/steps { choose_recording, download, paste_spikes }
+import ./helpers/visits { open_saved_earlier }
 import ./rules/reading { Format }
 import ./rules/subject { Pasted }
-import ./sorter { choose_recording, counts, curves, open_saved_earlier, paste_spikes }
 
 with test_tabs
 
@@ -23,8 +25,7 @@ fn answer(tab: BrowserTab, choice: Str) { tab.click(css(".question button", text
 
 fn download_from_menu(tab: BrowserTab) -> Text {
   tab.click(css("#recordings"))
-  tab.click("Download its text")
-  tab.downloads().last()?.text() else panic("a file was downloaded")
+  download(tab, "Download its text")
 }
 
 test "a refused text can be downloaded, and its envelopes wait for the corrected one" {
@@ -37,10 +38,7 @@ test "a refused text can be downloaded, and its envelopes wait for the corrected
 
   downloaded = download_from_menu(tab)
   expect downloaded == rat_4
-  tab.click("Paste spikes")
-  tab.paste("Spikes", downloaded)
-  tab.type("Times are in", "Milliseconds")
-  tab.click("Open")
+  paste_spikes(tab, downloaded, times: "Milliseconds")
   expect question(tab) == ["Use the envelopes of “Rat 4”?"]
   answer(tab, "Use them")
   expect counts(tab) == [2, 0, 0] and curves(tab) == old_curves

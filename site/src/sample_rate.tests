@@ -1,24 +1,15 @@
 // A rig's sample rate needn't be a whole number.
 import test_tabs { BrowserTab, becomes_true, open_tab, role }
-import ./sorter { counts, open_saved_earlier }
+import ./helpers/screen { counts }
+import ./helpers/steps { copied, paste_spikes }
+import ./helpers/visits { open_saved_earlier }
 
 with test_tabs
 
 const two_spikes = "25,5,-50\n87890625,5,-50"
 
 fn paste_samples(tab: BrowserTab, rate: Str) {
-  tab.click("Paste spikes")
-  tab.paste("Spikes", two_spikes)
-  tab.type("Times are in", "Samples")
-  tab.type("Samples a second", rate)
-  tab.click("Open")
-}
-
-fn exported(tab: BrowserTab) -> Text? {
-  tab.click("Export")
-  tab.click("Copy all")
-  tab.click("Close")
-  tab.copied()
+  paste_spikes(tab, two_spikes, times: "Samples", rate: rate)
 }
 
 test "a rate with decimals is used as it's given, also after a reload" {
@@ -27,10 +18,10 @@ test "a rate with decimals is used as it's given, also after a reload" {
   paste_samples(tab, "24414.0625")
   expect counts(tab) == [0, 2]
   expected = "spike,time_s,label\n1,0.001024,unsorted\n2,3600.000000,unsorted\n"
-  expect exported(tab) == expected
+  expect copied(tab) == expected
   tab.reload()
   expect becomes_true(5s, () => counts(tab) == [0, 2])
-  expect exported(tab) == expected
+  expect copied(tab) == expected
 }
 
 test "a rate has to be from 1,000 to 1,000,000" {

@@ -1,16 +1,30 @@
 import test_tabs { BrowserTab, becomes_true, css, open_blank_tab, open_tab, wait }
-import ./cutter { caption, choose, cut_at, cut_equally, exported, labels, refusal }
-import ./rules/fixtures { from_to, plan_of, recording_of }
-import ./sorter {
-  add_neuron, choose_recording, counts, curves, open_saved_earlier, open_twelve_spikes,
-  paste_spikes,
+import ./helpers/screen { caption, counts, curves, cut_refusal, slider, upper_trough }
+import ./helpers/steps {
+  choose, choose_recording, cut_at, cut_equally, exported, labels, paste_spikes, remove_cut,
+  set_handle,
 }
+import ./helpers/visits {
+  open_saved_earlier, open_six_spikes, open_text, open_with_plan, six_spikes, twelve_spikes,
+}
+import ./rules/fixtures { from_to, plan_of, recording_of }
 
 with test_tabs
 
+// Adds a neuron that takes whichever of the twelve spikes have a trough between these voltages.
+fn add_neuron(tab: BrowserTab, lower: Int, upper: Int) {
+  tab.click("Add a neuron")
+  for offset in ["0.00", "0.03", "0.07"] {
+    set_handle(tab, "Upper handle at {offset} ms", "65")
+    set_handle(tab, "Lower handle at {offset} ms", "{lower}")
+  }
+
+  set_handle(tab, upper_trough, "{upper}")
+}
+
 test "pasted spikes and their envelopes outlast a reload, and a look at another recording" {
   set_time_limit(120s)
-  tab = open_twelve_spikes()
+  tab = open_text(twelve_spikes)
   add_neuron(tab, -140, -90)
   before = curves(tab)
   tab.reload()
@@ -140,12 +154,12 @@ test "what's kept decides where envelopes go, and not the tab or the visit" {
 
 test "a text that can still be read keeps its envelopes to itself" {
   set_time_limit(120s)
-  tab = open_twelve_spikes()
+  tab = open_text(twelve_spikes)
   tab.click("Add a neuron")
   before = curves(tab)
   paste_spikes(tab, "0.1,0,-100,20\n0.2,0,-102,20")
   expect counts(tab) == [0, 2]
-  paste_spikes(tab, sorter.twelve_spikes)
+  paste_spikes(tab, twelve_spikes)
   expect curves(tab) == before
 }
 
@@ -160,7 +174,7 @@ test "what was saved before there were cuts is one stretch, and exports the same
   cut_equally(tab, 24)
   expect exported(tab) == text
   cut_at(tab, "0.5")
-  expect refusal(tab) == ["Can't cut at 0.5 s. There can be at most 24 stretches."]
+  expect cut_refusal(tab) == ["Can't cut at 0.5 s. There can be at most 24 stretches."]
   expect tab.count(css("[role=tab]")) == 24
 }
 
@@ -170,21 +184,21 @@ test "saved cuts that lie outside the spikes are dropped, and every spike keeps 
   for time in [-1, 0, 5_000_000, 10_000_001] { saved = saved.with_cut(longer, time) }
   saved.set_envelope(0, 2, from_to(-210, -180))
   saved.set_envelope(0, 3, from_to(-150, -130))
-  tab = sorter.open_with_plan(cutter.six_spikes, saved)
+  tab = open_with_plan(six_spikes, saved)
   expect caption(tab) == "Stretch 1 of 2: 0 to 5 s, 3 spikes"
   expect labels(tab) == "A unsorted A A unsorted A"
 }
 
 test "one tab can remove the stretch that another is dragging in" {
   set_time_limit(120s)
-  first = cutter.open_six_spikes()
+  first = open_six_spikes()
   cut_at(first, "5")
   choose(first, 2)
   second = open_tab("/")
   expect becomes_true(5s, () => second.is_visible("Stretch 2"))
-  first.finger_down(sorter.slider(sorter.upper_trough), 13.0, 13.0)
-  first.finger_move(sorter.slider(sorter.upper_trough), 13.0, -100.0)
-  cutter.remove_cut(second, "5")
+  first.finger_down(slider(upper_trough), 13.0, 13.0)
+  first.finger_move(slider(upper_trough), 13.0, -100.0)
+  remove_cut(second, "5")
   expect becomes_true(5s, () => caption(first) == "Stretch 1 of 1: 0 to 10 s, 6 spikes")
   first.finger_up()
   expect counts(first) == [2, 3, 0, 1] and counts(second) == [2, 3, 0, 1]

@@ -1,7 +1,8 @@
 import random
-import test_tabs { css, open_tab }
-import ./cutter
-import ./sorter { counts, paste_spikes, tiles }
+import test_tabs { css }
+import ./helpers/screen { counts, tiles }
+import ./helpers/steps { cut_equally, exported, follow, move_all }
+import ./helpers/visits { open_text }
 
 with test_tabs
 
@@ -23,37 +24,31 @@ fn many_spikes(count: Int) -> Text {
 
 test "twenty thousand spikes can be pasted, sorted and exported" {
   set_time_limit(180s)
-  tab = open_tab("/")
-  paste_spikes(tab, many_spikes(20_000))
+  tab = open_text(many_spikes(20_000))
   tab.click("Add a neuron")
   expect tiles(tab)[0] == "Neuron A 20,000 2,000 pairs"
   expect tab.texts(css(".effect"))[0] == "Removes 2,000 spikes and 2,000 pairs"
   tab.click("Apply suggestion 1")
   expect counts(tab) == [18_000, 0, 2000]
-  tab.click("Export")
-  tab.click("Download all")
-  expect tab.downloads()[0].text().lines().count(line => line.ends_with(",A")) == 18_000
+  expect exported(tab).lines().count(line => line.ends_with(",A")) == 18_000
 }
 
 test "twenty thousand spikes can be cut into 24 stretches and followed" {
   set_time_limit(180s)
-  tab = open_tab("/")
-  paste_spikes(tab, many_spikes(20_000))
-  cutter.cut_equally(tab, 24)
+  tab = open_text(many_spikes(20_000))
+  cut_equally(tab, 24)
   tab.click("Add a neuron")
-  tab.click("Follow the drift")
-  tab.click(css("[role=menuitem]", showing: "All neurons, later"))
+  follow(tab, "All neurons, later")
   expect tab.has_text(css(".report"), "through stretches 2 to 24")
   expect tiles(tab)[0] == "Neuron A 20,000 2,000 pairs"
 }
 
 test "twenty thousand spikes in 24 stretches can be tightened in all of them at once" {
   set_time_limit(180s)
-  tab = open_tab("/")
-  paste_spikes(tab, many_spikes(20_000))
+  tab = open_text(many_spikes(20_000))
   tab.click("Add a neuron")
-  cutter.cut_equally(tab, 24)
-  tab.click(cutter.move_all)
+  cut_equally(tab, 24)
+  tab.click(move_all)
   expect tab.texts(css(".effect"))[0] == "Removes 2,000 spikes and 2,000 pairs"
   tab.click("Apply suggestion 1")
   expect counts(tab) == [18_000, 0, 2000]
@@ -61,8 +56,7 @@ test "twenty thousand spikes in 24 stretches can be tightened in all of them at 
 
 test "one spike, or thousands at the same moment, can be wrapped" {
   count = each(1, 3000)
-  tab = open_tab("/")
-  paste_spikes(tab, "1799398606,5,-50\n".repeat(count))
+  tab = open_text("1799398606,5,-50\n".repeat(count))
   tab.click("Add a neuron")
   expect tiles(tab)[0]
     == "Neuron A {count.with_commas()} {(count * (count - 1) / 2).with_commas()} pairs"

@@ -1,7 +1,8 @@
 // What works on the chosen stretch alone, and what still covers the whole recording.
 import test_tabs { BrowserTab, css }
-import ./cutter { caption, choose, cut_at, labels, open_eight_spikes, open_six_spikes, select }
-import ./sorter { counts, curves, lower_trough, set_handle, tiles, upper_trough }
+import ./helpers/screen { caption, counts, curves, lower_trough, slider, tiles, upper_trough }
+import ./helpers/steps { choose, cut_at, cut_field, labels, select, set_handle }
+import ./helpers/visits { open_eight_spikes, open_six_spikes, open_text }
 
 with test_tabs
 
@@ -32,8 +33,7 @@ test "Refit and Show a spike keep to the chosen stretch" {
 
 test "a new neuron is learned from the chosen stretch, and is added to or deleted from them all" {
   set_time_limit(120s)
-  tab = test_tabs.open_tab("/")
-  sorter.paste_spikes(tab, "1,0,-98\n2,0,-102\n3,0,-100\n4,0,-99\n5,0,-101\n6,0,-100\n7,0,-100")
+  tab = open_text("1,0,-98\n2,0,-102\n3,0,-100\n4,0,-99\n5,0,-101\n6,0,-100\n7,0,-100")
   cut_at(tab, "6")
   choose(tab, 2)
   if each(true, false) {
@@ -71,8 +71,8 @@ test "a pair across a cut counts, and is drawn whole in its earlier spike's stre
 test "choosing another stretch abandons a drag" {
   tab = open_eight_spikes()
   cut_at(tab, "5")
-  tab.finger_down(sorter.slider(upper_trough), 13.0, 13.0)
-  tab.finger_move(sorter.slider(upper_trough), 13.0, 60.0)
+  tab.finger_down(slider(upper_trough), 13.0, 13.0)
+  tab.finger_move(slider(upper_trough), 13.0, 60.0)
   expect counts(tab) == [5, 0, 3]
   tab.press_in("Stretch 1", "right")
   tab.finger_up()
@@ -109,7 +109,7 @@ test "a click or a tap on the timeline chooses a stretch, and picks a time to cu
   }
 
   // A pixel is about 0.013 s.
-  picked = tab.value(cutter.cut_field).to_float() else panic("a time was picked")
+  picked = tab.value(cut_field).to_float() else panic("a time was picked")
   expect (picked - 7.5).abs() < 0.015 and tab.count(css(".planned")) == 1
   expect caption(tab) == "Stretch 2 of 2: 5 to 10 s, 3 spikes"
   tab.click("Cut")

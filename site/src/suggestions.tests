@@ -1,8 +1,9 @@
 import test_tabs { BrowserTab, css, open_tab }
-import ./cutter { choose, cut_at, labels, move_all, open_eight_spikes }
-import ./sorter {
-  color_at_trough, counts, curves, lower_trough, open_mixture, open_overlap, tiles, upper_trough,
+import ./helpers/screen {
+  color_at_trough, counts, curves, lower_trough, slider, tiles, upper_trough,
 }
+import ./helpers/steps { choose, cut_at, labels, move_all, remove_cut, select, set_handle }
+import ./helpers/visits { open_eight_spikes, open_mixture, open_overlap }
 
 with test_tabs
 
@@ -33,9 +34,9 @@ test "a suggestion marks its handle and its curve, and does just what it says" {
 
 test "a suggestion says what it would hand to other neurons" {
   tab = open_overlap()
-  tab.click(css(".tile", showing: "Neuron B"))
+  select(tab, "Neuron B")
   expect tab.has_text(css(".suggestions"), "It shares 2 ambiguous spikes.")
-  tab.click(css(".tile", showing: "Neuron A"))
+  select(tab, "Neuron A")
   expect offers(tab)[3..]
     == ["Removes 1 spike and 1 pair", "Other neurons gain 2 ambiguous spikes and 0 pairs"]
   tab.click("Apply suggestion 2")
@@ -65,7 +66,7 @@ test "among thousands of spikes, even a double click removes exactly what was st
 
 test "a half-typed voltage that changes the suggestions stops the one that was read from applying" {
   tab = open_mixture()
-  tab.focus(sorter.slider(lower_trough))
+  tab.focus(slider(lower_trough))
   tab.type("Handle voltage", "-132")
   tab.hover("Apply suggestion 1")
   tab.pointer_down()
@@ -75,9 +76,9 @@ test "a half-typed voltage that changes the suggestions stops the one that was r
 
 test "a suggestion owns up to the pair that it would make in another neuron" {
   tab = open_overlap()
-  tab.click(css(".tile", showing: "Neuron B"))
-  sorter.set_handle(tab, upper_trough, "-127")
-  tab.click(css(".tile", showing: "Neuron A"))
+  select(tab, "Neuron B")
+  set_handle(tab, upper_trough, "-127")
+  select(tab, "Neuron A")
   tab.type("Refractory period", "2.5 ms")
   expect offers(tab)[3..]
     == ["Removes 3 spikes and 1 pair", "Other neurons gain 3 ambiguous spikes and 1 pair"]
@@ -96,7 +97,7 @@ test "typing a suggestion's voltage into the handle that it names does just what
   (handle, _) = offer.cut(',')
   (_, some(voltage)) = offer.cut_text(" to ") else panic("a suggestion names a voltage")
 
-  sorter.set_handle(tab, handle, voltage.trim_suffix(" µV"))
+  set_handle(tab, handle, voltage.trim_suffix(" µV"))
   expect numbers_in(tiles(tab)[0]) == [before[0] - stated[0], before[1] - stated[1]]
   by_hand = curves(tab)
   tab.click("Undo")
@@ -106,7 +107,7 @@ test "typing a suggestion's voltage into the handle that it names does just what
 
 test "a voltage can be copied from a suggestion, minus sign and all" {
   tab = open_mixture()
-  sorter.set_handle(tab, lower_trough, "−127.9")
+  set_handle(tab, lower_trough, "−127.9")
   expect curves(tab)[1] == "0,1400 1,1279 2,1400"
 }
 
@@ -183,6 +184,6 @@ test "a suggestion names no other stretch once the last cut has gone" {
   uncut = offers(tab)
   cut_at(tab, "5")
   tab.click(move_all)
-  cutter.remove_cut(tab, "5")
+  remove_cut(tab, "5")
   expect offers(tab) == uncut
 }

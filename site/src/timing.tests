@@ -1,9 +1,9 @@
 import test_tabs { BrowserTab, css, open_tab }
-import ./sorter { lower_trough, open_mixture, set_handle }
+import ./helpers/screen { finding, lower_trough, slider }
+import ./helpers/steps { select, set_handle }
+import ./helpers/visits { open_mixture }
 
 with test_tabs
-
-fn finding(tab: BrowserTab) -> List<Text> { tab.texts(css(".timing :is(.badge, strong)")) }
 
 // Reads the first bars from their heights, on an axis that ends at 4.4 pairs.
 fn bars(tab: BrowserTab, count: Int) -> List<F64> {
@@ -16,7 +16,7 @@ fn bars(tab: BrowserTab, count: Int) -> List<F64> {
 
 test "the red bars are the suspicious pairs, at any refractory period" {
   tab = open_mixture()
-  expect finding(tab) == ["Likely a mixture", "3 suspicious pairs"]
+  expect finding(tab)[..2] == ["Likely a mixture", "3 suspicious pairs"]
   expect bars(tab, 6) == [0.0, 1.0, 1.0, 1.0, 1.0, 0.0] and tab.count(css(".suspicious")) == 4
 
   // Nine spikes make 36 pairs, and in one second each has a chance of 0.004.
@@ -26,15 +26,15 @@ test "the red bars are the suspicious pairs, at any refractory period" {
   expect finding(tab)[1] == "4 suspicious pairs" and tab.count(css(".suspicious")) == 5
   tab.click("Undo")
   set_handle(tab, lower_trough, "-110")
-  expect finding(tab) == ["Too few spikes to tell", "0 suspicious pairs"]
+  expect finding(tab)[..2] == ["Too few spikes to tell", "0 suspicious pairs"]
 }
 
 test "the timing is that of the selected neuron" {
   tab = open_tab("/")
   expect finding(tab)[0] == "Likely a mixture"
-  tab.click(css(".tile", showing: "Neuron B"))
-  expect finding(tab) == ["No sign of mixing", "0 suspicious pairs"]
-  tab.click(css(".tile", showing: "Unsorted"))
+  select(tab, "Neuron B")
+  expect finding(tab)[..2] == ["No sign of mixing", "0 suspicious pairs"]
+  select(tab, "Unsorted")
   expect finding(tab).is_empty() and tab.is_visible("Unsorted spikes")
 }
 
@@ -89,11 +89,11 @@ test "the timeline's dots keep up with every change that leaves the labels alone
   tab = open_mixture()
   tab.press("h")
   expect are_rungs_on_dots(tab)
-  tab.press_in(sorter.slider(lower_trough), "shift+down")
+  tab.press_in(slider(lower_trough), "shift+down")
   expect are_rungs_on_dots(tab)
   tab.click("Undo")
   expect are_rungs_on_dots(tab)
-  tab.focus(sorter.slider("Upper handle at 0.07 ms"))
+  tab.focus(slider("Upper handle at 0.07 ms"))
   expect are_rungs_on_dots(tab)
   tab.click("Refit")
   expect are_rungs_on_dots(tab)

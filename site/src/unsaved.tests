@@ -2,10 +2,10 @@
 import json
 import random
 import test_tabs { BrowserTab, becomes_true, css, open_tab, wait }
-import ./cutter { caption, cut_equally }
-import ./rules/reading { Format }
-import ./rules/subject { Pasted, from_pasted }
-import ./sorter { choose_recording, counts, paste_spikes }
+import ./helpers/screen { caption, counts }
+import ./helpers/steps { choose_recording, cut_equally, paste_spikes }
+import ./helpers/visits { id_of, twelve_spikes }
+import ./rules/subject { Pasted }
 import ./state/shelf { Saved }
 
 with test_tabs
@@ -87,7 +87,7 @@ test "the warning covers no plot or control, and is repeated down the page" {
 test "a text that couldn't be saved is, with the first change once there's room" {
   tab = open_tab("/")
   tab.set_storage_full(true)
-  paste_spikes(tab, sorter.twelve_spikes)
+  paste_spikes(tab, twelve_spikes)
   expect becomes_true(5s, () => is_warning(tab))
   tab.set_storage_full(false)
   tab.click("Add a neuron")
@@ -133,10 +133,6 @@ test "a second tab's later change to a recording replaces one that's waiting" {
 }
 
 const texts: List<Text> = ["1,5,-50\n2,5,-60", "1,5,-70\n2,5,-80"]
-
-fn id_of(text: Str) -> Text {
-  from_pasted(Pasted { title: "", text, format: Format {} }).id
-}
 
 // The refractory period stands for a recording's curves, since it's saved with them.
 fn saved_period(tab: BrowserTab, id: Str) -> Int? {
