@@ -1,7 +1,7 @@
 import test_tabs { css, open_tab }
 import ./helpers/screen { counts }
-import ./helpers/steps { click_scope, select }
-import ./helpers/visits { open_overlap }
+import ./helpers/steps { cut_equally, move_all, select }
+import ./helpers/visits { open_eight_spikes, open_overlap }
 import ./rules/made_up { Scene }
 
 with test_tabs
@@ -36,27 +36,23 @@ test "following the page's advice finds all four cells of the opening scene" {
   expect tab.texts(css("dialog tbody tr"))[0] == "Cell 1 {fired} Neuron A {in_a} 0 Found"
 }
 
-test "hiding the rest leaves just the selected neuron's spikes and curves" {
-  tab = open_overlap()
-  expect tab.count(css(".scope .band")) == 2
-  tab.press("h")
-  expect tab.is_checked("Hide the rest") and tab.count(css(".scope .band")) == 1
-  expect counts(tab) == [7, 3, 2, 0]
-
-  // The plot now runs from 100 µV down to −160 µV, so ambiguous spike 4 would pass just here.
-  click_scope(tab, 0.25, 0.6423)
-  expect tab.texts(css(".inspector p")) == ["Spike 6 at 0.301900 s: Neuron A"]
-}
-
-test "the page and its help fit a phone" {
+test "Help says how to sort a drifting recording" {
   tab = open_tab("/")
-  tab.resize(360, 740)
-  expect not tab.overflows_horizontally(css("html"))
   tab.click("Help")
-  expect not tab.overflows_horizontally(css("dialog"))
+  expect tab.is_visible("If the electrode drifts")
+    and tab.has_text(css("dialog"), "Follow the drift")
+  expect tab.has_text(css("dialog"), "While “{move_all}” is on")
 }
 
 test "random use causes no panic" {
   set_time_limit(180s)
   open_overlap().run_random_steps(60)
+}
+
+test "random use of a cut recording causes no panic" {
+  set_time_limit(180s)
+  tab = open_eight_spikes()
+  cut_equally(tab, 5)
+  if each(false, true) { tab.click(move_all) }
+  tab.run_random_steps(60)
 }

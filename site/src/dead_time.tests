@@ -1,7 +1,7 @@
 // A detector that sees nothing for a while after each spike hides the pairs that show a mixture.
 import test_tabs { BrowserTab, css, open_tab }
-import ./helpers/screen { counts, finding, tiles }
-import ./helpers/steps { exported, paste_spikes }
+import ./helpers/screen { counts, finding }
+import ./helpers/steps { paste_spikes }
 import ./helpers/visits { open_text }
 import ./rules/units { Seconds }
 
@@ -74,11 +74,4 @@ test "the histogram's random line starts at the dead time, if that's on the plot
   paste_spikes(tab, "0,5,-50\n0.02,5,-50\n1,5,-50")
   tab.click("Add a neuron")
   expect tab.is_visible(css(".bars")) and tab.count(css(".chance")) == 0
-}
-
-test "two spikes from 1970 that are just 2 ms apart aren't a pair" {
-  tab = open_text("1700000000.000033333,5,-50\n1700000000.002033333,5,-50")
-  tab.click("Add a neuron")
-  expect tiles(tab)[0] == "Neuron A 2 0 pairs" and tab.is_visible("Timing can't tell")
-  expect exported(tab) == "spike,time_s,label\n1,1700000000.000033,A\n2,1700000000.002033,A\n"
 }

@@ -1,7 +1,7 @@
 import test_tabs { BrowserTab, css, open_tab }
 import ./helpers/screen { caption, counts, curves, tiles }
-import ./helpers/steps { choose, choose_recording, cut_equally, follow, labels, move_all, select }
-import ./helpers/visits { open_eight_spikes, open_with_plan }
+import ./helpers/steps { choose, choose_recording, cut_equally, follow, labels, select }
+import ./helpers/visits { open_with_plan }
 import ./rules/envelope { Envelope }
 import ./rules/fixtures { fading_text, from_to, plan_of }
 
@@ -100,20 +100,4 @@ test "following finds all three cells of the drifting electrode" {
   follow(tab, "All neurons, later")
   tab.click("Check the answer")
   expect tab.texts(css("dialog .badge")) == ["Found", "Found", "Found"]
-}
-
-test "Help says how to sort a drifting recording" {
-  tab = open_tab("/")
-  tab.click("Help")
-  expect tab.is_visible("If the electrode drifts")
-    and tab.has_text(css("dialog"), "Follow the drift")
-  expect tab.has_text(css("dialog"), "While “{move_all}” is on")
-}
-
-test "random use of a cut recording causes no panic" {
-  set_time_limit(180s)
-  tab = open_eight_spikes()
-  cut_equally(tab, 5)
-  if each(false, true) { tab.click(move_all) }
-  tab.run_random_steps(60)
 }

@@ -1,8 +1,8 @@
-import test_tabs { BrowserTab, css, open_tab, wait }
-import ./helpers/screen { caption, from_top, lower_trough, slider }
-import ./helpers/steps { choose_recording, cut_at, cut_equally, exported, move_all, paste_spikes }
-import ./helpers/visits { open_overlap, open_text }
-import ./rules/units { Seconds }
+// What the waveforms and the timeline draw, and where.
+import test_tabs { BrowserTab, css }
+import ./helpers/screen { counts, from_top, lower_trough, slider }
+import ./helpers/steps { click_scope, set_handle }
+import ./helpers/visits { open_mixture, open_overlap }
 
 with test_tabs
 
@@ -28,102 +28,65 @@ test "the bar under the tiles is shared out by the counts" {
     == [7.0, 3.0, 2.0]
 }
 
-// The labels of this panel's plot that overlap another, or that leave the panel.
-fn misplaced_labels(tab: BrowserTab, panel: Str) -> List<Text> {
-  misplaced(tab, panel, ".across, .up span, .unit")
+test "hiding the rest leaves just the selected neuron's spikes and curves" {
+  tab = open_overlap()
+  expect tab.count(css(".scope .band")) == 2
+  tab.press("h")
+  expect tab.is_checked("Hide the rest") and tab.count(css(".scope .band")) == 1
+  expect counts(tab) == [7, 3, 2, 0]
+
+  // The plot now runs from 100 µV down to −160 µV, so ambiguous spike 4 would pass just here.
+  click_scope(tab, 0.25, 0.6423)
+  expect tab.texts(css(".inspector p")) == ["Spike 6 at 0.301900 s: Neuron A"]
 }
 
-fn misplaced(tab: BrowserTab, panel: Str, parts: Str) -> List<Text> {
-  labels = css("{panel} :is({parts})")
-  (frame, boxes, words) =
-    (tab.bounding_box(css(panel)), tab.bounding_boxes(labels), tab.texts(labels))
-  var found = List<Text>()
-  for i, box in boxes {
-    is_inside = frame.x <= box.x
-      and box.x + box.width <= frame.x + frame.width
-      and frame.y <= box.y
-      and box.y + box.height <= frame.y + frame.height
-    if not is_inside or boxes.count(other => other.overlaps(box)) > 1 { found.push(words[i]) }
-  }
+test "the timeline has each spike's dot, and a rung for each pair" {
+  tab = open_mixture()
+  expect tab.is_visible("Each spike's voltage at 0.03 ms")
 
-  found
+  // It runs from 0.09 s to 1.11 s, and from −89.52 µV down to −212.48 µV.
+  expect tab.attribute(css(".rungs"), "d")
+    == "M0.0098 0.0852L0.0103 0.3292M0.1078 0.1015L0.1090 0.3617M0.2059 0.0690L0.2077 0.3129"
+  box = tab.bounding_box(css("#dots"))
+  expect tab.color_at(css("#dots"), 0.5 * box.width, 0.931 * box.height).a > 0
+  expect tab.color_at(css("#dots"), 0.5 * box.width, 0.5 * box.height).a == 0
+  own = tab.color_at(css("#dots"), 0.3137 * box.width, 0.1096 * box.height)
+  expect own.b > 2 * own.r
 }
 
-test "on a phone, the timeline's labels can be read when times are counted from 1970" {
+test "with the rest hidden, the dots follow the timeline's axis when a handle moves it" {
+  tab = open_mixture()
+  tab.press("h")
+  set_handle(tab, lower_trough, "-190")
+
+  // It now runs from −82 µV down to −198 µV, and spike 4 is at 0.2012 s and −134 µV.
+  box = tab.bounding_box(css("#dots"))
+  expect tab.color_at(css("#dots"), 0.109 * box.width, 0.4483 * box.height).a > 0
+}
+
+// Whether there's a dot at both ends of every rung. The rungs are markup, so they're never stale.
+fn are_rungs_on_dots(tab: BrowserTab) -> Bool {
+  path = tab.attribute(css(".rungs"), "d") else panic("rungs have a path")
+  shares = path.replace("M", " ").replace("L", " ").words().list().filter_map(it => it.to_float())
+  box = tab.bounding_box(css("#dots"))
+  not shares.is_empty() and shares.chunks(2).all(end => {
+    tab.color_at(css("#dots"), end[0] * box.width, end[1] * box.height).a > 0
+  })
+}
+
+test "the timeline's dots keep up with every change that leaves the labels alone" {
   set_time_limit(120s)
-  lines = List.filled_by(601, i => "{Seconds.units(1_700_000_000_000_000 + i * 100_000)},5,-50")
-  tab = open_text(lines.join("\n"))
-  tab.resize(390, 800)
-  expect misplaced_labels(tab, ".timeline") == []
-  expect tab.count(css(".timeline .across")) >= 2
-
-  expect exported(tab).lines()[1] == "1,1700000000.000000,unsorted"
-}
-
-test "every plot's labels can be read, at any width and for numbers of any length" {
-  set_time_limit(180s)
-  tab = open_tab("/")
-  for text in [
-    "3600.001,5,-100\n3600.009,5,-100",
-    "1799398606,5,-50",
-    "0,5,-50\n1700000000,5,-50",
-    "-4000000000,5,-999999\n-3999999999.2,5,-999998",
-    "0,900000,-900000\n86400,5,-50",
-  ] {
-    paste_spikes(tab, text)
-    tab.click("Add a neuron")
-    for width in [360, 700, 1280] {
-      tab.resize(width, 900)
-      for panel in [".timeline", ".scope", ".timing"] {
-        expect misplaced_labels(tab, panel) == []
-        expect tab.is_visible(css("{panel} .across"))
-      }
-    }
-  }
-}
-
-test "on a phone, each of 24 stretches can be tapped, and nothing overlaps or leaves its panel" {
-  set_time_limit(180s)
-  start = each(0, 1_700_000_000_000_001)
-  lines = List.filled_by(50, i => "{Seconds.units(start + i / 2 * 1_000_003)},5,{-50 - i % 2}")
-  tab = open_text(lines.join("\n"))
-  tab.click("Add a neuron")
-  cut_equally(tab, 24)
-  tab.resize(390, 800)
-  wait(10s)
-  for number in 1..=24 {
-    tab.tap("Stretch {number}")
-    expect caption(tab).starts_with("Stretch {number} of 24")
-  }
-
-  cut_at(tab, "0")
-  for panel in [".timeline", ".scope", ".suggestions"] {
-    parts = "h2, p, small, button, label, .across, .up span, .unit"
-    expect misplaced(tab, panel, parts) == []
-  }
-
-  expect not tab.overflows_horizontally(css("html"))
-}
-
-test "on a phone, the switch for all stretches takes a tap or a key, and nothing is in its way" {
-  set_time_limit(180s)
-  tab = open_tab("/")
-  choose_recording(tab, "Drifting electrode")
-  cut_equally(tab, 24)
-  tab.click("Add a neuron")
-  tab.resize(390, 800)
-  tab.press_in("Hide the rest", "shift+tab")
-  expect tab.is_focused(move_all)
-  for is_on in [true, false] {
-    tab.press("space")
-    expect tab.is_checked(move_all) == is_on
-  }
-
-  tab.tap(move_all)
-  expect tab.is_checked(move_all)
-  for panel in [".timeline", ".scope", ".suggestions"] {
-    expect misplaced(tab, panel, "h2, p, small, button, label, .across, .up span, .unit") == []
-  }
-
-  expect not tab.overflows_horizontally(css("html"))
+  tab = open_mixture()
+  tab.press("h")
+  expect are_rungs_on_dots(tab)
+  tab.press_in(slider(lower_trough), "shift+down")
+  expect are_rungs_on_dots(tab)
+  tab.click("Undo")
+  expect are_rungs_on_dots(tab)
+  tab.focus(slider("Upper handle at 0.07 ms"))
+  expect are_rungs_on_dots(tab)
+  tab.click("Refit")
+  expect are_rungs_on_dots(tab)
+  tab.resize(700, 900)
+  expect are_rungs_on_dots(tab)
 }

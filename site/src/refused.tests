@@ -3,7 +3,7 @@ import json
 import test_tabs { BrowserTab, becomes_true, css, open_tab, wait }
 import ./helpers/screen { counts, curves }
 import ./helpers/steps { choose_recording, download, paste_spikes }
-import ./helpers/visits { open_saved_earlier }
+import ./helpers/visits { open_saved_earlier, open_text, twelve_spikes }
 import ./rules/reading { Format }
 import ./rules/subject { Pasted }
 
@@ -13,9 +13,15 @@ const rat_4 = "# time_ms,v1,v2\n100,5,-50\n101,5,-50"
 const unrelated = "7,5,-40\n8,5,-90"
 const old_curves: List<Text?> = ["0,-99 1,0", "0,0 1,600"]
 
-fn open_refused(text: Str = rat_4, has_neuron: Bool = true) -> BrowserTab {
-  tab = open_saved_earlier(text, 2, has_neuron: has_neuron)
-  expect becomes_true(5s, () => tab.screen().contains("couldn't be read. Line 1: “time_ms” says"))
+// Opens the page with a kept text that it refuses for this fault in its first line.
+fn open_refused(
+  text: Str = rat_4,
+  fault: Str = "“time_ms” says",
+  spike_count: Int = 2,
+  has_neuron: Bool = true,
+) -> BrowserTab {
+  tab = open_saved_earlier(text, spike_count, has_neuron: has_neuron)
+  expect becomes_true(5s, () => tab.screen().contains("couldn't be read. Line 1: {fault}"))
   tab
 }
 
@@ -124,4 +130,59 @@ test "two tabs can be asked at once, and one's answer doesn't take the envelopes
   answer(second, "Use them")
   wait(1s)
   expect counts(first) == [0, 2] and curves(second) == old_curves
+}
+
+// An earlier version took this text's first line for a third spike.
+fn open_numbered() -> BrowserTab {
+  open_refused(text: "0,1,2\n0.1,5,-50\n0.2,5,-90", fault: "is this a heading?", spike_count: 3)
+}
+
+const corrected_text = "time,1,2\n0.1,5,-50\n0.2,5,-90"
+
+test "if a saved text is now refused, its envelopes can go to the corrected one" {
+  set_time_limit(120s)
+  tab = open_numbered()
+  expect tab.screen().contains("Open the corrected text next to keep your envelopes.")
+
+  paste_spikes(tab, corrected_text)
+  answer(tab, "Use them")
+  expect counts(tab) == [1, 0, 1]
+  tab.reload()
+  expect becomes_true(5s, () => counts(tab) == [1, 0, 1])
+}
+
+test "they still can on a later visit, after a look at a made-up recording" {
+  set_time_limit(120s)
+  tab = open_numbered()
+  choose_recording(tab, "Three clear voices")
+  tab.reload()
+  paste_spikes(tab, corrected_text)
+  answer(tab, "Use them")
+  expect counts(tab) == [1, 0, 1]
+}
+
+test "what's kept decides where envelopes go, and not the tab or the visit" {
+  set_time_limit(120s)
+  first = open_numbered()
+  choose_recording(first, "Three clear voices")
+
+  // The second tab never tried to read the refused text, and the first never saw it corrected.
+  second = open_tab("/")
+  paste_spikes(second, corrected_text)
+  answer(second, "Use them")
+  expect becomes_true(5s, () => counts(second) == [1, 0, 1])
+  wait(1s)
+  paste_spikes(first, "0.7,5,-50\n0.8,5,-90")
+  expect counts(first) == [0, 2]
+}
+
+test "a text that can still be read keeps its envelopes to itself" {
+  set_time_limit(120s)
+  tab = open_text(twelve_spikes)
+  tab.click("Add a neuron")
+  before = curves(tab)
+  paste_spikes(tab, "0.1,0,-100,20\n0.2,0,-102,20")
+  expect counts(tab) == [0, 2]
+  paste_spikes(tab, twelve_spikes)
+  expect curves(tab) == before
 }

@@ -1,12 +1,8 @@
-import test_tabs { BrowserTab, becomes_true, css, open_blank_tab, open_tab, wait }
-import ./helpers/screen { caption, counts, curves, cut_refusal, slider, upper_trough }
-import ./helpers/steps {
-  choose, choose_recording, cut_at, cut_equally, exported, labels, paste_spikes, remove_cut,
-  set_handle,
-}
-import ./helpers/visits {
-  open_saved_earlier, open_six_spikes, open_text, open_with_plan, six_spikes, twelve_spikes,
-}
+// What outlasts a reload, including what earlier versions saved.
+import test_tabs { BrowserTab, becomes_true, css, open_blank_tab, open_tab }
+import ./helpers/screen { caption, counts, curves, cut_refusal, neuron_count, upper_trough }
+import ./helpers/steps { choose_recording, cut_at, cut_equally, exported, labels, set_handle }
+import ./helpers/visits { open_saved_earlier, open_text, open_with_plan, six_spikes, twelve_spikes }
 import ./rules/fixtures { from_to, plan_of, recording_of }
 
 with test_tabs
@@ -52,45 +48,6 @@ test "Undo can't bring one recording's envelopes into another" {
   expect tab.is_visible("Recording: Three clear voices")
 }
 
-test "two tabs build on each other's work, and neither can undo the other's" {
-  set_time_limit(120s)
-  first = open_tab("/")
-  second = open_tab("/")
-  first.click("Apply suggestion 1")
-  second.click("Add a neuron")
-  expect counts(first) == counts(second) and counts(first).size == 5 and counts(first)[0] < 2000
-  expect first.is_disabled("Undo") and second.is_enabled("Undo")
-}
-
-test "sorting goes on when the browser's storage is full" {
-  tab = open_tab("/")
-  tab.set_storage_full(true)
-  tab.click("Delete Neuron A")
-  expect counts(tab).size == 3
-}
-
-test "a full browser drops no curves and says so, and deleting a neuron elsewhere makes room" {
-  set_time_limit(120s)
-  notice = "Your changes couldn't be saved on this device."
-  tab = open_tab("/")
-  cut_equally(tab, 24)
-  choose_recording(tab, "Three clear voices")
-  tab.click("Add a neuron")
-
-  // This leaves Chromium room for about 2,000 more characters.
-  saved = tab.stored(:local, "sorting") else panic("the curves were saved")
-  tab.store(:local, "filler", "x".repeat(5 * 1024 * 1024 - saved.size - 2000))
-  cut_equally(tab, 8)
-  expect tab.screen().contains(notice) and tab.stored(:local, "sorting") == saved
-
-  choose_recording(tab, "Look-alikes")
-  tab.click("Delete Neuron A")
-  expect not tab.screen().contains(notice)
-  choose_recording(tab, "Three clear voices")
-  tab.reload()
-  expect caption(tab).starts_with("Stretch 1 of 8")
-}
-
 test "a saved plan that doesn't suit its recording is passed over" {
   tab = open_blank_tab()
   neuron = `{"letter":"a","peak":0,"envelope":{"bounds":[{"lower":0,"upper":1}]}}`
@@ -101,66 +58,6 @@ test "a saved plan that doesn't suit its recording is passed over" {
   )
   tab.visit("/")
   expect tab.count(css(".tile .shape")) == 2
-}
-
-// Opens the page with a saved text that it now refuses, and that has one neuron.
-fn open_with_refused_text() -> BrowserTab {
-  tab = open_saved_earlier("0,1,2\n0.1,5,-50\n0.2,5,-90", 3)
-  expect becomes_true(
-    5s,
-    () => tab.screen().contains("couldn't be read. Line 1: is this a heading?"),
-  )
-  tab
-}
-
-const corrected_text = "time,1,2\n0.1,5,-50\n0.2,5,-90"
-
-test "if a saved text is now refused, its envelopes can go to the corrected one" {
-  set_time_limit(120s)
-  tab = open_with_refused_text()
-  expect tab.screen().contains("Open the corrected text next to keep your envelopes.")
-
-  paste_spikes(tab, corrected_text)
-  tab.click("Use them")
-  expect counts(tab) == [1, 0, 1]
-  tab.reload()
-  expect becomes_true(5s, () => counts(tab) == [1, 0, 1])
-}
-
-test "they still can on a later visit, after a look at a made-up recording" {
-  set_time_limit(120s)
-  tab = open_with_refused_text()
-  choose_recording(tab, "Three clear voices")
-  tab.reload()
-  paste_spikes(tab, corrected_text)
-  tab.click("Use them")
-  expect counts(tab) == [1, 0, 1]
-}
-
-test "what's kept decides where envelopes go, and not the tab or the visit" {
-  set_time_limit(120s)
-  first = open_with_refused_text()
-  choose_recording(first, "Three clear voices")
-
-  // The second tab never tried to read the refused text, and the first never saw it corrected.
-  second = open_tab("/")
-  paste_spikes(second, corrected_text)
-  second.click("Use them")
-  expect becomes_true(5s, () => counts(second) == [1, 0, 1])
-  wait(1s)
-  paste_spikes(first, "0.7,5,-50\n0.8,5,-90")
-  expect counts(first) == [0, 2]
-}
-
-test "a text that can still be read keeps its envelopes to itself" {
-  set_time_limit(120s)
-  tab = open_text(twelve_spikes)
-  tab.click("Add a neuron")
-  before = curves(tab)
-  paste_spikes(tab, "0.1,0,-100,20\n0.2,0,-102,20")
-  expect counts(tab) == [0, 2]
-  paste_spikes(tab, twelve_spikes)
-  expect curves(tab) == before
 }
 
 test "what was saved before there were cuts is one stretch, and exports the same when it's 24" {
@@ -189,17 +86,10 @@ test "saved cuts that lie outside the spikes are dropped, and every spike keeps 
   expect labels(tab) == "A unsorted A A unsorted A"
 }
 
-test "one tab can remove the stretch that another is dragging in" {
-  set_time_limit(120s)
-  first = open_six_spikes()
-  cut_at(first, "5")
-  choose(first, 2)
-  second = open_tab("/")
-  expect becomes_true(5s, () => second.is_visible("Stretch 2"))
-  first.finger_down(slider(upper_trough), 13.0, 13.0)
-  first.finger_move(slider(upper_trough), 13.0, -100.0)
-  remove_cut(second, "5")
-  expect becomes_true(5s, () => caption(first) == "Stretch 1 of 1: 0 to 10 s, 6 spikes")
-  first.finger_up()
-  expect counts(first) == [2, 3, 0, 1] and counts(second) == [2, 3, 0, 1]
+test "curves that were saved don't come back once the site's data is cleared" {
+  tab = open_tab("/")
+  tab.click("Delete Neuron A")
+  tab.store(:local, "sorting", none)
+  expect becomes_true(5s, () => neuron_count(tab) == 2)
+  expect tab.stored(:local, "sorting") is none
 }

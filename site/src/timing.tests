@@ -1,7 +1,7 @@
 import test_tabs { BrowserTab, css, open_tab }
-import ./helpers/screen { finding, lower_trough, slider }
-import ./helpers/steps { select, set_handle }
-import ./helpers/visits { open_mixture }
+import ./helpers/screen { finding, lower_trough, tiles }
+import ./helpers/steps { exported, select, set_handle }
+import ./helpers/visits { open_mixture, open_text }
 
 with test_tabs
 
@@ -50,53 +50,9 @@ test "each suspicious pair can be looked at in turn" {
   }
 }
 
-test "the timeline has each spike's dot, and a rung for each pair" {
-  tab = open_mixture()
-  expect tab.is_visible("Each spike's voltage at 0.03 ms")
-
-  // It runs from 0.09 s to 1.11 s, and from −89.52 µV down to −212.48 µV.
-  expect tab.attribute(css(".rungs"), "d")
-    == "M0.0098 0.0852L0.0103 0.3292M0.1078 0.1015L0.1090 0.3617M0.2059 0.0690L0.2077 0.3129"
-  box = tab.bounding_box(css("#dots"))
-  expect tab.color_at(css("#dots"), 0.5 * box.width, 0.931 * box.height).a > 0
-  expect tab.color_at(css("#dots"), 0.5 * box.width, 0.5 * box.height).a == 0
-  own = tab.color_at(css("#dots"), 0.3137 * box.width, 0.1096 * box.height)
-  expect own.b > 2 * own.r
-}
-
-test "with the rest hidden, the dots follow the timeline's axis when a handle moves it" {
-  tab = open_mixture()
-  tab.press("h")
-  set_handle(tab, lower_trough, "-190")
-
-  // It now runs from −82 µV down to −198 µV, and spike 4 is at 0.2012 s and −134 µV.
-  box = tab.bounding_box(css("#dots"))
-  expect tab.color_at(css("#dots"), 0.109 * box.width, 0.4483 * box.height).a > 0
-}
-
-// Whether there's a dot at both ends of every rung. The rungs are markup, so they're never stale.
-fn are_rungs_on_dots(tab: BrowserTab) -> Bool {
-  path = tab.attribute(css(".rungs"), "d") else panic("rungs have a path")
-  shares = path.replace("M", " ").replace("L", " ").words().list().filter_map(it => it.to_float())
-  box = tab.bounding_box(css("#dots"))
-  not shares.is_empty() and shares.chunks(2).all(end => {
-    tab.color_at(css("#dots"), end[0] * box.width, end[1] * box.height).a > 0
-  })
-}
-
-test "the timeline's dots keep up with every change that leaves the labels alone" {
-  set_time_limit(120s)
-  tab = open_mixture()
-  tab.press("h")
-  expect are_rungs_on_dots(tab)
-  tab.press_in(slider(lower_trough), "shift+down")
-  expect are_rungs_on_dots(tab)
-  tab.click("Undo")
-  expect are_rungs_on_dots(tab)
-  tab.focus(slider("Upper handle at 0.07 ms"))
-  expect are_rungs_on_dots(tab)
-  tab.click("Refit")
-  expect are_rungs_on_dots(tab)
-  tab.resize(700, 900)
-  expect are_rungs_on_dots(tab)
+test "two spikes from 1970 that are just 2 ms apart aren't a pair" {
+  tab = open_text("1700000000.000033333,5,-50\n1700000000.002033333,5,-50")
+  tab.click("Add a neuron")
+  expect tiles(tab)[0] == "Neuron A 2 0 pairs" and tab.is_visible("Timing can't tell")
+  expect exported(tab) == "spike,time_s,label\n1,1700000000.000033,A\n2,1700000000.002033,A\n"
 }

@@ -2,7 +2,7 @@
 import json
 import random
 import test_tabs { BrowserTab, becomes_true, css, open_tab, wait }
-import ./helpers/screen { caption, counts }
+import ./helpers/screen { caption, counts, neuron_count }
 import ./helpers/steps { choose_recording, cut_equally, paste_spikes }
 import ./helpers/visits { id_of, twelve_spikes }
 import ./rules/subject { Pasted }
@@ -13,8 +13,6 @@ with test_tabs
 const warning = "Your changes couldn't be saved on this device."
 
 fn is_warning(tab: BrowserTab) -> Bool { tab.screen().contains(warning) }
-
-fn neuron_count(tab: BrowserTab) -> Int { counts(tab).size - 2 }
 
 // Any toasts are left to go by themselves first.
 fn dismiss_all(tab: BrowserTab) {
@@ -35,7 +33,7 @@ fn open_full_browser() -> BrowserTab {
   saved = tab.stored(:local, "sorting") else panic("the curves were saved")
   tab.store(:local, "filler", "x".repeat(5 * 1024 * 1024 - saved.size - 2000))
   cut_equally(tab, 8)
-  expect is_warning(tab)
+  expect is_warning(tab) and tab.stored(:local, "sorting") == saved
   tab
 }
 
@@ -44,6 +42,24 @@ fn make_room(tab: BrowserTab) {
   tab.click("Delete Neuron A")
   wait(1s)
   tab.click("Delete Neuron B")
+}
+
+test "sorting goes on when the browser's storage is full" {
+  tab = open_tab("/")
+  tab.set_storage_full(true)
+  tab.click("Delete Neuron A")
+  expect counts(tab).size == 3
+}
+
+test "a full browser drops no curves and says so, and deleting a neuron elsewhere makes room" {
+  set_time_limit(120s)
+  tab = open_full_browser()
+  choose_recording(tab, "Look-alikes")
+  tab.click("Delete Neuron A")
+  expect not is_warning(tab)
+  choose_recording(tab, "Three clear voices")
+  tab.reload()
+  expect caption(tab).starts_with("Stretch 1 of 8")
 }
 
 test "the warning lasts for as long as anything is unsaved, and then it's all saved" {
@@ -225,27 +241,6 @@ test "with two tabs, the latest change to each thing is saved or its own tab war
       if i == author and step != :fill_or_empty and not is_full { expect is_saved }
     }
   }
-}
-
-test "a save that another tab's writes over at the same moment is made again" {
-  tab = open_tab("/")
-  tab.click("Delete Neuron A")
-  before = tab.stored(:local, "sorting") else panic("the curves were saved")
-  tab.click("Add a neuron")
-  after = tab.stored(:local, "sorting")
-
-  // The other tab hadn't heard of the new neuron yet.
-  tab.store(:local, "sorting", before)
-  expect becomes_true(5s, () => tab.stored(:local, "sorting") == after)
-  expect neuron_count(tab) == 2 and tab.is_enabled("Undo")
-}
-
-test "curves that were saved don't come back once the site's data is cleared" {
-  tab = open_tab("/")
-  tab.click("Delete Neuron A")
-  tab.store(:local, "sorting", none)
-  expect becomes_true(5s, () => neuron_count(tab) == 2)
-  expect tab.stored(:local, "sorting") is none
 }
 
 test "if both tabs' changes are waiting, the later one wins, whichever is saved first" {

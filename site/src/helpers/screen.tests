@@ -14,6 +14,8 @@ pub fn counts(tab: BrowserTab) -> List<Int> {
     .map(text => text.replace(",", "").to_int() else panic("it's a count"))
 }
 
+pub fn neuron_count(tab: BrowserTab) -> Int { counts(tab).size - 2 }
+
 // The selected neuron's upper and lower curves, as they're drawn. Each point is a sample and a
 // negated level.
 pub fn curves(tab: BrowserTab) -> List<Text?> {

@@ -1,6 +1,94 @@
 import unicode
-import ./reading { Format, read_recording }
+import ./reading { Format, Unreadable, read_recording }
+import ./reading_helpers { notice, refusal, rows }
 import ./units { seconds }
+
+test "the usual headings are skipped, and a notice says so" {
+  heading = each(
+    "time,a,b",
+    "V1 V2 V3",
+    "Time (s),-0.5,0.5",
+    "spike_time;0;1",
+    "t_s,1,2",
+    "t 0 1",
+    "Spike times from rat 4",
+    "time,waveform",
+  )
+  expect rows("{heading}\n0.2,5,-50") == [(1, 200_000, [50, -500])]
+  expect notice("\n{heading}\n0.2,5,-50") == "Skipped the heading on line 2."
+}
+
+test "a first line that only numbers the columns is refused, until it's clear what it is" {
+  expect refusal("# Rat 4\n{each("0,1,2", "1\t2\t3", `"0","1","2"`)}\n0.2,5,-50")
+    == "Line 2: is this a heading? If so, delete it or change its first cell to “time”. If it's a spike, add “.0” to its time."
+  expect rows("time,1,2\n0.2,5,-50") == [(1, 200_000, [50, -500])]
+  expect rows("0.0,1,2\n0.2,5,-50") == [(1, 0, [10, 20]), (2, 200_000, [50, -500])]
+  expect rows("0.2,5,-50\n1,2,3").size == 2
+}
+
+test "a heading that says the times are elsewhere, or in another unit, refuses the text" {
+  expect refusal("spike,time_s,a,b\n1,0.1000,5,-50\n2,0.1005,5,-50")
+    == "Line 1: “time_s” looks like the time, but the first column is read as that. Put it first, or delete this heading."
+  expect refusal("time\ta\tb\n1\t0.1000\t5\t-50")
+    == "Line 1: it names 3 columns, but the spikes have 4. If they begin with a row number, delete that. If not, delete this heading."
+  expect refusal("time_ms,a,b\n100.0,5,-50\n100.5,5,-50")
+    == "Line 1: “time_ms” says that the times are in milliseconds. Choose that unit, or delete this heading."
+}
+
+test "so does such a heading in a comment, as NumPy writes it" {
+  numbered = "spike,time_ms,v1,v2\n1,100.0,5,-50\n2,101.0,5,-50"
+  expect refusal(numbered).starts_with("Line 1: “time_ms” looks like the time")
+  expect refusal("# {numbered}") == refusal(numbered)
+
+  in_milliseconds = "# time_ms v1 v2\n100 5 -50\n101 5 -50"
+  expect refusal(in_milliseconds).starts_with("Line 1: “time_ms” says that the times are in")
+  expect rows(in_milliseconds, format: Format { time_unit: :milliseconds }).map(row => row.1)
+    == [100_000, 101_000]
+}
+
+test "no other comment is checked" {
+  expect rows(
+    each(
+      "# time_ms,a,b\ntime_s,a,b\n0.2,5,-50",
+      "time_s,a,b\n# time_ms,a,b\n0.2,5,-50",
+      "0.2,5,-50\n# time_ms,a,b",
+      "# time_ms,a\n0.2,5,-50",
+      "# spike,time_ms,a,b\n0.2,5,-50",
+    )
+  ) == [(1, 200_000, [50, -500])]
+}
+
+test "a text with a heading is accepted just when its times would be read rightly" {
+  (name, written_in, time) = each(
+    ("time_s", TimeUnit.seconds, "0.2"),
+    ("Time(sec)", TimeUnit.seconds, "0.2"),
+    ("t_ms", TimeUnit.milliseconds, "200"),
+    ("Timestamp[µs]", TimeUnit.microseconds, "200000"),
+    ("spike_time_us", TimeUnit.microseconds, "200000"),
+    ("sample", TimeUnit.samples, "6000"),
+  )
+  chosen = TimeUnit.all[each(0..4)]
+  (names_before, cells_before) = each(
+    ("", ""),
+    ("spike,", "7,"),
+    ("Channel,Unit,", "1,0,"),
+    ("", "7,"),
+    ("# ", ""),
+    ("#", ""),
+    ("# spike,", "7,"),
+    ("# Rat 4\n# a,b,c\n\n  # ", ""),
+    ("# a,b,c,d,e\n# Channel,Unit,", "1,0,"),
+  )
+  voltages = each("a,b", "sample_1,sample_2", "time0,time1")
+  text =
+    "{names_before}{name},{voltages}\n{cells_before}{time},5,-50".replace(",", each(",", "\t", " "))
+
+  if chosen == written_in and cells_before.is_empty() {
+    expect rows(text, format: Format { time_unit: chosen }) == [(1, 200_000, [50, -500])]
+  } else {
+    expect read_recording(text, Format { time_unit: chosen }) fails Unreadable { .. }
+  }
+}
 
 // The times as they're exported, or else why the text is refused.
 fn outcome(heading: Str, chosen: TimeUnit, separator: Str = ",") -> Text {
@@ -60,7 +148,7 @@ test "between spaces, a word in brackets belongs to the name before it" {
 expect outcome(each("Time (s) v1 v2", "Recorded for 30 min"), :seconds, separator: " ")
   == "100000.000000 100500.000000"
 
-// The ticket's units, each with all its spellings.
+// Every unit that a heading can give, with all its spellings.
 const spellings: List<(Text, Text)> = [
   ("seconds", "s sec secs second seconds"),
   ("milliseconds", "ms msec msecs millisecond milliseconds"),
