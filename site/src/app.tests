@@ -1,7 +1,7 @@
 import test_tabs { css, open_tab }
-import ./helpers/screen { counts }
-import ./helpers/steps { cut_equally, move_all, select }
-import ./helpers/visits { open_eight_spikes, open_overlap }
+import ./helpers/screen { counts, finding, lower_trough, offers, tiles }
+import ./helpers/steps { cut_equally, exported, move_all, select, set_handle }
+import ./helpers/visits { example_csv, example_text, open_eight_spikes, open_overlap, open_text }
 import ./rules/made_up { Scene }
 
 with test_tabs
@@ -11,6 +11,20 @@ test "the page opens on a half-sorted recording, and its tiles add up to the who
   expect tab.texts(css(".tile .name")) == ["Neuron A", "Neuron B", "Ambiguous", "Unsorted"]
   total = counts(tab).sum()
   expect tab.is_visible("{total.with_commas()} spikes, each counted once")
+}
+
+test "README.md's example runs as it's shown" {
+  set_time_limit(120s)
+  tab = open_text(example_text)
+  tab.click("Add a neuron")
+  expect tiles(tab) == ["Neuron A 4 0 pairs", "Ambiguous 0 fit several", "Unsorted 2 fit none"]
+
+  set_handle(tab, lower_trough, "-140")
+  expect tiles(tab)[0] == "Neuron A 6 2 pairs" and finding(tab)[0] == "Likely a mixture"
+  expect offers(tab)[..2] == ["{lower_trough}, up to −129.9 µV", "Removes 2 spikes and 2 pairs"]
+
+  tab.click("Apply suggestion 1")
+  expect finding(tab)[0] == "Too few spikes to tell" and exported(tab) == example_csv
 }
 
 test "following the page's advice finds all four cells of the opening scene" {

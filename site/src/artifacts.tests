@@ -1,8 +1,8 @@
 // A few huge spikes mustn't squeeze all the others into a few pixels.
 import random
 import test_tabs { BrowserTab, css, open_tab }
-import ./helpers/screen { counts, tiles }
-import ./helpers/steps { exported, paste_spikes, select }
+import ./helpers/screen { caption, counts, lower_trough, tiles }
+import ./helpers/steps { choose, cut_at, exported, paste_spikes, select, set_handle }
 import ./helpers/visits { open_with_plan }
 import ./rules/fixtures { from_to, plan_of }
 
@@ -53,6 +53,29 @@ test "an artifact sets neither axis, but is counted, shown whole and wrapped lik
   expect tab.count(css(".handle")) == 4 and is_inside_plot(tab, css(".handle"))
   select(tab, "Neuron A")
   expect axes(tab) == alone
+}
+
+// The lowest and the highest of the waveforms' labels.
+fn labeled_range(tab: BrowserTab) -> (Text, Text) {
+  shown = tab.texts(css(".scope .up span"))
+  (shown[0], shown[shown.size - 1])
+}
+
+test "the waveforms make room for a pair's artifact, even if it's in the next stretch" {
+  set_time_limit(120s)
+  tab = open_with_a("99.001,0,-5000\n{usual_lines()}")
+  cut_at(tab, "99.001")
+  choose(tab, 2)
+  set_handle(tab, lower_trough, "-5010")
+  expect tiles(tab)[0] == "Neuron A 101 1 pair"
+  choose(tab, 1)
+  expect labeled_range(tab) == ("−200", "0")
+
+  tab.click("Show a pair")
+  expect tab.has_text(css(".inspector"), "Spikes 100 and 1 came 1 ms apart")
+  expect caption(tab).starts_with("Stretch 1 of 2") and labeled_range(tab) == ("−5000", "0")
+  select(tab, "Neuron A")
+  expect labeled_range(tab) == ("−200", "0")
 }
 
 test "the page counts the spikes that are more than three times the usual size" {

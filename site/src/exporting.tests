@@ -1,7 +1,7 @@
 import test_tabs { css }
 import ./helpers/screen { slider, upper_trough }
-import ./helpers/steps { copied, exported }
-import ./helpers/visits { open_overlap }
+import ./helpers/steps { copied, download, exported }
+import ./helpers/visits { example_csv, example_text, open_overlap, open_text }
 
 with test_tabs
 
@@ -33,4 +33,17 @@ test "a neuron is exported under its own letter after an earlier one is deleted"
   tab = open_overlap()
   tab.click("Delete Neuron A")
   expect exported(tab).lines()[1..3] == ["1,0.100000,unsorted", "2,0.100500,B"]
+}
+
+test "filtering the table leaves the file and the clipboard whole" {
+  tab = open_text(example_text)
+  tab.click("Add a neuron")
+  tab.click("Export")
+  tab.click(css("dialog .end button", showing: "Label"))
+  tab.click(css("dialog label", showing: "unsorted"))
+  tab.press("escape")
+  expect tab.texts(css("dialog tbody tr")) == ["unsorted 2 0.101000", "unsorted 5 0.301000"]
+  expect download(tab, "Download all") == example_csv
+  tab.click("Copy all")
+  expect tab.copied() == example_csv
 }

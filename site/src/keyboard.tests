@@ -1,7 +1,8 @@
 // What can be done or found out with a mouse can be with a keyboard too.
 import test_tabs { css, role, wait }
-import ./helpers/screen { counts, lower_trough, slider }
-import ./helpers/visits { open_mixture, open_overlap }
+import ./helpers/screen { counts, lower_trough, slider, tiles }
+import ./helpers/steps { cut_field }
+import ./helpers/visits { example_text, open_mixture, open_overlap, open_text }
 
 with test_tabs
 
@@ -64,4 +65,14 @@ test "every bar of the histogram tells its count" {
   // The bars are one stop for Tab, and not forty.
   tab.press("tab")
   expect tab.is_focused("Apply suggestion 1")
+}
+
+test "N adds a neuron, except in a field, and Ctrl+Z takes it away" {
+  tab = open_text(example_text)
+  tab.press_in(cut_field, "n")
+  expect counts(tab) == [0, 6]
+  tab.press_in("Help", "n")
+  expect tiles(tab)[0] == "Neuron A 4 0 pairs"
+  tab.press("ctrl+z")
+  expect counts(tab) == [0, 6]
 }

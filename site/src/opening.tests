@@ -1,5 +1,5 @@
 import test_tabs { css, open_tab, role }
-import ./helpers/screen { counts }
+import ./helpers/screen { counts, lower_trough, slider, tiles, upper_trough }
 import ./helpers/steps { choose_recording, paste_spikes }
 import ./helpers/visits { open_text, twelve_spikes }
 
@@ -65,4 +65,23 @@ test "whatever the dialog was left with, pasting opens just what was pasted" {
   tab.paste("Spikes", "0.3,5,-50\n0.4,5,-50\n")
   tab.click("Open")
   expect counts(tab) == [0, 2]
+}
+
+test "a text is read in the chosen unit of voltage, and has other neurons in each" {
+  set_time_limit(120s)
+  text = "1,0.005,-0.05\n2,0.005,-0.05"
+  tab = open_tab("/")
+  paste_spikes(tab, text, voltages: "Millivolts")
+  tab.click("Add a neuron")
+  expect counts(tab) == [2, 0, 0]
+  expect [upper_trough, lower_trough].map(name => tab.attribute(slider(name), "aria-valuetext"))
+    == ["−49.0 µV", "−51.0 µV"]
+
+  paste_spikes(tab, text, voltages: "Microvolts")
+  expect tab.texts(css("dialog .alert")) == ["Every voltage is under 2 µV. Is their unit right?"]
+  tab.click("Cancel")
+  paste_spikes(tab, text, voltages: "Volts")
+  expect counts(tab) == [0, 2]
+  paste_spikes(tab, text, voltages: "Millivolts")
+  expect tiles(tab)[0] == "Neuron A 2 0 pairs"
 }

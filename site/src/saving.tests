@@ -1,6 +1,6 @@
 // What outlasts a reload, including what earlier versions saved.
 import test_tabs { BrowserTab, becomes_true, css, open_blank_tab, open_tab }
-import ./helpers/screen { caption, counts, curves, cut_refusal, neuron_count, upper_trough }
+import ./helpers/screen { caption, counts, curves, cut_refusal, neuron_count, tiles, upper_trough }
 import ./helpers/steps { choose_recording, cut_at, cut_equally, exported, labels, set_handle }
 import ./helpers/visits { open_saved_earlier, open_text, open_with_plan, six_spikes, twelve_spikes }
 import ./rules/fixtures { from_to, plan_of, recording_of }
@@ -37,6 +37,25 @@ test "what's undone stays undone after a reload" {
   tab.click("Undo")
   tab.reload()
   expect counts(tab).size == 4
+}
+
+test "each recording keeps its own refractory period, and the order of its neurons" {
+  set_time_limit(120s)
+  tab = open_tab("/")
+  tab.type("Refractory period", "3 ms")
+  expect tiles(tab)[0] == "Neuron A 2,504 71 pairs"
+  choose_recording(tab, "Three clear voices")
+  tab.click("Add a neuron")
+  expect tab.value("Refractory period") == "2000"
+  tab.reload()
+  choose_recording(tab, "Look-alikes")
+  expect tab.value("Refractory period") == "3000"
+
+  tab.click("Delete Neuron A")
+  tab.click("Add a neuron")
+  expect tab.texts(css(".tile .name"))[..2] == ["Neuron B", "Neuron A"]
+  tab.reload()
+  expect tab.texts(css(".tile .name"))[..2] == ["Neuron B", "Neuron A"]
 }
 
 test "Undo can't bring one recording's envelopes into another" {

@@ -1,13 +1,9 @@
-import test_tabs { BrowserTab, css, open_tab }
-import ./helpers/screen {
-  color_at_trough, counts, curves, lower_trough, slider, tiles, upper_trough,
-}
+import test_tabs { css, open_tab }
+import ./helpers/screen { color_at_trough, counts, curves, lower_trough, offers, slider, tiles, upper_trough }
 import ./helpers/steps { choose, cut_at, labels, move_all, remove_cut, select, set_handle }
 import ./helpers/visits { open_eight_spikes, open_mixture, open_overlap }
 
 with test_tabs
-
-fn offers(tab: BrowserTab) -> List<Text> { tab.texts(css(".suggestions li :is(p, small)")) }
 
 fn numbers_in(text: Str) -> List<Int> {
   text.replace(",", "").words().list().filter_map(word => word.to_int())

@@ -27,6 +27,9 @@ pub fn finding(tab: BrowserTab) -> List<Text> {
   tab.texts(css(".timing :is(.badge, strong, small)"))
 }
 
+// The lines of each suggestion, one after another.
+pub fn offers(tab: BrowserTab) -> List<Text> { tab.texts(css(".suggestions li :is(p, small)")) }
+
 // What the waveforms say about the chosen stretch.
 pub fn caption(tab: BrowserTab) -> Text { tab.texts(css(".stretch"))[0] }
 

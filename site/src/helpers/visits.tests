@@ -105,3 +105,26 @@ pub fn open_eight_spikes() -> BrowserTab {
   text = "0,0,-100\n1,0,-100\n2,0,-130\n4.9995,0,-100\n5.0005,0,-130\n6,0,-100\n7,0,-100\n10,0,-100"
   open_with_plan(text, plan_of([from_to(-140, -90)]))
 }
+
+// README.md's example. Spikes 2 and 5 are deeper, and each comes 1 ms after a shallow one.
+pub const example_text = """
+  time_s,v1,v2
+  0.1,0,-100
+  0.101,0,-130
+  0.2,0,-100
+  0.3,0,-100
+  0.301,0,-130
+  0.4,0,-100
+  """
+
+// Its export, once neuron A has the shallow spikes.
+pub const example_csv = """
+  spike,time_s,label
+  1,0.100000,A
+  2,0.101000,unsorted
+  3,0.200000,A
+  4,0.300000,A
+  5,0.301000,unsorted
+  6,0.400000,A
+
+  """

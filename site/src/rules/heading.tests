@@ -90,6 +90,24 @@ test "a text with a heading is accepted just when its times would be read rightl
   }
 }
 
+const two_spikes = "100,5,-50\n101,5,-50"
+
+test "a name may give a unit without naming the time, and then numbers can't head the voltages" {
+  format = Format { time_unit: :milliseconds }
+  for heading in ["t_ms,0,1", "ms,0,1", "t.ms,v1,v2", "msec,v1,v2"] {
+    expect seconds(rows("{heading}\n{two_spikes}", format: format)[0].1) == "0.100000"
+  }
+
+  for name in ["t.ms", "msec"] {
+    expect refusal("{name},0,1\n{two_spikes}", format: format) == "Line 1: “{name}” isn't a number."
+  }
+}
+
+test "a title whose first word names the time is taken for a heading, unless it's a comment" {
+  expect refusal("Sample rate 30000 Hz\n{two_spikes}") == says("Sample", "samples") + choose_it
+  expect rows("{each("# Sample rate 30000 Hz", "Rat 4 at 30000 Hz")}\n{two_spikes}").size == 2
+}
+
 // The times as they're exported, or else why the text is refused.
 fn outcome(heading: Str, chosen: TimeUnit, separator: Str = ",") -> Text {
   text = "{heading}\n" + "100000,5,-50\n100500,5,-50".replace(",", separator)

@@ -48,6 +48,21 @@ test "a bad line refuses the whole text, and is named" {
 
 const comment_advice = "If the line isn't a spike, a space after the # makes it a comment."
 
+test "a text that has several faults is refused for one at a time, in a set order" {
+  expect refusal("time_ms,a,b\n1,0.5,0.5\n#x,#x,#x\n2,x,0.5") == "Line 4: “x” isn't a number."
+  expect refusal("time_ms,a,b\n1,0.5,0.5\n#x,#x,#x\n2,0.5,0.5")
+    == "Line 3: “#x” isn't a number. {comment_advice}"
+  expect refusal("time_ms,a,b\n1,0.5,0.5\n2,0.5,0.5")
+    .starts_with("Line 1: “time_ms” says that the times are in milliseconds.")
+  expect refusal("time_s,a,b\n1,0.5,0.5\n2,0.5,0.5")
+    == "Every voltage is under 2 µV. Is their unit right?"
+}
+
+test "a line that has several faults is refused for the first" {
+  expect refusal("1e30,x,5") == "Line 1: “1e30” is too large to be a time."
+  expect refusal("1,1e300,x") == "Line 1: “1e300” is more than a volt."
+}
+
 fn not_a_number(cell: Str) -> Text {
   if cell.starts_with("#") {
     "“{cell}” isn't a number. {comment_advice}"

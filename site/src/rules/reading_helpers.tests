@@ -8,8 +8,8 @@ pub fn rows(text: Str, format: Format = Format {}) -> List<(Int, Time, List<Leve
     .map(spike => (spike.number, spike.time, spike.samples))
 }
 
-pub fn refusal(text: Str) -> Text {
-  _ = read_recording(text, Format {}) catch e { return e.reason }
+pub fn refusal(text: Str, format: Format = Format {}) -> Text {
+  _ = read_recording(text, format) catch e { return e.reason }
   "accepted"
 }
 
