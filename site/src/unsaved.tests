@@ -5,8 +5,8 @@ import test_tabs { BrowserTab, becomes_true, css, open_tab, wait }
 import ./helpers/screen { caption, counts, neuron_count }
 import ./helpers/steps { choose_recording, cut_equally, paste_spikes }
 import ./helpers/visits { id_of, twelve_spikes }
+import ./rules/saved { Saved }
 import ./rules/subject { Pasted }
-import ./state/shelf { Saved }
 
 with test_tabs
 

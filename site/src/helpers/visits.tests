@@ -6,9 +6,9 @@ import ../rules/envelope { Bounds, Envelope }
 import ../rules/fixtures { from_to, plan_of }
 import ../rules/plan { Plan }
 import ../rules/reading { Format, TimeUnit }
+import ../rules/saved { Saved }
 import ../rules/subject { Pasted, from_pasted }
 import ../rules/units { Level }
-import ../state/shelf { Saved }
 import ./steps { paste_spikes }
 
 pub fn open_text(text: Str) -> BrowserTab {
@@ -22,8 +22,8 @@ pub fn id_of(text: Str) -> Text {
   from_pasted(Pasted { title: "", text, format: Format {} }).id
 }
 
-pub fn open_with_plan(text: Str, saved: Plan) -> BrowserTab {
-  plans = Map.of([id_of(text)], id => (id, saved))
+pub fn open_with_plan(text: Str, plan: Plan) -> BrowserTab {
+  plans = Map.of([id_of(text)], id => (id, plan))
   tab = open_blank_tab()
   tab.store(:local, "sorting", json.encode(Saved { plans }))
   tab.visit("/")

@@ -1,6 +1,5 @@
 import json
 import random
-import ../state/shelf { Saved }
 import ./envelope { Bounds }
 import ./fixtures { envelopes_in, flat, plan_in_stretches }
 
@@ -39,15 +38,6 @@ test "a saved plan isn't read if two neurons share a letter, or its curves cross
   expect json.try_decode<Plan>(saved) == plan
   expect json.try_decode<Plan>(saved.replace(`"b"`, `"a"`)) is none
   expect json.try_decode<Plan>(saved.replace(`"lower":2`, `"lower":4`)) is none
-}
-
-test "a plan that was saved before there were cuts is read as one stretch" {
-  envelope = `{"bounds":[{"lower":2,"upper":3},{"lower":2,"upper":3}]}`
-  neuron = `{"letter":"c","peak":1,"envelope":` + envelope + `}`
-  saved = `{"plans":{"clear":{"refractory":1500,"neurons":[` + neuron + `]}}}`
-  plan = json.decode<Saved>(saved).plans["clear"]
-  expect plan.neurons == [Neuron { letter: :c, peak: 1, envelopes: [flat(2, 3)] }]
-  expect plan.cuts == Cuts() and plan.refractory == 1500
 }
 
 test "a saved plan isn't read if a stretch has no curves" {

@@ -31,20 +31,29 @@ pub fn from_scene(scene: Scene) -> Subject {
   Subject { id: scene.name, title: scene.title, recording, truth, first_plan }
 }
 
+// It's none if the id is a text's.
+pub fn scene_with(id: Str) -> Scene? { Scene.from_name(id) }
+
 // A person's own spikes, as they were given. `kept_at` is in milliseconds from 1970.
 pub data Pasted { title: Text, text: Text, format: Format, kept_at: Int = 0 }
 pub Pasted is Json { is_saved = true }
 
-// This much of an id is known even if the text can't be read.
-pub fn Pasted.id_ending(self) -> Text {
+// Tells a text, with its units and its rate, from any other. It's the end of the text's id, and is
+// known even if the text can't be read. Plans are saved under ids, so their spelling can't change.
+pub type Fingerprint { ending: Text }
+
+pub fn Pasted.fingerprint(self) -> Fingerprint {
   Format { time_unit, voltage_unit, sample_rate } = @format
-  " {fnv.hash_32(@text)} {time_unit.name} {voltage_unit.name} {sample_rate}"
+  Fingerprint { ending: " {fnv.hash_32(@text)} {time_unit.name} {voltage_unit.name} {sample_rate}" }
 }
+
+// Whether the recording that has this id was read from that text.
+pub fn Fingerprint.matches(self, id: Str) -> Bool { id.ends_with(@ending) }
 
 pub fn from_pasted(pasted: Pasted) -> Subject fails Unreadable {
   Reading { recording, layout } = read_recording(pasted.text, pasted.format)
   Subject {
-    id: "{recording.spikes.size}x{recording.sample_count}{pasted.id_ending()}",
+    id: "{recording.spikes.size}x{recording.sample_count}{pasted.fingerprint().ending}",
     title: pasted.title,
     recording,
     truth: none,

@@ -45,5 +45,5 @@ test "a whole rate is in an id as it always was, so saved envelopes are still fo
   rate: WholeRate,
 ) {
   pasted = Pasted { title: "", text: "", format: Format { sample_rate: F64(rate) } }
-  expect pasted.id_ending().ends_with(" microvolts {rate}")
+  expect pasted.fingerprint().ending.ends_with(" microvolts {rate}")
 }

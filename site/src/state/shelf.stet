@@ -1,73 +1,20 @@
 // What the browser keeps between visits: each recording's plan, and the spikes that were last
 // pasted.
-import json { Json }
+import json
 import storage
 import widgets/toasts
 import ../rules/made_up { Scene }
 import ../rules/plan { Plan }
-import ../rules/subject { Pasted, Subject, from_pasted }
+import ../rules/saved { Saved, time_after }
+import ../rules/subject { Pasted, Subject, from_pasted, scene_with }
 import ./bench
-
-// Recordings are known by their ids. The times, in milliseconds from 1970, tell which of two tabs
-// made the later change.
-pub data Saved {
-  last_opened: Text = "",
-  opened_at: Int = 0,
-  plans: Map<Text, Plan> = Map(),
-  changed_at: Map<Text, Int> = Map(),
-}
-
-pub Saved is Json { is_saved = true }
-
-fn Saved.time_of(self, id: Str) -> Int { @changed_at.get(id) else 0 }
-
-fn Saved.is_behind(self, changes: Saved) -> Bool {
-  @opened_at < changes.opened_at or changes.plans.any((id, _) => @time_of(id) < changes.time_of(id))
-}
-
-// It has the plan and the time that `source` has for this recording.
-spec fn Saved.agrees_with(self, source: Saved, id: Text) -> Bool {
-  @plans.get(id) == source.plans.get(id) and @time_of(id) == source.time_of(id)
-}
-
-fn Saved.merge(edit self, changes: Saved) {
-  spec before = old self
-
-  // Each recording gets the later of its two plans, and one that wasn't changed keeps its own.
-  claim every id: Text {
-    is_later = changes.plans.has(id) and before.time_of(id) < changes.time_of(id)
-    if is_later { @agrees_with(changes, id) } else { @agrees_with(before, id) }
-  }
-
-  // So a tab that has saved has nothing more to save.
-  claim not @is_behind(changes)
-
-  for id, changed in changes.plans {
-    invariant every other: Text {
-      is_done = changes.plans.has(other) and not _rest.has(other)
-      if is_done and before.time_of(other) < changes.time_of(other) {
-        @agrees_with(changes, other)
-      } else {
-        @agrees_with(before, other)
-      }
-    }
-
-    if @time_of(id) < changes.time_of(id) {
-      @plans[id] = changed
-      @changed_at[id] = changes.time_of(id)
-    }
-  }
-
-  if @opened_at < changes.opened_at {
-    (@last_opened, @opened_at) = (changes.last_opened, changes.opened_at)
-  }
-}
 
 const slot_key = "sorting"
 const records_name = "pasted"
 const latest = "latest"
 
-live saved = storage.slot(slot_key, Saved {}, shows_notice: false, on.outside_change: catch_up())
+live saved =
+  storage.slot(slot_key, Saved {}, shows_notice: false, on.outside_change: catch_up())
 
 // The slot says nothing of other tabs once a save has failed.
 live other_tabs = storage.watch("", on.outside_change: if @saved.has_failed { catch_up() })
@@ -97,22 +44,13 @@ task restore {
   @is_restoring = false
 }
 
-pub fn last_scene() -> Scene? { Scene.from_name(@saved.value.last_opened) }
+pub fn last_scene() -> Scene? { scene_with(@saved.value.last_opened) }
 
-pub fn plan_for(wanted: Subject) -> Plan {
-  if @saved.value.plans.get(wanted.id) is some(kept) and kept.suits(wanted.recording) {
-    return kept.within(wanted.recording)
-  }
-
-  wanted.first_plan
-}
-
-// The time of a change that follows one at `earlier`, even if the clock has been set back.
-fn time_after(earlier: Int) -> Int { max(Clock.now().ms(), earlier + 1) }
+pub fn plan_for(wanted: Subject) -> Plan { @saved.value.plan_for(wanted) }
 
 pub fn keep_plan(id: Str, changed: Plan) {
   @own_changes.plans[id] = changed
-  @own_changes.changed_at[id] = time_after(@saved.value.time_of(id))
+  @own_changes.changed_at[id] = time_after(@saved.value.time_of(id), Clock.now())
   save()
   retry_text()
 }
@@ -120,7 +58,7 @@ pub fn keep_plan(id: Str, changed: Plan) {
 pub fn note_opened(id: Str) {
   if id != @saved.value.last_opened {
     @own_changes.last_opened = id
-    @own_changes.opened_at = time_after(@saved.value.opened_at)
+    @own_changes.opened_at = time_after(@saved.value.opened_at, Clock.now())
   }
 
   save()
@@ -149,21 +87,10 @@ fn read_stored() -> Saved? {
 
 // Another tab may have changed the open recording, made room, or written over a save of this one's.
 fn catch_up() {
-  // With no times, it's been cleared or an older version has saved it, which isn't to be undone.
-  has_no_times = @saved.value.opened_at == 0 and @saved.value.changed_at.is_empty()
-  if has_no_times and not @saved.has_failed { @own_changes = Saved {} }
+  // Neither clearing the site's data nor an older version's save is to be undone.
+  if @saved.value.has_no_times() and not @saved.has_failed { @own_changes = Saved {} }
   if @saved.has_failed or @saved.value.is_behind(@own_changes) { save() }
   bench.adopt(plan_for(bench.opened))
-}
-
-// The envelopes that were drawn for this text, even if it can't be read now.
-fn plan_made_for(pasted: Pasted) -> Plan? {
-  ending = pasted.id_ending()
-  for id, made in @saved.value.plans {
-    if id.ends_with(ending) and not made.neurons.is_empty() { return made }
-  }
-
-  none
 }
 
 // A kept text that an earlier version of the page accepted, and that this one doesn't.
@@ -173,9 +100,9 @@ pub fn find_refused() -> Refused? {
   pasted = try @kept_text
 
   // A large text takes seconds to read, and the one that's open is known to be good.
-  if bench.opened.id.ends_with(pasted.id_ending()) { return none }
+  if pasted.fingerprint().matches(bench.opened.id) { return none }
   _ = from_pasted(pasted) catch e {
-    return Refused { pasted, reason: e.reason, plan: plan_made_for(pasted) }
+    return Refused { pasted, reason: e.reason, plan: @saved.value.plan_made_for(pasted.fingerprint()) }
   }
 
   none
@@ -184,7 +111,7 @@ pub fn find_refused() -> Refused? {
 // This drops the text that was kept. If that's a refused one, its owner has to be asked first.
 pub fn keep_pasted(take pasted: Pasted) {
   @is_text_outdated = false
-  @own_spikes.set(latest, Pasted { ..pasted, kept_at: time_after(@kept_text?.kept_at else 0) })
+  @own_spikes.set(latest, Pasted { ..pasted, kept_at: time_after(@kept_text?.kept_at else 0, Clock.now()) })
 }
 
 action retry_text() {
@@ -195,7 +122,7 @@ action retry_text() {
   waiting = @kept_text else return
   @is_text_outdated = stored is some(other)
     and other.kept_at > waiting.kept_at
-    and other.id_ending() != waiting.id_ending()
+    and other.fingerprint() != waiting.fingerprint()
   if not @is_text_outdated { @own_spikes.set(latest, waiting) }
 }
 
@@ -208,7 +135,7 @@ fn read_stored_text() -> Pasted? {
 pub fn reopen_pasted() {
   pasted = @kept_text else return
   kept = from_pasted(pasted) catch e {
-    advice = if plan_made_for(pasted) is none {
+    advice = if @saved.value.plan_made_for(pasted.fingerprint()) is none {
       ""
     } else {
       " Open the corrected text next to keep your envelopes."

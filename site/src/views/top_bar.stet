@@ -2,7 +2,7 @@
 import icons { Icon }
 import widgets/menus
 import ../rules/made_up { Scene }
-import ../rules/subject { from_scene }
+import ../rules/subject { from_scene, scene_with }
 import ../state/bench
 import ../state/shelf
 import ./export_dialog { ExportDialog }
@@ -77,7 +77,7 @@ view RecordingMenu() {
     }
     for scene in Scene.all {
       <menus.RadioItem
-        checked={bench.opened.id == scene.name}
+        checked={scene_with(bench.opened.id) == scene}
         on.click={bench.open(from_scene(scene))}
       >
         <span class="choice"><span>{scene.title}</span><small>{scene.summary}</small></span>
