@@ -1,6 +1,11 @@
 import test_tabs { BrowserTab, becomes_true, css }
-import ./helpers/screen { caption, color_at_trough, cut_refusal, from_top, lower_trough, tiles, upper_trough }
-import ./helpers/steps { choose, click_scope, cut_at, cut_equally, cut_field, labels, paste_spikes, remove_cut, select, set_handle }
+import ./helpers/screen {
+  caption, color_at_trough, cut_refusal, from_top, lower_trough, tiles, upper_trough,
+}
+import ./helpers/steps {
+  choose, click_scope, cut_at, cut_equally, cut_field, labels, paste_spikes, remove_cut, select,
+  set_handle,
+}
 import ./helpers/visits { open_mixture, open_six_spikes }
 
 with test_tabs

@@ -5,7 +5,7 @@ import ./helpers/screen { counts, curves }
 import ./helpers/steps { choose_recording, download, paste_spikes }
 import ./helpers/visits { open_saved_earlier, open_text, twelve_spikes }
 import ./rules/reading { Format }
-import ./rules/subject { Pasted }
+import ./rules/subject { OwnText }
 
 with test_tabs
 
@@ -109,8 +109,8 @@ test "a text's own envelopes are only replaced after a warning, and Undo brings 
   expect own_curves != old_curves
 
   // A tab that still has the earlier version keeps Rat 4 again.
-  pasted = Pasted { title: "Rat 4", text: rat_4, format: Format {} }
-  tab.store_file("pasted/latest", json.encode(pasted).bytes)
+  own_text = OwnText { title: "Rat 4", text: rat_4, format: Format {} }
+  tab.store_file("pasted/latest", json.encode(own_text).bytes)
   wait(1s)
   paste_spikes(tab, unrelated)
   expect tab.has_text(css(".question"), "They would replace those that the new text already has.")

@@ -1,5 +1,7 @@
 import test_tabs { css, open_tab }
-import ./helpers/screen { color_at_trough, counts, curves, lower_trough, offers, slider, tiles, upper_trough }
+import ./helpers/screen {
+  color_at_trough, counts, curves, lower_trough, offers, slider, tiles, upper_trough,
+}
 import ./helpers/steps { choose, cut_at, labels, move_all, remove_cut, select, set_handle }
 import ./helpers/visits { open_eight_spikes, open_mixture, open_overlap }
 

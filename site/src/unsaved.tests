@@ -6,7 +6,7 @@ import ./helpers/screen { caption, counts, neuron_count }
 import ./helpers/steps { choose_recording, cut_equally, paste_spikes }
 import ./helpers/visits { id_of, twelve_spikes }
 import ./rules/saved { Saved }
-import ./rules/subject { Pasted }
+import ./rules/subject { OwnText }
 
 with test_tabs
 
@@ -156,7 +156,7 @@ fn saved_period(tab: BrowserTab, id: Str) -> Int? {
 }
 
 fn saved_text(tab: BrowserTab) -> Text? {
-  json.decode<Pasted>((try tab.stored_file("pasted/latest")).body).text
+  json.decode<OwnText>((try tab.stored_file("pasted/latest")).body).text
 }
 
 // Each of the texts has a neuron, and the last of them is open.

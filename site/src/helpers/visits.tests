@@ -7,7 +7,7 @@ import ../rules/fixtures { from_to, plan_of }
 import ../rules/plan { Plan }
 import ../rules/reading { Format, TimeUnit }
 import ../rules/saved { Saved }
-import ../rules/subject { Pasted, from_pasted }
+import ../rules/subject { OwnText, from_own_text }
 import ../rules/units { Level }
 import ./steps { paste_spikes }
 
@@ -19,7 +19,7 @@ pub fn open_text(text: Str) -> BrowserTab {
 
 // What a text's plan is saved under, if it's opened with the usual units and rate.
 pub fn id_of(text: Str) -> Text {
-  from_pasted(Pasted { title: "", text, format: Format {} }).id
+  from_own_text(OwnText { title: "", text, format: Format {} }).id
 }
 
 pub fn open_with_plan(text: Str, plan: Plan) -> BrowserTab {
@@ -52,10 +52,10 @@ pub fn open_saved_earlier(
   }
 
   format = `{"time_unit":"` + unit.name + `","voltage_unit":"microvolts","sample_rate":30000}`
-  pasted = `{"title":"Rat 4","text":` + json.encode(Text(text)) + `,"format":` + format + `}`
+  own_text = `{"title":"Rat 4","text":` + json.encode(Text(text)) + `,"format":` + format + `}`
   tab = open_tab("/")
   tab.store(:local, "sorting", `{"last_opened":"` + id + `","plans":` + plans + `}`)
-  tab.store_file("pasted/latest", pasted.bytes)
+  tab.store_file("pasted/latest", own_text.bytes)
   tab.reload()
   tab
 }

@@ -7,7 +7,7 @@ import ./plan { Plan }
 import ./reading { Format, Reading, Unreadable, read_recording }
 import ./recording { Recording }
 
-// `id` differs between recordings. Only a made-up one has a `truth`, and only a pasted one has a
+// `id` differs between recordings. Only a made-up one has a `truth`, and only a text's has a
 // `notice`, about the lines that were skipped.
 pub data Subject {
   id: Text,
@@ -34,15 +34,15 @@ pub fn from_scene(scene: Scene) -> Subject {
 // It's none if the id is a text's.
 pub fn scene_with(id: Str) -> Scene? { Scene.from_name(id) }
 
-// A person's own spikes, as they were given. `kept_at` is in milliseconds from 1970.
-pub data Pasted { title: Text, text: Text, format: Format, kept_at: Int = 0 }
-pub Pasted is Json { is_saved = true }
+// A person's own text, as it was given. `kept_at` is in milliseconds from 1970.
+pub data OwnText { title: Text, text: Text, format: Format, kept_at: Int = 0 }
+pub OwnText is Json { is_saved = true }
 
 // Tells a text, with its units and its rate, from any other. It's the end of the text's id, and is
 // known even if the text can't be read. Plans are saved under ids, so their spelling can't change.
 pub type Fingerprint { ending: Text }
 
-pub fn Pasted.fingerprint(self) -> Fingerprint {
+pub fn OwnText.fingerprint(self) -> Fingerprint {
   Format { time_unit, voltage_unit, sample_rate } = @format
   Fingerprint { ending: " {fnv.hash_32(@text)} {time_unit.name} {voltage_unit.name} {sample_rate}" }
 }
@@ -50,11 +50,11 @@ pub fn Pasted.fingerprint(self) -> Fingerprint {
 // Whether the recording that has this id was read from that text.
 pub fn Fingerprint.matches(self, id: Str) -> Bool { id.ends_with(@ending) }
 
-pub fn from_pasted(pasted: Pasted) -> Subject fails Unreadable {
-  Reading { recording, layout } = read_recording(pasted.text, pasted.format)
+pub fn from_own_text(own_text: OwnText) -> Subject fails Unreadable {
+  Reading { recording, layout } = read_recording(own_text.text, own_text.format)
   Subject {
-    id: "{recording.spikes.size}x{recording.sample_count}{pasted.fingerprint().ending}",
-    title: pasted.title,
+    id: "{recording.spikes.size}x{recording.sample_count}{own_text.fingerprint().ending}",
+    title: own_text.title,
     recording,
     truth: none,
     first_plan: Plan(),

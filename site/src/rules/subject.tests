@@ -44,6 +44,6 @@ type WholeRate = Int where 1000 <= it <= 1_000_000
 test "a whole rate is in an id as it always was, so saved envelopes are still found" (
   rate: WholeRate,
 ) {
-  pasted = Pasted { title: "", text: "", format: Format { sample_rate: F64(rate) } }
-  expect pasted.fingerprint().ending.ends_with(" microvolts {rate}")
+  own_text = OwnText { title: "", text: "", format: Format { sample_rate: F64(rate) } }
+  expect own_text.fingerprint().ending.ends_with(" microvolts {rate}")
 }

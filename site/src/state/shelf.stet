@@ -1,20 +1,19 @@
-// What the browser keeps between visits: each recording's plan, and the spikes that were last
-// pasted.
+// What the browser keeps between visits: each recording's plan, and the last text of a person's
+// own.
 import json
 import storage
 import widgets/toasts
 import ../rules/made_up { Scene }
 import ../rules/plan { Plan }
 import ../rules/saved { Saved, time_after }
-import ../rules/subject { Pasted, Subject, from_pasted, scene_with }
+import ../rules/subject { OwnText, Subject, from_own_text, scene_with }
 import ./bench
 
 const slot_key = "sorting"
 const records_name = "pasted"
 const latest = "latest"
 
-live saved =
-  storage.slot(slot_key, Saved {}, shows_notice: false, on.outside_change: catch_up())
+live saved = storage.slot(slot_key, Saved {}, shows_notice: false, on.outside_change: catch_up())
 
 // The slot says nothing of other tabs once a save has failed.
 live other_tabs = storage.watch("", on.outside_change: if @saved.has_failed { catch_up() })
@@ -23,24 +22,24 @@ live other_tabs = storage.watch("", on.outside_change: if @saved.has_failed { ca
 // another tab that saves at the same moment can write over a change, which is then saved again.
 var own_changes = Saved {}
 
-// Pasted spikes can be far too large for a slot.
-live own_spikes = storage.records<Pasted>(records_name, shows_notice: false)
-pub live kept_text: Pasted? = @own_spikes.all.get(latest)
-pub live is_loading = @own_spikes.is_loading
+// A person's own text can be far too large for a slot.
+live records = storage.records<OwnText>(records_name, shows_notice: false)
+pub live own_text: OwnText? = @records.all.get(latest)
+pub live is_loading = @records.is_loading
 
 // Another tab has saved a later text than the one that's waiting here, and only one can be kept.
 pub var is_text_outdated = false
 
 // The page has to say so for as long as this is true. Storage's own notice can be dismissed.
-pub live has_unsaved = @saved.has_failed or @own_spikes.has_failed
+pub live has_unsaved = @saved.has_failed or @records.has_failed
 
-// This is true while the page waits for the pasted spikes that were open last time.
+// This is true while the page waits for the person's own text that was open last time.
 pub var is_restoring = not @saved.value.last_opened.is_empty() and last_scene() is none
 
 task restore {
   if not @is_restoring { return }
   await until not @is_loading
-  reopen_pasted()
+  reopen_own_text()
   @is_restoring = false
 }
 
@@ -94,48 +93,55 @@ fn catch_up() {
 }
 
 // A kept text that an earlier version of the page accepted, and that this one doesn't.
-pub data Refused { pasted: Pasted, reason: Text, plan: Plan? }
+pub data Refused { own_text: OwnText, reason: Text, plan: Plan? }
 
 pub fn find_refused() -> Refused? {
-  pasted = try @kept_text
+  kept = try @own_text
 
   // A large text takes seconds to read, and the one that's open is known to be good.
-  if pasted.fingerprint().matches(bench.opened.id) { return none }
-  _ = from_pasted(pasted) catch e {
-    return Refused { pasted, reason: e.reason, plan: @saved.value.plan_made_for(pasted.fingerprint()) }
+  if kept.fingerprint().matches(bench.opened.id) { return none }
+  _ = from_own_text(kept) catch e {
+    return Refused {
+      own_text: kept,
+      reason: e.reason,
+      plan: @saved.value.plan_made_for(kept.fingerprint()),
+    }
   }
 
   none
 }
 
 // This drops the text that was kept. If that's a refused one, its owner has to be asked first.
-pub fn keep_pasted(take pasted: Pasted) {
+pub fn keep_own_text(take own_text: OwnText) {
   @is_text_outdated = false
-  @own_spikes.set(latest, Pasted { ..pasted, kept_at: time_after(@kept_text?.kept_at else 0, Clock.now()) })
+  @records.set(latest, OwnText {
+    ..own_text,
+    kept_at: time_after(@own_text?.kept_at else 0, Clock.now()),
+  })
 }
 
 action retry_text() {
   restart if running
 
-  if not @own_spikes.has_failed { return }
+  if not @records.has_failed { return }
   stored = await read_stored_text()
-  waiting = @kept_text else return
+  waiting = @own_text else return
   @is_text_outdated = stored is some(other)
     and other.kept_at > waiting.kept_at
     and other.fingerprint() != waiting.fingerprint()
-  if not @is_text_outdated { @own_spikes.set(latest, waiting) }
+  if not @is_text_outdated { @records.set(latest, waiting) }
 }
 
-// While a text is waiting, `own_spikes` shows it in place of the one that's stored.
-fn read_stored_text() -> Pasted? {
+// While a text is waiting, `records` shows it in place of the one that's stored.
+fn read_stored_text() -> OwnText? {
   :found(file) = await Storage.get_file("{records_name}/{latest}") else return none
-  json.try_decode<Pasted>(try await Files.read_text(file))
+  json.try_decode<OwnText>(try await Files.read_text(file))
 }
 
-pub fn reopen_pasted() {
-  pasted = @kept_text else return
-  kept = from_pasted(pasted) catch e {
-    advice = if @saved.value.plan_made_for(pasted.fingerprint()) is none {
+pub fn reopen_own_text() {
+  kept = @own_text else return
+  reopened = from_own_text(kept) catch e {
+    advice = if @saved.value.plan_made_for(kept.fingerprint()) is none {
       ""
     } else {
       " Open the corrected text next to keep your envelopes."
@@ -149,5 +155,5 @@ pub fn reopen_pasted() {
     return
   }
 
-  bench.open(kept)
+  bench.open(reopened)
 }

@@ -6,7 +6,7 @@ import widgets/toasts
 import ../rules/plan { Plan }
 import ../rules/reading { Format, TimeUnit, VoltageUnit }
 import ../rules/recording { SampleRate }
-import ../rules/subject { Pasted, Subject, from_pasted }
+import ../rules/subject { OwnText, Subject, from_own_text }
 import ../state/bench
 import ../state/shelf { Refused }
 import ./refused_dialog { RefusedDialog }
@@ -24,7 +24,7 @@ pub view PasteDialog(on.close) {
   var problem = ""
 
   // A text that's ready to open, and the refused one that it would replace.
-  var waiting: (Pasted, Subject, Refused)? = none
+  var waiting: (OwnText, Subject, Refused)? = none
 
   action choose(files: List<File>) {
     restart if running
@@ -47,25 +47,25 @@ pub view PasteDialog(on.close) {
     }
 
     (title, text) = @file else ("Pasted spikes", @typed)
-    pasted = Pasted { title, text, format }
-    next = from_pasted(pasted) catch e {
+    own_text = OwnText { title, text, format }
+    next = from_own_text(own_text) catch e {
       @problem = e.reason
       return
     }
 
     if shelf.find_refused() is some(refused) {
-      @waiting = (pasted, next, refused)
+      @waiting = (own_text, next, refused)
     } else {
-      open(pasted, next, none)
+      open(own_text, next, none)
     }
   }
 
-  fn open(pasted: Pasted, next: Subject, inherited: Plan?) {
+  fn open(own_text: OwnText, next: Subject, inherited: Plan?) {
     toasts.show(
       "Opened {next.recording.spikes.size.with_noun("spike", "spikes")} of {next.recording.sample_count} samples."
     )
     if next.notice is some(notice) { toasts.show(notice, duration: 10s) }
-    shelf.keep_pasted(pasted)
+    shelf.keep_own_text(own_text)
     bench.open(next)
     if inherited is some(made) { bench.change(plan => plan = made.within(next.recording)) }
     on.close()
@@ -110,11 +110,11 @@ pub view PasteDialog(on.close) {
       </footer>
     </form>
   </dialog.Dialog>
-  if @waiting is some((pasted, next, refused)) {
+  if @waiting is some((own_text, next, refused)) {
     <RefusedDialog
       refused={refused}
       next={next}
-      on.answer={open(pasted, next, value)}
+      on.answer={open(own_text, next, value)}
       on.close={@waiting = none}
     />
   }

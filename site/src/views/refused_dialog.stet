@@ -2,16 +2,16 @@
 import icons { Icon }
 import widgets/dialog
 import ../rules/plan { Plan }
-import ../rules/subject { Pasted, Subject }
+import ../rules/subject { OwnText, Subject }
 import ../state/shelf { Refused }
 
-pub fn download(pasted: Pasted) {
-  Files.download(Files.from_bytes(pasted.title, "text/plain", pasted.text.bytes))
+pub fn download(own_text: OwnText) {
+  Files.download(Files.from_bytes(own_text.title, "text/plain", own_text.text.bytes))
 }
 
 // `on.answer` has the plan to open `next` with, if the refused text's is to be used.
 pub view RefusedDialog(refused: Refused, next: Subject, on.answer: Plan?, on.close) {
-  live name = "“{refused.pasted.title}”"
+  live name = "“{refused.own_text.title}”"
   live is_usable = refused.plan?.suits(next.recording) else false
   live question = if @is_usable { "Use the envelopes of {@name}?" } else { "Give up {@name}?" }
 
@@ -34,7 +34,7 @@ pub view RefusedDialog(refused: Refused, next: Subject, on.answer: Plan?, on.clo
       }
       <p>"Opening the new text drops the saved one, so download that first if you need it."</p>
       <div>
-        <button on.click={download(refused.pasted)}>
+        <button on.click={download(refused.own_text)}>
           <Icon name={icons.download}/>"Download the saved text"
         </button>
       </div>

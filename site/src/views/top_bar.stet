@@ -83,8 +83,8 @@ view RecordingMenu() {
         <span class="choice"><span>{scene.title}</span><small>{scene.summary}</small></span>
       </menus.RadioItem>
     }
-    if shelf.kept_text is some(kept) {
-      <menus.RadioItem checked={bench.opened.truth is none} on.click={shelf.reopen_pasted()}>
+    if shelf.own_text is some(kept) {
+      <menus.RadioItem checked={bench.opened.truth is none} on.click={shelf.reopen_own_text()}>
         <span class="choice">
           <span class="title">{kept.title}</span>
           <small>"The last of your own that you opened"</small>
