@@ -3,7 +3,7 @@ import widgets/toasts
 import widgets/tooltips
 import ./state/bench
 import ./state/commands
-import ./state/shelf
+import ./state/reopening
 import ./views/ledger { Ledger }
 import ./views/plot { Inked }
 import ./views/save_warning { SaveWarning }
@@ -17,7 +17,7 @@ view Page() {
   <div class="dark page" on.keydown={commands.hear(event)}>
     <TopBar/>
     <SaveWarning/>
-    if shelf.is_restoring { <p class="empty">"Opening your spikes…"</p> } else { <Workspace/> }
+    if reopening.is_restoring { <p class="empty">"Opening your spikes…"</p> } else { <Workspace/> }
     <toasts.ToastList/>
     <tooltips.Tooltips/>
   </div>

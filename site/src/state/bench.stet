@@ -5,9 +5,10 @@ import ../rules/handle { Handle }
 import ../rules/pairs { count_pairs }
 import ../rules/plan { Extent, Group, Neuron, Plan }
 import ../rules/sorting { Label, Sorting }
-import ../rules/subject { Subject, from_scene }
+import ../rules/subject { Subject, from_scene, scene_with }
 import ../rules/units { Level, Time, max_time }
-import ./shelf
+import ./plan_shelf { plan_shelf }
+import ./text_shelf
 
 // What's being looked at closely. A spike is known by its position in the recording.
 pub type Inspected = nothing | spike(Size) | pair(Size, Size) | handle(Handle)
@@ -18,10 +19,12 @@ pub data Drag { handle: Handle, level: Level }
 // What the page says about the last thing that was tried, until the plan next changes.
 pub type Notice = refusal(Text) | followed(done: Text, warnings: List<Text>)
 
-pub var opened = from_scene(shelf.last_scene() else :look_alikes)
+pub live plans = plan_shelf(on.outside_change: adopt_saved_plan())
+
+pub var opened = from_scene(scene_with(@plans.last_opened) else :look_alikes)
 
 // The plan as it was before any drag that's under way.
-pub var settled = shelf.plan_for(@opened)
+pub var settled = @plans.plan_for(@opened)
 pub var drag: Drag? = none
 pub var history = undo.History<Plan>.new()
 pub var inspected = Inspected.nothing
@@ -127,18 +130,20 @@ pub fn open(take next: Subject) {
   is_new = next.id != @opened.id
   @opened = next
   if is_new {
-    @settled = shelf.plan_for(@opened)
+    @settled = @plans.plan_for(@opened)
     @history.clear()
     @notice = none
     select(:neuron(:a))
     choose(0)
   }
 
-  shelf.note_opened(@opened.id)
+  @plans.note_opened(@opened.id)
+  text_shelf.retry()
 }
 
 // Takes up what another tab has saved. Undoing past that would erase the other tab's work.
-pub fn adopt(take saved: Plan) {
+fn adopt_saved_plan() {
+  saved = @plans.plan_for(@opened)
   if saved == @settled { return }
   let_go()
   (@settled, @notice) = (saved, none)
@@ -163,7 +168,8 @@ pub fn change(make_change: fn(edit Plan)) {
 
 fn save() {
   @notice = none
-  shelf.keep_plan(@opened.id, @settled)
+  @plans.keep(@opened.id, @settled)
+  text_shelf.retry()
 }
 
 // During a drag, the latest thing to undo is the drag itself.

@@ -8,7 +8,8 @@ import ../rules/reading { Format, TimeUnit, VoltageUnit }
 import ../rules/recording { SampleRate }
 import ../rules/subject { OwnText, Subject, from_own_text }
 import ../state/bench
-import ../state/shelf { Refused }
+import ../state/reopening { Refused }
+import ../state/text_shelf
 import ./refused_dialog { RefusedDialog }
 
 const example = "time, v1, v2, v3, …\n0.0132, -2.1, -48.0, -110.5, …\n0.0871, 1.4, -52.7, -121.9, …"
@@ -39,7 +40,7 @@ pub view PasteDialog(on.close) {
     skip if running
 
     // Until then, there's no telling what the new text would replace.
-    await until not shelf.is_loading
+    await until not text_shelf.is_loading
     format = Format {
       time_unit: @time_unit,
       voltage_unit: @voltage_unit,
@@ -53,7 +54,7 @@ pub view PasteDialog(on.close) {
       return
     }
 
-    if shelf.find_refused() is some(refused) {
+    if reopening.find_refused() is some(refused) {
       @waiting = (own_text, next, refused)
     } else {
       open(own_text, next, none)
@@ -65,7 +66,7 @@ pub view PasteDialog(on.close) {
       "Opened {next.recording.spikes.size.with_noun("spike", "spikes")} of {next.recording.sample_count} samples."
     )
     if next.notice is some(notice) { toasts.show(notice, duration: 10s) }
-    shelf.keep_own_text(own_text)
+    text_shelf.keep(own_text)
     bench.open(next)
     if inherited is some(made) { bench.change(plan => plan = made.within(next.recording)) }
     on.close()

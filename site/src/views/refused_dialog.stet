@@ -3,7 +3,8 @@ import icons { Icon }
 import widgets/dialog
 import ../rules/plan { Plan }
 import ../rules/subject { OwnText, Subject }
-import ../state/shelf { Refused }
+import ../state/bench
+import ../state/reopening { Refused }
 
 pub fn download(own_text: OwnText) {
   Files.download(Files.from_bytes(own_text.title, "text/plain", own_text.text.bytes))
@@ -25,7 +26,7 @@ pub view RefusedDialog(refused: Refused, next: Subject, on.answer: Plan?, on.clo
           "It has envelopes for {made.neurons.size.with_noun("neuron", "neurons")}"
           if not @is_usable {
             ", which can't be used, as the new text has another number of samples."
-          } else if shelf.plan_for(next).neurons.is_empty() {
+          } else if bench.plans.plan_for(next).neurons.is_empty() {
             ". Use them if the new text is the same recording."
           } else {
             ". They would replace those that the new text already has."

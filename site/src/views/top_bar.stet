@@ -4,7 +4,8 @@ import widgets/menus
 import ../rules/made_up { Scene }
 import ../rules/subject { from_scene, scene_with }
 import ../state/bench
-import ../state/shelf
+import ../state/reopening
+import ../state/text_shelf
 import ./export_dialog { ExportDialog }
 import ./help_dialog { HelpDialog }
 import ./paste_dialog { PasteDialog }
@@ -83,8 +84,8 @@ view RecordingMenu() {
         <span class="choice"><span>{scene.title}</span><small>{scene.summary}</small></span>
       </menus.RadioItem>
     }
-    if shelf.own_text is some(kept) {
-      <menus.RadioItem checked={bench.opened.truth is none} on.click={shelf.reopen_own_text()}>
+    if text_shelf.own_text is some(kept) {
+      <menus.RadioItem checked={bench.opened.truth is none} on.click={reopening.reopen()}>
         <span class="choice">
           <span class="title">{kept.title}</span>
           <small>"The last of your own that you opened"</small>
