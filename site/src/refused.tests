@@ -4,7 +4,7 @@ import test_tabs { BrowserTab, becomes_true, css, open_tab, wait }
 import ./helpers/screen { counts, curves }
 import ./helpers/steps { choose_recording, download, paste_spikes }
 import ./helpers/visits { open_saved_earlier, open_text, twelve_spikes }
-import ./rules/reading { Format }
+import ./rules/format { Format }
 import ./rules/subject { OwnText }
 
 with test_tabs

@@ -4,11 +4,11 @@ import json
 import test_tabs { BrowserTab, css, open_blank_tab, open_tab }
 import ../rules/envelope { Bounds, Envelope }
 import ../rules/fixtures { from_to, plan_of }
+import ../rules/format { Format }
 import ../rules/plan { Plan }
-import ../rules/reading { Format, TimeUnit }
 import ../rules/saved { Saved }
 import ../rules/subject { OwnText, from_own_text }
-import ../rules/units { Level }
+import ../rules/units { Level, TimeUnit }
 import ./steps { paste_spikes }
 
 pub fn open_text(text: Str) -> BrowserTab {

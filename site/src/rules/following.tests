@@ -3,9 +3,10 @@ import ./cuts { EqualCount }
 import ./envelope { Bounds }
 import ./family
 import ./fixtures { fading_text, flat, from_to, plan_of, recording_of }
+import ./format { Format }
 import ./grading { grade }
 import ./made_up { Truth }
-import ./reading { Format, read_recording }
+import ./reading { read_recording }
 import ./sorting { Sorting }
 import ./subject { Subject, from_scene }
 import ./suggest { suggest_for }

@@ -2,7 +2,7 @@
 // times that look plausible, and that hide every suspicious pair.
 import unicode
 import ./lines { Layout, cells_of, names_time, separator_of }
-import ./reading { TimeUnit }
+import ./units { TimeUnit }
 
 // A unit that a heading can give. Only some of them can be chosen.
 type Stated = choice(TimeUnit) | other(Text)

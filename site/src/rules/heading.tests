@@ -1,5 +1,6 @@
 import unicode
-import ./reading { Format, Unreadable, read_recording }
+import ./format { Format }
+import ./reading { Unreadable, read_recording }
 import ./reading_helpers { notice, refusal, rows }
 import ./units { seconds }
 

@@ -1,5 +1,6 @@
 import ./fixtures { flat }
-import ./reading { Format, read_recording }
+import ./format { Format }
+import ./reading { read_recording }
 
 test "each line of a text gets its own row, even if it's out of order or the same as another" {
   text = "time,a,b\n2,5,5\n# a remark\n-0.0005,15,15\n2,5,5\n\n1799398606.000001,25,25\n0,40,40"

@@ -1,62 +1,16 @@
 // Reads a recording from text that has a line for each spike: its time, and then its voltages. One
 // bad line refuses the whole text, since skipping it would leave a spike uncounted.
-import json { Json }
+import ./format { Format }
 import ./heading { headings_in, objection_to }
 import ./lines { Layout, cells_of, counts_columns, layout_of, may_hide_spike, names_time }
-import ./recording { Recording, SampleRate, Spike }
-import ./units { Level, Time, levels_per_microvolt }
-import ./whole_seconds { split_seconds }
-
-pub table TimeUnit | title: Str {
-  seconds          | "Seconds"
-  milliseconds     | "Milliseconds"
-  microseconds     | "Microseconds"
-  samples          | "Samples"
-}
-
-pub table VoltageUnit | title: Str   | in_microvolts: F64 {
-  microvolts          | "Microvolts" | 1.0
-  millivolts          | "Millivolts" | 1000.0
-  volts               | "Volts"      | 1_000_000.0
-}
-
-pub data Format {
-  time_unit: TimeUnit = :seconds,
-  voltage_unit: VoltageUnit = :microvolts,
-  sample_rate: SampleRate = 30_000,
-}
-
-pub Format is Json {
-  version = 2
-
-  fn upgrade(take old: FormatV1) -> Format {
-    Format {
-      time_unit: old.time_unit,
-      voltage_unit: old.voltage_unit,
-      sample_rate: F64(old.sample_rate),
-    }
-  }
-}
-
-// A format as it was saved while rates were whole numbers.
-data FormatV1 {
-  time_unit: TimeUnit = :seconds,
-  voltage_unit: VoltageUnit = :microvolts,
-  sample_rate: WholeRate = 30_000,
-}
-
-pub FormatV1 is Json
-
-type WholeRate = Int where 1000 <= it <= 1_000_000
+import ./recording { Recording, Spike }
+import ./units { Level, levels_per_microvolt }
+import ./written_time { is_time, time_in }
 
 pub data Unreadable { reason: Text }
 
 // No amplifier hears spikes this small, so their unit is wrong, and rounding would flatten them.
 const faintest_peak = 2 * levels_per_microvolt
-
-// Many clocks tick on half a microsecond. Times lean later by far more than a float's error, so
-// that all of those round the same way, and the gaps between them are kept.
-const time_lean = 0.0005
 
 pub data Reading { recording: Recording, layout: Layout }
 
@@ -85,13 +39,7 @@ spec fn Reading.skips_no_spike(self, rows: [Str]) -> Bool {
 spec fn has_values(spike: Spike, cells: [Str], format: Format) -> Bool {
   cells.size == 1 + spike.samples.size
     and is_time(cells[0], format, spike.time)
-    and every i, level in spike.samples { is_scaled(cells[i + 1], levels_per_unit(format), level) }
-}
-
-spec fn is_time(cell: Str, format: Format, time: Int) -> Bool {
-  split_seconds(cell, units_per_second(format)) is some(split)
-    and (split.rest * microseconds_per_unit(format) + time_lean).round().to_int() is some(rest)
-    and time == split.seconds * 1_000_000 + rest
+    and every i, level in spike.samples { is_scaled(cells[i + 1], format.levels_per_unit(), level) }
 }
 
 spec fn is_scaled(cell: Str, factor: F64, value: Int) -> Bool {
@@ -168,37 +116,12 @@ fn read_spike(cells: [Str], number: Int, format: Format) -> Spike fails Unreadab
 
   _ = number_in(cells[0])  // This says what's wrong with a cell that isn't a number.
   time = time_in(cells[0], format) else fail bad_cell(cells[0], "is too large to be a time")
-  factor = levels_per_unit(format)
+  factor = format.levels_per_unit()
   samples = cells[1..].map(cell => {
     Level.of(scaled(cell, factor)) else fail bad_cell(cell, "is more than a volt")
   })
 
   Spike { number, time, samples }
-}
-
-fn levels_per_unit(format: Format) -> F64 {
-  format.voltage_unit.in_microvolts * F64(levels_per_microvolt)
-}
-
-fn units_per_second(format: Format) -> F64 {
-  match format.time_unit {
-    :seconds => 1.0
-    :milliseconds => 1000.0
-    :microseconds => 1_000_000.0
-    :samples => format.sample_rate
-  }
-}
-
-fn microseconds_per_unit(format: Format) -> F64 { 1_000_000.0 / units_per_second(format) }
-
-// Only what's left after the whole seconds is rounded, so a large time rounds as a small one does.
-// It's none if it's too large.
-fn time_in(cell: Str, format: Format) -> Time? {
-  claim if result is some(time) { is_time(cell, format, time) }
-
-  split = try split_seconds(cell, units_per_second(format))
-  rest = try (split.rest * microseconds_per_unit(format) + time_lean).round().to_int()
-  Time.of(try (try split.seconds.checked_mul(1_000_000)).checked_add(rest))
 }
 
 // A cell's number times `factor`, rounded. An Int's limits are beyond any level.

@@ -1,5 +1,6 @@
 // What the reader makes of a text, for the tests of reading to share.
-import ./reading { Format, read_recording }
+import ./format { Format }
+import ./reading { read_recording }
 import ./units { Level, Time }
 
 // Each spike's number, time and samples, in order of time.

@@ -2,9 +2,10 @@
 import fnv
 import json { Json }
 import ./family
+import ./format { Format }
 import ./made_up { Scene, Truth }
 import ./plan { Plan }
-import ./reading { Format, Reading, Unreadable, read_recording }
+import ./reading { Reading, Unreadable, read_recording }
 import ./recording { Recording }
 
 // `id` differs between recordings. Only a made-up one has a `truth`, and only a text's has a

@@ -1,4 +1,5 @@
 import ./fixtures { envelopes_in, plan_of }
+import ./format { Format }
 import ./pairs { count_pairs }
 import ./sorting { Sorting }
 import ./suggest { suggest }

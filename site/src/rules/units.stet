@@ -16,6 +16,20 @@ pub type Microvolts = Decimal(1)
 // A time as it's shown. Its `units` are microseconds.
 pub type Seconds = Decimal(6)
 
+// The units that a person can choose for a text's times and voltages.
+pub table TimeUnit | title: Str {
+  seconds          | "Seconds"
+  milliseconds     | "Milliseconds"
+  microseconds     | "Microseconds"
+  samples          | "Samples"
+}
+
+pub table VoltageUnit | title: Str   | in_microvolts: F64 {
+  microvolts          | "Microvolts" | 1.0
+  millivolts          | "Millivolts" | 1000.0
+  volts               | "Volts"      | 1_000_000.0
+}
+
 pub fn nearest_level(level: F64) -> Level {
   i32(level.round().to_int_clamped(-max_level, max_level))
 }

@@ -3,10 +3,11 @@ import browser
 import uploads
 import widgets/dialog
 import widgets/toasts
+import ../rules/format { Format }
 import ../rules/plan { Plan }
-import ../rules/reading { Format, TimeUnit, VoltageUnit }
 import ../rules/recording { SampleRate }
 import ../rules/subject { OwnText, Subject, from_own_text }
+import ../rules/units { TimeUnit, VoltageUnit }
 import ../state/bench
 import ../state/reopening { Refused }
 import ../state/text_shelf

@@ -1,14 +1,35 @@
-// Takes the whole seconds out of a written time, exactly. A float can't hold a time from 1970 to
-// better than a quarter of a microsecond, but it can hold what's left.
+// Turns a written time into microseconds. A float can't hold a time from 1970 to better than a
+// quarter of a microsecond, so the whole seconds are taken out exactly before the rest is rounded.
 import big { Integer }
 import decimal
+import ./format { Format }
+import ./units { Time }
+
+// Many clocks tick on half a microsecond. Times lean later by far more than a float's error, so
+// that all of those round the same way, and the gaps between them are kept.
+const time_lean = 0.0005
+
+pub spec fn is_time(cell: Str, format: Format, time: Int) -> Bool {
+  split_seconds(cell, format.units_per_second()) is some(split)
+    and (split.rest * format.microseconds_per_unit() + time_lean).round().to_int() is some(rest)
+    and time == split.seconds * 1_000_000 + rest
+}
+
+// It's none if the cell isn't a number, or is too large.
+pub fn time_in(cell: Str, format: Format) -> Time? {
+  claim if result is some(time) { is_time(cell, format, time) }
+
+  split = try split_seconds(cell, format.units_per_second())
+  rest = try (split.rest * format.microseconds_per_unit() + time_lean).round().to_int()
+  Time.of(try (try split.seconds.checked_mul(1_000_000)).checked_add(rest))
+}
 
 // `rest` is in the unit that the time was written in. It's from zero up to a second, even if the
 // time is negative.
-pub data Split { seconds: Int, rest: F64 }
+data Split { seconds: Int, rest: F64 }
 
 // It's none if the cell isn't a number, or has more seconds than an Int can count.
-pub fn split_seconds(cell: Str, units_per_second: F64) -> Split? {
+fn split_seconds(cell: Str, units_per_second: F64) -> Split? {
   // A number that's beyond a float, either way, could have too large an exponent to work out.
   if try cell.to_float() == 0.0 { return Split { seconds: 0, rest: 0.0 } }
 
