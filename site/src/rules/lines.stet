@@ -28,7 +28,7 @@ pub fn cells_of(line: Str) -> List<Str> {
 
 fn unquoted(cell: Str) -> Str { cell.strip_prefix("\"")?.strip_suffix("\"") else cell }
 
-fn is_number(cell: Str) -> Bool { cell.to_float() is not none }
+pub fn is_number(cell: Str) -> Bool { cell.to_float() is not none }
 
 pub fn names_time(cell: Str) -> Bool {
   name = cell.trim_prefix("#").lower_ascii()

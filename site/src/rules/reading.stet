@@ -2,9 +2,11 @@
 // bad line refuses the whole text, since skipping it would leave a spike uncounted.
 import ./format { Format }
 import ./heading { headings_in, objection_to }
-import ./lines { Layout, cells_of, counts_columns, layout_of, may_hide_spike, names_time }
+import ./lines {
+  Layout, cells_of, counts_columns, is_number, layout_of, may_hide_spike, names_time,
+}
 import ./recording { Recording, Spike }
-import ./units { Level, levels_per_microvolt }
+import ./units { Level, TimeUnit, levels_per_microvolt }
 import ./written_time { is_time, time_in }
 
 pub data Unreadable { reason: Text }
@@ -59,12 +61,35 @@ fn read_lines(rows: [Str], format: Format) -> Reading fails Unreadable {
   claim if succeeds { result.is_of(rows, format) }
   claim if succeeds { result.skips_no_spike(rows) }
 
+  // A text is refused for the first fault that's found, so a person meets them in this order.
   layout = layout_of(rows)
+  spikes = read_spikes(rows, layout.spikes, format)
+  column_count = 1 + spikes[0].samples.size
+  check_comments(rows, layout.comments, column_count)
+  check_first_spike(rows, layout.spikes[0])
+  check_headings(rows, layout, column_count, format.time_unit)
+  check_voltage_unit(spikes)
+
+  Reading { recording: Recording(spikes, format.sample_rate), layout }
+}
+
+// Reads the lines at these places. There has to be one, and they all have to be as wide.
+fn read_spikes(rows: [Str], places: [Size], format: Format) -> List<Spike> fails Unreadable {
+  claim if succeeds {
+    result.size == places.size >= 1 and every i, spike in result {
+      spike.number == i + 1
+        and spike.samples.size == result[0].samples.size
+        and has_values(spike, cells_of(rows[places[i]]), format)
+    }
+  }
+
+  if places.is_empty() { fail Unreadable { reason: "There are no spikes here yet." } }
+
   var spikes = List<Spike>()
-  for done, at in layout.spikes {
+  for done, at in places {
     invariant spikes.size == done
     invariant every i, spike in spikes {
-      spike.number == i + 1 and has_values(spike, cells_of(rows[layout.spikes[i]]), format)
+      spike.number == i + 1 and has_values(spike, cells_of(rows[places[i]]), format)
     }
 
     spike = read_spike(cells_of(rows[at]), done + 1, format) catch e { fail bad_spike(rows, at, e) }
@@ -79,30 +104,7 @@ fn read_lines(rows: [Str], format: Format) -> Reading fails Unreadable {
     spikes.push(spike)
   }
 
-  top = layout.spikes.first() else fail Unreadable { reason: "There are no spikes here yet." }
-  column_count = cells_of(rows[top]).size
-  if layout.comments.first_where(at => may_hide_spike(rows[at], column_count)) is some(at) {
-    fail bad_spike(rows, at, bad_cell(cells_of(rows[at])[0], "isn't a number"))
-  }
-
-  if counts_columns(rows[top]) {
-    fail bad_line(
-      top,
-      "is this a heading? If so, delete it or change its first cell to “time”. If it's a spike, add “.0” to its time.",
-    )
-  }
-
-  for (at, heading) in headings_in(rows, layout, column_count) {
-    if objection_to(heading, column_count, format.time_unit) is some(objection) {
-      fail bad_line(at, objection)
-    }
-  }
-
-  if spikes.all(spike => spike.samples.all(level => level.abs() < faintest_peak)) {
-    fail Unreadable { reason: "Every voltage is under 2 µV. Is their unit right?" }
-  }
-
-  Reading { recording: Recording(spikes, format.sample_rate), layout }
+  spikes
 }
 
 fn read_spike(cells: [Str], number: Int, format: Format) -> Spike fails Unreadable {
@@ -114,24 +116,55 @@ fn read_spike(cells: [Str], number: Int, format: Format) -> Spike fails Unreadab
     fail Unreadable { reason: "a spike needs a time and at least two voltages." }
   }
 
-  _ = number_in(cells[0])  // This says what's wrong with a cell that isn't a number.
-  time = time_in(cells[0], format) else fail bad_cell(cells[0], "is too large to be a time")
+  time = time_in(cells[0], format) else fail bad_value(cells[0], "is too large to be a time")
   factor = format.levels_per_unit()
   samples = cells[1..].map(cell => {
-    Level.of(scaled(cell, factor)) else fail bad_cell(cell, "is more than a volt")
+    level_in(cell, factor) else fail bad_value(cell, "is more than a volt")
   })
 
   Spike { number, time, samples }
 }
 
-// A cell's number times `factor`, rounded. An Int's limits are beyond any level.
-fn scaled(cell: Str, factor: F64) -> Int fails Unreadable {
-  (number_in(cell) * factor).round().to_int() else Int.max_value()
+// It's none if the cell isn't a number, or is too large.
+fn level_in(cell: Str, levels_per_unit: F64) -> Level? {
+  number = try cell.to_float()
+  Level.of(try (number * levels_per_unit).round().to_int())
 }
 
-fn number_in(cell: Str) -> F64 fails Unreadable {
-  if cell.is_empty() { fail Unreadable { reason: "a cell is empty." } }
-  cell.to_float() else fail bad_cell(cell, "isn't a number")
+// What passes for a comment may be a spike that has lost every number.
+fn check_comments(rows: [Str], places: [Size], column_count: Int) fails Unreadable {
+  at = places.first_where(it => may_hide_spike(rows[it], column_count)) else return
+  fail bad_spike(rows, at, bad_cell(cells_of(rows[at])[0], "isn't a number"))
+}
+
+// What passes for the first spike may be a heading that only numbers the columns.
+fn check_first_spike(rows: [Str], at: Size) fails Unreadable {
+  if not counts_columns(rows[at]) { return }
+  fail bad_line(
+    at,
+    "is this a heading? If so, delete it or change its first cell to “time”. If it's a spike, add “.0” to its time.",
+  )
+}
+
+fn check_headings(rows: [Str], layout: Layout, column_count: Int, time_unit: TimeUnit)
+    fails Unreadable {
+  for (at, heading) in headings_in(rows, layout, column_count) {
+    if objection_to(heading, column_count, time_unit) is some(objection) {
+      fail bad_line(at, objection)
+    }
+  }
+}
+
+fn check_voltage_unit(spikes: [Spike]) fails Unreadable {
+  if spikes.all(spike => spike.samples.all(level => level.abs() < faintest_peak)) {
+    fail Unreadable { reason: "Every voltage is under 2 µV. Is their unit right?" }
+  }
+}
+
+// Says why a cell gave no time or voltage. If it's a number, it can only have been too large.
+fn bad_value(cell: Str, too_large: Str) -> Unreadable {
+  if cell.is_empty() { return Unreadable { reason: "a cell is empty." } }
+  bad_cell(cell, if is_number(cell) { too_large } else { "isn't a number" })
 }
 
 fn bad_cell(cell: Str, fault: Str) -> Unreadable {
