@@ -269,6 +269,13 @@ test "a title is skipped, whatever unit it mentions" (chosen: TimeUnit) {
     == outcome("", chosen)
 }
 
+test "a title that has cells is still refused if they seem to put the time elsewhere" {
+  expect outcome("Rat four today, time of day", :seconds)
+    .starts_with("Line 1: “time of day” looks like the time")
+  expect refusal("Spike times for 30 min,rat,four\n1,0.1,5,-50")
+    .starts_with("Line 1: it names 3 columns, but the spikes have 4.")
+}
+
 test "a heading that has one name for all the voltages still gives a unit" {
   heading = each(
     "time_ms,waveform",

@@ -1,17 +1,12 @@
 // Decides which lines of a text stand for spikes. A line that's in doubt does, so that it's either
 // read or refused, and isn't lost.
+import ./column_names { names_time }
 
 // What spreadsheets and scripts write where they have no number.
 const missing_values: List<Text> = [
   "nan", "nat", "na", "n/a", "inf", "infinity", "null", "none", "missing",
   "#n/a", "#value!", "#div/0!", "#ref!", "#name?", "#num!", "#null!",
 ]
-
-const short_names_for_time: List<Text> = [
-  "t", "ts", "s", "sec", "secs", "seconds", "ms", "us", "sample", "samples",
-]
-
-const word_breaks = ascii_set(" _([")
 
 // Commas come last, so that a decimal comma in a row of tabs isn't taken for two cells.
 pub fn separator_of(line: Str) -> Ascii? {
@@ -29,11 +24,6 @@ pub fn cells_of(line: Str) -> List<Str> {
 fn unquoted(cell: Str) -> Str { cell.strip_prefix("\"")?.strip_suffix("\"") else cell }
 
 pub fn is_number(cell: Str) -> Bool { cell.to_float() is not none }
-
-pub fn names_time(cell: Str) -> Bool {
-  name = cell.trim_prefix("#").lower_ascii()
-  name.contains("time") or short_names_for_time.has(name.cut_in(word_breaks).0)
-}
 
 // Whether this could be the line of a spike whose time is missing or mistyped. Voltages' columns
 // are often headed by numbers, but then the first cell has to say that it's the time.

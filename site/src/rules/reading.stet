@@ -1,10 +1,9 @@
 // Reads a recording from text that has a line for each spike: its time, and then its voltages. One
 // bad line refuses the whole text, since skipping it would leave a spike uncounted.
+import ./column_names { names_time }
 import ./format { Format }
 import ./heading { headings_in, objection_to }
-import ./lines {
-  Layout, cells_of, counts_columns, is_number, layout_of, may_hide_spike, names_time,
-}
+import ./lines { Layout, cells_of, counts_columns, is_number, layout_of, may_hide_spike }
 import ./recording { Recording, Spike }
 import ./units { Level, TimeUnit, levels_per_microvolt }
 import ./written_time { is_time, time_in }
