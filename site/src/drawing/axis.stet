@@ -17,7 +17,7 @@ pub fn Axis.around(low: F64, high: F64, spare: F64) -> Axis {
   Axis { low: low - margin, high: high + margin }
 }
 
-pub fn Axis.of_spikes(recording: Recording, positions: [Size]) -> Axis {
+pub fn Axis.of_spikes(recording: Recording, positions: [Size], spare: F64) -> Axis {
   var low = recording.spikes[positions[0]].samples[0], high = low
   for position in positions {
     for level in recording.spikes[position].samples {
@@ -25,11 +25,11 @@ pub fn Axis.of_spikes(recording: Recording, positions: [Size]) -> Axis {
     }
   }
 
-  Axis.around(F64(low), F64(high), 0.06)
+  Axis.around(F64(low), F64(high), spare)
 }
 
-pub fn Axis.of_times(recording: Recording) -> Axis {
-  Axis.around(F64(recording.start()), F64(recording.start() + recording.duration()), 0.01)
+pub fn Axis.of_times(recording: Recording, spare: F64) -> Axis {
+  Axis.around(F64(recording.start()), F64(recording.start() + recording.duration()), spare)
 }
 
 pub fn Axis.of_envelope(envelope: Envelope, spare: F64) -> Axis {

@@ -4,6 +4,7 @@ import ../rules/handle { Handle }
 import ../rules/plan { Neuron }
 import ../rules/units { levels_per_microvolt, microvolts, nearest_level }
 import ../state/advice
+import ../state/axes
 import ../state/bench
 import ../state/display
 
@@ -28,7 +29,7 @@ fn take_hold(event: PointerEvent, handle: Handle, level: Int) {
     pointer: event.id,
     client_y: event.client_y,
     level: F64(level),
-    levels_per_pixel: display.levels.span() / area.height,
+    levels_per_pixel: axes.waveforms.span() / area.height,
   }
 }
 
@@ -38,7 +39,7 @@ fn follow(event: PointerEvent) {
   held = @grip else return
   if not is_holding(event) { return }
   level = held.level + (held.client_y - event.client_y) * held.levels_per_pixel
-  bench.drag_to(nearest_level(level.clamp(display.levels.low, display.levels.high)))
+  bench.drag_to(nearest_level(level.clamp(axes.waveforms.low, axes.waveforms.high)))
 }
 
 fn nudge(event: KeyEvent, handle: Handle, level: Int) {
@@ -71,13 +72,13 @@ pub view Handles(neuron: Neuron) {
       class.suggested={advice.marked?.move.handle == handle}
       class.current={bench.inspected == :handle(handle)}
       style.left="{100.0 * F64(handle.sample) / F64(@envelope.bounds.size - 1)}%"
-      style.top="{100.0 * display.levels.from_top(F64(level))}%"
+      style.top="{100.0 * axes.waveforms.from_top(F64(level))}%"
       role="slider"
       tabindex="0"
       aria-label={name_of(handle)}
       aria-orientation="vertical"
-      aria-valuemin={display.levels.low}
-      aria-valuemax={display.levels.high}
+      aria-valuemin={axes.waveforms.low}
+      aria-valuemax={axes.waveforms.high}
       aria-valuenow={level}
       aria-valuetext={microvolts(level)}
       on.focus={bench.inspect(:handle(handle))}

@@ -7,6 +7,9 @@ import ../state/bench
 import ../state/edits
 import ./plot { Band, Inked, Waveforms }
 
+// The share of its span that a tile's picture has to spare, above and below the curves.
+const spare_around_shape = 0.04
+
 fn count_of(group: Group) -> Int {
   match group {
     :neuron(letter) =>
@@ -26,7 +29,7 @@ pub view Ledger() {
           <span class="shape">
             <Waveforms
               sample_count={envelope.bounds.size}
-              levels={Axis.of_envelope(envelope, 0.04)}
+              levels={Axis.of_envelope(envelope, spare_around_shape)}
             >
               <Band envelope={envelope} group={:neuron(neuron.letter)}/>
             </Waveforms>

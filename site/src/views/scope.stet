@@ -5,6 +5,7 @@ import ../drawing/axis { Axis }
 import ../rules/plan { Detail, Group }
 import ../rules/units { levels_per_microvolt }
 import ../state/advice
+import ../state/axes
 import ../state/bench
 import ../state/display
 import ../state/edits
@@ -19,14 +20,14 @@ live sample_count = bench.opened.recording.sample_count
 
 pub view Scope() {
   live offsets = Axis { low: 0.0, high: bench.opened.recording.offset_of(@sample_count - 1) }
-  live voltages = display.levels.in_units_of(F64(levels_per_microvolt))
+  live voltages = axes.waveforms.in_units_of(F64(levels_per_microvolt))
 
   <section class="panel scope" aria-label="Waveforms">
     <header><h2>"Waveforms"</h2><OffScale/><SaveReminder/><Tools/></header>
     <StretchTabs/>
     <tabs.Panel id="stretches" class="shown">
       <Plot across={@offsets} across_unit="ms" up={@voltages} up_unit="µV" rows={8}>
-        <Traces key="{bench.opened.id} {bench.shown_from} {bench.shown_to} {display.levels.low} {display.levels.high}"/>
+        <Traces key="{bench.opened.id} {bench.shown_from} {bench.shown_to} {axes.waveforms.low} {axes.waveforms.high}"/>
         <Curves/>
         if bench.neuron is some(neuron) { <Handles neuron={neuron} key={neuron.letter}/> }
       </Plot>
@@ -36,15 +37,15 @@ pub view Scope() {
 }
 
 view OffScale() {
-  live count = display.is_off_scale.size - display.on_scale.size
-
-  if @count > 0 {
-    <small class="off-scale">"{@count.with_noun("spike is", "spikes are")} off the scale"</small>
+  if axes.off_scale_count > 0 {
+    <small class="off-scale">
+      "{axes.off_scale_count.with_noun("spike is", "spikes are")} off the scale"
+    </small>
   }
 }
 
 view Curves() {
-  <Waveforms sample_count={@sample_count} levels={display.levels}>
+  <Waveforms sample_count={@sample_count} levels={axes.waveforms}>
     // This lies under the real curve, so it shows only where the two differ.
     if advice.marked is some(marked) {
       <polyline

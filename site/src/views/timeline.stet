@@ -2,62 +2,29 @@
 // mixture shows as two bands, with the suspicious pairs as rungs between them. Drift shows as a
 // slope, so this is also where a stretch is chosen and a time is picked for a cut.
 import browser
-import ../drawing/axis { Axis }
 import ../rules/pairs { is_pair, next_pair }
 import ../rules/units { Seconds, levels_per_microvolt }
-import ../state/advice
+import ../state/axes
 import ../state/bench
 import ../state/coloring
-import ../state/display
 import ./plot { Plot }
 import ./save_warning { SaveReminder }
 import ./stretches { StretchTools }
 
 const microseconds_per_second = 1_000_000.0
 
-live sample: Size = match bench.inspected {
-  :handle(handle) => handle.sample
-  else => advice.marked?.move.handle.sample else bench.neuron?.peak else @usual_peak
-}
-
-live usual_peak = bench.opened.recording.peak_sample(display.on_scale)
-live slice = bench.opened.recording.spikes.map(spike => F64(spike.samples[@sample]))
-
-// The selected neuron's two limits in every stretch, as they were before any drag.
-live limits: List<F64> = match bench.index {
-  some(index) => bench.settled.neurons[index].envelopes.flat_map(it => [
-    F64(it.bounds[@sample].lower),
-    F64(it.bounds[@sample].upper),
-  ])
-  none => []
-}
-
-live levels = if display.is_isolated and bench.index is not none {
-  axis_for(@limits)
-} else {
-  voltages = display.on_scale.map(position => @slice[position])
-  usual = axis_for(voltages)
-  axis_for(voltages + @limits.filter(limit => not (usual.low < limit < usual.high)))
-}
-
-fn axis_for(values: [F64]) -> Axis {
-  Axis.around(values.min() else 0.0, values.max() else 0.0, 0.08)
-}
-
-live times = Axis.of_times(bench.opened.recording)
-
 // Where each spike's dot is, as shares of the plot's width and height. One that's off the scale
 // stops at the edge, so that it still shows when it came.
-live places = List.filled_by(@slice.size, position => {
+live places = List.filled_by(axes.slice.size, position => {
   time = bench.opened.recording.spikes[position].time
-  down = @levels.from_top(@slice[position])
+  down = axes.timeline.from_top(axes.slice[position])
   (
-    @times.from_left(F64(time)),
-    if display.is_off_scale[position] { down.clamp(0.0, 1.0) } else { down },
+    axes.times.from_left(F64(time)),
+    if axes.is_off_scale[position] { down.clamp(0.0, 1.0) } else { down },
   )
 })
 
-fn across(time: Int) -> Text { @times.from_left(F64(time)).to_fixed(4) }
+fn across(time: Int) -> Text { axes.times.from_left(F64(time)).to_fixed(4) }
 
 // Where each stretch begins, and where the last one ends.
 live edges: List<Text> = ["0"] + bench.settled.cuts.times.map(time => across(time)) + ["1"]
@@ -65,9 +32,9 @@ live edges: List<Text> = ["0"] + bench.settled.cuts.times.map(time => across(tim
 fn limit_lines(neuron: Size) -> Text {
   var path = ""
   for stretch, envelope in bench.current.neurons[neuron].envelopes {
-    for level in [envelope.bounds[@sample].upper, envelope.bounds[@sample].lower] {
+    for level in [envelope.bounds[axes.sample].upper, envelope.bounds[axes.sample].lower] {
       path.add(
-        "M{@edges[stretch]} {@levels.from_top(F64(level)).to_fixed(4)}H{@edges[stretch + 1]}"
+        "M{@edges[stretch]} {axes.timeline.from_top(F64(level)).to_fixed(4)}H{@edges[stretch + 1]}"
       )
     }
   }
@@ -76,7 +43,7 @@ fn limit_lines(neuron: Size) -> Text {
 }
 
 fn pick(event: PointerEvent) {
-  time = @times.round_value_at(event.x, event.width)
+  time = axes.times.round_value_at(event.x, event.width)
   stretch = bench.settled.cuts.stretch_at(time)
   if stretch != bench.stretch { bench.choose(stretch) }
   stretches.plan_cut(Seconds.units(time))
@@ -141,7 +108,7 @@ pub view Timeline() {
 
   <section class="panel timeline" aria-label="Timeline">
     <header>
-      <h2>"Each spike's voltage at {bench.opened.recording.offset_text(@sample)}"</h2>
+      <h2>"Each spike's voltage at {bench.opened.recording.offset_text(axes.sample)}"</h2>
       <SaveReminder/>
       if bench.index is some(index) and bench.pair_counts[index] > 0 {
         <small>"Red lines join suspicious pairs"</small>
@@ -152,9 +119,9 @@ pub view Timeline() {
     </header>
     <StretchTools/>
     <Plot
-      across={@times.in_units_of(microseconds_per_second)}
+      across={axes.times.in_units_of(microseconds_per_second)}
       across_unit="s"
-      up={@levels.in_units_of(F64(levels_per_microvolt))}
+      up={axes.timeline.in_units_of(F64(levels_per_microvolt))}
       up_unit="µV"
       rows={5}
     >
