@@ -4,15 +4,8 @@ import ../rules/plan { Neuron }
 import ../rules/units { Microvolts, milliseconds, nearest_level, seconds }
 import ../state/bench
 import ../state/edits
+import ../state/stepping
 import ./handles { id_of, name_of }
-
-// Steps through the selected group's spikes in the chosen stretch, and after the last starts again.
-fn show_next_spike() {
-  shown = if bench.inspected is :spike(position) { Int(position) } else { -1 }
-  next =
-    bench.shown_members.first_where(it => it > shown) else bench.shown_members.first() else return
-  bench.inspect(:spike(next))
-}
 
 pub view Inspector() {
   <div class="line">
@@ -31,7 +24,7 @@ pub view Inspector() {
     <button
       class="ghost small"
       disabled={bench.shown_members.is_empty()}
-      on.click={show_next_spike()}
+      on.click={stepping.show_next_spike()}
     >
       if bench.inspected is :spike(_) { "Next spike" } else { "Show a spike" }
     </button>

@@ -1,28 +1,17 @@
 // Cuts through the waveforms at one handle, and lays that slice out over the whole recording. A
 // mixture shows as two bands, with the suspicious pairs as rungs between them. Drift shows as a
 // slope, so this is also where a stretch is chosen and a time is picked for a cut.
-import browser
-import ../rules/pairs { is_pair, next_pair }
+import ../rules/pairs { is_pair }
 import ../rules/units { Seconds, levels_per_microvolt }
 import ../state/axes
 import ../state/bench
-import ../state/coloring
+import ../state/stepping
+import ./dots { Dots }
 import ./plot { Plot }
 import ./save_warning { SaveReminder }
 import ./stretches { StretchTools }
 
 const microseconds_per_second = 1_000_000.0
-
-// Where each spike's dot is, as shares of the plot's width and height. One that's off the scale
-// stops at the edge, so that it still shows when it came.
-live places = List.filled_by(axes.slice.size, position => {
-  time = bench.opened.recording.spikes[position].time
-  down = axes.timeline.from_top(axes.slice[position])
-  (
-    axes.times.from_left(F64(time)),
-    if axes.is_off_scale[position] { down.clamp(0.0, 1.0) } else { down },
-  )
-})
 
 fn across(time: Int) -> Text { axes.times.from_left(F64(time)).to_fixed(4) }
 
@@ -50,7 +39,8 @@ fn pick(event: PointerEvent) {
 }
 
 fn rung(first: Size, second: Size) -> Text {
-  ends = [@places[first], @places[second]].map(((x, y)) => "{x.to_fixed(4)} {y.to_fixed(4)}")
+  ends =
+    [dots.places[first], dots.places[second]].map(((x, y)) => "{x.to_fixed(4)} {y.to_fixed(4)}")
   "M{ends[0]}L{ends[1]}"
 }
 
@@ -66,53 +56,14 @@ fn rungs(neuron: Size) -> Text {
   path
 }
 
-fn inspected_pair() -> (Size, Size)? {
-  :pair(first, second) = bench.inspected else return none
-  (try bench.members.find(first), try bench.members.find(second))
-}
-
-fn show_next_pair(neuron: Size) {
-  (first, second) =
-    next_pair(bench.sorted.trains[neuron], bench.settled.refractory, inspected_pair()) else return
-  bench.show_pair(bench.members[first], bench.members[second])
-}
-
-fn paint_dots(canvas: HTMLCanvasElement) {
-  sharpness = window.device_pixel_ratio
-  (width, height) = (F64(canvas.client_width) * sharpness, F64(canvas.client_height) * sharpness)
-  canvas.width = width
-  canvas.height = height
-  pen = canvas.get_context("2d") else return
-  size = sharpness * (if @places.size < 500 { 4.0 } else { 2.0 })
-  colors = coloring.colors
-  for (color, strength) in coloring.coats {
-    pen.fill_style = color.css(opacity: if strength < 1.0 { 0.3 } else { 0.8 })
-    for position, own_color in colors {
-      if own_color != color { continue }
-      (x, y) = @places[position]
-      pen.fill_rect(x * width - size / 2.0, y * height - size / 2.0, size, size)
-    }
-  }
-}
-
 pub view Timeline() {
-  task paint {
-    restart on coloring.colors, coloring.coats, @places
-
-    await next_draw()
-    loop {
-      paint_dots(document.element("canvas#dots"))
-      await Window.wait_for(["resize"])
-    }
-  }
-
   <section class="panel timeline" aria-label="Timeline">
     <header>
       <h2>"Each spike's voltage at {bench.opened.recording.offset_text(axes.sample)}"</h2>
       <SaveReminder/>
       if bench.index is some(index) and bench.pair_counts[index] > 0 {
         <small>"Red lines join suspicious pairs"</small>
-        <button class="small" on.click={show_next_pair(index)}>
+        <button class="small" on.click={stepping.show_next_pair(index)}>
           if bench.inspected is :pair(_, _) { "Next pair" } else { "Show a pair" }
         </button>
       }
@@ -126,11 +77,7 @@ pub view Timeline() {
       rows={5}
     >
       <Stretches/>
-      <canvas
-        id="dots"
-        role="img"
-        aria-label="The spikes' voltages over the whole recording"
-      ></canvas>
+      <Dots/>
       if bench.index is some(index) { <Overlay neuron={index}/> }
 
       // With a keyboard, the tabs and the field for a cut take the place of this.
