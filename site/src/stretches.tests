@@ -117,7 +117,7 @@ test "a click or a tap on the timeline chooses a stretch, and picks a time to cu
   expect tab.count(css(".planned")) == 0
 }
 
-fn chosen(tab: BrowserTab) -> Text { caption(tab).cut(':').0 }
+fn chosen_stretch(tab: BrowserTab) -> Text { caption(tab).cut(':').0 }
 
 test "Undo and Redo show the stretch that they change, if it's just one" {
   set_time_limit(120s)
@@ -137,6 +137,6 @@ test "Undo and Redo show the stretch that they change, if it's just one" {
   ] {
     choose(tab, start)
     tab.click(button)
-    expect chosen(tab) == "Stretch {shown}"
+    expect chosen_stretch(tab) == "Stretch {shown}"
   }
 }

@@ -27,7 +27,6 @@ pub data Evidence { verdict: Verdict, by_chance: F64? }
 // Judges a neuron of this recording that has so many spikes, and so many pairs within `limit`.
 pub fn weigh(recording: Recording, spikes: Size, pairs: Int, limit: Size) -> Evidence {
   // No neuron is passed as clean by a recording in which no suspicious pair could be found.
-  claim if result.verdict == :clean { has_close_spikes(recording, limit) }
   claim (result.verdict == :cannot_tell) == not has_close_spikes(recording, limit)
   claim (result.by_chance is none) == (result.verdict == :cannot_tell)
   claim if has_close_spikes(recording, limit) {

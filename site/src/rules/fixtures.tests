@@ -42,8 +42,8 @@ pub fn plan_in_stretches(rows: [List<Envelope>], length: Time = 2500) -> Plan {
   made
 }
 
-pub fn envelopes_in(chosen: Plan, stretch: Size) -> List<Envelope> {
-  chosen.neurons.map(neuron => neuron.envelopes[stretch])
+pub fn envelopes_in(plan: Plan, stretch: Size) -> List<Envelope> {
+  plan.neurons.map(neuron => neuron.envelopes[stretch])
 }
 
 // For each k up to 1,000 there's a large spike, and until `small_until` a small one just after it.

@@ -33,11 +33,11 @@ pub spec fn is_carried(after: [Envelope], before: [Envelope], route: Route, lost
   }
 }
 
-pub fn follow(recording: Recording, chosen: Plan, route: Route, asked: [Letter]) -> Followed {
-  require route.start < chosen.cuts.stretch_count() and chosen.suits(recording)
-  claim result.plan.cuts == chosen.cuts and result.plan.refractory == chosen.refractory
-  claim result.plan.neurons.size == chosen.neurons.size == result.lost.size
-  claim every i, was in chosen.neurons {
+pub fn follow(recording: Recording, plan: Plan, route: Route, asked: [Letter]) -> Followed {
+  require route.start < plan.cuts.stretch_count() and plan.suits(recording)
+  claim result.plan.cuts == plan.cuts and result.plan.refractory == plan.refractory
+  claim result.plan.neurons.size == plan.neurons.size == result.lost.size
+  claim every i, was in plan.neurons {
     now = result.plan.neurons[i]
     if asked.has(was.letter) {
       now.letter == was.letter
@@ -48,29 +48,29 @@ pub fn follow(recording: Recording, chosen: Plan, route: Route, asked: [Letter])
     }
   }
 
-  shifts = shifts_along(recording, chosen, route)
-  var plan = chosen, lost = List.filled(chosen.neurons.size, List<Size>())
-  for i, neuron in chosen.neurons {
+  shifts = shifts_along(recording, plan, route)
+  var moved = plan, lost = List.filled(plan.neurons.size, List<Size>())
+  for i, neuron in plan.neurons {
     if not asked.has(neuron.letter) { continue }
     (envelopes, lost_in) = carry(neuron.envelopes, route, shifts[i])
-    plan.set_envelopes(i, envelopes)
+    moved.set_envelopes(i, envelopes)
     lost[i] = lost_in
   }
 
-  Followed { plan, lost }
+  Followed { plan: moved, lost }
 }
 
 // For each neuron and each stretch on the route, how far it has drifted, if it was found there.
-fn shifts_along(recording: Recording, chosen: Plan, route: Route) -> List<List<Shift?>> {
-  count = chosen.cuts.stretch_count()
-  var shifts: List<List<Shift?>> = List.filled(chosen.neurons.size, List.filled(count, none))
+fn shifts_along(recording: Recording, plan: Plan, route: Route) -> List<List<Shift?>> {
+  count = plan.cuts.stretch_count()
+  var shifts: List<List<Shift?>> = List.filled(plan.neurons.size, List.filled(count, none))
   var tracker = Tracker(
-    spikes_in(recording, chosen, route.start),
-    chosen.neurons.map(neuron => neuron.envelopes[route.start]),
+    spikes_in(recording, plan, route.start),
+    plan.neurons.map(neuron => neuron.envelopes[route.start]),
   )
   var stretch = route.start + route.direction.step
   while 0 <= stretch < count {
-    for i, shift in tracker.advance(spikes_in(recording, chosen, stretch)) {
+    for i, shift in tracker.advance(spikes_in(recording, plan, stretch)) {
       shifts[i][stretch] = shift
     }
 
@@ -80,8 +80,8 @@ fn shifts_along(recording: Recording, chosen: Plan, route: Route) -> List<List<S
   shifts
 }
 
-fn spikes_in(recording: Recording, chosen: Plan, stretch: Size) -> [Spike] {
-  (from, to) = chosen.cuts.positions_of(recording, stretch)
+fn spikes_in(recording: Recording, plan: Plan, stretch: Size) -> [Spike] {
+  (from, to) = plan.cuts.positions_of(recording, stretch)
   recording.spikes[from..to]
 }
 

@@ -14,8 +14,8 @@ import ./units { Level, Time, max_level, nearest_level }
 
 const from_first = Route { start: 0, direction: :later }
 
-fn in_equal_parts(recording: Recording, chosen: Plan, count: EqualCount) -> Plan {
-  chosen.with_equal_cuts(recording, count) else panic("the recording is long enough")
+fn in_equal_parts(recording: Recording, uncut: Plan, count: EqualCount) -> Plan {
+  uncut.with_equal_cuts(recording, count) else panic("the recording is long enough")
 }
 
 fn fading(small_until: Int, envelopes: [Envelope]) -> (Recording, Plan) {
@@ -36,23 +36,23 @@ fn raised(envelope: Envelope, rises: [Int]) -> List<Envelope> {
 }
 
 test "the curves move as far as the spikes do, and keep their gaps" {
-  (recording, chosen) = fading(1001, [from_to(-210, -180), from_to(-150, -120)])
-  Followed { plan, lost } = follow(recording, chosen, from_first, Letter.all)
+  (recording, unmoved) = fading(1001, [from_to(-210, -180), from_to(-150, -120)])
+  Followed { plan, lost } = follow(recording, unmoved, from_first, Letter.all)
   expect plan.neurons.map(it => it.envelopes)
     == [raised(from_to(-210, -180), large_rises), raised(from_to(-150, -120), small_rises)]
   expect lost == [[], []]
 }
 
 test "a neuron is followed straight through the curves of one that wasn't asked for" {
-  (recording, chosen) = fading(1001, [from_to(-210, -180), from_to(-150, -120)])
-  plan = follow(recording, chosen, from_first, [:a]).plan
+  (recording, unmoved) = fading(1001, [from_to(-210, -180), from_to(-150, -120)])
+  plan = follow(recording, unmoved, from_first, [:a]).plan
   expect plan.neurons[0].envelopes == raised(from_to(-210, -180), large_rises)
-  expect plan.neurons[1] == chosen.neurons[1]
+  expect plan.neurons[1] == unmoved.neurons[1]
 }
 
 test "a neuron that falls silent doesn't take up with another that drifts through its curves" {
-  (recording, chosen) = fading(300, [from_to(-210, -180), from_to(-150, -120)])
-  Followed { plan, lost } = follow(recording, chosen, from_first, Letter.all[each(0, 1)..])
+  (recording, unmoved) = fading(300, [from_to(-210, -180), from_to(-150, -120)])
+  Followed { plan, lost } = follow(recording, unmoved, from_first, Letter.all[each(0, 1)..])
   expect plan.neurons[1].envelopes[2..] == List.filled(8, from_to(-130, -100))
   expect lost == [[], [3, 4, 5, 6, 7, 8, 9]]
 }
@@ -66,22 +66,23 @@ fn in_steps(steps: [(Int, Level)], envelope: Envelope) -> (Recording, Plan) {
 }
 
 test "four spikes are too few and five are enough, and a lost neuron can be found again" {
-  (recording, chosen) = in_steps([(5, 160), (4, 150), (0, 0), (5, 130), (5, 110)], flat(100, 150))
-  Followed { plan, lost } = follow(recording, chosen, Route { start: 4, direction: :earlier }, [:a])
+  (recording, unmoved) = in_steps([(5, 160), (4, 150), (0, 0), (5, 130), (5, 110)], flat(100, 150))
+  Followed { plan, lost } =
+    follow(recording, unmoved, Route { start: 4, direction: :earlier }, [:a])
   expect plan.neurons[0].envelopes
     == [flat(150, 200)] + List.filled(3, flat(120, 170)) + [flat(100, 150)]
   expect lost == [[1, 2]]
 }
 
 test "with too few spikes to start from, the curves are centered on those that are found" {
-  (recording, chosen) = in_steps([(1, 101), (5, 140)], flat(100, 150))
-  expect follow(recording, chosen, from_first, [:a]).plan.neurons[0].envelopes[1] == flat(115, 165)
+  (recording, unmoved) = in_steps([(1, 101), (5, 140)], flat(100, 150))
+  expect follow(recording, unmoved, from_first, [:a]).plan.neurons[0].envelopes[1] == flat(115, 165)
 }
 
 test "curves that reach a volt stop there together" {
   top = i32(max_level)
-  (recording, chosen) = in_steps([(5, top - 90), (5, top - 10)], flat(top - 100, top - 5))
-  expect follow(recording, chosen, from_first, [:a]).plan.neurons[0].envelopes[1]
+  (recording, unmoved) = in_steps([(5, top - 90), (5, top - 10)], flat(top - 100, top - 5))
+  expect follow(recording, unmoved, from_first, [:a]).plan.neurons[0].envelopes[1]
     == flat(top - 95, top)
 }
 
@@ -97,8 +98,8 @@ test "two noisy cells that both fade by 45% are kept apart" (seed: u8) {
 
   (recording, truth) = (Recording(spikes, 30_000), Truth { cell_count: 2, sources })
   envelopes = [0, 1].map(cell => family.wrap(recording, truth.positions_of([cell])[..100]))
-  chosen = in_equal_parts(recording, plan_of(envelopes), 8)
-  sorted = Sorting(recording, follow(recording, chosen, from_first, Letter.all).plan)
+  unmoved = in_equal_parts(recording, plan_of(envelopes), 8)
+  sorted = Sorting(recording, follow(recording, unmoved, from_first, Letter.all).plan)
   for cell in 0..2 {
     graded = grade(truth, sorted, cell)
     expect graded.outcome() == :found and graded.best?.neuron == cell

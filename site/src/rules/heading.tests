@@ -68,7 +68,7 @@ test "a text with a heading is accepted just when its times would be read rightl
     ("spike_time_us", TimeUnit.microseconds, "200000"),
     ("sample", TimeUnit.samples, "6000"),
   )
-  chosen = TimeUnit.all[each(0..4)]
+  time_unit = TimeUnit.all[each(0..4)]
   (names_before, cells_before) = each(
     ("", ""),
     ("spike,", "7,"),
@@ -84,10 +84,10 @@ test "a text with a heading is accepted just when its times would be read rightl
   text =
     "{names_before}{name},{voltages}\n{cells_before}{time},5,-50".replace(",", each(",", "\t", " "))
 
-  if chosen == written_in and cells_before.is_empty() {
-    expect rows(text, format: Format { time_unit: chosen }) == [(1, 200_000, [50, -500])]
+  if time_unit == written_in and cells_before.is_empty() {
+    expect rows(text, format: Format { time_unit }) == [(1, 200_000, [50, -500])]
   } else {
-    expect read_recording(text, Format { time_unit: chosen }) fails Unreadable { .. }
+    expect read_recording(text, Format { time_unit }) fails Unreadable { .. }
   }
 }
 
@@ -110,9 +110,9 @@ test "a title whose first word names the time is taken for a heading, unless it'
 }
 
 // The times as they're exported, or else why the text is refused.
-fn outcome(heading: Str, chosen: TimeUnit, separator: Str = ",") -> Text {
+fn outcome(heading: Str, time_unit: TimeUnit, separator: Str = ",") -> Text {
   text = "{heading}\n" + "100000,5,-50\n100500,5,-50".replace(",", separator)
-  reading = read_recording(text, Format { time_unit: chosen }) catch e { return e.reason }
+  reading = read_recording(text, Format { time_unit }) catch e { return e.reason }
   reading.recording.spikes.map(spike => seconds(spike.time)).join(" ")
 }
 
@@ -153,8 +153,8 @@ test "a unit that can't be chosen has to be converted" {
 
 test "a name that only ends in a unit's letters gives none" {
   name = each("times", "timestamps", "TIMESTAMPS", "items", "time_bins", "Zeit")
-  chosen = TimeUnit.all[each(0..4)]
-  expect outcome("{name},v1,v2", chosen) == outcome("", chosen)
+  time_unit = TimeUnit.all[each(0..4)]
+  expect outcome("{name},v1,v2", time_unit) == outcome("", time_unit)
 }
 
 test "between spaces, a word in brackets belongs to the name before it" {
@@ -220,7 +220,7 @@ fn Name.ending_in(self, word: Str) -> Text {
 
 test "a name that ends in a unit opens with just that one, however it's written" (
   name: Name,
-  chosen: TimeUnit,
+  time_unit: TimeUnit,
   is_comment: Bool,
 ) {
   separator = each(",", "\t", ";", " ")
@@ -230,9 +230,9 @@ test "a name that ends in a unit opens with just that one, however it's written"
   for (unit, words) in spellings {
     for word in words.words() {
       heading = "{if is_comment { "# " } else { "" }}{name.ending_in(word)}{separator}a{separator}b"
-      found = outcome(heading, chosen, separator: separator)
-      if unit == chosen.name {
-        expect found == outcome("", chosen)
+      found = outcome(heading, time_unit, separator: separator)
+      if unit == time_unit.name {
+        expect found == outcome("", time_unit)
       } else {
         advice = if TimeUnit.from_name(unit) is none { convert_them } else { choose_it }
         expect found.ends_with("says that the times are in {unit}. {advice}")
@@ -241,7 +241,10 @@ test "a name that ends in a unit opens with just that one, however it's written"
   }
 }
 
-test "a unit that isn't set off, or isn't at the end, is no unit" (stem: Stem, chosen: TimeUnit) {
+test "a unit that isn't set off, or isn't at the end, is no unit" (
+  stem: Stem,
+  time_unit: TimeUnit,
+) {
   for (_, words) in spellings {
     for word in words.words() {
       for name in [
@@ -249,13 +252,13 @@ test "a unit that isn't set off, or isn't at the end, is no unit" (stem: Stem, c
         "{stem.text}X{unicode.upper(word)}",
         "{stem.text}_{word}_x",
       ] {
-        expect outcome("{name},a,b", chosen) == outcome("", chosen)
+        expect outcome("{name},a,b", time_unit) == outcome("", time_unit)
       }
     }
   }
 }
 
-test "a title is skipped, whatever unit it mentions" (chosen: TimeUnit) {
+test "a title is skipped, whatever unit it mentions" (time_unit: TimeUnit) {
   title = each(
     "Recorded for 30 min",
     "Recorded for an hour, rat 4",
@@ -265,8 +268,8 @@ test "a title is skipped, whatever unit it mentions" (chosen: TimeUnit) {
     "Session (30 min) rat 4",
     "rat4_30_min",
   )
-  expect outcome("{each("", "# ")}{title}", chosen, separator: each(",", " "))
-    == outcome("", chosen)
+  expect outcome("{each("", "# ")}{title}", time_unit, separator: each(",", " "))
+    == outcome("", time_unit)
 }
 
 test "a title that has cells is still refused if they seem to put the time elsewhere" {

@@ -7,19 +7,19 @@ import ./units { Time, seconds }
 
 pub data Labeled { number: Int, time: Time, group: Group }
 
-pub fn label_all(recording: Recording, chosen: Plan) -> List<Labeled> {
+pub fn label_all(recording: Recording, plan: Plan) -> List<Labeled> {
   // Every spike is there once, with the label that it was counted under.
   claim result.size == recording.spikes.size
   claim every i, spike in recording.spikes {
     result[i].number == spike.number
       and result[i].time == spike.time
-      and result[i].group == chosen.group_of(label_of(chosen, spike))
+      and result[i].group == plan.group_of(label_of(plan, spike))
   }
 
   recording.spikes.map(spike => Labeled {
     number: spike.number,
     time: spike.time,
-    group: chosen.group_of(label_of(chosen, spike)),
+    group: plan.group_of(label_of(plan, spike)),
   })
 }
 
@@ -44,17 +44,17 @@ spec fn is_row_of(cells: [[u8]], number: Int, time: Time, group: Group) -> Bool 
     and cells[2] == label_text(group)
 }
 
-pub fn to_csv(recording: Recording, chosen: Plan) -> Text {
+pub fn to_csv(recording: Recording, plan: Plan) -> Text {
   // A program that reads the file finds a heading, and then just one row for each spike.
   spec rows = csv.table_of(result, ',')
   claim rows.size == 1 + recording.spikes.size
   claim every i, spike in recording.spikes {
-    group = chosen.group_of(label_of(chosen, spike))
+    group = plan.group_of(label_of(plan, spike))
     is_row_of(rows[i + 1], spike.number, spike.time, group)
   }
 
   heading: List<Text> = ["spike", "time_s", "label"]
-  written([heading] + label_all(recording, chosen).map(row_of))
+  written([heading] + label_all(recording, plan).map(row_of))
 }
 
 fn row_of(spike: Labeled) -> List<Text> {

@@ -8,23 +8,23 @@ import ./units { Time }
 pub type Label = neuron(Size) | ambiguous | unsorted
 
 // Only the envelopes of the spike's own stretch count.
-pub fn label_of(chosen: Plan, spike: Spike) -> Label {
+pub fn label_of(plan: Plan, spike: Spike) -> Label {
   // A spike that fits two envelopes is always ambiguous, and no other spike is.
-  claim (result == :ambiguous) == any second in 0..chosen.neurons.size {
-    any first in 0..second { chosen.holds(first, spike) and chosen.holds(second, spike) }
+  claim (result == :ambiguous) == any second in 0..plan.neurons.size {
+    any first in 0..second { plan.holds(first, spike) and plan.holds(second, spike) }
   }
 
-  claim (result == :unsorted) == every i in 0..chosen.neurons.size { not chosen.holds(i, spike) }
+  claim (result == :unsorted) == every i in 0..plan.neurons.size { not plan.holds(i, spike) }
 
   // No neuron is given a spike that leaves its curves, or that could be another neuron's.
   claim if result is :neuron(owner) {
-    owner < chosen.neurons.size
-      and every i in 0..chosen.neurons.size { chosen.holds(i, spike) == (i == owner) }
+    owner < plan.neurons.size
+      and every i in 0..plan.neurons.size { plan.holds(i, spike) == (i == owner) }
   }
 
-  stretch = chosen.cuts.stretch_at(spike.time)
+  stretch = plan.cuts.stretch_at(spike.time)
   var label = Label.unsorted
-  for i, neuron in chosen.neurons {
+  for i, neuron in plan.neurons {
     if not neuron.envelopes[stretch].fits(spike.samples) { continue }
     if label != :unsorted { return :ambiguous }
     label = :neuron(i)
@@ -56,8 +56,8 @@ pub proof fn reshaping_stays_in_its_stretch(
 }
 
 // When a neuron fired. Ambiguous spikes are in nobody's train.
-pub spec fn train_of(spikes: [Spike], chosen: Plan, neuron: Size) -> [Time] {
-  spikes.filter(spike => label_of(chosen, spike) == :neuron(neuron)).map(spike => spike.time)
+pub spec fn train_of(spikes: [Spike], plan: Plan, neuron: Size) -> [Time] {
+  spikes.filter(spike => label_of(plan, spike) == :neuron(neuron)).map(spike => spike.time)
 }
 
 // `labels` has a label for each of a recording's spikes, and `trains` has each neuron's times.
@@ -74,15 +74,15 @@ pub type Sorting {
   // Every spike is counted exactly once.
   claim @trains.sum(train => Int(train.size)) + @ambiguous + @unsorted == @labels.size
 
-pub fn Sorting.new(recording: Recording, chosen: Plan) -> Sorting {
-  claim result.labels == recording.spikes.map(spike => label_of(chosen, spike))
-  claim result.trains.size == chosen.neurons.size
-  claim every i, train in result.trains { train == train_of(recording.spikes, chosen, i) }
+pub fn Sorting.new(recording: Recording, plan: Plan) -> Sorting {
+  claim result.labels == recording.spikes.map(spike => label_of(plan, spike))
+  claim result.trains.size == plan.neurons.size
+  claim every i, train in result.trains { train == train_of(recording.spikes, plan, i) }
 
   var labels = List<Label>(), ambiguous = 0, unsorted = 0
-  var trains = List.filled(chosen.neurons.size, List<Time>())
+  var trains = List.filled(plan.neurons.size, List<Time>())
   for spike in recording.spikes {
-    label = label_of(chosen, spike)
+    label = label_of(plan, spike)
     labels.push(label)
     match label {
       :neuron(owner) => trains[owner].push(spike.time)

@@ -32,16 +32,16 @@ test "a plan sorts as a table of every moment's curves would" (seed: u16, steps:
   var rng = random.new(seed)
   recording = recording_of(List.filled_by(20, _ => (rng.below(12), i32(rng.below(16)), i32(4))))
   (first, last) = (recording.spikes[0].time, recording.spikes[19].time)
-  var chosen = Plan(), cuts = Set<Int>(), model = List<List<Int>>()
+  var plan = Plan(), cuts = Set<Int>(), model = List<List<Int>>()
   for step in [Step.add(2), Step.add(8)] + steps {
     match step {
       :cut(time) => {
-        before = chosen
-        chosen = before.with_cut(recording, time) catch _ { copy before }
+        before = plan
+        plan = before.with_cut(recording, time) catch _ { copy before }
         if first < time <= last { cuts.add(time) }
       }
-      :uncut(time) => if chosen.cuts.times.find(time) is some(cut) {
-        chosen = chosen.without_cut(cut)
+      :uncut(time) => if plan.cuts.times.find(time) is some(cut) {
+        plan = plan.without_cut(cut)
         _ = cuts.swap_remove(time)
         for edit lows in model {
           for at in time..12 {
@@ -51,21 +51,21 @@ test "a plan sorts as a table of every moment's curves would" (seed: u16, steps:
         }
       }
       :reshape(neuron, time, low) => if not model.is_empty() {
-        chosen.set_envelope(neuron % model.size, chosen.cuts.stretch_at(time), band(low))
+        plan.set_envelope(neuron % model.size, plan.cuts.stretch_at(time), band(low))
         for at in 0..12 {
           is_apart = cuts.any(cut => min(at, time) < cut <= max(at, time))
           if not is_apart { model[neuron % model.size][at] = low }
         }
       }
-      :add(low) => if chosen.add(band(low)) is not none { model.push(List.filled(12, low)) }
+      :add(low) => if plan.add(band(low)) is not none { model.push(List.filled(12, low)) }
       :delete(neuron) => if neuron < model.size {
-        chosen.remove(chosen.neurons[neuron].letter)
+        plan.remove(plan.neurons[neuron].letter)
         model.remove(neuron)
       }
     }
 
-    expect chosen.cuts.times.map(time => Int(time)) == cuts.keys().sorted()
-    expect Sorting(recording, chosen).labels == recording.spikes.map(spike => {
+    expect plan.cuts.times.map(time => Int(time)) == cuts.keys().sorted()
+    expect Sorting(recording, plan).labels == recording.spikes.map(spike => {
       fitted = List
         .filled_by(model.size, i => Size(i))
         .filter(i => 0 <= spike.samples[0] - model[i][spike.time] <= 4)

@@ -22,62 +22,62 @@ data Candidate { handle: Handle, depth: Depth, merit: F64 }
 // detail and move to this extent.
 pub fn suggest_for(
   recording: Recording,
-  chosen: Plan,
+  plan: Plan,
   index: Size,
   stretch: Size,
   detail: Detail,
   extent: Extent,
 ) -> List<Tightening> {
-  require index < chosen.neurons.size and stretch < chosen.cuts.stretch_count()
+  require index < plan.neurons.size and stretch < plan.cuts.stretch_count()
   claim every suggestion in result {
     suggestion.move.neuron == index
       and suggestion.move.stretch == stretch
       and suggestion.move.extent == extent
-      and chosen.neurons[index].handles(stretch, detail).has(suggestion.move.handle)
-      and suggestion.is_exact(recording.spikes, chosen)
-      and is_useful(suggestion, recording, chosen)
+      and plan.neurons[index].handles(stretch, detail).has(suggestion.move.handle)
+      and suggestion.is_exact(recording.spikes, plan)
+      and is_useful(suggestion, recording, plan)
   }
 
-  handles = chosen.neurons[index].handles(stretch, detail)
-  suggest(recording, chosen, index, stretch, handles, extent: extent)
+  handles = plan.neurons[index].handles(stretch, detail)
+  suggest(recording, plan, index, stretch, handles, extent: extent)
 }
 
 // It removes a pair, and leaves its neuron a spike.
-pub spec fn is_useful(suggestion: Tightening, recording: Recording, chosen: Plan) -> Bool {
+pub spec fn is_useful(suggestion: Tightening, recording: Recording, plan: Plan) -> Bool {
   suggestion.pairs_removed >= 1
-    and suggestion.spikes_removed < train_of(recording.spikes, chosen, suggestion.move.neuron).size
+    and suggestion.spikes_removed < train_of(recording.spikes, plan, suggestion.move.neuron).size
 }
 
 // The best few tightenings of one neuron, each for a different handle of one stretch, with the best
 // one first. They're judged by what they do to the whole recording.
 pub fn suggest(
   recording: Recording,
-  chosen: Plan,
+  plan: Plan,
   neuron: Size,
   stretch: Size,
   handles: [Handle],
   extent: Extent = :one_stretch,
 ) -> List<Tightening> {
-  require neuron < chosen.neurons.size and stretch < chosen.cuts.stretch_count()
+  require neuron < plan.neurons.size and stretch < plan.cuts.stretch_count()
   claim every suggestion in result {
     suggestion.move.neuron == neuron
       and suggestion.move.stretch == stretch
       and suggestion.move.extent == extent
-      and suggestion.is_exact(recording.spikes, chosen)
+      and suggestion.is_exact(recording.spikes, plan)
   }
 
   claim result.size <= 3
   claim every suggestion in result {
-    handles.has(suggestion.move.handle) and is_useful(suggestion, recording, chosen)
+    handles.has(suggestion.move.handle) and is_useful(suggestion, recording, plan)
   }
 
-  sorting = Sorting(recording, chosen)
+  sorting = Sorting(recording, plan)
   spikes = sorting.trains[neuron].size
-  pairs = count_pairs(sorting.trains[neuron], chosen.refractory)
+  pairs = count_pairs(sorting.trains[neuron], plan.refractory)
   if pairs == 0 { return [] }
 
-  envelopes = chosen.neurons[neuron].envelopes
-  members = members_of(sorting, neuron, chosen)
+  envelopes = plan.neurons[neuron].envelopes
+  members = members_of(sorting, neuron, plan)
     .filter(it => extent == :all_stretches or it.stretch == stretch)
   candidates = handles
     .filter_map(handle => best_depth(recording, envelopes, stretch, handle, members, spikes, pairs))
@@ -86,7 +86,7 @@ pub fn suggest(
   var suggestions = List<Tightening>()
   for candidate in candidates.first_items(max_suggestions) {
     move = Move { neuron, stretch, handle: candidate.handle, depth: candidate.depth, extent }
-    tightening = Tightening(recording, chosen, move)
+    tightening = Tightening(recording, plan, move)
 
     // The search isn't proved, so the exact figures have the last word.
     if tightening.pairs_removed > 0 and tightening.spikes_removed < spikes {
@@ -108,14 +108,14 @@ fn merit_of(spikes_removed: Int, spikes: Int, pairs_removed: Int, pairs: Int) ->
 
 fn ways_to_pair(spikes: Int) -> F64 { F64(spikes) * F64(spikes - 1) / 2.0 }
 
-fn members_of(sorting: Sorting, neuron: Size, chosen: Plan) -> List<Member> {
-  limit = chosen.refractory
+fn members_of(sorting: Sorting, neuron: Size, plan: Plan) -> List<Member> {
+  limit = plan.refractory
   times = sorting.trains[neuron]
   positions = sorting.positions_of(:neuron(neuron))
   List.filled_by(times.size, i => Member {
     index: i,
     position: positions[i],
-    stretch: chosen.cuts.stretch_at(times[i]),
+    stretch: plan.cuts.stretch_at(times[i]),
     close_from: times.partition_point(time => times[i] - time >= limit),
     close_to: times.partition_point(time => time - times[i] < limit),
   })
@@ -205,28 +205,28 @@ fn exit_depth(
 // counts drop by just what it stated, there are fewer pairs, and some spikes are left.
 pub fn keeps_its_word(
   recording: Recording,
-  chosen: Plan,
+  plan: Plan,
   index: Size,
   stretch: Size,
   detail: Detail,
   extent: Extent,
   rank: Size,
 ) -> Bool {
-  require index < chosen.neurons.size and stretch < chosen.cuts.stretch_count()
+  require index < plan.neurons.size and stretch < plan.cuts.stretch_count()
   claim result
 
-  offered = suggest_for(recording, chosen, index, stretch, detail, extent)
+  offered = suggest_for(recording, plan, index, stretch, detail, extent)
   suggestion = offered.get(rank) else return true
-  var followed = copy chosen
+  var followed = copy plan
   followed.place(index, stretch, suggestion.move.handle, suggestion.level, extent: extent)
 
-  before = Sorting(recording, chosen).trains[index]
+  before = Sorting(recording, plan).trains[index]
   after = Sorting(recording, followed).trains[index]
-  pairs_before = count_pairs(before, chosen.refractory)
+  pairs_before = count_pairs(before, plan.refractory)
   pairs_after = count_pairs(after, followed.refractory)
 
   prove followed == suggestion.after
-  proof count_drops_by_those_lost(recording.spikes, chosen, followed, index)
+  proof count_drops_by_those_lost(recording.spikes, plan, followed, index)
   before.size - after.size == suggestion.spikes_removed
     and pairs_before - pairs_after == suggestion.pairs_removed
     and pairs_after < pairs_before

@@ -39,21 +39,21 @@ test "no depth of any handle has more merit than the first suggestion" (seed: u1
   })
 
   recording = Recording(spikes, 30_000)
-  chosen = plan_of([flat(0, 8, sample_count: 4), flat(3, 9, sample_count: 4)])
+  plan = plan_of([flat(0, 8, sample_count: 4), flat(3, 9, sample_count: 4)])
   handles = spread(4, 1, 2)
-  train = Sorting(recording, chosen).trains[0]
+  train = Sorting(recording, plan).trains[0]
   pairs = count_pairs(train, 2000)
 
   var best = 0.0
   for handle in handles {
     for depth in 0..=8 {
-      tried = Tightening(recording, chosen, Move { neuron: 0, stretch: 0, handle, depth })
+      tried = Tightening(recording, plan, Move { neuron: 0, stretch: 0, handle, depth })
       if tried.pairs_removed == 0 { continue }
       best = max(best, merit_of(tried.spikes_removed, train.size, tried.pairs_removed, pairs))
     }
   }
 
-  merits = suggest(recording, chosen, 0, 0, handles)
+  merits = suggest(recording, plan, 0, 0, handles)
     .map(found => merit_of(found.spikes_removed, train.size, found.pairs_removed, pairs))
   expect (merits.first() else 0.0) == best
   expect merits.all(merit => merit > 0.0)
@@ -154,9 +154,9 @@ test "in a cut recording, they're the stretch's best handles for the whole recor
   rows: List<(Time, Level, Level)> =
     List.filled_by(14, _ => (rng.below(16) * 500, i32(rng.below(9)), i32(rng.below(9))))
   recording = recording_of(rows + [(0, i32(4), i32(4)), (8000, i32(4), i32(4))])
-  var chosen = plan_of([flat(0, 8)]).with_cut(recording, 2500).with_cut(recording, 5000)
+  var plan = plan_of([flat(0, 8)]).with_cut(recording, 2500).with_cut(recording, 5000)
   curves = List.filled_by(3, _ => flat(i32(rng.below(2)), i32(7 + rng.below(2))))
-  for stretch, envelope in curves { chosen.set_envelope(0, stretch, envelope) }
+  for stretch, envelope in curves { plan.set_envelope(0, stretch, envelope) }
   (stretch, handles) = (rng.below(3), spread(2, 0, 2))
   (count, pairs) = counts_in_thirds(recording, curves)
 
@@ -174,7 +174,7 @@ test "in a cut recording, they're the stretch's best handles for the whole recor
     }
   }
 
-  offered = suggest(recording, chosen, 0, stretch, handles)
+  offered = suggest(recording, plan, 0, stretch, handles)
   expect offered.map(it => best[it.move.handle].0)
     == best.values().map(it => it.0).sorted().reversed().first_items(3)
   for it in offered {
@@ -210,8 +210,7 @@ test "in all stretches, they're the best of the moves that could be made by hand
     30_000,
   )
 
-  (chosen, stretch, handles) =
-    (plan_in_stretches([curves]), rng.below(3), spread(5, rng.below(5), 2))
+  (plan, stretch, handles) = (plan_in_stretches([curves]), rng.below(3), spread(5, rng.below(5), 2))
   (count, pairs) = counts_in_thirds(recording, curves)
 
   // Each handle's highest merit, scaled to a whole number, with the least depth and its figures.
@@ -229,7 +228,7 @@ test "in all stretches, they're the best of the moves that could be made by hand
     }
   }
 
-  offered = suggest(recording, chosen, 0, stretch, handles, extent: :all_stretches)
+  offered = suggest(recording, plan, 0, stretch, handles, extent: :all_stretches)
   expect offered.map(it => best[it.move.handle].0)
     == best.values().map(it => it.0).sorted().reversed().first_items(3)
   for it in offered {

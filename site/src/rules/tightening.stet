@@ -64,26 +64,26 @@ spec fn pairs_gained(neuron: Size, spikes: [Spike], before: Plan, after: Plan) -
     - pairs_within(train_of(spikes, before, neuron), before.refractory)
 }
 
-pub fn Tightening.new(recording: Recording, chosen: Plan, move: Move) -> Tightening {
-  require move.neuron < chosen.neurons.size and move.stretch < chosen.cuts.stretch_count()
-  require move.handle.sample < chosen.neurons[move.neuron].envelopes[move.stretch].bounds.size
+pub fn Tightening.new(recording: Recording, plan: Plan, move: Move) -> Tightening {
+  require move.neuron < plan.neurons.size and move.stretch < plan.cuts.stretch_count()
+  require move.handle.sample < plan.neurons[move.neuron].envelopes[move.stretch].bounds.size
   claim result.move == move
-  claim result.is_exact(recording.spikes, chosen)
+  claim result.is_exact(recording.spikes, plan)
 
   side = move.handle.side
-  looser = chosen.neurons[move.neuron].envelopes[move.stretch]
+  looser = plan.neurons[move.neuron].envelopes[move.stretch]
   level = looser.bounds[move.handle.sample].moved(side, move.depth * side.inward).level(side)
-  var tightened = chosen
+  var tightened = plan
   tightened.place(move.neuron, move.stretch, move.handle, level, extent: move.extent)
   envelope = tightened.neurons[move.neuron].envelopes[move.stretch]
-  before = Sorting(recording, chosen)
+  before = Sorting(recording, plan)
   after = Sorting(recording, tightened)
 
   own = Label.neuron(move.neuron)
   var spikes_removed = 0, handed_over = 0
   for i in 0..recording.spikes.size {
-    invariant spikes_removed == spikes_losing(own, recording.spikes[..i], chosen, tightened)
-    invariant handed_over == spikes_losing(:ambiguous, recording.spikes[..i], chosen, tightened)
+    invariant spikes_removed == spikes_losing(own, recording.spikes[..i], plan, tightened)
+    invariant handed_over == spikes_losing(:ambiguous, recording.spikes[..i], plan, tightened)
 
     if before.labels[i] == after.labels[i] { continue }
     if before.labels[i] == own { spikes_removed += 1 }
@@ -91,21 +91,17 @@ pub fn Tightening.new(recording: Recording, chosen: Plan, move: Move) -> Tighten
   }
 
   var pairs_added_elsewhere = 0
-  for neuron in 0..chosen.neurons.size {
+  for neuron in 0..plan.neurons.size {
     invariant pairs_added_elsewhere == range_list(0, neuron).sum(other => {
-      if other == move.neuron {
-        0
-      } else {
-        pairs_gained(other, recording.spikes, chosen, tightened)
-      }
+      if other == move.neuron { 0 } else { pairs_gained(other, recording.spikes, plan, tightened) }
     })
 
     if neuron != move.neuron {
-      pairs_added_elsewhere += change_in_pairs(neuron, before, after, chosen.refractory)
+      pairs_added_elsewhere += change_in_pairs(neuron, before, after, plan.refractory)
     }
   }
 
-  pairs_removed = -change_in_pairs(move.neuron, before, after, chosen.refractory)
+  pairs_removed = -change_in_pairs(move.neuron, before, after, plan.refractory)
   Tightening {
     move,
     level,

@@ -36,12 +36,12 @@ test "a move in all stretches counts what it does in each, with its own curves" 
   recording = recording_of([
     (0, 19, 5), (2400, 5, 5), (2500, 38, 25), (2600, 36, 25), (5000, 59, 55), (5100, 70, 55),
   ])
-  chosen = plan_in_stretches([
+  plan = plan_in_stretches([
     [flat(0, 20), flat(20, 40), flat(50, 60)],
     [flat(90, 99), flat(90, 99), flat(55, 80)],
   ])
   move = Move { neuron: 0, stretch: 0, handle: first_upper, depth: 3, extent: :all_stretches }
-  tightening = Tightening(recording, chosen, move)
+  tightening = Tightening(recording, plan, move)
   expect tightening.level == 17 and tightening.envelope.curve(:upper) == [17, 20]
   expect (tightening.spikes_removed, tightening.pairs_removed) == (2, 2)
   expect (tightening.handed_over, tightening.pairs_added_elsewhere) == (1, 1)

@@ -29,7 +29,9 @@ pub var drag: Drag? = none
 pub var history = undo.History<Plan>.new()
 pub var inspected = Inspected.nothing
 pub var notice: Notice? = none
-var chosen = Group.neuron(:a)
+
+// The group that a person last selected, which may have gone since.
+var last_selected = Group.neuron(:a)
 
 // The chosen stretch is the one that has this moment, so it outlasts any change to the cuts.
 var chosen_moment: Time = -max_time
@@ -55,10 +57,9 @@ pub live current = if @drag is some(drag) {
 pub live sorted = Sorting(@opened.recording, @current)
 pub live pair_counts = @sorted.trains.map(train => count_pairs(train, @current.refractory))
 
-// If the chosen neuron has gone, the first one is selected in its place, or else the unsorted
-// spikes.
+// A neuron that has gone gives its place to the first one, or else to the unsorted spikes.
 live fallback = @settled.neurons.first().map(it => Group.neuron(it.letter)) else Group.unsorted
-pub live selected = if @settled.groups().has(@chosen) { @chosen } else { @fallback }
+pub live selected = if @settled.groups().has(@last_selected) { @last_selected } else { @fallback }
 
 // The selected neuron's place in the plan.
 pub live index: Size? = if @selected is :neuron(letter) { @settled.find(letter) } else { none }
@@ -98,7 +99,7 @@ pub fn let_go() { (@drag, @inspected) = (none, :nothing) }
 
 pub fn select(group: Group) {
   let_go()
-  @chosen = group
+  @last_selected = group
 }
 
 pub fn choose(wanted: Size) {

@@ -35,7 +35,7 @@ fn take_hold(event: PointerEvent, handle: Handle, level: Int) {
 
 fn is_holding(event: PointerEvent) -> Bool { @grip?.pointer == event.id }
 
-fn follow(event: PointerEvent) {
+fn drag_with(event: PointerEvent) {
   held = @grip else return
   if not is_holding(event) { return }
   level = held.level + (held.client_y - event.client_y) * held.levels_per_pixel
@@ -85,7 +85,7 @@ pub view Handles(neuron: Neuron) {
       on.keydown={nudge(event, handle, level)}
       on.keydown.enter={go_to_voltage(handle)}
       on.pointerdown={take_hold(event, handle, level)}
-      on.pointermove={follow(event)}
+      on.pointermove={drag_with(event)}
       on.pointerup={if is_holding(event) { bench.end_drag() }}
       on.pointercancel={if is_holding(event) { bench.cancel_drag() }}
     ></div>

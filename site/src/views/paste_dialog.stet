@@ -31,9 +31,9 @@ pub view PasteDialog(on.close) {
   action choose(files: List<File>) {
     restart if running
 
-    chosen = files.first() else return
-    text = await Files.read_text(chosen)
-    @file = text.map(it => (Files.name(chosen), it))
+    first = files.first() else return
+    text = await Files.read_text(first)
+    @file = text.map(it => (Files.name(first), it))
     @problem = if text is none { "That file couldn't be read as text." } else { "" }
   }
 

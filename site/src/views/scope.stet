@@ -13,7 +13,7 @@ import ./handles { Handles }
 import ./inspector { Inspector }
 import ./plot { Band, Plot, Waveforms, points }
 import ./save_warning { SaveReminder }
-import ./stretches { StretchTabs }
+import ./stretch_controls { StretchTabs }
 import ./traces { Traces }
 
 live sample_count = bench.opened.recording.sample_count

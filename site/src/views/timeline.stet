@@ -9,7 +9,7 @@ import ../state/stepping
 import ./dots { Dots }
 import ./plot { Plot }
 import ./save_warning { SaveReminder }
-import ./stretches { StretchTools }
+import ./stretch_controls { StretchTools }
 
 const microseconds_per_second = 1_000_000.0
 
@@ -35,7 +35,7 @@ fn pick(event: PointerEvent) {
   time = axes.times.round_value_at(event.x, event.width)
   stretch = bench.settled.cuts.stretch_at(time)
   if stretch != bench.stretch { bench.choose(stretch) }
-  stretches.plan_cut(Seconds.units(time))
+  stretch_controls.plan_cut(Seconds.units(time))
 }
 
 fn rung(first: Size, second: Size) -> Text {
@@ -76,7 +76,7 @@ pub view Timeline() {
       up_unit="µV"
       rows={5}
     >
-      <Stretches/>
+      <CutMarks/>
       <Dots/>
       if bench.index is some(index) { <Overlay neuron={index}/> }
 
@@ -86,13 +86,15 @@ pub view Timeline() {
   </section>
 }
 
-view Stretches() {
+view CutMarks() {
   <svg viewBox="0 0 1 1" preserveAspectRatio="none" aria-hidden="true">
     if @edges.size > 2 {
       <path class="chosen" d="M{@edges[bench.stretch]} 0V1H{@edges[bench.stretch + 1]}V0Z"/>
     }
     <path class="cuts" d={bench.settled.cuts.times.map(time => "M{across(time)} 0V1").join("")}/>
-    if stretches.planned_cut is some(time) { <path class="planned" d="M{across(time.units)} 0V1"/> }
+    if stretch_controls.planned_cut is some(time) {
+      <path class="planned" d="M{across(time.units)} 0V1"/>
+    }
   </svg>
 }
 
