@@ -9,7 +9,7 @@ import ./made_up { Truth }
 import ./reading { read_recording }
 import ./sorting { Sorting }
 import ./subject { Subject, from_scene }
-import ./suggest { suggest_for }
+import ./suggest { suggest }
 import ./units { Level, Time, max_level, nearest_level }
 
 const from_first = Route { start: 0, direction: :later }
@@ -109,7 +109,7 @@ test "two noisy cells that both fade by 45% are kept apart" (seed: u8) {
 test "where nothing drifts, following doesn't let back in the look-alike that was tightened out" {
   Subject { recording, truth, first_plan, .. } = from_scene(:look_alikes)
   known = truth else panic("the scene is made up")
-  tight = suggest_for(recording, first_plan, 0, 0, :medium, :one_stretch)[0].after
+  tight = suggest(recording, first_plan, 0, 0, :medium, :one_stretch)[0].after
   followed = follow(recording, in_equal_parts(recording, tight, 8), from_first, Letter.all).plan
   [before, after] = [tight, followed].filter_map(
     it => grade(known, Sorting(recording, it), 0).best

@@ -188,7 +188,7 @@ pub fn Plan.place(
   stretch: Size,
   handle: Handle,
   level: Level,
-  extent: Extent = :one_stretch,
+  extent: Extent,
 ) {
   require index < @neurons.size and stretch < @cuts.stretch_count()
   require handle.sample < @neurons[index].envelopes[stretch].bounds.size

@@ -23,7 +23,7 @@ test "moving or deleting the middle neuron leaves those on both sides alone" {
   var plan = Plan()
   for envelope in [flat(0, 1), flat(2, 3), flat(4, 5)] { _ = plan.add(envelope) }
   others = [plan.neurons[0], plan.neurons[2]]
-  plan.place(1, 0, Handle { side: :upper, sample: 0, reach: 1 }, 9)
+  plan.place(1, 0, Handle { side: :upper, sample: 0, reach: 1 }, 9, :one_stretch)
   expect envelopes_in(plan, 0).map(envelope => envelope.curve(:upper)) == [[1, 1], [9, 3], [5, 5]]
   plan.remove(:b)
   expect plan.neurons == others
@@ -58,19 +58,19 @@ test "in all stretches, a handle goes as far as it did where it's held, and bend
     }),
   ])
 
-  plan.place(0, 0, middle_upper, -300, extent: :all_stretches)
+  plan.place(0, 0, middle_upper, -300, :all_stretches)
   expect upper_curves(plan)
     == [[100, 50, 0, 50, 100], [540, 520, 500, 520, 540], [-200, -250, -300, -250, -200]]
 
   // It has stopped where it's held, so it goes no further anywhere.
   stopped = copy plan
-  plan.place(0, 0, middle_upper, -1, extent: :all_stretches)
+  plan.place(0, 0, middle_upper, -1, :all_stretches)
   expect plan == stopped
 }
 
 test "in all stretches, a handle stops at a volt" {
   var plan = plan_in_stretches([[flat(-max_level, -max_level), flat(0, 5)]])
-  plan.place(0, 0, Handle { side: :upper, sample: 0, reach: 1 }, max_level, extent: :all_stretches)
+  plan.place(0, 0, Handle { side: :upper, sample: 0, reach: 1 }, max_level, :all_stretches)
   expect upper_curves(plan) == [[max_level, -max_level], [max_level, 5]]
 }
 
@@ -90,12 +90,14 @@ test "a move in all stretches is the same as making it in each by hand" (seed: u
     (index, held, handle) = (rng.below(3), rng.below(count), handles[rng.below(handles.size)])
     levels = by_hand.neurons[index].envelopes.map(it => it.level_at(handle))
     level = levels[held] + i32(rng.between(-80, 80))
-    together.place(index, held, handle, level, extent: :all_stretches)
+    together.place(index, held, handle, level, :all_stretches)
 
-    by_hand.place(index, held, handle, level)
+    by_hand.place(index, held, handle, level, :one_stretch)
     amount = by_hand.neurons[index].envelopes[held].level_at(handle) - levels[held]
     for other, from in levels {
-      if other != held { by_hand.place(index, other, handle, from + amount) }
+      if other != held {
+        by_hand.place(index, other, handle, from + amount, :one_stretch)
+      }
     }
 
     expect together == by_hand

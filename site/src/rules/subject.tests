@@ -10,7 +10,7 @@ test "the opening scene's first suggestion parts the two cells that neuron A mix
   pairs = Sorting(recording, first_plan).trains.map(train => count_pairs(train, 2000))
   expect pairs[0] > 30 and pairs[1] == 0
 
-  best = suggest(recording, first_plan, 0, 0, first_plan.neurons[0].handles(0, :medium))[0]
+  best = suggest(recording, first_plan, 0, 0, :medium, :one_stretch)[0]
   kept = Sorting(recording, best.after).positions_of(:neuron(0))
 
   // A suggestion stops at the last pair that it removes, so a few intruders that have none stay.
@@ -26,7 +26,7 @@ test "reaching a suggestion's voltage a microvolt at a time removes what it stat
   Subject { recording, first_plan, .. } = from_scene(:look_alikes)
   envelopes = envelopes_in(first_plan, 0)
   before = Sorting(recording, first_plan).trains[0]
-  for offered in suggest(recording, first_plan, 0, 0, first_plan.neurons[0].handles(0, :medium)) {
+  for offered in suggest(recording, first_plan, 0, 0, :medium, :one_stretch) {
     handle = offered.move.handle
     var nudged = envelopes[0]
     while nudged.level_at(handle) != offered.level {

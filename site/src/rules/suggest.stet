@@ -18,28 +18,41 @@ data Member { index: Size, position: Size, stretch: Size, close_from: Int, close
 
 data Candidate { handle: Handle, depth: Depth, merit: F64 }
 
-// What the page offers for the neuron at `index` in one stretch, when its handles are shown at this
-// detail and move to this extent.
-pub fn suggest_for(
+// What every handle is tried against. `envelopes` are one neuron's, and a handle is held in
+// `stretch`. `members` are those in the stretches that it moves in, and the two counts are the
+// whole neuron's.
+data Search {
+  recording: read Recording,
+  envelopes: [Envelope],
+  stretch: Size,
+  members: List<Member>,
+  spikes: Size,
+  pairs: Int,
+}
+
+// The best few tightenings of one neuron, with the best one first. Each is for a different one of
+// the handles that it has at this detail, and is judged by what it does to the whole recording.
+pub fn suggest(
   recording: Recording,
   plan: Plan,
-  index: Size,
+  neuron: Size,
   stretch: Size,
   detail: Detail,
   extent: Extent,
 ) -> List<Tightening> {
-  require index < plan.neurons.size and stretch < plan.cuts.stretch_count()
+  require neuron < plan.neurons.size and stretch < plan.cuts.stretch_count()
+  claim result.size <= 3
   claim every suggestion in result {
-    suggestion.move.neuron == index
+    suggestion.move.neuron == neuron
       and suggestion.move.stretch == stretch
       and suggestion.move.extent == extent
-      and plan.neurons[index].handles(stretch, detail).has(suggestion.move.handle)
+      and plan.neurons[neuron].handles(stretch, detail).has(suggestion.move.handle)
       and suggestion.is_exact(recording.spikes, plan)
       and is_useful(suggestion, recording, plan)
   }
 
-  handles = plan.neurons[index].handles(stretch, detail)
-  suggest(recording, plan, index, stretch, handles, extent: extent)
+  handles = plan.neurons[neuron].handles(stretch, detail)
+  best_among(recording, plan, neuron, stretch, handles, extent)
 }
 
 // It removes a pair, and leaves its neuron a spike.
@@ -48,29 +61,15 @@ pub spec fn is_useful(suggestion: Tightening, recording: Recording, plan: Plan) 
     and suggestion.spikes_removed < train_of(recording.spikes, plan, suggestion.move.neuron).size
 }
 
-// The best few tightenings of one neuron, each for a different handle of one stretch, with the best
-// one first. They're judged by what they do to the whole recording.
-pub fn suggest(
+// This takes any handles, so that tests can have ones that reach far along a short curve.
+fn best_among(
   recording: Recording,
   plan: Plan,
   neuron: Size,
   stretch: Size,
   handles: [Handle],
-  extent: Extent = :one_stretch,
+  extent: Extent,
 ) -> List<Tightening> {
-  require neuron < plan.neurons.size and stretch < plan.cuts.stretch_count()
-  claim every suggestion in result {
-    suggestion.move.neuron == neuron
-      and suggestion.move.stretch == stretch
-      and suggestion.move.extent == extent
-      and suggestion.is_exact(recording.spikes, plan)
-  }
-
-  claim result.size <= 3
-  claim every suggestion in result {
-    handles.has(suggestion.move.handle) and is_useful(suggestion, recording, plan)
-  }
-
   sorting = Sorting(recording, plan)
   spikes = sorting.trains[neuron].size
   pairs = count_pairs(sorting.trains[neuron], plan.refractory)
@@ -79,9 +78,9 @@ pub fn suggest(
   envelopes = plan.neurons[neuron].envelopes
   members = members_of(sorting, neuron, plan)
     .filter(it => extent == :all_stretches or it.stretch == stretch)
-  candidates = handles
-    .filter_map(handle => best_depth(recording, envelopes, stretch, handle, members, spikes, pairs))
-    .sorted_by(candidate => -candidate.merit)
+  search = Search { recording, envelopes, stretch, members, spikes, pairs }
+  candidates =
+    handles.filter_map(handle => search.best_depth(handle)).sorted_by(candidate => -candidate.merit)
 
   var suggestions = List<Tightening>()
   for candidate in candidates.first_items(max_suggestions) {
@@ -122,29 +121,20 @@ fn members_of(sorting: Sorting, neuron: Size, plan: Plan) -> List<Member> {
 }
 
 // Pushes one handle inward, past one spike after another, and stops where the merit is highest.
-// `members` are those in the stretches that it moves in, and the two counts are the whole neuron's.
-fn best_depth(
-  recording: Recording,
-  envelopes: [Envelope],
-  stretch: Size,
-  handle: Handle,
-  members: [Member],
-  spikes: Size,
-  pairs: Int,
-) -> Candidate? {
+fn Search.best_depth(self, handle: Handle) -> Candidate? {
   claim if result is some(found) { found.handle == handle }
 
-  exits = exits_in_order(recording, envelopes, stretch, handle, members)
+  exits = @exits_in_order(handle)
   var best: Candidate? = none
-  var gone = Marks(spikes), pairs_removed = 0
+  var gone = Marks(@spikes), pairs_removed = 0
   for done, (depth, member) in exits {
-    Member { index, close_from, close_to, .. } = members[member]
+    Member { index, close_from, close_to, .. } = @members[member]
     gone.mark(index)
     pairs_removed += close_to - close_from - gone.count_between(close_from, close_to)
 
     // Spikes that leave at the same depth leave together.
     if exits.get(done + 1) is some((next_depth, _)) and next_depth == depth { continue }
-    merit = merit_of(done + 1, spikes, pairs_removed, pairs)
+    merit = merit_of(done + 1, @spikes, pairs_removed, @pairs)
     if merit > (best?.merit else 0.0) { best = Candidate { handle, depth, merit } }
   }
 
@@ -152,16 +142,10 @@ fn best_depth(
 }
 
 // The members that a handle can push out, each with the depth at which it leaves. The handle goes
-// no deeper anywhere than it can in `stretch`, where it's held.
-fn exits_in_order(
-  recording: Recording,
-  envelopes: [Envelope],
-  stretch: Size,
-  handle: Handle,
-  members: [Member],
-) -> List<(Depth, Size)> {
-  sample_count = envelopes[stretch].bounds.size
-  held = envelopes[stretch].bounds[handle.sample]
+// no deeper anywhere than it can where it's held.
+fn Search.exits_in_order(self, handle: Handle) -> List<(Depth, Size)> {
+  sample_count = @envelopes[@stretch].bounds.size
+  held = @envelopes[@stretch].bounds[handle.sample]
   var pulls = List<(Size, Pull)>()
   for sample in 0..sample_count {
     pull = handle.pull_at(sample, sample_count)
@@ -169,9 +153,9 @@ fn exits_in_order(
   }
 
   var exits = List<(Depth, Size)>()
-  for index, member in members {
-    samples = recording.spikes[member.position].samples
-    depth = exit_depth(envelopes[member.stretch], handle, pulls, samples) else continue
+  for index, member in @members {
+    samples = @recording.spikes[member.position].samples
+    depth = exit_depth(@envelopes[member.stretch], handle, pulls, samples) else continue
     if depth <= held.upper - held.lower { exits.push((depth, index)) }
   }
 
@@ -215,10 +199,10 @@ pub fn keeps_its_word(
   require index < plan.neurons.size and stretch < plan.cuts.stretch_count()
   claim result
 
-  offered = suggest_for(recording, plan, index, stretch, detail, extent)
+  offered = suggest(recording, plan, index, stretch, detail, extent)
   suggestion = offered.get(rank) else return true
   var followed = copy plan
-  followed.place(index, stretch, suggestion.move.handle, suggestion.level, extent: extent)
+  followed.place(index, stretch, suggestion.move.handle, suggestion.level, extent)
 
   before = Sorting(recording, plan).trains[index]
   after = Sorting(recording, followed).trains[index]

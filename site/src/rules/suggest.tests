@@ -14,20 +14,20 @@ fn mixture() -> Recording {
 }
 
 test "the best suggestion cuts off the intruders, and goes no further" {
-  best = suggest(mixture(), plan_of([flat(0, 20)]), 0, 0, spread(2, 0, 2))[0]
+  best = suggest(mixture(), plan_of([flat(0, 20)]), 0, 0, :medium, :one_stretch)[0]
   expect best.move.handle == Handle { side: :upper, sample: 0, reach: 1 }
   expect best.envelope.curve(:upper) == [14, 20]
   expect (best.spikes_removed, best.pairs_removed) == (4, 3)
 }
 
 test "a neuron with no pairs, or no spikes, gets no suggestions" {
-  expect suggest(mixture(), plan_of([each(flat(0, 10), flat(50, 60))]), 0, 0, spread(2, 0, 2))
+  expect suggest(mixture(), plan_of([each(flat(0, 10), flat(50, 60))]), 0, 0, :medium, :one_stretch)
     .is_empty()
 }
 
 test "emptying a neuron is never suggested" {
   twins = recording_of([(0, 5, 5), (100, 5, 5)])
-  expect suggest(twins, plan_of([flat(0, 20)]), 0, 0, spread(2, 0, 2)).is_empty()
+  expect suggest(twins, plan_of([flat(0, 20)]), 0, 0, :medium, :one_stretch).is_empty()
 }
 
 test "no depth of any handle has more merit than the first suggestion" (seed: u16) {
@@ -47,13 +47,20 @@ test "no depth of any handle has more merit than the first suggestion" (seed: u1
   var best = 0.0
   for handle in handles {
     for depth in 0..=8 {
-      tried = Tightening(recording, plan, Move { neuron: 0, stretch: 0, handle, depth })
+      tried = Tightening(recording, plan, Move {
+        neuron: 0,
+        stretch: 0,
+        handle,
+        depth,
+        extent: :one_stretch,
+      })
+
       if tried.pairs_removed == 0 { continue }
       best = max(best, merit_of(tried.spikes_removed, train.size, tried.pairs_removed, pairs))
     }
   }
 
-  merits = suggest(recording, plan, 0, 0, handles)
+  merits = best_among(recording, plan, 0, 0, handles, :one_stretch)
     .map(found => merit_of(found.spikes_removed, train.size, found.pairs_removed, pairs))
   expect (merits.first() else 0.0) == best
   expect merits.all(merit => merit > 0.0)
@@ -65,11 +72,11 @@ test "a move that does a little worse than dropping spikes at random isn't offer
     (0, 5, 5), (0, 5, 5), (0, 5, 5), (0, 5, 5), (0, 5, 5), (0, 5, 5), (2000, 5, 5), (3000, 5, 5),
     (1000, 15, 5), (3000, 15, 5),
   ])
-  move = Move { neuron: 0, stretch: 0, handle: spread(2, 0, 2)[0], depth: 6 }
+  move = Move { neuron: 0, stretch: 0, handle: spread(2, 0, 2)[0], depth: 6, extent: :one_stretch }
   worse = Tightening(recording, plan_of([flat(0, 20)]), move)
   expect count_pairs(Sorting(recording, plan_of([flat(0, 20)])).trains[0], 2000) == 25
   expect (worse.spikes_removed, worse.pairs_removed) == (2, 9)
-  offered = suggest(recording, plan_of([flat(0, 20)]), 0, 0, spread(2, 0, 2))
+  offered = suggest(recording, plan_of([flat(0, 20)]), 0, 0, :medium, :one_stretch)
   expect offered.map(it => (it.spikes_removed, it.pairs_removed)) == [(8, 25)]
 }
 
@@ -114,8 +121,8 @@ test "with uneven curves too, the suggestions are the three best handles at thei
     }
   }
 
-  moves =
-    suggest(Recording(spikes, 30_000), plan_of([own, other]), 0, 0, handles).map(it => it.move)
+  moves = best_among(Recording(spikes, 30_000), plan_of([own, other]), 0, 0, handles, :one_stretch)
+    .map(it => it.move)
   expect Set.of(moves.map(move => move.handle)).size == moves.size
   expect moves.all(move => best.get(move.handle)?.0 == move.depth)
   expect moves.filter_map(move => best.get(move.handle)?.1)
@@ -125,7 +132,7 @@ test "with uneven curves too, the suggestions are the three best handles at thei
 test "a move that any spikes would match isn't offered" {
   // Whichever spike of a burst of three is dropped, two of the pairs go, and one is left.
   burst = recording_of([(0, 5, 5), (500, 9, 5), (1000, 12, 5)])
-  expect suggest(burst, plan_of([flat(0, 20)]), 0, 0, spread(2, 0, 2)).is_empty()
+  expect suggest(burst, plan_of([flat(0, 20)]), 0, 0, :medium, :one_stretch).is_empty()
 }
 
 test "a suggestion removes more pairs than the average way of dropping as many spikes" (seed: u16) {
@@ -139,7 +146,7 @@ test "a suggestion removes more pairs than the average way of dropping as many s
   for spike in recording.spikes { choices += choices.map(kept => kept + [spike.time]) }
 
   pairs = pairs_among(recording.spikes.map(spike => spike.time))
-  for offered in suggest(recording, plan_of([flat(0, 8)]), 0, 0, spread(2, 0, 2)) {
+  for offered in suggest(recording, plan_of([flat(0, 8)]), 0, 0, :medium, :one_stretch) {
     alike = choices.filter(kept => kept.size == rows.size - offered.spikes_removed)
     expect offered.pairs_removed * alike.size > alike.sum(kept => pairs - pairs_among(kept))
   }
@@ -174,7 +181,7 @@ test "in a cut recording, they're the stretch's best handles for the whole recor
     }
   }
 
-  offered = suggest(recording, plan, 0, stretch, handles)
+  offered = best_among(recording, plan, 0, stretch, handles, :one_stretch)
   expect offered.map(it => best[it.move.handle].0)
     == best.values().map(it => it.0).sorted().reversed().first_items(3)
   for it in offered {
@@ -228,7 +235,7 @@ test "in all stretches, they're the best of the moves that could be made by hand
     }
   }
 
-  offered = suggest(recording, plan, 0, stretch, handles, extent: :all_stretches)
+  offered = best_among(recording, plan, 0, stretch, handles, :all_stretches)
   expect offered.map(it => best[it.move.handle].0)
     == best.values().map(it => it.0).sorted().reversed().first_items(3)
   for it in offered {

@@ -11,13 +11,7 @@ import ./units { Level, max_level }
 // How far a handle goes toward the other curve, in levels.
 pub type Depth = Int where 0 <= it <= 2 * max_level
 
-pub data Move {
-  neuron: Size,
-  stretch: Size,
-  handle: Handle,
-  depth: Depth,
-  extent: Extent = :one_stretch,
-}
+pub data Move { neuron: Size, stretch: Size, handle: Handle, depth: Depth, extent: Extent }
 
 pub type Tightening {
   pub readonly move: Move,
@@ -74,7 +68,7 @@ pub fn Tightening.new(recording: Recording, plan: Plan, move: Move) -> Tightenin
   looser = plan.neurons[move.neuron].envelopes[move.stretch]
   level = looser.bounds[move.handle.sample].moved(side, move.depth * side.inward).level(side)
   var tightened = plan
-  tightened.place(move.neuron, move.stretch, move.handle, level, extent: move.extent)
+  tightened.place(move.neuron, move.stretch, move.handle, level, move.extent)
   envelope = tightened.neurons[move.neuron].envelopes[move.stretch]
   before = Sorting(recording, plan)
   after = Sorting(recording, tightened)

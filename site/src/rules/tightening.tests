@@ -4,7 +4,7 @@ const first_upper = Handle { side: :upper, sample: 0, reach: 1 }
 
 test "a pair is removed once, whether it loses one spike or both" {
   recording = recording_of([(0, 5, 5), (100, 18, 5), (9000, 18, 5), (9100, 19, 5), (20_000, 17, 5)])
-  move = Move { neuron: 0, stretch: 0, handle: first_upper, depth: 3 }
+  move = Move { neuron: 0, stretch: 0, handle: first_upper, depth: 3, extent: :one_stretch }
   tightening = Tightening(recording, plan_of([flat(0, 20)]), move)
   expect tightening.envelope.curve(:upper) == [17, 20]
   expect (tightening.spikes_removed, tightening.pairs_removed) == (3, 2)
@@ -13,7 +13,7 @@ test "a pair is removed once, whether it loses one spike or both" {
 
 test "an ambiguous spike that's let go can make a pair in another neuron" {
   recording = recording_of([(0, 25, 25), (100, 15, 15), (9000, 15, 15), (20_000, 15, 5)])
-  move = Move { neuron: 0, stretch: 0, handle: first_upper, depth: 10 }
+  move = Move { neuron: 0, stretch: 0, handle: first_upper, depth: 10, extent: :one_stretch }
   tightening = Tightening(recording, plan_of([flat(0, 20), flat(10, 30)]), move)
   expect (tightening.spikes_removed, tightening.pairs_removed) == (1, 0)
   expect (tightening.handed_over, tightening.pairs_added_elsewhere) == (2, 1)
@@ -24,10 +24,10 @@ test "a move that overshoots the other curve is still what its voltage gives by 
   handle = Handle { side: :upper, sample: 0, reach: 2 }
   var plan = Plan()
   _ = plan.add(flat(0, 20, sample_count: 3))
-  move = Move { neuron: 0, stretch: 0, handle, depth: 36 }
+  move = Move { neuron: 0, stretch: 0, handle, depth: 36, extent: :one_stretch }
   tightening = Tightening(Recording(spikes, 30_000), plan, move)
 
-  plan.place(0, 0, handle, tightening.level)
+  plan.place(0, 0, handle, tightening.level, :one_stretch)
   expect envelopes_in(plan, 0) == [tightening.envelope]
   expect tightening.envelope.curve(:upper) == [0, 10, 20] and tightening.spikes_removed == 0
 }

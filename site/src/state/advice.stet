@@ -1,5 +1,5 @@
 // The suggestions for the selected neuron. They're derived from the plan, so they're never stale.
-import ../rules/suggest { suggest_for }
+import ../rules/suggest { suggest }
 import ../rules/tightening { Move, Tightening }
 import ./bench
 import ./display
@@ -7,7 +7,7 @@ import ./display
 var pointed_at: Move? = none
 
 pub live suggestions: List<Tightening> = match bench.index {
-  some(index) => suggest_for(
+  some(index) => suggest(
     bench.opened.recording, bench.settled, index, bench.stretch, display.detail, bench.extent,
   )
   none => []
@@ -25,6 +25,6 @@ pub fn preview(move: Move?) { @pointed_at = move }
 pub fn apply(suggestion: Tightening) {
   @pointed_at = none
   Move { neuron, stretch, handle, extent, .. } = suggestion.move
-  bench.change(plan => plan.place(neuron, stretch, handle, suggestion.level, extent: extent))
+  bench.change(plan => plan.place(neuron, stretch, handle, suggestion.level, extent))
   bench.inspect(:handle(handle))
 }
