@@ -1,7 +1,7 @@
 // Finds spikes of one shape, and draws a first envelope around them for a person to refine.
 import ./envelope { Bounds, Envelope }
 import ./recording { Recording }
-import ./units { Level, levels_per_microvolt, nearest_level }
+import ./units { levels_per_microvolt, nearest_level }
 
 // A family is found from a core of this many spikes, if the pool has plenty.
 const largest_core = 24

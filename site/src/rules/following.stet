@@ -1,7 +1,7 @@
 // Moves neurons' curves along with their spikes, through the stretches on one side of a chosen one.
 // Where they go is tracking.stet's guess, and these rules hold whatever it guesses.
 import ./envelope { Envelope, Shift }
-import ./plan { Letter, Neuron, Plan }
+import ./plan { Letter, Plan }
 import ./recording { Recording, Spike }
 import ./tracking { Tracker }
 

@@ -2,7 +2,6 @@
 import browser
 import ../drawing/phosphor { Phosphor, along }
 import ../rules/plan { Group }
-import ../state/advice
 import ../state/axes
 import ../state/bench
 import ../state/coloring
